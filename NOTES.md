@@ -1,0 +1,41 @@
+# Notes
+
+## Open questions
+The brief leaves these open. Each says what the app does today.
+
+1. **Is an element that was reported "not testable" still untested?** Yes. It has no result, and another instrument may reach it, so it can be suggested. The runners-up are shown too, in case no instrument can.
+2. **Does a pigment "alone explain a finding" when it's the only explanation, or when it explains everything that was found?** When it's the only remaining candidate that contains a found element.
+3. **Can a candidate that has been ruled out explain a found element?** No. An element is flagged even if a ruled-out pigment contains it.
+4. **Are candidates entered for the lab, or for each painting?** For the lab. Every pigment in the library is a candidate for every painting, until a senior scientist sets it aside for one.
+5. **Who withdraws the findings of an analyst who has left?** Nobody. A colleague can report the opposite, which leaves the element undecided.
+
+## Rules that must always hold
+
+### Who may see and do what
+| Person | May |
+|-|-|
+| A visitor | Sign in, or create an account |
+| A newcomer, who has an account but hasn't been let in | See their own name, and change their password |
+| An analyst | See every pigment, painting, spot and finding. Mark spots, and correct or remove their own. Report findings, and withdraw their own |
+| A senior scientist | Do all that, and enter pigments and paintings, choose a painting's candidates, correct or remove any spot, see email addresses, and let in, invite or disable analysts |
+| An admin | Do all that, and give roles |
+
+### What's saved
+- Nobody outside the lab sees or changes any of its work.
+- Only a senior scientist or an admin changes the pigments, the paintings or a painting's candidates.
+- Every pigment has at least one element, and no two have the same name.
+- Nobody reports a finding in someone else's name.
+- Only the analyst who reported a finding can withdraw it. Not even an admin can.
+- A finding is never edited or erased. A withdrawn one stays in the record, and no longer counts.
+- A spot keeps its number, and no other spot on that painting ever gets it.
+- Every finding is at a spot on a painting, so a spot that has findings can't be removed.
+
+### What's concluded at a spot
+- An element that's reported both found and absent is undecided, however many reports each side has.
+- "Not testable" opposes nothing, and rules nothing out.
+- A pigment is ruled out when one of its elements is absent and nobody disputes that, and for no other reason.
+- Paint may be a mixture, so finding an element never rules out the pigments that lack it.
+- A found element is linked to every remaining candidate that contains it.
+- A pigment is marked when it's the only remaining candidate that contains a found element.
+- A found element that no remaining candidate contains is flagged.
+- The suggested test is the untested element that divides the remaining candidates most evenly. One that's in all of them, or in none, is never suggested.
