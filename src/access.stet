@@ -1,11 +1,29 @@
 // Who may see and do what. Queries and mutations get their rows from these functions, and don't
 // test the user themselves.
+import calls
 import server/backend { User }
 import ../share/pigment { Pigment }
+import ./roles { Role }
 import ./state { State }
 
+pub fn is_member(rank: Int) -> Bool { rank >= Role.analyst.rank() }
+pub fn is_senior(rank: Int) -> Bool { rank >= Role.senior.rank() }
+
+// Someone who has been let in to the lab. Only `viewer` makes one, and reading any row takes one.
+pub check Viewer { id: Text, is_senior: Bool }
+
+pub fn viewer(user: User) -> Viewer {
+  claim succeeds == (user.role >= Role.analyst.rank())
+
+  if not is_member(user.role) {
+    fail calls.forbidden("A senior scientist has to let you in first.").with_code("newcomer")
+  }
+
+  Viewer { id: user.id, is_senior: is_senior(user.role) }
+}
+
 // Returns the library in order of name.
-pub fn pigments(db: State, _user: User) -> List<Pigment> {
+pub fn pigments(db: State, _viewer: Viewer) -> List<Pigment> {
   db.pigments.all_by(it => it.name).map(row => shown_pigment(row.key(), row.value()))
 }
 

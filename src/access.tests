@@ -1,56 +1,66 @@
 import server/access_test { Customer }
 import server/scenarios { anonymous }
 import server/two_worlds
+import ../share/pigment { PigmentName }
 import ./account { joined, signed_in }
 import ./main { play }
-import ./people { invited }
+import ./people { analyst, invited, senior }
+import ./pigments { add_pigment }
 
-// This fails if a user can see or change what's another's, or use what's only for staff. It finds
-// each export by itself, so keep it when you replace the example. If the app is meant to share
-// something, list that here.
-test "each route keeps users apart" with scenarios {
+// The whole lab shares its work, so this tests the roles. It finds each export by itself, and fails
+// if anyone can use one that `set_up_users` says they can't.
+test "each route refuses those whom it isn't for" with scenarios {
   set_time_limit(5m)
-  access_test.run(play, set_up_users, [
-    :shared("/_calls/account/join"),
-    :shared("/_calls/reset/*"),
-    :shared("/_calls/pigments/*"),
-  ])
+  access_test.run(play, set_up_users, [:shared("/*")])
 }
 
-// The test above lets a `:shared` route send anything. This one plays a scene twice, changing only
-// a secret, and fails if any route then sends an outsider something different. Copy it for each
-// thing that your app hides, such as a private title or a bid.
-test "only staff can tell what a member's email address is" with scenarios {
+// This plays a scene twice, changing only a secret, and fails if any route then sends an outsider
+// something different.
+test "an analyst can't tell what a colleague's email address is" with scenarios {
   set_time_limit(5m)
   two_worlds.run(play, worlds => {
     (admin, (bo, _)) = (signed_in("admin"), invited("bo"))
     _ = worlds.secretly_either(
       owner: admin,
       outsiders: [bo, anonymous()],
-      () => admin.post_call(Server.people.invite("Ann", "ann@example.com", :member)),
-      () => admin.post_call(Server.people.invite("Ann", "amy@example.com", :member)),
+      () => admin.post_call(Server.people.invite("Ann", "ann@example.com", :analyst)),
+      () => admin.post_call(Server.people.invite("Ann", "amy@example.com", :analyst)),
     )
   })
 }
 
-// List what a lower role may use after `except`, so that a route that's added later is refused too.
+// Each lists what a role may use after `except`, so that a route that's added later is refused too.
+const only_for_members = """
+  /_calls/* except /_calls/account/* /_calls/reset/* /_calls/session /_calls/sign_out
+  """
+
+const only_for_seniors = """
+  /_calls/people/* /_calls/pigments/* except /_calls/pigments/list
+  """
+
 const only_for_admins = """
   /_calls/people/* except /_calls/people/list /_calls/people/invite /_calls/people/withdraw
-  /_calls/people/set_disabled
+  /_calls/people/let_in /_calls/people/set_disabled
   """
 
 // This is called for each of two users, on one server. If the test can't make an export work, it
-// prints a line to add here, and a release waits for that.
+// prints a line to add here.
 fn set_up_users(name: Str) -> Customer {
-  (user, signed_out, admin) = (joined(name), joined("old-{name}"), signed_in("admin"))
+  (ann, sam, admin) = (analyst(name), senior("senior-{name}"), signed_in("admin"))
+  (leaver, leaver_id) = invited("left-{name}", :senior)
+  admin.send(Server.people.set_disabled(leaver_id, true))
+  signed_out = analyst("old-{name}")
   expect signed_out.post("/_calls/sign_out", "").status() == 204
-  ((clerk, _), (leaver, leaver_id)) =
-    (invited("clerk-{name}", :staff), invited("left-{name}", :staff))
+  _ = add_pigment(sam, PigmentName.of("{name} white") else never, [:lead])
+
   Customer {
-    people: [user],
-    staff: [copy admin, copy clerk],  // They may see every user's data.
-    staff_only: ["/_calls/people/*", "/_calls/pigments/* except /_calls/pigments/list"],
-    refused: [(signed_out, "/_calls/account/my_name"), (clerk, only_for_admins)],
-    leavers: [(leaver, admin.new_call(Server.people.set_disabled(leaver_id, true)))],
+    people: [copy admin, copy sam, copy ann],
+    refused: [
+      (signed_out, only_for_members),
+      (leaver, only_for_members),
+      (joined("new-{name}"), only_for_members),
+      (ann, only_for_seniors),
+      (sam, only_for_admins),
+    ],
   }
 }

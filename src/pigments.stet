@@ -12,7 +12,9 @@ pub fn Details.to_saved(self) -> state.Pigment {
   state.Pigment { name: @name, formula: @formula, color: @color, elements: @elements }
 }
 
-export query list(user: User, db: State) -> List<Pigment> { access.pigments(db, user) }
+export query list(user: User, db: State) -> List<Pigment> {
+  access.pigments(db, access.viewer(user))
+}
 
 export mutation add(_: Staff, edit db: State, edit tx: Tx, details: Details) -> Text {
   id = tx.new_id()

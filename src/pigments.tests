@@ -1,7 +1,7 @@
 import server/scenarios { TestClient }
 import ../share/elements { Element }
-import ./account { joined, signed_in }
 import ./main { play }
+import ./people { analyst, senior }
 
 with scenarios
 
@@ -9,8 +9,8 @@ pub fn details_of(name: PigmentName, elements: Composition) -> Details {
   Details { name, formula: "", color: "#808080", elements }
 }
 
-pub fn add_pigment(senior: TestClient, name: PigmentName, elements: Composition) -> Text {
-  senior.send(Server.pigments.add(details_of(name, elements)))
+pub fn add_pigment(client: TestClient, name: PigmentName, elements: Composition) -> Text {
+  client.send(Server.pigments.add(details_of(name, elements)))
 }
 
 fn names(member: TestClient) -> List<Text> {
@@ -19,9 +19,9 @@ fn names(member: TestClient) -> List<Text> {
 
 test "the library is in order of name, and only a senior scientist adds to it" {
   play(() => {
-    (senior, ann) = (signed_in("admin"), joined("ann"))
-    _ = add_pigment(senior, "Vermilion", [:mercury, :sulfur])
-    _ = add_pigment(senior, "azurite", [:copper])
+    (sam, ann) = (senior("sam"), analyst("ann"))
+    _ = add_pigment(sam, "Vermilion", [:mercury, :sulfur])
+    _ = add_pigment(sam, "azurite", [:copper])
     expect add_pigment(ann, "Chalk", [:calcium]) fails e and e.kind is :forbidden
     expect names(ann) == ["azurite", "Vermilion"]
   })
@@ -29,9 +29,9 @@ test "the library is in order of name, and only a senior scientist adds to it" {
 
 test "no two pigments have the same name, however it's typed" {
   play(() => {
-    senior = signed_in("admin")
-    _ = add_pigment(senior, "Lead white", [:lead])
-    expect add_pigment(senior, " lead WHITE", [:lead]) fails e
+    sam = senior("sam")
+    _ = add_pigment(sam, "Lead white", [:lead])
+    expect add_pigment(sam, " lead WHITE", [:lead]) fails e
       and e.message == "Lead white is already in the library."
   })
 }

@@ -18,14 +18,14 @@ fn is_allowed(user_id: Str, role: Role, make_edit: fn(edit State)) -> Bool {
 }
 
 test "only a senior scientist sets someone else's name" {
-  expect is_allowed("ann", :member, db => db.names.put("ann", "Ann"))
-  expect not is_allowed("bo", :member, db => db.names.put("ann", "Ann"))
-  expect is_allowed("bo", :staff, db => db.names.put("ann", "Ann"))
+  expect is_allowed("ann", :analyst, db => db.names.put("ann", "Ann"))
+  expect not is_allowed("bo", :analyst, db => db.names.put("ann", "Ann"))
+  expect is_allowed("bo", :senior, db => db.names.put("ann", "Ann"))
 }
 
 test "only a senior scientist changes the pigments" {
   (id, azurite) = (each("chalk", "new"), details_of("Azurite", [:copper]).to_saved())
-  expect is_allowed("sam", :staff, db => db.pigments.put(id, azurite))
-  expect not is_allowed("ann", :member, db => db.pigments.put(id, azurite))
-  expect not is_allowed("ann", :member, db => db.pigments.remove("chalk"))
+  expect is_allowed("sam", :senior, db => db.pigments.put(id, azurite))
+  expect not is_allowed("ann", :analyst, db => db.pigments.put(id, azurite))
+  expect not is_allowed("ann", :analyst, db => db.pigments.remove("chalk"))
 }
