@@ -1,0 +1,55 @@
+import ./pigment { Composition, PigmentName }
+
+pub fn pigment_of(name: PigmentName, elements: Composition) -> Pigment {
+  Pigment { id: name, name, formula: "", color: "#808080", elements }
+}
+
+pub fn palette() -> List<Pigment> {
+  [
+    pigment_of("Azurite", [:copper]),
+    pigment_of("Lead white", [:lead]),
+    pigment_of("Lead-tin yellow", [:lead, :tin]),
+    pigment_of("Orpiment", [:arsenic, :sulfur]),
+    pigment_of("Vermilion", [:mercury, :sulfur]),
+  ]
+}
+
+pub fn reports_of(
+  found: [Element] = [],
+  absent: [Element] = [],
+  not_testable: [Element] = [],
+) -> List<Report> {
+  found.map(element => Report { element, outcome: :found })
+    + absent.map(element => Report { element, outcome: :absent })
+    + not_testable.map(element => Report { element, outcome: :not_testable })
+}
+
+pub fn ids(pigments: [Pigment]) -> List<Text> { pigments.map(pigment => copy pigment.id) }
+
+test "one opposing report leaves an element undecided, and 'not testable' opposes nothing" {
+  expect verdict(reports_of(found: [:tin], absent: [:tin, :tin, :tin]), :tin) is :undecided
+  expect verdict(reports_of(found: [:tin], not_testable: [:tin]), :tin) is :found
+  expect verdict(reports_of(absent: [:tin], not_testable: [:tin]), :tin) is :absent
+  expect verdict(reports_of(not_testable: [:tin]), :tin) is :not_testable
+  expect verdict(reports_of(found: [:lead]), :tin) is :untested
+}
+
+test "only an undisputed absence rules a pigment out" {
+  reports = reports_of(found: [:tin], absent: [:tin, :sulfur], not_testable: [:copper])
+  expect ids(remaining(reports, palette())) == ["Azurite", "Lead white", "Lead-tin yellow"]
+  expect missing_elements(reports, palette()[4]) == [Element.sulfur]
+  expect remaining([], palette()) == palette()
+}
+
+test "a pigment alone explains a finding once its rivals are ruled out" {
+  lead_white = copy palette()[1]
+  expect explained_only_by(reports_of(found: [:lead]), palette(), lead_white).is_empty()
+  reports = reports_of(found: [:lead, :copper], absent: [:tin])
+  expect explained_only_by(reports, palette(), lead_white) == [Element.lead]
+}
+
+test "a found element is unexplained if its only pigment is ruled out, or there's none" {
+  reports = reports_of(found: [:mercury, :titanium, :lead, :zinc], absent: [:sulfur, :zinc])
+  expect unexplained(reports, palette()) == [Element.titanium, Element.mercury]
+  expect unexplained(reports_of(found: [:lead]), []) == [Element.lead]
+}
