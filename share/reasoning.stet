@@ -13,7 +13,7 @@ pub type Verdict = found | undecided | absent | not_testable | untested
 
 // ## The brief's words, for the claims
 
-spec fn is_reported(reports: [Report], element: Element, outcome: Outcome) -> Bool {
+pub spec fn is_reported(reports: [Report], element: Element, outcome: Outcome) -> Bool {
   any report in reports { report.element == element and report.outcome == outcome }
 }
 
@@ -25,7 +25,7 @@ spec fn is_surely_absent(reports: [Report], element: Element) -> Bool {
   is_reported(reports, element, :absent) and not is_reported(reports, element, :found)
 }
 
-spec fn remains(reports: [Report], pigment: Pigment) -> Bool {
+pub spec fn remains(reports: [Report], pigment: Pigment) -> Bool {
   every element in pigment.elements { not is_surely_absent(reports, element) }
 }
 

@@ -1,0 +1,74 @@
+// Which element is most worth testing next.
+import ./elements { Element }
+import ./pigment { Pigment }
+import ./reasoning { Report, is_reported, remains }
+
+// How an element divides the remaining candidates. `was_tried` says that an instrument couldn't
+// test for it.
+pub data Split { key element: Element, with_it: Size, without_it: Size, was_tried: Bool }
+
+pub fn Split.unevenness(self) -> Int {
+  claim result == max(@with_it, @without_it) - min(@with_it, @without_it)
+
+  (Int(@with_it) - @without_it).abs()
+}
+
+spec fn has_no_result(reports: [Report], element: Element) -> Bool {
+  not is_reported(reports, element, :found) and not is_reported(reports, element, :absent)
+}
+
+spec fn count_with(pigments: [Pigment], element: Element) -> Int {
+  pigments.count(pigment => pigment.elements.has(element))
+}
+
+// Returns every untested element that's in some of the remaining candidates but not in all. The
+// first is the suggestion.
+pub fn suggestions(reports: [Report], candidates: [Pigment]) -> List<Split> {
+  spec left = candidates.filter(pigment => remains(reports, pigment))
+  claim every split in result {
+    has_no_result(reports, split.element)
+      and split.with_it == count_with(left, split.element)
+      and split.with_it + split.without_it == left.size
+      and split.with_it > 0
+      and split.without_it > 0
+  }
+
+  claim every element: Element {
+    if has_no_result(reports, element) and 0 < count_with(left, element) < left.size {
+      result.map(split => split.element).has(element)
+    }
+  }
+
+  claim every split in result { result[0].unevenness() <= split.unevenness() }
+
+  possible = reasoning.remaining(reports, candidates)
+  prove every element: Element { Element.all.has(element) }
+  var elements = Element.all.filter(element => is_worth_testing(reports, possible, element))
+
+  // In a tie, prefer an element that no instrument has failed on, and then a heavier one, which
+  // more instruments can see.
+  elements.sort_by(element => {
+    split = split_by(reports, possible, element)
+    (split.unevenness(), split.was_tried, -element.number())
+  })
+
+  prove every element: Element {
+    if is_worth_testing(reports, possible, element) { elements.has(element) }
+  }
+
+  elements.map(element => split_by(reports, possible, element))
+}
+
+fn is_worth_testing(reports: [Report], possible: [Pigment], element: Element) -> Bool {
+  claim result
+    == (has_no_result(reports, element) and 0 < count_with(possible, element) < possible.size)
+
+  reasoning.verdict(reports, element) is :untested | :not_testable
+    and 0 < split_by(reports, possible, element).with_it < possible.size
+}
+
+fn split_by(reports: [Report], possible: [Pigment], element: Element) -> Split {
+  with_it = possible.count(pigment => pigment.elements.has(element))
+  was_tried = reasoning.verdict(reports, element) is :not_testable
+  Split { element, with_it, without_it: possible.size - with_it, was_tried }
+}
