@@ -1,7 +1,7 @@
 // Who may see and do what. Queries and mutations get their rows from these functions, and don't
 // test the user themselves.
 import calls
-import server/backend { User }
+import server/backend { Staff, User }
 import ../share/pigment { Pigment }
 import ./roles { Role }
 import ./state { State }
@@ -9,7 +9,8 @@ import ./state { State }
 pub fn is_member(rank: Int) -> Bool { rank >= Role.analyst.rank() }
 pub fn is_senior(rank: Int) -> Bool { rank >= Role.senior.rank() }
 
-// Someone who has been let in to the lab. Only `viewer` makes one, and reading any row takes one.
+// Someone who has been let in to the lab. Only this file can make one, and reading any row takes
+// one.
 pub check Viewer { id: Text, is_senior: Bool }
 
 pub fn viewer(user: User) -> Viewer {
@@ -22,9 +23,19 @@ pub fn viewer(user: User) -> Viewer {
   Viewer { id: user.id, is_senior: is_senior(user.role) }
 }
 
+// The server has already refused anyone whose rank is too low for an export that takes `Staff`.
+pub fn senior_viewer(staff: Staff) -> Viewer { Viewer { id: staff.id, is_senior: true } }
+
+// ## Pigments
+
 // Returns the library in order of name.
 pub fn pigments(db: State, _viewer: Viewer) -> List<Pigment> {
   db.pigments.all_by(it => it.name).map(row => shown_pigment(row.key(), row.value()))
+}
+
+pub fn pigment(db: State, _viewer: Viewer, id: Str) -> Pigment {
+  saved = db.pigments.get(id) else fail calls.not_found("That pigment has been removed.")
+  shown_pigment(id, saved)
 }
 
 fn shown_pigment(id: Str, saved: state.Pigment) -> Pigment {

@@ -1,9 +1,10 @@
 // The lab's library of pigments, which senior scientists keep.
-import calls
+import calls { Edit, Seen }
 import unicode
 import server/backend { Staff, Tx, User }
 import ../share/pigment { Color, Composition, Formula, Pigment, PigmentName }
 import ./access
+import ./common_pigments
 import ./state { State }
 
 pub data Details { name: PigmentName, formula: Formula, color: Color, elements: Composition }
@@ -21,6 +22,39 @@ export mutation add(_: Staff, edit db: State, edit tx: Tx, details: Details) -> 
   check_name_is_free(db, id, details.name)
   db.pigments.insert(id, details.to_saved())
   id
+}
+
+export mutation update(staff: Staff, edit db: State, id: Text, change: Edit<Details>) -> Details {
+  Pigment { name, formula, color, elements, .. } =
+    access.pigment(db, access.senior_viewer(staff), id)
+  details = change.over(Details { name, formula, color, elements })
+  check_name_is_free(db, id, details.name)
+  db.pigments.put(id, details.to_saved())
+  details
+}
+
+export mutation remove(staff: Staff, edit db: State, seen: Seen<Pigment>) {
+  id = seen.value.id
+  if not db.pigments.has(id) { return }
+  seen.check_unchanged(access.pigment(db, access.senior_viewer(staff), id))
+  db.pigments.remove(id)
+}
+
+// Leaves alone any pigment that the lab has already entered under the same name. Returns how many
+// it added.
+export mutation add_common(_: Staff, edit db: State, edit tx: Tx) -> Int {
+  add_missing_common(edit db, edit tx)
+}
+
+pub fn add_missing_common(edit db: State, edit tx: Tx) -> Int {
+  var added = 0
+  for common in common_pigments.all() {
+    if db.pigments.find(it => it.name, unicode.name_key(common.name)) is not none { continue }
+    db.pigments.insert(tx.new_id(), common)
+    added += 1
+  }
+
+  added
 }
 
 fn check_name_is_free(db: State, id: Str, name: Str) {

@@ -40,3 +40,30 @@ test "a pigment has at least one element, and none twice" {
   expect Composition.of([]) is none
   expect Composition.of([Element.lead, Element.lead]) is none
 }
+
+test "a pigment isn't removed or overwritten from a screen that's out of date" {
+  play(() => {
+    (sam, sue) = (senior("sam"), senior("sue"))
+    id = add_pigment(sam, "Smalt", [:cobalt])
+    seen = copy sue.send(Server.pigments.list())[0]
+    was = details_of("Smalt", [:cobalt])
+    _ = sam.send(Server.pigments.update(id, Edit.of(was, details_of("Smalt", [:cobalt, :silicon]))))
+
+    late_edit = Edit.of(was, details_of("Cobalt glass", [:cobalt]))
+    expect sue.send(Server.pigments.update(id, late_edit)) fails e and e.code == "changed_elsewhere"
+    expect sue.send(Server.pigments.remove(Seen.of(seen))) fails e and e.code == "changed_elsewhere"
+    sue.send(Server.pigments.remove(Seen.of(sue.send(Server.pigments.list())[0])))
+    expect sam.send(Server.pigments.update(id, late_edit)) fails e
+      and e.message == "That pigment has been removed."
+  })
+}
+
+test "the common pigments are added once, and don't replace the lab's own" {
+  play(() => {
+    sam = senior("sam")
+    _ = add_pigment(sam, "azurite", [:copper, :carbon])
+    expect sam.send(Server.pigments.add_common()) == 28
+    expect sam.send(Server.pigments.add_common()) == 0
+    expect sam.send(Server.pigments.list())[0].elements == [Element.copper, :carbon]
+  })
+}
