@@ -13,6 +13,9 @@ h2 { font-size: 1.3rem; font-weight: 600 }
 .brand { font-family: var(--font-heading); font-size: 1.15rem }
 .account-menu { height: auto; text-align: start; line-height: 1.2 }
 .account-menu small { display: block; color: var(--muted-foreground); font-weight: 400 }
+.field-row { display: flex; flex-wrap: wrap; gap: 1rem }
+.field-row > * { flex: 1 1 11rem }
+.field-row > :has([type=color]) { flex: 0 0 auto }
 .short-form { max-width: 28rem }
 
 /* Before someone is in */
@@ -43,3 +46,22 @@ h2 { font-size: 1.3rem; font-weight: 600 }
 .sign-in-again > .row { order: -1 }
 .sign-in-again::backdrop { background: var(--background) }
 fieldset[name=code] { display: contents }
+
+/* An element's symbol in running text, and its tile in a periodic table */
+.symbols { display: inline-flex; flex-wrap: wrap; gap: 0.25rem; vertical-align: middle }
+.symbol {
+  display: inline-grid; place-items: center; min-width: 1.9rem; height: 1.6rem;
+  border: 1px solid var(--border); border-radius: 0.3rem; background: var(--muted);
+  color: var(--foreground); font-size: 0.8rem; font-weight: 600;
+}
+.tile {
+  position: relative; display: grid; place-items: center; width: 100%; height: 2.5rem; padding: 0;
+  border: 1px solid var(--border); border-radius: 0.3rem; background: var(--card);
+  color: var(--muted-foreground); font-size: 0.85rem; font-weight: 500; cursor: pointer;
+}
+.usual > .tile { border-color: var(--input); color: var(--foreground); font-weight: 700 }
+.tile:hover { border-color: var(--ring) }
+.tile > input { position: absolute; inset: 0; width: 100%; height: 100%; margin: 0; opacity: 0; cursor: inherit }
+.tile:has(:checked) { border-color: var(--primary); background: var(--primary); color: var(--primary-foreground) }
+.tile:has(:focus-visible) { outline: 2px solid var(--ring); outline-offset: 1px }
+dialog.roomy { width: 54rem; max-width: calc(100vw - 1.5rem) }

@@ -1,4 +1,5 @@
-import server/scenarios { TestClient }
+import test_tabs { css }
+import server/scenarios { TestClient, wait }
 import ../share/elements { Element }
 import ./main { play }
 import ./people { analyst, senior }
@@ -65,5 +66,41 @@ test "the common pigments are added once, and don't replace the lab's own" {
     expect sam.send(Server.pigments.add_common()) == 28
     expect sam.send(Server.pigments.add_common()) == 0
     expect sam.send(Server.pigments.list())[0].elements == [Element.copper, :carbon]
+  })
+}
+
+// ## Through the page
+
+test "a senior scientist enters, corrects and removes a pigment" with test_tabs {
+  play(() => {
+    tab = senior("sam").open_tab("/pigments")
+    expect tab.is_visible("No pigments have been entered yet.")
+    tab.click("New pigment")
+    tab.type("Name", "Vermilion")
+    tab.click("Add to the library")
+    expect tab.has_text(css("dialog"), "Choose at least one element.")
+    for element in ["Sulfur", "Lead"] { tab.click(element) }
+    tab.click("Add to the library")
+    expect tab.texts(css("td .symbol")) == ["Pb", "S"]
+
+    tab.click("Edit Vermilion")
+    for element in ["Lead", "Mercury"] { tab.click(element) }
+    tab.click("Save")
+    expect tab.texts(css("td .symbol")) == ["Hg", "S"]
+
+    tab.click("Remove Vermilion")
+    tab.click("Remove")
+    expect tab.is_visible("No pigments have been entered yet.")
+  })
+}
+
+test "an analyst searches the library by element, and has no buttons to change it" with test_tabs {
+  play(() => {
+    _ = senior("sam").send(Server.pigments.add_common())
+    tab = analyst("ann").open_tab("/pigments")
+    tab.type("Search by name or element", "arsenic")
+    wait(1s)
+    expect tab.texts(css("td .pigment-label")) == ["Emerald green", "Orpiment"]
+    expect tab.count(css("td button")) == 0 and not tab.is_visible("New pigment")
   })
 }

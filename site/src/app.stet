@@ -4,6 +4,7 @@ import icons { Icon }
 import site
 import ./layout { Layout }
 import ./account_screen
+import ./paintings_screen
 import ./people_screen
 import ./pigments_screen
 import ./reset_screens

@@ -7,7 +7,7 @@ import widgets/toasts
 import ../../src/account
 import ../../src/people { Person }
 import ../../src/roles { Role }
-import ./layout { Field, Shell, role_title }
+import ./layout { Field, FormButtons, Shell, role_title }
 
 const lab_roles: List<Role> = [:analyst, :senior, :admin]
 
@@ -95,10 +95,7 @@ view InviteDialog(is_admin: Bool, on.close) {
       if is_admin {
         <p class="muted">"An admin can demote or disable any other admin, including you."</p>
       }
-      <footer>
-        <button type="button" on.click={on.close()}>"Cancel"</button>
-        <button class="primary">"Invite"</button>
-      </footer>
+      <FormButtons label="Invite" on.cancel={on.close()}/>
     </form>
   </dialog.Dialog>
 }
