@@ -9,7 +9,7 @@
 }
 
 h1 { font-size: 2rem; font-weight: 600; letter-spacing: -0.01em; overflow-wrap: anywhere }
-h2 { font-size: 1.3rem; font-weight: 600 }
+h2 { font-family: var(--font-heading); font-size: 1.35rem; font-weight: 600 }
 .brand { font-family: var(--font-heading); font-size: 1.15rem }
 .account-menu { height: auto; text-align: start; line-height: 1.2 }
 .account-menu small { display: block; color: var(--muted-foreground); font-weight: 400 }
@@ -55,7 +55,7 @@ fieldset[name=code] { display: contents }
   color: var(--foreground); font-size: 0.8rem; font-weight: 600;
 }
 .tile {
-  position: relative; display: grid; place-items: center; width: 100%; height: 2.5rem; padding: 0;
+  position: relative; display: flex; align-items: center; justify-content: center; width: 100%; height: 2.5rem; padding: 0;
   border: 1px solid var(--border); border-radius: 0.3rem; background: var(--card);
   color: var(--muted-foreground); font-size: 0.85rem; font-weight: 500; cursor: pointer;
 }

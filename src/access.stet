@@ -4,7 +4,7 @@ import calls
 import server/backend { Staff, User }
 import ../share/pigment { Pigment }
 import ./roles { Role }
-import ./state { State }
+import ./state { Painting, State }
 
 pub fn is_member(rank: Int) -> Bool { rank >= Role.analyst.rank() }
 pub fn is_senior(rank: Int) -> Bool { rank >= Role.senior.rank() }
@@ -41,4 +41,15 @@ pub fn pigment(db: State, _viewer: Viewer, id: Str) -> Pigment {
 fn shown_pigment(id: Str, saved: state.Pigment) -> Pigment {
   state.Pigment { name, formula, color, elements } = saved
   Pigment { id, name, formula, color, elements }
+}
+
+// ## Paintings
+
+// Returns the newest first, each with its id.
+pub fn paintings(db: State, _viewer: Viewer) -> List<(Text, Painting)> {
+  db.paintings.all().reversed().to_list()
+}
+
+pub fn painting(db: State, _viewer: Viewer, id: Str) -> Painting {
+  db.paintings.get(id) else fail calls.not_found("There's no such painting.")
 }

@@ -4,6 +4,7 @@ import server/two_worlds
 import ../share/pigment { PigmentName }
 import ./account { joined, signed_in }
 import ./main { play }
+import ./paintings { add_painting }
 import ./people { analyst, invited, senior }
 import ./pigments { add_pigment }
 
@@ -35,7 +36,7 @@ const only_for_members = """
   """
 
 const only_for_seniors = """
-  /_calls/people/* /_calls/pigments/* except /_calls/pigments/list
+  /_calls/people/* /_calls/paintings/* /_calls/pigments/* except /_calls/pigments/list
   """
 
 const only_for_admins = """
@@ -52,6 +53,7 @@ fn set_up_users(name: Str) -> Customer {
   signed_out = analyst("old-{name}")
   expect signed_out.post("/_calls/sign_out", "").status() == 204
   _ = add_pigment(sam, PigmentName.of("{name} white") else never, [:lead])
+  _ = add_painting(sam, "Portrait of {name}")
 
   Customer {
     people: [copy admin, copy sam, copy ann],

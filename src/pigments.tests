@@ -98,7 +98,7 @@ test "an analyst searches the library by element, and has no buttons to change i
   play(() => {
     _ = senior("sam").send(Server.pigments.add_common())
     tab = analyst("ann").open_tab("/pigments")
-    tab.type("Search by name or element", "arsenic")
+    tab.type("Name or element", "arsenic")
     wait(1s)
     expect tab.texts(css("td .pigment-label")) == ["Emerald green", "Orpiment"]
     expect tab.count(css("td button")) == 0 and not tab.is_visible("New pigment")

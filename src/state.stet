@@ -21,10 +21,25 @@ pub PigmentIndexes is store.Indexes<Text, Pigment> {
   }
 }
 
+pub type Title = Text
+  where not it.is_blank() and it.char_count() <= 200, "Enter a title of up to 200 characters."
+
+pub type Caption = Text where it.char_count() <= 100, "Keep this to 100 characters."
+
+// `made` is text, since a painting's date is so often "about 1660".
+pub data Painting {
+  title: Title,
+  artist: Caption,
+  made: Caption,
+  inventory_number: Caption,
+  is_archived: Bool = false,
+}
+
 pub type State {
   // By user id. Show these to others, and not email addresses.
   pub names: store.Table<Text, UserName> = store.Table(),
   pub pigments: store.Table<Text, Pigment, store.InMemory, PigmentIndexes> = store.Table(),
+  pub paintings: store.Table<Text, Painting> = store.Table(),
 }
 
 pub State is store.Tables
@@ -50,13 +65,16 @@ pub State is saved_state.Stored {
   // This runs after every change, whichever mutation, job or sign-up made it. If a rule is broken,
   // nothing is saved.
   fn rules(before: State, after: State, edit tx: saved_state.Tx) {
-    State { names, pigments } = after
+    State { names, pigments, paintings } = after
     is_senior = tx.role >= Role.senior.rank()
 
     only_own_name = names.all_changes(before.names, (member_id, _, _) => member_id == tx.user_id)
     tx.guard_rule("only a senior scientist sets someone else's name", only_own_name or is_senior)
 
-    pigments_by_senior = pigments.all_changes(before.pigments, (_, _, _) => is_senior)
-    tx.guard_rule("only a senior scientist changes the pigments", pigments_by_senior)
+    by_senior = pigments.all_changes(before.pigments, (_, _, _) => is_senior)
+      and paintings.all_changes(before.paintings, (_, _, _) => is_senior)
+    kept_by_senior =
+      tx.keeps_rule("only a senior scientist changes pigments and paintings", by_senior)
+    proved require kept_by_senior
   }
 }

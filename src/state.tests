@@ -5,7 +5,12 @@ import ./pigments { details_of }
 fn sample_state() -> State {
   var sample = State {}
   sample.pigments.insert("chalk", details_of("Chalk", [:calcium]).to_saved())
+  sample.paintings.insert("lemons", painting_of("Lemons"))
   sample
+}
+
+fn painting_of(title: Title) -> Painting {
+  Painting { title, artist: "", made: "", inventory_number: "" }
 }
 
 // Returns whether the rules let `user_id` make this edit to the sample.
@@ -28,4 +33,10 @@ test "only a senior scientist changes the pigments" {
   expect is_allowed("sam", :senior, db => db.pigments.put(id, azurite))
   expect not is_allowed("ann", :analyst, db => db.pigments.put(id, azurite))
   expect not is_allowed("ann", :analyst, db => db.pigments.remove("chalk"))
+}
+
+test "only a senior scientist changes the paintings" {
+  id = each("lemons", "new")
+  expect is_allowed("sam", :senior, db => db.paintings.put(id, painting_of("Pears")))
+  expect not is_allowed("ann", :analyst, db => db.paintings.put(id, painting_of("Pears")))
 }

@@ -4,7 +4,8 @@ import icons { Icon }
 import site
 import ./layout { Layout }
 import ./account_screen
-import ./paintings_screen
+import ./gallery_screen
+import ./painting_screen
 import ./people_screen
 import ./pigments_screen
 import ./reset_screens

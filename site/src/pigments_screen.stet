@@ -72,7 +72,7 @@ view Library(library: List<Pigment>, may_change: Bool, on.edit: Text) {
     is_paged: false,
   )
 
-  <data_table.Search table={@table} label="Search by name or element"/>
+  <data_table.Search table={@table} label="Name or element"/>
   <data_table.Table table={@table} label="Pigments" empty="No pigments have been entered yet.">
     view cell(row, field) {
       match field {

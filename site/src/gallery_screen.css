@@ -1,0 +1,11 @@
+input[type=search] { width: 16rem; max-width: 65% }
+
+.gallery {
+  display: grid; grid-template-columns: repeat(auto-fill, minmax(min(19rem, 100%), 1fr)); gap: 1.5rem;
+  padding: 0; list-style: none;
+}
+.gallery > li { position: relative; margin: 0; padding: 0; overflow: hidden }
+.gallery > li:hover { border-color: var(--ring) }
+.caption { display: grid; gap: 0.4rem; padding: 1rem; overflow-wrap: anywhere }
+h2 a { color: inherit; text-decoration: none }
+h2 a::after { content: ""; position: absolute; inset: 0 }

@@ -1,0 +1,76 @@
+// The first screen, with a card for each painting.
+import icons { Icon }
+import text_search
+import ../../src/account
+import ../../src/paintings { Label }
+import ../../src/studies { Summary }
+import ./layout { Shell }
+import ./painting_forms { NewPaintingDialog }
+
+view GalleryScreen(archived: Bool = false, edit search: Text = "") at "/" in Shell {
+  live summaries = await Server.studies.list(archived)
+  live me = await Server.account.me()
+  live shown = @summaries.filter(summary => is_match(summary.painting.label, @search))
+  var is_adding = false
+
+  <title>"Paintings"</title>
+  <header>
+    <hgroup>
+      <h1>
+        if archived { "Archived paintings" } else { "Paintings" }
+      </h1>
+      <p>"Open one to see which pigments remain possible at each of its spots."</p>
+    </hgroup>
+    if @me.is_senior {
+      <button class="primary" on.click={@is_adding = true}>
+        <Icon name={icons.plus}/>"New painting"
+      </button>
+    }
+  </header>
+  <div class="row">
+    <input
+      type="search"
+      aria-label="Search"
+      placeholder="Title, artist or number"
+      value={edit @search}
+    />
+    if archived {
+      <a class="end" href="/">"Paintings under study"</a>
+    } else {
+      <a class="end" href="/?archived=true">"Archive"</a>
+    }
+  </div>
+  if not @shown.is_empty() {
+    <ul class="gallery">
+      for summary in @shown key summary.painting.id { <Card summary={summary}/> }
+    </ul>
+  } else if not @summaries.is_empty() {
+    <p class="empty">"No painting matches that."</p>
+  } else if archived {
+    <p class="empty">"No painting has been archived."</p>
+  } else {
+    <p class="empty">"No paintings are under study. A senior scientist can add one."</p>
+  }
+  if @is_adding { <NewPaintingDialog on.close={@is_adding = false}/> }
+}
+
+fn is_match(label: Label, search: Str) -> Bool {
+  text_search.contains("{label.title} {label.artist} {label.inventory_number}", search)
+}
+
+// Joins the parts of a label that aren't blank, apart from its title.
+pub fn byline(label: Label) -> Text {
+  parts: List<Text> = [label.artist, label.made, label.inventory_number]
+  parts.filter(part => not part.is_blank()).join(" · ")
+}
+
+view Card(summary: Summary) {
+  live painting = summary.painting
+
+  <li class="card">
+    <div class="caption">
+      <h2><a href="/paintings/{@painting.id}">{@painting.label.title}</a></h2>
+      <p class="muted">{byline(@painting.label)}</p>
+    </div>
+  </li>
+}

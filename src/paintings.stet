@@ -1,0 +1,34 @@
+// What senior scientists do to paintings. studies.stet has the queries that show them.
+import calls { Edit }
+import server/backend { Staff, Tx }
+import ./access
+import ./state { Caption, Painting, State, Title }
+
+// What a museum writes beside a painting.
+pub data Label { title: Title, artist: Caption, made: Caption, inventory_number: Caption }
+
+pub fn Label.new(painting: Painting) -> Label {
+  Painting { title, artist, made, inventory_number, .. } = painting
+  Label { title, artist, made, inventory_number }
+}
+
+export mutation add(_: Staff, edit db: State, edit tx: Tx, label: Label) -> Text {
+  Label { title, artist, made, inventory_number } = label
+  id = tx.new_id()
+  db.paintings.insert(id, Painting { title, artist, made, inventory_number })
+  id
+}
+
+export mutation relabel(staff: Staff, edit db: State, id: Text, change: Edit<Label>) -> Label {
+  saved = access.painting(db, access.senior_viewer(staff), id)
+  label = change.over(Label(saved))
+  Label { title, artist, made, inventory_number } = label
+  db.paintings.put(id, Painting { ..saved, title, artist, made, inventory_number })
+  label
+}
+
+// A painting is never removed, since that would erase other people's findings.
+export mutation set_archived(staff: Staff, edit db: State, id: Text, is_archived: Bool) {
+  saved = access.painting(db, access.senior_viewer(staff), id)
+  db.paintings.put(id, Painting { ..saved, is_archived })
+}

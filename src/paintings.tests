@@ -1,0 +1,64 @@
+import test_tabs { css }
+import server/scenarios { TestClient }
+import ./main { play }
+import ./people { analyst, senior }
+import ./studies
+
+with scenarios
+
+pub fn label_of(title: Str) -> Label {
+  Label { title: Title.of(title) else never, artist: "", made: "", inventory_number: "" }
+}
+
+pub fn add_painting(client: TestClient, title: Str) -> Text {
+  client.send(Server.paintings.add(label_of(title)))
+}
+
+test "a senior scientist adds a painting, corrects its label and archives it" with test_tabs {
+  play(() => {
+    tab = senior("sam").open_tab("/")
+    tab.click("New painting")
+    tab.type("Title", "Lemons")
+    tab.type("Inventory number", "1904.17")
+    tab.click("Add the painting")
+    tab.click("Manage the painting")
+    tab.click("Edit the label")
+    tab.type("Artist", "Clara Peeters")
+    tab.click("Save")
+    expect tab.texts(css("main > header hgroup > *")) == ["Lemons", "Clara Peeters · 1904.17"]
+
+    tab.click("Manage the painting")
+    tab.click("Move to the archive")
+    tab.click("Paintings")
+    expect tab.count(css(".gallery li")) == 0
+    tab.click("Archive")
+    expect tab.texts(css(".gallery h2")) == ["Lemons"]
+  })
+}
+
+test "an analyst finds a painting, and can't add or change one" with test_tabs {
+  play(() => {
+    (sam, ann) = (senior("sam"), analyst("ann"))
+    for title in ["Lemons", "The Harbor", "Café at Night"] { _ = add_painting(sam, title) }
+    tab = ann.open_tab("/")
+    expect tab.texts(css(".gallery h2")) == ["Café at Night", "The Harbor", "Lemons"]
+    tab.type("Search", "cafe")
+    expect tab.texts(css(".gallery h2")) == ["Café at Night"] and not tab.is_visible("New painting")
+    tab.click("Café at Night")
+    expect not tab.is_visible("Manage the painting")
+    expect add_painting(ann, "Pears") fails e and e.kind is :forbidden
+    tab.visit("/paintings/nothing")
+    expect tab.is_visible("There's no such painting.")
+  })
+}
+
+test "the second of two corrections to a label doesn't overwrite the first" {
+  play(() => {
+    (sam, sue) = (senior("sam"), senior("sue"))
+    id = add_painting(sam, "Lemons")
+    _ = sam.send(Server.paintings.relabel(id, Edit.of(label_of("Lemons"), label_of("Limes"))))
+    late = Server.paintings.relabel(id, Edit.of(label_of("Lemons"), label_of("Quinces")))
+    expect sue.send(late) fails e and e.code == "changed_elsewhere"
+    expect sue.send(Server.studies.one(id)).painting.label.title == "Limes"
+  })
+}
