@@ -6,6 +6,7 @@ import ./account { joined, signed_in }
 import ./main { play }
 import ./paintings { add_painting }
 import ./people { analyst, invited, senior }
+import ./photos { tiny_png, upload_of }
 import ./pigments { add_pigment }
 
 // The whole lab shares its work, so this tests the roles. It finds each export by itself, and fails
@@ -32,11 +33,12 @@ test "an analyst can't tell what a colleague's email address is" with scenarios 
 
 // Each lists what a role may use after `except`, so that a route that's added later is refused too.
 const only_for_members = """
-  /_calls/* except /_calls/account/* /_calls/reset/* /_calls/session /_calls/sign_out
+  /photos/* /_calls/* except /_calls/account/* /_calls/reset/* /_calls/session /_calls/sign_out
   """
 
 const only_for_seniors = """
-  /_calls/people/* /_calls/paintings/* /_calls/pigments/* except /_calls/pigments/list
+  /_calls/people/* /_calls/paintings/* /_calls/photos/*
+  /_calls/pigments/* except /_calls/pigments/list
   """
 
 const only_for_admins = """
@@ -53,7 +55,8 @@ fn set_up_users(name: Str) -> Customer {
   signed_out = analyst("old-{name}")
   expect signed_out.post("/_calls/sign_out", "").status() == 204
   _ = add_pigment(sam, PigmentName.of("{name} white") else never, [:lead])
-  _ = add_painting(sam, "Portrait of {name}")
+  painting_id = add_painting(sam, "Portrait of {name}")
+  sam.send(Server.photos.set(painting_id, upload_of(tiny_png())))
 
   Customer {
     people: [copy admin, copy sam, copy ann],

@@ -1,10 +1,12 @@
 // The server's routes.
 import server/backend
 import server/http
+import server/verbs { Verbs }
 import ./account
 import ./account_mail
 import ./paintings
 import ./people
+import ./photos
 import ./pigments
 import ./reset
 import ./state { database }
@@ -22,9 +24,11 @@ pub fn add(edit router: backend.Router) {
   account.add_routes(edit router)
   paintings.add_routes(edit router)
   people.add_routes(edit router)
+  photos.add_routes(edit router)
   pigments.add_routes(edit router)
   reset.add_routes(edit router)
   studies.add_routes(edit router)
+  router.stream("GET /photos/:id", photos.send)
   backend.add_sign_out(edit router, database)
   router.background(() => account_mail.send_codes(database))
   router.background(() => account_mail.send_links(database))

@@ -1,6 +1,7 @@
 // What the server saves, and the rules that it follows. Rows are held in memory, and each change is
 // synced to a log on disk before the reply is sent.
 import unicode
+import server/backend_uploads { SavedFile }
 import server/members
 import server/saved_state
 import server/store
@@ -26,12 +27,16 @@ pub type Title = Text
 
 pub type Caption = Text where it.char_count() <= 100, "Keep this to 100 characters."
 
+// A new photograph gets a new id, so that browsers don't go on showing the old one.
+pub data Photo { id: Text, file: SavedFile }
+
 // `made` is text, since a painting's date is so often "about 1660".
 pub data Painting {
   title: Title,
   artist: Caption,
   made: Caption,
   inventory_number: Caption,
+  photo: Photo? = none,
   is_archived: Bool = false,
 }
 
@@ -60,6 +65,7 @@ pub const store_options: saved_state.Options = saved_state.Options {
 pub State is saved_state.Stored {
   keeps_members = true
   keeps_jobs = true
+  keeps_files = true
   staff_role = Role.senior.rank()  // The lowest rank for an export that takes `Staff`.
 
   // This runs after every change, whichever mutation, job or sign-up made it. If a rule is broken,

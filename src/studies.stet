@@ -4,10 +4,10 @@ import ./access
 import ./paintings { Label }
 import ./state { State }
 
-pub data Painting { key id: Text, label: Label, is_archived: Bool }
+pub data Painting { key id: Text, label: Label, photo_id: Text?, is_archived: Bool }
 
 fn Painting.new(id: Str, saved: state.Painting) -> Painting {
-  Painting { id, label: Label(saved), is_archived: saved.is_archived }
+  Painting { id, label: Label(saved), photo_id: saved.photo?.id, is_archived: saved.is_archived }
 }
 
 pub data Study { painting: Painting }

@@ -6,6 +6,8 @@ input[type=search] { width: 16rem; max-width: 65% }
 }
 .gallery > li { position: relative; margin: 0; padding: 0; overflow: hidden }
 .gallery > li:hover { border-color: var(--ring) }
+.mat { display: grid; height: 15rem; overflow: hidden; background: var(--secondary) }
+.mat > :global(*) { height: 15rem; aspect-ratio: auto; object-fit: cover }
 .caption { display: grid; gap: 0.4rem; padding: 1rem; overflow-wrap: anywhere }
 h2 a { color: inherit; text-decoration: none }
 h2 a::after { content: ""; position: absolute; inset: 0 }

@@ -6,6 +6,7 @@ import ../../src/paintings { Label }
 import ../../src/studies { Summary }
 import ./layout { Shell }
 import ./painting_forms { NewPaintingDialog }
+import ./picture { Photo }
 
 view GalleryScreen(archived: Bool = false, edit search: Text = "") at "/" in Shell {
   live summaries = await Server.studies.list(archived)
@@ -68,6 +69,7 @@ view Card(summary: Summary) {
   live painting = summary.painting
 
   <li class="card">
+    <div class="mat"><Photo painting={@painting}/></div>
     <div class="caption">
       <h2><a href="/paintings/{@painting.id}">{@painting.label.title}</a></h2>
       <p class="muted">{byline(@painting.label)}</p>

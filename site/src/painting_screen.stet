@@ -7,6 +7,7 @@ import ../../src/studies { Painting }
 import ./gallery_screen { byline }
 import ./layout { Shell }
 import ./painting_forms { LabelDialog }
+import ./picture { Photo, PhotoDrop }
 
 view PaintingScreen(id: Text) at "/paintings/{id}" in Shell {
   live study = await Server.studies.one(id)
@@ -22,6 +23,11 @@ view PaintingScreen(id: Text) at "/paintings/{id}" in Shell {
     if @painting.is_archived { <span class="badge">"Archived"</span> }
     if @me.is_senior { <PaintingMenu painting={@painting}/> }
   </header>
+  if @me.is_senior {
+    <PhotoDrop painting={@painting}><Photo painting={@painting}/></PhotoDrop>
+  } else {
+    <Photo painting={@painting}/>
+  }
 }
 
 view PaintingMenu(painting: Painting) {
