@@ -4,7 +4,7 @@ import calls
 import server/backend { Staff, User }
 import ../share/pigment { Pigment }
 import ./roles { Role }
-import ./state { Painting, State }
+import ./state { Painting, Spot, State }
 
 pub fn is_member(rank: Int) -> Bool { rank >= Role.analyst.rank() }
 pub fn is_senior(rank: Int) -> Bool { rank >= Role.senior.rank() }
@@ -52,4 +52,29 @@ pub fn paintings(db: State, _viewer: Viewer) -> List<(Text, Painting)> {
 
 pub fn painting(db: State, _viewer: Viewer, id: Str) -> Painting {
   db.paintings.get(id) else fail calls.not_found("There's no such painting.")
+}
+
+// ## Spots
+
+// Returns the spots that haven't been removed, in order, each with its number.
+pub fn spots(db: State, _viewer: Viewer, painting_id: Str) -> List<(Int, Spot)> {
+  numbered = db.spots.all().under(painting_id).map(row => (row.key().1, row.value()))
+  numbered.filter(((_, saved)) => not saved.is_removed)
+}
+
+pub fn spot(db: State, _viewer: Viewer, painting_id: Str, number: Int) -> Spot {
+  saved = db.spots.get((painting_id, number)) else fail calls.not_found("There's no such spot.")
+  if saved.is_removed { fail calls.not_found("Spot {number} has been removed.") }
+  saved
+}
+
+pub fn Viewer.may_change(self, saved: Spot) -> Bool { @is_senior or saved.marker_id == @id }
+
+pub fn spot_to_change(db: State, viewer: Viewer, painting_id: Str, number: Int) -> Spot {
+  saved = spot(db, viewer, painting_id, number)
+  if not viewer.may_change(saved) {
+    fail calls.forbidden("Only whoever marked this spot, or a senior scientist, can change it.")
+  }
+
+  saved
 }

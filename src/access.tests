@@ -8,6 +8,7 @@ import ./paintings { add_painting }
 import ./people { analyst, invited, senior }
 import ./photos { tiny_png, upload_of }
 import ./pigments { add_pigment }
+import ./spots { mark_spot }
 
 // The whole lab shares its work, so this tests the roles. It finds each export by itself, and fails
 // if anyone can use one that `set_up_users` says they can't.
@@ -57,6 +58,7 @@ fn set_up_users(name: Str) -> Customer {
   _ = add_pigment(sam, PigmentName.of("{name} white") else never, [:lead])
   painting_id = add_painting(sam, "Portrait of {name}")
   sam.send(Server.photos.set(painting_id, upload_of(tiny_png())))
+  _ = mark_spot(ann, painting_id)
 
   Customer {
     people: [copy admin, copy sam, copy ann],

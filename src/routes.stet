@@ -9,6 +9,7 @@ import ./people
 import ./photos
 import ./pigments
 import ./reset
+import ./spots
 import ./state { database }
 import ./studies
 
@@ -27,6 +28,7 @@ pub fn add(edit router: backend.Router) {
   photos.add_routes(edit router)
   pigments.add_routes(edit router)
   reset.add_routes(edit router)
+  spots.add_routes(edit router)
   studies.add_routes(edit router)
   router.stream("GET /photos/:id", photos.send)
   backend.add_sign_out(edit router, database)

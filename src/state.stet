@@ -40,11 +40,27 @@ pub data Painting {
   is_archived: Bool = false,
 }
 
+pub type Description = Text
+  where not it.is_blank() and it.char_count() <= 100, "Describe the spot in up to 100 characters."
+
+// A share of the picture's width or height, from its top left corner.
+pub type Thousandths = Int where 0 <= it <= 1000
+
+// A removed spot keeps its row, so that its number is never given to another.
+pub data Spot {
+  description: Description,
+  across: Thousandths,
+  down: Thousandths,
+  marker_id: Text,
+  is_removed: Bool = false,
+}
+
 pub type State {
   // By user id. Show these to others, and not email addresses.
   pub names: store.Table<Text, UserName> = store.Table(),
   pub pigments: store.Table<Text, Pigment, store.InMemory, PigmentIndexes> = store.Table(),
   pub paintings: store.Table<Text, Painting> = store.Table(),
+  pub spots: store.Table<(Text, Int), Spot> = store.Table(),  // by painting and number
 }
 
 pub State is store.Tables
@@ -69,9 +85,10 @@ pub State is saved_state.Stored {
   staff_role = Role.senior.rank()  // The lowest rank for an export that takes `Staff`.
 
   // This runs after every change, whichever mutation, job or sign-up made it. If a rule is broken,
-  // nothing is saved.
+  // nothing is saved. `proved require` has `stet prove` show that no mutation ever breaks it.
   fn rules(before: State, after: State, edit tx: saved_state.Tx) {
-    State { names, pigments, paintings } = after
+    State { names, pigments, paintings, spots } = after
+    is_member = tx.role >= Role.analyst.rank()
     is_senior = tx.role >= Role.senior.rank()
 
     only_own_name = names.all_changes(before.names, (member_id, _, _) => member_id == tx.user_id)
@@ -82,5 +99,34 @@ pub State is saved_state.Stored {
     kept_by_senior =
       tx.keeps_rule("only a senior scientist changes pigments and paintings", by_senior)
     proved require kept_by_senior
+
+    by_member = spots.all_changes(before.spots, (_, _, _) => is_member)
+    kept_by_member = tx.keeps_rule("nobody outside the lab changes its work", by_member)
+    proved require kept_by_member
+
+    by_marker = spots.all_old_rows(before.spots, spot => spot.marker_id == tx.user_id or is_senior)
+      and spots.all_new_values(before.spots, spot => spot.marker_id, id => id == tx.user_id)
+    kept_by_marker =
+      tx.keeps_rule("only its marker or a senior scientist changes a spot", by_marker)
+    proved require kept_by_marker
+
+    numbers_last = spots.all_changes(before.spots, (_, old_spot, new_spot) => {
+      new_spot is not none and old_spot?.is_removed != true
+    })
+
+    kept_numbers = tx.keeps_rule("a spot's number is never used again", numbers_last)
+    proved require kept_numbers
+  }
+
+  // These are proved too, and a release tests them on the rows that it starts with.
+  fn invariants(before: State, after: State, edit checks: saved_state.Checks) {
+    State { paintings, spots, .. } = after
+
+    on_a_painting = spots.all_changes(
+      before.spots,
+      ((id, _), old_spot, _) => old_spot is not none or paintings.has(id),
+    ) and paintings.all_changes(before.paintings, (_, _, painting) => painting is not none)
+    kept_on_a_painting = checks.keeps_rule("every spot is on a painting", on_a_painting)
+    proved require kept_on_a_painting
   }
 }

@@ -6,7 +6,15 @@ fn sample_state() -> State {
   var sample = State {}
   sample.pigments.insert("chalk", details_of("Chalk", [:calcium]).to_saved())
   sample.paintings.insert("lemons", painting_of("Lemons"))
+  for number in 1..=3 {
+    sample.spots.insert(("lemons", number), spot_by("ann", is_removed: number == 3))
+  }
+
   sample
+}
+
+fn spot_by(marker_id: Str, is_removed: Bool = false) -> Spot {
+  Spot { description: "Sky", across: 0, down: 0, marker_id, is_removed }
 }
 
 fn painting_of(title: Title) -> Painting {
@@ -39,4 +47,24 @@ test "only a senior scientist changes the paintings" {
   id = each("lemons", "new")
   expect is_allowed("sam", :senior, db => db.paintings.put(id, painting_of("Pears")))
   expect not is_allowed("ann", :analyst, db => db.paintings.put(id, painting_of("Pears")))
+}
+
+test "a spot is marked in a member's own name, on a painting" {
+  expect is_allowed("bo", :analyst, db => db.spots.put(("lemons", 4), spot_by("bo")))
+  expect not is_allowed("bo", :newcomer, db => db.spots.put(("lemons", 4), spot_by("bo")))
+  expect not is_allowed("bo", :admin, db => db.spots.put(("lemons", 4), spot_by("ann")))
+  expect not is_allowed("bo", :analyst, db => db.spots.put(("pears", 1), spot_by("bo")))
+  expect not is_allowed("sam", :admin, db => db.paintings.remove("lemons"))
+}
+
+test "only its marker or a senior scientist changes a spot" {
+  removed = spot_by("ann", is_removed: true)
+  expect is_allowed("ann", :analyst, db => db.spots.put(("lemons", 2), removed))
+  expect is_allowed("sam", :senior, db => db.spots.put(("lemons", 2), removed))
+  expect not is_allowed("bo", :analyst, db => db.spots.put(("lemons", 2), removed))
+}
+
+test "a spot's number is never used again" {
+  expect not is_allowed("ann", :admin, db => db.spots.remove(("lemons", each(2, 3))))
+  expect not is_allowed("ann", :admin, db => db.spots.put(("lemons", 3), spot_by("ann")))
 }

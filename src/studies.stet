@@ -2,6 +2,7 @@
 import server/backend { User }
 import ./access
 import ./paintings { Label }
+import ./spots
 import ./state { State }
 
 pub data Painting { key id: Text, label: Label, photo_id: Text?, is_archived: Bool }
@@ -10,14 +11,23 @@ fn Painting.new(id: Str, saved: state.Painting) -> Painting {
   Painting { id, label: Label(saved), photo_id: saved.photo?.id, is_archived: saved.is_archived }
 }
 
-pub data Study { painting: Painting }
+pub data Spot { key number: Int, details: spots.Details, may_change: Bool }
+
+pub data Study { painting: Painting, spots: List<Spot> }
 
 // A study's card in the gallery.
 pub data Summary { painting: Painting }
 
 export query one(user: User, db: State, painting_id: Text) -> Study {
-  saved = access.painting(db, access.viewer(user), painting_id)
-  Study { painting: Painting(painting_id, saved) }
+  viewer = access.viewer(user)
+  Study {
+    painting: Painting(painting_id, access.painting(db, viewer, painting_id)),
+    spots: access.spots(db, viewer, painting_id).map(((number, saved)) => Spot {
+      number,
+      details: spots.Details(saved),
+      may_change: viewer.may_change(saved),
+    }),
+  }
 }
 
 export query list(user: User, db: State, is_archived: Bool) -> List<Summary> {

@@ -1,0 +1,66 @@
+import tasks
+import server/scenarios { TestClient }
+import ./main { play }
+import ./paintings { add_painting }
+import ./people { analyst, senior }
+import ./studies
+
+with scenarios
+
+pub fn middle(description: Description) -> Details {
+  Details { description, across: 500, down: 500 }
+}
+
+pub fn mark_spot(client: TestClient, painting_id: Str, description: Description = "Sky") -> Int {
+  client.send(Server.spots.mark(painting_id, middle(description)))
+}
+
+fn numbers(client: TestClient, painting_id: Str) -> List<Int> {
+  client.send(Server.studies.one(painting_id)).spots.map(spot => spot.number)
+}
+
+test "spots that are marked at once get different numbers, counted for each painting" {
+  play(() => {
+    sam = senior("sam")
+    (lemons, harbor) = (add_painting(sam, "Lemons"), add_painting(sam, "Harbor"))
+    analysts = ["ann", "bo", "cy"].map(name => analyst(name))
+    simulate(only: [], () => {
+      expect tasks.map_index(3, i => mark_spot(analysts[i], lemons)).sorted() == [1, 2, 3]
+    })
+
+    expect mark_spot(sam, harbor) == 1
+    expect mark_spot(sam, "nothing") fails e and e.message == "There's no such painting."
+  })
+}
+
+test "a removed spot's number isn't used again" {
+  play(() => {
+    sam = senior("sam")
+    id = add_painting(sam, "Lemons")
+    (_, second) = (mark_spot(sam, id), mark_spot(sam, id))
+    sam.send(Server.spots.remove(id, second, Seen.of(middle("Sky"))))
+    expect mark_spot(sam, id) == 3 and numbers(sam, id) == [1, 3]
+    expect sam.send(Server.spots.correct(id, 2, Edit.of(middle("Sky"), middle("Sea")))) fails e
+      and e.message == "Spot 2 has been removed."
+  })
+}
+
+test "a spot is changed only by whoever marked it or a senior scientist, as they last saw it" {
+  play(() => {
+    (sam, ann, bo) = (senior("sam"), analyst("ann"), analyst("bo"))
+    id = add_painting(sam, "Lemons")
+    _ = mark_spot(ann, id)
+    offers =
+      [copy sam, copy ann, copy bo].map(it => it.send(Server.studies.one(id)).spots[0].may_change)
+    expect offers == [true, true, false]
+
+    correction = Server.spots.correct(id, 1, Edit.of(middle("Sky"), middle("Sea")))
+    removal = Server.spots.remove(id, 1, Seen.of(middle("Sky")))
+    expect bo.send(correction) fails e and e.kind is :forbidden
+    expect bo.send(removal) fails e and e.kind is :forbidden
+    _ = sam.send(correction)
+    expect ann.send(removal) fails e and e.code == "changed_elsewhere"
+    ann.send(Server.spots.remove(id, 1, Seen.of(middle("Sea"))))
+    expect numbers(bo, id).is_empty()
+  })
+}
