@@ -2,9 +2,11 @@
 // test the user themselves.
 import calls
 import server/backend { Staff, User }
+import server/private_rows { Private }
 import ../share/pigment { Pigment }
+import ../share/reasoning { Report }
 import ./roles { Role }
-import ./state { Painting, Spot, State }
+import ./state { Finding, FindingKey, Painting, Spot, State }
 
 pub fn is_member(rank: Int) -> Bool { rank >= Role.analyst.rank() }
 pub fn is_senior(rank: Int) -> Bool { rank >= Role.senior.rank() }
@@ -77,4 +79,34 @@ pub fn spot_to_change(db: State, viewer: Viewer, painting_id: Str, number: Int) 
   }
 
   saved
+}
+
+// ## Findings
+
+// A finding as the record has it.
+pub data Entry { id: Text, analyst_id: Text, finding: Finding, withdrawn_at: Moment? }
+
+pub fn Entry.report(self) -> Report {
+  Report { element: @finding.element, outcome: @finding.outcome }
+}
+
+// Returns a spot's findings, oldest first. The lab pools them, so any Viewer may read them all.
+pub fn entries(db: State, _viewer: Viewer, painting_id: Str, number: Int) -> List<Entry> {
+  db.findings.all().under((painting_id, number)).map(row => {
+    (key, stored) = (row.key(), row.value())
+    finding = stored.read(private_rows.read_as(stored.owner)) else panic("it's read as its owner")
+    Entry { id: key.2, analyst_id: stored.owner, finding, withdrawn_at: db.withdrawals.get(key) }
+  })
+}
+
+// Seniority makes no difference here.
+pub fn Viewer.may_withdraw(self, analyst_id: Str) -> Bool { analyst_id == @id }
+
+pub fn check_may_withdraw(db: State, viewer: Viewer, key: FindingKey) {
+  claim succeeds == (db.findings.row(key)?.owner == viewer.id)
+
+  stored = db.findings.get(key) else fail calls.not_found("There's no such finding.")
+  if not viewer.may_withdraw(stored.owner) {
+    fail calls.forbidden("Only the analyst who reported a finding can withdraw it.")
+  }
 }

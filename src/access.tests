@@ -2,7 +2,9 @@ import server/access_test { Customer }
 import server/scenarios { anonymous }
 import server/two_worlds
 import ../share/pigment { PigmentName }
+import ../share/reasoning { reports_of }
 import ./account { joined, signed_in }
+import ./findings { reporting }
 import ./main { play }
 import ./paintings { add_painting }
 import ./people { analyst, invited, senior }
@@ -58,6 +60,7 @@ fn set_up_users(name: Str) -> Customer {
   _ = add_pigment(sam, PigmentName.of("{name} white") else never, [:lead])
   painting_id = add_painting(sam, "Portrait of {name}")
   sam.send(Server.photos.set(painting_id, upload_of(tiny_png())))
+  ann.send(reporting(painting_id, reports_of(found: [:lead]), at: mark_spot(ann, painting_id)))
   _ = mark_spot(ann, painting_id)
 
   Customer {

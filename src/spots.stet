@@ -52,5 +52,9 @@ export mutation remove(
 ) {
   saved = access.spot_to_change(db, access.viewer(user), painting_id, number)
   seen.check_unchanged(Details(saved))
+  if db.findings.count_under((painting_id, number)) > 0 {
+    fail calls.invalid("Spot {number} has findings, so it stays in the record.")
+  }
+
   db.spots.put((painting_id, number), Spot { ..saved, is_removed: true })
 }

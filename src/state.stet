@@ -3,9 +3,13 @@
 import unicode
 import server/backend_uploads { SavedFile }
 import server/members
+import server/private_rows { Private }
 import server/saved_state
 import server/store
+import ../share/elements { Element }
+import ../share/instruments { Instrument }
 import ../share/pigment { Color, Composition, Formula, PigmentName }
+import ../share/reasoning { Outcome }
 import ./roles { Role }
 
 // A form shows the message that follows each `where`.
@@ -55,12 +59,30 @@ pub data Spot {
   is_removed: Bool = false,
 }
 
+pub type Note = Text where it.char_count() <= 500, "Keep the note to 500 characters."
+
+pub data Finding {
+  element: Element,
+  outcome: Outcome,
+  instrument: Instrument,
+  note: Note,
+  reported_at: Moment,
+}
+
+// The painting's id, the spot's number and the finding's own id.
+pub type FindingKey = (Text, Int, Text)
+
 pub type State {
   // By user id. Show these to others, and not email addresses.
   pub names: store.Table<Text, UserName> = store.Table(),
   pub pigments: store.Table<Text, Pigment, store.InMemory, PigmentIndexes> = store.Table(),
   pub paintings: store.Table<Text, Painting> = store.Table(),
   pub spots: store.Table<(Text, Int), Spot> = store.Table(),  // by painting and number
+
+  // An unpublished finding can question a painting's authenticity, so these are private. Each
+  // row's owner is the analyst who reported it.
+  pub findings: store.Table<FindingKey, Private<Finding>> = store.Table(),
+  pub withdrawals: store.Table<FindingKey, Moment> = store.Table(),
 }
 
 pub State is store.Tables
@@ -87,7 +109,7 @@ pub State is saved_state.Stored {
   // This runs after every change, whichever mutation, job or sign-up made it. If a rule is broken,
   // nothing is saved. `proved require` has `stet prove` show that no mutation ever breaks it.
   fn rules(before: State, after: State, edit tx: saved_state.Tx) {
-    State { names, pigments, paintings, spots } = after
+    State { names, pigments, paintings, spots, findings, withdrawals } = after
     is_member = tx.role >= Role.analyst.rank()
     is_senior = tx.role >= Role.senior.rank()
 
@@ -101,6 +123,8 @@ pub State is saved_state.Stored {
     proved require kept_by_senior
 
     by_member = spots.all_changes(before.spots, (_, _, _) => is_member)
+      and findings.all_changes(before.findings, (_, _, _) => is_member)
+      and withdrawals.all_changes(before.withdrawals, (_, _, _) => is_member)
     kept_by_member = tx.keeps_rule("nobody outside the lab changes its work", by_member)
     proved require kept_by_member
 
@@ -116,11 +140,27 @@ pub State is saved_state.Stored {
 
     kept_numbers = tx.keeps_rule("a spot's number is never used again", numbers_last)
     proved require kept_numbers
+
+    in_own_name = findings.all_new_values(before.findings, row => row.owner, id => id == tx.user_id)
+    kept_own_name = tx.keeps_rule("nobody reports a finding in someone else's name", in_own_name)
+    proved require kept_own_name
+
+    own_finding = withdrawals.all_changes(before.withdrawals, (key, _, _) => {
+      findings.get(key)?.owner == tx.user_id
+    })
+
+    kept_own_finding = tx.keeps_rule("only its analyst withdraws a finding", own_finding)
+    proved require kept_own_finding
+
+    only_added = findings.all_old_rows(before.findings, _ => false)
+      and withdrawals.all_old_rows(before.withdrawals, _ => false)
+    kept_record = tx.keeps_rule("the record of findings is never edited or erased", only_added)
+    proved require kept_record
   }
 
   // These are proved too, and a release tests them on the rows that it starts with.
   fn invariants(before: State, after: State, edit checks: saved_state.Checks) {
-    State { paintings, spots, .. } = after
+    State { paintings, spots, findings, .. } = after
 
     on_a_painting = spots.all_changes(
       before.spots,
@@ -128,5 +168,15 @@ pub State is saved_state.Stored {
     ) and paintings.all_changes(before.paintings, (_, _, painting) => painting is not none)
     kept_on_a_painting = checks.keeps_rule("every spot is on a painting", on_a_painting)
     proved require kept_on_a_painting
+
+    at_a_spot = findings.all_changes(before.findings, ((id, number, _), _, _) => {
+      spots.get((id, number))?.is_removed == false
+    })
+      and spots.all_changes(before.spots, (key, _, spot) => {
+        spot?.is_removed == false or findings.count_under(key) == 0
+      })
+
+    kept_at_a_spot = checks.keeps_rule("every finding is at a spot", at_a_spot)
+    proved require kept_at_a_spot
   }
 }

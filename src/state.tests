@@ -2,6 +2,7 @@
 // would notice if a rule were weakened or removed.
 import ./pigments { details_of }
 
+// Ann has marked three spots. She has two findings at the first, and has removed the third.
 fn sample_state() -> State {
   var sample = State {}
   sample.pigments.insert("chalk", details_of("Chalk", [:calcium]).to_saved())
@@ -10,7 +11,22 @@ fn sample_state() -> State {
     sample.spots.insert(("lemons", number), spot_by("ann", is_removed: number == 3))
   }
 
+  sample.findings.insert(key_of("standing"), finding_by("ann"))
+  sample.findings.insert(key_of("withdrawn"), finding_by("ann"))
+  sample.withdrawals.insert(key_of("withdrawn"), Moment.epoch())
   sample
+}
+
+fn key_of(id: Str, spot: Int = 1) -> FindingKey { ("lemons", spot, id) }
+
+fn finding_by(analyst_id: Str, outcome: Outcome = :found) -> Private<Finding> {
+  Private(analyst_id, Finding {
+    element: :tin,
+    outcome,
+    instrument: :xrf,
+    note: "",
+    reported_at: Moment.epoch(),
+  })
 }
 
 fn spot_by(marker_id: Str, is_removed: Bool = false) -> Spot {
@@ -67,4 +83,31 @@ test "only its marker or a senior scientist changes a spot" {
 test "a spot's number is never used again" {
   expect not is_allowed("ann", :admin, db => db.spots.remove(("lemons", each(2, 3))))
   expect not is_allowed("ann", :admin, db => db.spots.put(("lemons", 3), spot_by("ann")))
+}
+
+test "a finding is reported by a member, in their own name" {
+  expect is_allowed("bo", :analyst, db => db.findings.put(key_of("new"), finding_by("bo")))
+  expect not is_allowed("bo", :newcomer, db => db.findings.put(key_of("new"), finding_by("bo")))
+  expect not is_allowed("bo", :admin, db => db.findings.put(key_of("new"), finding_by("ann")))
+}
+
+test "only its analyst withdraws a finding" {
+  (key, now) = (key_of("standing"), Moment.epoch())
+  expect is_allowed("ann", :analyst, db => db.withdrawals.put(key, now))
+  expect not is_allowed("ann", :newcomer, db => db.withdrawals.put(key, now))
+  expect not is_allowed("bo", each(:analyst, :admin), db => db.withdrawals.put(key, now))
+}
+
+test "the record of findings is never edited or erased" {
+  expect not is_allowed("ann", :admin, db => db.findings.remove(key_of("standing")))
+  expect not is_allowed("ann", :admin, db => db.withdrawals.remove(key_of("withdrawn")))
+  edited = finding_by("ann", outcome: :absent)
+  expect not is_allowed("ann", :admin, db => db.findings.put(key_of("standing"), edited))
+}
+
+test "every finding is at a spot" {
+  nowhere = key_of("new", spot: each(3, 4))
+  expect not is_allowed("ann", :admin, db => db.findings.put(nowhere, finding_by("ann")))
+  removed = spot_by("ann", is_removed: true)
+  expect not is_allowed("ann", :admin, db => db.spots.put(("lemons", 1), removed))
 }

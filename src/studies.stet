@@ -1,6 +1,8 @@
 // A study is a painting, with all that the lab has learned of it.
 import server/backend { User }
+import ../share/reasoning { Report }
 import ./access
+import ./findings
 import ./paintings { Label }
 import ./spots
 import ./state { State }
@@ -11,7 +13,8 @@ fn Painting.new(id: Str, saved: state.Painting) -> Painting {
   Painting { id, label: Label(saved), photo_id: saved.photo?.id, is_archived: saved.is_archived }
 }
 
-pub data Spot { key number: Int, details: spots.Details, may_change: Bool }
+// `reports` has only the findings that stand.
+pub data Spot { key number: Int, details: spots.Details, reports: List<Report>, may_change: Bool }
 
 pub data Study { painting: Painting, spots: List<Spot> }
 
@@ -25,6 +28,7 @@ export query one(user: User, db: State, painting_id: Text) -> Study {
     spots: access.spots(db, viewer, painting_id).map(((number, saved)) => Spot {
       number,
       details: spots.Details(saved),
+      reports: findings.standing_reports(access.entries(db, viewer, painting_id, number)),
       may_change: viewer.may_change(saved),
     }),
   }

@@ -1,0 +1,107 @@
+// What analysts report at a spot. A finding is never edited: a wrong one is withdrawn, and stays in
+// the record.
+import calls
+import server/backend { Tx, User }
+import server/private_rows { Private }
+import ../share/elements { Element }
+import ../share/instruments { Instrument }
+import ../share/reasoning { Outcome, Report }
+import ./access { Entry }
+import ./account
+import ./state { Note, State }
+
+// What one analyst learned from one instrument.
+pub data Measurement { instrument: Instrument, reports: Reports, note: Note }
+
+pub type Reports = List<Report>
+  where not it.is_empty() and Set.of(it.map(report => report.element)).size == it.size,
+    "Mark at least one element, and none twice."
+
+pub data Finding {
+  key id: Text,
+  element: Element,
+  outcome: Outcome,
+  instrument: Instrument,
+  note: Text,
+  analyst: Text,
+  reported_at: Moment,
+  withdrawn_at: Moment?,
+  may_withdraw: Bool,
+}
+
+// Gives the newest first.
+export query list(user: User, db: State, painting_id: Text, number: Int) -> List<Finding> {
+  viewer = access.viewer(user)
+  _ = access.spot(db, viewer, painting_id, number)
+  access.entries(db, viewer, painting_id, number).reversed().map(entry => Finding {
+    id: entry.id,
+    element: entry.finding.element,
+    outcome: entry.finding.outcome,
+    instrument: entry.finding.instrument,
+    note: entry.finding.note,
+    analyst: account.name_of(db, entry.analyst_id),
+    reported_at: entry.finding.reported_at,
+    withdrawn_at: entry.withdrawn_at,
+    may_withdraw: viewer.may_withdraw(entry.analyst_id) and entry.withdrawn_at is none,
+  })
+}
+
+// Returns what the reasoning goes by, which leaves out whatever has been withdrawn.
+pub fn standing_reports(entries: [Entry]) -> List<Report> {
+  claim every report: Report {
+    result.has(report)
+      == any entry in entries { entry.withdrawn_at is none and entry.report() == report }
+  }
+
+  entries.filter(entry => entry.withdrawn_at is none).map(entry => entry.report())
+}
+
+export mutation report(
+  user: User,
+  edit db: State,
+  edit tx: Tx,
+  painting_id: Text,
+  number: Int,
+  measurement: Measurement,
+) {
+  viewer = access.viewer(user)
+  _ = access.spot(db, viewer, painting_id, number)
+  check_is_new(access.entries(db, viewer, painting_id, number), user.id, measurement)
+  add(edit db, edit tx, painting_id, number, measurement)
+}
+
+// A repeat adds nothing, and would go on counting after the analyst had withdrawn the first.
+fn check_is_new(entries: [Entry], analyst_id: Str, measurement: Measurement) {
+  for entry in entries {
+    if entry.analyst_id == analyst_id
+        and entry.withdrawn_at is none
+        and entry.finding.instrument == measurement.instrument
+        and measurement.reports.has(entry.report()) {
+      element = entry.finding.element.name
+      fail calls.invalid("You've already reported that result for {element} from this instrument.")
+    }
+  }
+}
+
+pub fn add(edit db: State, edit tx: Tx, painting_id: Str, number: Int, measurement: Measurement) {
+  Measurement { instrument, reports, note } = measurement
+  for each_report in reports {
+    Report { element, outcome } = each_report
+    finding = state.Finding { element, outcome, instrument, note, reported_at: tx.now }
+    db.findings.insert((painting_id, number, tx.new_id()), Private(tx.user_id, finding))
+  }
+}
+
+// A finding can't change, so its id is enough to say which one the analyst was looking at.
+export mutation withdraw(
+  user: User,
+  edit db: State,
+  edit tx: Tx,
+  painting_id: Text,
+  number: Int,
+  id: Text,
+) {
+  key = (painting_id, number, id)
+  access.check_may_withdraw(db, access.viewer(user), key)
+  if not db.withdrawals.has(key) { db.withdrawals.insert(key, tx.now) }
+}

@@ -1,0 +1,156 @@
+import calls { ExportCall, Seen }
+import tasks
+import server/scenarios { TestClient, anonymous, kill, start }
+import server/two_worlds
+import ../share/reasoning { reports_of }
+import ./account { joined, signed_in }
+import ./main { play }
+import ./paintings { add_painting }
+import ./people { analyst, senior }
+import ./spots { mark_spot, middle }
+import ./studies
+
+with scenarios
+
+// Returns the id of a painting that has a spot 1.
+pub fn painting_with_spot(client: TestClient) -> Text {
+  id = add_painting(client, "Lemons")
+  _ = mark_spot(client, id)
+  id
+}
+
+pub fn reporting(
+  id: Str,
+  reports: [Report],
+  instrument: Instrument = :xrf,
+  at: Int = 1,
+) -> ExportCall<()> {
+  batch = Reports.of(reports) else panic("a test reports each element once")
+  Server.findings.report(id, at, Measurement { instrument, reports: batch, note: "" })
+}
+
+fn standing(client: TestClient, id: Str) -> List<Report> {
+  copy client.send(Server.studies.one(id)).spots[0].reports
+}
+
+fn newest(client: TestClient, id: Str) -> Finding {
+  copy client.send(Server.findings.list(id, 1))[0]
+}
+
+test "nobody but its analyst can withdraw a finding, not even an admin" {
+  play(() => {
+    (sam, ann) = (senior("sam"), analyst("ann"))
+    id = painting_with_spot(sam)
+    ann.send(reporting(id, reports_of(absent: [:tin])))
+    withdrawal = Server.findings.withdraw(id, 1, newest(ann, id).id)
+    for other in [analyst("bo"), sam, signed_in("admin")] {
+      expect not newest(other, id).may_withdraw
+      expect other.send(withdrawal) fails e
+        and e.message == "Only the analyst who reported a finding can withdraw it."
+    }
+
+    expect newest(ann, id).may_withdraw and standing(ann, id) == reports_of(absent: [:tin])
+    ann.send(withdrawal)
+    expect standing(ann, id).is_empty()
+
+    // It stays in the record, and a second press on an old screen changes nothing.
+    withdrawn = newest(ann, id)
+    expect withdrawn.withdrawn_at is not none and not withdrawn.may_withdraw
+    ann.send(withdrawal)
+    expect newest(ann, id) == withdrawn
+  })
+}
+
+test "opposing findings that arrive at once are both kept" {
+  play(() => {
+    id = painting_with_spot(senior("sam"))
+    analysts = [analyst("ann"), analyst("bo")]
+    sides = [reports_of(found: [:tin]), reports_of(absent: [:tin])]
+    simulate(only: [], () => {
+      _ = tasks.map_index(2, i => analysts[i].post_call(reporting(id, sides[i])))
+      expect reasoning.verdict(standing(analysts[0], id), :tin) is :undecided
+    })
+  })
+}
+
+test "an analyst can't repeat a finding that stands, and none of that measurement is saved" {
+  play(() => {
+    (sam, ann) = (senior("sam"), analyst("ann"))
+    id = painting_with_spot(sam)
+    tin = reports_of(found: [:tin])
+    ann.send(reporting(id, tin))
+    expect ann.send(reporting(id, reports_of(found: [:lead, :tin]))) fails e
+      and e.message == "You've already reported that result for tin from this instrument."
+    expect standing(ann, id) == tin
+
+    ann.send(Server.findings.withdraw(id, 1, newest(ann, id).id))
+    ann.send(reporting(id, tin))
+    ann.send(reporting(id, tin, instrument: :sem_eds))
+    sam.send(reporting(id, tin))
+    expect standing(ann, id).size == 3
+  })
+}
+
+test "a measurement has at least one element, and none twice" {
+  expect Reports.of([]) is none
+  expect Reports.of(reports_of(found: [:tin], absent: [:tin])) is none
+}
+
+test "findings stay with their own spot and painting" {
+  play(() => {
+    sam = senior("sam")
+    (first, second) = (painting_with_spot(sam), painting_with_spot(sam))
+    sam.send(reporting(first, reports_of(found: [:tin]), at: mark_spot(sam, first)))
+    expect standing(sam, first).is_empty() and standing(sam, second).is_empty()
+    expect sam.send(reporting(second, reports_of(found: [:tin]), at: 2)) fails e
+      and e.message == "There's no such spot."
+  })
+}
+
+test "if a report races the removal of its spot, just one of them succeeds" {
+  play(() => {
+    (sam, ann) = (senior("sam"), analyst("ann"))
+    id = painting_with_spot(sam)
+    removal = Server.spots.remove(id, 1, Seen.of(middle("Sky")))
+    simulate(only: [], () => {
+      replies = tasks.map_index(2, i => {
+        if i == 0 {
+          sam.post_call(removal)
+        } else {
+          ann.post_call(reporting(id, reports_of(found: [:tin])))
+        }
+      })
+
+      expect replies.count(reply => reply.status() == 200) == 1
+      expect replies[0].contains("has findings") or replies[1].contains("Spot 1 has been removed.")
+    })
+  })
+}
+
+test "a measurement is saved once, even if the server crashes or its disk fails" {
+  play(() => {
+    id = painting_with_spot(senior("sam"))
+    ann = analyst("ann")
+    reports = reports_of(found: [:lead], absent: [:tin])
+    same_call = ann.with_header("idempotency-key", "first")
+    _ = simulate(() => same_call.post_call(reporting(id, reports)))
+    same_call.send(reporting(id, reports))
+    kill()
+    start([])
+    expect standing(ann, id) == reports
+  })
+}
+
+test "nobody outside the lab can tell what has been found" {
+  set_time_limit(5m)
+  two_worlds.run(play, worlds => {
+    (sam, nell) = (senior("sam"), joined("nell"))
+    id = painting_with_spot(sam)
+    _ = worlds.secretly_either(
+      owner: sam,
+      outsiders: [nell, anonymous()],
+      () => sam.post_call(reporting(id, reports_of(found: [:titanium]))),
+      () => sam.post_call(reporting(id, reports_of(absent: [:lead]))),
+    )
+  })
+}
