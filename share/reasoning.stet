@@ -8,6 +8,16 @@ pub type Outcome = found | absent | not_testable
 
 pub data Report { element: Element, outcome: Outcome }
 
+pub fn reports_of(
+  found: [Element] = [],
+  absent: [Element] = [],
+  not_testable: [Element] = [],
+) -> List<Report> {
+  found.map(element => Report { element, outcome: :found })
+    + absent.map(element => Report { element, outcome: :absent })
+    + not_testable.map(element => Report { element, outcome: :not_testable })
+}
+
 // What all the reports of an element come to.
 pub type Verdict = found | undecided | absent | not_testable | untested
 

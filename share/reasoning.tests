@@ -14,16 +14,6 @@ pub fn palette() -> List<Pigment> {
   ]
 }
 
-pub fn reports_of(
-  found: [Element] = [],
-  absent: [Element] = [],
-  not_testable: [Element] = [],
-) -> List<Report> {
-  found.map(element => Report { element, outcome: :found })
-    + absent.map(element => Report { element, outcome: :absent })
-    + not_testable.map(element => Report { element, outcome: :not_testable })
-}
-
 pub fn ids(pigments: [Pigment]) -> List<Text> { pigments.map(pigment => copy pigment.id) }
 
 test "one opposing report leaves an element undecided, and 'not testable' opposes nothing" {

@@ -40,7 +40,7 @@ const only_for_members = """
   """
 
 const only_for_seniors = """
-  /_calls/people/* /_calls/paintings/* /_calls/photos/*
+  /_calls/example/* /_calls/people/* /_calls/paintings/* /_calls/photos/*
   /_calls/pigments/* except /_calls/pigments/list
   """
 

@@ -4,6 +4,7 @@ import server/http
 import server/verbs { Verbs }
 import ./account
 import ./account_mail
+import ./example
 import ./findings
 import ./paintings
 import ./people
@@ -24,6 +25,7 @@ pub fn config() -> http.Config {
 // A file's add_routes serves its queries and mutations.
 pub fn add(edit router: backend.Router) {
   account.add_routes(edit router)
+  example.add_routes(edit router)
   findings.add_routes(edit router)
   paintings.add_routes(edit router)
   people.add_routes(edit router)

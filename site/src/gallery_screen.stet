@@ -1,7 +1,9 @@
 // The first screen, with a card for each painting.
 import icons { Icon }
+import router
 import text_search
 import ../../src/account
+import ../../src/example
 import ../../src/paintings { Label }
 import ../../src/studies { Summary }
 import ./layout { Shell }
@@ -50,9 +52,32 @@ view GalleryScreen(archived: Bool = false, edit search: Text = "") at "/" in She
   } else if archived {
     <p class="empty">"No painting has been archived."</p>
   } else {
-    <p class="empty">"No paintings are under study. A senior scientist can add one."</p>
+    <NothingYet is_senior={@me.is_senior}/>
   }
   if @is_adding { <NewPaintingDialog on.close={@is_adding = false}/> }
+}
+
+view NothingYet(is_senior: Bool) {
+  <div class="empty">
+    <Icon name={icons.microscope}/>
+    <h2>"No paintings are under study"</h2>
+    if is_senior {
+      <p>
+        "Enter your " <a href="/pigments">"candidate pigments"</a>
+        " and add a painting. Or look around first in an invented example, which also adds the common pigments to the library."
+      </p>
+      <button
+        on.click={
+          id = await Server.example.load()
+          router.push("/paintings/{id}")
+        }
+      >
+        "Load an example"
+      </button>
+    } else {
+      <p>"A senior scientist can add one, and then you can mark spots on it."</p>
+    }
+  </div>
 }
 
 fn is_match(label: Label, search: Str) -> Bool {

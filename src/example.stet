@@ -1,0 +1,141 @@
+// A worked example, for a lab that wants to look around before it enters work of its own. The
+// painting and its findings are invented.
+import calls
+import server/backend { After, Staff, Tx }
+import server/backend_uploads { SavedFile }
+import ../share/elements { Element }
+import ../share/instruments { Instrument }
+import ../share/reasoning { Report }
+import ./findings { Measurement, Reports }
+import ./pigments
+import ./spots
+import ./state { Description, Note, Painting, Photo, State, Thousandths }
+
+const picture: [u8] = embed "example.jpg"
+
+// Returns the painting's id. Nobody reports in another's name, so the findings are the caller's.
+export mutation load(_: Staff) -> After<Example, Text> {
+  After(Example {
+    photo: calls.Upload {
+      client_file_name: "example.jpg",
+      client_content_type: "image/jpeg",
+      bytes: picture,
+    },
+  })
+}
+
+data Example { photo: calls.Upload<100_000> }
+
+Example is backend_uploads.Change {
+  fn save(self, _: Staff, edit db: State, edit tx: Tx, file: SavedFile) -> Text {
+    _ = pigments.add_missing_common(edit db, edit tx)
+    id = tx.new_id()
+    painting = Painting {
+      title: "Still Life with Lemons and a Jug",
+      artist: "An invented example",
+      made: "About 1660",
+      inventory_number: "",
+      photo: Photo { id: tx.new_id(), file },
+    }
+
+    db.paintings.insert(id, painting)
+    for sample in samples() {
+      number = spots.add(edit db, tx, id, sample.spot)
+      for measurement in sample.measurements {
+        findings.add(edit db, edit tx, id, number, measurement)
+      }
+    }
+
+    id
+  }
+}
+
+data Sample { spot: spots.Details, measurements: List<Measurement> }
+
+fn samples() -> List<Sample> { [lemon(), cloth(), cherry(), leaf(), retouching(), wall()] }
+
+fn lemon() -> Sample {
+  sample("Highlight on the left lemon", 300, 615, [
+    measured(
+      :xrf,
+      found: [:lead, :tin, :calcium, :iron],
+      absent: [:cobalt, :antimony, :copper, :mercury, :cadmium, :chromium, :zinc, :titanium],
+      not_testable: [:sodium, :aluminum],
+    ),
+  ])
+}
+
+fn cloth() -> Sample {
+  sample("Fold of the blue cloth", 230, 870, [
+    measured(
+      :xrf,
+      found: [:lead, :calcium],
+      absent: [
+        :copper, :cobalt, :iron, :tin, :antimony, :mercury, :cadmium, :chromium, :arsenic, :zinc,
+        :titanium,
+      ],
+      not_testable: [:sodium],
+    ),
+    measured(
+      :sem_eds,
+      found: [:sodium, :aluminum, :silicon, :sulfur],
+      absent: [:phosphorus],
+      note: "From a cross-section at an old loss.",
+    ),
+  ])
+}
+
+fn cherry() -> Sample {
+  sample("Red cherry", 850, 750, [
+    measured(
+      :xrf,
+      found: [:mercury, :lead, :iron],
+      absent: [:sulfur, :cadmium, :copper, :cobalt, :tin, :chromium, :zinc, :titanium],
+      note: "Lead's M lines overlap sulfur's K line.",
+    ),
+    measured(:pixe, found: [:sulfur, :mercury], absent: [:sodium, :arsenic]),
+  ])
+}
+
+fn leaf() -> Sample {
+  sample("Green leaf", 435, 410, [
+    measured(:macro_xrf, found: [:copper, :lead], absent: [:chromium, :arsenic, :cadmium]),
+  ])
+}
+
+fn retouching() -> Sample {
+  sample("Suspected retouching on the jug", 690, 320, [
+    measured(
+      :xrf,
+      found: [:titanium, :barium, :lead],
+      absent: [:zinc, :copper, :cobalt, :iron, :tin, :mercury, :cadmium, :chromium],
+      note: "This area is dark under ultraviolet light.",
+    ),
+  ])
+}
+
+fn wall() -> Sample { sample("Brown wall", 160, 200, []) }
+
+fn sample(
+  description: Description,
+  across: Thousandths,
+  down: Thousandths,
+  measurements: List<Measurement>,
+) -> Sample {
+  Sample { spot: spots.Details { description, across, down }, measurements }
+}
+
+fn measured(
+  instrument: Instrument,
+  found: [Element],
+  absent: [Element],
+  not_testable: [Element] = [],
+  note: Note = "",
+) -> Measurement {
+  reports = reasoning.reports_of(found: found, absent: absent, not_testable: not_testable)
+  Measurement {
+    instrument,
+    reports: Reports.of(reports) else panic("no element comes twice"),
+    note,
+  }
+}

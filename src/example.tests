@@ -1,0 +1,19 @@
+import test_tabs
+import server/scenarios
+import ./main { play }
+import ./people { senior }
+import ./studies
+
+test "the first senior scientist can load an example to look around in" with scenarios, test_tabs {
+  play(() => {
+    sam = senior("sam")
+    tab = sam.open_tab("/")
+    tab.click("Load an example")
+    expect tab.title() == "Still Life with Lemons and a Jug"
+
+    id = copy sam.send(Server.studies.list(false))[0].painting.id
+    expect sam.send(Server.studies.one(id)).spots.map(spot => spot.reports.size)
+      == [14, 19, 15, 5, 11, 0]
+    expect sam.send(Server.pigments.list()).size == 29 and sam.get("/photos/{id}").status() == 200
+  })
+}
