@@ -64,6 +64,10 @@ table weigh(is_found: Bool, is_absent: Bool, was_tried: Bool) -> Verdict {
   false | false | false => :untested
 }
 
+pub fn elements_with(reports: [Report], wanted: Verdict) -> List<Element> {
+  Element.all.filter(element => verdict(reports, element) == wanted)
+}
+
 // ## Pigments
 
 // Returns the elements whose absence rules the pigment out.

@@ -65,3 +65,27 @@ fieldset[name=code] { display: contents }
 .tile:has(:checked) { border-color: var(--primary); background: var(--primary); color: var(--primary-foreground) }
 .tile:has(:focus-visible) { outline: 2px solid var(--ring); outline-offset: 1px }
 dialog.roomy { width: 54rem; max-width: calc(100vw - 1.5rem) }
+
+/* Pins sit on paint of any color, so theirs don't change with the theme. */
+.framed { overflow: hidden; border-radius: var(--radius); box-shadow: 0 1px 10px rgb(0 0 0 / 0.2) }
+.framed .zoomable-fit { width: 100% }
+.pinboard { position: relative }
+.placed { position: absolute; translate: -50% -50%; scale: calc(1 / var(--zoom, 1)) }
+.pin {
+  display: grid; flex: none; place-items: center; width: 1.75rem; height: 1.75rem; padding: 0;
+  border: 2px solid #fff; border-radius: 50%; box-shadow: 0 0 0 1px rgb(0 0 0 / 0.35);
+  background: #24211c; color: #fff; font-size: 0.8rem; font-weight: 700; text-decoration: none;
+  print-color-adjust: exact;
+}
+.pin.no_findings { background: #fff; color: #24211c }
+.pin.undecided { background: #f5b83d; color: #24211c }
+.pin.unexplained { background: #c4271c }
+.pin[aria-current] { box-shadow: 0 0 0 4px #5b7cf0, 0 0 0 6px #fff }
+
+/* What the findings say of an element */
+:is(.symbol, .tile).found { border-color: var(--success-mark); background: var(--success-soft); color: var(--success) }
+:is(.symbol, .tile).absent { border-color: var(--foreground); background: var(--foreground); color: var(--background); text-decoration: line-through }
+:is(.symbol, .tile).not_testable { border: 1px dashed var(--input); background: var(--secondary); color: var(--muted-foreground) }
+.symbol.absent { border-color: var(--border); background: var(--secondary); color: var(--muted-foreground) }
+.symbol.undecided { border: 1px dashed var(--warning-mark); background: var(--warning-soft); color: var(--warning) }
+.symbol.unexplained { border-color: var(--destructive); background: var(--destructive-soft); color: var(--destructive) }

@@ -1,4 +1,5 @@
 import tasks
+import test_tabs { css }
 import server/scenarios { TestClient }
 import ./main { play }
 import ./paintings { add_painting }
@@ -62,5 +63,40 @@ test "a spot is changed only by whoever marked it or a senior scientist, as they
     expect ann.send(removal) fails e and e.code == "changed_elsewhere"
     ann.send(Server.spots.remove(id, 1, Seen.of(middle("Sea"))))
     expect numbers(bo, id).is_empty()
+  })
+}
+
+// ## Through the page
+
+test "a spot is pinned where the picture was clicked, and can be moved and removed" with test_tabs {
+  play(() => {
+    ann = analyst("ann")
+    id = add_painting(senior("sam"), "Lemons")
+    tab = ann.open_tab("/paintings/{id}")
+    tab.click("Mark a spot")
+    tab.type("Description", "Sky")
+    picture = css("dialog .pinboard")
+    box = tab.bounding_box(picture)
+    tab.point_at(picture, box.width / 4.0, box.height * 0.6)
+    tab.pointer_down()
+    tab.pointer_up()
+    tab.click("Add the spot")
+    expect tab.is_visible("Spot 1: Sky")
+    Details { across, down, .. } = ann.send(Server.studies.one(id)).spots[0].details
+    expect 247 <= across <= 253 and 597 <= down <= 603  // That's within a pixel.
+
+    tab.click("Manage the spot")
+    tab.click("Move or rename it")
+    tab.type("From the left", "900")
+    tab.type("From the top", "125")
+    tab.click("Save")
+    tab.click("Lemons")
+    expect tab.attribute(css(".placed"), "style") == "left: 90%; top: 12.5%;"
+
+    tab.click("Spot 1")
+    tab.click("Manage the spot")
+    tab.click("Remove it")
+    tab.click("Remove")
+    expect tab.address() == "/paintings/{id}" and tab.count(css(".pin")) == 0
   })
 }

@@ -1,5 +1,6 @@
 // A study is a painting, with all that the lab has learned of it.
 import server/backend { User }
+import ../share/pigment { Pigment }
 import ../share/reasoning { Report }
 import ./access
 import ./findings
@@ -16,7 +17,7 @@ fn Painting.new(id: Str, saved: state.Painting) -> Painting {
 // `reports` has only the findings that stand.
 pub data Spot { key number: Int, details: spots.Details, reports: List<Report>, may_change: Bool }
 
-pub data Study { painting: Painting, spots: List<Spot> }
+pub data Study { painting: Painting, candidates: List<Pigment>, spots: List<Spot> }
 
 // A study's card in the gallery.
 pub data Summary { painting: Painting }
@@ -25,6 +26,7 @@ export query one(user: User, db: State, painting_id: Text) -> Study {
   viewer = access.viewer(user)
   Study {
     painting: Painting(painting_id, access.painting(db, viewer, painting_id)),
+    candidates: access.pigments(db, viewer),
     spots: access.spots(db, viewer, painting_id).map(((number, saved)) => Spot {
       number,
       details: spots.Details(saved),

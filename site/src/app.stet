@@ -9,6 +9,7 @@ import ./painting_screen
 import ./people_screen
 import ./pigments_screen
 import ./reset_screens
+import ./spot_screen
 import ./welcome { Welcome }
 
 const config = site.Config {}

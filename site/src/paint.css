@@ -1,7 +1,7 @@
 .swatch {
   display: inline-block; flex: none; width: 1.15em; height: 1.15em;
   border-radius: 55% 45% 50% 50% / 50% 55% 45% 50%;
-  box-shadow: inset 0 0 0 1px light-dark(rgb(0 0 0 / 0.22), rgb(255 255 255 / 0.3));
+  box-shadow: inset 0 0 0 1px rgb(110 110 110 / 0.45);
   print-color-adjust: exact;
 }
 .pigment-label { display: inline-flex; gap: 0.5em; align-items: center }

@@ -26,6 +26,10 @@ pub fn heaviest_first(elements: [Element]) -> List<Element> {
   elements.sorted_by(element => -element.number())
 }
 
+pub fn names_of(elements: [Element]) -> Text {
+  heaviest_first(elements).map(element => Text(element.name)).join(", ")
+}
+
 // Lays out a `tile` for each element. On a phone the tiles just wrap, with the `usual` ones first.
 pub view PeriodicTable(tile: view(Element), usual: [Element] = []) {
   <div class="periodic-table">

@@ -3,16 +3,20 @@ import icons { Icon }
 import widgets/menus
 import ../../src/account
 import ../../src/paintings
-import ../../src/studies { Painting }
+import ../../src/studies { Painting, Study }
 import ./gallery_screen { byline }
 import ./layout { Shell }
 import ./painting_forms { LabelDialog }
-import ./picture { Photo, PhotoDrop }
+import ./picture { PhotoDrop }
+import ./spot_forms { NewSpotDialog }
+import ./spot_list { SpotList }
+import ./spot_map { Pins, ZoomablePhoto }
 
 view PaintingScreen(id: Text) at "/paintings/{id}" in Shell {
   live study = await Server.studies.one(id)
   live me = await Server.account.me()
   live painting = @study.painting
+  var is_marking = false
 
   <title>{@painting.label.title}</title>
   <header>
@@ -22,12 +26,25 @@ view PaintingScreen(id: Text) at "/paintings/{id}" in Shell {
     </hgroup>
     if @painting.is_archived { <span class="badge">"Archived"</span> }
     if @me.is_senior { <PaintingMenu painting={@painting}/> }
+    <button class="primary" on.click={@is_marking = true}>
+      <Icon name={icons.map_pin_plus}/>"Mark a spot"
+    </button>
   </header>
-  if @me.is_senior {
-    <PhotoDrop painting={@painting}><Photo painting={@painting}/></PhotoDrop>
-  } else {
-    <Photo painting={@painting}/>
+  <div class="study">
+    if @me.is_senior {
+      <PhotoDrop painting={@painting}><SpotMap study={@study}/></PhotoDrop>
+    } else {
+      <SpotMap study={@study}/>
+    }
+    <div><SpotList study={@study}/></div>
+  </div>
+  if @is_marking {
+    <NewSpotDialog study={@study} on.close={@is_marking = false}/>
   }
+}
+
+view SpotMap(study: Study) {
+  <ZoomablePhoto painting={study.painting}><Pins study={study}/></ZoomablePhoto>
 }
 
 view PaintingMenu(painting: Painting) {

@@ -1,4 +1,4 @@
-.photo { display: block; width: 100%; border-radius: 0 }
+.photo { display: block; width: 100%; min-height: 3rem; border-radius: 0 }
 .blank-canvas {
   display: grid; place-items: center; width: 100%; aspect-ratio: 4 / 3; color: #6b6252;
   background:

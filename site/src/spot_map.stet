@@ -1,0 +1,57 @@
+// A painting's photograph, with its spots pinned to it.
+import extra/zoomable { Zoomable }
+import ../../share/pigment { Pigment }
+import ../../share/reasoning
+import ../../src/studies { Painting, Spot, Study }
+import ./picture { Photo }
+
+// What most needs someone's attention at a spot.
+pub type Concern = unexplained | undecided | no_findings | nothing
+
+pub fn concern(spot: Spot, candidates: [Pigment]) -> Concern {
+  if not reasoning.unexplained(spot.reports, candidates).is_empty() { return :unexplained }
+  if not reasoning.elements_with(spot.reports, :undecided).is_empty() { return :undecided }
+  if spot.reports.is_empty() { :no_findings } else { :nothing }
+}
+
+// The children are pins, which keep their size as the picture is enlarged.
+pub view ZoomablePhoto(painting: Painting, children: view(), on.point: (Int, Int)) {
+  var zoom = zoomable.Zoom.new()
+
+  <Zoomable label="Photograph" zoom={edit @zoom} class="framed">
+    <div
+      class="pinboard"
+      style.--zoom="{@zoom.scale}"
+      on.click={on.point((thousandths(event.x, event.width), thousandths(event.y, event.height)))}
+    >
+      <Photo painting={painting}/>
+      children()
+    </div>
+  </Zoomable>
+}
+
+fn thousandths(offset: F64, length: F64) -> Int {
+  (1000.0 * offset / max(length, 1.0)).round().to_int_clamped(0, 1000)
+}
+
+pub view Pins(study: Study, current: Int? = none) {
+  for spot in study.spots {
+    <Placed across={spot.details.across} down={spot.details.down}>
+      <a
+        class="pin {concern(spot, study.candidates).name}"
+        href="/paintings/{study.painting.id}/spots/{spot.number}"
+        aria-label="Spot {spot.number}"
+        aria-current={if current == spot.number { "page" }}
+        data-tip={spot.details.description}
+      >
+        "{spot.number}"
+      </a>
+    </Placed>
+  }
+}
+
+pub view Placed(across: Int, down: Int, children: view()) {
+  <span class="placed" style.left="{F64(across) / 10.0}%" style.top="{F64(down) / 10.0}%">
+    children()
+  </span>
+}
