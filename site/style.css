@@ -84,7 +84,7 @@ dialog.roomy { width: 54rem; max-width: calc(100vw - 1.5rem) }
 
 /* What the findings say of an element */
 :is(.symbol, .tile).found { border-color: var(--success-mark); background: var(--success-soft); color: var(--success) }
-:is(.symbol, .tile).absent { border-color: var(--foreground); background: var(--foreground); color: var(--background); text-decoration: line-through }
+:is(.symbol, .tile).absent { border-color: var(--foreground); background: var(--foreground); color: var(--background) }
 :is(.symbol, .tile).not_testable { border: 1px dashed var(--input); background: var(--secondary); color: var(--muted-foreground) }
 .symbol.absent { border-color: var(--border); background: var(--secondary); color: var(--muted-foreground) }
 .symbol.undecided { border: 1px dashed var(--warning-mark); background: var(--warning-soft); color: var(--warning) }

@@ -17,33 +17,43 @@ pub type Reports = List<Report>
   where not it.is_empty() and Set.of(it.map(report => report.element)).size == it.size,
     "Mark at least one element, and none twice."
 
-pub data Finding {
+pub data Finding { key id: Text, element: Element, outcome: Outcome, withdrawn_at: Moment? }
+
+// The findings that came from one measurement. It goes by the id of the first.
+pub data Batch {
   key id: Text,
-  element: Element,
-  outcome: Outcome,
+  analyst: Text,
   instrument: Instrument,
   note: Text,
-  analyst: Text,
   reported_at: Moment,
-  withdrawn_at: Moment?,
-  may_withdraw: Bool,
+  is_own: Bool,
+  findings: List<Finding> = [],
 }
 
 // Gives the newest first.
-export query list(user: User, db: State, painting_id: Text, number: Int) -> List<Finding> {
+export query list(user: User, db: State, painting_id: Text, number: Int) -> List<Batch> {
   viewer = access.viewer(user)
   _ = access.spot(db, viewer, painting_id, number)
-  access.entries(db, viewer, painting_id, number).reversed().map(entry => Finding {
-    id: entry.id,
-    element: entry.finding.element,
-    outcome: entry.finding.outcome,
-    instrument: entry.finding.instrument,
-    note: entry.finding.note,
-    analyst: account.name_of(db, entry.analyst_id),
-    reported_at: entry.finding.reported_at,
-    withdrawn_at: entry.withdrawn_at,
-    may_withdraw: viewer.may_withdraw(entry.analyst_id) and entry.withdrawn_at is none,
-  })
+
+  var batches = Map<(Text, Moment, Instrument, Text), Batch>()
+  for entry in access.entries(db, viewer, painting_id, number) {
+    Entry { id, analyst_id, finding, withdrawn_at } = entry
+    state.Finding { element, outcome, instrument, note, reported_at } = finding
+    analyst = account.name_of(db, analyst_id)
+    is_own = viewer.may_withdraw(analyst_id)
+    edit batch = batches.get_or_insert((analyst_id, reported_at, instrument, note), Batch {
+      id,
+      analyst,
+      instrument,
+      note,
+      reported_at,
+      is_own,
+    })
+
+    batch.findings.push(Finding { id, element, outcome, withdrawn_at })
+  }
+
+  batches.values().reversed()
 }
 
 // Returns what the reasoning goes by, which leaves out whatever has been withdrawn.
@@ -99,9 +109,12 @@ export mutation withdraw(
   edit tx: Tx,
   painting_id: Text,
   number: Int,
-  id: Text,
+  ids: List<Text>,
 ) {
-  key = (painting_id, number, id)
-  access.check_may_withdraw(db, access.viewer(user), key)
-  if not db.withdrawals.has(key) { db.withdrawals.insert(key, tx.now) }
+  viewer = access.viewer(user)
+  for id in ids {
+    key = (painting_id, number, id)
+    access.check_may_withdraw(db, viewer, key)
+    if not db.withdrawals.has(key) { db.withdrawals.insert(key, tx.now) }
+  }
 }

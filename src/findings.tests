@@ -1,6 +1,7 @@
 import calls { ExportCall, Seen }
 import tasks
-import server/scenarios { TestClient, anonymous, kill, start }
+import test_tabs { css }
+import server/scenarios { TestClient, anonymous, kill, start, wait }
 import server/two_worlds
 import ../share/reasoning { reports_of }
 import ./account { joined, signed_in }
@@ -33,31 +34,41 @@ fn standing(client: TestClient, id: Str) -> List<Report> {
   copy client.send(Server.studies.one(id)).spots[0].reports
 }
 
-fn newest(client: TestClient, id: Str) -> Finding {
-  copy client.send(Server.findings.list(id, 1))[0]
-}
+fn newest(client: TestClient, id: Str) -> Batch { copy client.send(Server.findings.list(id, 1))[0] }
 
 test "nobody but its analyst can withdraw a finding, not even an admin" {
   play(() => {
     (sam, ann) = (senior("sam"), analyst("ann"))
     id = painting_with_spot(sam)
     ann.send(reporting(id, reports_of(absent: [:tin])))
-    withdrawal = Server.findings.withdraw(id, 1, newest(ann, id).id)
+    withdrawal = Server.findings.withdraw(id, 1, [newest(ann, id).id])
     for other in [analyst("bo"), sam, signed_in("admin")] {
-      expect not newest(other, id).may_withdraw
+      expect not newest(other, id).is_own
       expect other.send(withdrawal) fails e
         and e.message == "Only the analyst who reported a finding can withdraw it."
     }
 
-    expect newest(ann, id).may_withdraw and standing(ann, id) == reports_of(absent: [:tin])
+    expect newest(ann, id).is_own and standing(ann, id) == reports_of(absent: [:tin])
     ann.send(withdrawal)
     expect standing(ann, id).is_empty()
 
     // It stays in the record, and a second press on an old screen changes nothing.
     withdrawn = newest(ann, id)
-    expect withdrawn.withdrawn_at is not none and not withdrawn.may_withdraw
+    expect withdrawn.findings[0].withdrawn_at is not none
+    wait(1h)
     ann.send(withdrawal)
     expect newest(ann, id) == withdrawn
+  })
+}
+
+test "a withdrawal that includes someone else's finding withdraws nothing" {
+  play(() => {
+    (sam, ann) = (senior("sam"), analyst("ann"))
+    id = painting_with_spot(sam)
+    for client in [copy sam, copy ann] { client.send(reporting(id, reports_of(found: [:tin]))) }
+    both = ann.send(Server.findings.list(id, 1)).map(batch => copy batch.findings[0].id)
+    expect ann.send(Server.findings.withdraw(id, 1, both)) fails e and e.kind is :forbidden
+    expect standing(ann, id).size == 2
   })
 }
 
@@ -83,7 +94,7 @@ test "an analyst can't repeat a finding that stands, and none of that measuremen
       and e.message == "You've already reported that result for tin from this instrument."
     expect standing(ann, id) == tin
 
-    ann.send(Server.findings.withdraw(id, 1, newest(ann, id).id))
+    ann.send(Server.findings.withdraw(id, 1, [newest(ann, id).id]))
     ann.send(reporting(id, tin))
     ann.send(reporting(id, tin, instrument: :sem_eds))
     sam.send(reporting(id, tin))
@@ -152,5 +163,31 @@ test "nobody outside the lab can tell what has been found" {
       () => sam.post_call(reporting(id, reports_of(found: [:titanium]))),
       () => sam.post_call(reporting(id, reports_of(absent: [:lead]))),
     )
+  })
+}
+
+// ## Through the page
+
+test "the record shows who reported what, and offers to withdraw only one's own" with test_tabs {
+  play(() => {
+    (ann, bo) = (analyst("ann"), analyst("bo"))
+    id = painting_with_spot(senior("sam"))
+    ann.send(reporting(id, reports_of(found: [:tin, :lead], absent: [:zinc], not_testable: [
+      :sodium,
+    ])))
+    bo.send(reporting(id, reports_of(found: [:sodium]), instrument: :sem_eds))
+    tab = ann.open_tab("/paintings/{id}/spots/1")
+    expect tab.texts(css(".batch strong")) == ["bo", "ann"]
+    expect tab.texts(css(".batch .badge")) == ["SEM-EDS", "XRF"]
+    expect tab.texts(css(".batch dt")) == ["Found", "Found", "Absent", "Not testable"]
+    expect tab.texts(css(".batch .symbol")) == ["Na", "Pb", "Sn", "Zn", "Na"]
+    expect tab.texts(css(".batch button.symbol")) == ["Pb", "Sn", "Zn", "Na"]
+
+    tab.click("Withdraw tin, found by XRF")
+    tab.click("Withdraw")
+    expect tab.texts(css(".batch .withdrawn")) == ["Sn"] and standing(ann, id).size == 4
+    tab.click("Withdraw all")
+    tab.click("Withdraw")
+    expect standing(ann, id) == reports_of(found: [:sodium]) and not tab.is_visible("Withdraw all")
   })
 }

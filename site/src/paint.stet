@@ -1,6 +1,7 @@
 // How pigments and elements look, wherever they're shown.
 import ../../share/elements { Element }
 import ../../share/pigment { Color, Pigment }
+import ../../share/reasoning { Outcome }
 
 pub view Swatch(color: Color) {
   <span
@@ -24,6 +25,12 @@ pub view Symbol(element: Element, ...span) {
 // Chemists write a pigment's metal first, and that's nearly always its heaviest element.
 pub fn heaviest_first(elements: [Element]) -> List<Element> {
   elements.sorted_by(element => -element.number())
+}
+
+pub table outcome_title(outcome: Outcome) -> Str {
+  :found        => "Found"
+  :absent       => "Absent"
+  :not_testable => "Not testable"
 }
 
 pub fn names_of(elements: [Element]) -> Text {

@@ -8,11 +8,14 @@ import ../../src/findings
 import ../../src/spots
 import ../../src/studies { Spot, Study }
 import ./layout { Shell }
+import ./picture { Photo }
+import ./record { Record }
 import ./spot_forms { EditSpotDialog }
+import ./spot_map { Pins }
 
 view SpotScreen(id: Text, number: Int) at "/paintings/{id}/spots/{number}" in Shell {
   live study = await Server.studies.one(id)
-  live record = await Server.findings.list(id, number)
+  live batches = await Server.findings.list(id, number)
 
   spot = @study.spots.first_where(it => it.number == number) else return
 
@@ -23,9 +26,21 @@ view SpotScreen(id: Text, number: Int) at "/paintings/{id}/spots/{number}" in Sh
       <h1>"Spot {number}: {spot.details.description}"</h1>
     </hgroup>
     if spot.may_change {
-      <SpotMenu study={@study} spot={spot} may_remove={@record.is_empty()}/>
+      <SpotMenu study={@study} spot={spot} may_remove={@batches.is_empty()}/>
     }
   </header>
+  <div class="workbench">
+    <aside>
+      <nav class="framed pinboard" aria-label="Spots">
+        <Photo painting={@study.painting}/>
+        <Pins study={@study} current={number}/>
+      </nav>
+    </aside>
+    <section class="record">
+      <h2>"Findings"</h2>
+      <Record painting_id={id} number={number} batches={@batches}/>
+    </section>
+  </div>
 }
 
 view SpotMenu(study: Study, spot: Spot, may_remove: Bool) {

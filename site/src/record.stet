@@ -1,0 +1,80 @@
+// Every finding at a spot, as it was reported.
+import avatar { Avatar }
+import icons { Icon }
+import locale
+import widgets/dialog
+import widgets/relative_time
+import ../../share/reasoning { Outcome }
+import ../../src/findings { Batch, Finding }
+import ./paint { Symbol, outcome_title }
+
+pub view Record(painting_id: Text, number: Int, batches: List<Batch>) {
+  fn withdraw(ids: List<Text>, question: Text) {
+    detail = "What you withdraw stays in the record, but no longer counts."
+    if await dialog.confirm(question, detail: detail, accept: "Withdraw", is_destructive: true) {
+      await Server.findings.withdraw(painting_id, number, ids)
+    }
+  }
+
+  if batches.is_empty() { <p class="empty">"Nobody has reported anything here yet."</p> }
+  <ul class="batches" tabindex="-1">
+    for batch in batches {
+      <BatchRow batch={batch} on.withdraw={await withdraw(value.0, value.1)}/>
+    }
+  </ul>
+}
+
+// `on.withdraw` is given the findings' ids, and the question to ask first.
+view BatchRow(batch: Batch, on.withdraw: (List<Text>, Text)) {
+  live findings = batch.findings.sorted_by(finding => -finding.element.number())
+  live standing = @findings.filter(finding => finding.withdrawn_at is none)
+
+  <li class="batch">
+    <div class="row">
+      <Avatar name={batch.analyst}/>
+      <strong>{batch.analyst}</strong>
+      <span class="badge">{batch.instrument.title}</span>
+      <relative_time.RelativeTime at={batch.reported_at} is_past={true} class="muted"/>
+      if batch.is_own and @standing.size > 1 {
+        <button
+          class="ghost small end"
+          on.click={await on.withdraw((@standing.map(it => copy it.id), "Withdraw these {@standing.size} findings?"))}
+        >
+          "Withdraw all"
+        </button>
+      }
+    </div>
+    <dl>
+      for outcome in Outcome.all if @findings.any(it => it.outcome == outcome) key outcome {
+        <dt>{outcome_title(outcome)}</dt>
+        <dd class="symbols">
+          for finding in @findings if finding.outcome == outcome {
+            <Chip
+              finding={finding}
+              batch={batch}
+              on.withdraw={await on.withdraw(([copy finding.id], "Withdraw your finding of {finding.element.name}?"))}
+            />
+          }
+        </dd>
+      }
+    </dl>
+    if not batch.note.is_blank() { <p class="note">{batch.note}</p> }
+  </li>
+}
+
+view Chip(finding: Finding, batch: Batch, on.withdraw) {
+  live element = finding.element
+  live label = "Withdraw {@element.name}, {outcome_title(finding.outcome).lower_ascii()} by {batch.instrument.title}"
+
+  if finding.withdrawn_at is some(moment) {
+    <span class="gone" data-tip="Withdrawn on {locale.date_time(moment)}">
+      <s class="symbol withdrawn">{@element.symbol}</s>"withdrawn"
+    </span>
+  } else if batch.is_own {
+    <button class="symbol {finding.outcome.name}" aria-label={@label} data-tip={@label} on.click={await on.withdraw()}>
+      {@element.symbol}<Icon name={icons.x}/>
+    </button>
+  } else {
+    <Symbol element={@element} class="{finding.outcome.name}"/>
+  }
+}
