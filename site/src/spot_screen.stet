@@ -7,7 +7,9 @@ import widgets/menus
 import ../../src/findings
 import ../../src/spots
 import ../../src/studies { Spot, Study }
+import ./candidates { Candidates }
 import ./layout { Shell }
+import ./links { Focus }
 import ./picture { Photo }
 import ./record { Record }
 import ./spot_forms { EditSpotDialog }
@@ -16,6 +18,7 @@ import ./spot_map { Pins }
 view SpotScreen(id: Text, number: Int) at "/paintings/{id}/spots/{number}" in Shell {
   live study = await Server.studies.one(id)
   live batches = await Server.findings.list(id, number)
+  var picked = Focus.everything
 
   spot = @study.spots.first_where(it => it.number == number) else return
 
@@ -30,6 +33,9 @@ view SpotScreen(id: Text, number: Int) at "/paintings/{id}/spots/{number}" in Sh
     }
   </header>
   <div class="workbench">
+    <section class="conclusions">
+      <Candidates reports={spot.reports} candidates={@study.candidates} picked={edit @picked}/>
+    </section>
     <aside>
       <nav class="framed pinboard" aria-label="Spots">
         <Photo painting={@study.painting}/>

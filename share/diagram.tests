@@ -1,0 +1,43 @@
+import ./reasoning { ids, palette, reports_of }
+
+fn links_of(diagram: Diagram) -> List<(Element, Text, LinkKind)> {
+  diagram.links.map(
+    link => (diagram.elements[link.from], copy diagram.pigments[link.to].id, link.kind)
+  )
+}
+
+test "each finding is linked to the pigments that remain, in an order that keeps links apart" {
+  reports = reports_of(found: [:copper, :sulfur, :lead], absent: [:sulfur, :arsenic])
+  diagram = Diagram(reports, palette())
+  expect ids(diagram.pigments) == ["Lead white", "Lead-tin yellow", "Azurite", "Vermilion"]
+  expect links_of(diagram) == [
+    (Element.lead, "Lead white", LinkKind.shared),
+    (:lead, "Lead-tin yellow", :shared),
+    (:copper, "Azurite", :only),
+    (:sulfur, "Vermilion", :undecided),
+  ]
+}
+
+// The palette's elements, and one that none of it contains.
+const tried: [Element] = [:copper, :lead, :tin, :arsenic, :sulfur, :mercury, :zinc]
+
+pub fn drawn_reports(picks: [(u8, reasoning.Outcome)]) -> List<Report> {
+  picks.map(((pick, outcome)) => Report { element: tried[Int(pick) % tried.size], outcome })
+}
+
+test "there's a link just where a finding and a pigment call for one" (
+  picks: List<(u8, reasoning.Outcome)>,
+) {
+  reports = drawn_reports(picks)
+  links = links_of(Diagram(reports, palette()))
+  for element in tried {
+    was_found = reports.has(Report { element, outcome: :found })
+    expected = if was_found { ids(reasoning.explanations(reports, palette(), element)) } else { [] }
+    drawn = links.filter(link => link.0 == element)
+    expect drawn.map(link => copy link.1).sorted() == expected
+
+    is_disputed = reports.has(Report { element, outcome: :absent })
+    expect drawn.all(link => (link.2 is :undecided) == is_disputed)
+    expect drawn.all(link => (link.2 is :only) == (drawn.size == 1 and not is_disputed))
+  }
+}

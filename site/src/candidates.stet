@@ -1,0 +1,41 @@
+// Where each candidate stands at a spot.
+import ../../share/diagram { Diagram }
+import ../../share/pigment { Pigment }
+import ../../share/reasoning { Report }
+import ./links { Focus, Links }
+import ./paint { PigmentLabel, heaviest_first }
+
+pub view Candidates(reports: List<Report>, candidates: List<Pigment>, edit picked: Focus) {
+  live drawing = Diagram(reports, candidates)
+  live possible = reasoning.remaining(reports, candidates)
+  live unlinked = @possible.filter(pigment => not @drawing.pigments.has(pigment))
+  live ruled_out = candidates.filter(pigment => not reasoning.is_possible(reports, pigment))
+
+  <hgroup>
+    <h2>"{@possible.size} of {candidates.size.with_noun("pigment", "pigments")} still possible"</h2>
+    <p>"The paint may be a mixture, so a pigment needn't explain every element."</p>
+  </hgroup>
+  if @drawing.elements.is_empty() {
+    <p class="empty">"Once an element is found, it's linked here to the pigments that could explain it."</p>
+  } else {
+    <Links reports={reports} candidates={candidates} picked={edit @picked}/>
+  }
+  if not @unlinked.is_empty() {
+    <h3>"Possible, though no finding points to them"</h3>
+    <ul class="chips unlinked">
+      for pigment in @unlinked { <li><PigmentLabel pigment={pigment}/></li> }
+    </ul>
+  }
+  if not @ruled_out.is_empty() {
+    <h3>"Ruled out"</h3>
+    <ul class="chips ruled-out">
+      for pigment in @ruled_out {
+        missing = heaviest_first(reasoning.missing_elements(reports, pigment))
+        <li>
+          <s><PigmentLabel pigment={pigment}/></s>
+          <small>"no {missing.map(it => Text(it.symbol)).join(", ")}"</small>
+        </li>
+      }
+    </ul>
+  }
+}

@@ -1,0 +1,76 @@
+// These read back what the page concludes, and compare it with answers that were worked out by
+// hand.
+import test_tabs { BrowserTab, becomes_true, css }
+import server/scenarios { TestClient }
+import ../share/reasoning { palette, reports_of }
+import ./findings { painting_with_spot, reporting }
+import ./main { play }
+import ./people { analyst, senior }
+import ./pigments { add_pigment }
+
+with scenarios, test_tabs
+
+// Returns the id of a painting with one spot. Its candidates are azurite (Cu), lead white (Pb),
+// lead-tin yellow (Pb, Sn), orpiment (As, S) and vermilion (Hg, S).
+pub fn small_study(sam: TestClient) -> Text {
+  for pigment in palette() { _ = add_pigment(sam, pigment.name, pigment.elements) }
+  painting_with_spot(sam)
+}
+
+fn links(tab: BrowserTab, kind: Str) -> List<Text> {
+  List.filled_by(tab.count(css(".between path")), i => i + 1).filter_map(place => {
+    path = css(".between path:nth-of-type({place})")
+    if tab.attribute(path, "class") == kind { tab.attribute(path, "d") } else { none }
+  })
+}
+
+test "a spot with no findings has every candidate, and no links" {
+  play(() => {
+    sam = senior("sam")
+    tab = sam.open_tab("/paintings/{small_study(sam)}/spots/1")
+    expect tab.is_visible("5 of 5 pigments still possible") and tab.count(css(".unlinked li")) == 5
+    expect tab.count(css(".diagram")) == 0 and tab.count(css(".ruled-out")) == 0
+  })
+}
+
+test "findings are linked to the pigments that could explain them, in a mixture" {
+  play(() => {
+    sam = senior("sam")
+    id = small_study(sam)
+    sam.send(reporting(id, reports_of(found: [:lead, :copper], absent: [:arsenic])))
+    tab = sam.open_tab("/paintings/{id}/spots/1")
+    expect tab.is_visible("4 of 5 pigments still possible")
+    expect tab.texts(css(".elements .symbol")) == ["Pb", "Cu"]
+    expect tab.texts(css(".pigments .pigment-label"))
+      == ["Lead white", "Lead-tin yellow", "Azurite"]
+    expect tab.texts(css(".marked .pigment-label")) == ["Azurite"]
+    expect tab.texts(css(".mark")) == ["Alone explains copper"]
+    expect tab.texts(css(".unlinked li")) == ["Vermilion"]
+    expect tab.texts(css(".ruled-out li > *")) == ["Orpiment", "no As"]
+
+    // Two elements are level with 250 and 750, and three pigments with 166, 500 and 833.
+    expect links(tab, "shared")
+      == ["M0 250 C50 250 50 166 100 166", "M0 250 C50 250 50 500 100 500"]
+    expect links(tab, "only") == ["M0 750 C50 750 50 833 100 833"]
+
+    tab.click(css(".elements li:nth-of-type(1) button"))
+    expect tab.texts(css("li.faded .pigment-label")) == ["Azurite"]
+  })
+}
+
+test "a colleague's opposing finding brings pigments back, until they withdraw it" {
+  play(() => {
+    (ann, bo) = (analyst("ann"), analyst("bo"))
+    id = small_study(senior("sam"))
+    ann.send(reporting(id, reports_of(absent: [:sulfur])))
+    tab = ann.open_tab("/paintings/{id}/spots/1")
+    expect tab.texts(css(".ruled-out s")) == ["Orpiment", "Vermilion"]
+
+    bo.send(reporting(id, reports_of(found: [:sulfur]), instrument: :pixe))
+    expect becomes_true(15s, () => tab.is_visible("5 of 5 pigments still possible"))
+    expect links(tab, "undecided").size == 2 and tab.texts(css(".elements small")) == ["undecided"]
+
+    bo.send(Server.findings.withdraw(id, 1, [copy bo.send(Server.findings.list(id, 1))[0].id]))
+    expect becomes_true(15s, () => tab.is_visible("3 of 5 pigments still possible"))
+  })
+}
