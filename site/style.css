@@ -55,11 +55,11 @@ fieldset[name=code] { display: contents }
   color: var(--foreground); font-size: 0.8rem; font-weight: 600;
 }
 .tile {
-  position: relative; display: flex; align-items: center; justify-content: center; width: 100%; height: 2.5rem; padding: 0;
+  position: relative; display: flex; align-items: center; justify-content: center; width: 100%; height: 2.3rem; padding: 0;
   border: 1px solid var(--border); border-radius: 0.3rem; background: var(--card);
   color: var(--muted-foreground); font-size: 0.85rem; font-weight: 500; cursor: pointer;
 }
-.usual > .tile { border-color: var(--input); color: var(--foreground); font-weight: 700 }
+:where(.usual) > .tile { border-color: var(--input); color: var(--foreground); font-weight: 700 }
 .tile:hover { border-color: var(--ring) }
 .tile > input { position: absolute; inset: 0; width: 100%; height: 100%; margin: 0; opacity: 0; cursor: inherit }
 .tile:has(:checked) { border-color: var(--primary); background: var(--primary); color: var(--primary-foreground) }

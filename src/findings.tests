@@ -1,6 +1,6 @@
 import calls { ExportCall, Seen }
 import tasks
-import test_tabs { css }
+import test_tabs { css, role }
 import server/scenarios { TestClient, anonymous, kill, start, wait }
 import server/two_worlds
 import ../share/reasoning { reports_of }
@@ -8,8 +8,9 @@ import ./account { joined, signed_in }
 import ./main { play }
 import ./paintings { add_painting }
 import ./people { analyst, senior }
+import ./pigments { add_pigment }
 import ./spots { mark_spot, middle }
-import ./studies
+import ./studies { small_study }
 
 with scenarios
 
@@ -189,5 +190,68 @@ test "the record shows who reported what, and offers to withdraw only one's own"
     tab.click("Withdraw all")
     tab.click("Withdraw")
     expect standing(ann, id) == reports_of(found: [:sodium]) and not tab.is_visible("Withdraw all")
+  })
+}
+
+test "an analyst marks elements, and is told what that would change" with test_tabs {
+  play(() => {
+    (ann, bo) = (analyst("ann"), analyst("bo"))
+    id = small_study(senior("sam"))
+    bo.send(reporting(id, reports_of(found: [:tin])))
+    tab = ann.open_tab("/paintings/{id}/spots/1")
+    tab.click("Report findings")
+    tab.click("Report")
+    expect tab.is_visible("Mark at least one element.")
+
+    for target in ["Lead", "Zinc", "Zinc: Found", "Copper"] { tab.click(target) }
+    tab.click(role(:button, "Absent"))
+    for target in ["Copper: Found", "Tin", "Sodium"] { tab.click(target) }
+    expect tab.texts(css(".preview p")) == [
+      "4 elements marked, which would leave 4 of 5 pigments possible.",
+      "This opposes an earlier finding, and would leave tin undecided.",
+      "XRF can't usually detect sodium. Did you mean “not testable”?",
+    ]
+
+    tab.type("Instrument", "sem_eds")
+    expect tab.count(css(".preview p")) == 2
+    tab.type("Note", "20 kV")
+    tab.click("Report")
+    expect standing(ann, id) == reports_of(found: [:tin, :lead], absent: [:copper, :tin, :sodium])
+    expect newest(ann, id).instrument is :sem_eds and tab.is_visible("20 kV")
+  })
+}
+
+test "'Nothing else was seen' never calls an element absent that the instrument can't see"
+    with test_tabs {
+  play(() => {
+    sam = senior("sam")
+    id = small_study(sam)
+    _ = add_pigment(sam, "Madder lake", [:aluminum])
+    sam.send(reporting(id, reports_of(found: [:copper])))
+    tab = sam.open_tab("/paintings/{id}/spots/1")
+    for target in ["Report findings", "Lead", "Nothing else was seen", "Report"] {
+      tab.click(target)
+    }
+
+    expected = reports_of(
+      found: [:copper, :lead],
+      absent: [:sulfur, :arsenic, :tin, :mercury],
+      not_testable: [:aluminum],
+    )
+    by_element = standing(sam, id).sorted_by(report => report.element.number())
+    expect by_element == expected.sorted_by(report => report.element.number())
+  })
+}
+
+test "a measurement is reported once, whatever the network does" with test_tabs {
+  play(() => {
+    id = painting_with_spot(senior("sam"))
+    ann = analyst("ann")
+    tab = ann.open_tab("/paintings/{id}/spots/1")
+    for target in ["Report findings", "Lead"] { tab.click(target) }
+    tab.set_network(each(:lost_request(1), :lost_reply(1), :repeat(5s)))
+    tab.click("Report")
+    wait(45s)
+    expect standing(ann, id) == reports_of(found: [:lead]) and tab.count(css("dialog")) == 0
   })
 }

@@ -12,6 +12,7 @@ import ./layout { Shell }
 import ./links { Focus }
 import ./picture { Photo }
 import ./record { Record }
+import ./report_form { ReportDialog }
 import ./spot_forms { EditSpotDialog }
 import ./spot_map { Pins }
 
@@ -19,6 +20,7 @@ view SpotScreen(id: Text, number: Int) at "/paintings/{id}/spots/{number}" in Sh
   live study = await Server.studies.one(id)
   live batches = await Server.findings.list(id, number)
   var picked = Focus.everything
+  var is_reporting = false
 
   spot = @study.spots.first_where(it => it.number == number) else return
 
@@ -31,6 +33,9 @@ view SpotScreen(id: Text, number: Int) at "/paintings/{id}/spots/{number}" in Sh
     if spot.may_change {
       <SpotMenu study={@study} spot={spot} may_remove={@batches.is_empty()}/>
     }
+    <button class="primary" on.click={@is_reporting = true}>
+      <Icon name={icons.flask_conical}/>"Report findings"
+    </button>
   </header>
   <div class="workbench">
     <section class="conclusions">
@@ -47,6 +52,9 @@ view SpotScreen(id: Text, number: Int) at "/paintings/{id}/spots/{number}" in Sh
       <Record painting_id={id} number={number} batches={@batches}/>
     </section>
   </div>
+  if @is_reporting {
+    <ReportDialog study={@study} spot={spot} batches={@batches} on.close={@is_reporting = false}/>
+  }
 }
 
 view SpotMenu(study: Study, spot: Spot, may_remove: Bool) {

@@ -1,0 +1,137 @@
+// The dialog in which an analyst reports a measurement, by marking elements on a periodic table.
+import calls
+import widgets/dialog
+import ../../share/elements { Element }
+import ../../share/instruments { Instrument }
+import ../../share/pigment { Pigment }
+import ../../share/reasoning { Outcome, Report }
+import ../../src/findings { Batch, Measurement, Reports }
+import ../../src/state { Note }
+import ../../src/studies { Spot, Study }
+import ./layout { FormButtons }
+import ./paint { PeriodicTable, names_of, outcome_title }
+
+// An analyst tends to stay at one instrument from spot to spot.
+var instrument = Instrument.xrf
+
+pub view ReportDialog(study: Study, spot: Spot, batches: List<Batch>, on.close) {
+  var brush = Outcome.found
+  var marks = List<Report>()
+  live usual = study.candidates.flat_map(pigment => copy pigment.elements)
+
+  fn mark(element: Element) {
+    was_marked = @marks.has(Report { element, outcome: @brush })
+    @marks.retain(report => report.element != element)
+    if not was_marked { @marks.push(Report { element, outcome: @brush }) }
+  }
+
+  fn mark_the_rest() {
+    done = @marks.map(report => report.element) + own_elements(batches, @instrument)
+    for element in Element.all {
+      if not @usual.has(element) or done.has(element) { continue }
+      outcome: Outcome = if @instrument.can_see(element) { :absent } else { :not_testable }
+      @marks.push(Report { element, outcome })
+    }
+  }
+
+  action send(note: Note) {
+    skip if running
+
+    reports = Reports.of(@marks) else fail calls.invalid("Mark at least one element.")
+    measurement = Measurement { instrument: @instrument, reports, note }
+    await Server.findings.report(study.painting.id, spot.number, measurement)
+    await on.close()
+  }
+
+  <dialog.AlertDialog aria-label="Your measurement" class="roomy" on.close={on.close()}>
+    <h2>"Your findings at spot {spot.number}"</h2>
+    <form on.submit={send(form)}>
+      <div class="tools">
+        <label>
+          "Instrument"
+          <select value={edit @instrument}>
+            for choice in Instrument.all key choice { <option value={choice}>{choice.title}</option> }
+          </select>
+        </label>
+        <Brushes brush={edit @brush}/>
+        <button
+          type="button"
+          class="ghost end"
+          data-tip="Marks the candidates' other elements absent, or not testable if they're too light for this instrument"
+          on.click={mark_the_rest()}
+        >
+          "Nothing else was seen"
+        </button>
+      </div>
+      <PeriodicTable usual={@usual}>
+        view tile(element) {
+          <Tile element={element} outcome={@marks.first_where(it => it.element == element)?.outcome} on.click={mark(element)}/>
+        }
+      </PeriodicTable>
+      <Preview marks={@marks} standing={spot.reports} candidates={study.candidates}/>
+      <div><input name="note" aria-label="Note" placeholder="Note (optional), such as settings or overlapping peaks" autocomplete="off"/></div>
+      <FormButtons label="Report" on.cancel={on.close()}/>
+    </form>
+  </dialog.AlertDialog>
+}
+
+// Returns the elements that this person has already reported here from the instrument.
+fn own_elements(batches: [Batch], used: Instrument) -> List<Element> {
+  own = batches.filter(batch => batch.is_own and batch.instrument == used)
+  own.flat_map(batch => batch.findings.filter(it => it.withdrawn_at is none).map(it => it.element))
+}
+
+view Brushes(edit brush: Outcome) {
+  <div class="brushes">
+    <span>"Click elements to mark them"</span>
+    <div class="segmented" role="group" aria-label="Mark elements as">
+      for outcome in Outcome.all key outcome {
+        <button type="button" aria-pressed={@brush == outcome} on.click={@brush = outcome}>
+          <span class="tile {outcome.name}"></span>{outcome_title(outcome)}
+        </button>
+      }
+    </div>
+  </div>
+}
+
+view Tile(element: Element, outcome: Outcome?, on.click) {
+  live label = if outcome is some(marked) { "{element.title()}: {outcome_title(marked)}" } else { element.title() }
+
+  <button
+    type="button"
+    class="tile"
+    class.found={outcome == :found}
+    class.absent={outcome == :absent}
+    class.not_testable={outcome == :not_testable}
+    aria-label={@label}
+    data-tip={@label}
+    on.click={on.click()}
+  >
+    {element.symbol}
+  </button>
+}
+
+// Says what the marks would change, so that a slip is noticed before it rules anything out.
+view Preview(marks: List<Report>, standing: List<Report>, candidates: List<Pigment>) {
+  live after = standing + marks
+  live disputed = marks.map(it => it.element).filter(element => {
+    reasoning.verdict(@after, element) is :undecided and reasoning.verdict(standing, element) is not :undecided
+  })
+  live too_light = marks.filter(it => it.outcome is :absent and not @instrument.can_see(it.element))
+
+  <div class="preview" role="status">
+    <p>
+      "{marks.size.with_noun("element", "elements")} marked, which would leave "
+      <strong>"{reasoning.remaining(@after, candidates).size} of {candidates.size}"</strong>
+      " pigments possible."
+    </p>
+    if not @disputed.is_empty() {
+      <p class="warning">"This opposes an earlier finding, and would leave {names_of(@disputed)} undecided."</p>
+    }
+    if not @too_light.is_empty() {
+      <p class="warning">
+        "{@instrument.title} can't usually detect {names_of(@too_light.map(it => it.element))}. Did you mean “not testable”?"
+      </p>
+    }
+  </div>
+}
