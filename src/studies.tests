@@ -69,8 +69,54 @@ test "a colleague's opposing finding brings pigments back, until they withdraw i
     bo.send(reporting(id, reports_of(found: [:sulfur]), instrument: :pixe))
     expect becomes_true(15s, () => tab.is_visible("5 of 5 pigments still possible"))
     expect links(tab, "undecided").size == 2 and tab.texts(css(".elements small")) == ["undecided"]
+    expect tab.has_text(css(".alert"), "Found by bo (PIXE), but absent for ann (XRF).")
 
     bo.send(Server.findings.withdraw(id, 1, [copy bo.send(Server.findings.list(id, 1))[0].id]))
     expect becomes_true(15s, () => tab.is_visible("3 of 5 pigments still possible"))
+    expect tab.count(css(".alert")) == 0
+  })
+}
+
+test "a found element that no remaining candidate contains is flagged, with the reason" {
+  play(() => {
+    sam = senior("sam")
+    id = small_study(sam)
+    sam.send(reporting(id, reports_of(found: [:mercury, :zinc, :lead], absent: [:sulfur])))
+    tab = sam.open_tab("/paintings/{id}/spots/1")
+    expect tab.texts(css(".alert div > *")) == [
+      "Mercury was found, but no candidate explains it",
+      "Vermilion contains it, but is ruled out by the absence of sulfur.",
+      "Zinc was found, but no candidate explains it",
+      "It may come from a filler, the ground, or a pigment that isn't among the candidates.",
+    ]
+    expect tab.texts(css(".elements small")) == ["found", "unexplained", "unexplained"]
+
+    _ = add_pigment(sam, "Zinc white", [:zinc])
+    expect becomes_true(15s, () => tab.texts(css(".mark")) == ["Alone explains zinc"])
+    expect tab.count(css(".alert")) == 1
+  })
+}
+
+test "the suggested test follows the findings, until nothing divides what's left" {
+  play(() => {
+    sam = senior("sam")
+    id = small_study(sam)
+    sam.send(reporting(id, reports_of(found: [:lead], not_testable: [:sulfur])))
+    tab = sam.open_tab("/paintings/{id}/spots/1")
+    expect tab.texts(css(".suggestion strong")) == ["Sulfur"]
+    expect tab.has_text(css(".suggestion"), "that rules out 2 of the 5.")
+    expect tab.texts(css(".sides small")) == ["2 with it", "3 without"]
+    expect tab.count(css(".sides > div:first-child .swatch")) == 2
+    expect tab.has_text(css(".next-test"), "It wasn't testable for sam (XRF).")
+    expect tab.texts(css(".runners-up li > *")) == ["Hg", "1 to 4", "Sn", "1 to 4", "As", "1 to 4"]
+
+    sam.send(
+      reporting(id, reports_of(found: [:tin], absent: [:sulfur, :copper]), instrument: :pixe)
+    )
+    tab.reload()
+    expect tab.has_text(
+      css(".next-test"),
+      "No untested element divides the 2 pigments that remain.",
+    )
   })
 }

@@ -7,7 +7,9 @@ import widgets/menus
 import ../../src/findings
 import ../../src/spots
 import ../../src/studies { Spot, Study }
+import ./advice { NextTest }
 import ./candidates { Candidates }
+import ./flags { Flags }
 import ./layout { Shell }
 import ./links { Focus }
 import ./picture { Photo }
@@ -39,6 +41,7 @@ view SpotScreen(id: Text, number: Int) at "/paintings/{id}/spots/{number}" in Sh
   </header>
   <div class="workbench">
     <section class="conclusions">
+      <Flags study={@study} reports={spot.reports} batches={@batches}/>
       <Candidates reports={spot.reports} candidates={@study.candidates} picked={edit @picked}/>
     </section>
     <aside>
@@ -46,6 +49,7 @@ view SpotScreen(id: Text, number: Int) at "/paintings/{id}/spots/{number}" in Sh
         <Photo painting={@study.painting}/>
         <Pins study={@study} current={number}/>
       </nav>
+      <NextTest reports={spot.reports} candidates={@study.candidates} batches={@batches}/>
     </aside>
     <section class="record">
       <h2>"Findings"</h2>

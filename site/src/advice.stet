@@ -1,0 +1,66 @@
+// The card that suggests which element to test next.
+import ../../share/next_test { Split }
+import ../../share/pigment { Pigment }
+import ../../share/reasoning { Report }
+import ../../share/instruments { Instrument }
+import ../../src/findings { Batch }
+import ./flags { witnesses }
+import ./paint { Swatch, Symbol }
+
+pub view NextTest(reports: List<Report>, candidates: List<Pigment>, batches: List<Batch>) {
+  live possible = reasoning.remaining(reports, candidates)
+  live splits = next_test.suggestions(reports, candidates)
+
+  <div class="card stack next-test">
+    <h2>"Test next"</h2>
+    if @splits.first() is some(best) {
+      <Suggestion split={best} possible={@possible} batches={batches}/>
+    } else if @possible.size < 2 {
+      <p class="muted">"Fewer than two pigments remain, so there's nothing to divide."</p>
+    } else {
+      <p class="muted">
+        "No untested element divides the {@possible.size} pigments that remain. That may take a method that sees structure, such as Raman or X-ray diffraction."
+      </p>
+    }
+    if @splits.size > 1 {
+      <ul class="runners-up" aria-label="Runners-up">
+        <li class="muted">"Or"</li>
+        for split in @splits[1..min(@splits.size, 4)] {
+          <li><Symbol element={split.element}/><small>"{split.with_it} to {split.without_it}"</small></li>
+        }
+      </ul>
+    }
+  </div>
+}
+
+view Suggestion(split: Split, possible: List<Pigment>, batches: List<Batch>) {
+  live element = split.element
+
+  <div class="suggestion">
+    <span class="symbol">{@element.symbol}</span>
+    <p>
+      <strong>{@element.title()}</strong>
+      "If it's absent, that rules out {split.with_it} of the {possible.size}."
+    </p>
+  </div>
+  <div class="sides">
+    <Side label="{split.with_it} with it" pigments={possible.filter(it => it.elements.has(@element))}/>
+    <Side label="{split.without_it} without" pigments={possible.filter(it => not it.elements.has(@element))}/>
+  </div>
+  if split.was_tried {
+    <small class="muted">"It wasn't testable for {witnesses(batches, @element, :not_testable)}. Try another instrument."</small>
+  } else if not Instrument.xrf.can_see(@element) {
+    <small class="muted">"It's usually too light for XRF. Try another instrument."</small>
+  }
+}
+
+view Side(label: Text, pigments: List<Pigment>) {
+  <div>
+    <small class="muted">{label}</small>
+    <div class="daubs">
+      for pigment in pigments {
+        <span role="img" aria-label={pigment.name} data-tip={pigment.name}><Swatch color={pigment.color}/></span>
+      }
+    </div>
+  </div>
+}
