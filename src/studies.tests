@@ -120,3 +120,20 @@ test "the suggested test follows the findings, until nothing divides what's left
     )
   })
 }
+
+test "the simplest mixture is listed, and pressing it picks out its pigments" {
+  play(() => {
+    sam = senior("sam")
+    id = small_study(sam)
+    sam.send(reporting(id, reports_of(found: [:lead, :tin, :sulfur, :zinc])))
+    tab = sam.open_tab("/paintings/{id}/spots/1")
+    expect tab.has_text(
+      css(".mixtures"),
+      "at least 2 pigments to explain what was found, apart from zinc.",
+    )
+    expect tab.texts(css(".part:nth-of-type(1) .pigment-label")) == ["Lead-tin yellow"]
+    expect tab.texts(css(".part:nth-of-type(2) .pigment-label")) == ["Orpiment", "Vermilion"]
+    tab.click(css(".mixture"))
+    expect tab.texts(css("li.faded .pigment-label")) == ["Lead white"]
+  })
+}

@@ -12,6 +12,7 @@ import ./candidates { Candidates }
 import ./flags { Flags }
 import ./layout { Shell }
 import ./links { Focus }
+import ./mixture_card { MixtureCard }
 import ./picture { Photo }
 import ./record { Record }
 import ./report_form { ReportDialog }
@@ -50,6 +51,7 @@ view SpotScreen(id: Text, number: Int) at "/paintings/{id}/spots/{number}" in Sh
         <Pins study={@study} current={number}/>
       </nav>
       <NextTest reports={spot.reports} candidates={@study.candidates} batches={@batches}/>
+      <MixtureCard reports={spot.reports} candidates={@study.candidates} picked={edit @picked}/>
     </aside>
     <section class="record">
       <h2>"Findings"</h2>
