@@ -18,7 +18,7 @@ pub fn Diagram.new(reports: [Report], candidates: [Pigment]) -> Diagram {
     Element.all.reversed().filter(it => reasoning.verdict(reports, it) is :found | :undecided)
   var pigments = reasoning.remaining(reports, candidates)
   pigments.retain(pigment => pigment.elements.any(element => elements.has(element)))
-  pigments.sort_by(pigment => middle_of_links(pigment, elements))
+  pigments.sort_by(pigment => height(pigment, elements))
 
   var links = List<Link>()
   for to, pigment in pigments {
@@ -41,8 +41,8 @@ pub fn Diagram.new(reports: [Report], candidates: [Pigment]) -> Diagram {
   Diagram { elements, pigments, links }
 }
 
-// Few links cross if each pigment is level with the middle of its own.
-fn middle_of_links(pigment: Pigment, elements: [Element]) -> Int {
+// Few links cross if the pigments go by the middle of their links, and then by the highest.
+fn height(pigment: Pigment, elements: [Element]) -> (Int, Int) {
   positions = pigment.elements.filter_map(element => elements.find(element))
-  1000 * positions.sum() / max(positions.size, 1)
+  (1000 * positions.sum() / max(positions.size, 1), positions.min() else 0)
 }

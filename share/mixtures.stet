@@ -35,7 +35,7 @@ pub fn smallest(
       for position in ways_on(parts, choice) else [] {
         tries += 1
         if tries > limit { return none }
-        next.add((choice + [position]).sorted())
+        next.add((copy choice + [position]).sorted())
       }
     }
 

@@ -64,7 +64,9 @@ fieldset[name=code] { display: contents }
 .tile > input { position: absolute; inset: 0; width: 100%; height: 100%; margin: 0; opacity: 0; cursor: inherit }
 .tile:has(:checked) { border-color: var(--primary); background: var(--primary); color: var(--primary-foreground) }
 .tile:has(:focus-visible) { outline: 2px solid var(--ring); outline-offset: 1px }
-dialog.roomy { width: 54rem; max-width: calc(100vw - 1.5rem) }
+
+/* It hangs from the top, so that its tiles stay under the pointer as a warning comes and goes. */
+dialog.roomy { width: 54rem; margin-block-start: 4dvh; max-width: calc(100vw - 1.5rem) }
 
 /* Pins sit on paint of any color, so theirs don't change with the theme. */
 .framed { overflow: hidden; border-radius: var(--radius); box-shadow: 0 1px 10px rgb(0 0 0 / 0.2) }
@@ -83,9 +85,10 @@ dialog.roomy { width: 54rem; max-width: calc(100vw - 1.5rem) }
 .pin[aria-current] { box-shadow: 0 0 0 4px #5b7cf0, 0 0 0 6px #fff }
 
 /* What the findings say of an element */
-:is(.symbol, .tile).found { border-color: var(--success-mark); background: var(--success-soft); color: var(--success) }
-:is(.symbol, .tile).absent { border-color: var(--foreground); background: var(--foreground); color: var(--background) }
-:is(.symbol, .tile).not_testable { border: 1px dashed var(--input); background: var(--secondary); color: var(--muted-foreground) }
+.tile.found { border-color: var(--success); background: var(--success); color: var(--background) }
+.tile.absent { border-color: var(--input); background: var(--accent); color: var(--foreground); text-decoration: line-through }
+.symbol.found { border-color: var(--success-mark); background: var(--success-soft); color: var(--success) }
+:is(.symbol, .tile).not_testable { border: 1px dashed var(--ink-1); background: var(--tint-1); color: var(--ink-1) }
 .symbol.absent { border-color: var(--border); background: var(--secondary); color: var(--muted-foreground) }
 .symbol.undecided { border: 1px dashed var(--warning-mark); background: var(--warning-soft); color: var(--warning) }
 .symbol.unexplained { border-color: var(--destructive); background: var(--destructive-soft); color: var(--destructive) }

@@ -221,7 +221,7 @@ test "an analyst marks elements, and is told what that would change" with test_t
   })
 }
 
-test "'Nothing else was seen' never calls an element absent that the instrument can't see"
+test "'Mark the rest absent' never calls an element absent that the instrument can't see"
     with test_tabs {
   play(() => {
     sam = senior("sam")
@@ -229,7 +229,7 @@ test "'Nothing else was seen' never calls an element absent that the instrument 
     _ = add_pigment(sam, "Madder lake", [:aluminum])
     sam.send(reporting(id, reports_of(found: [:copper])))
     tab = sam.open_tab("/paintings/{id}/spots/1")
-    for target in ["Report findings", "Lead", "Nothing else was seen", "Report"] {
+    for target in ["Report findings", "Lead", "Mark the rest absent", "Report"] {
       tab.click(target)
     }
 

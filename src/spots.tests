@@ -100,3 +100,20 @@ test "a spot is pinned where the picture was clicked, and can be moved and remov
     expect tab.address() == "/paintings/{id}" and tab.count(css(".pin")) == 0
   })
 }
+
+test "Next and Previous step over a spot that has been removed" with test_tabs {
+  play(() => {
+    sam = senior("sam")
+    id = add_painting(sam, "Lemons")
+    for _ in 1..=3 { _ = mark_spot(sam, id) }
+    sam.send(Server.spots.remove(id, 2, Seen.of(middle("Sky"))))
+    tab = sam.open_tab("/paintings/{id}/spots/1")
+    expect tab.is_disabled("Previous spot")
+    tab.click("Next spot")
+    expect tab.is_visible("Spot 3: Sky") and tab.is_disabled("Next spot")
+    tab.click("Previous spot")
+    expect tab.is_visible("Spot 1: Sky")
+    tab.visit("/paintings/{id}/spots/2")
+    expect tab.is_visible("Spot 2 has been removed.")
+  })
+}

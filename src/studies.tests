@@ -108,7 +108,7 @@ test "the suggested test follows the findings, until nothing divides what's left
     expect tab.texts(css(".sides small")) == ["2 with it", "3 without"]
     expect tab.count(css(".sides > div:first-child .swatch")) == 2
     expect tab.has_text(css(".next-test"), "It wasn't testable for sam (XRF).")
-    expect tab.texts(css(".runners-up li > *")) == ["Hg", "1 to 4", "Sn", "1 to 4", "As", "1 to 4"]
+    expect tab.texts(css(".runners-up li > *")) == ["Hg", "1 of 5", "Sn", "1 of 5", "As", "1 of 5"]
 
     sam.send(
       reporting(id, reports_of(found: [:tin], absent: [:sulfur, :copper]), instrument: :pixe)
@@ -135,5 +135,19 @@ test "the simplest mixture is listed, and pressing it picks out its pigments" {
     expect tab.texts(css(".part:nth-of-type(2) .pigment-label")) == ["Orpiment", "Vermilion"]
     tab.click(css(".mixture"))
     expect tab.texts(css("li.faded .pigment-label")) == ["Lead white"]
+  })
+}
+
+test "the drawing isn't left faded when the element that was picked is withdrawn" {
+  play(() => {
+    (sam, ann) = (senior("sam"), analyst("ann"))
+    id = small_study(sam)
+    sam.send(reporting(id, reports_of(found: [:copper])))
+    ann.send(reporting(id, reports_of(found: [:lead])))
+    tab = sam.open_tab("/paintings/{id}/spots/1")
+    tab.click(css(".elements li:nth-of-type(1) button"))
+    ann.send(Server.findings.withdraw(id, 1, [copy ann.send(Server.findings.list(id, 1))[0].id]))
+    expect becomes_true(15s, () => tab.texts(css(".elements .symbol")) == ["Cu"])
+    expect tab.count(css("li.faded")) == 0
   })
 }

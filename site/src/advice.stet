@@ -26,7 +26,9 @@ pub view NextTest(reports: List<Report>, candidates: List<Pigment>, batches: Lis
       <ul class="runners-up" aria-label="Runners-up">
         <li class="muted">"Or"</li>
         for split in @splits[1..min(@splits.size, 4)] {
-          <li><Symbol element={split.element}/><small>"{split.with_it} to {split.without_it}"</small></li>
+          <li>
+            <Symbol element={split.element}/><small>"{split.with_it} of {@possible.size}"</small>
+          </li>
         }
       </ul>
     }
@@ -44,11 +46,19 @@ view Suggestion(split: Split, possible: List<Pigment>, batches: List<Batch>) {
     </p>
   </div>
   <div class="sides">
-    <Side label="{split.with_it} with it" pigments={possible.filter(it => it.elements.has(@element))}/>
-    <Side label="{split.without_it} without" pigments={possible.filter(it => not it.elements.has(@element))}/>
+    <Side
+      label="{split.with_it} with it"
+      pigments={possible.filter(it => it.elements.has(@element))}
+    />
+    <Side
+      label="{split.without_it} without"
+      pigments={possible.filter(it => not it.elements.has(@element))}
+    />
   </div>
   if split.was_tried {
-    <small class="muted">"It wasn't testable for {witnesses(batches, @element, :not_testable)}. Try another instrument."</small>
+    <small class="muted">
+      "It wasn't testable for {witnesses(batches, @element, :not_testable)}. Try another instrument."
+    </small>
   } else if not Instrument.xrf.can_see(@element) {
     <small class="muted">"It's usually too light for XRF. Try another instrument."</small>
   }
@@ -59,7 +69,9 @@ view Side(label: Text, pigments: List<Pigment>) {
     <small class="muted">{label}</small>
     <div class="daubs">
       for pigment in pigments {
-        <span role="img" aria-label={pigment.name} data-tip={pigment.name}><Swatch color={pigment.color}/></span>
+        <span role="img" aria-label={pigment.name} data-tip={pigment.name}>
+          <Swatch color={pigment.color}/>
+        </span>
       }
     </div>
   </div>

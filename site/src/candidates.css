@@ -1,4 +1,4 @@
-h3 { margin-block-start: 0.6rem; font-size: 0.9rem }
+h3 { font-size: 0.9rem }
 .chips { display: flex; flex-wrap: wrap; gap: 0.35rem; margin: 0; padding: 0; list-style: none }
 .chips > li {
   display: flex; gap: 0.4rem; align-items: center; margin: 0; padding: 0.2rem 0.65rem 0.2rem 0.4rem;

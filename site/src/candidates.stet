@@ -16,7 +16,9 @@ pub view Candidates(reports: List<Report>, candidates: List<Pigment>, edit picke
     <p>"The paint may be a mixture, so a pigment needn't explain every element."</p>
   </hgroup>
   if @drawing.elements.is_empty() {
-    <p class="empty">"Once an element is found, it's linked here to the pigments that could explain it."</p>
+    <p class="empty">
+      "Once an element is found, it's linked here to the pigments that could explain it."
+    </p>
   } else {
     <Links reports={reports} candidates={candidates} picked={edit @picked}/>
   }

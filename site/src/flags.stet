@@ -37,7 +37,9 @@ view Unexplained(element: Element, study: Study, reports: List<Report>) {
         </p>
       }
       if @ruled_out.is_empty() {
-        <p>"It may come from a filler, the ground, or a pigment that isn't among the candidates."</p>
+        <p>
+          "It may come from a filler, the ground, or a pigment that isn't among the candidates."
+        </p>
       }
     </div>
   </div>
@@ -46,7 +48,9 @@ view Unexplained(element: Element, study: Study, reports: List<Report>) {
 // Lists those whose findings stand on one side of a dispute.
 pub fn witnesses(batches: [Batch], element: Element, outcome: Outcome) -> Text {
   agreeing = batches.filter(batch => {
-    batch.findings.any(it => it.element == element and it.outcome == outcome and it.withdrawn_at is none)
+    batch.findings.any(
+      it => it.element == element and it.outcome == outcome and it.withdrawn_at is none
+    )
   })
 
   agreeing.reversed().map(batch => "{batch.analyst} ({batch.instrument.title})").join(" and ")

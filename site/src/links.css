@@ -4,7 +4,7 @@ ul { margin: 0; padding: 0; list-style: none }
 .diagram li { display: grid; align-items: center; margin: 0; padding-block: 3px }
 .diagram button { display: block; width: 100%; padding: 0; border-radius: var(--radius); background: none; text-align: start; white-space: normal }
 .diagram li, path { transition: opacity 0.15s }
-li.faded { opacity: 0.35 }
+li.faded { opacity: 0.5 }
 
 .element { display: flex; gap: 0.6rem; align-items: center; justify-content: end; text-align: end }
 .words { font-weight: 600; line-height: 1.2 }
@@ -35,8 +35,10 @@ path.faded { opacity: 0.12 }
 .legend .undecided::before { border-top: 2px dashed var(--warning-mark) }
 
 @media (max-width: 44rem) {
-  .diagram { grid-template-columns: auto minmax(2.5rem, 1fr) minmax(0, 12rem) }
-  .element { flex-direction: column-reverse; gap: 0.1rem; align-items: end }
+  .diagram { grid-template-columns: auto minmax(2.5rem, 1fr) minmax(0, 10.5rem) }
+  .element { gap: 0.35rem }
+  .element .symbol { width: 2.4rem; height: 2.4rem; font-size: 1rem }
+  .pigment > .symbols { display: none }
   .words { font-size: 0.75rem }
   .pigment { flex-direction: column; gap: 0; align-items: start; justify-content: center }
   .mark { flex: none }

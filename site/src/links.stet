@@ -13,7 +13,10 @@ pub type Focus = everything | element(Element) | pigments(List<Text>)
 pub view Links(reports: List<Report>, candidates: List<Pigment>, edit picked: Focus) {
   var hovered = Focus.everything
   live drawing = Diagram(reports, candidates)
-  live focus = if @hovered is :everything { @picked } else { @hovered }
+
+  // A colleague's finding may have taken what was picked out of the drawing.
+  live focus =
+    [copy @hovered, copy @picked].first_where(it => is_drawn(@drawing, it)) else :everything
   live lit = @drawing.links.filter(link => touches(@drawing, link, @focus))
   live unexplained = reasoning.unexplained(reports, candidates)
 
@@ -22,11 +25,17 @@ pub view Links(reports: List<Report>, candidates: List<Pigment>, edit picked: Fo
       for i, element in @drawing.elements key element {
         <Node
           focus={:element(element)}
-          is_lit={@focus is :everything or @focus == :element(element) or @lit.any(it => it.from == i)}
+          is_lit={
+            @focus is :everything or @focus == :element(element) or @lit.any(it => it.from == i)
+          }
           picked={edit @picked}
           hovered={edit @hovered}
         >
-          <ElementNode element={element} verdict={reasoning.verdict(reports, element)} is_unexplained={@unexplained.has(element)}/>
+          <ElementNode
+            element={element}
+            verdict={reasoning.verdict(reports, element)}
+            is_unexplained={@unexplained.has(element)}
+          />
         </Node>
       }
     </ul>
@@ -35,7 +44,11 @@ pub view Links(reports: List<Report>, candidates: List<Pigment>, edit picked: Fo
         for link in @drawing.links key (link.from, link.to) {
           from = middle(link.from, @drawing.elements.size)
           to = middle(link.to, @drawing.pigments.size)
-          <path class="{link.kind.name}" class.faded={not @lit.has(link)} d="M0 {from} C50 {from} 50 {to} 100 {to}"/>
+          <path
+            class="{link.kind.name}"
+            class.faded={not @lit.has(link)}
+            d="M0 {from} C50 {from} 50 {to} 100 {to}"
+          />
         }
       </svg>
     </div>
@@ -47,7 +60,11 @@ pub view Links(reports: List<Report>, candidates: List<Pigment>, edit picked: Fo
           picked={edit @picked}
           hovered={edit @hovered}
         >
-          <PigmentNode pigment={pigment} reports={reports} only_by_it={reasoning.explained_only_by(reports, candidates, pigment)}/>
+          <PigmentNode
+            pigment={pigment}
+            reports={reports}
+            only_by_it={reasoning.explained_only_by(reports, candidates, pigment)}
+          />
         </Node>
       }
     </ul>
@@ -57,6 +74,14 @@ pub view Links(reports: List<Report>, candidates: List<Pigment>, edit picked: Fo
     <li class="shared">"One of several"</li>
     <li class="undecided">"Undecided element"</li>
   </ul>
+}
+
+fn is_drawn(drawing: Diagram, focus: Focus) -> Bool {
+  match focus {
+    :everything => false
+    :element(element) => drawing.elements.has(element)
+    :pigments(ids) => drawing.pigments.any(pigment => ids.has(pigment.id))
+  }
 }
 
 fn touches(drawing: Diagram, link: Link, focus: Focus) -> Bool {
@@ -99,7 +124,7 @@ view PigmentNode(pigment: Pigment, reports: List<Report>, only_by_it: List<Eleme
     if not only_by_it.is_empty() {
       <span class="mark"><Icon name={icons.star}/>"Alone explains {names_of(only_by_it)}"</span>
     }
-    <span class="symbols wide-only">
+    <span class="symbols">
       for element in heaviest_first(pigment.elements) key element {
         <Symbol element={element} class="{reasoning.verdict(reports, element).name}"/>
       }

@@ -27,7 +27,9 @@ pub view MixtureCard(reports: List<Report>, candidates: List<Pigment>, edit pick
         <small class="muted">"And {all.size - most_shown} more of the same size."</small>
       }
     } else {
-      <p class="muted">"There are too many combinations to list. More tests will narrow them down."</p>
+      <p class="muted">
+        "There are too many combinations to list. More tests will narrow them down."
+      </p>
     }
   </div>
 }

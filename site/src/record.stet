@@ -16,7 +16,9 @@ pub view Record(painting_id: Text, number: Int, batches: List<Batch>) {
     }
   }
 
-  if batches.is_empty() { <p class="empty">"Nobody has reported anything here yet."</p> }
+  if batches.is_empty() {
+    <p class="empty">"Nobody has reported anything here yet."</p>
+  }
   <ul class="batches" tabindex="-1">
     for batch in batches {
       <BatchRow batch={batch} on.withdraw={await withdraw(value.0, value.1)}/>
@@ -38,7 +40,11 @@ view BatchRow(batch: Batch, on.withdraw: (List<Text>, Text)) {
       if batch.is_own and @standing.size > 1 {
         <button
           class="ghost small end"
-          on.click={await on.withdraw((@standing.map(it => copy it.id), "Withdraw these {@standing.size} findings?"))}
+          on.click={
+            await on.withdraw(
+              (@standing.map(it => copy it.id), "Withdraw these {@standing.size} findings?")
+            )
+          }
         >
           "Withdraw all"
         </button>
@@ -52,7 +58,11 @@ view BatchRow(batch: Batch, on.withdraw: (List<Text>, Text)) {
             <Chip
               finding={finding}
               batch={batch}
-              on.withdraw={await on.withdraw(([copy finding.id], "Withdraw your finding of {finding.element.name}?"))}
+              on.withdraw={
+                await on.withdraw(
+                  ([copy finding.id], "Withdraw your finding of {finding.element.name}?")
+                )
+              }
             />
           }
         </dd>
@@ -71,7 +81,12 @@ view Chip(finding: Finding, batch: Batch, on.withdraw) {
       <s class="symbol withdrawn">{@element.symbol}</s>"withdrawn"
     </span>
   } else if batch.is_own {
-    <button class="symbol {finding.outcome.name}" aria-label={@label} data-tip={@label} on.click={await on.withdraw()}>
+    <button
+      class="symbol {finding.outcome.name}"
+      aria-label={@label}
+      data-tip={@label}
+      on.click={await on.withdraw()}
+    >
       {@element.symbol}<Icon name={icons.x}/>
     </button>
   } else {

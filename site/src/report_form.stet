@@ -50,26 +50,34 @@ pub view ReportDialog(study: Study, spot: Spot, batches: List<Batch>, on.close) 
         <label>
           "Instrument"
           <select value={edit @instrument}>
-            for choice in Instrument.all key choice { <option value={choice}>{choice.title}</option> }
+            for choice in Instrument.all key choice {
+              <option value={choice}>{choice.title}</option>
+            }
           </select>
         </label>
         <Brushes brush={edit @brush}/>
         <button
           type="button"
-          class="ghost end"
+          class="end"
           data-tip="Marks the candidates' other elements absent, or not testable if they're too light for this instrument"
           on.click={mark_the_rest()}
         >
-          "Nothing else was seen"
+          "Mark the rest absent"
         </button>
       </div>
       <PeriodicTable usual={@usual}>
         view tile(element) {
-          <Tile element={element} outcome={@marks.first_where(it => it.element == element)?.outcome} on.click={mark(element)}/>
+          <Tile
+            element={element}
+            outcome={@marks.first_where(it => it.element == element)?.outcome}
+            on.click={mark(element)}
+          />
         }
       </PeriodicTable>
       <Preview marks={@marks} standing={spot.reports} candidates={study.candidates}/>
-      <div><input name="note" aria-label="Note" placeholder="Note (optional), such as settings or overlapping peaks" autocomplete="off"/></div>
+      <div>
+        <input name="note" aria-label="Note" placeholder="Note (optional)" autocomplete="off"/>
+      </div>
       <FormButtons label="Report" on.cancel={on.close()}/>
     </form>
   </dialog.AlertDialog>
@@ -95,7 +103,11 @@ view Brushes(edit brush: Outcome) {
 }
 
 view Tile(element: Element, outcome: Outcome?, on.click) {
-  live label = if outcome is some(marked) { "{element.title()}: {outcome_title(marked)}" } else { element.title() }
+  live label = if outcome is some(marked) {
+    "{element.title()}: {outcome_title(marked)}"
+  } else {
+    element.title()
+  }
 
   <button
     type="button"
@@ -115,8 +127,10 @@ view Tile(element: Element, outcome: Outcome?, on.click) {
 view Preview(marks: List<Report>, standing: List<Report>, candidates: List<Pigment>) {
   live after = standing + marks
   live disputed = marks.map(it => it.element).filter(element => {
-    reasoning.verdict(@after, element) is :undecided and reasoning.verdict(standing, element) is not :undecided
+    reasoning.verdict(@after, element) is :undecided
+      and reasoning.verdict(standing, element) is not :undecided
   })
+
   live too_light = marks.filter(it => it.outcome is :absent and not @instrument.can_see(it.element))
 
   <div class="preview" role="status">
@@ -126,7 +140,9 @@ view Preview(marks: List<Report>, standing: List<Report>, candidates: List<Pigme
       " pigments possible."
     </p>
     if not @disputed.is_empty() {
-      <p class="warning">"This opposes an earlier finding, and would leave {names_of(@disputed)} undecided."</p>
+      <p class="warning">
+        "This opposes an earlier finding, and would leave {names_of(@disputed)} undecided."
+      </p>
     }
     if not @too_light.is_empty() {
       <p class="warning">

@@ -33,6 +33,18 @@ view SpotScreen(id: Text, number: Int) at "/paintings/{id}/spots/{number}" in Sh
       <p><a href="/paintings/{id}">{@study.painting.label.title}</a></p>
       <h1>"Spot {number}: {spot.details.description}"</h1>
     </hgroup>
+    <Neighbor
+      id={id}
+      label="Previous spot"
+      icon={icons.chevron_left}
+      spot={@study.spots.last_where(it => it.number < number)}
+    />
+    <Neighbor
+      id={id}
+      label="Next spot"
+      icon={icons.chevron_right}
+      spot={@study.spots.first_where(it => it.number > number)}
+    />
     if spot.may_change {
       <SpotMenu study={@study} spot={spot} may_remove={@batches.is_empty()}/>
     }
@@ -60,6 +72,21 @@ view SpotScreen(id: Text, number: Int) at "/paintings/{id}/spots/{number}" in Sh
   </div>
   if @is_reporting {
     <ReportDialog study={@study} spot={spot} batches={@batches} on.close={@is_reporting = false}/>
+  }
+}
+
+view Neighbor(id: Text, label: Str, icon: icons.Drawing, spot: Spot?) {
+  if spot is some(other) {
+    <a
+      class="button ghost icon"
+      href="/paintings/{id}/spots/{other.number}"
+      aria-label={label}
+      data-tip={label}
+    >
+      <Icon name={icon}/>
+    </a>
+  } else {
+    <button class="ghost icon" aria-label={label} disabled><Icon name={icon}/></button>
   }
 }
 
