@@ -13,6 +13,12 @@ import ./state { Description, Note, Painting, Photo, State, Thousandths }
 
 const picture: [u8] = embed "example.jpg"
 
+// These came into use after 1660.
+const later_pigments: List<Text> = [
+  "Cadmium red", "Cadmium yellow", "Cerulean blue", "Chrome yellow", "Cobalt blue", "Emerald green",
+  "Prussian blue", "Titanium white", "Viridian", "Zinc white",
+]
+
 // Returns the painting's id. Nobody reports in another's name, so the findings are the caller's.
 export mutation load(_: Staff) -> After<Example, Text> {
   After(Example {
@@ -36,6 +42,7 @@ Example is backend_uploads.Change {
       made: "About 1660",
       inventory_number: "",
       photo: Photo { id: tx.new_id(), file },
+      set_aside: later_pigments.filter_map(name => pigments.id_of(db, name)),
     }
 
     db.paintings.insert(id, painting)

@@ -14,6 +14,7 @@ test "the first senior scientist can load an example to look around in" with sce
     id = copy sam.send(Server.studies.list(false))[0].painting.id
     expect sam.send(Server.studies.one(id)).spots.map(spot => spot.reports.size)
       == [14, 19, 15, 5, 11, 0]
+    expect sam.send(Server.studies.one(id)).set_aside.size == 10
     expect sam.send(Server.pigments.list()).size == 29 and sam.get("/photos/{id}").status() == 200
   })
 }

@@ -27,6 +27,21 @@ export mutation relabel(staff: Staff, edit db: State, id: Text, change: Edit<Lab
   label
 }
 
+export mutation set_candidate(
+  staff: Staff,
+  edit db: State,
+  pigment_id: Text,
+  painting_id: Text,
+  is_candidate: Bool,
+) {
+  viewer = access.senior_viewer(staff)
+  _ = access.pigment(db, viewer, pigment_id)
+  var saved = access.painting(db, viewer, painting_id)
+  saved.set_aside.retain(id => id != pigment_id)
+  if not is_candidate { saved.set_aside.push(pigment_id) }
+  db.paintings.put(painting_id, saved)
+}
+
 // A painting is never removed, since that would erase other people's findings.
 export mutation set_archived(staff: Staff, edit db: State, id: Text, is_archived: Bool) {
   saved = access.painting(db, access.senior_viewer(staff), id)

@@ -49,12 +49,16 @@ export mutation add_common(_: Staff, edit db: State, edit tx: Tx) -> Int {
 pub fn add_missing_common(edit db: State, edit tx: Tx) -> Int {
   var added = 0
   for common in common_pigments.all() {
-    if db.pigments.find(it => it.name, unicode.name_key(common.name)) is not none { continue }
+    if id_of(db, common.name) is not none { continue }
     db.pigments.insert(tx.new_id(), common)
     added += 1
   }
 
   added
+}
+
+pub fn id_of(db: State, name: Str) -> Text? {
+  db.pigments.find(it => it.name, unicode.name_key(name)).map(((id, _)) => copy id)
 }
 
 fn check_name_is_free(db: State, id: Str, name: Str) {

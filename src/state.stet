@@ -41,6 +41,7 @@ pub data Painting {
   made: Caption,
   inventory_number: Caption,
   photo: Photo? = none,
+  set_aside: List<Text> = [],  // the ids of the pigments that aren't candidates for it
   is_archived: Bool = false,
 }
 

@@ -17,16 +17,27 @@ fn Painting.new(id: Str, saved: state.Painting) -> Painting {
 // `reports` has only the findings that stand.
 pub data Spot { key number: Int, details: spots.Details, reports: List<Report>, may_change: Bool }
 
-pub data Study { painting: Painting, candidates: List<Pigment>, spots: List<Spot> }
+pub data Study {
+  painting: Painting,
+  candidates: List<Pigment>,
+  set_aside: List<Pigment>,
+  spots: List<Spot>,
+}
 
 // A study's card in the gallery.
 pub data Summary { painting: Painting }
 
 export query one(user: User, db: State, painting_id: Text) -> Study {
-  viewer = access.viewer(user)
+  study(db, access.viewer(user), painting_id)
+}
+
+pub fn study(db: State, viewer: access.Viewer, painting_id: Str) -> Study {
+  painting = access.painting(db, viewer, painting_id)
+  library = access.pigments(db, viewer)
   Study {
-    painting: Painting(painting_id, access.painting(db, viewer, painting_id)),
-    candidates: access.pigments(db, viewer),
+    painting: Painting(painting_id, painting),
+    candidates: library.filter(pigment => not painting.set_aside.has(pigment.id)),
+    set_aside: library.filter(pigment => painting.set_aside.has(pigment.id)),
     spots: access.spots(db, viewer, painting_id).map(((number, saved)) => Spot {
       number,
       details: spots.Details(saved),

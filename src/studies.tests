@@ -151,3 +151,25 @@ test "the drawing isn't left faded when the element that was picked is withdrawn
     expect tab.count(css("li.faded")) == 0
   })
 }
+
+test "a pigment that's set aside explains nothing on that painting, until it's brought back" {
+  play(() => {
+    (sam, ann) = (senior("sam"), analyst("ann"))
+    (id, other_id) = (small_study(sam), painting_with_spot(sam))
+    ann.send(reporting(id, reports_of(found: [:copper])))
+    tab = sam.open_tab("/paintings/{id}")
+    for target in ["Choose candidates", "Azurite", "Done", "Spot 1"] { tab.click(target) }
+    expect tab.is_visible("4 of 4 pigments still possible")
+    expect ann.send(Server.studies.one(other_id)).candidates.size == 5
+
+    anns_tab = ann.open_tab("/paintings/{id}/spots/1")
+    expect anns_tab.has_text(css(".alert"), "Azurite could explain it, but was set aside")
+    expect anns_tab.count(css(".alert button")) == 0
+    azurite = copy ann.send(Server.studies.one(id)).set_aside[0].id
+    expect ann.send(Server.paintings.set_candidate(azurite, id, true)) fails e
+      and e.kind is :forbidden
+
+    tab.click("Make Azurite a candidate")
+    expect tab.texts(css(".mark")) == ["Alone explains copper"]
+  })
+}

@@ -4,6 +4,7 @@ import widgets/menus
 import ../../src/account
 import ../../src/paintings
 import ../../src/studies { Painting, Study }
+import ./candidate_form { CandidateDialog }
 import ./gallery_screen { byline }
 import ./layout { Shell }
 import ./painting_forms { LabelDialog }
@@ -17,6 +18,7 @@ view PaintingScreen(id: Text) at "/paintings/{id}" in Shell {
   live me = await Server.account.me()
   live painting = @study.painting
   var is_marking = false
+  var is_choosing = false
 
   <title>{@painting.label.title}</title>
   <header>
@@ -26,6 +28,9 @@ view PaintingScreen(id: Text) at "/paintings/{id}" in Shell {
     </hgroup>
     if @painting.is_archived { <span class="badge">"Archived"</span> }
     if @me.is_senior { <PaintingMenu painting={@painting}/> }
+    if @me.is_senior {
+      <button on.click={@is_choosing = true}>"Choose candidates"</button>
+    }
     <button class="primary" on.click={@is_marking = true}>
       <Icon name={icons.map_pin_plus}/>"Mark a spot"
     </button>
@@ -38,6 +43,9 @@ view PaintingScreen(id: Text) at "/paintings/{id}" in Shell {
     }
     <div><SpotList study={@study}/></div>
   </div>
+  if @is_choosing {
+    <CandidateDialog study={@study} on.close={@is_choosing = false}/>
+  }
   if @is_marking {
     <NewSpotDialog study={@study} on.close={@is_marking = false}/>
   }

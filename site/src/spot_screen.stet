@@ -4,6 +4,7 @@ import icons { Icon }
 import router
 import widgets/dialog
 import widgets/menus
+import ../../src/account
 import ../../src/findings
 import ../../src/spots
 import ../../src/studies { Spot, Study }
@@ -22,6 +23,7 @@ import ./spot_map { Pins }
 view SpotScreen(id: Text, number: Int) at "/paintings/{id}/spots/{number}" in Shell {
   live study = await Server.studies.one(id)
   live batches = await Server.findings.list(id, number)
+  live me = await Server.account.me()
   var picked = Focus.everything
   var is_reporting = false
 
@@ -54,7 +56,7 @@ view SpotScreen(id: Text, number: Int) at "/paintings/{id}/spots/{number}" in Sh
   </header>
   <div class="workbench">
     <section class="conclusions">
-      <Flags study={@study} reports={spot.reports} batches={@batches}/>
+      <Flags is_senior={@me.is_senior} study={@study} reports={spot.reports} batches={@batches}/>
       <Candidates reports={spot.reports} candidates={@study.candidates} picked={edit @picked}/>
     </section>
     <aside>
