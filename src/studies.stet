@@ -25,7 +25,20 @@ pub data Study {
 }
 
 // A study's card in the gallery.
-pub data Summary { painting: Painting }
+// An element is counted once for each spot at which it's undecided or unexplained.
+pub data Summary { painting: Painting, spots: Int, findings: Int, undecided: Int, unexplained: Int }
+
+fn Summary.new(whole: Study) -> Summary {
+  Summary {
+    painting: whole.painting,
+    spots: whole.spots.size,
+    findings: whole.spots.sum(spot => spot.reports.size),
+    undecided: whole.spots.sum(spot => reasoning.elements_with(spot.reports, :undecided).size),
+    unexplained: whole.spots.sum(
+      spot => reasoning.unexplained(spot.reports, whole.candidates).size
+    ),
+  }
+}
 
 export query one(user: User, db: State, painting_id: Text) -> Study {
   study(db, access.viewer(user), painting_id)
@@ -48,7 +61,7 @@ pub fn study(db: State, viewer: access.Viewer, painting_id: Str) -> Study {
 }
 
 export query list(user: User, db: State, is_archived: Bool) -> List<Summary> {
-  access.paintings(db, access.viewer(user))
-    .filter(((_, saved)) => saved.is_archived == is_archived)
-    .map(((id, saved)) => Summary { painting: Painting(id, saved) })
+  viewer = access.viewer(user)
+  listed = access.paintings(db, viewer).filter(((_, saved)) => saved.is_archived == is_archived)
+  listed.map(((id, _)) => Summary(study(db, viewer, id)))
 }

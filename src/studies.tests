@@ -1,12 +1,13 @@
 // These read back what the page concludes, and compare it with answers that were worked out by
 // hand.
-import test_tabs { BrowserTab, becomes_true, css }
+import test_tabs { BrowserTab, becomes_true, css, in_row }
 import server/scenarios { TestClient }
 import ../share/reasoning { palette, reports_of }
 import ./findings { painting_with_spot, reporting }
 import ./main { play }
 import ./people { analyst, senior }
 import ./pigments { add_pigment }
+import ./spots { mark_spot }
 
 with scenarios, test_tabs
 
@@ -171,5 +172,51 @@ test "a pigment that's set aside explains nothing on that painting, until it's b
 
     tab.click("Make Azurite a candidate")
     expect tab.texts(css(".mark")) == ["Alone explains copper"]
+  })
+}
+
+// ## A whole painting
+
+// Spot 1 has tin, and one withdrawn finding. Spot 2 has two unexplained elements and an undecided
+// one, and spot 3 has no findings.
+pub fn three_spots(sam: TestClient) -> Text {
+  id = small_study(sam)
+  sam.send(reporting(id, reports_of(absent: [:lead])))
+  sam.send(Server.findings.withdraw(id, 1, [copy sam.send(Server.findings.list(id, 1))[0].id]))
+  sam.send(reporting(id, reports_of(found: [:lead, :tin], absent: [:copper, :mercury])))
+  second = mark_spot(sam, id, "Sea")
+  sam.send(reporting(id, reports_of(found: [:zinc, :barium, :sulfur], absent: [:tin]), at: second))
+  sam.send(reporting(id, reports_of(absent: [:sulfur]), instrument: :pixe, at: second))
+  _ = mark_spot(sam, id, "Sand")
+  id
+}
+
+fn standings(tab: BrowserTab, pigment: Str) -> List<Text> {
+  [2, 3, 4].map(column => tab.name_of(in_row(pigment, css("td:nth-child({column}) .standing"))))
+}
+
+test "the gallery, the list of spots and the palette each add a painting up" {
+  play(() => {
+    sam = senior("sam")
+    _ = three_spots(sam)
+    tab = sam.open_tab("/")
+    expect tab.texts(css(".tally > *")) == ["3 spots, 9 findings", "1 undecided", "2 unexplained"]
+
+    tab.click("Lemons")
+    expect tab.texts(css(".spots small"))
+      == ["3 of 5 possible", "4 of 5 possible", "No findings yet"]
+    expect tab.texts(css(".spots .symbol")) == ["Pb", "Sn", "Ba", "Zn"]
+    expect tab.texts(css(".spots .pigment-label")) == ["Lead-tin yellow"]
+    expect tab.texts(css(".spots .badge")) == ["Undecided: sulfur", "Unexplained: barium, zinc"]
+    expect tab.texts(css("a.pin.unexplained")) == ["2"]
+      and tab.texts(css("a.pin.no_findings")) == ["3"]
+
+    expect tab.texts(css("td .pigment-label"))
+      == ["Lead-tin yellow", "Lead white", "Orpiment", "Azurite", "Vermilion"]
+    expect standings(tab, "Lead-tin yellow")
+      == ["Alone explains a finding", "Ruled out", "Not ruled out"]
+    expect standings(tab, "Lead white")
+      == ["Could explain a finding", "Not ruled out", "Not ruled out"]
+    expect standings(tab, "Vermilion") == ["Ruled out", "Not ruled out", "Not ruled out"]
   })
 }

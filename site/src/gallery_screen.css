@@ -11,3 +11,4 @@ input[type=search] { width: 16rem; max-width: 65% }
 .caption { display: grid; gap: 0.4rem; padding: 1rem; overflow-wrap: anywhere }
 h2 a { color: inherit; text-decoration: none }
 h2 a::after { content: ""; position: absolute; inset: 0 }
+.tally { --gap: 0.4rem; font-size: 0.85rem }

@@ -98,6 +98,17 @@ view Card(summary: Summary) {
     <div class="caption">
       <h2><a href="/paintings/{@painting.id}">{@painting.label.title}</a></h2>
       <p class="muted">{byline(@painting.label)}</p>
+      <p class="row tally">
+        <span>
+          "{summary.spots.with_noun("spot", "spots")}, {summary.findings.with_noun("finding", "findings")}"
+        </span>
+        if summary.undecided > 0 {
+          <span class="badge warning">"{summary.undecided} undecided"</span>
+        }
+        if summary.unexplained > 0 {
+          <span class="badge danger">"{summary.unexplained} unexplained"</span>
+        }
+      </p>
     </div>
   </li>
 }

@@ -8,6 +8,7 @@ import ./candidate_form { CandidateDialog }
 import ./gallery_screen { byline }
 import ./layout { Shell }
 import ./painting_forms { LabelDialog }
+import ./palette_table { PaletteTable }
 import ./picture { PhotoDrop }
 import ./spot_forms { NewSpotDialog }
 import ./spot_list { SpotList }
@@ -43,6 +44,17 @@ view PaintingScreen(id: Text) at "/paintings/{id}" in Shell {
     }
     <div><SpotList study={@study}/></div>
   </div>
+  if not @study.spots.is_empty() {
+    <section>
+      <h2>"The palette so far"</h2>
+      <PaletteTable study={@study}/>
+    </section>
+  }
+  if not @study.set_aside.is_empty() {
+    <p class="muted">
+      "Set aside for this painting: {@study.set_aside.map(it => Text(it.name)).join(", ")}."
+    </p>
+  }
   if @is_choosing {
     <CandidateDialog study={@study} on.close={@is_choosing = false}/>
   }

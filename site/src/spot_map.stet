@@ -21,6 +21,7 @@ pub view ZoomablePhoto(painting: Painting, children: view(), on.point: (Int, Int
   <Zoomable label="Photograph" zoom={edit @zoom} class="framed">
     <div
       class="pinboard"
+      role="presentation"
       style.--zoom="{@zoom.scale}"
       on.click={on.point((thousandths(event.x, event.width), thousandths(event.y, event.height)))}
     >
