@@ -25,8 +25,7 @@ pub fn viewer(user: User) -> Viewer {
   Viewer { id: user.id, is_senior: is_senior(user.role) }
 }
 
-// The server has already refused anyone whose rank is too low for an export that takes `Staff`.
-pub fn senior_viewer(staff: Staff) -> Viewer { Viewer { id: staff.id, is_senior: true } }
+pub fn senior_viewer(staff: Staff) -> Viewer { viewer(User.of_staff(staff)) }
 
 // ## Pigments
 

@@ -36,7 +36,8 @@ test "an analyst can't tell what a colleague's email address is" with scenarios 
 
 // Each lists what a role may use after `except`, so that a route that's added later is refused too.
 const only_for_members = """
-  /photos/* /_calls/* except /_calls/account/* /_calls/reset/* /_calls/session /_calls/sign_out
+  /photos/* /paintings/:id/findings.csv
+  /_calls/* except /_calls/account/* /_calls/reset/* /_calls/session /_calls/sign_out
   """
 
 const only_for_seniors = """

@@ -12,6 +12,7 @@ import ./photos
 import ./pigments
 import ./reset
 import ./spots
+import ./spreadsheet
 import ./state { database }
 import ./studies
 
@@ -35,6 +36,7 @@ pub fn add(edit router: backend.Router) {
   spots.add_routes(edit router)
   studies.add_routes(edit router)
   router.stream("GET /photos/:id", photos.send)
+  router.read("GET /paintings/:id/findings.csv", spreadsheet.send)
   backend.add_sign_out(edit router, database)
   router.background(() => account_mail.send_codes(database))
   router.background(() => account_mail.send_links(database))

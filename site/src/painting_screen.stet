@@ -46,7 +46,12 @@ view PaintingScreen(id: Text) at "/paintings/{id}" in Shell {
   </div>
   if not @study.spots.is_empty() {
     <section>
-      <h2>"The palette so far"</h2>
+      <header>
+        <h2>"The palette so far"</h2>
+        <a class="button ghost" href="/paintings/{id}/findings.csv" rel="external" download="">
+          <Icon name={icons.download}/>"Download the findings"
+        </a>
+      </header>
       <PaletteTable study={@study}/>
     </section>
   }

@@ -1,0 +1,40 @@
+import server/scenarios { anonymous }
+import ../share/reasoning { reports_of }
+import ./account { joined }
+import ./findings { Measurement, Reports, painting_with_spot, reporting }
+import ./main { play }
+import ./people { analyst, senior }
+
+with scenarios
+
+test "the spreadsheet has every finding, says which are withdrawn, and runs no formula" {
+  play(() => {
+    (sam, ann) = (senior("sam"), analyst("ann"))
+    id = painting_with_spot(sam)
+    sam.send(reporting(id, reports_of(found: [:lead])))
+    sam.send(Server.findings.withdraw(id, 1, [copy sam.send(Server.findings.list(id, 1))[0].id]))
+    reports = Reports.of(reports_of(not_testable: [:sodium])) else never
+    ann.send(Server.findings.report(id, 1, Measurement {
+      instrument: :pixe,
+      reports,
+      note: "=1+1",
+    }))
+
+    lines =
+      ann.get("/paintings/{id}/findings.csv").body.replace("\"", "").lines().map(line => Text(line))
+    expect lines.size == 3
+    expect lines[1].starts_with("1,Sky,Pb,found,XRF,sam,2027-03-01T")
+      and not lines[1].ends_with(",,")
+    expect lines[2].starts_with("1,Sky,Na,not testable,PIXE,ann,2027-03-01T")
+    expect lines[2].ends_with("Z,,'=1+1")
+  })
+}
+
+test "only the lab's people can download it" {
+  play(() => {
+    sam = senior("sam")
+    address = "/paintings/{painting_with_spot(sam)}/findings.csv"
+    expect joined("nell").get(address).status() == 403 and anonymous().get(address).status() == 401
+    expect sam.get("/paintings/nothing/findings.csv").status() == 404
+  })
+}
