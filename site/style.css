@@ -16,6 +16,7 @@ h2 { font-family: var(--font-heading); font-size: 1.35rem; font-weight: 600 }
 .field-row { display: flex; flex-wrap: wrap; gap: 1rem }
 .field-row > * { flex: 1 1 11rem }
 .field-row > :has([type=color]) { flex: 0 0 auto }
+.row-actions { display: flex; justify-content: end }
 .short-form { max-width: 28rem }
 
 /* Before someone is in */
@@ -86,7 +87,7 @@ dialog.roomy { width: 54rem; margin-block-start: 4dvh; max-width: calc(100vw - 1
 
 /* What the findings say of an element */
 .tile.found { border-color: var(--success); background: var(--success); color: var(--background) }
-.tile.absent { border-color: var(--input); background: var(--accent); color: var(--foreground); text-decoration: line-through }
+.tile.absent { border-color: var(--muted-foreground); background: var(--muted-foreground); color: var(--background) }
 .symbol.found { border-color: var(--success-mark); background: var(--success-soft); color: var(--success) }
 :is(.symbol, .tile).not_testable { border: 1px dashed var(--ink-1); background: var(--tint-1); color: var(--ink-1) }
 .symbol.absent { border-color: var(--border); background: var(--secondary); color: var(--muted-foreground) }

@@ -161,6 +161,7 @@ test "a pigment that's set aside explains nothing on that painting, until it's b
     tab = sam.open_tab("/paintings/{id}")
     for target in ["Choose candidates", "Azurite", "Done", "Spot 1"] { tab.click(target) }
     expect tab.is_visible("4 of 4 pigments still possible")
+    expect tab.is_visible("Set aside for this painting, and so not considered: Azurite.")
     expect ann.send(Server.studies.one(other_id)).candidates.size == 5
 
     anns_tab = ann.open_tab("/paintings/{id}/spots/1")
@@ -207,7 +208,7 @@ test "the gallery, the list of spots and the palette each add a painting up" {
       == ["3 of 5 possible", "4 of 5 possible", "No findings yet"]
     expect tab.texts(css(".spots .symbol")) == ["Pb", "Sn", "Ba", "Zn"]
     expect tab.texts(css(".spots .pigment-label")) == ["Lead-tin yellow"]
-    expect tab.texts(css(".spots .badge")) == ["Undecided: sulfur", "Unexplained: barium, zinc"]
+    expect tab.texts(css(".spots .badge")) == ["Undecided: sulfur", "Unexplained: barium and zinc"]
     expect tab.texts(css("a.pin.unexplained")) == ["2"]
       and tab.texts(css("a.pin.no_findings")) == ["3"]
 

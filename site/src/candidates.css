@@ -8,3 +8,4 @@ h3 { font-size: 0.9rem }
 .ruled-out s { display: flex }
 .ruled-out :global(.swatch) { opacity: 0.45 }
 .ruled-out small { font-weight: 700 }
+.note { max-width: none }

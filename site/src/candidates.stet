@@ -2,6 +2,7 @@
 import ../../share/diagram { Diagram }
 import ../../share/pigment { Pigment }
 import ../../share/reasoning { Report }
+import ../../src/studies { Study }
 import ./links { Focus, Links }
 import ./paint { PigmentLabel, heaviest_first }
 
@@ -39,5 +40,21 @@ pub view Candidates(reports: List<Report>, candidates: List<Pigment>, edit picke
         </li>
       }
     </ul>
+  }
+}
+
+// A conclusion is only as good as the list that it was drawn from, so this says what that lacks.
+pub view CandidateNote(study: Study) {
+  if not study.set_aside.is_empty() {
+    <p class="muted note">
+      "Set aside for this painting, and so not considered: {study.set_aside.map(it => Text(it.name)).join(", ")}."
+    </p>
+  } else if study.candidates.is_empty() {
+    <p class="alert note">
+      <span>
+        "There are no candidates yet. A senior scientist enters them under "
+        <a href="/pigments">"Pigments"</a> "."
+      </span>
+    </p>
   }
 }

@@ -9,6 +9,7 @@ input[type=search] { width: 16rem; max-width: 65% }
 .mat { display: grid; height: 15rem; overflow: hidden; background: var(--secondary) }
 .mat > :global(*) { height: 15rem; aspect-ratio: auto; object-fit: cover }
 .caption { display: grid; gap: 0.4rem; padding: 1rem; overflow-wrap: anywhere }
+.caption > * { margin: 0 }
 h2 a { color: inherit; text-decoration: none }
 h2 a::after { content: ""; position: absolute; inset: 0 }
 .tally { --gap: 0.4rem; font-size: 0.85rem }

@@ -33,8 +33,11 @@ pub table outcome_title(outcome: Outcome) -> Str {
   :not_testable => "Not testable"
 }
 
+// Gives "lead, tin and iron".
 pub fn names_of(elements: [Element]) -> Text {
-  heaviest_first(elements).map(element => Text(element.name)).join(", ")
+  var names = heaviest_first(elements).map(element => Text(element.name))
+  last = names.pop() else return ""
+  if names.is_empty() { last } else { "{names.join(", ")} and {last}" }
 }
 
 // Lays out a `tile` for each element. On a phone the tiles just wrap, with the `usual` ones first.

@@ -5,6 +5,7 @@ import ../../src/account
 import ../../src/paintings
 import ../../src/studies { Painting, Study }
 import ./candidate_form { CandidateDialog }
+import ./candidates { CandidateNote }
 import ./gallery_screen { byline }
 import ./layout { Shell }
 import ./painting_forms { LabelDialog }
@@ -55,11 +56,7 @@ view PaintingScreen(id: Text) at "/paintings/{id}" in Shell {
       <PaletteTable study={@study}/>
     </section>
   }
-  if not @study.set_aside.is_empty() {
-    <p class="muted">
-      "Set aside for this painting: {@study.set_aside.map(it => Text(it.name)).join(", ")}."
-    </p>
-  }
+  <CandidateNote study={@study}/>
   if @is_choosing {
     <CandidateDialog study={@study} on.close={@is_choosing = false}/>
   }

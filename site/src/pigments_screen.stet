@@ -94,24 +94,26 @@ view Library(library: List<Pigment>, may_change: Bool, on.edit: Text) {
 view Actions(pigment: Pigment, on.edit) {
   live decision = calls.deciding_on(pigment)
 
-  <button class="ghost icon small" aria-label="Edit {pigment.name}" on.click={on.edit()}>
-    <Icon name={icons.pencil}/>
-  </button>
-  <button
-    class="ghost icon small"
-    aria-label="Remove {pigment.name}"
-    on.click={
-      detail = "It will no longer be a candidate for any painting."
-      if await dialog.confirm(
-        "Remove {pigment.name}?",
-        detail: detail,
-        accept: "Remove",
-        is_destructive: true,
-      ) {
-        await Server.pigments.remove(@decision.seen)
+  <div class="row-actions">
+    <button class="ghost icon small" aria-label="Edit {pigment.name}" on.click={on.edit()}>
+      <Icon name={icons.pencil}/>
+    </button>
+    <button
+      class="ghost icon small"
+      aria-label="Remove {pigment.name}"
+      on.click={
+        detail = "It will no longer be a candidate for any painting."
+        if await dialog.confirm(
+          "Remove {pigment.name}?",
+          detail: detail,
+          accept: "Remove",
+          is_destructive: true,
+        ) {
+          await Server.pigments.remove(@decision.seen)
+        }
       }
-    }
-  >
-    <Icon name={icons.trash_2}/>
-  </button>
+    >
+      <Icon name={icons.trash_2}/>
+    </button>
+  </div>
 }

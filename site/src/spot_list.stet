@@ -1,4 +1,5 @@
 // A painting's spots, each with what's been concluded there.
+import icons { Icon }
 import ../../share/pigment { Pigment }
 import ../../share/reasoning
 import ../../src/studies { Spot, Study }
@@ -43,7 +44,11 @@ view Conclusions(spot: Spot, candidates: List<Pigment>) {
         <Symbol element={element} class="found" class.unexplained={@unexplained.has(element)}/>
       }
     </span>
-    for pigment in @marked { <PigmentLabel pigment={pigment}/> }
+    for pigment in @marked {
+      <span class="marked" data-tip="Alone explains a finding">
+        <PigmentLabel pigment={pigment}/><Icon name={icons.star}/>
+      </span>
+    }
     if not @undecided.is_empty() {
       <span class="badge warning">"Undecided: {names_of(@undecided)}"</span>
     }

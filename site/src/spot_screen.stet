@@ -9,7 +9,7 @@ import ../../src/findings
 import ../../src/spots
 import ../../src/studies { Spot, Study }
 import ./advice { NextTest }
-import ./candidates { Candidates }
+import ./candidates { CandidateNote, Candidates }
 import ./flags { Flags }
 import ./layout { Shell }
 import ./links { Focus }
@@ -58,6 +58,7 @@ view SpotScreen(id: Text, number: Int) at "/paintings/{id}/spots/{number}" in Sh
     <section class="conclusions">
       <Flags is_senior={@me.is_senior} study={@study} reports={spot.reports} batches={@batches}/>
       <Candidates reports={spot.reports} candidates={@study.candidates} picked={edit @picked}/>
+      <CandidateNote study={@study}/>
     </section>
     <aside>
       <nav class="framed pinboard" aria-label="Spots">
