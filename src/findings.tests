@@ -243,6 +243,20 @@ test "'Mark the rest absent' never calls an element absent that the instrument c
   })
 }
 
+test "an analyst who marks an element again sends only what's new" with test_tabs {
+  play(() => {
+    sam = senior("sam")
+    id = painting_with_spot(sam)
+    sam.send(reporting(id, reports_of(found: [:lead])))
+    tab = sam.open_tab("/paintings/{id}/spots/1")
+    for target in ["Report findings", "Lead", "Report"] { tab.click(target) }
+    expect tab.is_visible("You've already reported all of that.")
+    expect tab.is_visible("Your earlier result for lead stands, and won't be repeated.")
+    for target in ["Tin", "Report"] { tab.click(target) }
+    expect standing(sam, id) == reports_of(found: [:lead, :tin])
+  })
+}
+
 test "a measurement is reported once, whatever the network does" with test_tabs {
   play(() => {
     id = painting_with_spot(senior("sam"))

@@ -17,7 +17,11 @@ var instrument = Instrument.xrf
 pub view ReportDialog(study: Study, spot: Spot, batches: List<Batch>, on.close) {
   var brush = Outcome.found
   var marks = List<Report>()
-  live usual = study.candidates.flat_map(pigment => copy pigment.elements)
+  live usual = (study.candidates + study.set_aside).flat_map(pigment => copy pigment.elements)
+  live own = own_reports(batches, @instrument)
+
+  // The server refuses a repeat, so those are left out.
+  live fresh = @marks.filter(report => not @own.has(report))
 
   fn mark(element: Element) {
     was_marked = @marks.has(Report { element, outcome: @brush })
@@ -26,7 +30,7 @@ pub view ReportDialog(study: Study, spot: Spot, batches: List<Batch>, on.close) 
   }
 
   fn mark_the_rest() {
-    done = @marks.map(report => report.element) + own_elements(batches, @instrument)
+    done = (@marks + @own).map(report => report.element)
     for element in Element.all {
       if not @usual.has(element) or done.has(element) { continue }
       outcome: Outcome = if @instrument.can_see(element) { :absent } else { :not_testable }
@@ -37,7 +41,8 @@ pub view ReportDialog(study: Study, spot: Spot, batches: List<Batch>, on.close) 
   action send(note: Note) {
     skip if running
 
-    reports = Reports.of(@marks) else fail calls.invalid("Mark at least one element.")
+    if @marks.is_empty() { fail calls.invalid("Mark at least one element.") }
+    reports = Reports.of(@fresh) else fail calls.invalid("You've already reported all of that.")
     measurement = Measurement { instrument: @instrument, reports, note }
     await Server.findings.report(study.painting.id, spot.number, measurement)
     await on.close()
@@ -59,7 +64,7 @@ pub view ReportDialog(study: Study, spot: Spot, batches: List<Batch>, on.close) 
         <button
           type="button"
           class="end"
-          data-tip="Marks the candidates' other elements absent, or not testable if they're too light for this instrument"
+          data-tip="Marks the library's other elements absent, or not testable if they're too light for this instrument"
           on.click={mark_the_rest()}
         >
           "Mark the rest absent"
@@ -74,7 +79,7 @@ pub view ReportDialog(study: Study, spot: Spot, batches: List<Batch>, on.close) 
           />
         }
       </PeriodicTable>
-      <Preview marks={@marks} standing={spot.reports} candidates={study.candidates}/>
+      <Preview marks={@marks} own={@own} standing={spot.reports} candidates={study.candidates}/>
       <div>
         <input name="note" aria-label="Note" placeholder="Note (optional)" autocomplete="off"/>
       </div>
@@ -83,10 +88,11 @@ pub view ReportDialog(study: Study, spot: Spot, batches: List<Batch>, on.close) 
   </dialog.AlertDialog>
 }
 
-// Returns the elements that this person has already reported here from the instrument.
-fn own_elements(batches: [Batch], used: Instrument) -> List<Element> {
+// Returns what this person has already reported here from the instrument, and hasn't withdrawn.
+fn own_reports(batches: [Batch], used: Instrument) -> List<Report> {
   own = batches.filter(batch => batch.is_own and batch.instrument == used)
-  own.flat_map(batch => batch.findings.filter(it => it.withdrawn_at is none).map(it => it.element))
+  standing = own.flat_map(batch => batch.findings.filter(it => it.withdrawn_at is none))
+  standing.map(it => Report { element: it.element, outcome: it.outcome })
 }
 
 view Brushes(edit brush: Outcome) {
@@ -124,13 +130,19 @@ view Tile(element: Element, outcome: Outcome?, on.click) {
 }
 
 // Says what the marks would change, so that a slip is noticed before it rules anything out.
-view Preview(marks: List<Report>, standing: List<Report>, candidates: List<Pigment>) {
+view Preview(
+  marks: List<Report>,
+  own: List<Report>,
+  standing: List<Report>,
+  candidates: List<Pigment>,
+) {
   live after = standing + marks
   live disputed = marks.map(it => it.element).filter(element => {
     reasoning.verdict(@after, element) is :undecided
       and reasoning.verdict(standing, element) is not :undecided
   })
 
+  live repeats = marks.filter(it => own.has(it)).map(it => it.element)
   live too_light = marks.filter(it => it.outcome is :absent and not @instrument.can_see(it.element))
 
   <div class="preview" role="status">
@@ -139,6 +151,11 @@ view Preview(marks: List<Report>, standing: List<Report>, candidates: List<Pigme
       <strong>"{reasoning.remaining(@after, candidates).size} of {candidates.size}"</strong>
       " pigments possible."
     </p>
+    if not @repeats.is_empty() {
+      <p class="muted">
+        "Your earlier result for {names_of(@repeats)} stands, and won't be repeated."
+      </p>
+    }
     if not @disputed.is_empty() {
       <p class="warning">
         "This opposes an earlier finding, and would leave {names_of(@disputed)} undecided."
