@@ -1,5 +1,5 @@
 // Joining, signing in, and a user's own account.
-import calls
+import calls { Edit }
 import server/backend { Password, Session, User }
 import ../share/joining { anyone_may_join }
 import ./access
@@ -9,9 +9,9 @@ import ./state { database, State }
 
 pub type UserName = state.UserName
 
-pub fn name_of(db: State, user_id: Str) -> Text { db.names.get(user_id) else "" }
+pub fn name_of(db: State, user_id: Str) -> UserName { db.names.get(user_id) else "Unnamed" }
 
-pub data Me { name: Text, role: Role, is_member: Bool, is_senior: Bool }
+pub data Me { name: UserName, role: Role, is_member: Bool, is_senior: Bool }
 
 // This is all that a newcomer may see.
 export query me(user: User, db: State) -> Me {
@@ -21,6 +21,12 @@ export query me(user: User, db: State) -> Me {
     is_member: access.is_member(user.role),
     is_senior: access.is_senior(user.role),
   }
+}
+
+export mutation rename(user: User, edit db: State, change: Edit<UserName>) -> UserName {
+  name = change.over(name_of(db, user.id))
+  db.names.put(user.id, name)
+  name
 }
 
 // The page calls this twice: the first call mails a code, and the second brings it. Without that, a
