@@ -1,15 +1,17 @@
+import calls { Edit, Seen }
 import server/access_test { Customer }
-import server/scenarios { anonymous }
+import server/request_search
+import server/scenarios { TestClient, anonymous }
 import server/two_worlds
 import ../share/pigment { PigmentName }
-import ../share/reasoning { reports_of }
+import ../share/reasoning { pigment_of, reports_of }
 import ./account { joined, signed_in }
 import ./findings { reporting }
 import ./main { play }
 import ./paintings { add_painting }
-import ./people { analyst, invited, senior }
+import ./people { analyst, id_of, invited, senior }
 import ./photos { tiny_png, upload_of }
-import ./pigments { add_pigment }
+import ./pigments { add_pigment, details_of }
 import ./spots { mark_spot }
 
 // The whole lab shares its work, so this tests the roles. It finds each export by itself, and fails
@@ -31,7 +33,23 @@ test "an analyst can't tell what a colleague's email address is" with scenarios 
       () => admin.post_call(Server.people.invite("Ann", "ann@example.com", :analyst)),
       () => admin.post_call(Server.people.invite("Ann", "amy@example.com", :analyst)),
     )
+    try_senior_writes(bo)
+    try_senior_writes(anonymous())
   })
+}
+
+// Sends the writes whose arguments `two_worlds` can't make up.
+pub fn try_senior_writes(outsider: TestClient) {
+  chalk = details_of("Chalk", [:calcium])
+  _ = outsider.post_call(Server.photos.set("any", upload_of(tiny_png())))
+  _ = outsider.post_call(Server.pigments.add(chalk))
+  _ = outsider.post_call(Server.pigments.update("any", Edit.of(chalk, chalk)))
+  _ = outsider.post_call(Server.pigments.remove(Seen.of(pigment_of("Chalk", [:calcium]))))
+}
+
+test "no request breaks a rule or panics" (seed: request_search.Seed) with scenarios {
+  set_time_limit(5m)
+  request_search.run(play, seed, set_up_users, requests: 200)
 }
 
 // Each lists what a role may use after `except`, so that a route that's added later is refused too.
@@ -58,7 +76,11 @@ fn set_up_users(name: Str) -> Customer {
   admin.send(Server.people.set_disabled(leaver_id, true))
   signed_out = analyst("old-{name}")
   expect signed_out.post("/_calls/sign_out", "").status() == 204
-  _ = add_pigment(sam, PigmentName.of("{name} white") else never, [:lead])
+  pigment_name = PigmentName.of("{name} white") else never
+  correction = Edit.of(details_of(pigment_name, [:lead]), details_of(pigment_name, [:zinc]))
+  _ = sam.send(Server.pigments.update(add_pigment(sam, pigment_name, [:lead]), correction))
+  sam.send(Server.people.invite("Guest", "guest-{name}@example.com", :analyst))
+  sam.send(Server.people.withdraw(id_of(sam, "guest-{name}")))
   painting_id = add_painting(sam, "Portrait of {name}")
   sam.send(Server.photos.set(painting_id, upload_of(tiny_png())))
   ann.send(reporting(painting_id, reports_of(found: [:lead]), at: mark_spot(ann, painting_id)))

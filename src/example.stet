@@ -1,7 +1,7 @@
 // A worked example, for a lab that wants to look around before it enters work of its own. The
 // painting and its findings are invented.
 import calls
-import server/backend { After, Staff, Tx }
+import server/backend { After, Staff, Tx, User }
 import server/backend_uploads { SavedFile }
 import ../share/elements { Element }
 import ../share/instruments { Instrument }
@@ -33,8 +33,8 @@ export mutation load(_: Staff) -> After<Example, Text> {
 data Example { photo: calls.Upload<100_000> }
 
 Example is backend_uploads.Change {
-  fn save(self, _: Staff, edit db: State, edit tx: Tx, file: SavedFile) -> Text {
-    _ = pigments.add_missing_common(edit db, edit tx)
+  fn save(self, staff: Staff, edit db: State, edit tx: Tx, file: SavedFile) -> Text {
+    _ = pigments.add_common(staff, edit db, edit tx)
     id = tx.new_id()
     painting = Painting {
       title: "Still Life with Lemons and a Jug",
@@ -46,10 +46,11 @@ Example is backend_uploads.Change {
     }
 
     db.paintings.insert(id, painting)
+    user = User.of_staff(staff)
     for sample in samples() {
-      number = spots.add(edit db, tx, id, sample.spot)
+      number = spots.mark(user, edit db, edit tx, id, sample.spot)
       for measurement in sample.measurements {
-        findings.add(edit db, edit tx, id, number, measurement)
+        findings.report(user, edit db, edit tx, id, number, measurement)
       }
     }
 

@@ -77,7 +77,13 @@ export mutation report(
   viewer = access.viewer(user)
   _ = access.spot(db, viewer, painting_id, number)
   check_is_new(access.entries(db, viewer, painting_id, number), user.id, measurement)
-  add(edit db, edit tx, painting_id, number, measurement)
+
+  Measurement { instrument, reports, note } = measurement
+  for each_report in reports {
+    Report { element, outcome } = each_report
+    finding = state.Finding { element, outcome, instrument, note, reported_at: tx.now }
+    db.findings.insert((painting_id, number, tx.new_id()), Private(tx.user_id, finding))
+  }
 }
 
 // A repeat adds nothing, and would go on counting after the analyst had withdrawn the first.
@@ -90,15 +96,6 @@ fn check_is_new(entries: [Entry], analyst_id: Str, measurement: Measurement) {
       element = entry.finding.element.name
       fail calls.invalid("You've already reported that result for {element} from this instrument.")
     }
-  }
-}
-
-pub fn add(edit db: State, edit tx: Tx, painting_id: Str, number: Int, measurement: Measurement) {
-  Measurement { instrument, reports, note } = measurement
-  for each_report in reports {
-    Report { element, outcome } = each_report
-    finding = state.Finding { element, outcome, instrument, note, reported_at: tx.now }
-    db.findings.insert((painting_id, number, tx.new_id()), Private(tx.user_id, finding))
   }
 }
 

@@ -4,6 +4,7 @@ import test_tabs { css, role }
 import server/scenarios { TestClient, anonymous, kill, start, wait }
 import server/two_worlds
 import ../share/reasoning { reports_of }
+import ./access { try_senior_writes }
 import ./account { joined, signed_in }
 import ./main { play }
 import ./paintings { add_painting }
@@ -164,6 +165,8 @@ test "nobody outside the lab can tell what has been found" {
       () => sam.post_call(reporting(id, reports_of(found: [:titanium]))),
       () => sam.post_call(reporting(id, reports_of(absent: [:lead]))),
     )
+    try_senior_writes(nell)
+    try_senior_writes(anonymous())
   })
 }
 

@@ -17,7 +17,7 @@ pub fn invited(name: Str, role: Role = :analyst) -> (TestClient, Text) {
 pub fn analyst(name: Str) -> TestClient { invited(name, :analyst).0 }
 pub fn senior(name: Str) -> TestClient { invited(name, :senior).0 }
 
-fn id_of(staff: TestClient, name: Str) -> Text {
+pub fn id_of(staff: TestClient, name: Str) -> Text {
   everyone = staff.send(Server.people.list())
   copy (everyone.first_where(it => it.email == "{name}@example.com") else panic("not listed")).id
 }

@@ -19,10 +19,6 @@ export mutation mark(
   details: Details,
 ) -> Int {
   _ = access.painting(db, access.viewer(user), painting_id)
-  add(edit db, tx, painting_id, details)
-}
-
-pub fn add(edit db: State, tx: Tx, painting_id: Str, details: Details) -> Int {
   Details { description, across, down } = details
   number = db.spots.count_under(painting_id) + 1
   db.spots.insert((painting_id, number), Spot { description, across, down, marker_id: tx.user_id })

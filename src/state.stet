@@ -173,11 +173,17 @@ pub State is saved_state.Stored {
     at_a_spot = findings.all_changes(before.findings, ((id, number, _), _, _) => {
       spots.get((id, number))?.is_removed == false
     })
-      and spots.all_changes(before.spots, (key, _, spot) => {
-        spot?.is_removed == false or findings.count_under(key) == 0
-      })
 
     kept_at_a_spot = checks.keeps_rule("every finding is at a spot", at_a_spot)
     proved require kept_at_a_spot
+
+    // The first test is a case of the second. It lets the proof follow a loop that only adds spots.
+    none_removed = spots.all_changes(before.spots, (_, _, spot) => spot?.is_removed == false)
+    none_left = none_removed or spots.all_changes(before.spots, (key, _, spot) => {
+      spot?.is_removed == false or findings.count_under(key) == 0
+    })
+
+    kept_none_left = checks.keeps_rule("a spot that has findings isn't removed", none_left)
+    proved require kept_none_left
   }
 }
