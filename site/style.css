@@ -17,6 +17,8 @@ h2 { font-family: var(--font-heading); font-size: 1.35rem; font-weight: 600 }
 .field-row > * { flex: 1 1 11rem }
 .field-row > :has([type=color]) { flex: 0 0 auto }
 .row-actions { display: flex; justify-content: end }
+.people > li { align-items: center; gap: 0.75rem }
+.people > li > * { align-self: center }
 .short-form { max-width: 28rem }
 
 /* Before someone is in */
@@ -72,8 +74,9 @@ dialog.roomy { width: 54rem; margin-block-start: 4dvh; max-width: calc(100vw - 1
 /* Pins sit on paint of any color, so theirs don't change with the theme. */
 .framed { overflow: hidden; border-radius: var(--radius); box-shadow: 0 1px 10px rgb(0 0 0 / 0.2) }
 .framed .zoomable-fit { width: 100% }
-.pinboard { position: relative }
+.pinboard { position: relative; isolation: isolate }
 .placed { position: absolute; translate: -50% -50%; scale: calc(1 / var(--zoom, 1)) }
+.placed:has([aria-current]) { z-index: 1 }
 .pin {
   display: grid; flex: none; place-items: center; width: 1.75rem; height: 1.75rem; padding: 0;
   border: 2px solid #fff; border-radius: 50%; box-shadow: 0 0 0 1px rgb(0 0 0 / 0.35);

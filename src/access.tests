@@ -84,6 +84,9 @@ fn set_up_users(name: Str) -> Customer {
   painting_id = add_painting(sam, "Portrait of {name}")
   sam.send(Server.photos.set(painting_id, upload_of(tiny_png())))
   ann.send(reporting(painting_id, reports_of(found: [:lead]), at: mark_spot(ann, painting_id)))
+  ann.send(reporting(painting_id, reports_of(absent: [:tin]), instrument: :pixe))
+  newest = copy ann.send(Server.findings.list(painting_id, 1))[0]
+  ann.send(Server.findings.withdraw(painting_id, 1, [newest.id]))
   _ = mark_spot(ann, painting_id)
 
   Customer {

@@ -27,7 +27,7 @@ view PeopleScreen() at "/people" in Shell {
       <Icon name={icons.user_plus}/>"Invite someone"
     </button>
   </header>
-  <ul class="list">
+  <ul class="list people">
     for person in @everyone.sorted_by(it => (it.is_disabled, it.role != :newcomer, copy it.name)) {
       <PersonRow person={person} is_admin={@is_admin}/>
     }
