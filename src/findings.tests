@@ -251,12 +251,13 @@ test "an analyst who marks an element again sends only what's new" with test_tab
     sam = senior("sam")
     id = painting_with_spot(sam)
     sam.send(reporting(id, reports_of(found: [:lead])))
+    analyst("ann").send(reporting(id, reports_of(found: [:tin])))
     tab = sam.open_tab("/paintings/{id}/spots/1")
     for target in ["Report findings", "Lead", "Report"] { tab.click(target) }
     expect tab.is_visible("You've already reported all of that.")
     expect tab.is_visible("Your earlier result for lead stands, and won't be repeated.")
     for target in ["Tin", "Report"] { tab.click(target) }
-    expect standing(sam, id) == reports_of(found: [:lead, :tin])
+    expect standing(sam, id) == reports_of(found: [:lead, :tin, :tin])
   })
 }
 

@@ -85,7 +85,9 @@ test "a senior scientist enters, corrects and removes a pigment" with test_tabs 
 
     tab.click("Edit Vermilion")
     for element in ["Lead", "Mercury"] { tab.click(element) }
+    tab.type("Color", "#d9381e")
     tab.click("Save")
+    expect tab.attribute(css("td .swatch"), "style") == "background-color: rgb(217, 56, 30);"
     expect tab.texts(css("td .symbol")) == ["Hg", "S"]
 
     tab.click("Remove Vermilion")

@@ -78,6 +78,23 @@ test "a colleague's opposing finding brings pigments back, until they withdraw i
   })
 }
 
+test "a dispute names only those whose findings stand, and colors the spot's pin" {
+  play(() => {
+    (sam, ann, bo) = (senior("sam"), analyst("ann"), analyst("bo"))
+    id = small_study(sam)
+    sam.send(reporting(id, reports_of(found: [:tin])))
+    sam.send(Server.findings.withdraw(id, 1, [copy sam.send(Server.findings.list(id, 1))[0].id]))
+    ann.send(reporting(id, reports_of(found: [:tin]), instrument: :libs))
+    for client in [bo, copy sam] { client.send(reporting(id, reports_of(absent: [:tin]))) }
+    tab = ann.open_tab("/paintings/{id}/spots/1")
+    expect tab.has_text(
+      css(".alert"),
+      "Found by ann (LIBS), but absent for bo (XRF) and sam (XRF).",
+    )
+    expect tab.texts(css("a.pin.undecided")) == ["1"]
+  })
+}
+
 test "a found element that no remaining candidate contains is flagged, with the reason" {
   play(() => {
     sam = senior("sam")
