@@ -15,7 +15,7 @@ The brief leaves these open. Each says what the app does today.
 | Person | May |
 |-|-|
 | A visitor | Sign in, or create an account |
-| A newcomer, who has an account but hasn't been let in | See their own name, and change their password |
+| A newcomer, who has an account but hasn't been let in | Change their own name and password |
 | An analyst | See every pigment, painting, spot and finding. Mark spots, and correct or remove their own. Report findings, and withdraw their own |
 | A senior scientist | Do all that, and enter pigments and paintings, choose a painting's candidates, correct or remove any spot, see email addresses, and let in, invite or disable analysts |
 | An admin | Do all that, and give roles |
@@ -24,7 +24,7 @@ The brief leaves these open. Each says what the app does today.
 - Nobody outside the lab sees or changes any of its work.
 - Only a senior scientist or an admin changes the pigments, the paintings or a painting's candidates.
 - Every pigment has at least one element, and no two have the same name.
-- Nobody reports a finding in someone else's name.
+- Nobody reports a finding under someone else's account.
 - Only the analyst who reported a finding can withdraw it. Not even an admin can.
 - A finding is never edited or erased. A withdrawn one stays in the record, and no longer counts.
 - A spot keeps its number, and no other spot on that painting ever gets it.
@@ -39,3 +39,17 @@ The brief leaves these open. Each says what the app does today.
 - A pigment is marked when it's the only remaining candidate that contains a found element.
 - A found element that no remaining candidate contains is flagged.
 - The suggested test is the untested element that divides the remaining candidates most evenly. One that's in all of them, or in none, is never suggested.
+
+## Other rules that people will notice
+- An undecided element has dashed links. It marks no pigment, isn't flagged as unexplained, and isn't suggested.
+- If two tests divide the candidates equally, one that no instrument has failed on comes first, and then the heavier element.
+- A mixture is of the fewest pigments that between them contain every found element that can be explained. Three are listed, and the rest are counted. If the search is too long, the page says so.
+- An analyst's own findings can oppose each other. They can't repeat one that stands, for the same spot, element and instrument.
+- Withdrawing can't be undone, but the analyst can report the same thing again.
+- An absence that's too light for the instrument gets a warning, and still counts. "Mark the rest absent" marks such elements not testable, and leaves those that the analyst has already reported from that instrument.
+- Editing or removing a pigment changes what's concluded on every painting at once, archived ones too.
+- A painting is never removed. Archiving only takes it off the first screen, and it still takes findings.
+- Spots are numbered by the app, in the order that they're marked. A spot can still be moved or renamed once it has findings.
+- A photograph is a JPEG, PNG, GIF or WebP of up to 15 MB. If it's replaced, each spot stays at the same share of its width and height.
+- The example's findings are in the name of whoever loads it.
+- People choose their own names, and a new name shows on their earlier findings too.
