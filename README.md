@@ -34,7 +34,7 @@ For the functions that do the reasoning, whatever findings and candidates they'r
 - That each spot's own findings and its painting's candidates are what reach those functions, and everything that the page draws from their answers.
 - The drawing's links, and the simplest mixtures. Both are compared with plain versions on generated findings.
 - That allowed changes are accepted and saved as they were asked for, once, through lost replies, races and crashes.
-- Who may read what. The compiler checks that only `access.entries` opens a saved finding. Tests call every route as each role, and check that outsiders' replies don't depend on what was found.
+- Who may read what. The compiler checks that only `access.entries` opens a saved finding. Tests call each route as the people it should refuse, and check that outsiders' replies don't depend on what was found.
 
 Photographs are kept and sent as they were uploaded, with their metadata, and there are no thumbnails. The common pigments' elements and the instruments' limits are textbook values, which a senior scientist should check.
 
