@@ -1,6 +1,7 @@
 .photo { display: block; width: 100%; min-height: 3rem; border-radius: 0 }
 .blank-canvas {
-  display: grid; place-items: center; width: 100%; aspect-ratio: 4 / 3; color: #6b6252;
+  display: grid; place-items: end start; width: 100%; aspect-ratio: 4 / 3; padding: 0.6rem 0.8rem;
+  color: #5c5446; font-size: 0.85rem;
   background:
     repeating-linear-gradient(0deg, rgb(0 0 0 / 0.035) 0 1px, transparent 1px 4px),
     repeating-linear-gradient(90deg, rgb(0 0 0 / 0.035) 0 1px, #e9e1cf 1px 4px), #e9e1cf;
