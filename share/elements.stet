@@ -1,4 +1,5 @@
 // The chemical elements up to uranium, the heaviest that has been used in a pigment.
+import ./lists
 
 // These are in order of atomic number.
 pub table Element | symbol: Str {
@@ -94,6 +95,16 @@ pub table Element | symbol: Str {
   thorium         | "Th"
   protactinium    | "Pa"
   uranium         | "U"
+}
+
+// Returns the elements that pass a test, lightest first.
+pub fn elements_where(passes: fn(Element) -> Bool) -> List<Element> {
+  claim every element: Element { result.has(element) == passes(element) }
+  claim result.all_distinct(element => element)
+
+  prove every element: Element { Element.all.has(element) }
+  proof lists.filter_keeps_distinct(Element.all, passes, element => element)
+  Element.all.filter(passes)
 }
 
 pub fn Element.number(self) -> Int { Int(self) + 1 }

@@ -1,5 +1,5 @@
 // Which element is most worth testing next.
-import ./elements { Element }
+import ./elements { Element, elements_where }
 import ./pigment { Pigment }
 import ./reasoning { Report, is_reported, remains }
 
@@ -21,6 +21,18 @@ spec fn count_with(pigments: [Pigment], element: Element) -> Int {
   pigments.count(pigment => pigment.elements.has(element))
 }
 
+// In a tie, an element that no instrument has failed on comes first, and then the heavier one,
+// which more instruments can see.
+spec fn is_better(a: Split, b: Split) -> Bool {
+  if a.unevenness() != b.unevenness() {
+    a.unevenness() < b.unevenness()
+  } else if a.was_tried != b.was_tried {
+    b.was_tried
+  } else {
+    a.element.number() > b.element.number()
+  }
+}
+
 // Returns every untested element that's in some of the remaining candidates but not in all. The
 // first is the suggestion.
 pub fn suggestions(reports: [Report], candidates: [Pigment]) -> List<Split> {
@@ -31,6 +43,7 @@ pub fn suggestions(reports: [Report], candidates: [Pigment]) -> List<Split> {
       and split.with_it + split.without_it == left.size
       and split.with_it > 0
       and split.without_it > 0
+      and split.was_tried == is_reported(reports, split.element, :not_testable)
   }
 
   claim every element: Element {
@@ -40,17 +53,21 @@ pub fn suggestions(reports: [Report], candidates: [Pigment]) -> List<Split> {
   }
 
   claim every split in result { result[0].unevenness() <= split.unevenness() }
+  claim every later in 0..result.size {
+    every earlier in 0..later { is_better(result[earlier], result[later]) }
+  }
 
   possible = reasoning.remaining(reports, candidates)
-  prove every element: Element { Element.all.has(element) }
-  var elements = Element.all.filter(element => is_worth_testing(reports, possible, element))
-
-  // In a tie, prefer an element that no instrument has failed on, and then a heavier one, which
-  // more instruments can see.
+  var elements = elements_where(element => is_worth_testing(reports, possible, element))
   elements.sort_by(element => {
     split = split_by(reports, possible, element)
     (split.unevenness(), split.was_tried, -element.number())
   })
+
+  prove elements.all_distinct(element => element)
+  prove every a: Element {
+    every b: Element { a == b or a.number() != b.number() }
+  }
 
   prove every element: Element {
     if is_worth_testing(reports, possible, element) { elements.has(element) }

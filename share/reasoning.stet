@@ -1,6 +1,6 @@
 // What follows from the findings at one spot. Nothing here is saved: it's worked out afresh from
 // the findings that stand, so it can't fall behind them.
-import ./elements { Element }
+import ./elements { Element, elements_where }
 import ./pigment { Pigment }
 
 // What an analyst says of an element.
@@ -27,12 +27,16 @@ pub spec fn is_reported(reports: [Report], element: Element, outcome: Outcome) -
   any report in reports { report.element == element and report.outcome == outcome }
 }
 
-spec fn is_surely_found(reports: [Report], element: Element) -> Bool {
+pub spec fn is_surely_found(reports: [Report], element: Element) -> Bool {
   is_reported(reports, element, :found) and not is_reported(reports, element, :absent)
 }
 
 spec fn is_surely_absent(reports: [Report], element: Element) -> Bool {
   is_reported(reports, element, :absent) and not is_reported(reports, element, :found)
+}
+
+pub spec fn is_disputed(reports: [Report], element: Element) -> Bool {
+  is_reported(reports, element, :found) and is_reported(reports, element, :absent)
 }
 
 pub spec fn remains(reports: [Report], pigment: Pigment) -> Bool {
@@ -44,8 +48,7 @@ pub spec fn remains(reports: [Report], pigment: Pigment) -> Bool {
 pub fn verdict(reports: [Report], element: Element) -> Verdict {
   claim (result is :found) == is_surely_found(reports, element)
   claim (result is :absent) == is_surely_absent(reports, element)
-  claim (result is :undecided)
-    == (is_reported(reports, element, :found) and is_reported(reports, element, :absent))
+  claim (result is :undecided) == is_disputed(reports, element)
   claim (result is :untested) == every report in reports { report.element != element }
 
   weigh(
@@ -65,7 +68,10 @@ table weigh(is_found: Bool, is_absent: Bool, was_tried: Bool) -> Verdict {
 }
 
 pub fn elements_with(reports: [Report], wanted: Verdict) -> List<Element> {
-  Element.all.filter(element => verdict(reports, element) == wanted)
+  claim every element: Element { result.has(element) == (verdict(reports, element) == wanted) }
+  claim result.all_distinct(element => element)
+
+  elements_where(element => verdict(reports, element) == wanted)
 }
 
 // ## Pigments
@@ -132,8 +138,9 @@ pub fn unexplained(reports: [Report], candidates: [Pigment]) -> List<Element> {
       })
   }
 
-  prove every element: Element { Element.all.has(element) }
-  Element.all.filter(element => {
+  claim result.all_distinct(element => element)
+
+  elements_where(element => {
     verdict(reports, element) is :found and explanations(reports, candidates, element).is_empty()
   })
 }

@@ -43,3 +43,10 @@ test "a found element is unexplained if its only pigment is ruled out, or there'
   expect unexplained(reports, palette()) == [Element.titanium, Element.mercury]
   expect unexplained(reports_of(found: [:lead]), []) == [Element.lead]
 }
+
+test "each element is listed once under its verdict, however often it's reported" {
+  reports = reports_of(found: [:lead, :tin, :lead, :zinc], absent: [:zinc, :tin, :iron, :zinc])
+  expect elements_with(reports, :found) == [Element.lead]
+  expect elements_with(reports, :undecided) == [Element.zinc, :tin]
+  expect elements_with([], :undecided).is_empty()
+}
