@@ -1,5 +1,7 @@
 import ./diagram { drawn_reports }
-import ./reasoning { ids, palette, pigment_of, reports_of }
+import ./reasoning {
+  Evidence, Library, ids, library_of, palette, pigment_of, reports_from, reports_of,
+}
 
 fn described(reports: [Report], candidates: [Pigment]) -> List<Text> {
   mixtures = smallest(reports, candidates) else panic("a small search finishes")
@@ -61,6 +63,16 @@ test "the search agrees with trying every subset" (
   // Random reports are mostly undecided, so only a few of those go with the found elements.
   reports =
     drawn_reports(found.map(pick => (pick, reasoning.Outcome.found)) + picks[..min(picks.size, 3)])
+  mixtures = smallest(reports, candidates) else panic("a small search finishes")
+  expect mixtures.flat_map(parts => spelled_out(parts)).sorted()
+    == plain_smallest(reports, candidates)
+}
+
+test "the search agrees with trying every subset of any library" (
+  library: Library,
+  evidence: Evidence,
+) {
+  (reports, candidates) = (reports_from(evidence), library_of(library))
   mixtures = smallest(reports, candidates) else panic("a small search finishes")
   expect mixtures.flat_map(parts => spelled_out(parts)).sorted()
     == plain_smallest(reports, candidates)

@@ -43,6 +43,18 @@ pub spec fn remains(reports: [Report], pigment: Pigment) -> Bool {
   every element in pigment.elements { not is_surely_absent(reports, element) }
 }
 
+// Whether every other candidate that contains the element has been ruled out.
+pub spec fn has_no_rival(
+  reports: [Report],
+  candidates: [Pigment],
+  pigment: Pigment,
+  element: Element,
+) -> Bool {
+  every other in candidates {
+    other.id == pigment.id or not other.elements.has(element) or not remains(reports, other)
+  }
+}
+
 // ## Elements
 
 pub fn verdict(reports: [Report], element: Element) -> Verdict {
@@ -117,9 +129,7 @@ pub fn explained_only_by(
       == (is_surely_found(reports, element)
         and pigment.elements.has(element)
         and remains(reports, pigment)
-        and every other in candidates {
-          other.id == pigment.id or not other.elements.has(element) or not remains(reports, other)
-        })
+        and has_no_rival(reports, candidates, pigment, element))
   }
 
   if not is_possible(reports, pigment) { return [] }
