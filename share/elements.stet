@@ -100,7 +100,7 @@ pub table Element | symbol: Str {
 // Returns the elements that pass a test, lightest first.
 pub fn elements_where(passes: fn(Element) -> Bool) -> List<Element> {
   claim every element: Element { result.has(element) == passes(element) }
-  claim result.all_distinct(element => element)
+  claim result.all_distinct(element => element) and result.size == Element.all.count(passes)
 
   prove every element: Element { Element.all.has(element) }
   proof lists.filter_keeps_distinct(Element.all, passes, element => element)

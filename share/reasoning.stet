@@ -55,6 +55,20 @@ pub spec fn has_no_rival(
   }
 }
 
+pub spec fn is_unexplained(reports: [Report], candidates: [Pigment], element: Element) -> Bool {
+  is_surely_found(reports, element) and every pigment in candidates {
+    not pigment.elements.has(element) or not remains(reports, pigment)
+  }
+}
+
+pub spec fn count_disputed(reports: [Report]) -> Int {
+  Element.all.count(element => is_disputed(reports, element))
+}
+
+pub spec fn count_unexplained(reports: [Report], candidates: [Pigment]) -> Int {
+  Element.all.count(element => is_unexplained(reports, candidates, element))
+}
+
 // ## Elements
 
 pub fn verdict(reports: [Report], element: Element) -> Verdict {
@@ -82,6 +96,7 @@ table weigh(is_found: Bool, is_absent: Bool, was_tried: Bool) -> Verdict {
 pub fn elements_with(reports: [Report], wanted: Verdict) -> List<Element> {
   claim every element: Element { result.has(element) == (verdict(reports, element) == wanted) }
   claim result.all_distinct(element => element)
+  claim if wanted is :undecided { result.size == count_disputed(reports) }
 
   elements_where(element => verdict(reports, element) == wanted)
 }
@@ -142,13 +157,11 @@ pub fn explained_only_by(
 // Returns the found elements that no remaining candidate contains.
 pub fn unexplained(reports: [Report], candidates: [Pigment]) -> List<Element> {
   claim every element: Element {
-    result.has(element)
-      == (is_surely_found(reports, element) and every pigment in candidates {
-        not pigment.elements.has(element) or not remains(reports, pigment)
-      })
+    result.has(element) == is_unexplained(reports, candidates, element)
   }
 
   claim result.all_distinct(element => element)
+  claim result.size == count_unexplained(reports, candidates)
 
   elements_where(element => {
     verdict(reports, element) is :found and explanations(reports, candidates, element).is_empty()

@@ -1,7 +1,7 @@
 // A study is a painting, with all that the lab has learned of it.
 import server/backend { User }
 import ../share/pigment { Pigment }
-import ../share/reasoning { Report }
+import ../share/reasoning { Report, count_disputed, count_unexplained }
 import ./access
 import ./findings
 import ./paintings { Label }
@@ -29,6 +29,12 @@ pub data Study {
 pub data Summary { painting: Painting, spots: Int, findings: Int, undecided: Int, unexplained: Int }
 
 fn Summary.new(whole: Study) -> Summary {
+  claim result.painting == whole.painting and result.spots == whole.spots.size
+  claim result.findings == whole.spots.flat_map(spot => spot.reports).size
+  claim result.undecided == whole.spots.sum(spot => count_disputed(spot.reports))
+  claim result.unexplained
+    == whole.spots.sum(spot => count_unexplained(spot.reports, whole.candidates))
+
   Summary {
     painting: whole.painting,
     spots: whole.spots.size,

@@ -3,26 +3,9 @@ import fields
 import icons { Icon }
 import extra/data_table
 import ../../share/pigment { Pigment }
-import ../../share/reasoning { Report }
+import ../../share/standing { Standing, standing_of }
 import ../../src/studies { Study }
 import ./paint { PigmentLabel }
-
-table Standing | title: Str {
-  alone        | "Alone explains a finding"
-  linked       | "Could explain a finding"
-  possible     | "Not ruled out"
-  ruled_out    | "Ruled out"
-}
-
-fn standing(reports: [Report], candidates: [Pigment], pigment: Pigment) -> Standing {
-  if not reasoning.is_possible(reports, pigment) { return :ruled_out }
-  if not reasoning.explained_only_by(reports, candidates, pigment).is_empty() { return :alone }
-  if pigment.elements.any(it => reasoning.verdict(reports, it) is :found) {
-    :linked
-  } else {
-    :possible
-  }
-}
 
 // `standings` has one for each spot.
 data Row { pigment: Pigment, standings: List<Standing> }
@@ -33,7 +16,7 @@ Row is fields.Fields
 fn rows_of(study: Study) -> List<Row> {
   rows = study.candidates.map(pigment => Row {
     pigment,
-    standings: study.spots.map(spot => standing(spot.reports, study.candidates, pigment)),
+    standings: study.spots.map(spot => standing_of(spot.reports, study.candidates, pigment)),
   })
 
   rows.sorted_by(row => Standing.all.map(wanted => -row.standings.count(it => it == wanted)))

@@ -2,9 +2,9 @@
 import icons { Icon }
 import ../../share/pigment { Pigment }
 import ../../share/reasoning
+import ../../share/standing { concern }
 import ../../src/studies { Spot, Study }
 import ./paint { PigmentLabel, Symbol, heaviest_first, names_of }
-import ./spot_map { concern }
 
 pub view SpotList(study: Study) {
   if study.spots.is_empty() {
@@ -13,7 +13,7 @@ pub view SpotList(study: Study) {
   <ul class="spots">
     for spot in study.spots {
       <li>
-        <span class="pin {concern(spot, study.candidates).name}">"{spot.number}"</span>
+        <span class="pin {concern(spot.reports, study.candidates).name}">"{spot.number}"</span>
         <div class="body">
           <a href="/paintings/{study.painting.id}/spots/{spot.number}">
             {spot.details.description}

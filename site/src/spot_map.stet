@@ -1,18 +1,8 @@
 // A painting's photograph, with its spots pinned to it.
 import extra/zoomable { Zoomable }
-import ../../share/pigment { Pigment }
-import ../../share/reasoning
-import ../../src/studies { Painting, Spot, Study }
+import ../../share/standing { concern }
+import ../../src/studies { Painting, Study }
 import ./picture { Photo }
-
-// What most needs someone's attention at a spot.
-pub type Concern = unexplained | undecided | no_findings | nothing
-
-pub fn concern(spot: Spot, candidates: [Pigment]) -> Concern {
-  if not reasoning.unexplained(spot.reports, candidates).is_empty() { return :unexplained }
-  if not reasoning.elements_with(spot.reports, :undecided).is_empty() { return :undecided }
-  if spot.reports.is_empty() { :no_findings } else { :nothing }
-}
 
 // The children are pins, which keep their size as the picture is enlarged.
 pub view ZoomablePhoto(painting: Painting, children: view(), on.point: (Int, Int)) {
@@ -39,7 +29,7 @@ pub view Pins(study: Study, current: Int? = none) {
   for spot in study.spots {
     <Placed across={spot.details.across} down={spot.details.down}>
       <a
-        class="pin {concern(spot, study.candidates).name}"
+        class="pin {concern(spot.reports, study.candidates).name}"
         href="/paintings/{study.painting.id}/spots/{spot.number}"
         aria-label="Spot {spot.number}"
         aria-current={if current == spot.number { "page" }}

@@ -1,0 +1,48 @@
+// A spot in a word: where one pigment stands there, and what most needs someone's attention.
+import ./elements { Element }
+import ./pigment { Pigment }
+import ./reasoning { Report, has_no_rival, is_disputed, is_surely_found, is_unexplained, remains }
+
+pub table Standing | title: Str {
+  alone            | "Alone explains a finding"
+  linked           | "Could explain a finding"
+  possible         | "Not ruled out"
+  ruled_out        | "Ruled out"
+}
+
+pub fn standing_of(reports: [Report], candidates: [Pigment], pigment: Pigment) -> Standing {
+  spec explains_one = any element in pigment.elements { is_surely_found(reports, element) }
+  spec explains_one_alone = any element in pigment.elements {
+    is_surely_found(reports, element) and has_no_rival(reports, candidates, pigment, element)
+  }
+
+  claim match result {
+    :alone => remains(reports, pigment) and explains_one_alone
+    :linked => remains(reports, pigment) and explains_one and not explains_one_alone
+    :possible => remains(reports, pigment) and not explains_one
+    :ruled_out => not remains(reports, pigment)
+  }
+
+  if not reasoning.is_possible(reports, pigment) { return :ruled_out }
+  if not reasoning.explained_only_by(reports, candidates, pigment).is_empty() { return :alone }
+  if pigment.elements.any(it => reasoning.verdict(reports, it) is :found) {
+    :linked
+  } else {
+    :possible
+  }
+}
+
+// This gives a spot's pin its color.
+pub type Concern = unexplained | undecided | no_findings | nothing
+
+pub fn concern(reports: [Report], candidates: [Pigment]) -> Concern {
+  spec has_unexplained = any element: Element { is_unexplained(reports, candidates, element) }
+  spec has_dispute = any element: Element { is_disputed(reports, element) }
+  claim (result is :unexplained) == has_unexplained
+  claim (result is :undecided) == (has_dispute and not has_unexplained)
+  claim (result is :no_findings) == reports.is_empty()
+
+  if not reasoning.unexplained(reports, candidates).is_empty() { return :unexplained }
+  if not reasoning.elements_with(reports, :undecided).is_empty() { return :undecided }
+  if reports.is_empty() { :no_findings } else { :nothing }
+}

@@ -1,0 +1,21 @@
+import ./reasoning { palette, reports_of }
+
+fn standings(reports: [Report]) -> List<Standing> {
+  palette().map(pigment => standing_of(reports, palette(), pigment))
+}
+
+test "a pigment stands by the best finding that it explains" {
+  expect standings(reports_of(found: [:lead, :tin], absent: [:mercury]))
+    == [Standing.possible, :linked, :alone, :possible, :ruled_out]
+}
+
+test "an undecided element neither helps nor harms a pigment" {
+  expect standings(reports_of(found: [:copper], absent: [:copper])).all(it => it is :possible)
+}
+
+test "an unexplained element matters more than an undecided one" {
+  expect concern(reports_of(found: [:zinc, :tin], absent: [:tin]), palette()) is :unexplained
+  expect concern(reports_of(found: [:zinc], absent: [:zinc]), palette()) is :undecided
+  expect concern(reports_of(not_testable: [:zinc]), palette()) is :nothing
+  expect concern([], palette()) is :no_findings
+}
