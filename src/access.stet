@@ -3,6 +3,7 @@
 import calls
 import server/backend { Staff, User }
 import server/private_rows { Private }
+import ../share/lists
 import ../share/pigment { Pigment }
 import ../share/reasoning { Report }
 import ./roles { Role }
@@ -29,9 +30,25 @@ pub fn senior_viewer(staff: Staff) -> Viewer { viewer(User.of_staff(staff)) }
 
 // ## Pigments
 
+pub spec fn is_in_library(db: State, shown: Pigment) -> Bool {
+  saved = db.pigments.row(shown.id) else return false
+  saved.name == shown.name
+    and saved.elements == shown.elements
+    and saved.formula == shown.formula
+    and saved.color == shown.color
+}
+
 // Returns the library in order of name.
 pub fn pigments(db: State, _viewer: Viewer) -> List<Pigment> {
-  db.pigments.all_by(it => it.name).map(row => shown_pigment(row.key(), row.value()))
+  claim every pigment in result { is_in_library(db, pigment) }
+  claim every id: Text {
+    if db.pigments.row(id) is not none {
+      any pigment in result { pigment.id == id }
+    }
+  }
+
+  rows = db.pigments.all_by(it => it.name).to_list()
+  rows.map(((id, saved)) => shown_pigment(id, saved))
 }
 
 pub fn pigment(db: State, _viewer: Viewer, id: Str) -> Pigment {
@@ -48,6 +65,13 @@ fn shown_pigment(id: Str, saved: state.Pigment) -> Pigment {
 
 // Returns the newest first, each with its id.
 pub fn paintings(db: State, _viewer: Viewer) -> List<(Text, Painting)> {
+  claim every (id, saved) in result { identical(db.paintings.row(id), some(saved)) }
+  claim every id: Text {
+    if db.paintings.row(id) is not none {
+      any listed in result { listed.0 == id }
+    }
+  }
+
   db.paintings.all().reversed().to_list()
 }
 
@@ -59,7 +83,28 @@ pub fn painting(db: State, _viewer: Viewer, id: Str) -> Painting {
 
 // Returns the spots that haven't been removed, in order, each with its number.
 pub fn spots(db: State, _viewer: Viewer, painting_id: Str) -> List<(Int, Spot)> {
-  numbered = db.spots.all().under(painting_id).map(row => (row.key().1, row.value()))
+  claim every (number, saved) in result {
+    db.spots.row((painting_id, number)) == saved and not saved.is_removed
+  }
+
+  claim every number: Int {
+    if db.spots.row((painting_id, number))?.is_removed == false {
+      any listed in result { listed.0 == number }
+    }
+  }
+
+  claim result.all_distinct(listed => listed.0)
+
+  rows = db.spots.all().under(painting_id).to_list()
+  prove rows.map(row => row.0).all_distinct(id => id)
+  prove rows.all_distinct(row => row.0)
+  prove every row in rows { row.0.0 == painting_id }
+  numbered = rows.map(((key, saved)) => (key.1, saved))
+  proof lists.filter_keeps_distinct(
+    numbered,
+    ((_, saved)) => not saved.is_removed,
+    listed => listed.0,
+  )
   numbered.filter(((_, saved)) => not saved.is_removed)
 }
 
@@ -89,10 +134,28 @@ pub fn Entry.report(self) -> Report {
   Report { element: @finding.element, outcome: @finding.outcome }
 }
 
+pub spec fn saved_entry(db: State, key: FindingKey) -> Entry? {
+  stored = try db.findings.row(key)
+  finding = try stored.read(private_rows.read_as(stored.owner))
+  Entry { id: key.2, analyst_id: stored.owner, finding, withdrawn_at: db.withdrawals.row(key) }
+}
+
 // Returns a spot's findings, oldest first. The lab pools them, so any Viewer may read them all.
 pub fn entries(db: State, _viewer: Viewer, painting_id: Str, number: Int) -> List<Entry> {
-  db.findings.all().under((painting_id, number)).map(row => {
-    (key, stored) = (row.key(), row.value())
+  claim every entry in result { saved_entry(db, (painting_id, number, entry.id)) == entry }
+  claim every id: Text {
+    if db.findings.row((painting_id, number, id)) is not none {
+      any entry in result { entry.id == id }
+    }
+  }
+
+  claim result.all_distinct(entry => entry.id)
+
+  rows = db.findings.all().under((painting_id, number)).to_list()
+  prove rows.map(row => row.0).all_distinct(id => id)
+  prove rows.all_distinct(row => row.0)
+  prove every row in rows { row.0.0 == painting_id and row.0.1 == number }
+  rows.map(((key, stored)) => {
     finding = stored.read(private_rows.read_as(stored.owner)) else panic("it's read as its owner")
     Entry { id: key.2, analyst_id: stored.owner, finding, withdrawn_at: db.withdrawals.get(key) }
   })

@@ -63,6 +63,8 @@ pub fn standing_reports(entries: [Entry]) -> List<Report> {
       == any entry in entries { entry.withdrawn_at is none and entry.report() == report }
   }
 
+  claim result.size == entries.count(entry => entry.withdrawn_at is none)
+
   entries.filter(entry => entry.withdrawn_at is none).map(entry => entry.report())
 }
 

@@ -5,6 +5,7 @@ import ../share/reasoning { Report, count_disputed, count_unexplained }
 import ./access
 import ./findings
 import ./paintings { Label }
+import ./roles { Role }
 import ./spots
 import ./state { State }
 
@@ -46,11 +47,73 @@ fn Summary.new(whole: Study) -> Summary {
   }
 }
 
+// ## What the reasoning is given
+
+spec fn is_study_of(db: State, painting_id: Text, whole: Study) -> Bool {
+  whole.painting.id == painting_id
+    and has_its_candidates(db, painting_id, whole)
+    and has_its_spots(db, painting_id, whole.spots)
+    and every spot in whole.spots { has_its_findings(db, painting_id, spot) }
+}
+
+// The candidates are the library, less what's set aside for this painting.
+spec fn has_its_candidates(db: State, painting_id: Text, whole: Study) -> Bool {
+  painting = db.paintings.row(painting_id) else return false
+  listed = whole.candidates + whole.set_aside
+  has_all = every id: Text {
+    if db.pigments.row(id) is not none {
+      any pigment in listed { pigment.id == id }
+    }
+  }
+
+  has_all
+    and listed.all(pigment => access.is_in_library(db, pigment))
+    and whole.candidates.all(pigment => not painting.set_aside.has(pigment.id))
+    and whole.set_aside.all(pigment => painting.set_aside.has(pigment.id))
+}
+
+spec fn has_its_spots(db: State, painting_id: Text, listed: [Spot]) -> Bool {
+  listed.all_distinct(spot => spot.number) and every number: Int {
+    (any spot in listed { spot.number == number })
+      == (db.spots.row((painting_id, number))?.is_removed == false)
+  }
+}
+
+// A spot has all of its own findings that stand, and no others.
+spec fn has_its_findings(db: State, painting_id: Text, spot: Spot) -> Bool {
+  every report: Report {
+    spot.reports.has(report) == any id: Text { stands(db, (painting_id, spot.number, id), report) }
+  }
+}
+
+spec fn stands(db: State, key: state.FindingKey, report: Report) -> Bool {
+  entry = access.saved_entry(db, key) else return false
+  db.withdrawals.row(key) is none
+    and entry.finding.element == report.element
+    and entry.finding.outcome == report.outcome
+}
+
+// ## Queries
+
 export query one(user: User, db: State, painting_id: Text) -> Study {
+  claim succeeds == (user.role >= Role.analyst.rank() and db.paintings.row(painting_id) is not none)
+  claim if succeeds { is_study_of(db, painting_id, result) }
+
   study(db, access.viewer(user), painting_id)
 }
 
 pub fn study(db: State, viewer: access.Viewer, painting_id: Str) -> Study {
+  claim succeeds == (db.paintings.row(painting_id) is not none)
+  claim if succeeds { is_study_of(db, painting_id, result) }
+
+  // Two analysts' reports may be alike, and the gallery counts both.
+  claim if succeeds {
+    every spot in result.spots {
+      spot.reports.size == access.entries(db, viewer, painting_id, spot.number)
+        .count(entry => entry.withdrawn_at is none)
+    }
+  }
+
   painting = access.painting(db, viewer, painting_id)
   library = access.pigments(db, viewer)
   Study {
@@ -67,6 +130,20 @@ pub fn study(db: State, viewer: access.Viewer, painting_id: Str) -> Study {
 }
 
 export query list(user: User, db: State, is_archived: Bool) -> List<Summary> {
+  claim succeeds == (user.role >= Role.analyst.rank())
+  claim if succeeds {
+    every id: Text {
+      (any card in result { card.painting.id == id })
+        == (db.paintings.row(id)?.is_archived == is_archived)
+    }
+  }
+
+  claim if succeeds {
+    every card in result {
+      card == Summary(study(db, access.viewer(user), card.painting.id))
+    }
+  }
+
   viewer = access.viewer(user)
   listed = access.paintings(db, viewer).filter(((_, saved)) => saved.is_archived == is_archived)
   listed.map(((id, _)) => Summary(study(db, viewer, id)))
