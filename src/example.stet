@@ -48,8 +48,12 @@ Example is backend_uploads.Change {
     db.paintings.insert(id, painting)
     user = User.of_staff(staff)
     for sample in samples() {
+      invariant db.has_no_new_repeats(old db)
+
       number = spots.mark(user, edit db, edit tx, id, sample.spot)
       for measurement in sample.measurements {
+        invariant db.has_no_new_repeats(old db)
+
         findings.report(user, edit db, edit tx, id, number, measurement)
       }
     }

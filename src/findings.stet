@@ -76,12 +76,28 @@ export mutation report(
   number: Int,
   measurement: Measurement,
 ) {
+  claim db.has_no_new_repeats(old db)
+
   viewer = access.viewer(user)
   _ = access.spot(db, viewer, painting_id, number)
-  check_is_new(access.entries(db, viewer, painting_id, number), user.id, measurement)
+  check_is_new(access.entries(db, viewer, painting_id, number), tx.user_id, measurement)
 
   Measurement { instrument, reports, note } = measurement
-  for each_report in reports {
+  prove reports.all_distinct(it => it.element)
+  for done, each_report in reports {
+    invariant db.has_no_new_repeats(old db)
+
+    // This analyst has yet to say any of what's left.
+    invariant every id: Text {
+      if db.statement((painting_id, number, id)) is some(said)
+          and said.analyst_id == tx.user_id
+          and said.instrument == instrument {
+        every i in done..reports.size {
+          reports[i].element != said.element or reports[i].outcome != said.outcome
+        }
+      }
+    }
+
     Report { element, outcome } = each_report
     finding = state.Finding { element, outcome, instrument, note, reported_at: tx.now }
     db.findings.insert((painting_id, number, tx.new_id()), Private(tx.user_id, finding))
@@ -90,6 +106,13 @@ export mutation report(
 
 // A repeat adds nothing, and would go on counting after the analyst had withdrawn the first.
 fn check_is_new(entries: [Entry], analyst_id: Str, measurement: Measurement) {
+  claim succeeds == every entry in entries {
+    entry.analyst_id != analyst_id
+      or entry.withdrawn_at is not none
+      or entry.finding.instrument != measurement.instrument
+      or not measurement.reports.has(entry.report())
+  }
+
   for entry in entries {
     if entry.analyst_id == analyst_id
         and entry.withdrawn_at is none

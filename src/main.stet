@@ -17,9 +17,9 @@ import ./people
 import ./routes
 import ./state { database }
 
-// Only access.entries, which takes a Viewer, can look inside a saved finding. This doesn't cover a
-// copy.
-claim never uses private_rows.read_as except [access.entries]
+// Only access.entries, which takes a Viewer, and the rule against repeats, which replies to nobody,
+// can look inside a saved finding. This doesn't cover a copy.
+claim never uses private_rows.read_as except [access.entries, state.State.invariants]
 
 fn main() {
   system.private_file_modes()  // so that this machine's other users can't read what it saves

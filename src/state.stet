@@ -185,5 +185,58 @@ pub State is saved_state.Stored {
 
     kept_none_left = checks.keeps_rule("a spot that has findings isn't removed", none_left)
     proved require kept_none_left
+
+    no_repeats = findings.all_changes(before.findings, (key, _, _) => not after.has_repeat(key))
+    kept_no_repeats =
+      checks.keeps_rule("an analyst doesn't repeat a finding that stands", no_repeats)
+    proved require kept_no_repeats
   }
+}
+
+// ## Repeats
+
+// Two findings at a spot are repeats if they agree in all this, whatever their notes and times.
+pub data Statement { analyst_id: Text, instrument: Instrument, element: Element, outcome: Outcome }
+
+// This is none if there's no such finding, or it has been withdrawn.
+pub spec fn State.statement(self, key: FindingKey) -> Statement? {
+  if @withdrawals.row(key) is not none { return none }
+  stored = try @findings.row(key)
+  Finding { instrument, element, outcome, .. } = try stored.read(private_rows.read_as(stored.owner))
+  Statement { analyst_id: stored.owner, instrument, element, outcome }
+}
+
+spec fn State.is_repeated(self, key: FindingKey) -> Bool {
+  @statement(key) is not none and any id: Text {
+    id != key.2 and @statement((key.0, key.1, id)) == @statement(key)
+  }
+}
+
+// A function that adds findings claims this, so that the rule is proved for its callers too.
+pub spec fn State.has_no_new_repeats(self, earlier: State) -> Bool {
+  every key: FindingKey {
+    if @is_repeated(key) {
+      earlier.is_repeated(key) and identical(@findings.row(key), earlier.findings.row(key))
+    }
+  }
+}
+
+// Only the rule may call this, since it looks inside everyone's findings.
+fn State.has_repeat(self, key: FindingKey) -> Bool {
+  claim result == @is_repeated(key)
+
+  said = @read_statement(key) else return false
+  @findings.all()
+    .under((key.0, key.1))
+    .keys()
+    .any(other => other.2 != key.2 and @read_statement(other) == said)
+}
+
+fn State.read_statement(self, key: FindingKey) -> Statement? {
+  claim result == @statement(key)
+
+  if @withdrawals.has(key) { return none }
+  stored = try @findings.get(key)
+  Finding { instrument, element, outcome, .. } = try stored.read(private_rows.read_as(stored.owner))
+  Statement { analyst_id: stored.owner, instrument, element, outcome }
 }

@@ -19,14 +19,14 @@ fn sample_state() -> State {
 
 fn key_of(id: Str, spot: Int = 1) -> FindingKey { ("lemons", spot, id) }
 
-fn finding_by(analyst_id: Str, outcome: Outcome = :found) -> Private<Finding> {
-  Private(analyst_id, Finding {
-    element: :tin,
-    outcome,
-    instrument: :xrf,
-    note: "",
-    reported_at: Moment.epoch(),
-  })
+fn finding_by(
+  analyst_id: Str,
+  outcome: Outcome = :found,
+  element: Element = :tin,
+  instrument: Instrument = :xrf,
+  note: Note = "",
+) -> Private<Finding> {
+  Private(analyst_id, Finding { element, outcome, instrument, note, reported_at: Moment.epoch() })
 }
 
 fn spot_by(marker_id: Str, is_removed: Bool = false) -> Spot {
@@ -39,11 +39,15 @@ fn painting_of(title: Title) -> Painting {
 
 // Returns whether the rules let `user_id` make this edit to the sample.
 fn is_allowed(user_id: Str, role: Role, make_edit: fn(edit State)) -> Bool {
+  rule_broken_by(user_id, role, make_edit) is none
+}
+
+fn rule_broken_by(user_id: Str, role: Role, make_edit: fn(edit State)) -> Text? {
   before = sample_state()
   var after = copy before, tx = saved_state.fake_tx(user_id, Moment.epoch(), role.rank())
   make_edit(edit after)
   saved_state.run_rules(before, after, edit tx)
-  tx.broken_rule is none
+  tx.broken_rule.map(broken => "{broken}")
 }
 
 test "only a senior scientist sets someone else's name" {
@@ -88,7 +92,8 @@ test "a spot's number is never used again" {
 test "a finding is reported by a member, in their own name" {
   expect is_allowed("bo", :analyst, db => db.findings.put(key_of("new"), finding_by("bo")))
   expect not is_allowed("bo", :newcomer, db => db.findings.put(key_of("new"), finding_by("bo")))
-  expect not is_allowed("bo", :admin, db => db.findings.put(key_of("new"), finding_by("ann")))
+  forged = finding_by("ann", element: :lead)
+  expect not is_allowed("bo", :admin, db => db.findings.put(key_of("new"), forged))
 }
 
 test "only its analyst withdraws a finding" {
@@ -110,4 +115,41 @@ test "every finding is at a spot" {
   expect not is_allowed("ann", :admin, db => db.findings.put(nowhere, finding_by("ann")))
   removed = spot_by("ann", is_removed: true)
   expect not is_allowed("ann", :admin, db => db.spots.put(("lemons", 1), removed))
+}
+
+const no_repeats = "an analyst doesn't repeat a finding that stands"
+
+test "an analyst doesn't repeat a finding that stands, even with another note" {
+  again = finding_by("ann", note: each("", "To be sure"))
+  expect rule_broken_by("ann", :admin, db => db.findings.put(key_of(each("a", "z")), again))
+    == no_repeats
+}
+
+test "one change doesn't report the same thing twice" {
+  broken = rule_broken_by("bo", :analyst, db => {
+    for id in ["one", "two"] { db.findings.put(key_of(id), finding_by("bo")) }
+  })
+
+  expect broken == no_repeats
+}
+
+test "a finding isn't a repeat if anything but its note differs, or the first was withdrawn" {
+  others = [
+    finding_by("ann", outcome: :absent),
+    finding_by("ann", element: :lead),
+    finding_by("ann", instrument: :pixe),
+  ]
+  for other in others {
+    expect is_allowed("ann", :analyst, db => db.findings.put(key_of("new"), other))
+  }
+
+  expect is_allowed(
+    "ann",
+    :analyst,
+    db => db.findings.put(key_of("new", spot: 2), finding_by("ann")),
+  )
+  expect is_allowed("ann", :analyst, db => {
+    db.withdrawals.put(key_of("standing"), Moment.epoch())
+    db.findings.put(key_of("new"), finding_by("ann"))
+  })
 }
