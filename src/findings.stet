@@ -8,7 +8,8 @@ import ../share/instruments { Instrument }
 import ../share/reasoning { Outcome, Report }
 import ./access { Entry }
 import ./account
-import ./state { Note, State }
+import ./roles { Role }
+import ./state { FindingKey, Note, State }
 
 // What one analyst learned from one instrument.
 pub data Measurement { instrument: Instrument, reports: Reports, note: Note }
@@ -76,7 +77,14 @@ export mutation report(
   number: Int,
   measurement: Measurement,
 ) {
+  claim succeeds
+    == (user.role >= Role.analyst.rank()
+      and (old db).spots.row((painting_id, number))?.is_removed == false
+      and is_new(old db, painting_id, number, old tx.user_id, measurement))
   claim db.has_no_new_repeats(old db)
+  claim if succeeds {
+    adds_just(db, old db, (painting_id, number), measurement, measurement.reports)
+  }
 
   viewer = access.viewer(user)
   _ = access.spot(db, viewer, painting_id, number)
@@ -86,6 +94,7 @@ export mutation report(
   prove reports.all_distinct(it => it.element)
   for done, each_report in reports {
     invariant db.has_no_new_repeats(old db)
+    invariant adds_just(db, old db, (painting_id, number), measurement, reports[..done])
 
     // This analyst has yet to say any of what's left.
     invariant every id: Text {
@@ -100,7 +109,9 @@ export mutation report(
 
     Report { element, outcome } = each_report
     finding = state.Finding { element, outcome, instrument, note, reported_at: tx.now }
-    db.findings.insert((painting_id, number, tx.new_id()), Private(tx.user_id, finding))
+    key = (painting_id, number, tx.new_id())
+    db.findings.insert(key, Private(tx.user_id, finding))
+    prove (old db).findings.row(key) is none and records(db, key, measurement, each_report)
   }
 }
 
@@ -133,10 +144,72 @@ export mutation withdraw(
   number: Int,
   ids: List<Text>,
 ) {
+  claim succeeds
+    == (user.role >= Role.analyst.rank() and every id in ids {
+      (old db).findings.row((painting_id, number, id))?.owner == user.id
+    })
+
+  // It withdraws those findings, and no others.
+  claim if succeeds {
+    every key: FindingKey {
+      (db.withdrawals.row(key) is not none)
+        == ((old db).withdrawals.row(key) is not none
+          or (key.0 == painting_id and key.1 == number and ids.has(key.2)))
+    }
+  }
+
   viewer = access.viewer(user)
   for id in ids {
     key = (painting_id, number, id)
     access.check_may_withdraw(db, viewer, key)
     if not db.withdrawals.has(key) { db.withdrawals.insert(key, tx.now) }
   }
+}
+
+// ## For the claims
+
+spec fn is_new(
+  db: State,
+  painting_id: Text,
+  number: Int,
+  analyst_id: Text,
+  measurement: Measurement,
+) -> Bool {
+  every id: Text {
+    if db.statement((painting_id, number, id)) is some(said)
+        and said.analyst_id == analyst_id
+        and said.instrument == measurement.instrument {
+      not measurement.reports.has(Report { element: said.element, outcome: said.outcome })
+    }
+  }
+}
+
+// Whether the spot has gained a finding for each of `asked`, and no other finding has changed.
+spec fn adds_just(
+  db: State,
+  earlier: State,
+  spot: (Text, Int),
+  measurement: Measurement,
+  asked: [Report],
+) -> Bool {
+  has_each = every wanted in asked {
+    any id: Text {
+      earlier.findings.row((spot.0, spot.1, id)) is none
+        and records(db, (spot.0, spot.1, id), measurement, wanted)
+    }
+  }
+
+  has_each and every key: FindingKey {
+    identical(db.findings.row(key), earlier.findings.row(key))
+      or ((key.0, key.1) == spot and any wanted in asked { records(db, key, measurement, wanted) })
+  }
+}
+
+spec fn records(db: State, key: FindingKey, measurement: Measurement, asked: Report) -> Bool {
+  entry = access.saved_entry(db, key) else return false
+  state.Finding { element, outcome, instrument, note, .. } = entry.finding
+  element == asked.element
+    and outcome == asked.outcome
+    and instrument == measurement.instrument
+    and note == measurement.note
 }

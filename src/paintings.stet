@@ -34,12 +34,30 @@ export mutation set_candidate(
   painting_id: Text,
   is_candidate: Bool,
 ) {
+  // It changes that pigment's place on that painting, and no other.
+  claim if succeeds {
+    every id: Text {
+      every other_id: Text {
+        is_set_aside(db, id, other_id)
+          == if id == painting_id and other_id == pigment_id {
+            not is_candidate
+          } else {
+            is_set_aside(old db, id, other_id)
+          }
+      }
+    }
+  }
+
   viewer = access.senior_viewer(staff)
   _ = access.pigment(db, viewer, pigment_id)
   var saved = access.painting(db, viewer, painting_id)
   saved.set_aside.retain(id => id != pigment_id)
   if not is_candidate { saved.set_aside.push(pigment_id) }
   db.paintings.put(painting_id, saved)
+}
+
+spec fn is_set_aside(db: State, painting_id: Text, pigment_id: Text) -> Bool {
+  db.paintings.row(painting_id) is some(painting) and painting.set_aside.has(pigment_id)
 }
 
 // A painting is never removed, since that would erase other people's findings.
