@@ -170,6 +170,21 @@ test "nobody outside the lab can tell what has been found" {
   })
 }
 
+test "nobody outside the lab can tell whether a spot has any findings" {
+  set_time_limit(5m)
+  two_worlds.run(play, worlds => {
+    (sam, nell) = (senior("sam"), joined("nell"))
+    id = painting_with_spot(sam)
+    _ = worlds.secretly(
+      owner: sam,
+      outsiders: [nell, anonymous()],
+      () => sam.post_call(reporting(id, reports_of(found: [:titanium]))),
+    )
+    try_senior_writes(nell)
+    try_senior_writes(anonymous())
+  })
+}
+
 // ## Through the page
 
 test "the record shows who reported what, and offers to withdraw only one's own" with test_tabs {
