@@ -9,10 +9,10 @@ import ./account { joined, signed_in }
 import ./findings { reporting }
 import ./main { play }
 import ./paintings { add_painting }
-import ./people { analyst, id_of, invited, senior }
+import ./people { analyst, invited, senior }
 import ./photos { tiny_png, upload_of }
 import ./pigments { add_pigment, details_of }
-import ./spots { mark_spot }
+import ./spots { mark_spot, middle }
 
 // The whole lab shares its work, so this tests the roles. It finds each export by itself, and fails
 // if anyone can use one that `set_up_users` says they can't.
@@ -77,10 +77,10 @@ fn set_up_users(name: Str) -> Customer {
   signed_out = analyst("old-{name}")
   expect signed_out.post("/_calls/sign_out", "").status() == 204
   pigment_name = PigmentName.of("{name} white") else never
-  correction = Edit.of(details_of(pigment_name, [:lead]), details_of(pigment_name, [:zinc]))
+  correction = Edit.of(details_of(pigment_name, [:lead]), details_of(pigment_name, [:zinc, :sulfur]))
   _ = sam.send(Server.pigments.update(add_pigment(sam, pigment_name, [:lead]), correction))
-  sam.send(Server.people.invite("Guest", "guest-{name}@example.com", :analyst))
-  sam.send(Server.people.withdraw(id_of(sam, "guest-{name}")))
+  guest_id = sam.send(Server.people.invite("Guest", "guest-{name}@example.com", :analyst))
+  sam.send(Server.people.withdraw(guest_id))
   painting_id = add_painting(sam, "Portrait of {name}")
   sam.send(Server.photos.set(painting_id, upload_of(tiny_png())))
   ann.send(reporting(painting_id, reports_of(found: [:lead]), at: mark_spot(ann, painting_id)))
@@ -88,6 +88,9 @@ fn set_up_users(name: Str) -> Customer {
   newest = copy ann.send(Server.findings.list(painting_id, 1))[0]
   ann.send(Server.findings.withdraw(painting_id, 1, [newest.id]))
   _ = mark_spot(ann, painting_id)
+  spare = mark_spot(ann, painting_id)
+  _ = ann.send(Server.spots.correct(painting_id, spare, Edit.of(middle("Sky"), middle("Sea"))))
+  ann.send(Server.spots.remove(painting_id, spare, Seen.of(middle("Sea"))))
 
   Customer {
     people: [copy admin, copy sam, copy ann],

@@ -1,5 +1,5 @@
 import test_tabs { becomes_true, css }
-import server/scenarios { TestClient, anonymous, checkpoint }
+import server/scenarios { TestClient, anonymous, checkpoint, kill, start, wait }
 import ./account { joined, mailed_code, signed_in }
 import ./main { play }
 import ./people
@@ -9,9 +9,9 @@ import ./roles { Role }
 // Returns someone whom the admin has invited, and their account's id.
 pub fn invited(name: Str, role: Role = :analyst) -> (TestClient, Text) {
   (admin, since) = (signed_in("admin"), checkpoint())
-  admin.send(Server.people.invite(name, "{name}@example.com", role))
+  id = admin.send(Server.people.invite(name, "{name}@example.com", role))
   anonymous().send(Server.reset.set_password(mailed_code(name, since), "a-password"))
-  (signed_in(name), id_of(admin, name))
+  (signed_in(name), id)
 }
 
 pub fn analyst(name: Str) -> TestClient { invited(name, :analyst).0 }
@@ -73,6 +73,84 @@ test "a newcomer waits, and sees the lab once they're let in" with scenarios, te
     senior("sam").open_tab("/people").click("Let in nell@example.com")
     expect becomes_true(20s, () => not tab.is_visible("You're nearly in"))
     expect tab.texts(css("nav a")) == ["Paintings", "Pigments"]
+  })
+}
+
+// The request search can't follow a code that's sent by mail, so this takes its place. Each link
+// has to work just while it's the newest one for an account that's still wanted, and only once.
+type AccountStep = invite | withdraw | ask_for_link | use_newest_link | use_oldest_link | restart
+type AccountSteps = List<AccountStep> where it.size <= 8
+type Progress = unknown | invited | accepted
+
+test "an invitation and its links agree with a plain model" (steps: AccountSteps) with scenarios {
+  set_time_limit(2m)
+  play(() => {
+    admin = signed_in("admin")
+    var progress = Progress.unknown, id = "nobody", password = "never-chosen"
+    var codes = List<Text>(), live_code: Text? = none
+    for turn, step in [AccountStep.invite] + steps {
+      since = checkpoint()
+      match step {
+        :invite => {
+          inviting = Server.people.invite("Ann", "ann@example.com", :analyst)
+          if progress is :accepted {
+            expect admin.post_call(inviting).status() == 409
+            continue
+          }
+
+          id = admin.send(inviting)
+          progress = :invited
+          live_code = mailed_code("ann", since)
+          codes.push(mailed_code("ann", since))
+        }
+        :withdraw => {
+          status = admin.post_call(Server.people.withdraw(id)).status()
+          expect status == match progress {
+            :unknown => 404
+            :invited => 200
+            :accepted => 409
+          }
+
+          if progress is :invited {
+            progress = :unknown
+            live_code = none
+          }
+        }
+        :ask_for_link => if progress is :accepted {
+          anonymous().send(Server.reset.send_link("ann@example.com"))
+          live_code = mailed_code("ann", since)
+          codes.push(mailed_code("ann", since))
+          wait(20m)
+        }
+        :use_newest_link | :use_oldest_link => {
+          code = copy codes[if step is :use_oldest_link { 0 } else { codes.size - 1 }]
+          status =
+            anonymous().post_call(Server.reset.set_password(code, "lead and tin {turn}")).status()
+          expect status == if live_code == code { 200 } else { 400 }
+          if live_code == code {
+            progress = :accepted
+            password = "lead and tin {turn}"
+            live_code = none
+          }
+        }
+        :restart => {
+          kill()
+          start([])
+        }
+      }
+
+      listed = admin.send(Server.people.list()).first_where(person => person.id == id)
+      expect listed?.is_invited == match progress {
+        :unknown => none
+        :invited => some(true)
+        :accepted => some(false)
+      }
+
+      expect listed is none or (listed?.name == "Ann" and listed?.role == :analyst)
+    }
+
+    signing_in = anonymous().post_call(Server.account.sign_in("ann@example.com", password))
+    expect (signing_in.status() == 200) == (progress is :accepted)
   })
 }
 

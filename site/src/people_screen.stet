@@ -77,7 +77,7 @@ view InviteDialog(is_admin: Bool, on.close) {
     <h2>"Invite someone"</h2>
     <form
       on.submit={
-        await Server.people.invite(form)
+        _ = await Server.people.invite(form)
         toasts.show("The invitation is on its way.", kind: :success)
         on.close()
       }
