@@ -77,7 +77,8 @@ fn set_up_users(name: Str) -> Customer {
   signed_out = analyst("old-{name}")
   expect signed_out.post("/_calls/sign_out", "").status() == 204
   pigment_name = PigmentName.of("{name} white") else never
-  correction = Edit.of(details_of(pigment_name, [:lead]), details_of(pigment_name, [:zinc, :sulfur]))
+  correction =
+    Edit.of(details_of(pigment_name, [:lead]), details_of(pigment_name, [:zinc, :sulfur]))
   _ = sam.send(Server.pigments.update(add_pigment(sam, pigment_name, [:lead]), correction))
   guest_id = sam.send(Server.people.invite("Guest", "guest-{name}@example.com", :analyst))
   sam.send(Server.people.withdraw(guest_id))

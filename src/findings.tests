@@ -1,5 +1,4 @@
 import calls { ExportCall, Seen }
-import tasks
 import test_tabs { css, role }
 import server/scenarios { TestClient, anonymous, kill, start, wait }
 import server/two_worlds
@@ -10,6 +9,7 @@ import ./main { play }
 import ./paintings { add_painting }
 import ./people { analyst, senior }
 import ./pigments { add_pigment }
+import ./races { Lags, at_once }
 import ./spots { mark_spot, middle }
 import ./studies { small_study }
 
@@ -74,15 +74,14 @@ test "a withdrawal that includes someone else's finding withdraws nothing" {
   })
 }
 
-test "opposing findings that arrive at once are both kept" {
+test "opposing findings that arrive at once are both kept" (lags: Lags) {
+  set_time_limit(2m)
   play(() => {
     id = painting_with_spot(senior("sam"))
     analysts = [analyst("ann"), analyst("bo")]
     sides = [reports_of(found: [:tin]), reports_of(absent: [:tin])]
-    simulate(only: [], () => {
-      _ = tasks.map_index(2, i => analysts[i].post_call(reporting(id, sides[i])))
-      expect reasoning.verdict(standing(analysts[0], id), :tin) is :undecided
-    })
+    _ = at_once(2, lags, i => analysts[i].post_call(reporting(id, sides[i])))
+    expect reasoning.verdict(standing(analysts[0], id), :tin) is :undecided
   })
 }
 
@@ -120,23 +119,27 @@ test "findings stay with their own spot and painting" {
   })
 }
 
-test "if a report races the removal of its spot, just one of them succeeds" {
+test "if a report races the removal of its spot, just one of them succeeds" (lags: Lags) {
+  set_time_limit(2m)
   play(() => {
     (sam, ann) = (senior("sam"), analyst("ann"))
     id = painting_with_spot(sam)
     removal = Server.spots.remove(id, 1, Seen.of(middle("Sky")))
-    simulate(only: [], () => {
-      replies = tasks.map_index(2, i => {
-        if i == 0 {
-          sam.post_call(removal)
-        } else {
-          ann.post_call(reporting(id, reports_of(found: [:tin])))
-        }
-      })
-
-      expect replies.count(reply => reply.status() == 200) == 1
-      expect replies[0].contains("has findings") or replies[1].contains("Spot 1 has been removed.")
+    replies = at_once(2, lags, i => {
+      if i == 0 {
+        sam.post_call(removal)
+      } else {
+        ann.post_call(reporting(id, reports_of(found: [:tin])))
+      }
     })
+
+    expect replies.count(reply => reply.status() == 200) == 1
+    if replies[0].status() == 200 {
+      expect replies[1].contains("Spot 1 has been removed.")
+      expect ann.send(Server.studies.one(id)).spots.is_empty()
+    } else {
+      expect replies[0].contains("has findings") and standing(ann, id) == reports_of(found: [:tin])
+    }
   })
 }
 

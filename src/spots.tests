@@ -1,9 +1,9 @@
-import tasks
 import test_tabs { css }
 import server/scenarios { TestClient }
 import ./main { play }
 import ./paintings { add_painting }
 import ./people { analyst, senior }
+import ./races { Lags, at_once }
 import ./studies
 
 with scenarios
@@ -20,14 +20,13 @@ fn numbers(client: TestClient, painting_id: Str) -> List<Int> {
   client.send(Server.studies.one(painting_id)).spots.map(spot => spot.number)
 }
 
-test "spots that are marked at once get different numbers, counted for each painting" {
+test "spots that are marked at once get different numbers, counted for each painting" (lags: Lags) {
+  set_time_limit(2m)
   play(() => {
     sam = senior("sam")
     (lemons, harbor) = (add_painting(sam, "Lemons"), add_painting(sam, "Harbor"))
     analysts = ["ann", "bo", "cy"].map(name => analyst(name))
-    simulate(only: [], () => {
-      expect tasks.map_index(3, i => mark_spot(analysts[i], lemons)).sorted() == [1, 2, 3]
-    })
+    expect at_once(3, lags, i => mark_spot(analysts[i], lemons)).sorted() == [1, 2, 3]
 
     expect mark_spot(sam, harbor) == 1
     expect mark_spot(sam, "nothing") fails e and e.message == "There's no such painting."

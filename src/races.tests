@@ -1,0 +1,168 @@
+// Three people work on one painting at once. Whatever order their calls arrive in, the replies have
+// to be those of a plain model that takes the calls one at a time.
+import calls { CallErrorKind, Seen }
+import concurrency_check { Call, Timing }
+import sim
+import tasks
+import server/scenarios { TestClient }
+import ../share/reasoning { Report, reports_of }
+import ./account { signed_in }
+import ./findings { painting_with_spot, reporting }
+import ./main { play }
+import ./people { analyst }
+import ./spots { mark_spot, middle }
+import ./studies
+
+with scenarios
+
+// How late each of three callers starts. A scene is too long to be run in many orders, but a test
+// that takes these gets another order with each of its inputs.
+pub type Lags = [Lag; 3]
+pub type Lag = u8 where it < 8
+
+// Makes the calls at about the same time, and returns their results.
+pub fn at_once<T: Owned, E>(
+  callers: Int,
+  lags: Lags,
+  call: concurrent fn(Int) -> T fails E,
+) -> List<T> fails E {
+  simulate(only: [], () => {
+    tasks.map_index(callers, i => {
+      sim.sleep(1ms * Int(lags[i]))
+      call(i)
+    })
+  })
+}
+
+// Ann has two devices, so that she can race herself.
+type Person = ann | admin
+type SpotNumber = Int where 1 <= it <= 3
+
+// Every report is of tin. `withdraw` is of the finding that Ann begins with.
+type Action = mark | remove(SpotNumber) | report(SpotNumber, is_found: Bool) | withdraw | look
+type Actions = List<Action> where 1 <= it.size <= 4
+data Request { person: Person, action: Action }
+
+// `seen` has each spot's number, and its standing findings in order.
+type Answer = done | marked(Int) | seen(List<(Int, List<Report>)>) | refused(CallErrorKind)
+
+fn tin(is_found: Bool) -> Report {
+  Report { element: :tin, outcome: if is_found { :found } else { :absent } }
+}
+
+// ## The model
+
+data ModelFinding { person: Person, is_found: Bool, stands: Bool = true }
+data ModelSpot { marker: Person, is_removed: Bool = false, findings: List<ModelFinding> = [] }
+data Model { spots: List<ModelSpot> }
+
+fn Model.answer(edit self, request: Request) -> Answer {
+  person = request.person
+  match request.action {
+    :mark => {
+      @spots.push(ModelSpot { marker: person })
+      return :marked(@spots.size)
+    }
+    :remove(number) | :report(number, _) if @spots.get(number - 1)?.is_removed != false =>
+      return :refused(:not_found)
+    :remove(number) => {
+      edit spot = @spots[number - 1]
+      if person is :ann and spot.marker is :admin { return :refused(:forbidden) }
+      if not spot.findings.is_empty() { return :refused(:invalid) }
+      spot.is_removed = true
+    }
+    :report(number, is_found) => {
+      finding = ModelFinding { person, is_found }
+      if @spots[number - 1].findings.has(finding) { return :refused(:invalid) }
+      @spots[number - 1].findings.push(finding)
+    }
+    :withdraw => {
+      if person is not :ann { return :refused(:forbidden) }
+      @spots[0].findings[0].stands = false
+    }
+    :look => return :seen(@standing())
+  }
+
+  :done
+}
+
+fn Model.standing(self) -> List<(Int, List<Report>)> {
+  var listed = List<(Int, List<Report>)>()
+  for place, spot in @spots {
+    if spot.is_removed { continue }
+    listed.push((place + 1, spot.findings.filter(it => it.stands).map(it => tin(it.is_found))))
+  }
+
+  listed
+}
+
+// ## The server
+
+data Lab { ann: TestClient, admin: TestClient, painting_id: Text, finding_id: Text }
+
+// Returns a lab and its model. Ann has found tin at spot 1, and marked spot 2.
+fn set_up() -> (Lab, Model) {
+  (ann, admin) = (analyst("ann"), signed_in("admin"))
+  painting_id = painting_with_spot(admin)
+  _ = mark_spot(ann, painting_id)
+  ann.send(reporting(painting_id, reports_of(found: [:tin])))
+  finding_id = copy ann.send(Server.findings.list(painting_id, 1))[0].id
+  first = ModelSpot { marker: :admin, findings: [ModelFinding { person: :ann, is_found: true }] }
+  (
+    Lab { ann, admin, painting_id, finding_id },
+    Model { spots: [first, ModelSpot { marker: :ann }] },
+  )
+}
+
+fn Lab.send(self, request: Request) -> Answer {
+  client = if request.person is :ann { @ann } else { @admin }
+  id = @painting_id
+  match request.action {
+    :mark => return :marked(mark_spot(client, id))
+    :remove(number) => client.send(Server.spots.remove(id, number, Seen.of(middle("Sky"))))
+    :report(number, is_found) => client.send(reporting(id, [tin(is_found)], at: number))
+    :withdraw => client.send(Server.findings.withdraw(id, 1, [copy @finding_id]))
+    :look => return :seen(
+      client.send(Server.studies.one(id)).spots.map(spot => (spot.number, copy spot.reports))
+    )
+  }
+
+  :done
+}
+
+fn Lab.call(self, request: Request) -> Call<Request, Answer> {
+  concurrency_check.call(request, Timing { gaps: [0s, 1ms, 5ms] }, sent => {
+    @send(sent) catch refusal { Answer.refused(refusal.kind) }
+  })
+}
+
+fn race(at_desk: [Action], on_phone: [Action], by_admin: [Action]) {
+  callers = [
+    at_desk.map(action => Request { person: :ann, action }),
+    on_phone.map(action => Request { person: :ann, action }),
+    by_admin.map(action => Request { person: :admin, action }),
+  ]
+
+  play(() => {
+    (lab, model) = set_up()
+    var records = simulate(only: [], () => {
+      tasks.map_index(3, i => callers[i].map(request => lab.call(request)))
+    })
+
+    records.push([lab.call(Request { person: :admin, action: :look })])
+    history = concurrency_check.merge(records)
+    expect history.all(call => call.result is not none)
+    expect concurrency_check.find_violation(model, history, (so_far, call) => {
+      call.result == so_far.answer(call.request)
+    }) is none
+  })
+}
+
+test "calls that overlap are answered as if they came one at a time" (
+  at_desk: Actions,
+  on_phone: Actions,
+  by_admin: Actions,
+) {
+  set_time_limit(5m)
+  race(at_desk, on_phone, by_admin)
+}
