@@ -2,7 +2,11 @@
 // hand.
 import test_tabs { BrowserTab, becomes_true, css, in_row }
 import server/scenarios { TestClient }
-import ../share/reasoning { palette, reports_of }
+import ../share/instruments { Instrument }
+import ../share/reasoning {
+  Evidence, Library, Metal, ids, library_of, palette, reports_from, reports_of,
+}
+import ./account { signed_in }
 import ./findings { painting_with_spot, reporting }
 import ./main { play }
 import ./people { analyst, senior }
@@ -190,6 +194,74 @@ test "a pigment that's set aside explains nothing on that painting, until it's b
 
     tab.click("Make Azurite a candidate")
     expect tab.texts(css(".mark")) == ["Alone explains copper"]
+  })
+}
+
+// Reads the drawing as a person would, by following each line to the rows that its ends are level
+// with.
+fn drawn_links(tab: BrowserTab) -> List<Text> {
+  symbols = tab.texts(css(".elements .symbol"))
+  names = tab.texts(css(".pigments .pigment-label"))
+  kinds: List<Text> = ["only", "shared", "undecided"]
+  kinds.flat_map(kind => {
+    links(tab, kind).map(path => {
+      numbers = path.words().list().filter_map(word => word.to_int())
+      (from, to) = (numbers[0], numbers[numbers.size - 1])
+      "{symbols[from * symbols.size / 1000]} to {names[to * names.size / 1000]}: {kind}"
+    })
+  })
+}
+
+test "a spot's screen draws the right links, whatever the library" (
+  library: Library,
+  evidence: Evidence,
+) {
+  set_time_limit(5m)
+  pigments = library_of(library)
+  absent = Metal.all.filter(metal => evidence[Int(metal)] is :absent).map(metal => metal.element)
+
+  // The first pigment is set aside.
+  candidates = pigments[min(pigments.size, 1)..]
+  left = candidates.filter(pigment => not pigment.elements.any(element => absent.has(element)))
+  var expected = List<Text>(), marked = Set<Text>(), warnings = List<Text>()
+  for metal in Metal.all {
+    sources = ids(left.filter(pigment => pigment.elements.has(metal.element)))
+    kind = match evidence[Int(metal)] {
+      :found | :found_by_some => if sources.size == 1 { "only" } else { "shared" }
+      :disputed => "undecided"
+      :absent | :not_testable | :nothing => continue
+    }
+
+    for name in sources { expected.push("{metal.element.symbol} to {name}: {kind}") }
+    if kind == "only" { marked.add(sources[0]) }
+    if kind == "undecided" {
+      warnings.push("{metal.element.title()} is undecided")
+    } else if sources.is_empty() {
+      warnings.push("{metal.element.title()} was found, but no candidate explains it")
+    }
+  }
+
+  play(() => {
+    admin = signed_in("admin")
+    id = painting_with_spot(admin)
+    for place, pigment in pigments {
+      pigment_id = add_pigment(admin, pigment.name, pigment.elements)
+      if place == 0 {
+        admin.send(Server.paintings.set_candidate(pigment_id, id, false))
+      }
+    }
+
+    // The instruments take turns, so that none repeats itself.
+    for turn, report in reports_from(evidence) {
+      admin.send(reporting(id, [report], instrument: Instrument.all[turn % 3]))
+    }
+
+    tab = admin.open_tab("/paintings/{id}/spots/1")
+    expect drawn_links(tab).sorted() == expected.sorted()
+    expect tab.texts(css(".marked .pigment-label")).sorted() == marked.into_list().sorted()
+    expect tab.texts(css(".alert strong")).sorted() == warnings.sorted()
+    expect tab.texts(css(".ruled-out s"))
+      == ids(candidates.filter(pigment => not left.has(pigment)))
   })
 }
 
