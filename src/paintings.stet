@@ -20,6 +20,8 @@ export mutation add(_: Staff, edit db: State, edit tx: Tx, label: Label) -> Text
 }
 
 export mutation relabel(staff: Staff, edit db: State, id: Text, change: Edit<Label>) -> Label {
+  claim keeps_candidates(db, old db)
+
   saved = access.painting(db, access.senior_viewer(staff), id)
   label = change.over(Label(saved))
   Label { title, artist, made, inventory_number } = label
@@ -56,12 +58,25 @@ export mutation set_candidate(
   db.paintings.put(painting_id, saved)
 }
 
+// A painting is never removed, since that would erase other people's findings.
+export mutation set_archived(staff: Staff, edit db: State, id: Text, is_archived: Bool) {
+  claim keeps_candidates(db, old db)
+
+  saved = access.painting(db, access.senior_viewer(staff), id)
+  db.paintings.put(id, Painting { ..saved, is_archived })
+}
+
+// ## For the claims
+
 spec fn is_set_aside(db: State, painting_id: Text, pigment_id: Text) -> Bool {
   db.paintings.row(painting_id) is some(painting) and painting.set_aside.has(pigment_id)
 }
 
-// A painting is never removed, since that would erase other people's findings.
-export mutation set_archived(staff: Staff, edit db: State, id: Text, is_archived: Bool) {
-  saved = access.painting(db, access.senior_viewer(staff), id)
-  db.paintings.put(id, Painting { ..saved, is_archived })
+// Bringing back a pigment by accident would change what's concluded at every spot.
+pub spec fn keeps_candidates(db: State, earlier: State) -> Bool {
+  every id: Text {
+    every pigment_id: Text {
+      is_set_aside(db, id, pigment_id) == is_set_aside(earlier, id, pigment_id)
+    }
+  }
 }

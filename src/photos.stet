@@ -4,6 +4,7 @@ import server/backend { After, Request, Staff, Tx }
 import server/backend_uploads { SavedFile }
 import server/http
 import ./access
+import ./paintings
 import ./state { database, Painting, Photo, State }
 
 export mutation set(
@@ -20,6 +21,8 @@ data NewPhoto { painting_id: Text, photo: calls.Upload<15_000_000> }
 
 NewPhoto is backend_uploads.Change {
   fn save(self, staff: Staff, edit db: State, edit tx: Tx, file: SavedFile) {
+    claim paintings.keeps_candidates(db, old db)
+
     saved = access.painting(db, access.senior_viewer(staff), @painting_id)
     if not file.is_picture() { fail calls.invalid("Choose a JPEG, PNG or WebP picture.") }
     db.paintings.put(@painting_id, Painting { ..saved, photo: Photo { id: tx.new_id(), file } })

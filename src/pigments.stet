@@ -18,6 +18,11 @@ export query list(user: User, db: State) -> List<Pigment> {
 }
 
 export mutation add(_: Staff, edit db: State, edit tx: Tx, details: Details) -> Text {
+  claim if succeeds {
+    db.pigments.differs_only_at((old db).pigments, result)
+      and db.pigments.row(result)?.elements == details.elements
+  }
+
   id = tx.new_id()
   check_name_is_free(db, id, details.name)
   db.pigments.insert(id, details.to_saved())
@@ -25,6 +30,11 @@ export mutation add(_: Staff, edit db: State, edit tx: Tx, details: Details) -> 
 }
 
 export mutation update(staff: Staff, edit db: State, id: Text, change: Edit<Details>) -> Details {
+  claim if succeeds {
+    db.pigments.differs_only_at((old db).pigments, id)
+      and db.pigments.row(id)?.elements == result.elements
+  }
+
   Pigment { name, formula, color, elements, .. } =
     access.pigment(db, access.senior_viewer(staff), id)
   details = change.over(Details { name, formula, color, elements })

@@ -115,7 +115,9 @@ pub State is saved_state.Stored {
     is_senior = tx.role >= Role.senior.rank()
 
     only_own_name = names.all_changes(before.names, (member_id, _, _) => member_id == tx.user_id)
-    tx.guard_rule("only a senior scientist sets someone else's name", only_own_name or is_senior)
+    kept_own_names =
+      tx.keeps_rule("only a senior scientist sets someone else's name", only_own_name or is_senior)
+    proved require kept_own_names
 
     by_senior = pigments.all_changes(before.pigments, (_, _, _) => is_senior)
       and paintings.all_changes(before.paintings, (_, _, _) => is_senior)
