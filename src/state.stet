@@ -223,22 +223,28 @@ pub spec fn State.has_no_new_repeats(self, earlier: State) -> Bool {
   }
 }
 
-// Only the rule may call this, since it looks inside everyone's findings.
 fn State.has_repeat(self, key: FindingKey) -> Bool {
   claim result == @is_repeated(key)
 
-  said = @read_statement(key) else return false
-  @findings.all()
-    .under((key.0, key.1))
-    .keys()
-    .any(other => other.2 != key.2 and @read_statement(other) == said)
+  if @withdrawals.has(key) { return false }
+  stored = @findings.get(key) else return false
+  for row in @findings.all().under((key.0, key.1)) {
+    if row.read(other => are_alike(stored, other))
+        and row.key().2 != key.2
+        and not @withdrawals.has(row.key()) {
+      return true
+    }
+  }
+
+  false
 }
 
-fn State.read_statement(self, key: FindingKey) -> Statement? {
-  claim result == @statement(key)
-
-  if @withdrawals.has(key) { return none }
-  stored = try @findings.get(key)
-  Finding { instrument, element, outcome, .. } = try stored.read(private_rows.read_as(stored.owner))
-  Statement { analyst_id: stored.owner, instrument, element, outcome }
+// A Reader opens only its owner's rows, so two analysts' findings are never alike.
+fn are_alike(one: Private<Finding>, other: Private<Finding>) -> Bool {
+  reader = private_rows.read_as(one.owner)
+  one.read(reader) is some(first)
+    and other.read(reader) is some(second)
+    and first.element == second.element
+    and first.outcome == second.outcome
+    and first.instrument == second.instrument
 }
