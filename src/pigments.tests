@@ -37,6 +37,18 @@ test "no two pigments have the same name, however it's typed" {
   })
 }
 
+test "a pigment can't be renamed to another's name" {
+  play(() => {
+    sam = senior("sam")
+    _ = add_pigment(sam, "Lead white", [:lead])
+    id = add_pigment(sam, "Chalk", [:calcium])
+    renaming = Edit.of(details_of("Chalk", [:calcium]), details_of("LEAD white", [:calcium]))
+    expect sam.send(Server.pigments.update(id, renaming)) fails e
+      and e.message == "Lead white is already in the library."
+    expect names(sam) == ["Chalk", "Lead white"]
+  })
+}
+
 test "a pigment has at least one element, and none twice" {
   expect Composition.of([]) is none
   expect Composition.of([Element.lead, Element.lead]) is none

@@ -2,7 +2,9 @@
 // hand.
 import test_tabs { BrowserTab, becomes_true, css, in_row }
 import server/scenarios { TestClient }
+import ../share/elements { Element }
 import ../share/instruments { Instrument }
+import ../share/pigment { Composition, PigmentName }
 import ../share/reasoning {
   Evidence, Library, Metal, ids, library_of, palette, reports_from, reports_of,
 }
@@ -160,6 +162,41 @@ test "the simplest mixture is listed, and pressing it picks out its pigments" {
   })
 }
 
+test "three mixtures are listed, and the rest are counted" {
+  play(() => {
+    sam = senior("sam")
+    id = small_study(sam)
+    _ = add_pigment(sam, "Bronze powder", [:copper, :tin])
+    _ = add_pigment(sam, "Leaded glass", [:copper, :lead])
+    sam.send(reporting(id, reports_of(found: [:lead, :tin, :copper])))
+    tab = sam.open_tab("/paintings/{id}/spots/1")
+
+    // Any two of the three that have two elements will do, and so will azurite with lead-tin
+    // yellow, or lead white with bronze powder.
+    expect tab.count(css(".mixture")) == 3 and tab.is_visible("And 2 more of the same size.")
+  })
+}
+
+test "the page says so if there are too many mixtures to list" {
+  play(() => {
+    sam = senior("sam")
+    id = painting_with_spot(sam)
+
+    // Each trio of elements can be explained in three ways, which makes 6,561 in all.
+    found = Element.all[20..44]
+    for trio in found.chunks(3) {
+      for left_out in trio {
+        name = PigmentName.of("No {left_out.name}") else never
+        _ = add_pigment(sam, name, Composition.of(trio.filter(it => it != left_out)) else never)
+      }
+    }
+
+    sam.send(reporting(id, reports_of(found: found)))
+    tab = sam.open_tab("/paintings/{id}/spots/1")
+    expect tab.has_text(css(".mixtures"), "There are too many combinations to list.")
+  })
+}
+
 test "the drawing isn't left faded when the element that was picked is withdrawn" {
   play(() => {
     (sam, ann) = (senior("sam"), analyst("ann"))
@@ -308,5 +345,34 @@ test "the gallery, the list of spots and the palette each add a painting up" {
     expect standings(tab, "Lead white")
       == ["Could explain a finding", "Not ruled out", "Not ruled out"]
     expect standings(tab, "Vermilion") == ["Ruled out", "Not ruled out", "Not ruled out"]
+  })
+}
+
+test "no screen counts a pigment that's set aside" {
+  play(() => {
+    sam = senior("sam")
+    id = small_study(sam)
+    for pigment in sam.send(Server.pigments.list()) {
+      if pigment.name == "Azurite" or pigment.name == "Lead-tin yellow" {
+        sam.send(Server.paintings.set_candidate(pigment.id, id, false))
+      }
+    }
+
+    sam.send(reporting(id, reports_of(found: [:lead, :copper])))
+    tab = sam.open_tab("/")
+    expect tab.texts(css(".tally > *")) == ["1 spot, 2 findings", "1 unexplained"]
+
+    tab.click("Lemons")
+    expect tab.texts(css(".spots small")) == ["3 of 3 possible"]
+    expect tab.texts(css(".spots .pigment-label")) == ["Lead white"]
+    expect tab.texts(css(".pin.unexplained")) == ["1", "1"]  // on the picture, and in the list
+    expect tab.texts(css("td .pigment-label")) == ["Lead white", "Orpiment", "Vermilion"]
+    expect tab.name_of(in_row("Lead white", css(".standing"))) == "Alone explains a finding"
+
+    tab.click("Spot 1")
+    expect tab.has_text(css(".suggestion"), "that rules out 1 of the 3.")
+    expect tab.texts(css(".mixture .pigment-label")) == ["Lead white"]
+    tab.click("Report findings")
+    expect tab.texts(css(".preview strong")) == ["3 of 3"]
   })
 }
