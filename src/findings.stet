@@ -82,6 +82,7 @@ export mutation report(
       and (old db).spots.row((painting_id, number))?.is_removed == false
       and is_new(old db, painting_id, number, old tx.user_id, measurement))
   claim db.has_no_new_repeats(old db)
+  claim identical(db.withdrawals, (old db).withdrawals)
   claim if succeeds {
     adds_just(db, old db, (painting_id, number), measurement, measurement.reports)
   }
