@@ -27,6 +27,7 @@ The brief leaves these open. Each says what the app does today.
 - Nobody reports a finding under someone else's account.
 - Only the analyst who reported a finding can withdraw it. Not even an admin can.
 - A finding is never edited or erased. A withdrawn one stays in the record, and no longer counts.
+- An analyst can't repeat a finding of theirs that stands, with the same spot, element, result and instrument.
 - A spot keeps its number, and no other spot on that painting ever gets it.
 - Every finding is at a spot on a painting, so a spot that has findings can't be removed.
 
@@ -42,9 +43,12 @@ The brief leaves these open. Each says what the app does today.
 
 ## Other rules that people will notice
 - An undecided element has dashed links. It marks no pigment, isn't flagged as unexplained, and isn't suggested.
+- In the palette, a pigment "could explain a finding" only if that element isn't in dispute.
+- A spot's pin shows an unexplained element in preference to an undecided one.
+- The gallery counts only the findings that stand, and counts an element once for each spot at which it's undecided or unexplained.
 - If two tests divide the candidates equally, one that no instrument has failed on comes first, and then the heavier element.
 - A mixture is of the fewest pigments that between them contain every found element that can be explained. Three are listed, and the rest are counted. If the search is too long, the page says so.
-- An analyst's own findings can oppose each other. They can't repeat one that stands, for the same spot, element and instrument.
+- An analyst's own findings can oppose each other.
 - Withdrawing can't be undone, but the analyst can report the same thing again.
 - An absence that's too light for the instrument gets a warning, and still counts. "Mark the rest absent" marks such elements not testable, and leaves those that the analyst has already reported from that instrument.
 - Editing or removing a pigment changes what's concluded on every painting at once, archived ones too.

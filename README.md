@@ -15,26 +15,49 @@ Admins can demote or disable each other. `stet test` runs the tests, which need 
 - site/ is the page, which starts in site/src/app.stet.
 
 ## What's proved
-For every mutation, including any that's added later:
+For every mutation, including any that's added later (src/state.stet):
 - Nobody reports a finding under another's account, and only its own analyst can withdraw it.
 - No finding or withdrawal is ever edited or erased.
-- Only a senior scientist or an admin changes pigments and paintings, and nobody outside the lab changes spots or findings.
+- No analyst repeats a finding of theirs that stands, at the same spot and from the same instrument.
+- Only a senior scientist or an admin changes pigments and paintings, or sets someone else's name. Nobody outside the lab changes spots or findings.
 - Only whoever marked a spot, a senior scientist or an admin changes it. A removed spot's number isn't used again.
-- Every finding is at a spot, and a spot that has findings isn't removed.
+- Every finding is at a spot, every spot is on a painting, and a spot that has findings isn't removed.
 
-For the functions that do the reasoning, whatever findings and candidates they're given:
-- Withdrawn findings are left out, and all the others are counted.
-- An element is undecided exactly when it's reported both found and absent.
+For today's mutations:
+- A measurement is accepted exactly when it's from one of the lab's people, at a spot that's there, and repeats nothing. It adds just the findings that were sent, and withdraws none.
+- A withdrawal is accepted exactly when it's from one of the lab's people, and of their own findings. It withdraws those and no others.
+- Setting a pigment aside, or bringing it back, affects just that pigment on that painting. A new label, a new photograph and archiving leave what's set aside alone.
+- Entering or editing a pigment changes no other.
+
+For what the server gives the page (src/studies.stet and src/privacy.stet):
+- A painting comes with each of its spots that hasn't been removed. Each spot has all of its own findings that stand, and no others.
+- Its candidates are the library, less what's set aside for it. That none is listed twice is only tested.
+- The gallery has just the paintings that are under study, or just the archived ones. Their counts of spots, of findings that stand, and of undecided and unexplained elements are right.
+- Someone who hasn't been let in is refused the library, the gallery, a painting and a spot's record, in the same words whatever is saved.
+
+For the functions that do the reasoning, whatever findings and candidates they're given (share/):
+- An element is undecided, and is listed for a warning, exactly when it's reported both found and absent.
 - A pigment is ruled out exactly when one of its elements is absent and nobody disputes that. So a further "found" or "not testable" never rules one out.
 - A pigment alone explains a found element exactly when no other remaining candidate contains it.
 - A found element is unexplained exactly when no remaining candidate contains it.
-- No untested element divides the remaining candidates more evenly than the one that's suggested, and there's a suggestion whenever any divides them.
+- The drawing has one link from each found or undecided element to each remaining candidate that contains it, and no other links. Each is of the right kind: the only explanation, one of several, or undecided.
+- A pigment's standing in the palette, and the color of a spot's pin, follow from those rules.
+- No untested element divides the remaining candidates more evenly than the one that's suggested, and there's a suggestion whenever any divides them. Ties go as NOTES.md says, among the runners-up too.
+
+The proofs stop at what a function returns. They take the word of Stet's libraries for the store and for who is signed in, and say nothing of a call that panics.
+
+## What's checked as it runs
+- The store refuses a second pigment with the same name, and a pigment with no elements is refused as the request is read.
+- The rules for every mutation are also checked on each change. A release that changes `State.invariants` also checks the saved rows for repeats, and for findings and spots that belong nowhere, and doesn't start if there are any.
 
 ## What's only tested
-- That each spot's own findings and its painting's candidates are what reach those functions, and everything that the page draws from their answers.
-- The drawing's links, and the simplest mixtures. Both are compared with plain versions on generated findings.
-- That allowed changes are accepted and saved as they were asked for, once, through lost replies, races and crashes.
-- Who may read what. The compiler checks that only `access.entries` opens a saved finding. Tests call each route as the people it should refuse, and check that outsiders' replies don't depend on what was found.
+- That the page passes the server's answers to the reasoning, and draws what comes back. The links, marks and warnings are read back from the page for generated libraries and findings. The other screens are compared with studies that were worked by hand.
+- The simplest mixtures, which are compared with trying every subset of generated libraries.
+- The order of the drawing's rows and the palette's, a spot's record, and the spreadsheet.
+- That other allowed changes are accepted and saved as they were asked for, and that a change is saved once, through lost replies and crashes.
+- Races. Three are each run in about 200 orders, and generated calls from three devices are compared with a model that takes them one at a time.
+- Accounts and roles. A search sends generated requests to look for a broken rule or a panic. It can't follow a code that's mailed, so it never sets a password by a link, and a model of invitations and links tests that instead.
+- The rest of who may read what, including photographs, the spreadsheet and email addresses. The compiler checks that only `access.entries` and the rule against repeats open a saved finding. Tests call each route as the people it should refuse, and check that outsiders' replies don't depend on what was found, or on whether anything was.
 
 Photographs are kept and sent as they were uploaded, with their metadata, and there are no thumbnails. The common pigments' elements and the instruments' limits are textbook values, which a senior scientist should check.
 
