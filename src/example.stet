@@ -49,10 +49,12 @@ Example is backend_uploads.Change {
     user = User.of_staff(staff)
     for sample in samples() {
       invariant db.has_no_new_repeats(old db)
+      invariant findings.only_adds_own(db, old db, tx.user_id)
 
       number = spots.mark(user, edit db, edit tx, id, sample.spot)
       for measurement in sample.measurements {
         invariant db.has_no_new_repeats(old db)
+        invariant findings.only_adds_own(db, old db, tx.user_id)
 
         findings.report(user, edit db, edit tx, id, number, measurement)
       }

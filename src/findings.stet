@@ -83,6 +83,7 @@ export mutation report(
       and is_new(old db, painting_id, number, old tx.user_id, measurement))
   claim db.has_no_new_repeats(old db)
   claim identical(db.withdrawals, (old db).withdrawals)
+  claim only_adds_own(db, old db, old tx.user_id)
   claim if succeeds {
     adds_just(db, old db, (painting_id, number), measurement, measurement.reports)
   }
@@ -95,6 +96,7 @@ export mutation report(
   prove reports.all_distinct(it => it.element)
   for done, each_report in reports {
     invariant db.has_no_new_repeats(old db)
+    invariant only_adds_own(db, old db, tx.user_id)
     invariant adds_just(db, old db, (painting_id, number), measurement, reports[..done])
 
     // This analyst has yet to say any of what's left.
@@ -182,6 +184,16 @@ spec fn is_new(
         and said.instrument == measurement.instrument {
       not measurement.reports.has(Report { element: said.element, outcome: said.outcome })
     }
+  }
+}
+
+// Whether each finding that has changed is a new one, by this analyst, at a spot that's there.
+pub spec fn only_adds_own(db: State, earlier: State, analyst_id: Text) -> Bool {
+  every key: FindingKey {
+    identical(db.findings.row(key), earlier.findings.row(key))
+      or (earlier.findings.row(key) is none
+        and db.findings.row(key)?.owner == analyst_id
+        and db.spots.row((key.0, key.1))?.is_removed == false)
   }
 }
 
