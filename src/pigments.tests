@@ -37,6 +37,15 @@ test "no two pigments have the same name, however it's typed" {
   })
 }
 
+test "a name that differs only in a space, which a browser doesn't show, is the same name" {
+  play(() => {
+    sam = senior("sam")
+    _ = add_pigment(sam, "Lead white", [:lead])
+    expect add_pigment(sam, "Lead  white", [:lead]) fails e
+      and e.message == "Lead white is already in the library."
+  })
+}
+
 test "a pigment can't be renamed to another's name" {
   play(() => {
     sam = senior("sam")
