@@ -1,9 +1,25 @@
 // What the lab knows about a pigment.
+import unicode
 import ./elements { Element }
 
 // A form shows the message that follows each `where`.
 pub type PigmentName = Text
   where not it.is_blank() and it.char_count() <= 60, "Enter a name of up to 60 characters."
+
+// Two names with the same key read alike. It ignores case, runs of spaces, ligatures, the length of
+// a dash and invisible characters, all of which come with a name that's pasted from an article.
+pub fn reading_key(name: Str) -> Text {
+  var visible = ""
+  for character in unicode.name_key(name).chars {
+    if unicode.category(character) is :dash_punctuation {
+      visible.push('-')
+    } else if not unicode.is_default_ignorable(character) {
+      visible.push_char(character)
+    }
+  }
+
+  unicode.words(unicode.nfkc(visible)).join(" ")
+}
 
 pub type Formula = Text where it.char_count() <= 80, "Keep the formula to 80 characters."
 

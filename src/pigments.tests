@@ -1,6 +1,7 @@
 import test_tabs { css }
 import server/scenarios { TestClient, wait }
 import ../share/elements { Element }
+import ./account { signed_in }
 import ./main { play }
 import ./people { analyst, senior }
 
@@ -87,6 +88,106 @@ test "the common pigments are added once, and don't replace the lab's own" {
     expect sam.send(Server.pigments.add_common()) == 28
     expect sam.send(Server.pigments.add_common()) == 0
     expect sam.send(Server.pigments.list())[0].elements == [Element.copper, :carbon]
+  })
+}
+
+// ## Against a model
+
+// The first two are among the common pigments. An accent, a missing space and another word each
+// make a different name.
+table Subject  | plain: Str {
+  lead_white   | "Lead white"
+  lead_tin     | "Lead-tin yellow"
+  lead_tin_ii  | "Lead-tin yellow II"
+  sulfide      | "Zinc sulfide"
+  run_together | "Zincsulfide"
+  accented     | "Zínc sulfide"
+}
+
+// How a name can come out when it's typed, or pasted from an article.
+type Slip = capitals | padded | two_spaces | no_break_space | en_dash | soft_hyphen | ligature
+type Slips = List<Slip> where it.size <= 2
+
+table with_slip(name: Str, slip: Slip) -> Text {
+  _ | :capitals       => unicode.upper(name)
+  _ | :padded         => " {name}\u{200b}"
+  _ | :two_spaces     => name.replace(" ", "  ")
+  _ | :no_break_space => name.replace(" ", "\u{a0}")
+  _ | :en_dash        => name.replace("-", "\u{2013}")
+  _ | :soft_hyphen    => name.replace("l", "l\u{ad}")
+  _ | :ligature       => name.replace("fi", "\u{fb01}")
+}
+
+data Typed { subject: Subject, slips: Slips, elements: (Element, Element) }
+
+fn Typed.details(self) -> Details {
+  var name = Text(@subject.plain)
+  for slip in @slips { name = with_slip(name, slip) }
+  elements = Set.of([@elements.0, @elements.1]).into_list()
+  details_of(PigmentName.of(name) else never, Composition.of(elements) else never)
+}
+
+type LibraryStep = add(Typed) | update(Subject, Typed) | remove(Subject) | add_common
+type LibrarySteps = List<LibraryStep> where it.size <= 8
+
+test "the library has each pigment once, as it was last entered" (
+  first_slip: Slip,
+  steps: LibrarySteps,
+) {
+  set_time_limit(2m)
+  play(() => {
+    admin = signed_in("admin")
+    var model = Map<Text, Details>()  // by the name as it's plainly written
+
+    // It begins with half of the names, so that many steps clash.
+    start = [Subject.lead_white, :lead_tin, :sulfide].map(subject => {
+      LibraryStep.add(Typed { subject, slips: [first_slip], elements: (:lead, :tin) })
+    })
+
+    for step in start + steps {
+      library = admin.send(Server.pigments.list())
+      match step {
+        :add(typed) => {
+          is_free = not model.has(typed.subject.plain)
+          status = admin.post_call(Server.pigments.add(typed.details())).status()
+          expect status == if is_free { 200 } else { 400 }
+          if is_free { model[typed.subject.plain] = typed.details() }
+        }
+        :update(subject, typed) => {
+          was = model.swap_remove(subject.plain) else continue
+          id = (library.first_where(it => it.name == was.name) else never).id
+          is_free = not model.has(typed.subject.plain)
+          reply = admin.post_call(Server.pigments.update(id, Edit.of(was, typed.details())))
+          expect reply.status() == if is_free { 200 } else { 400 }
+          if is_free {
+            model[typed.subject.plain] = typed.details()
+          } else {
+            model[subject.plain] = was
+          }
+        }
+        :remove(subject) => {
+          was = model.swap_remove(subject.plain) else continue
+          shown = library.first_where(it => it.name == was.name) else never
+          admin.send(Server.pigments.remove(Seen.of(shown)))
+        }
+        :add_common => {
+          _ = admin.send(Server.pigments.add_common())
+          for common in common_pigments.all() {
+            state.Pigment { name, formula, color, elements } = common
+            _ = model.get_or_insert(name, Details { name, formula, color, elements })
+          }
+        }
+      }
+
+      listed = admin.send(Server.pigments.list()).map(it => Details {
+        name: it.name,
+        formula: it.formula,
+        color: it.color,
+        elements: it.elements,
+      })
+
+      expect listed.sorted_by(it => copy it.name) == model.values().sorted_by(it => copy it.name)
+    }
   })
 }
 

@@ -8,7 +8,7 @@ import server/saved_state
 import server/store
 import ../share/elements { Element }
 import ../share/instruments { Instrument }
-import ../share/pigment { Color, Composition, Formula, PigmentName }
+import ../share/pigment { Color, Composition, Formula, PigmentName, reading_key }
 import ../share/reasoning { Outcome }
 import ./roles { Role }
 
@@ -88,6 +88,12 @@ pub type State {
 
 pub State is store.Tables
 
+// Returns the pigments whose names read like this one, each with its id.
+pub fn State.pigments_named(self, name: Str) -> List<(Text, Pigment)> {
+  wanted = reading_key(name)
+  @pigments.all().to_list().filter(((_, saved)) => reading_key(saved.name) == wanted)
+}
+
 pub const database = saved_state.Database<State>.new()
 
 // Users sign in with an email address that they've shown is theirs. Their session is in a cookie.
@@ -124,6 +130,15 @@ pub State is saved_state.Stored {
     kept_by_senior =
       tx.keeps_rule("only a senior scientist changes pigments and paintings", by_senior)
     proved require kept_by_senior
+
+    // Twins would each hide that the other alone explains a finding. This isn't an invariant or a
+    // unique index, so that a library that was saved with twins still opens, and can be mended.
+    no_twins = pigments.all_new_values(
+      before.pigments,
+      saved => saved.name,
+      name => after.pigments_named(name).size == 1,
+    )
+    tx.guard_rule("no pigment is given a name that reads like another's", no_twins)
 
     by_member = spots.all_changes(before.spots, (_, _, _) => is_member)
       and findings.all_changes(before.findings, (_, _, _) => is_member)

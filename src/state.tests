@@ -63,6 +63,13 @@ test "only a senior scientist changes the pigments" {
   expect not is_allowed("ann", :analyst, db => db.pigments.remove("chalk"))
 }
 
+test "no pigment is given a name that reads like another's" {
+  twin = details_of("Ch\u{ad}alk", [:calcium]).to_saved()
+  expect rule_broken_by("sam", :senior, db => db.pigments.put("new", twin))
+    == "no pigment is given a name that reads like another's"
+  expect is_allowed("sam", :senior, db => db.pigments.put("chalk", twin))
+}
+
 test "only a senior scientist changes the paintings" {
   id = each("lemons", "new")
   expect is_allowed("sam", :senior, db => db.paintings.put(id, painting_of("Pears")))
