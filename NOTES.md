@@ -23,7 +23,7 @@ The brief leaves these open. Each says what the app does today.
 ### What's saved
 - Nobody outside the lab sees or changes any of its work.
 - Only a senior scientist or an admin changes the pigments, the paintings or a painting's candidates.
-- Every pigment has at least one element, and no two have the same name.
+- Every pigment has at least one element, and none is given a name that reads like another's. Case, runs of spaces, ligatures, the length of a dash and invisible characters make no difference.
 - Nobody reports a finding under someone else's account.
 - Only the analyst who reported a finding can withdraw it. Not even an admin can.
 - A finding is never edited or erased. A withdrawn one stays in the record, and no longer counts.

@@ -47,12 +47,13 @@ For the functions that do the reasoning, whatever findings and candidates they'r
 The proofs stop at what a function returns. They take the word of Stet's libraries for the store and for who is signed in, and say nothing of a call that panics.
 
 ## What's checked as it runs
-- The store refuses a second pigment with the same name, and a pigment with no elements is refused as the request is read.
+- Every change is refused if it gives a pigment a name that reads like another's. A pigment with no elements is refused as the request is read.
 - The rules for every mutation are also checked on each change. A release that changes `State.invariants` also checks the saved rows for repeats, and for findings and spots that belong nowhere, and doesn't start if there are any.
 
 ## What's only tested
 - That the page passes the server's answers to the reasoning, and draws what comes back. The links, marks and warnings are read back from the page for generated libraries and findings. The other screens are compared with studies that were worked by hand.
 - The simplest mixtures, which are compared with trying every subset of generated libraries.
+- The library, which is compared with a model after generated additions, edits and removals.
 - The order of the drawing's rows and the palette's, a spot's record, and the spreadsheet.
 - That other allowed changes are accepted and saved as they were asked for, and that a change is saved once, through lost replies and crashes.
 - Races. Three are each run in about 200 orders, and generated calls from three devices are compared with a model that takes them one at a time.

@@ -1,6 +1,5 @@
 // The lab's library of pigments, which senior scientists keep.
 import calls { Edit, Seen }
-import unicode
 import server/backend { Staff, Tx, User }
 import ../share/pigment { Color, Composition, Formula, Pigment, PigmentName }
 import ./access
@@ -38,7 +37,7 @@ export mutation update(staff: Staff, edit db: State, id: Text, change: Edit<Deta
   Pigment { name, formula, color, elements, .. } =
     access.pigment(db, access.senior_viewer(staff), id)
   details = change.over(Details { name, formula, color, elements })
-  check_name_is_free(db, id, details.name)
+  if details.name != name { check_name_is_free(db, id, details.name) }
   db.pigments.put(id, details.to_saved())
   details
 }
@@ -64,12 +63,13 @@ export mutation add_common(_: Staff, edit db: State, edit tx: Tx) -> Int {
 }
 
 pub fn id_of(db: State, name: Str) -> Text? {
-  db.pigments.find(it => it.name, unicode.name_key(name)).map(((id, _)) => copy id)
+  db.pigments_named(name).first().map(((id, _)) => copy id)
 }
 
 fn check_name_is_free(db: State, id: Str, name: Str) {
-  if db.pigments.find(it => it.name, unicode.name_key(name)) is some((other_id, other))
-      and other_id != id {
-    fail calls.invalid("{other.name} is already in the library.", field: "name")
+  for (other_id, other) in db.pigments_named(name) {
+    if other_id != id {
+      fail calls.invalid("{other.name} is already in the library.", field: "name")
+    }
   }
 }

@@ -1,4 +1,5 @@
 import test_tabs { css }
+import unicode
 import server/scenarios { TestClient, wait }
 import ../share/elements { Element }
 import ./account { signed_in }
