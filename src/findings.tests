@@ -264,6 +264,22 @@ test "'Mark the rest absent' never calls an element absent that the instrument c
   })
 }
 
+test "'Mark the rest absent' follows the instrument, even if that's chosen afterward"
+    with test_tabs {
+  play(() => {
+    sam = senior("sam")
+    id = painting_with_spot(sam)
+    _ = add_pigment(sam, "Madder lake", [:aluminum])
+    tab = sam.open_tab("/paintings/{id}/spots/1")
+    tab.click("Report findings")
+    tab.type("Instrument", "sem_eds")
+    tab.click("Mark the rest absent")
+    tab.type("Instrument", "xrf")
+    tab.click("Report")
+    expect standing(sam, id) == reports_of(not_testable: [:aluminum])
+  })
+}
+
 test "an analyst who marks an element again sends only what's new" with test_tabs {
   play(() => {
     sam = senior("sam")
