@@ -1,5 +1,5 @@
 import calls { ExportCall, Seen }
-import test_tabs { css, role }
+import test_tabs { BrowserTab, css, role }
 import server/scenarios { TestClient, anonymous, kill, start, wait }
 import server/two_worlds
 import ../share/reasoning { reports_of }
@@ -278,6 +278,77 @@ test "'Mark the rest absent' follows the instrument, even if that's chosen after
     tab.click("Report")
     expect standing(sam, id) == reports_of(not_testable: [:aluminum])
   })
+}
+
+// XRF can't see aluminum, and has already found copper. SEM-EDS sees both.
+type Probe = Element where it is :aluminum | :copper | :lead
+type Gesture = use_xrf | use_sem_eds | mark(Probe, Outcome) | mark_the_rest
+type Gestures = List<Gesture> where it.size <= 6
+
+test "the dialog reports what it shows, and calls nothing absent unless that was meant" (
+  gestures: Gestures,
+) with test_tabs {
+  set_time_limit(5m)
+  play(() => {
+    admin = signed_in("admin")
+    id = painting_with_spot(admin)
+    _ = add_pigment(admin, "Mixed green", [:aluminum, :copper, :lead])
+    earlier = reports_of(found: [:copper])
+    admin.send(reporting(id, earlier))
+    tab = admin.open_tab("/paintings/{id}/spots/1")
+    tab.click("Report findings")
+
+    var is_xrf = true, by_hand = Map<Element, Outcome>(), in_the_rest = Set<Element>()
+    for gesture in gestures {
+      match gesture {
+        :use_xrf | :use_sem_eds => {
+          is_xrf = gesture is :use_xrf
+          tab.type("Instrument", if is_xrf { "xrf" } else { "sem_eds" })
+        }
+        :mark(element, outcome) => {
+          was = outcome_shown(tab, element)
+          tab.click(css(".segmented button:nth-of-type({Int(outcome) + 1})"))
+          tab.click(tile_of(element))
+          _ = in_the_rest.swap_remove(element)
+          if was == outcome { _ = by_hand.swap_remove(element) } else { by_hand[element] = outcome }
+        }
+        :mark_the_rest => {
+          tab.click("Mark the rest absent")
+          for element in probes {
+            if not by_hand.has(element) { in_the_rest.add(element) }
+          }
+        }
+      }
+    }
+
+    var expected = List<Report>()
+    for element in probes {
+      outcome: Outcome? = match (in_the_rest.has(element), is_xrf, element) {
+        (false, _, _) => by_hand.get(element).map(it => copy it)
+        (true, true, :aluminum) => :not_testable
+        (true, true, :copper) => none
+        (true, _, _) => :absent
+      }
+
+      expect outcome_shown(tab, element) == outcome
+      report = Report { element, outcome: outcome else continue }
+      if not (is_xrf and earlier.has(report)) { expected.push(report) }
+    }
+
+    tab.click("Report")
+    expect standing(admin, id)[1..].sorted_by(report => report.element.number()) == expected
+  })
+}
+
+const probes: List<Element> = [:aluminum, :copper, :lead]
+
+fn tile_of(element: Element) -> Text {
+  css(".periodic-table > div:nth-of-type({element.number()}) .tile")
+}
+
+fn outcome_shown(tab: BrowserTab, element: Element) -> Outcome? {
+  classes = tab.attribute(tile_of(element), "class") else ""
+  classes.words().list().filter_map(name => Outcome.from_name(name)).first().map(it => copy it)
 }
 
 test "an analyst who marks an element again sends only what's new" with test_tabs {
