@@ -1,8 +1,9 @@
 // The dialog in which an analyst reports a measurement, by marking elements on a periodic table.
 import calls
 import widgets/dialog
-import ../../share/elements { Element }
+import ../../share/elements { Element, elements_where }
 import ../../share/instruments { Instrument }
+import ../../share/marks { Marks }
 import ../../share/pigment { Pigment }
 import ../../share/reasoning { Outcome, Report }
 import ../../src/findings { Batch, Measurement, Reports }
@@ -16,32 +17,27 @@ var instrument = Instrument.xrf
 
 pub view ReportDialog(study: Study, spot: Spot, batches: List<Batch>, on.close) {
   var brush = Outcome.found
-  var marks = List<Report>()
+  var marks = Marks {}
   live usual = (study.candidates + study.set_aside).flat_map(pigment => copy pigment.elements)
   live own = own_reports(batches, @instrument)
+  live marked = @marks.reports(@instrument, @own)
 
   // The server refuses a repeat, so those are left out.
-  live fresh = @marks.filter(report => not @own.has(report))
+  live fresh = @marked.filter(report => not @own.has(report))
 
   fn mark(element: Element) {
-    was_marked = @marks.has(Report { element, outcome: @brush })
-    @marks.retain(report => report.element != element)
-    if not was_marked { @marks.push(Report { element, outcome: @brush }) }
+    report = Report { element, outcome: @brush }
+    was_marked = @marked.has(report)
+    @marks.clear(element)
+    if not was_marked { @marks.by_hand.push(report) }
   }
 
-  fn mark_the_rest() {
-    done = (@marks + @own).map(report => report.element)
-    for element in Element.all {
-      if not @usual.has(element) or done.has(element) { continue }
-      outcome: Outcome = if @instrument.can_see(element) { :absent } else { :not_testable }
-      @marks.push(Report { element, outcome })
-    }
-  }
+  fn mark_the_rest() { @marks.rest = elements_where(element => @usual.has(element)) }
 
   action send(note: Note) {
     skip if running
 
-    if @marks.is_empty() { fail calls.invalid("Mark at least one element.") }
+    if @marked.is_empty() { fail calls.invalid("Mark at least one element.") }
     reports = Reports.of(@fresh) else fail calls.invalid("You've already reported all of that.")
     measurement = Measurement { instrument: @instrument, reports, note }
     await Server.findings.report(study.painting.id, spot.number, measurement)
@@ -74,12 +70,12 @@ pub view ReportDialog(study: Study, spot: Spot, batches: List<Batch>, on.close) 
         view tile(element) {
           <Tile
             element={element}
-            outcome={@marks.first_where(it => it.element == element)?.outcome}
+            outcome={@marked.first_where(it => it.element == element)?.outcome}
             on.click={mark(element)}
           />
         }
       </PeriodicTable>
-      <Preview marks={@marks} own={@own} standing={spot.reports} candidates={study.candidates}/>
+      <Preview marks={@marked} own={@own} standing={spot.reports} candidates={study.candidates}/>
       <div>
         <input name="note" aria-label="Note" placeholder="Note (optional)" autocomplete="off"/>
       </div>
