@@ -366,6 +366,20 @@ test "an analyst who marks an element again sends only what's new" with test_tab
   })
 }
 
+test "a measurement that's half entered is still there after a reload" with test_tabs {
+  play(() => {
+    sam = senior("sam")
+    id = painting_with_spot(sam)
+    tab = sam.open_tab("/paintings/{id}/spots/1")
+    for target in ["Report findings", "Lead", "Tin"] { tab.click(target) }
+    wait(2s)
+    tab.reload()
+    if not tab.is_visible("Your measurement") { tab.click("Report findings") }
+    tab.click("Report")
+    expect standing(sam, id) == reports_of(found: [:lead, :tin])
+  })
+}
+
 test "a measurement is reported once, whatever the network does" with test_tabs {
   play(() => {
     id = painting_with_spot(senior("sam"))
