@@ -1,0 +1,142 @@
+// Whatever someone has entered in a dialog stays until they save it, cancel it or sign out.
+import test_tabs { BrowserTab, css }
+import server/scenarios { TestClient, wait }
+import ../share/reasoning { reports_of }
+import ./account { sign_in_by_form, signed_in }
+import ./findings { painting_with_spot }
+import ./main { play }
+import ./pigments { add_pigment }
+import ./studies
+
+with scenarios, test_tabs
+
+// Every dialog in which the lab's work is entered. Add a case for each new one.
+table Form     | button: Str {
+  measurement  | "Report"
+  new_spot     | "Add the spot"
+  edit_spot    | "Save"
+  new_pigment  | "Add to the library"
+  edit_pigment | "Save"
+  new_painting | "Add the painting"
+  edit_label   | "Save"
+}
+
+table address_of(form: Form, painting_id: Str) -> Text {
+  :measurement or :edit_spot    | _ => "/paintings/{painting_id}/spots/1"
+  :new_spot or :edit_label      | _ => "/paintings/{painting_id}"
+  :new_pigment or :edit_pigment | _ => "/pigments"
+  :new_painting                 | _ => "/"
+}
+
+table way_in(form: Form) -> List<Text> {
+  :measurement  => ["Report findings"]
+  :new_spot     => ["Mark a spot"]
+  :edit_spot    => ["Manage the spot", "Move or rename it"]
+  :new_pigment  => ["New pigment"]
+  :edit_pigment => ["Edit Chalk"]
+  :new_painting => ["New painting"]
+  :edit_label   => ["Manage the painting", "Edit the label"]
+}
+
+fn open(tab: BrowserTab, form: Form) {
+  if tab.count(css("dialog")) > 0 { return }
+  for target in way_in(form) { tab.click(target) }
+}
+
+fn fill_in(tab: BrowserTab, form: Form) {
+  match form {
+    :measurement => {
+      tab.type("Instrument", "pixe")
+      tab.type("Note", "Unsent")
+      for target in ["Lead", "Mark the rest absent"] { tab.click(target) }
+    }
+    :new_spot | :edit_spot => {
+      tab.type("Description", "Unsent")
+      tab.type("From the left", "900")
+    }
+    :new_pigment | :edit_pigment => {
+      tab.type("Name", "Unsent")
+      tab.click("Arsenic")
+    }
+    :new_painting | :edit_label => tab.type("Title", "Unsent")
+  }
+
+  wait(2s)
+}
+
+fn is_saved(admin: TestClient, form: Form, painting_id: Str) -> Bool {
+  study = admin.send(Server.studies.one(painting_id))
+  match form {
+    :measurement => study.spots[0].reports == reports_of(found: [:lead], absent: [:calcium])
+      and admin.send(Server.findings.list(painting_id, 1))
+        .all(it => it.instrument is :pixe and it.note == "Unsent")
+    :new_spot | :edit_spot =>
+      study.spots.any(it => it.details.description == "Unsent" and it.details.across == 900)
+    :new_pigment | :edit_pigment =>
+      study.candidates.any(it => it.name == "Unsent" and it.elements.has(:arsenic))
+    :new_painting | :edit_label =>
+      admin.send(Server.studies.list(false)).any(it => it.painting.label.title == "Unsent")
+  }
+}
+
+// Returns the admin, a painting's id, and a tab in which the form has been filled in.
+fn half_done(form: Form) -> (TestClient, Text, BrowserTab) {
+  admin = signed_in("admin")
+  id = painting_with_spot(admin)
+  _ = add_pigment(admin, "Chalk", [:calcium])
+  tab = admin.open_tab("/account")
+  tab.visit(address_of(form, id))
+  open(tab, form)
+  fill_in(tab, form)
+  (admin, id, tab)
+}
+
+type Interruption = reload | back | escape
+
+test "what's entered in a dialog outlasts an interruption, and is then saved" {
+  set_time_limit(5m)
+  form = each(Form.all)
+  play(() => {
+    (admin, id, tab) = half_done(form)
+    match each(Interruption.all) {
+      :reload => tab.reload()
+      :back => {
+        tab.back()
+        tab.forward()
+      }
+      :escape => {
+        tab.press("escape")
+        if tab.count(css("dialog")) > 0 { tab.press("escape") }  // The first closed a tooltip.
+      }
+    }
+
+    wait(2s)
+    open(tab, form)
+    tab.click(form.button)
+    expect is_saved(admin, form, id)
+
+    tab.visit(address_of(form, id))
+    expect tab.count(css("dialog")) == 0 and tab.stored_keys(:unsent).is_empty()
+  })
+}
+
+// An instrument's computer is often shared, and findings are for the lab's people alone.
+test "nothing that was canceled, or left at a sign-out, comes back" {
+  set_time_limit(5m)
+  form = each(Form.all)
+  play(() => {
+    (_, id, tab) = half_done(form)
+    if each(false, true) {
+      tab.click("Cancel")
+    } else {
+      tab.press("escape")
+      if tab.count(css("dialog")) > 0 { tab.press("escape") }
+      for target in ["Account menu", "Sign out"] { tab.click(target) }
+      sign_in_by_form(tab, "admin", "a-password")
+    }
+
+    tab.visit(address_of(form, id))
+    open(tab, form)
+    expect not tab.screen().contains("Unsent")
+  })
+}
