@@ -51,6 +51,7 @@ The brief leaves these open. Each says what the app does today.
 - An analyst's own findings can oppose each other.
 - Withdrawing can't be undone, but the analyst can report the same thing again.
 - An absence that's too light for the instrument gets a warning, and still counts. "Mark the rest absent" marks such elements not testable, and leaves those that the analyst has already reported from that instrument. It goes by the instrument that's chosen when the measurement is reported.
+- An unsent measurement, spot, pigment or label stays on the device through a reload, Back or Escape. Cancel erases it, and so does signing out.
 - Editing or removing a pigment changes what's concluded on every painting at once, archived ones too.
 - A painting is never removed. Archiving only takes it off the first screen, and it still takes findings.
 - Spots are numbered by the app, in the order that they're marked. A spot can still be moved or renamed once it has findings.

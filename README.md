@@ -56,6 +56,7 @@ The proofs stop at what a function returns. They take the word of Stet's librari
 - The library, which is compared with a model after generated additions, edits and removals.
 - The order of the drawing's rows and the palette's, a spot's record, and the spreadsheet.
 - That other allowed changes are accepted and saved as they were asked for, and that a change is saved once, through lost replies and crashes.
+- That what's entered in a dialog outlasts a reload, Back or Escape, and is erased by Cancel or a sign-out. An invitation isn't kept.
 - Races. Three are each run in about 200 orders, and generated calls from three devices are compared with a model that takes them one at a time.
 - Accounts and roles. A search sends generated requests to look for a broken rule or a panic. It can't follow a code that's mailed, so it never sets a password by a link, and a model of invitations and links tests that instead.
 - The rest of who may read what, including photographs, the spreadsheet and email addresses. The compiler checks that only `access.entries` and the rule against repeats open a saved finding. Tests call each route as the people it should refuse, and check that outsiders' replies don't depend on what was found, or on whether anything was.
@@ -63,7 +64,7 @@ The proofs stop at what a function returns. They take the word of Stet's librari
 Photographs are kept and sent as they were uploaded, with their metadata, and there are no thumbnails. The common pigments' elements and the instruments' limits are textbook values, which a senior scientist should check.
 
 ## Stet's parts
-The page uses the starter's look, data_table, zoomable, uploads, dialog, menus, toasts, tooltips, relative_time, avatar and icons. It leaves these:
+The page uses the starter's look, data_table, zoomable, uploads, drafts, dialog, menus, toasts, tooltips, relative_time, avatar and icons. It leaves these:
 - combobox's MultiSelect, since chemists find an element fastest on a periodic table, and a painting's candidates are best seen all at once.
 - data_table for a spot's findings, which read better grouped by measurement than as a row for each element, and for People, which is a short list.
 - tabs and panes, since a spot's drawing, suggestion and findings are read together.

@@ -21,6 +21,11 @@ h2 { font-family: var(--font-heading); font-size: 1.35rem; font-weight: 600 }
 .people > li > * { align-self: center }
 .short-form { max-width: 28rem }
 
+/* Work that was entered earlier, and not saved */
+.draft { display: flex; flex-wrap: wrap; gap: 0.5rem 0.75rem; align-items: center; padding: 0.5rem 0.8rem; border-radius: var(--radius); background: var(--warning-soft) }
+.draft > * { margin: 0; overflow-wrap: anywhere }
+.draft > p { flex: 1 1 16rem; max-width: none }
+
 /* Before someone is in */
 .doorway { padding-block-start: 14vh }
 .notice-page { display: grid; gap: 1rem; justify-items: center; max-width: 32rem; margin-inline: auto; padding: 14vh 1rem; text-align: center }

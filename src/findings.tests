@@ -374,9 +374,26 @@ test "a measurement that's half entered is still there after a reload" with test
     for target in ["Report findings", "Lead", "Tin"] { tab.click(target) }
     wait(2s)
     tab.reload()
-    if not tab.is_visible("Your measurement") { tab.click("Report findings") }
     tab.click("Report")
     expect standing(sam, id) == reports_of(found: [:lead, :tin])
+  })
+}
+
+test "the next spot begins at the same instrument, which its draft then keeps" with test_tabs {
+  play(() => {
+    sam = senior("sam")
+    id = painting_with_spot(sam)
+    tab = sam.open_tab("/paintings/{id}/spots/{mark_spot(sam, id)}")
+    tab.click("Report findings")
+    tab.type("Instrument", "pixe")
+    for target in ["Lead", "Report", "Previous spot", "Report findings", "Tin"] {
+      tab.click(target)
+    }
+
+    wait(2s)
+    tab.reload()
+    for target in ["Continue here", "Report"] { tab.click(target) }
+    expect standing(sam, id) == reports_of(found: [:tin]) and newest(sam, id).instrument is :pixe
   })
 }
 

@@ -12,7 +12,8 @@ import ./reset_screens
 import ./spot_screen
 import ./welcome { Welcome }
 
-const config = site.Config {}
+// An instrument's computer is often shared, and a draft may hold findings.
+const config = site.Config { erase_unsent_at_sign_out: true }
 
 // This takes a screen's place if there's no such address, or if a query that the screen awaits is
 // refused.

@@ -1,4 +1,5 @@
 // The dialogs in which a senior scientist adds a painting, or corrects its label.
+import drafts
 import editing { Draft }
 import router
 import widgets/dialog
@@ -20,6 +21,7 @@ pub view NewPaintingDialog(on.close) {
       }
     >
       <LabelFields draft={edit @draft}/>
+      <drafts.Autosave name="new painting"/>
       <FormButtons label="Add the painting" on.cancel={on.close()}/>
     </form>
   </dialog.AlertDialog>
@@ -39,6 +41,7 @@ pub view LabelDialog(painting: Painting, on.close) {
       }
     >
       <LabelFields draft={edit @draft}/>
+      <drafts.Autosave name="label"/>
       <FormButtons label="Save" on.cancel={on.close()}/>
     </form>
   </dialog.AlertDialog>

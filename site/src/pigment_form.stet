@@ -1,4 +1,5 @@
 // The dialogs in which a senior scientist enters a pigment, or corrects one.
+import drafts
 import editing { Draft }
 import widgets/dialog
 import ../../share/elements { Element }
@@ -21,6 +22,7 @@ pub view NewPigmentDialog(usual: [Element], on.close) {
       }
     >
       <PigmentFields draft={edit @draft} usual={usual}/>
+      <drafts.Autosave name="new pigment"/>
       <FormButtons label="Add to the library" on.cancel={on.close()}/>
     </form>
   </dialog.AlertDialog>
@@ -48,6 +50,7 @@ pub view EditPigmentDialog(pigment: Pigment, usual: [Element], on.close) {
       }
     >
       <PigmentFields draft={edit @draft} usual={usual}/>
+      <drafts.Autosave name="pigment {pigment.id}"/>
       <FormButtons label="Save" on.cancel={on.close()}/>
     </form>
   </dialog.AlertDialog>

@@ -1,5 +1,7 @@
 // The dialog in which an analyst reports a measurement, by marking elements on a periodic table.
 import calls
+import drafts
+import editing { Draft }
 import widgets/dialog
 import ../../share/elements { Element, elements_where }
 import ../../share/instruments { Instrument }
@@ -13,11 +15,17 @@ import ./layout { FormButtons }
 import ./paint { PeriodicTable, names_of, outcome_title }
 
 // An analyst tends to stay at one instrument from spot to spot.
-var instrument = Instrument.xrf
+var last_instrument = Instrument.xrf
+
+pub const draft_name = "measurement"
+
+data Worksheet { instrument: Instrument, marks: Marks, note: Note }
 
 pub view ReportDialog(study: Study, spot: Spot, batches: List<Batch>, on.close) {
   var brush = Outcome.found
-  var marks = Marks {}
+  var draft = Draft<Worksheet>.blank().preset((edit new) => new.instrument.set(@last_instrument))
+  live instrument = @draft.instrument.value() else panic("the list has only instruments")
+  live marks = @draft.marks.value() else panic("marks are always whole")
   live usual = (study.candidates + study.set_aside).flat_map(pigment => copy pigment.elements)
   live own = own_reports(batches, @instrument)
   live marked = @marks.reports(@instrument, @own)
@@ -27,30 +35,39 @@ pub view ReportDialog(study: Study, spot: Spot, batches: List<Batch>, on.close) 
 
   fn mark(element: Element) {
     report = Report { element, outcome: @brush }
-    was_marked = @marked.has(report)
-    @marks.clear(element)
-    if not was_marked { @marks.by_hand.push(report) }
+    var changed = copy @marks
+    changed.clear(element)
+    if not @marked.has(report) { changed.by_hand.push(report) }
+    @draft.marks.set(changed)
   }
 
-  fn mark_the_rest() { @marks.rest = elements_where(element => @usual.has(element)) }
+  fn mark_the_rest() {
+    @draft.marks.rest.set(elements_where(element => @usual.has(element)))
+  }
 
-  action send(note: Note) {
-    skip if running
-
+  fn send(sheet: Worksheet) {
     if @marked.is_empty() { fail calls.invalid("Mark at least one element.") }
     reports = Reports.of(@fresh) else fail calls.invalid("You've already reported all of that.")
-    measurement = Measurement { instrument: @instrument, reports, note }
+    measurement = Measurement { instrument: sheet.instrument, reports, note: sheet.note }
     await Server.findings.report(study.painting.id, spot.number, measurement)
-    await on.close()
+    @last_instrument = sheet.instrument
   }
 
   <dialog.AlertDialog aria-label="Your measurement" class="roomy" on.close={on.close()}>
     <h2>"Your findings at spot {spot.number}"</h2>
-    <form on.submit={send(form)}>
+    <form
+      edits={edit @draft}
+      key={spot.number}
+      on.submit={
+        await send(form)
+        form.reset()
+        on.close()
+      }
+    >
       <div class="tools">
         <label>
           "Instrument"
-          <select value={edit @instrument}>
+          <select value={edit @draft.instrument}>
             for choice in Instrument.all key choice {
               <option value={choice}>{choice.title}</option>
             }
@@ -75,10 +92,22 @@ pub view ReportDialog(study: Study, spot: Spot, batches: List<Batch>, on.close) 
           />
         }
       </PeriodicTable>
-      <Preview marks={@marked} own={@own} standing={spot.reports} candidates={study.candidates}/>
+      <Preview
+        instrument={@instrument}
+        marks={@marked}
+        own={@own}
+        standing={spot.reports}
+        candidates={study.candidates}
+      />
       <div>
-        <input name="note" aria-label="Note" placeholder="Note (optional)" autocomplete="off"/>
+        <input
+          value={edit @draft.note}
+          aria-label="Note"
+          placeholder="Note (optional)"
+          autocomplete="off"
+        />
       </div>
+      <drafts.Autosave name={draft_name}/>
       <FormButtons label="Report" on.cancel={on.close()}/>
     </form>
   </dialog.AlertDialog>
@@ -127,6 +156,7 @@ view Tile(element: Element, outcome: Outcome?, on.click) {
 
 // Says what the marks would change, so that a slip is noticed before it rules anything out.
 view Preview(
+  instrument: Instrument,
   marks: List<Report>,
   own: List<Report>,
   standing: List<Report>,
@@ -139,7 +169,7 @@ view Preview(
   })
 
   live repeats = marks.filter(it => own.has(it)).map(it => it.element)
-  live too_light = marks.filter(it => it.outcome is :absent and not @instrument.can_see(it.element))
+  live too_light = marks.filter(it => it.outcome is :absent and not instrument.can_see(it.element))
 
   <div class="preview" role="status">
     <p>
@@ -159,7 +189,7 @@ view Preview(
     }
     if not @too_light.is_empty() {
       <p class="warning">
-        "{@instrument.title} can't usually detect {names_of(@too_light.map(it => it.element))}. Did you mean “not testable”?"
+        "{instrument.title} can't usually detect {names_of(@too_light.map(it => it.element))}. Did you mean “not testable”?"
       </p>
     }
   </div>

@@ -1,4 +1,5 @@
 // The dialogs in which someone marks a spot, or corrects one.
+import drafts
 import editing { Draft }
 import router
 import widgets/dialog
@@ -25,6 +26,7 @@ pub view NewSpotDialog(study: Study, on.close) {
       }
     >
       <SpotFields draft={edit @draft} study={study}/>
+      <drafts.Autosave name="new spot"/>
       <FormButtons label="Add the spot" on.cancel={on.close()}/>
     </form>
   </dialog.AlertDialog>
@@ -44,6 +46,7 @@ pub view EditSpotDialog(study: Study, spot: Spot, on.close) {
       }
     >
       <SpotFields draft={edit @draft} study={study} number={spot.number}/>
+      <drafts.Autosave name="spot"/>
       <FormButtons label="Save" on.cancel={on.close()}/>
     </form>
   </dialog.AlertDialog>

@@ -1,4 +1,5 @@
 // One spot: its findings, and the pigments that could explain them.
+import drafts
 import ../../src/account
 import ../../src/findings
 import ../../src/studies
@@ -19,7 +20,7 @@ view SpotScreen(id: Text, number: Int) at "/paintings/{id}/spots/{number}" in Sh
   live batches = await Server.findings.list(id, number)
   live me = await Server.account.me()
   var picked = Focus.everything
-  var is_reporting = false
+  var is_reporting = drafts.exists(report_form.draft_name)
 
   spot = @study.spots.first_where(it => it.number == number) else return
 
