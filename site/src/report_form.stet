@@ -3,7 +3,7 @@ import calls
 import drafts
 import editing { Draft }
 import widgets/dialog
-import ../../share/elements { Element, elements_where }
+import ../../share/elements { Element }
 import ../../share/instruments { Instrument }
 import ../../share/marks { Marks }
 import ../../share/pigment { Pigment }
@@ -42,7 +42,7 @@ pub view ReportDialog(study: Study, spot: Spot, batches: List<Batch>, on.close) 
   }
 
   fn mark_the_rest() {
-    @draft.marks.rest.set(elements_where(element => @usual.has(element)))
+    @draft.marks.rest.set(Element.all.filter(element => @usual.has(element)))
   }
 
   fn send(sheet: Worksheet) {
