@@ -1,13 +1,18 @@
 # Notes
 
 ## Open questions
-The brief leaves these open. Each says what the app does today.
+The brief leaves these open. Each says what the app does today. The first five allow real harm, so settle them before a release.
 
-1. **Is an element that was reported "not testable" still untested?** Yes. It has no result, and another instrument may reach it, so it can be suggested. The runners-up are shown too, in case no instrument can.
-2. **Does a pigment "alone explain a finding" when it's the only explanation, or when it explains everything that was found?** When it's the only remaining candidate that contains a found element.
-3. **Can a candidate that has been ruled out explain a found element?** No. An element is flagged even if a ruled-out pigment contains it.
-4. **Are candidates entered for the lab, or for each painting?** For the lab. Every pigment in the library is a candidate for every painting, until a senior scientist sets it aside for one.
-5. **Who withdraws the findings of an analyst who has left?** Nobody. A colleague can report the opposite, which leaves the element undecided.
+1. **May an analyst move or rename a spot at which a colleague has reported?** Yes, if they marked it. The colleague's findings then read as if they came from the new place, and nothing records the old one. The alternative is that only a senior scientist may, with the old place kept in the record.
+2. **May people take any name?** Yes, even a colleague's. The record, a dispute and the spreadsheet show only the current name, so an analyst can make their findings look like someone else's. The alternative is that a senior scientist sets the names of the lab's people.
+3. **Are candidates entered for the lab, or for each painting?** For the lab. Every pigment in the library is a candidate for every painting, until a senior scientist sets it aside for one. So adding, editing or removing one changes what's concluded on finished work too, and so does loading the example. One that's removed and added again is no longer set aside anywhere, which can clear a flag. The alternative is that each painting keeps its own list, which archiving freezes.
+4. **May anyone create an account?** Yes. They see nothing until they're let in, but there's no quota, and each account's calls can take about 80 MB of memory and as much disk for a day. The alternative is invitations only, by `anyone_may_join` in share/joining.stet.
+5. **Is a photograph kept when it's replaced?** No. A file that's dropped on it erases it with no question, even a damaged file, and the spots' places mean nothing without it. The alternative is to keep the earlier ones.
+6. **Who withdraws the findings of an analyst who has left?** Nobody. A colleague can report the opposite, which leaves the element undecided for good. The alternative is to let a senior scientist withdraw them, which the brief forbids.
+7. **Is an element that was reported "not testable" still untested?** Yes. It has no result, and another instrument may reach it, so it can be suggested. The runners-up are shown too, in case no instrument can.
+8. **Is an undecided element worth testing again?** It's never suggested. If nothing else divides the candidates, the page points to Raman or X-ray diffraction, even where settling the dispute would do.
+9. **Does a pigment "alone explain a finding" when it's the only explanation, or when it explains everything that was found?** When it's the only remaining candidate that contains a found element.
+10. **Can a candidate that has been ruled out explain a found element?** No. An element is flagged even if a ruled-out pigment contains it.
 
 ## Rules that must always hold
 
@@ -52,9 +57,8 @@ The brief leaves these open. Each says what the app does today.
 - Withdrawing can't be undone, but the analyst can report the same thing again.
 - An absence that's too light for the instrument gets a warning, and still counts. "Mark the rest absent" marks such elements not testable, and leaves those that the analyst has already reported from that instrument. It goes by the instrument that's chosen when the measurement is reported.
 - An unsent measurement, spot, pigment or label stays on the device through a reload, Back or Escape. Cancel erases it, and so does signing out.
-- Editing or removing a pigment changes what's concluded on every painting at once, archived ones too.
 - A painting is never removed. Archiving only takes it off the first screen, and it still takes findings.
-- Spots are numbered by the app, in the order that they're marked. A spot can still be moved or renamed once it has findings.
+- Spots are numbered by the app, in the order that they're marked.
 - A photograph is a JPEG, PNG, GIF or WebP of up to 15 MB. If it's replaced, each spot stays at the same share of its width and height.
 - The example's findings are in the name of whoever loads it.
-- People choose their own names, and a new name shows on their earlier findings too.
+- The library's search matches any part of a name, a formula or an element, so "As" also finds potassium.

@@ -16,8 +16,8 @@ Admins can demote or disable each other. `stet test` runs the tests, which need 
 
 ## What's proved
 For every mutation, including any that's added later (src/state.stet):
-- Nobody reports a finding under another's account, and only its own analyst can withdraw it.
-- No finding or withdrawal is ever edited or erased.
+- Nobody reports a finding under another's account, and only its own analyst can withdraw it. That's about accounts, and not the name that's shown, which each person chooses.
+- No finding or withdrawal is ever edited or erased. Its spot's place and description, and the painting's label and photograph, can still change.
 - No analyst repeats a finding of theirs that stands, at the same spot and from the same instrument.
 - Only a senior scientist or an admin changes pigments and paintings, or sets someone else's name. Nobody outside the lab changes spots or findings.
 - Only whoever marked a spot, a senior scientist or an admin changes it. A removed spot's number isn't used again.
@@ -43,6 +43,7 @@ For the functions that do the reasoning, whatever findings and candidates they'r
 - The drawing has one link from each found or undecided element to each remaining candidate that contains it, and no other links. Each is of the right kind: the only explanation, one of several, or undecided.
 - A pigment's standing in the palette, and the color of a spot's pin, follow from those rules.
 - No untested element divides the remaining candidates more evenly than the one that's suggested, and there's a suggestion whenever any divides them. Ties go as NOTES.md says, among the runners-up too.
+- "Mark the rest absent" never calls an element absent that's too light for the instrument, and never opposes the analyst's other marks, or their findings from that instrument. That it marks all the rest is only tested.
 
 The proofs stop at what a function returns. They take the word of Stet's libraries for the store and for who is signed in, and say nothing of a call that panics.
 
@@ -56,6 +57,7 @@ The proofs stop at what a function returns. They take the word of Stet's librari
 - The library, which is compared with a model after generated additions, edits and removals.
 - The order of the drawing's rows and the palette's, a spot's record, and the spreadsheet.
 - That other allowed changes are accepted and saved as they were asked for, and that a change is saved once, through lost replies and crashes.
+- That the report dialog sends what it shows, for generated clicks.
 - That what's entered in a dialog outlasts a reload, Back or Escape, and is erased by Cancel or a sign-out. An invitation isn't kept.
 - Races. Three are each run in about 200 orders, and generated calls from three devices are compared with a model that takes them one at a time.
 - Accounts and roles. A search sends generated requests to look for a broken rule or a panic. It can't follow a code that's mailed, so it never sets a password by a link, and a model of invitations and links tests that instead.
