@@ -1,28 +1,23 @@
 # Notes
 
 ## Open questions
-The brief leaves these open. Each says what the app does today. The first five allow real harm, so settle them before a release.
+The owner has ruled on these, and each is a fault that is still to be mended. Each says what the app does today.
 
 1. **May an analyst move or rename a spot at which a colleague has reported?** Yes, if they marked it. The colleague's findings then read as if they came from the new place, and nothing records the old one. The alternative is that only a senior scientist may, with the old place kept in the record.
 2. **May people take any name?** Yes, even a colleague's. The record, a dispute and the spreadsheet show only the current name, so an analyst can make their findings look like someone else's. The alternative is that a senior scientist sets the names of the lab's people.
 3. **Are candidates entered for the lab, or for each painting?** For the lab. Every pigment in the library is a candidate for every painting, until a senior scientist sets it aside for one. So adding, editing or removing one changes what's concluded on finished work too, and so does loading the example. One that's removed and added again is no longer set aside anywhere, which can clear a flag. The alternative is that each painting keeps its own list, which archiving freezes.
-4. **May anyone create an account?** Yes. They see nothing until they're let in, but there's no quota, and each account's calls can take about 80 MB of memory and as much disk for a day. The alternative is invitations only, by `anyone_may_join` in share/joining.stet.
-5. **Is a photograph kept when it's replaced?** No. A file that's dropped on it erases it with no question, even a damaged file, and the spots' places mean nothing without it. The alternative is to keep the earlier ones.
-6. **Who withdraws the findings of an analyst who has left?** Nobody. A colleague can report the opposite, which leaves the element undecided for good. The alternative is to let a senior scientist withdraw them, which the brief forbids.
-7. **Is an element that was reported "not testable" still untested?** Yes. It has no result, and another instrument may reach it, so it can be suggested. The runners-up are shown too, in case no instrument can.
-8. **Is an undecided element worth testing again?** It's never suggested. If nothing else divides the candidates, the page points to Raman or X-ray diffraction, even where settling the dispute would do.
-9. **Does a pigment "alone explain a finding" when it's the only explanation, or when it explains everything that was found?** When it's the only remaining candidate that contains a found element.
-10. **Can a candidate that has been ruled out explain a found element?** No. An element is flagged even if a ruled-out pigment contains it.
+4. **Is a photograph kept when it's replaced?** No. A file that's dropped on it erases it with no question, even a damaged file, and the spots' places mean nothing without it. The alternative is to keep the earlier ones.
+5. **Is an undecided element worth testing again?** It's never suggested. If nothing else divides the candidates, the page points to Raman or X-ray diffraction, even where settling the dispute would do.
 
 ## Rules that must always hold
 
 ### Who may see and do what
 | Person | May |
 |-|-|
-| A visitor | Sign in, or create an account |
-| A newcomer, who has an account but hasn't been let in | Change their own name and password |
+| A visitor | Sign in. Joining is by invitation only |
+| A newcomer, who made an account while anyone could, and hasn't been let in | Change their own name and password |
 | An analyst | See every pigment, painting, spot and finding. Mark spots, and correct or remove their own. Report findings, and withdraw their own |
-| A senior scientist | Do all that, and enter pigments and paintings, choose a painting's candidates, correct or remove any spot, see email addresses, and let in, invite or disable analysts |
+| A senior scientist | Do all that, and enter pigments and paintings, choose a painting's candidates, correct or remove any spot, see email addresses, and invite or disable analysts, and let in or disable newcomers |
 | An admin | Do all that, and give roles |
 
 ### What's saved
@@ -30,21 +25,24 @@ The brief leaves these open. Each says what the app does today. The first five a
 - Only a senior scientist or an admin changes the pigments, the paintings or a painting's candidates.
 - Every pigment has at least one element, and none is given a name that reads like another's. Case, runs of spaces, ligatures, the length of a dash and invisible characters make no difference.
 - Nobody reports a finding under someone else's account.
-- Only the analyst who reported a finding can withdraw it. Not even an admin can.
+- Only the analyst who reported a finding can withdraw it. Not even an admin can, so the findings of someone who has left stand for good.
 - A finding is never edited or erased. A withdrawn one stays in the record, and no longer counts.
 - An analyst can't repeat a finding of theirs that stands, with the same spot, element, result and instrument.
 - A spot keeps its number, and no other spot on that painting ever gets it.
 - Every finding is at a spot on a painting, so a spot that has findings can't be removed.
 
 ### What's concluded at a spot
+- Candidates are the lab's. Every pigment in the library is a candidate for a painting under study, until a senior scientist sets it aside for that one.
+- A pigment that's removed and added again is a new one, and isn't set aside anywhere.
 - An element that's reported both found and absent is undecided, however many reports each side has.
 - "Not testable" opposes nothing, and rules nothing out.
 - A pigment is ruled out when one of its elements is absent and nobody disputes that, and for no other reason.
 - Paint may be a mixture, so finding an element never rules out the pigments that lack it.
 - A found element is linked to every remaining candidate that contains it.
-- A pigment is marked when it's the only remaining candidate that contains a found element.
-- A found element that no remaining candidate contains is flagged.
+- A pigment is marked as alone explaining a finding when it's the only remaining candidate that contains that element. It needn't explain the others.
+- A found element that no remaining candidate contains is flagged, even if a ruled-out pigment contains it.
 - The suggested test is the untested element that divides the remaining candidates most evenly. One that's in all of them, or in none, is never suggested.
+- An element that was only reported "not testable" is still untested, since another instrument may reach it. The runners-up are shown too, in case none can.
 
 ## Other rules that people will notice
 - An undecided element has dashed links. It marks no pigment, isn't flagged as unexplained, and isn't suggested.
