@@ -6,7 +6,7 @@ A web app for a museum's lab, written in Stet. Analysts pool the elements that t
 
     ADMIN_EMAIL=you@example.com ADMIN_PASSWORD=… stet run --watch
 
-Open http://127.0.0.1:8081 and sign in as that admin. **Load an example** adds an invented painting and 29 common pigments. Colleagues create their own accounts and wait to be let in under People, or you invite them there. `stet run` prints the mail that it would send. The server also starts with no settings, but then nobody can let anyone in.
+Open http://127.0.0.1:8081 and sign in as that admin. **Load an example** adds an invented painting and 29 common pigments. Colleagues join by invitation only, which you send from People. `stet run` prints the mail that it would send. The server also starts with no settings, but then nobody can sign in or be invited.
 
 Admins can demote or disable each other. `stet test` runs the tests, which need Node 22.15 or later and Chromium, and `stet prove` proves the claims.
 

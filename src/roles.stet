@@ -2,7 +2,8 @@
 // in place of `User` refuses anyone below a senior scientist.
 import calls
 
-// Whoever creates their own account is a newcomer until a senior scientist lets them in.
+// Whoever created their own account, while anyone could, is a newcomer until a senior scientist
+// lets them in.
 pub type Role = newcomer | analyst | senior | admin
 
 // The gap is for roles that are added later, since a saved rank can't change its meaning.

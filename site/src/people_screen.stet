@@ -21,7 +21,9 @@ view PeopleScreen() at "/people" in Shell {
   <header>
     <hgroup>
       <h1>"People"</h1>
-      <p>"Newcomers see nothing of the lab's work until you let them in."</p>
+      <p>
+        "People join the lab by invitation. A newcomer sees none of its work until you let them in."
+      </p>
     </hgroup>
     <button class="primary" on.click={@is_inviting = true}>
       <Icon name={icons.user_plus}/>"Invite someone"

@@ -1,0 +1,2 @@
+
+1579936046 22874 39 2 7330

@@ -1,0 +1,50 @@
+// These start on the data in first_release/, which the first release's own server wrote.
+// - Its people are the admin, Sam (a senior scientist), Ann and Bo (analysts), and Nell, who made
+//   her own account and hasn't been let in. Bo has renamed himself "Ann".
+// - Its library has Lead white (Pb), Titanium white (Ti) and Vermilion (Hg, S).
+// - Its paintings are "Finished", which is archived, and "Unfinished". On each, Titanium white is
+//   set aside, and Ann has found lead at spot 1.
+import test_tabs
+import server/scenarios { TestClient, anonymous, checkpoint }
+import ./account { mailed_code, signed_in }
+import ./main { play_on }
+import ./reset
+import ./studies
+
+with scenarios
+
+const journal_0: [u8] = embed "first_release/state.0"
+const journal_1: [u8] = embed "first_release/state.1"
+const journal_end: [u8] = embed "first_release/state.end"
+
+fn play_upgraded(scene: fn()) {
+  files: [(Str, [u8])] = [
+    ("data/state.0", journal_0),
+    ("data/state.1", journal_1),
+    ("data/state.end", journal_end),
+  ]
+  play_on(files, scene)
+}
+
+// A scene hashes passwords more cheaply than a real server does, so they have to choose a new one.
+fn returning(name: Str) -> TestClient {
+  since = checkpoint()
+  anonymous().send(Server.reset.send_link("{name}@example.com"))
+  anonymous().send(Server.reset.set_password(mailed_code(name, since), "a-password"))
+  signed_in(name)
+}
+
+test "a newcomer who made their own account can still be let in, or disabled" with test_tabs {
+  play_upgraded(() => {
+    (sam, nell) = (returning("sam"), returning("nell"))
+    expect nell.send(Server.studies.list(false)) fails e and e.code == "newcomer"
+    tab = sam.open_tab("/people")
+    if each(true, false) {
+      tab.click("Let in nell@example.com")
+      expect nell.send(Server.studies.list(false)).size == 1
+    } else {
+      for target in ["Manage nell@example.com", "Disable"] { tab.click(target) }
+      expect nell.send(Server.account.me()) fails e and e.kind is :signed_out
+    }
+  })
+}
