@@ -94,6 +94,10 @@ pub fn State.pigments_named(self, name: Str) -> List<(Text, Pigment)> {
   @pigments.all().to_list().filter(((_, saved)) => reading_key(saved.name) == wanted)
 }
 
+fn State.is_archived(self, painting_id: Str) -> Bool {
+  @paintings.get(painting_id)?.is_archived == true
+}
+
 pub const database = saved_state.Database<State>.new()
 
 // Users sign in with an email address that they've shown is theirs. Their session is in a cookie.
@@ -130,6 +134,14 @@ pub State is saved_state.Stored {
     kept_by_senior =
       tx.keeps_rule("only a senior scientist changes pigments and paintings", by_senior)
     proved require kept_by_senior
+
+    stays_frozen = paintings.all_changes(before.paintings, (id, old_painting, new_painting) => {
+      not (before.is_archived(id) and after.is_archived(id))
+        or new_painting?.set_aside == old_painting?.set_aside
+    })
+
+    kept_frozen = tx.keeps_rule("an archived painting's candidates don't change", stays_frozen)
+    proved require kept_frozen
 
     // Twins would each hide that the other alone explains a finding. This isn't an invariant or a
     // unique index, so that a library that was saved with twins still opens, and can be mended.
