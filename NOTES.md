@@ -5,9 +5,8 @@ The owner has ruled on these, and each is a fault that is still to be mended. Ea
 
 1. **May an analyst move or rename a spot at which a colleague has reported?** Yes, if they marked it. The colleague's findings then read as if they came from the new place, and nothing records the old one. The alternative is that only a senior scientist may, with the old place kept in the record.
 2. **May people take any name?** Yes, even a colleague's. The record, a dispute and the spreadsheet show only the current name, so an analyst can make their findings look like someone else's. The alternative is that a senior scientist sets the names of the lab's people.
-3. **Are candidates entered for the lab, or for each painting?** For the lab. Every pigment in the library is a candidate for every painting, until a senior scientist sets it aside for one. So adding, editing or removing one changes what's concluded on finished work too, and so does loading the example. One that's removed and added again is no longer set aside anywhere, which can clear a flag. The alternative is that each painting keeps its own list, which archiving freezes.
-4. **Is a photograph kept when it's replaced?** No. A file that's dropped on it erases it with no question, even a damaged file, and the spots' places mean nothing without it. The alternative is to keep the earlier ones.
-5. **Is an undecided element worth testing again?** It's never suggested. If nothing else divides the candidates, the page points to Raman or X-ray diffraction, even where settling the dispute would do.
+3. **Is a photograph kept when it's replaced?** No. A file that's dropped on it erases it with no question, even a damaged file, and the spots' places mean nothing without it. The alternative is to keep the earlier ones.
+4. **Is an undecided element worth testing again?** It's never suggested. If nothing else divides the candidates, the page points to Raman or X-ray diffraction, even where settling the dispute would do.
 
 ## Rules that must always hold
 
@@ -33,6 +32,8 @@ The owner has ruled on these, and each is a fault that is still to be mended. Ea
 
 ### What's concluded at a spot
 - Candidates are the lab's. Every pigment in the library is a candidate for a painting under study, until a senior scientist sets it aside for that one.
+- While a painting is archived, only reporting or withdrawing a finding changes what's concluded at its spots. Its candidates and its set-aside pigments are frozen as they were when it was archived, with their names, formulas, colors and elements. Choosing its candidates is refused, and archiving it again changes nothing.
+- A painting that's returned to study follows today's library, less what was set aside.
 - A pigment that's removed and added again is a new one, and isn't set aside anywhere.
 - An element that's reported both found and absent is undecided, however many reports each side has.
 - "Not testable" opposes nothing, and rules nothing out.
@@ -55,7 +56,9 @@ The owner has ruled on these, and each is a fault that is still to be mended. Ea
 - Withdrawing can't be undone, but the analyst can report the same thing again.
 - An absence that's too light for the instrument gets a warning, and still counts. "Mark the rest absent" marks such elements not testable, and leaves those that the analyst has already reported from that instrument. It goes by the instrument that's chosen when the measurement is reported.
 - An unsent measurement, spot, pigment or label stays on the device through a reload, Back or Escape. Cancel erases it, and so does signing out.
-- A painting is never removed. Archiving only takes it off the first screen, and it still takes findings.
+- A painting is never removed. An archived one is off the first screen, and says that its candidates are frozen. It still takes spots, findings, a new label and a new photograph.
+- Returning a painting to study asks first, since its frozen candidates aren't kept. Archiving it later freezes that day's library.
+- A painting that the first release archived is frozen as it stands when this one first starts.
 - Spots are numbered by the app, in the order that they're marked.
 - A photograph is a JPEG, PNG, GIF or WebP of up to 15 MB. If it's replaced, each spot stays at the same share of its width and height.
 - The example's findings are in the name of whoever loads it.

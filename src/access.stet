@@ -7,7 +7,7 @@ import ../share/lists
 import ../share/pigment { Pigment }
 import ../share/reasoning { Report }
 import ./roles { Role }
-import ./state { Finding, FindingKey, Painting, Spot, State }
+import ./state { Finding, FindingKey, Library, Painting, Spot, State }
 
 pub fn is_member(rank: Int) -> Bool { rank >= Role.analyst.rank() }
 pub fn is_senior(rank: Int) -> Bool { rank >= Role.senior.rank() }
@@ -47,8 +47,22 @@ pub fn pigments(db: State, _viewer: Viewer) -> List<Pigment> {
     }
   }
 
-  rows = db.pigments.all_by(it => it.name).to_list()
-  rows.map(((id, saved)) => shown_pigment(id, saved))
+  db.library().map(((id, saved)) => shown_pigment(id, saved))
+}
+
+// Returns the library as it was when this painting was archived.
+pub fn frozen_pigments(db: State, _viewer: Viewer, painting_id: Str) -> List<Pigment> {
+  claim db.frozen_libraries.row(painting_id) is some(library)
+    and library.all(((id, _)) => result.any(pigment => pigment.id == id))
+    and result.all(pigment => is_in_frozen(library, pigment))
+
+  frozen = db.frozen_libraries.get(painting_id) else panic("an archived painting has been frozen")
+  frozen.map(((id, saved)) => shown_pigment(id, saved))
+}
+
+pub spec fn is_in_frozen(frozen: Library, shown: Pigment) -> Bool {
+  Pigment { id, name, formula, color, elements } = shown
+  frozen.has((id, state.Pigment { name, formula, color, elements }))
 }
 
 pub fn pigment(db: State, _viewer: Viewer, id: Str) -> Pigment {

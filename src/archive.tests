@@ -1,5 +1,6 @@
 // What's concluded on an archived painting doesn't follow the library.
 import calls { Edit, Seen }
+import test_tabs { css }
 import server/scenarios { TestClient, kill, start }
 import ../share/pigment { Composition, Pigment, PigmentName }
 import ../share/reasoning { Metal, reports_of }
@@ -8,9 +9,10 @@ import ./example
 import ./findings { painting_with_spot, reporting }
 import ./main { play }
 import ./paintings { label_of }
-import ./people { senior }
+import ./people { analyst, senior }
 import ./photos { tiny_png, upload_of }
-import ./pigments { Details, add_pigment }
+import ./pigments { Details, add_pigment, details_of, remove_pigment }
+import ./races { Lags, at_once }
 import ./studies { small_study }
 import ./paintings
 
@@ -24,6 +26,104 @@ test "a new pigment doesn't clear an archived painting's flag" {
     sam.send(Server.paintings.set_archived(id, true))
     _ = add_pigment(sam, "Titanium yellow", [:titanium, :nickel, :antimony])
     expect sam.send(Server.studies.list(true))[0].unexplained == 1
+  })
+}
+
+test "an archived painting keeps its pigments, until someone confirms its return to study"
+    with test_tabs {
+  play(() => {
+    sam = senior("sam")
+    id = painting_with_spot(sam)
+    lead_white = add_pigment(sam, "Lead white", [:lead])
+    titanium_white = add_pigment(sam, "Titanium white", [:titanium])
+    sam.send(Server.paintings.set_candidate(titanium_white, id, false))
+    sam.send(reporting(id, reports_of(found: [:lead, :titanium])))
+    sam.send(Server.paintings.set_archived(id, true))
+
+    _ = add_pigment(sam, "Titanium yellow", [:titanium, :nickel, :antimony])
+    renaming = Edit.of(details_of("Lead white", [:lead]), details_of("Flake white", [:lead]))
+    _ = sam.send(Server.pigments.update(lead_white, renaming))
+    sam.send(Server.paintings.set_archived(id, true))
+    kill()
+    start([])
+    expect sam.send(Server.paintings.set_candidate(titanium_white, id, true)) fails e
+      and e.message == "This painting is archived, so its candidates are frozen."
+
+    tab = sam.open_tab("/?archived=true")
+    expect tab.texts(css(".tally .badge")) == ["1 unexplained"]
+    tab.click("Lemons")
+    expect tab.has_text(css(".frozen"), "are frozen.") and not tab.is_visible("Choose candidates")
+    expect tab.texts(css("td .pigment-label")) == ["Lead white"]
+    for target in ["Manage the painting", "Take out of the archive", "Cancel", "Spot 1"] {
+      tab.click(target)
+    }
+
+    expect tab.is_visible("1 of 1 pigment still possible")
+    expect tab.texts(css(".marked .pigment-label")) == ["Lead white"]
+    expect tab.texts(css(".mark")) == ["Alone explains lead"]
+    expect tab.texts(css(".alert strong")) == ["Titanium was found, but no candidate explains it"]
+    expect tab.count(css(".alert button")) == 0
+
+    for target in ["Lemons", "Manage the painting", "Take out of the archive", "Return to study"] {
+      tab.click(target)
+    }
+
+    expect tab.count(css(".frozen")) == 0
+    tab.click("Spot 1")
+    expect tab.texts(css(".marked .pigment-label")) == ["Flake white", "Titanium yellow"]
+    expect tab.texts(css(".mark")) == ["Alone explains lead", "Alone explains titanium"]
+    expect tab.is_visible("Set aside for this painting, and so not considered: Titanium white.")
+    expect tab.count(css(".alert")) == 0
+  })
+}
+
+// Lead has been found at spot 1 of each painting, and the library has Lead white and Vermilion.
+pub fn check_only_archive_keeps_vermilion(
+  sam: TestClient,
+  bo: TestClient,
+  archived_id: Str,
+  studied_id: Str,
+) {
+  remove_pigment(sam, "Vermilion")
+  for id in [archived_id, studied_id] { bo.send(reporting(id, reports_of(found: [:mercury]))) }
+
+  tab = bo.open_tab("/paintings/{archived_id}/spots/1")
+  expect tab.texts(css(".marked .pigment-label")) == ["Lead white", "Vermilion"]
+  expect tab.texts(css(".mark")) == ["Alone explains lead", "Alone explains mercury"]
+  expect tab.count(css(".alert")) == 0
+  tab.visit("/paintings/{studied_id}/spots/1")
+  expect tab.texts(css(".alert strong")) == ["Mercury was found, but no candidate explains it"]
+}
+
+test "an archived painting takes findings, which a pigment that has since gone can explain"
+    with test_tabs {
+  play(() => {
+    sam = senior("sam")
+    _ = add_pigment(sam, "Lead white", [:lead])
+    _ = add_pigment(sam, "Vermilion", [:mercury, :sulfur])
+    ids = [painting_with_spot(sam), painting_with_spot(sam)]
+    for id in ids { sam.send(reporting(id, reports_of(found: [:lead]))) }
+    sam.send(Server.paintings.set_archived(ids[0], true))
+    check_only_archive_keeps_vermilion(sam, analyst("bo"), ids[0], ids[1])
+  })
+}
+
+test "archiving that races a change to the library freezes it either before or after" (lags: Lags) {
+  set_time_limit(2m)
+  play(() => {
+    (sam, sue) = (senior("sam"), senior("sue"))
+    id = painting_with_spot(sam)
+    chalk = add_pigment(sam, "Chalk", [:calcium])
+    replies = at_once(3, lags, i => match i {
+      0 => sam.post_call(Server.paintings.set_archived(id, true))
+      1 => sue.post_call(Server.paintings.set_candidate(chalk, id, false))
+      else => sue.post_call(Server.pigments.add_common())
+    })
+
+    study = sam.send(Server.studies.one(id))
+    expect replies[0].status() == 200 and replies[2].status() == 200
+    expect study.candidates.size + study.set_aside.size is 1 | 29
+    expect replies[1].status() == if study.set_aside.is_empty() { 400 } else { 200 }
   })
 }
 

@@ -1,8 +1,9 @@
 // What senior scientists do to paintings. studies.stet has the queries that show them.
 import calls { Edit }
 import server/backend { Staff, Tx }
+import server/rules
 import ./access
-import ./state { Caption, Painting, State, Title }
+import ./state { database, Caption, Painting, State, Title }
 
 // What a museum writes beside a painting.
 pub data Label { title: Title, artist: Caption, made: Caption, inventory_number: Caption }
@@ -51,8 +52,12 @@ export mutation set_candidate(
   }
 
   viewer = access.senior_viewer(staff)
-  _ = access.pigment(db, viewer, pigment_id)
   var saved = access.painting(db, viewer, painting_id)
+  if saved.is_archived {
+    fail calls.invalid("This painting is archived, so its candidates are frozen.")
+  }
+
+  _ = access.pigment(db, viewer, pigment_id)
   saved.set_aside.retain(id => id != pigment_id)
   if not is_candidate { saved.set_aside.push(pigment_id) }
   db.paintings.put(painting_id, saved)
@@ -63,7 +68,23 @@ export mutation set_archived(staff: Staff, edit db: State, id: Text, is_archived
   claim keeps_candidates(db, old db)
 
   saved = access.painting(db, access.senior_viewer(staff), id)
+  if saved.is_archived == is_archived { return }
   db.paintings.put(id, Painting { ..saved, is_archived })
+  if is_archived {
+    db.frozen_libraries.put(id, db.library())
+  } else {
+    db.frozen_libraries.remove(id)
+  }
+}
+
+// The first release archived paintings without freezing them. This runs before any request is
+// served, so the library is as that release left it.
+pub fn freeze_old_archive() {
+  found = database.state()
+  for (id, saved) in found.paintings.all().to_list() {
+    if not saved.is_archived or found.frozen_libraries.has(id) { continue }
+    database.change(rules.no_caller(), (db, _) => db.frozen_libraries.insert(id, db.library()))
+  }
 }
 
 // ## For the claims

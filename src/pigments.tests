@@ -16,6 +16,13 @@ pub fn add_pigment(client: TestClient, name: PigmentName, elements: Composition)
   client.send(Server.pigments.add(details_of(name, elements)))
 }
 
+pub fn remove_pigment(client: TestClient, name: Str) {
+  library = client.send(Server.pigments.list())
+  client.send(
+    Server.pigments.remove(Seen.of(library.first_where(it => it.name == name) else never))
+  )
+}
+
 fn names(member: TestClient) -> List<Text> {
   member.send(Server.pigments.list()).map(pigment => Text(pigment.name))
 }

@@ -26,6 +26,9 @@ pub PigmentIndexes is store.Indexes<Text, Pigment> {
   }
 }
 
+// Each pigment with its id, in order of name.
+pub type Library = List<(Text, Pigment)>
+
 pub type Title = Text
   where not it.is_blank() and it.char_count() <= 200, "Enter a title of up to 200 characters."
 
@@ -78,6 +81,9 @@ pub type State {
   pub names: store.Table<Text, UserName> = store.Table(),
   pub pigments: store.Table<Text, Pigment, store.InMemory, PigmentIndexes> = store.Table(),
   pub paintings: store.Table<Text, Painting> = store.Table(),
+
+  // By painting. Each archived one goes by the library as it was when it was archived.
+  pub frozen_libraries: store.Table<Text, Library> = store.Table(),
   pub spots: store.Table<(Text, Int), Spot> = store.Table(),  // by painting and number
 
   // An unpublished finding can question a painting's authenticity, so these are private. Each
@@ -87,6 +93,8 @@ pub type State {
 }
 
 pub State is store.Tables
+
+pub fn State.library(self) -> Library { @pigments.all_by(it => it.name).to_list() }
 
 // Returns the pigments whose names read like this one, each with its id.
 pub fn State.pigments_named(self, name: Str) -> List<(Text, Pigment)> {
@@ -120,7 +128,7 @@ pub State is saved_state.Stored {
   // This runs after every change, whichever mutation, job or sign-up made it. If a rule is broken,
   // nothing is saved. `proved require` has `stet prove` show that no mutation ever breaks it.
   fn rules(before: State, after: State, edit tx: saved_state.Tx) {
-    State { names, pigments, paintings, spots, findings, withdrawals } = after
+    State { names, pigments, paintings, frozen_libraries, spots, findings, withdrawals } = after
     is_member = tx.role >= Role.analyst.rank()
     is_senior = tx.role >= Role.senior.rank()
 
@@ -135,10 +143,24 @@ pub State is saved_state.Stored {
       tx.keeps_rule("only a senior scientist changes pigments and paintings", by_senior)
     proved require kept_by_senior
 
+    is_frozen = paintings.all_changes(before.paintings, (id, old_painting, new_painting) => {
+      old_painting?.is_archived == true
+        or new_painting?.is_archived != true
+        or frozen_libraries.get(id) == after.library()
+    })
+
+    kept_is_frozen = tx.keeps_rule("archiving freezes the library as it stands", is_frozen)
+    proved require kept_is_frozen
+
+    // A painting that the first release archived has no frozen library until it's given one.
     stays_frozen = paintings.all_changes(before.paintings, (id, old_painting, new_painting) => {
       not (before.is_archived(id) and after.is_archived(id))
         or new_painting?.set_aside == old_painting?.set_aside
     })
+      and frozen_libraries.all_changes(before.frozen_libraries, (id, old_library, new_library) => {
+        not (before.is_archived(id) and after.is_archived(id))
+          or (old_library is none and new_library == after.library())
+      })
 
     kept_frozen = tx.keeps_rule("an archived painting's candidates don't change", stays_frozen)
     proved require kept_frozen

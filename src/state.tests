@@ -7,6 +7,8 @@ fn sample_state() -> State {
   var sample = State {}
   sample.pigments.insert("chalk", details_of("Chalk", [:calcium]).to_saved())
   sample.paintings.insert("lemons", painting_of("Lemons"))
+  sample.paintings.insert("finished", archived("Finished"))
+  sample.frozen_libraries.insert("finished", [])
   for number in 1..=3 {
     sample.spots.insert(("lemons", number), spot_by("ann", is_removed: number == 3))
   }
@@ -36,6 +38,8 @@ fn spot_by(marker_id: Str, is_removed: Bool = false) -> Spot {
 fn painting_of(title: Title) -> Painting {
   Painting { title, artist: "", made: "", inventory_number: "" }
 }
+
+fn archived(title: Title) -> Painting { Painting { ..painting_of(title), is_archived: true } }
 
 // Returns whether the rules let `user_id` make this edit to the sample.
 fn is_allowed(user_id: Str, role: Role, make_edit: fn(edit State)) -> Bool {
@@ -74,6 +78,24 @@ test "only a senior scientist changes the paintings" {
   id = each("lemons", "new")
   expect is_allowed("sam", :senior, db => db.paintings.put(id, painting_of("Pears")))
   expect not is_allowed("ann", :analyst, db => db.paintings.put(id, painting_of("Pears")))
+}
+
+test "archiving freezes the library as it stands" {
+  frozen: Library? = each(none, some(Library()), some(sample_state().library()))
+  broken = rule_broken_by("sam", :senior, db => {
+    db.paintings.put("lemons", archived("Lemons"))
+    if frozen is some(library) { db.frozen_libraries.put("lemons", library) }
+  })
+
+  expect (broken is none) == (frozen?.size == 1)
+}
+
+test "an archived painting's candidates don't change" {
+  chosen = Painting { ..archived("Finished"), set_aside: ["chalk"] }
+  expect not is_allowed("sam", :admin, db => db.paintings.put("finished", chosen))
+  expect not is_allowed("sam", :admin, db => db.frozen_libraries.put("finished", db.library()))
+  expect not is_allowed("sam", :admin, db => db.frozen_libraries.remove("finished"))
+  expect is_allowed("sam", :senior, db => db.paintings.put("finished", archived("Relabeled")))
 }
 
 test "a spot is marked in a member's own name, on a painting" {

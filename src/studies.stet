@@ -56,7 +56,8 @@ spec fn is_study_of(db: State, painting_id: Text, whole: Study) -> Bool {
     and every spot in whole.spots { has_its_findings(db, painting_id, spot) }
 }
 
-// The candidates are the library, less what's set aside for this painting.
+// The candidates are the library, less what's set aside for this painting. For an archived one
+// that's its frozen library, whatever today's has.
 spec fn has_its_candidates(db: State, painting_id: Text, whole: Study) -> Bool {
   painting = db.paintings.row(painting_id) else return false
   listed = whole.candidates + whole.set_aside
@@ -66,8 +67,15 @@ spec fn has_its_candidates(db: State, painting_id: Text, whole: Study) -> Bool {
     }
   }
 
-  has_all
-    and listed.all(pigment => access.is_in_library(db, pigment))
+  is_right = if painting.is_archived {
+    db.frozen_libraries.row(painting_id) is some(frozen)
+      and frozen.all(((id, _)) => listed.any(pigment => pigment.id == id))
+      and listed.all(pigment => access.is_in_frozen(frozen, pigment))
+  } else {
+    has_all and listed.all(pigment => access.is_in_library(db, pigment))
+  }
+
+  is_right
     and whole.candidates.all(pigment => not painting.set_aside.has(pigment.id))
     and whole.set_aside.all(pigment => painting.set_aside.has(pigment.id))
 }
@@ -115,7 +123,12 @@ pub fn study(db: State, viewer: access.Viewer, painting_id: Str) -> Study {
   }
 
   painting = access.painting(db, viewer, painting_id)
-  library = access.pigments(db, viewer)
+  library = if painting.is_archived {
+    access.frozen_pigments(db, viewer, painting_id)
+  } else {
+    access.pigments(db, viewer)
+  }
+
   Study {
     painting: Painting(painting_id, painting),
     candidates: library.filter(pigment => not painting.set_aside.has(pigment.id)),

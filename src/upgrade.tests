@@ -5,9 +5,11 @@
 // - Its paintings are "Finished", which is archived, and "Unfinished". On each, Titanium white is
 //   set aside, and Ann has found lead at spot 1.
 import test_tabs
-import server/scenarios { TestClient, anonymous, checkpoint }
+import server/scenarios { TestClient, anonymous, checkpoint, kill, start }
 import ./account { mailed_code, signed_in }
+import ./archive { check_only_archive_keeps_vermilion }
 import ./main { play_on }
+import ./pigments { remove_pigment }
 import ./reset
 import ./studies
 
@@ -46,5 +48,25 @@ test "a newcomer who made their own account can still be let in, or disabled" wi
       for target in ["Manage nell@example.com", "Disable"] { tab.click(target) }
       expect nell.send(Server.account.me()) fails e and e.kind is :signed_out
     }
+  })
+}
+
+fn only_painting(member: TestClient, is_archived: Bool) -> Text {
+  copy member.send(Server.studies.list(is_archived))[0].painting.id
+}
+
+test "a painting that was already archived is frozen as it stood at the upgrade" with test_tabs {
+  play_upgraded(() => {
+    sam = returning("sam")
+    (finished, unfinished) = (only_painting(sam, true), only_painting(sam, false))
+    check_only_archive_keeps_vermilion(sam, returning("bo"), finished, unfinished)
+
+    // A later start doesn't freeze it afresh.
+    remove_pigment(sam, "Titanium white")
+    kill()
+    start([])
+    study = sam.send(Server.studies.one(finished))
+    expect study.candidates.map(it => Text(it.name)) == ["Lead white", "Vermilion"]
+    expect study.set_aside.map(it => Text(it.name)) == ["Titanium white"]
   })
 }

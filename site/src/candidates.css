@@ -9,3 +9,5 @@ h3 { font-size: 0.9rem }
 .ruled-out :global(.swatch) { opacity: 0.45 }
 .ruled-out small { font-weight: 700 }
 .note { max-width: none }
+.frozen { flex-wrap: nowrap; max-width: none }
+.frozen > :global(svg) { flex: none }

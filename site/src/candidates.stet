@@ -1,8 +1,9 @@
 // Where each candidate stands at a spot.
+import icons { Icon }
 import ../../share/diagram { Diagram }
 import ../../share/pigment { Pigment }
 import ../../share/reasoning { Report }
-import ../../src/studies { Study }
+import ../../src/studies { Painting, Study }
 import ./links { Focus, Links }
 import ./paint { PigmentLabel, heaviest_first }
 
@@ -49,11 +50,22 @@ pub view CandidateNote(study: Study) {
     <p class="muted note">
       "Set aside for this painting, and so not considered: {study.set_aside.map(it => Text(it.name)).join(", ")}."
     </p>
-  } else if study.candidates.is_empty() {
+  } else if study.candidates.is_empty() and not study.painting.is_archived {
     <p class="alert note">
       <span>
         "There are no candidates yet. A senior scientist enters them under "
         <a href="/pigments">"Pigments"</a> "."
+      </span>
+    </p>
+  }
+}
+
+pub view FrozenNote(painting: Painting) {
+  if painting.is_archived {
+    <p class="row muted frozen">
+      <Icon name={icons.snowflake}/>
+      <span>
+        "This painting is archived, so its candidates and the pigments set aside for it are frozen. It still takes findings."
       </span>
     </p>
   }

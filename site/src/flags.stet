@@ -41,7 +41,7 @@ view Unexplained(element: Element, study: Study, reports: List<Report>, is_senio
       for pigment in @set_aside {
         <p>
           "{pigment.name} could explain it, but was set aside for this painting. "
-          if is_senior {
+          if is_senior and not study.painting.is_archived {
             <button
               class="link"
               on.click={await Server.paintings.set_candidate(pigment.id, study.painting.id, true)}

@@ -1,11 +1,12 @@
 // One painting, and what's known of each spot on it.
 import icons { Icon }
+import widgets/dialog
 import widgets/menus
 import ../../src/account
 import ../../src/paintings
 import ../../src/studies { Painting, Study }
 import ./candidate_form { CandidateDialog }
-import ./candidates { CandidateNote }
+import ./candidates { CandidateNote, FrozenNote }
 import ./gallery_screen { byline }
 import ./layout { Shell }
 import ./painting_forms { LabelDialog }
@@ -30,13 +31,14 @@ view PaintingScreen(id: Text) at "/paintings/{id}" in Shell {
     </hgroup>
     if @painting.is_archived { <span class="badge">"Archived"</span> }
     if @me.is_senior { <PaintingMenu painting={@painting}/> }
-    if @me.is_senior {
+    if @me.is_senior and not @painting.is_archived {
       <button on.click={@is_choosing = true}>"Choose candidates"</button>
     }
     <button class="primary" on.click={@is_marking = true}>
       <Icon name={icons.map_pin_plus}/>"Mark a spot"
     </button>
   </header>
+  <FrozenNote painting={@painting}/>
   <div class="study">
     if @me.is_senior {
       <PhotoDrop painting={@painting}><SpotMap study={@study}/></PhotoDrop>
@@ -72,14 +74,28 @@ view SpotMap(study: Study) {
 view PaintingMenu(painting: Painting) {
   var is_editing = false
 
+  action return_to_study() {
+    skip if running
+
+    if await dialog.confirm(
+      "Return {painting.label.title} to study?",
+      detail: "It will follow today's library, less what was set aside. That may change what's concluded at its spots, and its frozen candidates won't be kept.",
+      accept: "Return to study",
+    ) {
+      await Server.paintings.set_archived(painting.id, false)
+    }
+  }
+
   <menus.Menu aria-label="Manage the painting" class="icon">
     view label() { <Icon name={icons.ellipsis}/> }
     <menus.MenuItem on.click={@is_editing = true}>"Edit the label"</menus.MenuItem>
-    <menus.MenuItem
-      on.click={await Server.paintings.set_archived(painting.id, not painting.is_archived)}
-    >
-      if painting.is_archived { "Take out of the archive" } else { "Move to the archive" }
-    </menus.MenuItem>
+    if painting.is_archived {
+      <menus.MenuItem on.click={return_to_study()}>"Take out of the archive"</menus.MenuItem>
+    } else {
+      <menus.MenuItem on.click={await Server.paintings.set_archived(painting.id, true)}>
+        "Move to the archive"
+      </menus.MenuItem>
+    }
   </menus.Menu>
   if @is_editing {
     <LabelDialog painting={painting} on.close={@is_editing = false}/>

@@ -39,7 +39,7 @@ pub view EditPigmentDialog(pigment: Pigment, usual: [Element], on.close) {
   <dialog.AlertDialog aria-label="Edit pigment" class="roomy" on.close={on.close()}>
     <hgroup>
       <h2>"Edit {pigment.name}"</h2>
-      <p>"Changing its elements changes what's concluded at every spot."</p>
+      <p>"Changing its elements changes what's concluded on every painting under study."</p>
     </hgroup>
     <form
       edits={edit @draft}

@@ -33,7 +33,7 @@ view PigmentsScreen() at "/pigments" in Shell {
   <header>
     <hgroup>
       <h1>"Pigments"</h1>
-      <p>"The candidates for every painting, and the elements that each contains."</p>
+      <p>"The candidates for every painting under study, and the elements that each contains."</p>
     </hgroup>
     if @me.is_senior {
       <button on.click={await add_common()}>"Add the common pigments"</button>
@@ -102,7 +102,7 @@ view Actions(pigment: Pigment, on.edit) {
       class="ghost icon small"
       aria-label="Remove {pigment.name}"
       on.click={
-        detail = "It will no longer be a candidate for any painting."
+        detail = "It will no longer be a candidate for any painting under study."
         if await dialog.confirm(
           "Remove {pigment.name}?",
           detail: detail,

@@ -4,7 +4,7 @@ import ../../src/account
 import ../../src/findings
 import ../../src/studies
 import ./advice { NextTest }
-import ./candidates { CandidateNote, Candidates }
+import ./candidates { CandidateNote, Candidates, FrozenNote }
 import ./flags { Flags }
 import ./layout { Shell }
 import ./links { Focus }
@@ -36,6 +36,7 @@ view SpotScreen(id: Text, number: Int) at "/paintings/{id}/spots/{number}" in Sh
       <Flags is_senior={@me.is_senior} study={@study} reports={spot.reports} batches={@batches}/>
       <Candidates reports={spot.reports} candidates={@study.candidates} picked={edit @picked}/>
       <CandidateNote study={@study}/>
+      <FrozenNote painting={@study.painting}/>
     </section>
     <aside>
       <nav class="framed pinboard" aria-label="Spots">
