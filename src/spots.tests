@@ -1,5 +1,7 @@
 import test_tabs { css }
 import server/scenarios { TestClient }
+import ../share/reasoning { reports_of }
+import ./findings { reporting }
 import ./main { play }
 import ./paintings { add_painting }
 import ./people { analyst, senior }
@@ -62,6 +64,16 @@ test "a spot is changed only by whoever marked it or a senior scientist, as they
     expect ann.send(removal) fails e and e.code == "changed_elsewhere"
     ann.send(Server.spots.remove(id, 1, Seen.of(middle("Sea"))))
     expect numbers(bo, id).is_empty()
+  })
+}
+
+test "its marker can't change a spot under a colleague's finding" {
+  play(() => {
+    (ann, bo) = (analyst("ann"), analyst("bo"))
+    id = add_painting(senior("sam"), "Lemons")
+    bo.send(reporting(id, reports_of(found: [:titanium]), at: mark_spot(ann, id)))
+    renaming = Server.spots.correct(id, 1, Edit.of(middle("Sky"), middle("Modern retouching")))
+    expect ann.send(renaming) fails e and e.kind is :forbidden
   })
 }
 
