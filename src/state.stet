@@ -63,6 +63,15 @@ pub data Spot {
   is_removed: Bool = false,
 }
 
+// What a spot was until someone changed it.
+pub data Correction {
+  description: Description,
+  across: Thousandths,
+  down: Thousandths,
+  corrector_id: Text,
+  corrected_at: Moment,
+}
+
 pub type Note = Text where it.char_count() <= 500, "Keep the note to 500 characters."
 
 pub data Finding {
@@ -86,6 +95,9 @@ pub type State {
   pub frozen_libraries: store.Table<Text, Library> = store.Table(),
   pub spots: store.Table<(Text, Int), Spot> = store.Table(),  // by painting and number
 
+  // By painting, spot and turn, from 1. Only a spot that has findings gets any.
+  pub corrections: store.Table<(Text, Int, Int), Correction> = store.Table(),
+
   // An unpublished finding can question a painting's authenticity, so these are private. Each
   // row's owner is the analyst who reported it.
   pub findings: store.Table<FindingKey, Private<Finding>> = store.Table(),
@@ -104,6 +116,19 @@ pub fn State.pigments_named(self, name: Str) -> List<(Text, Pigment)> {
 
 fn State.is_archived(self, painting_id: Str) -> Bool {
   @paintings.get(painting_id)?.is_archived == true
+}
+
+// Withdrawn findings count, since they stay in the record.
+pub fn State.has_others_findings(self, spot: (Text, Int), user_id: Str) -> Bool {
+  claim result == any id: Text {
+    @findings.row((spot.0, spot.1, id)) is some(stored) and stored.owner != user_id
+  }
+
+  for row in @findings.all().under(spot) {
+    if row.read(stored => stored.owner != user_id) { return true }
+  }
+
+  false
 }
 
 pub const database = saved_state.Database<State>.new()
@@ -128,7 +153,17 @@ pub State is saved_state.Stored {
   // This runs after every change, whichever mutation, job or sign-up made it. If a rule is broken,
   // nothing is saved. `proved require` has `stet prove` show that no mutation ever breaks it.
   fn rules(before: State, after: State, edit tx: saved_state.Tx) {
-    State { names, pigments, paintings, frozen_libraries, spots, findings, withdrawals } = after
+    State {
+      names,
+      pigments,
+      paintings,
+      frozen_libraries,
+      spots,
+      corrections,
+      findings,
+      withdrawals,
+    } = after
+
     is_member = tx.role >= Role.analyst.rank()
     is_senior = tx.role >= Role.senior.rank()
 
@@ -186,6 +221,31 @@ pub State is saved_state.Stored {
       tx.keeps_rule("only its marker or a senior scientist changes a spot", by_marker)
     proved require kept_by_marker
 
+    left_alone = spots.all_changes(before.spots, (key, old_spot, _) => {
+      old_spot is none or is_senior or not before.has_others_findings(key, tx.user_id)
+    })
+
+    kept_left_alone = tx.keeps_rule(
+      "only a senior scientist changes a spot under a colleague's findings",
+      left_alone,
+    )
+    proved require kept_left_alone
+
+    // Each such change adds a correction, and nothing else does.
+    is_recorded = spots.all_changes(before.spots, (key, _, _) => {
+      due = correction_due(before, after, key, tx.user_id, tx.now) else return true
+      turn = (key.0, key.1, before.corrections.count_under(key) + 1)
+      not before.corrections.has(turn) and corrections.get(turn) == due
+    })
+      and corrections.all_changes(before.corrections, ((id, number, _), old_row, new_row) => {
+        old_row is none
+          and new_row == correction_due(before, after, (id, number), tx.user_id, tx.now)
+      })
+
+    kept_recorded =
+      tx.keeps_rule("a spot that has findings shows what it was, and who changed it", is_recorded)
+    proved require kept_recorded
+
     numbers_last = spots.all_changes(before.spots, (_, old_spot, new_spot) => {
       new_spot is not none and old_spot?.is_removed != true
     })
@@ -242,6 +302,21 @@ pub State is saved_state.Stored {
       checks.keeps_rule("an analyst doesn't repeat a finding that stands", no_repeats)
     proved require kept_no_repeats
   }
+}
+
+// Returns what the record has to gain, if a change has moved or renamed a spot that has findings.
+fn correction_due(
+  before: State,
+  after: State,
+  key: (Text, Int),
+  user_id: Str,
+  now: Moment,
+) -> Correction? {
+  Spot { description, across, down, .. } = try before.spots.get(key)
+  spot = try after.spots.get(key)
+  is_same = spot.description == description and spot.across == across and spot.down == down
+  if is_same or before.findings.count_under(key) == 0 { return none }
+  Correction { description, across, down, corrector_id: user_id, corrected_at: now }
 }
 
 // ## Repeats

@@ -2,7 +2,8 @@
 // would notice if a rule were weakened or removed.
 import ./pigments { details_of }
 
-// Ann has marked three spots. She has two findings at the first, and has removed the third.
+// Ann has marked three spots. She has two findings at the first, which she has moved, and has
+// removed the third.
 fn sample_state() -> State {
   var sample = State {}
   sample.pigments.insert("chalk", details_of("Chalk", [:calcium]).to_saved())
@@ -13,6 +14,7 @@ fn sample_state() -> State {
     sample.spots.insert(("lemons", number), spot_by("ann", is_removed: number == 3))
   }
 
+  sample.corrections.insert(("lemons", 1, 1), correction_by("ann", 500))
   sample.findings.insert(key_of("standing"), finding_by("ann"))
   sample.findings.insert(key_of("withdrawn"), finding_by("ann"))
   sample.withdrawals.insert(key_of("withdrawn"), Moment.epoch())
@@ -35,6 +37,10 @@ fn spot_by(marker_id: Str, is_removed: Bool = false) -> Spot {
   Spot { description: "Sky", across: 0, down: 0, marker_id, is_removed }
 }
 
+fn correction_by(corrector_id: Str, across: Thousandths) -> Correction {
+  Correction { description: "Sky", across, down: 0, corrector_id, corrected_at: Moment.epoch() }
+}
+
 fn painting_of(title: Title) -> Painting {
   Painting { title, artist: "", made: "", inventory_number: "" }
 }
@@ -46,8 +52,12 @@ fn is_allowed(user_id: Str, role: Role, make_edit: fn(edit State)) -> Bool {
   rule_broken_by(user_id, role, make_edit) is none
 }
 
-fn rule_broken_by(user_id: Str, role: Role, make_edit: fn(edit State)) -> Text? {
-  before = sample_state()
+fn rule_broken_by(
+  user_id: Str,
+  role: Role,
+  make_edit: fn(edit State),
+  before: State = sample_state(),
+) -> Text? {
   var after = copy before, tx = saved_state.fake_tx(user_id, Moment.epoch(), role.rank())
   make_edit(edit after)
   saved_state.run_rules(before, after, edit tx)
@@ -111,6 +121,39 @@ test "only its marker or a senior scientist changes a spot" {
   expect is_allowed("ann", :analyst, db => db.spots.put(("lemons", 2), removed))
   expect is_allowed("sam", :senior, db => db.spots.put(("lemons", 2), removed))
   expect not is_allowed("bo", :analyst, db => db.spots.put(("lemons", 2), removed))
+}
+
+// Moves spot 1, and records that `corrector_id` moved it from `across`.
+fn move_spot(edit db: State, corrector_id: Str, across: Thousandths = 0) {
+  db.spots.put(("lemons", 1), Spot { ..spot_by("ann"), across: 900 })
+  db.corrections.put(("lemons", 1, 2), correction_by(corrector_id, across))
+}
+
+test "a spot that has findings shows what it was, and who changed it" {
+  expect is_allowed("ann", :analyst, db => move_spot(edit db, "ann"))
+  expect not is_allowed("sam", :admin, db => move_spot(edit db, "ann"))
+  expect not is_allowed("ann", :admin, db => move_spot(edit db, "ann", across: 1))
+
+  was = spot_by("ann")
+  changed =
+    each(Spot { ..was, description: "Sea" }, Spot { ..was, across: 1 }, Spot { ..was, down: 1 })
+  expect not is_allowed("ann", :admin, db => db.spots.put(("lemons", 1), changed))
+  expect is_allowed("ann", :analyst, db => db.spots.put(("lemons", 2), changed))
+}
+
+test "a correction is never made up, edited or erased" {
+  key = ("lemons", 1, each(1, 2))
+  expect not is_allowed("sam", :admin, db => db.corrections.put(key, correction_by("sam", 0)))
+  expect not is_allowed("sam", :admin, db => db.corrections.remove(("lemons", 1, 1)))
+}
+
+test "only a senior scientist changes a spot under a colleague's findings" {
+  var before = sample_state()
+  before.findings.insert(key_of("bo's"), finding_by("bo"))
+  if each(false, true) { before.withdrawals.insert(key_of("bo's"), Moment.epoch()) }
+  expect rule_broken_by("ann", :analyst, db => move_spot(edit db, "ann"), before: before)
+    == "only a senior scientist changes a spot under a colleague's findings"
+  expect rule_broken_by("sam", :senior, db => move_spot(edit db, "sam"), before: before) is none
 }
 
 test "a spot's number is never used again" {
