@@ -3,10 +3,9 @@
 ## Open questions
 The owner has ruled on these, and each is a fault that is still to be mended. Each says what the app does today.
 
-1. **May an analyst move or rename a spot at which a colleague has reported?** Yes, if they marked it. The colleague's findings then read as if they came from the new place, and nothing records the old one. The alternative is that only a senior scientist may, with the old place kept in the record.
-2. **May people take any name?** Yes, even a colleague's. The record, a dispute and the spreadsheet show only the current name, so an analyst can make their findings look like someone else's. The alternative is that a senior scientist sets the names of the lab's people.
-3. **Is a photograph kept when it's replaced?** No. A file that's dropped on it erases it with no question, even a damaged file, and the spots' places mean nothing without it. The alternative is to keep the earlier ones.
-4. **Is an undecided element worth testing again?** It's never suggested. If nothing else divides the candidates, the page points to Raman or X-ray diffraction, even where settling the dispute would do.
+1. **May people take any name?** Yes, even a colleague's. The record, a dispute and the spreadsheet show only the current name, so an analyst can make their findings look like someone else's. The alternative is that a senior scientist sets the names of the lab's people.
+2. **Is a photograph kept when it's replaced?** No. A file that's dropped on it erases it with no question, even a damaged file, and the spots' places mean nothing without it. The alternative is to keep the earlier ones.
+3. **Is an undecided element worth testing again?** It's never suggested. If nothing else divides the candidates, the page points to Raman or X-ray diffraction, even where settling the dispute would do.
 
 ## Rules that must always hold
 
@@ -15,7 +14,7 @@ The owner has ruled on these, and each is a fault that is still to be mended. Ea
 |-|-|
 | A visitor | Sign in. Joining is by invitation only |
 | A newcomer, who made an account while anyone could, and hasn't been let in | Change their own name and password |
-| An analyst | See every pigment, painting, spot and finding. Mark spots, and correct or remove their own. Report findings, and withdraw their own |
+| An analyst | See every pigment, painting, spot and finding. Mark spots, and correct or remove their own until a colleague reports there. Report findings, and withdraw their own |
 | A senior scientist | Do all that, and enter pigments and paintings, choose a painting's candidates, correct or remove any spot, see email addresses, and invite or disable analysts, and let in or disable newcomers |
 | An admin | Do all that, and give roles |
 
@@ -27,6 +26,8 @@ The owner has ruled on these, and each is a fault that is still to be mended. Ea
 - Only the analyst who reported a finding can withdraw it. Not even an admin can, so the findings of someone who has left stand for good.
 - A finding is never edited or erased. A withdrawn one stays in the record, and no longer counts.
 - An analyst can't repeat a finding of theirs that stands, with the same spot, element, result and instrument.
+- Once anyone but its marker has reported at a spot, even if they've withdrawn since, only a senior scientist or an admin may correct it.
+- A spot that has findings never changes place or description without its record showing what it was, who changed it and when. Withdrawn findings count. A save that alters nothing isn't a change.
 - A spot keeps its number, and no other spot on that painting ever gets it.
 - Every finding is at a spot on a painting, so a spot that has findings can't be removed.
 
@@ -59,6 +60,7 @@ The owner has ruled on these, and each is a fault that is still to be mended. Ea
 - A painting is never removed. An archived one is off the first screen, and says that its candidates are frozen. It still takes spots, findings, a new label and a new photograph.
 - Returning a painting to study asks first, since its frozen candidates aren't kept. Archiving it later freezes that day's library.
 - A painting that the first release archived is frozen as it stands when this one first starts.
+- The spreadsheet has each spot's present description. The changes to a spot are on its own page.
 - Spots are numbered by the app, in the order that they're marked.
 - A photograph is a JPEG, PNG, GIF or WebP of up to 15 MB. If it's replaced, each spot stays at the same share of its width and height.
 - The example's findings are in the name of whoever loads it.

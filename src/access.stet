@@ -7,7 +7,7 @@ import ../share/lists
 import ../share/pigment { Pigment }
 import ../share/reasoning { Report }
 import ./roles { Role }
-import ./state { Finding, FindingKey, Library, Painting, Spot, State }
+import ./state { Correction, Finding, FindingKey, Library, Painting, Spot, State }
 
 pub fn is_member(rank: Int) -> Bool { rank >= Role.analyst.rank() }
 pub fn is_senior(rank: Int) -> Bool { rank >= Role.senior.rank() }
@@ -128,7 +128,7 @@ pub fn spot(db: State, _viewer: Viewer, painting_id: Str, number: Int) -> Spot {
   saved
 }
 
-pub fn Viewer.may_change(self, saved: Spot) -> Bool { @is_senior or saved.marker_id == @id }
+fn Viewer.may_change(self, saved: Spot) -> Bool { @is_senior or saved.marker_id == @id }
 
 pub fn spot_to_change(db: State, viewer: Viewer, painting_id: Str, number: Int) -> Spot {
   saved = spot(db, viewer, painting_id, number)
@@ -137,6 +137,26 @@ pub fn spot_to_change(db: State, viewer: Viewer, painting_id: Str, number: Int) 
   }
 
   saved
+}
+
+pub fn may_correct(db: State, viewer: Viewer, key: (Text, Int), saved: Spot) -> Bool {
+  viewer.is_senior or (viewer.may_change(saved) and not db.has_others_findings(key, viewer.id))
+}
+
+pub fn spot_to_correct(db: State, viewer: Viewer, painting_id: Str, number: Int) -> Spot {
+  saved = spot_to_change(db, viewer, painting_id, number)
+  if not may_correct(db, viewer, (painting_id, number), saved) {
+    fail calls.forbidden(
+      "A colleague has reported here, so only a senior scientist can change this spot."
+    )
+  }
+
+  saved
+}
+
+// Returns a spot's corrections, oldest first.
+pub fn corrections(db: State, _viewer: Viewer, painting_id: Str, number: Int) -> List<Correction> {
+  db.corrections.all().under((painting_id, number)).values()
 }
 
 // ## Findings

@@ -88,6 +88,7 @@ fn set_up_users(name: Str) -> Customer {
   ann.send(reporting(painting_id, reports_of(absent: [:tin]), instrument: :pixe))
   newest = copy ann.send(Server.findings.list(painting_id, 1))[0]
   ann.send(Server.findings.withdraw(painting_id, 1, [newest.id]))
+  _ = ann.send(Server.spots.correct(painting_id, 1, Edit.of(middle("Sky"), middle("Cloud"))))
   _ = mark_spot(ann, painting_id)
   spare = mark_spot(ann, painting_id)
   _ = ann.send(Server.spots.correct(painting_id, spare, Edit.of(middle("Sky"), middle("Sea"))))

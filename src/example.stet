@@ -46,21 +46,39 @@ Example is backend_uploads.Change {
     }
 
     db.paintings.insert(id, painting)
-    user = User.of_staff(staff)
-    for sample in samples() {
+    add_samples(User.of_staff(staff), edit db, edit tx, id)
+    id
+  }
+}
+
+// The claims are all that the proof of `State.rules` needs to know of these loops.
+fn add_samples(user: User, edit db: State, edit tx: Tx, id: Text) {
+  claim db.has_no_new_repeats(old db)
+  claim findings.only_adds_own(db, old db, old tx.user_id)
+  claim only_adds_spots(db, old db, id, old tx.user_id)
+
+  for sample in samples() {
+    invariant db.has_no_new_repeats(old db)
+    invariant findings.only_adds_own(db, old db, tx.user_id)
+    invariant only_adds_spots(db, old db, id, tx.user_id)
+
+    number = spots.mark(user, edit db, edit tx, id, sample.spot)
+    for measurement in sample.measurements {
       invariant db.has_no_new_repeats(old db)
       invariant findings.only_adds_own(db, old db, tx.user_id)
 
-      number = spots.mark(user, edit db, edit tx, id, sample.spot)
-      for measurement in sample.measurements {
-        invariant db.has_no_new_repeats(old db)
-        invariant findings.only_adds_own(db, old db, tx.user_id)
-
-        findings.report(user, edit db, edit tx, id, number, measurement)
-      }
+      findings.report(user, edit db, edit tx, id, number, measurement)
     }
+  }
+}
 
-    id
+spec fn only_adds_spots(db: State, earlier: State, painting_id: Text, marker_id: Text) -> Bool {
+  every key: (Text, Int) {
+    identical(db.spots.row(key), earlier.spots.row(key))
+      or (earlier.spots.row(key) is none
+        and key.0 == painting_id
+        and db.spots.row(key)?.marker_id == marker_id
+        and db.spots.row(key)?.is_removed == false)
   }
 }
 

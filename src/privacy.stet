@@ -4,6 +4,7 @@ import server/backend { User }
 import ./findings
 import ./pigments
 import ./roles { Role }
+import ./spots
 import ./state { State }
 import ./studies
 
@@ -13,6 +14,7 @@ pub type Question =
   | gallery(is_archived: Bool)
   | study(painting_id: Text)
   | record(painting_id: Text, number: Int)
+  | corrections(painting_id: Text, number: Int)
 
 type Outcome<E> = answered | refused(E)
 
@@ -27,6 +29,7 @@ fn ask(user: User, db: State, question: Question) {
     :gallery(is_archived) => _ = studies.list(user, db, is_archived)
     :study(painting_id) => _ = studies.one(user, db, painting_id)
     :record(painting_id, number) => _ = findings.list(user, db, painting_id, number)
+    :corrections(painting_id, number) => _ = spots.corrections(user, db, painting_id, number)
   }
 }
 

@@ -2,6 +2,7 @@
 import calls { Edit, Seen }
 import server/backend { Tx, User }
 import ./access
+import ./account
 import ./state { Description, Spot, State, Thousandths }
 
 pub data Details { description: Description, across: Thousandths, down: Thousandths }
@@ -28,15 +29,45 @@ export mutation mark(
 export mutation correct(
   user: User,
   edit db: State,
+  edit tx: Tx,
   painting_id: Text,
   number: Int,
   change: Edit<Details>,
 ) -> Details {
-  saved = access.spot_to_change(db, access.viewer(user), painting_id, number)
+  saved = access.spot_to_correct(db, access.viewer(user), painting_id, number)
   details = change.over(Details(saved))
+  if details != Details(saved) and db.findings.count_under((painting_id, number)) > 0 {
+    turn = db.corrections.count_under((painting_id, number)) + 1
+    db.corrections.insert((painting_id, number, turn), state.Correction {
+      description: saved.description,
+      across: saved.across,
+      down: saved.down,
+      corrector_id: tx.user_id,
+      corrected_at: tx.now,
+    })
+  }
+
   Details { description, across, down } = details
   db.spots.put((painting_id, number), Spot { ..saved, description, across, down })
   details
+}
+
+pub data Correction { was: Details, corrector: Text, corrected_at: Moment }
+
+// Gives the oldest first.
+export query corrections(
+  user: User,
+  db: State,
+  painting_id: Text,
+  number: Int,
+) -> List<Correction> {
+  viewer = access.viewer(user)
+  _ = access.spot(db, viewer, painting_id, number)
+  access.corrections(db, viewer, painting_id, number).map(saved => {
+    state.Correction { description, across, down, corrector_id, corrected_at } = saved
+    corrector = account.name_of(db, corrector_id)
+    Correction { was: Details { description, across, down }, corrector, corrected_at }
+  })
 }
 
 export mutation remove(

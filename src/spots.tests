@@ -1,5 +1,5 @@
-import test_tabs { css }
-import server/scenarios { TestClient }
+import test_tabs { BrowserTab, css }
+import server/scenarios { TestClient, move_clock, wait }
 import ../share/reasoning { reports_of }
 import ./findings { reporting }
 import ./main { play }
@@ -77,7 +77,83 @@ test "its marker can't change a spot under a colleague's finding" {
   })
 }
 
+test "if a correction races a colleague's first finding, it's either refused or came first" (
+  lags: Lags,
+) {
+  set_time_limit(2m)
+  play(() => {
+    (ann, bo) = (analyst("ann"), analyst("bo"))
+    id = add_painting(senior("sam"), "Lemons")
+    ann.send(reporting(id, reports_of(found: [:lead]), at: mark_spot(ann, id)))
+    replies = at_once(2, lags, i => {
+      if i == 0 {
+        ann.post_call(Server.spots.correct(id, 1, Edit.of(middle("Sky"), middle("Sea"))))
+      } else {
+        bo.post_call(reporting(id, reports_of(found: [:tin])))
+      }
+    })
+
+    expect replies[1].status() == 200
+    changes = bo.send(Server.spots.corrections(id, 1))
+    details = bo.send(Server.studies.one(id)).spots[0].details
+    if replies[0].status() == 200 {
+      expect details == middle("Sea") and changes.map(it => copy it.was) == [middle("Sky")]
+      expect changes[0].corrected_at <= bo.send(Server.findings.list(id, 1))[0].reported_at
+    } else {
+      expect replies[0].status() == 403 and details == middle("Sky") and changes.is_empty()
+    }
+  })
+}
+
 // ## Through the page
+
+test "the record shows each change to a spot that has findings, and no other" with test_tabs {
+  set_time_limit(2m)
+  play(() => {
+    (sam, ann, bo) = (senior("Sam"), analyst("Ann"), analyst("Bo"))
+    id = add_painting(sam, "Lemons")
+    _ = ann.send(Server.spots.mark(id, Details { description: "Skye", across: 200, down: 100 }))
+    tab = ann.open_tab("/paintings/{id}/spots/1")
+    correct_by_form(tab, "Description", "Sky")
+    expect tab.is_visible("Spot 1: Sky") and tab.count(css(".corrections")) == 0
+
+    ann.send(reporting(id, reports_of(found: [:lead])))
+    correct_by_form(tab, "From the left", "250")
+    first = "Ann changed it from “Sky” at 20% across, 10% down."
+    expect tab.texts(css(".corrections li span")) == [first]
+
+    for target in ["Manage the spot", "Move or rename it"] { tab.click(target) }
+    tab.type("Description", "Modern retouching")
+    bo.send(reporting(id, reports_of(found: [:titanium])))
+    bo.send(Server.findings.withdraw(id, 1, [copy bo.send(Server.findings.list(id, 1))[0].id]))
+    wait(15s)
+    tab.click("Save")
+    expect tab.has_text(css("dialog"), "only a senior scientist can change this spot.")
+    tab.click("Cancel")
+    expect tab.is_visible("Spot 1: Sky") and not tab.is_visible("Manage the spot")
+
+    move_clock(2h)
+    office = sam.open_tab("/paintings/{id}/spots/1")
+    for _ in 1..=2 { correct_by_form(office, "Description", "Modern retouching") }
+    correct_by_form(office, "From the top", "125")
+    expect office.texts(css(".corrections li span")) == [
+      first,
+      "Sam changed it from “Sky” at 25% across, 10% down.",
+      "Sam changed it from “Modern retouching” at 25% across, 10% down.",
+    ]
+    expect office.is_visible("It's now “Modern retouching” at 25% across, 12.5% down.")
+    expect office.texts(css(".corrections small"))
+      == ["Mar 1, 2027, 9:00 AM", "Mar 1, 2027, 11:00 AM", "Mar 1, 2027, 11:00 AM"]
+    expect sam.send(Server.spots.corrections(id, mark_spot(sam, id))).is_empty()
+  })
+}
+
+fn correct_by_form(tab: BrowserTab, field: Str, text: Str) {
+  for target in ["Manage the spot", "Move or rename it"] { tab.click(target) }
+  tab.type(field, text)
+  tab.click("Save")
+  expect tab.count(css("dialog")) == 0
+}
 
 test "a spot is pinned where the picture was clicked, and can be moved and removed" with test_tabs {
   play(() => {

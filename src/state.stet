@@ -124,11 +124,10 @@ pub fn State.has_others_findings(self, spot: (Text, Int), user_id: Str) -> Bool 
     @findings.row((spot.0, spot.1, id)) is some(stored) and stored.owner != user_id
   }
 
-  for row in @findings.all().under(spot) {
-    if row.read(stored => stored.owner != user_id) { return true }
-  }
-
-  false
+  rows = @findings.all().under((spot.0, spot.1)).to_list()
+  (key, _) = rows.first_where(((_, stored)) => stored.owner != user_id) else return false
+  prove @findings.row((spot.0, spot.1, key.2)) is some(other) and other.owner != user_id
+  true
 }
 
 pub const database = saved_state.Database<State>.new()

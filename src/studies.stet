@@ -137,7 +137,7 @@ pub fn study(db: State, viewer: access.Viewer, painting_id: Str) -> Study {
       number,
       details: spots.Details(saved),
       reports: findings.standing_reports(access.entries(db, viewer, painting_id, number)),
-      may_change: viewer.may_change(saved),
+      may_change: access.may_correct(db, viewer, (painting_id, number), saved),
     }),
   }
 }

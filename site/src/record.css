@@ -10,3 +10,6 @@ button.symbol:hover { border-color: var(--destructive) }
 .gone { display: inline-flex; align-items: center; padding-inline-end: 0.4rem; color: var(--muted-foreground); font-size: 0.75rem }
 .withdrawn { border-color: transparent; background: none; color: inherit }
 .note { color: var(--muted-foreground); font-style: italic; white-space: pre-line; overflow-wrap: anywhere }
+.corrections { display: grid; gap: 0.4rem; padding: 0.75rem 1rem; border-radius: var(--radius); background: var(--secondary); overflow-wrap: anywhere }
+.corrections > * { margin: 0 }
+.corrections small { white-space: nowrap }

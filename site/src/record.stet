@@ -1,4 +1,4 @@
-// Every finding at a spot, as it was reported.
+// Every finding at a spot, as it was reported, and every change to the spot since the first.
 import avatar { Avatar }
 import icons { Icon }
 import locale
@@ -6,7 +6,31 @@ import widgets/dialog
 import widgets/relative_time
 import ../../share/reasoning { Outcome }
 import ../../src/findings { Batch, Finding }
+import ../../src/spots { Correction, Details }
 import ./paint { Symbol, outcome_title }
+
+pub view Corrections(corrections: List<Correction>, now: Details) {
+  if corrections.is_empty() { return }
+  <div class="corrections">
+    <strong>"This spot has changed since it first had findings"</strong>
+    <ol>
+      for i, correction in corrections key i {
+        <li>
+          <span>"{correction.corrector} changed it from {place_of(correction.was)}."</span>
+          " "
+          <small class="muted">{locale.date_time(correction.corrected_at)}</small>
+        </li>
+      }
+    </ol>
+    <p>"It's now {place_of(now)}."</p>
+  </div>
+}
+
+fn place_of(spot: Details) -> Text {
+  "“{spot.description}” at {percent(spot.across)} across, {percent(spot.down)} down"
+}
+
+fn percent(thousandths: Int) -> Text { "{F64(thousandths) / 10.0}%" }
 
 pub view Record(painting_id: Text, number: Int, batches: List<Batch>) {
   fn withdraw(ids: List<Text>, question: Text) {

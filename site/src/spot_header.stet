@@ -12,6 +12,7 @@ pub view SpotHeader(study: Study, spot: Spot, has_findings: Bool, on.report) {
   live id = study.painting.id
   live previous = study.spots.last_where(it => it.number < spot.number)
   live next = study.spots.first_where(it => it.number > spot.number)
+  var is_editing = false
 
   <header>
     <hgroup>
@@ -23,12 +24,23 @@ pub view SpotHeader(study: Study, spot: Spot, has_findings: Bool, on.report) {
       <Neighbor id={@id} label="Next spot" icon={icons.chevron_right} spot={@next}/>
     </div>
     if spot.may_change {
-      <SpotMenu study={study} spot={spot} may_remove={not has_findings}/>
+      <SpotMenu
+        study={study}
+        spot={spot}
+        may_remove={not has_findings}
+        on.edit={@is_editing = true}
+      />
     }
     <button class="primary" on.click={on.report()}>
       <Icon name={icons.flask_conical}/>"Report findings"
     </button>
   </header>
+
+  // The menu goes if a colleague reports meanwhile. This stays, so that Save can say why it's
+  // refused.
+  if @is_editing {
+    <EditSpotDialog study={study} spot={spot} on.close={@is_editing = false}/>
+  }
 }
 
 view Neighbor(id: Text, label: Str, icon: icons.Drawing, spot: Spot?) {
@@ -46,9 +58,8 @@ view Neighbor(id: Text, label: Str, icon: icons.Drawing, spot: Spot?) {
   }
 }
 
-view SpotMenu(study: Study, spot: Spot, may_remove: Bool) {
+view SpotMenu(study: Study, spot: Spot, may_remove: Bool, on.edit) {
   live decision = calls.deciding_on(spot.details)
-  var is_editing = false
 
   action remove() {
     skip if running
@@ -67,12 +78,9 @@ view SpotMenu(study: Study, spot: Spot, may_remove: Bool) {
 
   <menus.Menu aria-label="Manage the spot" class="icon">
     view label() { <Icon name={icons.ellipsis}/> }
-    <menus.MenuItem on.click={@is_editing = true}>"Move or rename it"</menus.MenuItem>
+    <menus.MenuItem on.click={on.edit()}>"Move or rename it"</menus.MenuItem>
     if may_remove {
       <menus.MenuItem on.click={remove()}>"Remove it"</menus.MenuItem>
     }
   </menus.Menu>
-  if @is_editing {
-    <EditSpotDialog study={study} spot={spot} on.close={@is_editing = false}/>
-  }
 }

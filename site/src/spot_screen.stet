@@ -2,6 +2,7 @@
 import drafts
 import ../../src/account
 import ../../src/findings
+import ../../src/spots
 import ../../src/studies
 import ./advice { NextTest }
 import ./candidates { CandidateNote, Candidates, FrozenNote }
@@ -10,7 +11,7 @@ import ./layout { Shell }
 import ./links { Focus }
 import ./mixture_card { MixtureCard }
 import ./picture { Photo }
-import ./record { Record }
+import ./record { Corrections, Record }
 import ./report_form { ReportDialog }
 import ./spot_header { SpotHeader }
 import ./spot_map { Pins }
@@ -18,6 +19,7 @@ import ./spot_map { Pins }
 view SpotScreen(id: Text, number: Int) at "/paintings/{id}/spots/{number}" in Shell {
   live study = await Server.studies.one(id)
   live batches = await Server.findings.list(id, number)
+  live corrections = await Server.spots.corrections(id, number)
   live me = await Server.account.me()
   var picked = Focus.everything
   var is_reporting = drafts.exists(report_form.draft_name)
@@ -48,6 +50,7 @@ view SpotScreen(id: Text, number: Int) at "/paintings/{id}/spots/{number}" in Sh
     </aside>
     <section class="record">
       <h2>"Findings"</h2>
+      <Corrections corrections={@corrections} now={spot.details}/>
       <Record painting_id={id} number={number} batches={@batches}/>
     </section>
   </div>
