@@ -114,6 +114,12 @@ pub fn State.pigments_named(self, name: Str) -> List<(Text, Pigment)> {
   @pigments.all().to_list().filter(((_, saved)) => reading_key(saved.name) == wanted)
 }
 
+// Returns the accounts whose names read like this one, each as its id and its name.
+pub fn State.accounts_named(self, name: Str) -> List<(Text, UserName)> {
+  wanted = reading_key(name)
+  @names.all().to_list().filter(((_, saved)) => reading_key(saved) == wanted)
+}
+
 fn State.is_archived(self, painting_id: Str) -> Bool {
   @paintings.get(painting_id)?.is_archived == true
 }
@@ -166,10 +172,25 @@ pub State is saved_state.Stored {
     is_member = tx.role >= Role.analyst.rank()
     is_senior = tx.role >= Role.senior.rank()
 
-    only_own_name = names.all_changes(before.names, (member_id, _, _) => member_id == tx.user_id)
-    kept_own_names =
-      tx.keeps_rule("only a senior scientist sets someone else's name", only_own_name or is_senior)
-    proved require kept_own_names
+    // The exception is for the change that makes an account, as ADMIN_EMAIL does.
+    named_by_senior = names.all_changes(before.names, (member_id, old_name, _) => {
+      is_senior or (old_name is none and member_id == tx.user_id)
+    })
+
+    kept_names = tx.keeps_rule("only a senior scientist sets a name", named_by_senior)
+    proved require kept_names
+
+    named_from_above = names.all_changes(before.names, (member_id, _, _) => {
+      member = tx.members.get(member_id) else return true  // Their invitation was canceled.
+      member_id == tx.user_id or member.role < tx.role or tx.role >= Role.admin.rank()
+    })
+
+    tx.guard_rule("only an admin names someone else of their rank or above", named_from_above)
+
+    // As with pigments, below, twins that are already saved have to load.
+    no_namesakes =
+      names.all_new_values(before.names, name => name, name => after.accounts_named(name).size == 1)
+    tx.guard_rule("nobody is given a name that reads like someone else's", no_namesakes)
 
     by_senior = pigments.all_changes(before.pigments, (_, _, _) => is_senior)
       and paintings.all_changes(before.paintings, (_, _, _) => is_senior)

@@ -6,6 +6,7 @@ import ./pigments { details_of }
 // removed the third.
 fn sample_state() -> State {
   var sample = State {}
+  sample.names.insert("ann", "Ann")
   sample.pigments.insert("chalk", details_of("Chalk", [:calcium]).to_saved())
   sample.paintings.insert("lemons", painting_of("Lemons"))
   sample.paintings.insert("finished", archived("Finished"))
@@ -64,10 +65,23 @@ fn rule_broken_by(
   tx.broken_rule.map(broken => "{broken}")
 }
 
-test "only a senior scientist sets someone else's name" {
-  expect is_allowed("ann", :analyst, db => db.names.put("ann", "Ann"))
-  expect not is_allowed("bo", :analyst, db => db.names.put("ann", "Ann"))
-  expect is_allowed("bo", :senior, db => db.names.put("ann", "Ann"))
+test "only a senior scientist sets a name" {
+  role: Role = each(:newcomer, :analyst)
+  expect not is_allowed("ann", role, db => db.names.put("ann", "Anne"))
+  expect not is_allowed("ann", role, db => db.names.remove("ann"))
+  for id in ["ann", "new"] {
+    expect not is_allowed("bo", role, db => db.names.put(id, "Anne"))
+    expect is_allowed("bo", :senior, db => db.names.put(id, "Anne"))
+  }
+}
+
+test "nobody is given a name that reads like someone else's" {
+  expect rule_broken_by("sam", :admin, db => db.names.put("bo", " A\u{ad}NN"))
+    == "nobody is given a name that reads like someone else's"
+  expect is_allowed("sam", :senior, db => db.names.put("ann", "ANN"))
+  expect not is_allowed("sam", :admin, db => {
+    for id in ["bo", "cy"] { db.names.put(id, "Robert") }
+  })
 }
 
 test "only a senior scientist changes the pigments" {
