@@ -2,6 +2,7 @@
 // test the user themselves.
 import calls
 import server/backend { Staff, User }
+import server/members { Member }
 import server/private_rows { Private }
 import ../share/lists
 import ../share/pigment { Pigment }
@@ -27,6 +28,18 @@ pub fn viewer(user: User) -> Viewer {
 }
 
 pub fn senior_viewer(staff: Staff) -> Viewer { viewer(User.of_staff(staff)) }
+
+// ## People
+
+pub fn may_manage(staff: Staff, member: Member) -> Bool {
+  member.role < staff.role or (staff.role >= Role.admin.rank() and member.id != staff.id)
+}
+
+pub fn check_may_rename(staff: Staff, member: Member) {
+  if member.id != staff.id and not may_manage(staff, member) {
+    fail calls.forbidden("Only an admin can rename another senior scientist, or an admin.")
+  }
+}
 
 // ## Pigments
 

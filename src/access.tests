@@ -55,17 +55,18 @@ test "no request breaks a rule or panics" (seed: request_search.Seed) with scena
 // Each lists what a role may use after `except`, so that a route that's added later is refused too.
 const only_for_members = """
   /photos/* /paintings/:id/findings.csv
-  /_calls/* except /_calls/account/* /_calls/reset/* /_calls/session /_calls/sign_out
+  /_calls/* except /_calls/account/me /_calls/account/join /_calls/account/sign_in
+  /_calls/account/change_password /_calls/reset/* /_calls/session /_calls/sign_out
   """
 
 const only_for_seniors = """
-  /_calls/example/* /_calls/people/* /_calls/paintings/* /_calls/photos/*
+  /_calls/account/rename /_calls/example/* /_calls/people/* /_calls/paintings/* /_calls/photos/*
   /_calls/pigments/* except /_calls/pigments/list
   """
 
 const only_for_admins = """
   /_calls/people/* except /_calls/people/list /_calls/people/invite /_calls/people/withdraw
-  /_calls/people/let_in /_calls/people/set_disabled
+  /_calls/people/let_in /_calls/people/rename /_calls/people/set_disabled
   """
 
 // This is called for each of two users, on one server. If the test can't make an export work, it
@@ -81,6 +82,7 @@ fn set_up_users(name: Str) -> Customer {
     Edit.of(details_of(pigment_name, [:lead]), details_of(pigment_name, [:zinc, :sulfur]))
   _ = sam.send(Server.pigments.update(add_pigment(sam, pigment_name, [:lead]), correction))
   guest_id = sam.send(Server.people.invite("Guest", "guest-{name}@example.com", :analyst))
+  _ = sam.send(Server.people.rename(guest_id, Edit.of("Guest", "Visitor")))
   sam.send(Server.people.withdraw(guest_id))
   painting_id = add_painting(sam, "Portrait of {name}")
   sam.send(Server.photos.set(painting_id, upload_of(tiny_png())))

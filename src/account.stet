@@ -1,6 +1,6 @@
 // Joining, signing in, and a user's own account.
 import calls { Edit }
-import server/backend { Password, Session, User }
+import server/backend { Password, Session, Staff, User }
 import ../share/joining { anyone_may_join }
 import ./access
 import ./account_mail
@@ -10,6 +10,18 @@ import ./state { database, State }
 pub type UserName = state.UserName
 
 pub fn name_of(db: State, user_id: Str) -> UserName { db.names.get(user_id) else "Unnamed" }
+
+// A saved twin may keep their name, but nobody is given one that reads like another account's.
+pub fn set_name(edit db: State, user_id: Str, name: UserName) {
+  if db.names.get(user_id) == name { return }
+  for (other_id, other) in db.accounts_named(name) {
+    if other_id != user_id {
+      fail calls.invalid("Another account is already named {other}.", field: "name")
+    }
+  }
+
+  db.names.put(user_id, name)
+}
 
 pub data Me { name: UserName, role: Role, is_member: Bool, is_senior: Bool }
 
@@ -23,9 +35,9 @@ export query me(user: User, db: State) -> Me {
   }
 }
 
-export mutation rename(user: User, edit db: State, change: Edit<UserName>) -> UserName {
-  name = change.over(name_of(db, user.id))
-  db.names.put(user.id, name)
+export mutation rename(staff: Staff, edit db: State, change: Edit<UserName>) -> UserName {
+  name = change.over(name_of(db, staff.id))
+  set_name(edit db, staff.id, name)
   name
 }
 

@@ -1,9 +1,16 @@
 // Who sets the names that findings are credited to, and that no two read alike.
 import calls { Edit }
-import server/scenarios
-import ./account
+import test_tabs { css }
+import server/scenarios { TestClient, anonymous, checkpoint, kill, start, wait }
+import ../share/reasoning { reports_of }
+import ./account { UserName, joined, mailed_code, signed_in }
+import ./findings { painting_with_spot, reporting }
 import ./main { play }
-import ./people { analyst }
+import ./people { analyst, id_of, invited, senior }
+import ./pigments { Slip, with_slip }
+import ./races { Lags, at_once }
+import ./reset
+import ./roles { Role }
 
 with scenarios
 
@@ -11,5 +18,129 @@ test "an analyst can't take a colleague's name" {
   play(() => {
     (_, bo) = (analyst("Ann"), analyst("Bo"))
     expect bo.send(Server.account.rename(Edit.of("Bo", "Ann"))) fails e and e.kind is :forbidden
+  })
+}
+
+test "neither an analyst nor a newcomer renames themselves at all" with test_tabs {
+  play(() => {
+    bo = if each(true, false) { analyst("Bo") } else { joined("Bo") }
+    expect bo.send(Server.account.rename(Edit.of("Bo", "Robert"))) fails e and e.kind is :forbidden
+    tab = bo.open_tab("/account")
+    expect tab.has_text(css("main"), "Your name in the lab is Bo.")
+    expect not tab.is_visible("Change name")
+  })
+}
+
+test "a senior scientist renames an analyst, whose findings then show the new name" with test_tabs {
+  play(() => {
+    (sam, _, bo) = (senior("Sam"), analyst("Ann"), analyst("Bo"))
+    id = painting_with_spot(sam)
+    bo.send(reporting(id, reports_of(found: [:lead])))
+    tab = sam.open_tab("/people")
+    for target in ["Manage bo@example.com", "Rename"] { tab.click(target) }
+    tab.type("Their name", " ANN ")
+    tab.click("Save")
+    expect tab.has_text(css("dialog"), "Another account is already named Ann.")
+    tab.type("Their name", "Robert")
+    tab.click("Save")
+    expect tab.count(css("dialog")) == 0
+
+    tab.visit("/paintings/{id}/spots/1")
+    expect tab.texts(css(".batch strong")) == ["Robert"]
+    expect sam.get("/paintings/{id}/findings.csv").body.replace("\"", "").contains(",XRF,Robert,")
+  })
+}
+
+test "a senior scientist names themselves and those below them, and an admin names anyone" {
+  (rank, other_rank): (Role, Role) = (each(:analyst, :senior, :admin), each(Role.all))
+  play(() => {
+    ((sam, sam_id), (_, bo_id)) = (invited("Sam", rank), invited("Bo", other_rank))
+    own = sam.post_call(Server.people.rename(sam_id, Edit.of("Sam", "Samuel")))
+    expect own.status() == if rank is :analyst { 403 } else { 200 }
+
+    may_rename = rank is :admin or (rank is :senior and other_rank is :newcomer | :analyst)
+    other = sam.post_call(Server.people.rename(bo_id, Edit.of("Bo", "Robert")))
+    expect other.status() == if may_rename { 200 } else { 403 }
+  })
+}
+
+// Ann-Sofie Hall has something for each slip to get wrong.
+type Account = active | disabled | invited
+
+test "nobody is given a name that reads like another account's, however it's typed" {
+  set_time_limit(2m)
+  kind = each(Account.all)
+  play(() => {
+    (sam, (_, bo_id)) = (senior("Sam"), invited("Bo"))
+    since = checkpoint()
+    ann_id = sam.send(Server.people.invite("Ann-Sofie Hall", "ann@example.com", :analyst))
+    code = mailed_code("ann", since)
+    if kind is not :invited {
+      anonymous().send(Server.reset.set_password(code, "a-password"))
+    }
+
+    if kind is :disabled { sam.send(Server.people.set_disabled(ann_id, true)) }
+
+    for slip in Slip.all {
+      name = UserName.of(with_slip("Ann-Sofie Hall", slip)) else never
+      replies = [
+        sam.post_call(Server.account.rename(Edit.of("Sam", name))),
+        sam.post_call(Server.people.rename(bo_id, Edit.of("Bo", name))),
+        sam.post_call(Server.people.invite(name, "cy@example.com", :analyst)),
+      ]
+      expect replies.all(it => it.contains("Another account is already named Ann-Sofie Hall."))
+    }
+
+    wait(1m)
+    expect since.outgoing_calls("MAIL").size == 1
+    expect names(sam) == ["Admin", "Ann-Sofie Hall", "Bo", "Sam"]
+  })
+}
+
+pub fn names(staff: TestClient) -> List<Text> {
+  staff.send(Server.people.list()).map(person => Text(person.name)).sorted()
+}
+
+test "an invitation can be sent again under its own name, which canceling it frees" {
+  play(() => {
+    sam = senior("Sam")
+    var codes = Set<Text>()
+    for name in ["Cy", "Cy", "CY"] {
+      since = checkpoint()
+      _ = sam.send(Server.people.invite(UserName.of(name) else never, "cy@example.com", :analyst))
+      codes.add(mailed_code("cy", since))
+    }
+
+    expect codes.size == 3
+    sam.send(Server.people.withdraw(id_of(sam, "cy")))
+    _ = sam.send(Server.people.invite("Cy", "cyril@example.com", :analyst))
+    expect names(sam) == ["Admin", "Cy", "Sam"]
+  })
+}
+
+test "if three people are given one name at once, just one gets it" (lags: Lags) {
+  set_time_limit(2m)
+  play(() => {
+    (admin, sam, (_, bo_id)) = (signed_in("admin"), senior("Sam"), invited("Bo"))
+    replies = at_once(3, lags, i => match i {
+      0 => sam.post_call(Server.account.rename(Edit.of("Sam", "Robin")))
+      1 => admin.post_call(Server.people.rename(bo_id, Edit.of("Bo", "robin")))
+      else => admin.post_call(Server.people.invite("ROBIN", "robin@example.com", :analyst))
+    })
+
+    expect replies.map(reply => reply.status()).sorted() == [200, 400, 400]
+  })
+}
+
+test "each new ADMIN_EMAIL adds an admin, under a name that's free" {
+  play(() => {
+    _ = signed_in("admin").send(Server.people.invite("admin  2", "bo@example.com", :analyst))
+    for name in ["second", "third", "third"] {
+      kill()
+      start(["ADMIN_EMAIL={name}@example.com"])
+      expect signed_in(name).send(Server.account.me()).role is :admin
+    }
+
+    expect names(signed_in("third")) == ["Admin", "Admin 3", "Admin 4", "admin  2"]
   })
 }

@@ -1,13 +1,14 @@
 // What senior scientists and admins do to other people's accounts. Each can change those of a lower
-// rank, and admins can also demote or disable each other. Nobody can change their own, so an admin
-// is always left.
+// rank, and admins can also demote or disable each other. Nobody can demote or disable themselves,
+// so an admin is always left.
 //
 // Nothing here sets a password or an address, since whoever can do that can sign in as anyone, and
 // read what's private to them. People choose their own passwords, by a link that's mailed to them.
-import calls
+import calls { Edit }
 import server/backend { After, Staff, Tx }
 import server/members
 import server/password_reset
+import ./access
 import ./account
 import ./account { UserName }
 import ./account_mail
@@ -23,13 +24,25 @@ pub fn add_first_admin() {
     "ADMIN_PASSWORD",
     database,
     Role.admin.rank(),
-    (draft, admin) => { draft.state.names.insert(admin.id, "Admin") },
+    (draft, admin) => {
+      draft.state.names.insert(admin.id, free_admin_name(draft.state))
+    },
   )
+}
+
+fn free_admin_name(db: State) -> UserName {
+  var name: UserName = "Admin", number = 1
+  while not db.accounts_named(name).is_empty() {
+    number += 1
+    name = UserName.of("Admin {number}") else panic("that's short, and not blank")
+  }
+
+  name
 }
 
 pub data Person {
   key id: Text,
-  name: Text,
+  name: UserName,
   email: Text,
   role: Role,
   is_invited: Bool,
@@ -45,8 +58,7 @@ export query list(staff: Staff) -> List<Person> {
     role: roles.with_rank(member.role),
     is_invited: member.invited,
     is_disabled: member.disabled,
-    may_change: member.role < staff.role
-      or (member.role == staff.role and staff.role >= Role.admin.rank() and member.id != staff.id),
+    may_change: access.may_manage(staff, member),
   })
 }
 
@@ -72,9 +84,23 @@ Invitation is backend.Change {
     if @role.rank() > Role.analyst.rank() { roles.check_is_admin(staff.role) }
     member = password_reset.invite(edit tx, @email, members.as_staff(staff), database)
     members.set_role(edit tx, member.id, @role.rank(), members.as_staff(staff), database)
-    db.names.put(member.id, @name)
+    account.set_name(edit db, member.id, @name)
     member.id
   }
+}
+
+export mutation rename(
+  staff: Staff,
+  edit db: State,
+  edit tx: Tx,
+  id: Text,
+  change: Edit<UserName>,
+) -> UserName {
+  member = tx.members.get(id) else fail calls.not_found("That account has been removed.")
+  access.check_may_rename(staff, member)
+  name = change.over(account.name_of(db, id))
+  account.set_name(edit db, id, name)
+  name
 }
 
 // Removes someone who hasn't accepted, which ends their link and frees their address.

@@ -113,10 +113,10 @@ table Subject  | plain: Str {
 }
 
 // How a name can come out when it's typed, or pasted from an article.
-type Slip = capitals | padded | two_spaces | no_break_space | en_dash | soft_hyphen | ligature
+pub type Slip = capitals | padded | two_spaces | no_break_space | en_dash | soft_hyphen | ligature
 type Slips = List<Slip> where it.size <= 2
 
-table with_slip(name: Str, slip: Slip) -> Text {
+pub table with_slip(name: Str, slip: Slip) -> Text {
   _ | :capitals       => unicode.upper(name)
   _ | :padded         => " {name}\u{200b}"
   _ | :two_spaces     => name.replace(" ", "  ")

@@ -4,11 +4,14 @@
 // - Its library has Lead white (Pb), Titanium white (Ti) and Vermilion (Hg, S).
 // - Its paintings are "Finished", which is archived, and "Unfinished". On each, Titanium white is
 //   set aside, and Ann has found lead at spot 1.
+import calls { Edit }
 import test_tabs
 import server/scenarios { TestClient, anonymous, checkpoint, kill, start }
 import ./account { mailed_code, signed_in }
 import ./archive { check_only_archive_keeps_vermilion }
 import ./main { play_on }
+import ./names { names }
+import ./people { id_of }
 import ./pigments { remove_pigment }
 import ./reset
 import ./studies
@@ -68,5 +71,18 @@ test "a painting that was already archived is frozen as it stood at the upgrade"
     study = sam.send(Server.studies.one(finished))
     expect study.candidates.map(it => Text(it.name)) == ["Lead white", "Vermilion"]
     expect study.set_aside.map(it => Text(it.name)) == ["Titanium white"]
+  })
+}
+
+test "people who already share a name still load, and can be renamed apart" {
+  play_upgraded(() => {
+    sam = returning("sam")
+    expect names(sam) == ["Admin", "Ann", "Ann", "Nell", "Sam"]
+    bo_id = id_of(sam, "bo")
+    _ = sam.send(Server.people.rename(bo_id, Edit.of("Ann", "Ann")))
+    expect sam.send(Server.people.rename(bo_id, Edit.of("Ann", "ANN"))) fails e
+      and e.kind is :invalid
+    _ = sam.send(Server.people.rename(bo_id, Edit.of("Ann", "Bo")))
+    expect names(sam) == ["Admin", "Ann", "Bo", "Nell", "Sam"]
   })
 }

@@ -9,7 +9,13 @@ view AccountScreen() at "/account" in Shell {
 
   <title>"Your account"</title>
   <h1>"Your account"</h1>
-  <NameForm name={@me.name}/>
+  if @me.is_senior {
+    <NameForm name={@me.name}/>
+  } else {
+    <p>
+      "Your name in the lab is " <strong>{@me.name}</strong> ". A senior scientist can change it."
+    </p>
+  }
   <PasswordForm/>
 }
 

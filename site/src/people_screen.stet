@@ -1,5 +1,6 @@
 // The senior scientists' list of accounts. For anyone else the query is refused.
 import avatar { Avatar }
+import editing { Draft }
 import icons { Icon }
 import widgets/dialog
 import widgets/menus
@@ -56,8 +57,11 @@ view PersonRow(person: Person, is_admin: Bool) {
 }
 
 view PersonMenu(person: Person, is_admin: Bool) {
+  var is_renaming = false
+
   <menus.Menu aria-label="Manage {person.email}" class="ghost icon">
     view label() { <Icon name={icons.ellipsis}/> }
+    <menus.MenuItem on.click={@is_renaming = true}>"Rename"</menus.MenuItem>
     for role in lab_roles.filter(it => is_admin and it != person.role) key role {
       <menus.MenuItem on.click={await Server.people.set_role(person.id, role)}>
         "Make {role_title(role).lower_ascii()}"
@@ -72,6 +76,31 @@ view PersonMenu(person: Person, is_admin: Bool) {
       </menus.MenuItem>
     }
   </menus.Menu>
+  if @is_renaming {
+    <RenameDialog person={person} on.close={@is_renaming = false}/>
+  }
+}
+
+view RenameDialog(person: Person, on.close) {
+  var draft = Draft.of(person.name)
+
+  <dialog.Dialog aria-label="Name" on.close={on.close()}>
+    <hgroup>
+      <h2>"Rename {person.name}"</h2>
+      <p>"The new name shows on all of their work, including what they've already reported."</p>
+    </hgroup>
+    <form
+      edits={edit @draft}
+      key={person.id}
+      on.submit={
+        await Server.people.rename(person.id, form)
+        on.close()
+      }
+    >
+      <Field label="Their name" value={edit @draft} required autocomplete="off" autofocus/>
+      <FormButtons label="Save" on.cancel={on.close()}/>
+    </form>
+  </dialog.Dialog>
 }
 
 view InviteDialog(is_admin: Bool, on.close) {
