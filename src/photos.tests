@@ -45,3 +45,16 @@ test "a file that isn't a picture is refused, and a new picture replaces the old
     expect first is not none and tab.attribute(css("img.photo"), "src") != first
   })
 }
+
+test "a file that the browser can't draw doesn't take the photograph's place" with test_tabs {
+  play(() => {
+    sam = senior("sam")
+    id = add_painting(sam, "Lemons")
+    sam.send(Server.photos.set(id, upload_of(tiny_png())))
+    tab = sam.open_tab("/paintings/{id}")
+    tab.add_file("broken.png", "image/png", tiny_png()[..20])
+    tab.drop_files(css(".drop-zone"), ["broken.png"])
+    wait(5s)
+    expect sam.get("/photos/{id}").bytes() == tiny_png()
+  })
+}
