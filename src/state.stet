@@ -44,8 +44,14 @@ pub data Painting {
   made: Caption,
   inventory_number: Caption,
   photo: Photo? = none,
-  set_aside: List<Text> = [],  // the ids of the pigments that aren't candidates for it
+  earlier_photos: List<Photo> = [],  // in the order that they were replaced
+  set_aside: List<Text> = [],        // the ids of the pigments that aren't candidates for it
   is_archived: Bool = false,
+}
+
+// A file stays on the disk for as long as a row has it.
+fn Painting.has_file(self, file: SavedFile) -> Bool {
+  @photo?.file == file or @earlier_photos.any(earlier => earlier.file == file)
 }
 
 pub type Description = Text
@@ -219,6 +225,16 @@ pub State is saved_state.Stored {
 
     kept_frozen = tx.keeps_rule("an archived painting's candidates don't change", stays_frozen)
     proved require kept_frozen
+
+    has_its_photos = paintings.all_changes(before.paintings, (_, old_painting, new_painting) => {
+      was = old_painting else return true
+      now = new_painting else return false
+      (was.photo is not some(shown) or now.has_file(shown.file))
+        and was.earlier_photos.all(earlier => now.has_file(earlier.file))
+    })
+
+    kept_photos = tx.keeps_rule("no photograph is ever lost", has_its_photos)
+    proved require kept_photos
 
     // Twins would each hide that the other alone explains a finding. This isn't an invariant or a
     // unique index, so that a library that was saved with twins still opens, and can be mended.

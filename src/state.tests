@@ -1,5 +1,6 @@
 // These tests break each rule in `State.rules` on purpose. The mutations never do, so nothing else
 // would notice if a rule were weakened or removed.
+import server/attachments
 import ./pigments { details_of }
 
 // Ann has marked three spots. She has two findings at the first, which she has moved, and has
@@ -120,6 +121,35 @@ test "an archived painting's candidates don't change" {
   expect not is_allowed("sam", :admin, db => db.frozen_libraries.put("finished", db.library()))
   expect not is_allowed("sam", :admin, db => db.frozen_libraries.remove("finished"))
   expect is_allowed("sam", :senior, db => db.paintings.put("finished", archived("Relabeled")))
+}
+
+fn photo_of(name: Str) -> Photo {
+  Photo {
+    id: name,
+    file: SavedFile { file: attachments.fake_file(name), name, media_type: "image/png" },
+  }
+}
+
+fn photographed(shown: Str?, earlier: [Str]) -> Painting {
+  Painting {
+    ..painting_of("Lemons"),
+    photo: shown.map(name => photo_of(name)),
+    earlier_photos: earlier.map(name => photo_of(name)),
+  }
+}
+
+test "no photograph is ever lost" {
+  var before = sample_state()
+  before.paintings.put("lemons", photographed("b", ["a"]))
+  for kept in [photographed("c", ["a", "b"]), photographed("a", ["b"])] {
+    expect rule_broken_by("sam", :senior, db => db.paintings.put("lemons", kept), before: before)
+      is none
+  }
+
+  for lost in [photographed("c", ["a"]), photographed("c", ["b"]), photographed(none, ["a"])] {
+    expect rule_broken_by("sam", :admin, db => db.paintings.put("lemons", lost), before: before)
+      == "no photograph is ever lost"
+  }
 }
 
 test "a spot is marked in a member's own name, on a painting" {
