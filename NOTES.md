@@ -3,8 +3,7 @@
 ## Open questions
 The owner has ruled on these, and each is a fault that is still to be mended. Each says what the app does today.
 
-1. **Is a photograph kept when it's replaced?** No. A file that's dropped on it erases it with no question, even a damaged file, and the spots' places mean nothing without it. The alternative is to keep the earlier ones.
-2. **Is an undecided element worth testing again?** It's never suggested. If nothing else divides the candidates, the page points to Raman or X-ray diffraction, even where settling the dispute would do.
+1. **Is an undecided element worth testing again?** It's never suggested. If nothing else divides the candidates, the page points to Raman or X-ray diffraction, even where settling the dispute would do.
 
 ## Rules that must always hold
 
@@ -14,12 +13,13 @@ The owner has ruled on these, and each is a fault that is still to be mended. Ea
 | A visitor | Sign in. Joining is by invitation only |
 | A newcomer, who made an account while anyone could, and hasn't been let in | Change their own password |
 | An analyst | See every pigment, painting, spot and finding. Mark spots, and correct or remove their own until a colleague reports there. Report findings, and withdraw their own |
-| A senior scientist | Do all that, and enter pigments and paintings, choose a painting's candidates, correct or remove any spot, see email addresses, set their own name and those of lower rank, and invite or disable analysts, and let in or disable newcomers |
+| A senior scientist | Do all that, and enter pigments and paintings, choose a painting's candidates, see its earlier photographs and put one back, correct or remove any spot, see email addresses, set their own name and those of lower rank, and invite or disable analysts, and let in or disable newcomers |
 | An admin | Do all that, give roles, and set anyone's name |
 
 ### What's saved
 - Nobody outside the lab sees or changes any of its work.
 - Only a senior scientist or an admin changes the pigments, the paintings or a painting's candidates.
+- No photograph is ever lost. One that's replaced is kept among the painting's earlier ones.
 - Every pigment has at least one element, and none is given a name that reads like another's. Case, runs of spaces, ligatures, the length of a dash and invisible characters make no difference.
 - Nobody is given a name that reads like someone else's, compared as pigments' names are. Invited and disabled accounts count. Twins that are already saved still load, and can be renamed.
 - Nobody reports a finding under someone else's account.
@@ -62,7 +62,7 @@ The owner has ruled on these, and each is a fault that is still to be mended. Ea
 - A painting that the first release archived is frozen as it stands when this one first starts.
 - The spreadsheet has each spot's present description. The changes to a spot are on its own page.
 - Spots are numbered by the app, in the order that they're marked.
-- A photograph is a JPEG, PNG, GIF or WebP of up to 15 MB. If it's replaced, each spot stays at the same share of its width and height.
+- A photograph is a JPEG, PNG, GIF or WebP of up to 15 MB. The page refuses a file that the browser can't draw, and asks before it replaces a photograph, even with an earlier one. Each spot then stays at the same share of its width and height.
 - A person's new name shows on all of their earlier work. Canceling an invitation frees its name.
 - The admin whom ADMIN_EMAIL adds is named "Admin", or if that's taken, "Admin 2" and so on.
 - The example's findings are in the name of whoever loads it.

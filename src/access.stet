@@ -2,6 +2,7 @@
 // test the user themselves.
 import calls
 import server/backend { Staff, User }
+import server/backend_uploads { SavedFile }
 import server/members { Member }
 import server/private_rows { Private }
 import ../share/lists
@@ -104,6 +105,18 @@ pub fn paintings(db: State, _viewer: Viewer) -> List<(Text, Painting)> {
 
 pub fn painting(db: State, _viewer: Viewer, id: Str) -> Painting {
   db.paintings.get(id) else fail calls.not_found("There's no such painting.")
+}
+
+pub fn earlier_photo(db: State, viewer: Viewer, painting_id: Str, photo_id: Str) -> SavedFile {
+  claim if succeeds { viewer.is_senior }
+
+  if not viewer.is_senior {
+    fail calls.forbidden("Only a senior scientist can see the earlier photographs.")
+  }
+
+  saved = painting(db, viewer, painting_id)
+  saved.earlier_photos.first_where(it => it.id == photo_id)?.file
+    else fail calls.not_found("That photograph is no longer among the earlier ones.")
 }
 
 // ## Spots

@@ -61,7 +61,7 @@ const only_for_members = """
 
 const only_for_seniors = """
   /_calls/account/rename /_calls/example/* /_calls/people/* /_calls/paintings/* /_calls/photos/*
-  /_calls/pigments/* except /_calls/pigments/list
+  /photos/:id/earlier/* /_calls/pigments/* except /_calls/pigments/list
   """
 
 const only_for_admins = """
@@ -85,7 +85,12 @@ fn set_up_users(name: Str) -> Customer {
   _ = sam.send(Server.people.rename(guest_id, Edit.of("Guest", "Visitor")))
   sam.send(Server.people.withdraw(guest_id))
   painting_id = add_painting(sam, "Portrait of {name}")
-  sam.send(Server.photos.set(painting_id, upload_of(tiny_png())))
+  for _ in 1..=2 {
+    sam.send(Server.photos.set(painting_id, upload_of(tiny_png())))
+  }
+
+  earlier = sam.send(Server.photos.earlier(painting_id))
+  sam.send(Server.photos.put_back(painting_id, earlier[0].id))
   ann.send(reporting(painting_id, reports_of(found: [:lead]), at: mark_spot(ann, painting_id)))
   ann.send(reporting(painting_id, reports_of(absent: [:tin]), instrument: :pixe))
   newest = copy ann.send(Server.findings.list(painting_id, 1))[0]

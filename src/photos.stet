@@ -1,4 +1,4 @@
-// A painting's photograph, on which its spots are marked.
+// A painting's photograph, on which its spots are marked, and the ones that it has replaced.
 import calls
 import server/backend { After, Request, Staff, Tx }
 import server/backend_uploads { SavedFile }
@@ -25,13 +25,55 @@ NewPhoto is backend_uploads.Change {
 
     saved = access.painting(db, access.senior_viewer(staff), @painting_id)
     if not file.is_picture() { fail calls.invalid("Choose a JPEG, PNG or WebP picture.") }
-    db.paintings.put(@painting_id, Painting { ..saved, photo: Photo { id: tx.new_id(), file } })
+    db.paintings.put(@painting_id, showing(saved, Photo { id: tx.new_id(), file }))
   }
+}
+
+fn showing(saved: Painting, photo: Photo) -> Painting {
+  var earlier_photos = saved.earlier_photos.filter(other => other.file != photo.file)
+  if saved.photo is some(replaced) { earlier_photos.push(replaced) }
+  Painting { ..saved, photo, earlier_photos }
+}
+
+pub data EarlierPhoto { key id: Text, file_name: Text }
+
+// Gives the one that was replaced last first.
+export query earlier(staff: Staff, db: State, painting_id: Text) -> List<EarlierPhoto> {
+  saved = access.painting(db, access.senior_viewer(staff), painting_id)
+  saved.earlier_photos.reversed().map(it => EarlierPhoto { id: it.id, file_name: it.file.name })
+}
+
+export mutation put_back(
+  staff: Staff,
+  edit db: State,
+  edit tx: Tx,
+  painting_id: Text,
+  photo_id: Text,
+) {
+  claim paintings.keeps_candidates(db, old db)
+
+  viewer = access.senior_viewer(staff)
+  file = access.earlier_photo(db, viewer, painting_id, photo_id)
+  saved = access.painting(db, viewer, painting_id)
+  db.paintings.put(painting_id, showing(saved, Photo { id: tx.new_id(), file }))
 }
 
 pub fn send(caller: http.SignedIn<Text>, edit out: http.Stream, request: Request, id: Str) {
   folder = database.upload_folder()
   backend_uploads.send(request, caller, database.state(), folder, edit out, (db, user) => {
     access.painting(db, access.viewer(user), id).photo?.file else fail calls.not_found()
+  })
+}
+
+pub fn send_earlier(
+  caller: http.SignedIn<Text>,
+  edit out: http.Stream,
+  request: Request,
+  id: Str,
+  photo_id: Str,
+) {
+  folder = database.upload_folder()
+  backend_uploads.send(request, caller, database.state(), folder, edit out, (db, user) => {
+    access.earlier_photo(db, access.viewer(user), id, photo_id)
   })
 }

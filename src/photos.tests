@@ -1,10 +1,11 @@
 import codec
 import test_tabs { css }
-import server/scenarios { anonymous, wait }
+import server/scenarios { TestClient, anonymous, kill, start, wait }
 import ./account { joined }
 import ./main { play }
 import ./paintings { add_painting }
 import ./people { analyst, senior }
+import ./races { Lags, at_once }
 
 with scenarios
 
@@ -13,6 +14,11 @@ pub fn tiny_png() -> List<u8> {
   codec.from_base64(
     "iVBORw0KGgoAAAANSUhEUgAAAAEAAAABCAYAAAAfFcSJAAAADUlEQVR42mNk+M9QDwADhgGAWjR9awAAAABJRU5ErkJggg=="
   ) else never
+}
+
+// A GIF of one pixel.
+fn tiny_gif() -> List<u8> {
+  codec.from_base64("R0lGODlhAQABAIAAAAAAAP///yH5BAEAAAAALAAAAAABAAEAAAIBRAA7") else never
 }
 
 pub fn upload_of(bytes: [u8]) -> calls.Upload<15_000_000> {
@@ -33,28 +39,128 @@ test "only the lab's people can fetch a photograph" {
 test "a file that isn't a picture is refused, and a new picture replaces the old" with test_tabs {
   play(() => {
     sam = senior("sam")
-    tab = sam.open_tab("/paintings/{add_painting(sam, "Lemons")}")
+    id = add_painting(sam, "Lemons")
+    tab = sam.open_tab("/paintings/{id}")
     tab.add_file("notes.png", "image/png", "not a picture")
     tab.add_file("a.png", "image/png", tiny_png())
     tab.drop_files(css(".drop-zone"), ["notes.png"])
     expect tab.has_text(css("body"), "Choose a JPEG, PNG or WebP picture.")
+    expect sam.send(Server.photos.set(id, upload_of("not a picture"))) fails e
+      and e.message == "Choose a JPEG, PNG or WebP picture."
 
     tab.drop_files(css(".drop-zone"), ["a.png"])
     first = tab.attribute(css("img.photo"), "src")
     tab.drop_files(css(".drop-zone"), ["a.png"])
+    tab.click("Replace")
     expect first is not none and tab.attribute(css("img.photo"), "src") != first
   })
 }
 
 test "a file that the browser can't draw doesn't take the photograph's place" with test_tabs {
+  set_time_limit(5m)
   play(() => {
     sam = senior("sam")
     id = add_painting(sam, "Lemons")
     sam.send(Server.photos.set(id, upload_of(tiny_png())))
     tab = sam.open_tab("/paintings/{id}")
-    tab.add_file("broken.png", "image/png", tiny_png()[..20])
-    tab.drop_files(css(".drop-zone"), ["broken.png"])
+    tab.add_file("broken.png", "image/png", tiny_png()[..each(0, 8, 20, 33, 45)])
+    if each(true, false) {
+      tab.drop_files(css(".drop-zone"), ["broken.png"])
+    } else {
+      tab.type(css("input[type=file]"), "broken.png")
+    }
+
     wait(5s)
+    expect tab.has_text(css(".alert.danger"), "broken.png can't be drawn")
+      and tab.count(css("dialog")) == 0
     expect sam.get("/photos/{id}").bytes() == tiny_png()
+  })
+}
+
+// Returns the files themselves, in the order that they're listed.
+fn earlier_files(staff: TestClient, id: Str) -> List<List<u8>> {
+  listed = staff.send(Server.photos.earlier(id))
+  listed.map(photo => staff.get("/photos/{id}/earlier/{photo.id}").bytes())
+}
+
+test "a photograph is replaced only if that's confirmed, and can be put back" with test_tabs {
+  set_time_limit(2m)
+  play(() => {
+    sam = senior("sam")
+    id = add_painting(sam, "Lemons")
+    sam.send(Server.photos.set(id, upload_of(tiny_png())))
+    tab = sam.open_tab("/paintings/{id}")
+    tab.add_file("b.gif", "image/gif", tiny_gif())
+    tab.drop_files(css(".drop-zone"), ["b.gif"])
+    tab.click("Cancel")
+    expect sam.get("/photos/{id}").bytes() == tiny_png()
+      and not tab.is_visible("Earlier photographs")
+    tab.drop_files(css(".drop-zone"), ["b.gif"])
+    tab.click("Replace")
+    expect sam.get("/photos/{id}").bytes() == tiny_gif()
+
+    wait(3h, jumps: 10)  // By now, a file that no row had would have been removed.
+    kill()
+    start([])
+    tab.reload()
+    replaced = tab.attribute(css("img.photo"), "src")
+    tab.click("Earlier photographs")
+    expect sam.get(tab.attribute(css(".earlier img"), "src") else never).bytes() == tiny_png()
+    for target in ["Put back a.png", "Replace"] { tab.click(target) }
+    expect tab.count(css("dialog")) == 0 and tab.attribute(css("img.photo"), "src") != replaced
+    expect sam.get("/photos/{id}").bytes() == tiny_png() and earlier_files(sam, id) == [tiny_gif()]
+    tab.click("Earlier photographs")
+    expect tab.texts(css(".earlier small")) == ["b.gif"]
+  })
+}
+
+test "a second file that's dropped while the first is on its way doesn't replace it"
+    with test_tabs {
+  play(() => {
+    sam = senior("sam")
+    id = add_painting(sam, "Lemons")
+    tab = sam.open_tab("/paintings/{id}")
+    tab.add_file("a.png", "image/png", tiny_png())
+    tab.add_file("b.gif", "image/gif", tiny_gif())
+    tab.set_network(:late_request(5s))
+    for name in ["a.png", "b.gif"] { tab.drop_files(css(".drop-zone"), [name]) }
+    tab.set_network(:ok)
+    wait(15s)
+    expect sam.get("/photos/{id}").bytes() == tiny_png()
+
+    // A question is declined if the screen has changed since the step that led to it.
+    expect tab.has_text(css("body"), "before you could answer “Replace the photograph with b.gif?”")
+  })
+}
+
+test "only a senior scientist sees an earlier photograph, or puts it back" {
+  play(() => {
+    (sam, ann) = (senior("sam"), analyst("ann"))
+    (id, other_id) = (add_painting(sam, "Lemons"), add_painting(sam, "Harbor"))
+    for bytes in [tiny_png(), tiny_gif()] { sam.send(Server.photos.set(id, upload_of(bytes))) }
+    photo_id = copy sam.send(Server.photos.earlier(id))[0].id
+    address = "/photos/{id}/earlier/{photo_id}"
+    expect ann.get(address).status() == 403 and joined("nell").get(address).status() == 403
+    expect anonymous().get(address).status() == 401
+    expect ann.send(Server.photos.earlier(id)) fails e and e.kind is :forbidden
+    expect ann.send(Server.photos.put_back(id, photo_id)) fails e and e.kind is :forbidden
+    expect sam.send(Server.photos.put_back(other_id, photo_id)) fails e and e.kind is :not_found
+  })
+}
+
+test "photographs that are set and put back at once are all kept, each once" (lags: Lags) {
+  set_time_limit(2m)
+  play(() => {
+    (sam, sue) = (senior("sam"), senior("sue"))
+    id = add_painting(sam, "Lemons")
+    files = List.filled_by(4, i => concat([tiny_png(), "{i}"]))
+    for bytes in files[..2] { sam.send(Server.photos.set(id, upload_of(bytes))) }
+    first_id = copy sam.send(Server.photos.earlier(id))[0].id
+    _ = at_once(3, lags, i => match i {
+      0 => sam.send(Server.photos.put_back(id, first_id))
+      else => sue.send(Server.photos.set(id, upload_of(files[i + 1])))
+    })
+
+    expect (earlier_files(sam, id) + [sam.get("/photos/{id}").bytes()]).sorted() == files
   })
 }

@@ -8,7 +8,8 @@ import ./spots
 import ./state { State }
 import ./studies
 
-// Every query that reads pigments, paintings, spots or findings. Add a case for each new one.
+// Every query that reads pigments, paintings, spots or findings, unless it takes `Staff`. Add a
+// case for each new one.
 pub type Question =
   | library
   | gallery(is_archived: Bool)

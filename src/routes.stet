@@ -36,6 +36,7 @@ pub fn add(edit router: backend.Router) {
   spots.add_routes(edit router)
   studies.add_routes(edit router)
   router.stream("GET /photos/:id", photos.send)
+  router.stream("GET /photos/:id/earlier/:photo_id", photos.send_earlier)
   router.read("GET /paintings/:id/findings.csv", spreadsheet.send)
   backend.add_sign_out(edit router, database)
   router.background(() => account_mail.send_codes(database))

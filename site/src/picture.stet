@@ -1,7 +1,9 @@
 // A painting's photograph.
+import browser
 import icons { Icon }
 import uploads
-import ../../src/photos
+import widgets/dialog
+import ../../src/photos { EarlierPhoto }
 import ../../src/studies { Painting }
 
 // Spots can be marked before there's a photograph, so a blank canvas stands in for one.
@@ -18,30 +20,112 @@ pub view Photo(painting: Painting) {
   }
 }
 
-// Lets a senior scientist choose a photograph, or drop one on its children.
+// Lets a senior scientist choose a photograph, drop one on its children, or put an earlier one
+// back.
 pub view PhotoDrop(painting: Painting, children: view()) {
+  live earlier = Server.photos.earlier(painting.id)
+  var broken_name: Text? = none
+  var is_looking_back = false
+
   action send(files: List<File>) {
     queue if running
 
     file = copy (files.first() else return)
-    _ = await uploads.send(
-      file,
-      () => await Server.photos.set(painting.id, file),
-      group: painting.id,
-    )
+    @broken_name = none
+    if not await can_draw(file) {
+      @broken_name = Files.name(file)
+      return
+    }
+
+    _ = await uploads.send(file, () => await ask_and_set(painting.id, file), group: painting.id)
   }
 
   <uploads.DropZone class="stack" on.files={send(value)}>
     children()
-    <uploads.FileButton
-      class="ghost small"
-      accept="image/jpeg,image/png,image/webp"
-      multiple={false}
-      on.files={send(value)}
-    >
-      <Icon name={icons.image_up}/>
-      if painting.photo_id is none { "Add a photograph" } else { "Replace the photograph" }
-    </uploads.FileButton>
+    <div class="row photo-actions">
+      <uploads.FileButton
+        class="ghost small"
+        accept="image/jpeg,image/png,image/webp"
+        multiple={false}
+        on.files={send(value)}
+      >
+        <Icon name={icons.image_up}/>
+        if painting.photo_id is none { "Add a photograph" } else { "Replace the photograph" }
+      </uploads.FileButton>
+      if @earlier?.is_empty() == false {
+        <button class="ghost small" on.click={@is_looking_back = true}>
+          <Icon name={icons.history}/>"Earlier photographs"
+        </button>
+      }
+    </div>
+    if @broken_name is some(name) {
+      <p class="alert danger" role="alert">
+        "{name} can't be drawn, and may be damaged. Choose a JPEG, PNG or WebP picture."
+      </p>
+    }
     <uploads.UploadList group={painting.id}/>
   </uploads.DropZone>
+  if @is_looking_back {
+    <EarlierDialog
+      painting_id={painting.id}
+      earlier={@earlier else []}
+      on.close={@is_looking_back = false}
+    />
+  }
+}
+
+// The server only looks at how a file begins, so it's left to the browser to decode all of it.
+fn can_draw(file: File) -> Bool {
+  bytes = await Files.read_bytes(file) else return false
+  bitmap = await window.create_image_bitmap(Blob([Uint8Array(bytes)])) catch _ { return false }
+  bitmap.close()
+  true
+}
+
+// This asks the server, since a photograph may have arrived while the file waited its turn.
+fn ask_and_set(painting_id: Str, file: File) {
+  has_photo = (await Server.studies.one(painting_id)).painting.photo_id is not none
+  if has_photo and not await confirm_replacing(Files.name(file)) { return }
+  await Server.photos.set(painting_id, file)
+}
+
+fn confirm_replacing(file_name: Str) -> Bool {
+  await dialog.confirm(
+    "Replace the photograph with {file_name}?",
+    detail: "Each spot stays at the same share of its width and height. The present photograph is kept, and can be put back.",
+    accept: "Replace",
+  )
+}
+
+view EarlierDialog(painting_id: Text, earlier: List<EarlierPhoto>, on.close) {
+  <dialog.Dialog
+    aria-label="Earlier photographs of the painting"
+    class="roomy"
+    on.close={on.close()}
+  >
+    <hgroup>
+      <h2>"Earlier photographs"</h2>
+      <p>"The one that was replaced last comes first."</p>
+    </hgroup>
+    <ul class="earlier">
+      for photo in earlier {
+        <li>
+          <img src="/photos/{painting_id}/earlier/{photo.id}" alt={photo.file_name} loading="lazy"/>
+          <small class="muted">{photo.file_name}</small>
+          <button
+            aria-label="Put back {photo.file_name}"
+            on.click={
+              if await confirm_replacing(photo.file_name) {
+                await Server.photos.put_back(painting_id, photo.id)
+                await on.close()
+              }
+            }
+          >
+            "Put back"
+          </button>
+        </li>
+      }
+    </ul>
+    <footer><button on.click={on.close()}>"Close"</button></footer>
+  </dialog.Dialog>
 }
