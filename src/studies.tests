@@ -145,6 +145,20 @@ test "the suggested test follows the findings, until nothing divides what's left
   })
 }
 
+test "a dispute that would divide what's left is worth settling, before turning to Raman" {
+  play(() => {
+    (sam, ann, bo) = (senior("sam"), analyst("ann"), analyst("bo"))
+    id = painting_with_spot(sam)
+    _ = add_pigment(sam, "Lead white", [:lead])
+    _ = add_pigment(sam, "Lead-tin yellow", [:lead, :tin])
+    ann.send(reporting(id, reports_of(found: [:lead, :tin])))
+    bo.send(reporting(id, reports_of(absent: [:tin])))
+    tab = sam.open_tab("/paintings/{id}/spots/1")
+    expect not tab.has_text(css(".next-test"), "Raman")
+    expect tab.texts(css(".suggestion strong")) == ["Settle the dispute over tin"]
+  })
+}
+
 test "the simplest mixture is listed, and pressing it picks out its pigments" {
   play(() => {
     sam = senior("sam")
