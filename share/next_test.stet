@@ -1,7 +1,7 @@
 // Which element is most worth testing next.
 import ./elements { Element, elements_where }
 import ./pigment { Pigment }
-import ./reasoning { Report, is_reported, remains }
+import ./reasoning { Report, is_disputed, is_reported, remains }
 
 // How an element divides the remaining candidates. `was_tried` says that an instrument couldn't
 // test for it.
@@ -74,6 +74,51 @@ pub fn suggestions(reports: [Report], candidates: [Pigment]) -> List<Split> {
   }
 
   elements.map(element => split_by(reports, possible, element))
+}
+
+// `test` has the runners-up too. `use_structure` is for a method such as Raman.
+pub type Advice = test(List<Split>) | settle(Split) | use_structure | nothing_to_divide
+
+// Whether the element is in some of the remaining candidates, but not in all.
+spec fn divides(left: [Pigment], element: Element) -> Bool {
+  0 < count_with(left, element) < left.size
+}
+
+pub fn advice(reports: [Report], candidates: [Pigment]) -> Advice {
+  spec left = candidates.filter(pigment => remains(reports, pigment))
+  spec can_test = any element: Element {
+    has_no_result(reports, element) and divides(left, element)
+  }
+
+  spec can_settle = any element: Element {
+    is_disputed(reports, element) and divides(left, element)
+  }
+
+  claim match result {
+    :test(splits) => can_test and splits == suggestions(reports, candidates)
+    :settle(_) => not can_test and can_settle
+    :use_structure => not can_test and not can_settle and left.size >= 2
+    :nothing_to_divide => left.size < 2
+  }
+
+  // No other undecided element divides them more evenly, or as evenly while being heavier.
+  claim if result is :settle(best) {
+    is_disputed(reports, best.element)
+      and divides(left, best.element)
+      and best.with_it == count_with(left, best.element)
+      and best.with_it + best.without_it == left.size
+      and every other: Element {
+        if is_disputed(reports, other) and divides(left, other) {
+          (best.unevenness(), -best.element.number())
+            <= ((2 * count_with(left, other) - left.size).abs(), -other.number())
+        }
+      }
+  }
+
+  splits = suggestions(reports, candidates)
+  if not splits.is_empty() { return :test(splits) }
+  possible = reasoning.remaining(reports, candidates)
+  if possible.size < 2 { :nothing_to_divide } else { :use_structure }
 }
 
 fn is_worth_testing(reports: [Report], possible: [Pigment], element: Element) -> Bool {

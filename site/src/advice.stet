@@ -9,28 +9,31 @@ import ./paint { Swatch, Symbol }
 
 pub view NextTest(reports: List<Report>, candidates: List<Pigment>, batches: List<Batch>) {
   live possible = reasoning.remaining(reports, candidates)
-  live splits = next_test.suggestions(reports, candidates)
+  live advice = next_test.advice(reports, candidates)
 
   <div class="card stack next-test">
     <h2>"Test next"</h2>
-    if @splits.first() is some(best) {
-      <Suggestion split={best} possible={@possible} batches={batches}/>
-    } else if @possible.size < 2 {
-      <p class="muted">"Fewer than two pigments remain, so there's nothing to divide."</p>
-    } else {
-      <p class="muted">
+    match @advice {
+      :test(splits) => {
+        <Suggestion split={splits[0]} possible={@possible} batches={batches}/>
+        if splits.size > 1 {
+          <ul class="runners-up" aria-label="Runners-up">
+            <li class="muted">"Or"</li>
+            for split in splits[1..min(splits.size, 4)] {
+              <li>
+                <Symbol element={split.element}/><small>"{split.with_it} of {@possible.size}"</small>
+              </li>
+            }
+          </ul>
+        }
+      }
+      :settle(split) => <Suggestion split={split} possible={@possible} batches={batches}/>
+      :use_structure => <p class="muted">
         "No untested element divides the {@possible.size} pigments that remain. That may take a method that sees structure, such as Raman or X-ray diffraction."
       </p>
-    }
-    if @splits.size > 1 {
-      <ul class="runners-up" aria-label="Runners-up">
-        <li class="muted">"Or"</li>
-        for split in @splits[1..min(@splits.size, 4)] {
-          <li>
-            <Symbol element={split.element}/><small>"{split.with_it} of {@possible.size}"</small>
-          </li>
-        }
-      </ul>
+      :nothing_to_divide => <p class="muted">
+        "Fewer than two pigments remain, so there's nothing to divide."
+      </p>
     }
   </div>
 }
