@@ -1,9 +1,7 @@
 # Notes
 
 ## Open questions
-The owner has ruled on these, and each is a fault that is still to be mended. Each says what the app does today.
-
-1. **Is an undecided element worth testing again?** It's never suggested. If nothing else divides the candidates, the page points to Raman or X-ray diffraction, even where settling the dispute would do.
+There are none.
 
 ## Rules that must always hold
 
@@ -44,10 +42,11 @@ The owner has ruled on these, and each is a fault that is still to be mended. Ea
 - A pigment is marked as alone explaining a finding when it's the only remaining candidate that contains that element. It needn't explain the others.
 - A found element that no remaining candidate contains is flagged, even if a ruled-out pigment contains it.
 - The suggested test is the untested element that divides the remaining candidates most evenly. One that's in all of them, or in none, is never suggested.
+- If no untested element divides them but an undecided one does, the advice is to settle that dispute. It names the one that divides them most evenly, and the heavier in a tie. The page points to Raman only if neither kind divides them.
 - An element that was only reported "not testable" is still untested, since another instrument may reach it. The runners-up are shown too, in case none can.
 
 ## Other rules that people will notice
-- An undecided element has dashed links. It marks no pigment, isn't flagged as unexplained, and isn't suggested.
+- An undecided element has dashed links. It marks no pigment, and isn't flagged as unexplained.
 - In the palette, a pigment "could explain a finding" only if that element isn't in dispute.
 - A spot's pin shows an unexplained element in preference to an undecided one.
 - The gallery counts only the findings that stand, and counts an element once for each spot at which it's undecided or unexplained.

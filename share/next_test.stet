@@ -118,7 +118,20 @@ pub fn advice(reports: [Report], candidates: [Pigment]) -> Advice {
   splits = suggestions(reports, candidates)
   if not splits.is_empty() { return :test(splits) }
   possible = reasoning.remaining(reports, candidates)
-  if possible.size < 2 { :nothing_to_divide } else { :use_structure }
+  if possible.size < 2 { return :nothing_to_divide }
+  disputed = elements_where(element => is_worth_settling(reports, possible, element))
+  best = disputed.min_by(
+    element => (split_by(reports, possible, element).unevenness(), -element.number())
+  ) else return :use_structure
+  prove disputed.has(best) and is_disputed(reports, best) and divides(left, best)
+  :settle(split_by(reports, possible, best))
+}
+
+fn is_worth_settling(reports: [Report], possible: [Pigment], element: Element) -> Bool {
+  claim result == (is_disputed(reports, element) and divides(possible, element))
+
+  reasoning.verdict(reports, element) is :undecided
+    and 0 < split_by(reports, possible, element).with_it < possible.size
 }
 
 fn is_worth_testing(reports: [Report], possible: [Pigment], element: Element) -> Bool {

@@ -27,3 +27,19 @@ test "nothing is suggested if no element tells the candidates apart" {
   twins = [pigment_of("Azurite", [:copper]), pigment_of("Malachite", [:copper])]
   expect suggestions([], twins[..each(0, 1, 2)]).is_empty()
 }
+
+test "the dispute to settle is the most even one, even if another is over a heavier element" {
+  disputed = [Element.sulfur, :tin, :mercury, :zinc]
+  reports = reports_of(found: disputed + [:lead, :arsenic, :copper], absent: disputed)
+  expect advice(reports, palette())
+    == :settle(Split { element: :sulfur, with_it: 2, without_it: 3, was_tried: false })
+}
+
+test "an element that wasn't testable still comes before a dispute" {
+  reports = reports_of(
+    found: [:lead, :tin, :sulfur, :arsenic, :mercury],
+    absent: [:lead],
+    not_testable: [:copper],
+  )
+  expect advice(reports, palette()) is :test(splits) and splits[0].element == :copper
+}

@@ -156,6 +156,29 @@ test "a dispute that would divide what's left is worth settling, before turning 
     tab = sam.open_tab("/paintings/{id}/spots/1")
     expect not tab.has_text(css(".next-test"), "Raman")
     expect tab.texts(css(".suggestion strong")) == ["Settle the dispute over tin"]
+
+    _ = add_pigment(sam, "Naples yellow", [:lead, :antimony])
+    expect becomes_true(15s, () => tab.texts(css(".suggestion strong")) == ["Antimony"])
+    ann.send(reporting(id, reports_of(found: [:antimony])))
+    bo.send(reporting(id, reports_of(absent: [:antimony])))
+    tab.reload()
+    expect tab.texts(css(".suggestion strong")) == ["Settle the dispute over antimony"]
+    expect tab.has_text(css(".suggestion"), "that rules out 1 of the 3.")
+  })
+}
+
+test "a dispute over an element that every candidate has still leaves Raman" {
+  play(() => {
+    (sam, bo) = (senior("sam"), analyst("bo"))
+    id = painting_with_spot(sam)
+    for name in ["Lead white", "Red lead"] {
+      _ = add_pigment(sam, PigmentName.of(name) else never, [:lead])
+    }
+
+    sam.send(reporting(id, reports_of(found: [:lead])))
+    bo.send(reporting(id, reports_of(absent: [:lead])))
+    tab = sam.open_tab("/paintings/{id}/spots/1")
+    expect tab.has_text(css(".next-test"), "Raman") and tab.count(css(".suggestion")) == 0
   })
 }
 

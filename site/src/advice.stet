@@ -27,7 +27,7 @@ pub view NextTest(reports: List<Report>, candidates: List<Pigment>, batches: Lis
           </ul>
         }
       }
-      :settle(split) => <Suggestion split={split} possible={@possible} batches={batches}/>
+      :settle(split) => <Suggestion split={split} possible={@possible} batches={batches} is_dispute={true}/>
       :use_structure => <p class="muted">
         "No untested element divides the {@possible.size} pigments that remain. That may take a method that sees structure, such as Raman or X-ray diffraction."
       </p>
@@ -38,13 +38,15 @@ pub view NextTest(reports: List<Report>, candidates: List<Pigment>, batches: Lis
   </div>
 }
 
-view Suggestion(split: Split, possible: List<Pigment>, batches: List<Batch>) {
+view Suggestion(split: Split, possible: List<Pigment>, batches: List<Batch>, is_dispute: Bool = false) {
   live element = split.element
 
   <div class="suggestion">
     <span class="symbol">{@element.symbol}</span>
     <p>
-      <strong>{@element.title()}</strong>
+      <strong>
+        if is_dispute { "Settle the dispute over {@element.name}" } else { {@element.title()} }
+      </strong>
       "If it's absent, that rules out {split.with_it} of the {possible.size}."
     </p>
   </div>
@@ -58,7 +60,11 @@ view Suggestion(split: Split, possible: List<Pigment>, batches: List<Batch>) {
       pigments={possible.filter(it => not it.elements.has(@element))}
     />
   </div>
-  if split.was_tried {
+  if is_dispute {
+    <small class="muted">
+      "No untested element divides them. It stays undecided until one side withdraws its findings."
+    </small>
+  } else if split.was_tried {
     <small class="muted">
       "It wasn't testable for {witnesses(batches, @element, :not_testable)}. Try another instrument."
     </small>
