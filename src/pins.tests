@@ -1,5 +1,5 @@
 // With the whole picture in view, every pin is whole, clear of the buttons, and at its true place.
-import test_tabs { BoundingBox, BrowserTab, css }
+import test_tabs { BoundingBox, BrowserTab, css, wait }
 import server/scenarios
 import ./account { signed_in }
 import ./main { play }
@@ -60,5 +60,39 @@ test "pins at the corners, and near the bottom right, are whole and clear of the
     (corner, near) = (middle_of(pins[3]), middle_of(pins[4]))
     (dx, dy) = (corner.0 - near.0, corner.1 - near.1)
     expect (dx * dx + dy * dy).sqrt() >= pins[3].width
+  })
+}
+
+// Most pins that can be hidden are at an edge, or close to one.
+type Share = start | near_start(u8) | anywhere(Thousandths) | near_end(u8) | end
+type Shares = List<(Share, Share)> where 1 <= it.size <= 6
+type Width = Int where 320 <= it <= 1920
+
+fn thousandths_of(share: Share) -> Thousandths {
+  Thousandths.of(match share {
+    :start => 0
+    :near_start(gap) => Int(gap)
+    :anywhere(place) => place
+    :near_end(gap) => 1000 - Int(gap)
+    :end => 1000
+  }) else never
+}
+
+test "every pin can be seen, wherever it is, on each screen that has the picture" (
+  shares: Shares,
+  width: Width,
+) {
+  set_time_limit(5m)
+  places = shares.map(((across, down)) => (thousandths_of(across), thousandths_of(down)))
+  play(() => {
+    tab = open_painting(places, width)
+    check_pins(tab, ".study", places)
+    tab.visit("{tab.address()}/spots/1")
+    check_pins(tab, "aside", places)
+
+    // The dialog has the others' pins, and then a crosshair for this one.
+    for target in ["Manage the spot", "Move or rename it"] { tab.click(target) }
+    wait(1s)
+    check_pins(tab, "dialog", places[1..] + places[..1])
   })
 }
