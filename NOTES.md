@@ -48,6 +48,7 @@ There are none.
 ## Other rules that people will notice
 - An undecided element has dashed links. It marks no pigment, and isn't flagged as unexplained.
 - In the palette, a pigment "could explain a finding" only if that element isn't in dispute.
+- With the whole picture in view, every pin is whole, clear of the zoom buttons, and centered on its place. Pins are smaller on a small picture. Spots that are closer than a pin's width still overlap, until the picture is enlarged.
 - A spot's pin shows an unexplained element in preference to an undecided one.
 - The gallery counts only the findings that stand, and counts an element once for each spot at which it's undecided or unexplained.
 - If two tests divide the candidates equally, one that no instrument has failed on comes first, and then the heavier element.

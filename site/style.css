@@ -77,21 +77,29 @@ fieldset[name=code] { display: contents }
 dialog.roomy { width: 54rem; margin-block-start: 4dvh; max-width: calc(100vw - 1.5rem) }
 
 /* Pins sit on paint of any color, so theirs don't change with the theme. */
-.framed { overflow: hidden; border-radius: var(--radius); box-shadow: 0 1px 10px rgb(0 0 0 / 0.2) }
+.framed { overflow: hidden; background: var(--secondary); border-radius: var(--radius); box-shadow: 0 1px 10px rgb(0 0 0 / 0.2) }
 .framed .zoomable-fit { width: 100% }
-.pinboard { position: relative; isolation: isolate }
+
+/* A pin at the picture's edge hangs over the mount, and the buttons are below that. */
+.mount { padding: 1.25rem }
+.framed .zoomable-buttons { position: static; justify-content: end; padding: 0 0.5rem 0.5rem }
+.pinboard { position: relative; isolation: isolate; container-type: inline-size }
+
+/* On a small picture the pins are smaller too, so that neighbors don't cover each other. */
+.pinboard .pin { --pin-size: clamp(1.15rem, 6cqw * var(--zoom, 1), 1.75rem) }
 .placed { position: absolute; translate: -50% -50%; scale: calc(1 / var(--zoom, 1)) }
 .placed:has([aria-current]) { z-index: 1 }
 .pin {
-  display: grid; flex: none; place-items: center; width: 1.75rem; height: 1.75rem; padding: 0;
-  border: 2px solid #fff; border-radius: 50%; box-shadow: 0 0 0 1px rgb(0 0 0 / 0.35);
-  background: #24211c; color: #fff; font-size: 0.8rem; font-weight: 700; text-decoration: none;
+  --pin-size: 1.75rem;
+  display: grid; flex: none; place-items: center; min-width: var(--pin-size); height: var(--pin-size); padding: 0;
+  border: 2px solid #fff; border-radius: 1rem; box-shadow: 0 0 0 1px rgb(0 0 0 / 0.35);
+  background: #24211c; color: #fff; font-size: min(0.8rem, 0.6 * var(--pin-size)); font-weight: 700; line-height: 1; text-decoration: none;
   print-color-adjust: exact;
 }
 .pin.no_findings { background: #fff; color: #24211c }
 .pin.undecided { background: #f5b83d; color: #24211c }
 .pin.unexplained { background: #c4271c }
-.pin[aria-current] { box-shadow: 0 0 0 4px #5b7cf0, 0 0 0 6px #fff }
+.pin[aria-current] { box-shadow: 0 0 0 3px #5b7cf0, 0 0 0 4px #fff }
 
 /* What the findings say of an element */
 .tile.found { border-color: var(--success); background: var(--success); color: var(--background) }

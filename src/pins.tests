@@ -35,7 +35,8 @@ fn middle_of(box: BoundingBox) -> (F64, F64) { (box.x + box.width / 2.0, box.y +
 // `within` is the part of the screen that has the picture.
 fn check_pins(tab: BrowserTab, within: Str, places: [Place]) {
   frames = tab.bounding_boxes(css("{within} :is(.framed, .zoomable-frame)"))
-  buttons = tab.bounding_boxes(css("{within} button"))
+  any_button = css("{within} button")
+  buttons = if tab.count(any_button) > 0 { tab.bounding_boxes(any_button) } else { [] }
   picture = tab.bounding_box(css("{within} .blank-canvas"))
   pins = tab.bounding_boxes(css("{within} .placed > *"))
   expect pins.size == places.size and not frames.is_empty()

@@ -4,19 +4,21 @@ import ../../share/standing { concern }
 import ../../src/studies { Painting, Study }
 import ./picture { Photo }
 
-// The children are pins, which keep their size as the picture is enlarged.
+// The children are pins, which don't grow with the picture as it's enlarged.
 pub view ZoomablePhoto(painting: Painting, children: view(), on.point: (Int, Int)) {
   var zoom = zoomable.Zoom.new()
 
   <Zoomable label="Photograph" zoom={edit @zoom} class="framed">
-    <div
-      class="pinboard"
-      role="presentation"
-      style.--zoom="{@zoom.scale}"
-      on.click={on.point((thousandths(event.x, event.width), thousandths(event.y, event.height)))}
-    >
-      <Photo painting={painting}/>
-      children()
+    <div class="mount">
+      <div
+        class="pinboard"
+        role="presentation"
+        style.--zoom="{@zoom.scale}"
+        on.click={on.point((thousandths(event.x, event.width), thousandths(event.y, event.height)))}
+      >
+        <Photo painting={painting}/>
+        children()
+      </div>
     </div>
   </Zoomable>
 }

@@ -1,6 +1,5 @@
 .workbench { display: grid; grid-template-columns: minmax(0, 1fr) 21rem; grid-template-rows: auto 1fr; gap: 2rem 2.5rem; align-items: start }
 .workbench > aside { grid-area: 1 / 2 / span 2; display: grid; gap: 1rem }
-aside > .pinboard { --zoom: 1.15 }
 .workbench > section { display: grid; gap: 0.75rem; margin: 0; padding: 0; border: 0 }
 .workbench > section > :global(*) { margin: 0 }
 .workbench > section > :global(h3) { margin-block-start: 0.75rem }

@@ -41,9 +41,11 @@ view SpotScreen(id: Text, number: Int) at "/paintings/{id}/spots/{number}" in Sh
       <FrozenNote painting={@study.painting}/>
     </section>
     <aside>
-      <nav class="framed pinboard" aria-label="Spots">
-        <Photo painting={@study.painting}/>
-        <Pins study={@study} current={number}/>
+      <nav class="framed mount" aria-label="Spots">
+        <div class="pinboard">
+          <Photo painting={@study.painting}/>
+          <Pins study={@study} current={number}/>
+        </div>
       </nav>
       <NextTest reports={spot.reports} candidates={@study.candidates} batches={@batches}/>
       <MixtureCard reports={spot.reports} candidates={@study.candidates} picked={edit @picked}/>
