@@ -1,5 +1,5 @@
 import codec
-import test_tabs { css }
+import test_tabs { BrowserTab, css }
 import server/scenarios { TestClient, anonymous, kill, start, wait }
 import ./account { joined }
 import ./main { play }
@@ -56,6 +56,14 @@ test "a file that isn't a picture is refused, and a new picture replaces the old
   })
 }
 
+fn offer(tab: BrowserTab, name: Str, is_dropped: Bool) {
+  if is_dropped {
+    tab.drop_files(css(".drop-zone"), [name])
+  } else {
+    tab.type(css("input[type=file]"), name)
+  }
+}
+
 test "a file that the browser can't draw doesn't take the photograph's place" with test_tabs {
   set_time_limit(5m)
   play(() => {
@@ -64,12 +72,7 @@ test "a file that the browser can't draw doesn't take the photograph's place" wi
     sam.send(Server.photos.set(id, upload_of(tiny_png())))
     tab = sam.open_tab("/paintings/{id}")
     tab.add_file("broken.png", "image/png", tiny_png()[..each(0, 8, 20, 33, 45)])
-    if each(true, false) {
-      tab.drop_files(css(".drop-zone"), ["broken.png"])
-    } else {
-      tab.type(css("input[type=file]"), "broken.png")
-    }
-
+    offer(tab, "broken.png", each(true, false))
     wait(5s)
     expect tab.has_text(css(".alert.danger"), "broken.png can't be drawn")
       and tab.count(css("dialog")) == 0
@@ -91,11 +94,12 @@ test "a photograph is replaced only if that's confirmed, and can be put back" wi
     sam.send(Server.photos.set(id, upload_of(tiny_png())))
     tab = sam.open_tab("/paintings/{id}")
     tab.add_file("b.gif", "image/gif", tiny_gif())
-    tab.drop_files(css(".drop-zone"), ["b.gif"])
+    is_dropped = each(true, false)
+    offer(tab, "b.gif", is_dropped)
     tab.click("Cancel")
     expect sam.get("/photos/{id}").bytes() == tiny_png()
       and not tab.is_visible("Earlier photographs")
-    tab.drop_files(css(".drop-zone"), ["b.gif"])
+    offer(tab, "b.gif", is_dropped)
     tab.click("Replace")
     expect sam.get("/photos/{id}").bytes() == tiny_gif()
 
@@ -114,8 +118,7 @@ test "a photograph is replaced only if that's confirmed, and can be put back" wi
   })
 }
 
-test "a second file that's dropped while the first is on its way doesn't replace it"
-    with test_tabs {
+test "a second file that's dropped while the first is on its way is asked about" with test_tabs {
   play(() => {
     sam = senior("sam")
     id = add_painting(sam, "Lemons")
@@ -127,9 +130,8 @@ test "a second file that's dropped while the first is on its way doesn't replace
     tab.set_network(:ok)
     wait(15s)
     expect sam.get("/photos/{id}").bytes() == tiny_png()
-
-    // A question is declined if the screen has changed since the step that led to it.
-    expect tab.has_text(css("body"), "before you could answer “Replace the photograph with b.gif?”")
+    tab.click("Replace")
+    expect sam.get("/photos/{id}").bytes() == tiny_gif()
   })
 }
 

@@ -25,6 +25,7 @@ pub view Photo(painting: Painting) {
 pub view PhotoDrop(painting: Painting, children: view()) {
   live earlier = Server.photos.earlier(painting.id)
   var broken_name: Text? = none
+  var offered: (Text, File)? = none  // with its name
   var is_looking_back = false
 
   action send(files: List<File>) {
@@ -37,7 +38,18 @@ pub view PhotoDrop(painting: Painting, children: view()) {
       return
     }
 
-    _ = await uploads.send(file, () => await ask_and_set(painting.id, file), group: painting.id)
+    if await has_photo(painting) {
+      @offered = (Files.name(file), file)
+    } else {
+      await upload(painting.id, file)
+    }
+  }
+
+  action answer(is_accepted: Bool) {
+    overlap if running
+
+    (_, file) = @offered.take() else return
+    if is_accepted { await upload(painting.id, file) }
   }
 
   <uploads.DropZone class="stack" on.files={send(value)}>
@@ -65,6 +77,7 @@ pub view PhotoDrop(painting: Painting, children: view()) {
     }
     <uploads.UploadList group={painting.id}/>
   </uploads.DropZone>
+  if @offered is some((name, _)) { <ReplaceDialog file_name={name} on.answer={answer(value)}/> }
   if @is_looking_back {
     <EarlierDialog
       painting_id={painting.id}
@@ -82,19 +95,29 @@ fn can_draw(file: File) -> Bool {
   true
 }
 
-// This asks the server, since a photograph may have arrived while the file waited its turn.
-fn ask_and_set(painting_id: Str, file: File) {
-  has_photo = (await Server.studies.one(painting_id)).painting.photo_id is not none
-  if has_photo and not await confirm_replacing(Files.name(file)) { return }
-  await Server.photos.set(painting_id, file)
+// The screen may be behind, as it is when one file is dropped right after another.
+fn has_photo(painting: Painting) -> Bool {
+  painting.photo_id is not none
+    or (await Server.studies.one(painting.id)).painting.photo_id is not none
 }
 
-fn confirm_replacing(file_name: Str) -> Bool {
-  await dialog.confirm(
-    "Replace the photograph with {file_name}?",
-    detail: "Each spot stays at the same share of its width and height. The present photograph is kept, and can be put back.",
-    accept: "Replace",
-  )
+fn upload(painting_id: Str, file: File) {
+  _ = await uploads.send(file, () => await Server.photos.set(painting_id, file), group: painting_id)
+}
+
+const on_replacing = "Each spot stays at the same share of its width and height. The present photograph is kept, and can be put back."
+
+// `dialog.confirm` won't do, since it declines by itself if the screen has changed since the press,
+// and choosing a file changes it.
+view ReplaceDialog(file_name: Text, on.answer: Bool) {
+  <dialog.AlertDialog aria-label="New photograph" on.close={on.answer(false)}>
+    <h2>"Replace the photograph with {file_name}?"</h2>
+    <p>{on_replacing}</p>
+    <footer>
+      <button on.click={on.answer(false)}>"Cancel"</button>
+      <button class="primary" on.click={on.answer(true)}>"Replace"</button>
+    </footer>
+  </dialog.AlertDialog>
 }
 
 view EarlierDialog(painting_id: Text, earlier: List<EarlierPhoto>, on.close) {
@@ -115,7 +138,8 @@ view EarlierDialog(painting_id: Text, earlier: List<EarlierPhoto>, on.close) {
           <button
             aria-label="Put back {photo.file_name}"
             on.click={
-              if await confirm_replacing(photo.file_name) {
+              question = "Replace the photograph with {photo.file_name}?"
+              if await dialog.confirm(question, detail: on_replacing, accept: "Replace") {
                 await Server.photos.put_back(painting_id, photo.id)
                 await on.close()
               }
