@@ -82,7 +82,7 @@ dialog.roomy { width: 54rem; margin-block-start: 4dvh; max-width: calc(100vw - 1
 
 /* A pin at the picture's edge hangs over the mount, and the buttons are below that. */
 .mount { padding: 1.25rem }
-.framed .zoomable-buttons { position: static; justify-content: end; padding: 0 0.5rem 0.5rem }
+.framed .zoomable-buttons { position: static; justify-content: end; padding: 0.25rem 0.5rem }
 .pinboard { position: relative; isolation: isolate; container-type: inline-size }
 
 /* On a small picture the pins are smaller too, so that neighbors don't cover each other. */

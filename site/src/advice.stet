@@ -21,13 +21,19 @@ pub view NextTest(reports: List<Report>, candidates: List<Pigment>, batches: Lis
             <li class="muted">"Or"</li>
             for split in splits[1..min(splits.size, 4)] {
               <li>
-                <Symbol element={split.element}/><small>"{split.with_it} of {@possible.size}"</small>
+                <Symbol element={split.element}/>
+                <small>"{split.with_it} of {@possible.size}"</small>
               </li>
             }
           </ul>
         }
       }
-      :settle(split) => <Suggestion split={split} possible={@possible} batches={batches} is_dispute={true}/>
+      :settle(split) => <Suggestion
+        split={split}
+        possible={@possible}
+        batches={batches}
+        is_dispute={true}
+      />
       :use_structure => <p class="muted">
         "No untested element divides the {@possible.size} pigments that remain. That may take a method that sees structure, such as Raman or X-ray diffraction."
       </p>
@@ -38,7 +44,12 @@ pub view NextTest(reports: List<Report>, candidates: List<Pigment>, batches: Lis
   </div>
 }
 
-view Suggestion(split: Split, possible: List<Pigment>, batches: List<Batch>, is_dispute: Bool = false) {
+view Suggestion(
+  split: Split,
+  possible: List<Pigment>,
+  batches: List<Batch>,
+  is_dispute: Bool = false,
+) {
   live element = split.element
 
   <div class="suggestion">
@@ -62,7 +73,7 @@ view Suggestion(split: Split, possible: List<Pigment>, batches: List<Batch>, is_
   </div>
   if is_dispute {
     <small class="muted">
-      "No untested element divides them. It stays undecided until one side withdraws its findings."
+      "No untested element divides them. {@element.title()} stays undecided until one side withdraws its findings."
     </small>
   } else if split.was_tried {
     <small class="muted">

@@ -87,7 +87,7 @@ view RenameDialog(person: Person, on.close) {
   <dialog.Dialog aria-label="Name" on.close={on.close()}>
     <hgroup>
       <h2>"Rename {person.name}"</h2>
-      <p>"The new name shows on all of their work, including what they've already reported."</p>
+      <p>"The new name shows on all that {person.email} has reported, and will report."</p>
     </hgroup>
     <form
       edits={edit @draft}

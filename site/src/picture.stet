@@ -77,7 +77,9 @@ pub view PhotoDrop(painting: Painting, children: view()) {
     }
     <uploads.UploadList group={painting.id}/>
   </uploads.DropZone>
-  if @offered is some((name, _)) { <ReplaceDialog file_name={name} on.answer={answer(value)}/> }
+  if @offered is some((name, _)) {
+    <ReplaceDialog file_name={name} on.answer={answer(value)}/>
+  }
   if @is_looking_back {
     <EarlierDialog
       painting_id={painting.id}
