@@ -76,6 +76,17 @@ test "only a senior scientist sets a name" {
   }
 }
 
+test "only an admin names someone else of their rank or above" {
+  (role, other_role): (Role, Role) = (each(:senior, :admin), each(Role.all))
+  var tx = saved_state.fake_tx("sam", Moment.epoch(), role.rank())
+  bo = members.add_account(edit tx, "bo@example.com", members.no_password(), database)
+  members.set_role(edit tx, bo.id, other_role.rank(), members.allowed_by_app(), database)
+  var after = State {}
+  after.names.put(bo.id, "Robert")
+  saved_state.run_rules(State {}, after, edit tx)
+  expect (tx.broken_rule is none) == (role is :admin or other_role is :newcomer | :analyst)
+}
+
 test "nobody is given a name that reads like someone else's" {
   expect rule_broken_by("sam", :admin, db => db.names.put("bo", " A\u{ad}NN"))
     == "nobody is given a name that reads like someone else's"
