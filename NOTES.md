@@ -1,7 +1,7 @@
 # Notes
 
 ## Open questions
-There are none.
+1. **Should a measurement be refused if its spot was changed while it was being entered?** Today it's accepted. A spot that has no findings can be moved with no trace, so a colleague's first finding can land at a place that they didn't mean. Their screen follows the change, but the dialog covers it. The alternative is to refuse the report, and show them the change.
 
 ## Rules that must always hold
 

@@ -1,6 +1,6 @@
 # Pigments Still in Question
 
-A web app for a museum's lab, written in Stet. Analysts pool the elements that their instruments found at numbered spots on a painting. For each spot, it links those findings to the pigments that could explain them, marks a pigment that alone explains one, flags what nothing explains, lists the simplest mixtures that fit, and suggests the element to test next. NOTES.md has the rules, and the questions that the brief left open.
+A web app for a museum's lab, written in Stet. Analysts pool the elements that their instruments found at numbered spots on a painting. For each spot, it links those findings to the pigments that could explain them, marks a pigment that alone explains one, flags what nothing explains, lists the simplest mixtures that fit, and suggests the element to test next. NOTES.md has the rules.
 
 ## Starting it
 
@@ -16,11 +16,14 @@ Admins can demote or disable each other. `stet test` runs the tests, which need 
 
 ## What's proved
 For every mutation, including any that's added later (src/state.stet):
-- Nobody reports a finding under another's account, and only its own analyst can withdraw it. That's about accounts, and not the name that's shown, which each person chooses.
-- No finding or withdrawal is ever edited or erased. Its spot's place and description, and the painting's label and photograph, can still change.
+- Nobody reports a finding under another's account, and only its own analyst can withdraw it. That's about accounts. The rules for the names that are shown are below.
+- No finding or withdrawal is ever edited or erased. The painting's label and photograph can still change.
+- A spot that has findings never changes place or description without a correction being saved, which says what it was, who changed it and when. No correction is made up, edited or erased. That the record shows them is only tested.
+- Archiving a painting freezes the library as it stands. While it stays archived, neither that nor what's set aside for it changes. Freezing those that the first release archived is only tested.
+- A painting keeps every photograph that it has had, as its present one or among the earlier ones.
 - No analyst repeats a finding of theirs that stands, at the same spot and from the same instrument.
-- Only a senior scientist or an admin changes pigments and paintings, or sets someone else's name. Nobody outside the lab changes spots or findings.
-- Only whoever marked a spot, a senior scientist or an admin changes it. A removed spot's number isn't used again.
+- Only a senior scientist or an admin changes pigments and paintings, or sets a name, apart from the one that a new account gives itself. Nobody outside the lab changes spots or findings.
+- Only whoever marked a spot, a senior scientist or an admin changes it, and an analyst can't once anyone else has reported there. A removed spot's number isn't used again.
 - Every finding is at a spot, every spot is on a painting, and a spot that has findings isn't removed.
 
 For today's mutations:
@@ -31,9 +34,9 @@ For today's mutations:
 
 For what the server gives the page (src/studies.stet and src/privacy.stet):
 - A painting comes with each of its spots that hasn't been removed. Each spot has all of its own findings that stand, and no others.
-- Its candidates are the library, less what's set aside for it. That none is listed twice is only tested.
+- Its candidates are the library, less what's set aside for it. For an archived painting that's its frozen library, whatever today's has. That none is listed twice is only tested.
 - The gallery has just the paintings that are under study, or just the archived ones. Their counts of spots, of findings that stand, and of undecided and unexplained elements are right.
-- Someone who hasn't been let in is refused the library, the gallery, a painting and a spot's record, in the same words whatever is saved.
+- Someone who hasn't been let in is refused the library, the gallery, a painting, and a spot's findings and corrections, in the same words whatever is saved.
 
 For the functions that do the reasoning, whatever findings and candidates they're given (share/):
 - An element is undecided, and is listed for a warning, exactly when it's reported both found and absent.
@@ -43,11 +46,13 @@ For the functions that do the reasoning, whatever findings and candidates they'r
 - The drawing has one link from each found or undecided element to each remaining candidate that contains it, and no other links. Each is of the right kind: the only explanation, one of several, or undecided.
 - A pigment's standing in the palette, and the color of a spot's pin, follow from those rules.
 - No untested element divides the remaining candidates more evenly than the one that's suggested, and there's a suggestion whenever any divides them. Ties go as NOTES.md says, among the runners-up too.
+- If no untested element divides them, the advice is to settle the undecided element that divides them most evenly, and the heavier in a tie. It's Raman exactly when two or more remain, and neither kind of element divides them.
 - "Mark the rest absent" never calls an element absent that's too light for the instrument, and never opposes the analyst's other marks, or their findings from that instrument. That it marks all the rest is only tested.
 
 The proofs stop at what a function returns. They take the word of Stet's libraries for the store and for who is signed in, and say nothing of a call that panics.
 
 ## What's checked as it runs
+- Every change is refused if it gives someone a name that reads like another account's, or if anyone but an admin renames someone else of their own rank or above.
 - Every change is refused if it gives a pigment a name that reads like another's. A pigment with no elements is refused as the request is read.
 - The rules for every mutation are also checked on each change. A release that changes `State.invariants` also checks the saved rows for repeats, and for findings and spots that belong nowhere, and doesn't start if there are any.
 
@@ -55,15 +60,19 @@ The proofs stop at what a function returns. They take the word of Stet's librari
 - That the page passes the server's answers to the reasoning, and draws what comes back. The links, marks and warnings are read back from the page for generated libraries and findings. The other screens are compared with studies that were worked by hand.
 - The simplest mixtures, which are compared with trying every subset of generated libraries.
 - The library, which is compared with a model after generated additions, edits and removals.
+- That an archived painting's pigments stay the same from end to end, which is compared with a model after generated changes and restarts.
+- That the first release's data opens, with its archive frozen, and its newcomers and namesakes still there.
+- That the page refuses a photograph that the browser can't draw, and asks before it replaces one or returns a painting to study. The server looks only at how a file begins.
+- That pins are whole, clear of the buttons and at their true places, for generated places and widths.
 - The order of the drawing's rows and the palette's, a spot's record, and the spreadsheet.
 - That other allowed changes are accepted and saved as they were asked for, and that a change is saved once, through lost replies and crashes.
 - That the report dialog sends what it shows, for generated clicks.
-- That what's entered in a dialog outlasts a reload, Back or Escape, and is erased by Cancel or a sign-out. An invitation isn't kept.
-- Races. Three are each run in about 200 orders, and generated calls from three devices are compared with a model that takes them one at a time.
+- That what's entered in a dialog outlasts a reload, Back or Escape, and is erased by Cancel or a sign-out. An invitation and a person's new name aren't kept.
+- Races. Seven are each run in many orders, and generated calls from three devices are compared with a model that takes them one at a time.
 - Accounts and roles. A search sends generated requests to look for a broken rule or a panic. It can't follow a code that's mailed, so it never sets a password by a link, and a model of invitations and links tests that instead.
-- The rest of who may read what, including photographs, the spreadsheet and email addresses. The compiler checks that only `access.entries` and the rule against repeats open a saved finding. Tests call each route as the people it should refuse, and check that outsiders' replies don't depend on what was found, or on whether anything was.
+- The rest of who may read what, including photographs old and new, the spreadsheet and email addresses. The compiler checks that only `access.entries` and the rule against repeats open a saved finding. Tests call each route as the people it should refuse, and check that outsiders' replies don't depend on what was found, or on whether anything was.
 
-Photographs are kept and sent as they were uploaded, with their metadata, and there are no thumbnails. The common pigments' elements and the instruments' limits are textbook values, which a senior scientist should check.
+Photographs are kept and sent as they were uploaded, with their metadata, and there are no thumbnails. None can be deleted. The common pigments' elements and the instruments' limits are textbook values, which a senior scientist should check.
 
 ## Stet's parts
 The page uses the starter's look, data_table, zoomable, uploads, drafts, dialog, menus, toasts, tooltips, relative_time, avatar and icons. It leaves these:
@@ -79,4 +88,5 @@ For a hosting service, run `stet release --verify --target x86_64-linux-gnu` and
 - STET_BEHIND_PROXY=https says that a proxy in front of it handles TLS. With no proxy, as on a local network, set it to `none`. Passwords and cookies then travel unencrypted.
 - DATA is the folder that it saves in, with the photographs, which has to be on a disk that lasts. After the first start, set DATA_THERE=1, so that it won't start empty if that disk is missing. Back it up with `out/backup --from FOLDER --to NEW_FOLDER`, and never with cp.
 - ADMIN_EMAIL and ADMIN_PASSWORD add an admin. Use an address that's yours, since its mail can reset the password. If no admin can sign in, a new address adds another.
+- Take a backup before you upgrade from the first release. Once a painting has been frozen, a spot's correction recorded or a photograph replaced, that release won't start on the data unless you let it drop those.
 - SMTP is the mail relay's HOST:PORT, and SMTP_LOGIN is user:password@HOST if it needs a login. MAIL_FROM is the sender's address, and SITE_URL is where a mail's links lead.
