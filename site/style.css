@@ -23,6 +23,7 @@ h2 { font-family: var(--font-heading); font-size: 1.35rem; font-weight: 600 }
 
 /* Work that was entered earlier, and not saved */
 .draft { display: flex; flex-wrap: wrap; gap: 0.5rem 0.75rem; align-items: center; padding: 0.5rem 0.8rem; border-radius: var(--radius); background: var(--warning-soft) }
+.draft:empty { display: none }
 .draft > * { margin: 0; overflow-wrap: anywhere }
 .draft > p { flex: 1 1 16rem; max-width: none }
 

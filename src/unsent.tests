@@ -91,6 +91,16 @@ fn half_done(form: Form) -> (TestClient, Text, BrowserTab) {
   (admin, id, tab)
 }
 
+test "a dialog has a yellow bar only when that has something to say" {
+  set_time_limit(2m)
+  play(() => {
+    (_, _, tab) = half_done(:measurement)
+    expect not tab.is_visible(css("dialog .draft"))
+    tab.reload()
+    expect tab.bounding_box(css("dialog .draft")).height > 0.0
+  })
+}
+
 type Interruption = reload | back | escape
 
 test "what's entered in a dialog outlasts an interruption, and is then saved" {
