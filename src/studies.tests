@@ -131,6 +131,9 @@ test "the suggested test follows the findings, until nothing divides what's left
     expect tab.has_text(css(".suggestion"), "that rules out 2 of the 5.")
     expect tab.texts(css(".sides small")) == ["2 with it", "3 without"]
     expect tab.count(css(".sides > div:first-child .swatch")) == 2
+    expect tab.texts(css(".sides > div:first-child li")) == ["Orpiment", "Vermilion"]
+    expect tab.texts(css(".sides > div:last-child li"))
+      == ["Azurite", "Lead white", "Lead-tin yellow"]
     expect tab.has_text(css(".next-test"), "It wasn't testable for sam (XRF).")
     expect tab.texts(css(".runners-up li > *")) == ["Hg", "1 of 5", "Sn", "1 of 5", "As", "1 of 5"]
 

@@ -5,7 +5,7 @@ import ../../share/reasoning { Report }
 import ../../share/instruments { Instrument }
 import ../../src/findings { Batch }
 import ./flags { witnesses }
-import ./paint { Swatch, Symbol }
+import ./paint { PigmentLabel, Symbol }
 
 pub view NextTest(reports: List<Report>, candidates: List<Pigment>, batches: List<Batch>) {
   live possible = reasoning.remaining(reports, candidates)
@@ -87,12 +87,8 @@ view Suggestion(
 view Side(label: Text, pigments: List<Pigment>) {
   <div>
     <small class="muted">{label}</small>
-    <div class="daubs">
-      for pigment in pigments {
-        <span role="img" aria-label={pigment.name} data-tip={pigment.name}>
-          <Swatch color={pigment.color}/>
-        </span>
-      }
-    </div>
+    <ul class="daubs" aria-label={label}>
+      for pigment in pigments { <li><PigmentLabel pigment={pigment}/></li> }
+    </ul>
   </div>
 }
