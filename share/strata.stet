@@ -1,0 +1,181 @@
+// Which of a spot's findings bear on each of its layers, and on the whole spot. reasoning.stet goes
+// on from those, and knows nothing of layers. A layer goes by its number, and none stands for the
+// whole spot.
+import ./elements { Element, elements_where }
+import ./pigment { Pigment }
+import ./reasoning { Outcome, Report, Verdict, verdict }
+
+// A report, with the layer that it's of.
+pub data Observation { layer: Int?, element: Element, outcome: Outcome }
+
+pub fn Observation.report(self) -> Report { Report { element: @element, outcome: @outcome } }
+
+pub fn observed_in(layer: Int?, reports: [Report]) -> List<Observation> {
+  reports.map(report => Observation { layer, element: report.element, outcome: report.outcome })
+}
+
+// ## The ticket's words, for the claims
+
+spec fn says(all: [Observation], layer: Int?, element: Element, outcome: Outcome) -> Bool {
+  all.has(Observation { layer, element, outcome })
+}
+
+pub spec fn opposes(absence: Observation, find: Observation) -> Bool {
+  absence.outcome is :absent
+    and find.outcome is :found
+    and absence.element == find.element
+    and (absence.layer is none or absence.layer == find.layer)
+}
+
+spec fn is_find(it: Observation, layer: Int?, element: Element) -> Bool {
+  it.outcome is :found and it.element == element and (layer is none or it.layer == layer)
+}
+
+spec fn has_find(all: [Observation], layer: Int?, element: Element) -> Bool {
+  any it in all { is_find(it, layer, element) }
+}
+
+spec fn has_unopposed_find(all: [Observation], layer: Int?, element: Element) -> Bool {
+  any it in all {
+    is_find(it, layer, element) and every other in all { not opposes(other, it) }
+  }
+}
+
+pub spec fn conclusion(all: [Observation], layer: Int?, element: Element) -> Verdict {
+  is_absent_throughout = not has_find(all, none, element) and says(all, none, element, :absent)
+  if has_find(all, layer, element) {
+    if has_unopposed_find(all, layer, element) { :found } else { :undecided }
+  } else if says(all, layer, element, :absent) or is_absent_throughout {
+    :absent
+  } else if says(all, layer, element, :not_testable) {
+    :not_testable
+  } else {
+    :untested
+  }
+}
+
+spec fn remains_in(all: [Observation], layer: Int?, pigment: Pigment) -> Bool {
+  every element in pigment.elements { conclusion(all, layer, element) is not :absent }
+}
+
+// ## One layer, or the whole spot
+
+// Returns the findings that the conclusions there rest on, which are those that a warning names.
+pub fn bearing_on(all: [Observation], layer: Int?) -> List<Observation> {
+  claim every it in result { all.has(it) }
+  claim every element: Element {
+    (any it in result { it.element == element and it.outcome is :found })
+        == has_find(all, layer, element)
+      and (any it in result { it.element == element and it.outcome is :absent })
+        == (conclusion(all, layer, element) is :absent | :undecided)
+      and (any it in result { it.element == element and it.outcome is :not_testable })
+        == says(all, layer, element, :not_testable)
+  }
+
+  said = Set.of(all)
+  finds = all.filter(it => it.outcome is :found)
+  found = Set.of(finds.map(it => it.element))
+  unopposed = Set.of(finds.filter(it => not is_opposed(said, it)).map(it => it.element))
+
+  all.filter(it => {
+    if it.layer == layer { return true }
+    match it.outcome {
+      :found => layer is none
+      :not_testable => false
+
+      // A layer's absence reaches the whole spot only as one side of a dispute.
+      :absent if layer is none =>
+        said.has(Observation { ..it, outcome: :found }) and not unopposed.has(it.element)
+      :absent => it.layer is none
+        and (said.has(Observation { ..it, layer, outcome: :found }) or not found.has(it.element))
+    }
+  })
+}
+
+fn is_opposed(said: Set<Observation>, find: Observation) -> Bool {
+  said.has(Observation { ..find, outcome: :absent })
+    or said.has(Observation { ..find, layer: none, outcome: :absent })
+}
+
+// Returns what the reasoning goes by there.
+pub fn reports_for(all: [Observation], layer: Int?) -> List<Report> {
+  claim every element: Element { verdict(result, element) == conclusion(all, layer, element) }
+  claim every element: Element {
+    result.has(Report { element, outcome: :not_testable })
+      == says(all, layer, element, :not_testable)
+  }
+
+  // A spot without layers concludes from just its findings, as it did before there were any.
+  claim if layer is none and every it in all { it.layer is none } {
+    result == all.map(it => it.report())
+  }
+
+  bearing_on(all, layer).map(it => it.report())
+}
+
+// Returns the elements that are in the spot, but that nobody has found in one of its layers.
+pub fn not_placed(all: [Observation]) -> List<Element> {
+  claim every element: Element {
+    result.has(element)
+      == (all.any(it => it.layer is not none)
+        and conclusion(all, none, element) is :found
+        and every it in all { it.layer is none or not is_find(it, none, element) })
+  }
+
+  in_layers = all.filter(it => it.layer is not none)
+  if in_layers.is_empty() { return [] }
+  whole = reports_for(all, none)
+  elements_where(element => {
+    verdict(whole, element) is :found
+      and not in_layers.any(it => it.element == element and it.outcome is :found)
+  })
+}
+
+// ## The harm that must never happen
+
+// `more` has one more finding, of an absence in a layer. Other layers conclude just what they did.
+// The whole spot loses no pigment, and no element that has an unopposed find outside that layer.
+pub proof fn absence_stays_in_its_layer(
+  all: [Observation],
+  more: [Observation],
+  absence: Observation,
+  element: Element,
+) {
+  require absence.outcome is :absent and absence.layer is not none
+  require every it: Observation { more.has(it) == (all.has(it) or it == absence) }
+  claim every other: Int {
+    absence.layer == other or conclusion(more, other, element) == conclusion(all, other, element)
+  }
+
+  claim (conclusion(more, none, element) is :absent) == (conclusion(all, none, element) is :absent)
+  claim every find in all {
+    if is_find(find, none, element)
+        and find.layer != absence.layer
+        and every other in all { not opposes(other, find) } {
+      conclusion(more, none, element) is :found
+    }
+  }
+}
+
+// `contents` is what's really there. What it has under none is in no layer that has been listed.
+spec fn holds(contents: [(Int?, Element)], layer: Int?, element: Element) -> Bool {
+  any (where_it_is, what) in contents {
+    what == element and (layer is none or where_it_is == layer)
+  }
+}
+
+pub proof fn true_findings_never_mislead(
+  all: [Observation],
+  contents: [(Int?, Element)],
+  layer: Int?,
+  pigment: Pigment,
+) {
+  require every it in all {
+    it.outcome is :not_testable or (it.outcome is :found) == holds(contents, it.layer, it.element)
+  }
+
+  claim every element: Element { conclusion(all, layer, element) is not :undecided }
+  claim if pigment.elements.all(element => holds(contents, layer, element)) {
+    remains_in(all, layer, pigment)
+  }
+}
