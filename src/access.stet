@@ -9,7 +9,7 @@ import ../share/lists
 import ../share/pigment { Pigment }
 import ../share/reasoning { Report }
 import ./roles { Role }
-import ./state { Correction, Finding, FindingKey, Library, Painting, Spot, State }
+import ./state { Correction, Finding, FindingKey, Layer, LayerKey, Library, Painting, Spot, State }
 
 pub fn is_member(rank: Int) -> Bool { rank >= Role.analyst.rank() }
 pub fn is_senior(rank: Int) -> Bool { rank >= Role.senior.rank() }
@@ -183,6 +183,36 @@ pub fn spot_to_correct(db: State, viewer: Viewer, painting_id: Str, number: Int)
 // Returns a spot's corrections, oldest first.
 pub fn corrections(db: State, _viewer: Viewer, painting_id: Str, number: Int) -> List<Correction> {
   db.corrections.all().under((painting_id, number)).values()
+}
+
+// ## Layers
+
+// Returns the layers that haven't been removed, from the surface down, each with its number.
+pub fn layers(db: State, _viewer: Viewer, painting_id: Str, number: Int) -> List<(Int, Layer)> {
+  claim is_permutation(result, db.layers_at(painting_id, number))
+  claim every i in 1..result.size { result[i - 1].1.depth <= result[i].1.depth }
+
+  db.layers_at(painting_id, number).sorted_by(((_, saved)) => saved.depth)
+}
+
+pub fn layer(db: State, viewer: Viewer, key: LayerKey) -> Layer {
+  _ = spot(db, viewer, key.0, key.1)
+  saved = db.layers.get(key) else fail calls.not_found("There's no such layer.")
+  if saved.is_removed { fail calls.not_found("The layer “{saved.name}” has been removed.") }
+  saved
+}
+
+pub fn may_change_layer(viewer: Viewer, saved: Layer) -> Bool {
+  viewer.is_senior or saved.marker_id == viewer.id
+}
+
+pub fn layer_to_change(db: State, viewer: Viewer, key: LayerKey) -> Layer {
+  saved = layer(db, viewer, key)
+  if not may_change_layer(viewer, saved) {
+    fail calls.forbidden("Only whoever added this layer, or a senior scientist, can change it.")
+  }
+
+  saved
 }
 
 // ## Findings

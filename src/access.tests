@@ -7,6 +7,7 @@ import ../share/pigment { PigmentName }
 import ../share/reasoning { pigment_of, reports_of }
 import ./account { joined, signed_in }
 import ./findings { reporting }
+import ./layers { add_layer }
 import ./main { play }
 import ./paintings { add_painting }
 import ./people { analyst, invited, senior }
@@ -96,6 +97,10 @@ fn set_up_users(name: Str) -> Customer {
   newest = copy ann.send(Server.findings.list(painting_id, 1))[0]
   ann.send(Server.findings.withdraw(painting_id, 1, [newest.id]))
   _ = ann.send(Server.spots.correct(painting_id, 1, Edit.of(middle("Sky"), middle("Cloud"))))
+  paint = add_layer(ann, painting_id, "Paint")
+  ground = add_layer(ann, painting_id, "Ground", under: paint)
+  _ = ann.send(Server.layers.rename(painting_id, 1, ground, Edit.of("Ground", "Size")))
+  ann.send(Server.layers.remove(painting_id, 1, ground, Seen.of("Size")))
   _ = mark_spot(ann, painting_id)
   spare = mark_spot(ann, painting_id)
   _ = ann.send(Server.spots.correct(painting_id, spare, Edit.of(middle("Sky"), middle("Sea"))))

@@ -6,6 +6,7 @@ import ./account
 import ./account_mail
 import ./example
 import ./findings
+import ./layers
 import ./paintings
 import ./people
 import ./photos
@@ -28,6 +29,7 @@ pub fn add(edit router: backend.Router) {
   account.add_routes(edit router)
   example.add_routes(edit router)
   findings.add_routes(edit router)
+  layers.add_routes(edit router)
   paintings.add_routes(edit router)
   people.add_routes(edit router)
   photos.add_routes(edit router)

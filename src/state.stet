@@ -78,6 +78,26 @@ pub data Correction {
   corrected_at: Moment,
 }
 
+pub const most_layers = 20
+
+pub type LayerName = Text
+  where not it.is_blank() and it.char_count() <= 100, "Enter a name of up to 100 characters."
+
+// The painting's id, the spot's number and the layer's. That's given in turn, and says nothing of
+// its depth.
+pub type LayerKey = (Text, Int, Int)
+
+// A removed layer keeps its row, so that its number is never given to another.
+pub data Layer {
+  name: LayerName,
+  marker_id: Text,
+
+  // Layers are listed in this order, from the surface down. It's the depth of the layer that this
+  // was put under, and then minus its own number, so that it precedes those put there earlier.
+  depth: List<Int>,
+  is_removed: Bool = false,
+}
+
 pub type Note = Text where it.char_count() <= 500, "Keep the note to 500 characters."
 
 pub data Finding {
@@ -103,6 +123,7 @@ pub type State {
 
   // By painting, spot and turn, from 1. Only a spot that has findings gets any.
   pub corrections: store.Table<(Text, Int, Int), Correction> = store.Table(),
+  pub layers: store.Table<LayerKey, Layer> = store.Table(),
 
   // An unpublished finding can question a painting's authenticity, so these are private. Each
   // row's owner is the analyst who reported it.
@@ -124,6 +145,28 @@ pub fn State.pigments_named(self, name: Str) -> List<(Text, Pigment)> {
 pub fn State.accounts_named(self, name: Str) -> List<(Text, UserName)> {
   wanted = reading_key(name)
   @names.all().to_list().filter(((_, saved)) => reading_key(saved) == wanted)
+}
+
+// Returns a spot's layers that haven't been removed, each with its number, as they were added.
+pub fn State.layers_at(self, painting_id: Str, number: Int) -> List<(Int, Layer)> {
+  claim every (layer, saved) in result {
+    @layers.row((painting_id, number, layer)) == saved and not saved.is_removed
+  }
+
+  claim every layer: Int {
+    if @layers.row((painting_id, number, layer))?.is_removed == false {
+      any listed in result { listed.0 == layer }
+    }
+  }
+
+  rows = @layers.all().under((painting_id, number)).to_list()
+  rows.map(((key, saved)) => (key.2, saved)).filter(((_, saved)) => not saved.is_removed)
+}
+
+// Returns those of them whose names read like this one.
+pub fn State.layers_named(self, painting_id: Str, number: Int, name: Str) -> List<(Int, Layer)> {
+  wanted = reading_key(name)
+  @layers_at(painting_id, number).filter(((_, saved)) => reading_key(saved.name) == wanted)
 }
 
 fn State.is_archived(self, painting_id: Str) -> Bool {
@@ -171,6 +214,7 @@ pub State is saved_state.Stored {
       frozen_libraries,
       spots,
       corrections,
+      layers,
       findings,
       withdrawals,
     } = after
@@ -246,6 +290,7 @@ pub State is saved_state.Stored {
     tx.guard_rule("no pigment is given a name that reads like another's", no_twins)
 
     by_member = spots.all_changes(before.spots, (_, _, _) => is_member)
+      and layers.all_changes(before.layers, (_, _, _) => is_member)
       and findings.all_changes(before.findings, (_, _, _) => is_member)
       and withdrawals.all_changes(before.withdrawals, (_, _, _) => is_member)
     kept_by_member = tx.keeps_rule("nobody outside the lab changes its work", by_member)
@@ -289,6 +334,33 @@ pub State is saved_state.Stored {
     kept_numbers = tx.keeps_rule("a spot's number is never used again", numbers_last)
     proved require kept_numbers
 
+    by_adder = layers.all_old_rows(before.layers, it => it.marker_id == tx.user_id or is_senior)
+      and layers.all_new_values(before.layers, it => it.marker_id, id => id == tx.user_id)
+    kept_by_adder =
+      tx.keeps_rule("only whoever added it or a senior scientist changes a layer", by_adder)
+    proved require kept_by_adder
+
+    in_place = layers.all_changes(before.layers, (_, old_layer, new_layer) => {
+      was = old_layer else return true
+      not was.is_removed and new_layer?.depth == was.depth
+    })
+
+    kept_in_place = tx.keeps_rule("a layer isn't reordered, or its number used again", in_place)
+    proved require kept_in_place
+
+    are_told_apart = layers.all_changes(before.layers, ((id, number, _), _, new_layer) => {
+      now = new_layer else return true
+      now.is_removed or after.layers_named(id, number, now.name).size == 1
+    })
+
+    tx.guard_rule("no layer's name reads like another's at its spot", are_told_apart)
+
+    are_few = layers.all_changes(before.layers, ((id, number, _), _, _) => {
+      after.layers_at(id, number).size <= most_layers
+    })
+
+    tx.guard_rule("a spot has at most 20 layers", are_few)
+
     in_own_name = findings.all_new_values(before.findings, row => row.owner, id => id == tx.user_id)
     kept_own_name = tx.keeps_rule("nobody reports a finding in someone else's name", in_own_name)
     proved require kept_own_name
@@ -308,7 +380,7 @@ pub State is saved_state.Stored {
 
   // These are proved too, and a release tests them on the rows that it starts with.
   fn invariants(before: State, after: State, edit checks: saved_state.Checks) {
-    State { paintings, spots, findings, .. } = after
+    State { paintings, spots, layers, findings, .. } = after
 
     on_a_painting = spots.all_changes(
       before.spots,
@@ -316,6 +388,13 @@ pub State is saved_state.Stored {
     ) and paintings.all_changes(before.paintings, (_, _, painting) => painting is not none)
     kept_on_a_painting = checks.keeps_rule("every spot is on a painting", on_a_painting)
     proved require kept_on_a_painting
+
+    of_a_spot = layers.all_changes(
+      before.layers,
+      ((id, number, _), _, _) => spots.has((id, number)),
+    ) and spots.all_changes(before.spots, (_, _, spot) => spot is not none)
+    kept_of_a_spot = checks.keeps_rule("every layer is at a spot", of_a_spot)
+    proved require kept_of_a_spot
 
     at_a_spot = findings.all_changes(before.findings, ((id, number, _), _, _) => {
       spots.get((id, number))?.is_removed == false

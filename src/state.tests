@@ -4,7 +4,7 @@ import server/attachments
 import ./pigments { details_of }
 
 // Ann has marked three spots. She has two findings at the first, which she has moved, and has
-// removed the third.
+// removed the third. She has given the first three layers, and removed the third of those.
 fn sample_state() -> State {
   var sample = State {}
   sample.names.insert("ann", "Ann")
@@ -14,6 +14,7 @@ fn sample_state() -> State {
   sample.frozen_libraries.insert("finished", [])
   for number in 1..=3 {
     sample.spots.insert(("lemons", number), spot_by("ann", is_removed: number == 3))
+    sample.layers.insert(("lemons", 1, number), layer_by("ann", number, is_removed: number == 3))
   }
 
   sample.corrections.insert(("lemons", 1, 1), correction_by("ann", 500))
@@ -37,6 +38,11 @@ fn finding_by(
 
 fn spot_by(marker_id: Str, is_removed: Bool = false) -> Spot {
   Spot { description: "Sky", across: 0, down: 0, marker_id, is_removed }
+}
+
+fn layer_by(marker_id: Str, number: Int, is_removed: Bool = false) -> Layer {
+  name = LayerName.of("Layer {number}") else never
+  Layer { name, marker_id, depth: [-number], is_removed }
 }
 
 fn correction_by(corrector_id: Str, across: Thousandths) -> Correction {
@@ -214,6 +220,44 @@ test "only a senior scientist changes a spot under a colleague's findings" {
 test "a spot's number is never used again" {
   expect not is_allowed("ann", :admin, db => db.spots.remove(("lemons", each(2, 3))))
   expect not is_allowed("ann", :admin, db => db.spots.put(("lemons", 3), spot_by("ann")))
+}
+
+test "a layer is added in a member's own name, at a spot" {
+  key = ("lemons", 1, 4)
+  expect is_allowed("bo", :analyst, db => db.layers.put(key, layer_by("bo", 4)))
+  expect not is_allowed("bo", :newcomer, db => db.layers.put(key, layer_by("bo", 4)))
+  expect not is_allowed("bo", :admin, db => db.layers.put(key, layer_by("ann", 4)))
+  expect not is_allowed("bo", :analyst, db => db.layers.put(("lemons", 9, 1), layer_by("bo", 1)))
+}
+
+test "only whoever added it or a senior scientist changes a layer" {
+  key = ("lemons", 1, 2)
+  removed = layer_by("ann", 2, is_removed: true)
+  expect is_allowed("ann", :analyst, db => db.layers.put(key, removed))
+  expect is_allowed("sam", :senior, db => db.layers.put(key, removed))
+  expect not is_allowed("bo", :analyst, db => db.layers.put(key, removed))
+}
+
+test "a layer isn't reordered, or its number used again" {
+  sunk = Layer { ..layer_by("ann", 2), depth: [0] }
+  expect not is_allowed("ann", :admin, db => db.layers.put(("lemons", 1, 2), sunk))
+  expect not is_allowed("ann", :admin, db => db.layers.put(("lemons", 1, 3), layer_by("ann", 3)))
+  expect not is_allowed("ann", :admin, db => db.layers.remove(("lemons", 1, each(2, 3))))
+}
+
+test "no layer's name reads like another's at its spot" {
+  twin = Layer { ..layer_by("ann", 4), name: " LAYER  1" }
+  expect not is_allowed("ann", :admin, db => db.layers.put(("lemons", 1, 4), twin))
+  expect is_allowed("ann", :analyst, db => db.layers.put(("lemons", 2, 1), twin))
+}
+
+test "a spot has at most 20 layers" {
+  count = each(20, 21)
+  expect (count == 20) == is_allowed("ann", :admin, db => {
+    for number in 1..=count {
+      db.layers.put(("lemons", 2, number), layer_by("ann", number))
+    }
+  })
 }
 
 test "a finding is reported by a member, in their own name" {

@@ -7,7 +7,7 @@ import ./findings
 import ./paintings { Label }
 import ./roles { Role }
 import ./spots
-import ./state { State }
+import ./state { LayerName, State }
 
 pub data Painting { key id: Text, label: Label, photo_id: Text?, is_archived: Bool }
 
@@ -15,8 +15,16 @@ fn Painting.new(id: Str, saved: state.Painting) -> Painting {
   Painting { id, label: Label(saved), photo_id: saved.photo?.id, is_archived: saved.is_archived }
 }
 
-// `reports` has only the findings that stand.
-pub data Spot { key number: Int, details: spots.Details, reports: List<Report>, may_change: Bool }
+pub data Layer { key number: Int, name: LayerName, may_change: Bool }
+
+// `layers` goes from the surface down. `reports` has only the findings that stand.
+pub data Spot {
+  key number: Int,
+  details: spots.Details,
+  layers: List<Layer>,
+  reports: List<Report>,
+  may_change: Bool,
+}
 
 pub data Study {
   painting: Painting,
@@ -136,6 +144,11 @@ pub fn study(db: State, viewer: access.Viewer, painting_id: Str) -> Study {
     spots: access.spots(db, viewer, painting_id).map(((number, saved)) => Spot {
       number,
       details: spots.Details(saved),
+      layers: access.layers(db, viewer, painting_id, number).map(((layer, row)) => Layer {
+        number: layer,
+        name: row.name,
+        may_change: access.may_change_layer(viewer, row),
+      }),
       reports: findings.standing_reports(access.entries(db, viewer, painting_id, number)),
       may_change: access.may_correct(db, viewer, (painting_id, number), saved),
     }),

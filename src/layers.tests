@@ -1,0 +1,136 @@
+import server/scenarios { TestClient, anonymous }
+import ./account { joined, signed_in }
+import ./findings { painting_with_spot }
+import ./main { play }
+import ./paintings { add_painting }
+import ./people { analyst, senior }
+import ./pigments { add_pigment }
+import ./races { Lags, at_once }
+import ./spots { mark_spot }
+import ./studies
+
+with scenarios
+
+// Adds it at spot 1.
+pub fn add_layer(client: TestClient, id: Str, name: Str, under: Int? = none) -> Int {
+  client.send(Server.layers.add(id, 1, NewLayer { name: LayerName.of(name) else never, under }))
+}
+
+pub fn layer_names(client: TestClient, id: Str) -> List<Text> {
+  client.send(Server.studies.one(id)).spots[0].layers.map(layer => Text(layer.name))
+}
+
+pub data Lab { sam: TestClient, ann: TestClient, bo: TestClient, id: Text }
+
+pub const paint = 1
+pub const ground = 2
+
+// Where the ticket's cases start. Ann has marked spot 1, and given it Paint over Ground.
+pub fn layered_lab() -> Lab {
+  (sam, ann, bo) = (senior("Sam"), analyst("Ann"), analyst("Bo"))
+  _ = add_pigment(sam, "Lead white", [:lead])
+  _ = add_pigment(sam, "Chalk", [:calcium])
+  _ = add_pigment(sam, "Gypsum", [:calcium, :sulfur])
+  _ = add_pigment(sam, "Azurite", [:copper])
+  _ = add_pigment(sam, "Vermilion", [:mercury, :sulfur])
+  id = add_painting(sam, "Lemons")
+  _ = mark_spot(ann, id)
+  expect add_layer(ann, id, "Paint") == paint
+    and add_layer(ann, id, "Ground", under: paint) == ground
+  Lab { sam, ann, bo, id }
+}
+
+test "anyone inserts a layer, which only they or a senior scientist can change" {
+  play(() => {
+    Lab { sam, ann, bo, id } = layered_lab()
+    added = add_layer(bo, id, "Underpaint", under: paint)
+    expect layer_names(ann, id) == ["Paint", "Underpaint", "Ground"]
+    offers = ann.send(Server.studies.one(id)).spots[0].layers.map(layer => layer.may_change)
+    expect offers == [true, false, true]
+
+    renaming = Server.layers.rename(id, 1, added, Edit.of("Underpaint", "Undercoat"))
+    removal = Server.layers.remove(id, 1, added, Seen.of("Underpaint"))
+    expect ann.send(renaming) fails e and e.kind is :forbidden
+    expect ann.send(removal) fails e and e.kind is :forbidden
+    _ = bo.send(renaming)
+    expect sam.send(removal) fails e and e.code == "changed_elsewhere"
+    sam.send(Server.layers.remove(id, 1, added, Seen.of("Undercoat")))
+    expect layer_names(ann, id) == ["Paint", "Ground"]
+    expect add_layer(bo, id, "Size", under: added) fails e
+      and e.message == "The layer “Undercoat” has been removed."
+    expect add_layer(bo, id, "Undercoat") == 4
+  })
+}
+
+test "a layer's name isn't blank, and doesn't read like another's at that spot" {
+  expect LayerName.of(" \u{a0}") is none and LayerName.of("é".repeat(101)) is none
+  play(() => {
+    Lab { ann, bo, id, .. } = layered_lab()
+    for name in [" paint ", "Pa\u{ad}int", "\u{ad}"] {
+      expect add_layer(bo, id, name) fails e and e.kind is :invalid
+    }
+
+    expect ann.send(Server.layers.rename(id, 1, ground, Edit.of("Ground", "PAINT"))) fails e
+      and e.message == "This spot already has a layer named “Paint”."
+    _ = ann.send(Server.layers.rename(id, 1, paint, Edit.of("Paint", "PAINT")))
+    _ = add_layer(bo, id, "é".repeat(100))
+    _ = bo.send(Server.layers.add(id, mark_spot(bo, id), NewLayer { name: "Ground", under: none }))
+  })
+}
+
+test "of three who add the 20th layer at once, just one succeeds" (lags: Lags) {
+  set_time_limit(3m)
+  play(() => {
+    admin = signed_in("admin")
+    id = painting_with_spot(admin)
+    for i in 1..=20 { _ = add_layer(admin, id, "Coat {i}") }
+    admin.send(Server.layers.remove(id, 1, 1, Seen.of("Coat 1")))
+    replies = at_once(3, lags, i => {
+      name = LayerName.of("Glaze {i}") else never
+      admin.post_call(Server.layers.add(id, 1, NewLayer { name, under: none }))
+    })
+
+    expect replies.count(reply => reply.status() == 200) == 1
+    expect replies.count(reply => reply.contains("A spot can have at most 20 layers.")) == 2
+    expect layer_names(admin, id).size == 20
+  })
+}
+
+// Each goes by a position in the stack as it stands.
+type Step = insert(u8) | remove(u8)
+type Steps = List<Step> where it.size <= 12
+
+test "the stack is as a plain list would be, after any insertions and removals" (steps: Steps) {
+  set_time_limit(3m)
+  play(() => {
+    admin = signed_in("admin")
+    id = painting_with_spot(admin)
+    var stack = List<(Int, LayerName)>()
+    for turn, step in steps {
+      match step {
+        :insert(drawn) => {
+          (at, name) = (Int(drawn) % (stack.size + 1), LayerName.of("Coat {turn}") else never)
+          under: Int? = if at == 0 { none } else { stack[at - 1].0 }
+          stack.insert(at, (add_layer(admin, id, name, under: under), name))
+        }
+        :remove(_) if stack.is_empty() => continue
+        :remove(drawn) => {
+          (layer, name) = stack.remove(Int(drawn) % stack.size)
+          admin.send(Server.layers.remove(id, 1, layer, Seen.of(name)))
+        }
+      }
+    }
+
+    expect layer_names(admin, id) == stack.map(((_, name)) => Text(name))
+  })
+}
+
+test "nobody outside the lab can read a layer, or add one" {
+  play(() => {
+    id = layered_lab().id
+    for outsider in [anonymous(), joined("nell")] {
+      expect layer_names(outsider, id) fails e and e.kind is :signed_out | :forbidden
+      expect add_layer(outsider, id, "Paint") fails e and e.kind is :signed_out | :forbidden
+    }
+  })
+}
