@@ -1,7 +1,8 @@
 // A spot in a word: where one pigment stands there, and what most needs someone's attention.
 import ./elements { Element }
 import ./pigment { Pigment }
-import ./reasoning { Report, has_no_rival, is_disputed, is_surely_found, is_unexplained, remains }
+import ./reasoning { Report, has_no_rival, is_surely_found, remains }
+import ./strata { Observation, is_undecided_somewhere, is_unexplained_somewhere }
 
 pub table Standing | title: Str {
   alone            | "Alone explains a finding"
@@ -35,14 +36,14 @@ pub fn standing_of(reports: [Report], candidates: [Pigment], pigment: Pigment) -
 // This gives a spot's pin its color.
 pub type Concern = unexplained | undecided | no_findings | nothing
 
-pub fn concern(reports: [Report], candidates: [Pigment]) -> Concern {
-  spec has_unexplained = any element: Element { is_unexplained(reports, candidates, element) }
-  spec has_dispute = any element: Element { is_disputed(reports, element) }
+pub fn concern(all: [Observation], candidates: [Pigment]) -> Concern {
+  spec has_unexplained = any element: Element { is_unexplained_somewhere(all, candidates, element) }
+  spec has_dispute = any element: Element { is_undecided_somewhere(all, element) }
   claim (result is :unexplained) == has_unexplained
   claim (result is :undecided) == (has_dispute and not has_unexplained)
-  claim (result is :no_findings) == reports.is_empty()
+  claim (result is :no_findings) == all.is_empty()
 
-  if not reasoning.unexplained(reports, candidates).is_empty() { return :unexplained }
-  if not reasoning.elements_with(reports, :undecided).is_empty() { return :undecided }
-  if reports.is_empty() { :no_findings } else { :nothing }
+  if not strata.unexplained(all, candidates).is_empty() { return :unexplained }
+  if not strata.undecided(all).is_empty() { return :undecided }
+  if all.is_empty() { :no_findings } else { :nothing }
 }

@@ -1,4 +1,5 @@
 import ./reasoning { palette, reports_of }
+import ./strata { observed_in }
 
 fn standings(reports: [Report]) -> List<Standing> {
   palette().map(pigment => standing_of(reports, palette(), pigment))
@@ -14,8 +15,16 @@ test "an undecided element neither helps nor harms a pigment" {
 }
 
 test "an unexplained element matters more than an undecided one" {
-  expect concern(reports_of(found: [:zinc, :tin], absent: [:tin]), palette()) is :unexplained
-  expect concern(reports_of(found: [:zinc], absent: [:zinc]), palette()) is :undecided
-  expect concern(reports_of(not_testable: [:zinc]), palette()) is :nothing
+  expect concern(observed_in(none, reports_of(found: [:zinc, :tin], absent: [:tin])), palette())
+    is :unexplained
+  expect concern(observed_in(none, reports_of(found: [:zinc], absent: [:zinc])), palette())
+    is :undecided
+  expect concern(observed_in(none, reports_of(not_testable: [:zinc])), palette()) is :nothing
   expect concern([], palette()) is :no_findings
+}
+
+test "a pin takes in every layer, even one whose findings don't reach the whole spot" {
+  mercury = observed_in(1, reports_of(found: [:mercury], absent: [:sulfur]))
+  expect concern(mercury, palette()) is :unexplained
+  expect concern(observed_in(1, reports_of(absent: [:lead])), palette()) is :nothing
 }

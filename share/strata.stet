@@ -131,6 +131,71 @@ pub fn not_placed(all: [Observation]) -> List<Element> {
   })
 }
 
+// ## All of a spot's layers at once
+
+pub spec fn is_undecided_somewhere(all: [Observation], element: Element) -> Bool {
+  any layer: Int? { conclusion(all, layer, element) is :undecided }
+}
+
+spec fn is_unexplained_in(
+  all: [Observation],
+  layer: Int?,
+  candidates: [Pigment],
+  element: Element,
+) -> Bool {
+  conclusion(all, layer, element) is :found and every pigment in candidates {
+    not pigment.elements.has(element) or not remains_in(all, layer, pigment)
+  }
+}
+
+pub spec fn is_unexplained_somewhere(
+  all: [Observation],
+  candidates: [Pigment],
+  element: Element,
+) -> Bool {
+  any layer: Int? { is_unexplained_in(all, layer, candidates, element) }
+}
+
+pub spec fn count_undecided(all: [Observation]) -> Int {
+  Element.all.count(element => is_undecided_somewhere(all, element))
+}
+
+pub spec fn count_unexplained(all: [Observation], candidates: [Pigment]) -> Int {
+  Element.all.count(element => is_unexplained_somewhere(all, candidates, element))
+}
+
+// A find that's opposed leaves its element undecided where it was reported, and nothing else does.
+pub fn undecided(all: [Observation]) -> List<Element> {
+  claim every element: Element { result.has(element) == is_undecided_somewhere(all, element) }
+  claim result.all_distinct(element => element) and result.size == count_undecided(all)
+
+  said = Set.of(all)
+  opposed = all.filter(it => it.outcome is :found and is_opposed(said, it)).map(it => it.element)
+  elements_where(element => opposed.has(element))
+}
+
+pub fn unexplained(all: [Observation], candidates: [Pigment]) -> List<Element> {
+  claim every element: Element {
+    result.has(element) == is_unexplained_somewhere(all, candidates, element)
+  }
+
+  claim result.all_distinct(element => element)
+  claim result.size == count_unexplained(all, candidates)
+
+  var layers = Set.of(all.map(it => it.layer))
+  layers.add(none)
+  flagged = layers.into_list().flat_map(layer => unexplained_in(all, layer, candidates))
+  elements_where(element => flagged.has(element))
+}
+
+fn unexplained_in(all: [Observation], layer: Int?, candidates: [Pigment]) -> List<Element> {
+  claim every element: Element {
+    result.has(element) == is_unexplained_in(all, layer, candidates, element)
+  }
+
+  reasoning.unexplained(reports_for(all, layer), candidates)
+}
+
 // ## The harm that must never happen
 
 // `more` has one more finding, of an absence in a layer. Other layers conclude just what they did.

@@ -8,6 +8,7 @@ import server/private_rows { Private }
 import ../share/lists
 import ../share/pigment { Pigment }
 import ../share/reasoning { Report }
+import ../share/strata { Observation }
 import ./roles { Role }
 import ./state { Correction, Finding, FindingKey, Layer, LayerKey, Library, Painting, Spot, State }
 
@@ -222,6 +223,10 @@ pub data Entry { id: Text, analyst_id: Text, finding: Finding, withdrawn_at: Mom
 
 pub fn Entry.report(self) -> Report {
   Report { element: @finding.element, outcome: @finding.outcome }
+}
+
+pub fn Entry.observation(self) -> Observation {
+  Observation { layer: @finding.layer, element: @finding.element, outcome: @finding.outcome }
 }
 
 pub spec fn saved_entry(db: State, key: FindingKey) -> Entry? {

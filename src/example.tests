@@ -12,7 +12,7 @@ test "the first senior scientist can load an example to look around in" with sce
     expect tab.title() == "Still Life with Lemons and a Jug"
 
     id = copy sam.send(Server.studies.list(false))[0].painting.id
-    expect sam.send(Server.studies.one(id)).spots.map(spot => spot.reports.size)
+    expect sam.send(Server.studies.one(id)).spots.map(spot => spot.observations.size)
       == [14, 19, 15, 5, 11, 0]
     expect sam.send(Server.studies.one(id)).set_aside.size == 10
     expect sam.send(Server.pigments.list()).size == 29 and sam.get("/photos/{id}").status() == 200

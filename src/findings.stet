@@ -6,13 +6,14 @@ import server/private_rows { Private }
 import ../share/elements { Element }
 import ../share/instruments { Instrument }
 import ../share/reasoning { Outcome, Report }
+import ../share/strata { Observation }
 import ./access { Entry }
 import ./account
 import ./roles { Role }
 import ./state { FindingKey, Note, State }
 
-// What one analyst learned from one instrument.
-pub data Measurement { instrument: Instrument, reports: Reports, note: Note }
+// What one analyst learned from one instrument, of one layer or else of the whole spot.
+pub data Measurement { instrument: Instrument, reports: Reports, note: Note, layer: Int? = none }
 
 pub type Reports = List<Report>
   where not it.is_empty() and Set.of(it.map(report => report.element)).size == it.size,
@@ -25,6 +26,7 @@ pub data Batch {
   key id: Text,
   analyst: Text,
   instrument: Instrument,
+  layer: Int?,
   note: Text,
   reported_at: Moment,
   is_own: Bool,
@@ -36,16 +38,17 @@ export query list(user: User, db: State, painting_id: Text, number: Int) -> List
   viewer = access.viewer(user)
   _ = access.spot(db, viewer, painting_id, number)
 
-  var batches = Map<(Text, Moment, Instrument, Text), Batch>()
+  var batches = Map<(Text, Moment, Instrument, Int?, Text), Batch>()
   for entry in access.entries(db, viewer, painting_id, number) {
     Entry { id, analyst_id, finding, withdrawn_at } = entry
-    state.Finding { element, outcome, instrument, note, reported_at } = finding
+    state.Finding { element, outcome, instrument, note, reported_at, layer } = finding
     analyst = account.name_of(db, analyst_id)
     is_own = viewer.may_withdraw(analyst_id)
-    edit batch = batches.get_or_insert((analyst_id, reported_at, instrument, note), Batch {
+    edit batch = batches.get_or_insert((analyst_id, reported_at, instrument, layer, note), Batch {
       id,
       analyst,
       instrument,
+      layer,
       note,
       reported_at,
       is_own,
@@ -58,15 +61,15 @@ export query list(user: User, db: State, painting_id: Text, number: Int) -> List
 }
 
 // Returns what the reasoning goes by, which leaves out whatever has been withdrawn.
-pub fn standing_reports(entries: [Entry]) -> List<Report> {
-  claim every report: Report {
-    result.has(report)
-      == any entry in entries { entry.withdrawn_at is none and entry.report() == report }
+pub fn standing_observations(entries: [Entry]) -> List<Observation> {
+  claim every said: Observation {
+    result.has(said)
+      == any entry in entries { entry.withdrawn_at is none and entry.observation() == said }
   }
 
   claim result.size == entries.count(entry => entry.withdrawn_at is none)
 
-  entries.filter(entry => entry.withdrawn_at is none).map(entry => entry.report())
+  entries.filter(entry => entry.withdrawn_at is none).map(entry => entry.observation())
 }
 
 export mutation report(
@@ -80,6 +83,7 @@ export mutation report(
   claim succeeds
     == (user.role >= Role.analyst.rank()
       and (old db).spots.row((painting_id, number))?.is_removed == false
+      and is_there(old db, painting_id, number, measurement.layer)
       and is_new(old db, painting_id, number, old tx.user_id, measurement))
   claim db.has_no_new_repeats(old db)
   claim identical(db.withdrawals, (old db).withdrawals)
@@ -90,9 +94,13 @@ export mutation report(
 
   viewer = access.viewer(user)
   _ = access.spot(db, viewer, painting_id, number)
+  if measurement.layer is some(chosen) {
+    _ = access.layer(db, viewer, (painting_id, number, chosen))
+  }
+
   check_is_new(access.entries(db, viewer, painting_id, number), tx.user_id, measurement)
 
-  Measurement { instrument, reports, note } = measurement
+  Measurement { instrument, reports, note, layer } = measurement
   prove reports.all_distinct(it => it.element)
   for done, each_report in reports {
     invariant db.has_no_new_repeats(old db)
@@ -103,7 +111,8 @@ export mutation report(
     invariant every id: Text {
       if db.statement((painting_id, number, id)) is some(said)
           and said.analyst_id == tx.user_id
-          and said.instrument == instrument {
+          and said.instrument == instrument
+          and said.layer == layer {
         every i in done..reports.size {
           reports[i].element != said.element or reports[i].outcome != said.outcome
         }
@@ -111,7 +120,7 @@ export mutation report(
     }
 
     Report { element, outcome } = each_report
-    finding = state.Finding { element, outcome, instrument, note, reported_at: tx.now }
+    finding = state.Finding { element, outcome, instrument, note, reported_at: tx.now, layer }
     key = (painting_id, number, tx.new_id())
     db.findings.insert(key, Private(tx.user_id, finding))
     prove (old db).findings.row(key) is none and records(db, key, measurement, each_report)
@@ -124,6 +133,7 @@ fn check_is_new(entries: [Entry], analyst_id: Str, measurement: Measurement) {
     entry.analyst_id != analyst_id
       or entry.withdrawn_at is not none
       or entry.finding.instrument != measurement.instrument
+      or entry.finding.layer != measurement.layer
       or not measurement.reports.has(entry.report())
   }
 
@@ -131,6 +141,7 @@ fn check_is_new(entries: [Entry], analyst_id: Str, measurement: Measurement) {
     if entry.analyst_id == analyst_id
         and entry.withdrawn_at is none
         and entry.finding.instrument == measurement.instrument
+        and entry.finding.layer == measurement.layer
         and measurement.reports.has(entry.report()) {
       element = entry.finding.element.name
       fail calls.invalid("You've already reported that result for {element} from this instrument.")
@@ -171,6 +182,11 @@ export mutation withdraw(
 
 // ## For the claims
 
+spec fn is_there(db: State, painting_id: Text, number: Int, layer: Int?) -> Bool {
+  chosen = layer else return true
+  db.layers.row((painting_id, number, chosen))?.is_removed == false
+}
+
 spec fn is_new(
   db: State,
   painting_id: Text,
@@ -181,19 +197,22 @@ spec fn is_new(
   every id: Text {
     if db.statement((painting_id, number, id)) is some(said)
         and said.analyst_id == analyst_id
-        and said.instrument == measurement.instrument {
+        and said.instrument == measurement.instrument
+        and said.layer == measurement.layer {
       not measurement.reports.has(Report { element: said.element, outcome: said.outcome })
     }
   }
 }
 
-// Whether each finding that has changed is a new one, by this analyst, at a spot that's there.
+// Whether each finding that has changed is a new one, by this analyst, at a spot and in a layer
+// that are there.
 pub spec fn only_adds_own(db: State, earlier: State, analyst_id: Text) -> Bool {
   every key: FindingKey {
     identical(db.findings.row(key), earlier.findings.row(key))
       or (earlier.findings.row(key) is none
         and db.findings.row(key)?.owner == analyst_id
-        and db.spots.row((key.0, key.1))?.is_removed == false)
+        and db.spots.row((key.0, key.1))?.is_removed == false
+        and is_there(db, key.0, key.1, access.saved_entry(db, key)?.finding.layer))
   }
 }
 
@@ -220,9 +239,10 @@ spec fn adds_just(
 
 spec fn records(db: State, key: FindingKey, measurement: Measurement, asked: Report) -> Bool {
   entry = access.saved_entry(db, key) else return false
-  state.Finding { element, outcome, instrument, note, .. } = entry.finding
+  state.Finding { element, outcome, instrument, note, layer, .. } = entry.finding
   element == asked.element
     and outcome == asked.outcome
     and instrument == measurement.instrument
     and note == measurement.note
+    and layer == measurement.layer
 }

@@ -27,13 +27,14 @@ pub fn reporting(
   reports: [Report],
   instrument: Instrument = :xrf,
   at: Int = 1,
+  layer: Int? = none,
 ) -> ExportCall<()> {
   batch = Reports.of(reports) else panic("a test reports each element once")
-  Server.findings.report(id, at, Measurement { instrument, reports: batch, note: "" })
+  Server.findings.report(id, at, Measurement { instrument, reports: batch, note: "", layer })
 }
 
 fn standing(client: TestClient, id: Str) -> List<Report> {
-  copy client.send(Server.studies.one(id)).spots[0].reports
+  client.send(Server.studies.one(id)).spots[0].observations.map(it => it.report())
 }
 
 fn newest(client: TestClient, id: Str) -> Batch { copy client.send(Server.findings.list(id, 1))[0] }

@@ -64,6 +64,10 @@ export mutation remove(
   key = (painting_id, number, layer)
   saved = access.layer_to_change(db, access.viewer(user), key)
   seen.check_unchanged(saved.name)
+  if db.has_findings_in(key) {
+    fail calls.invalid("“{saved.name}” has findings, so it stays in the record.")
+  }
+
   db.layers.put(key, Layer { ..saved, is_removed: true })
 }
 

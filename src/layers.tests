@@ -1,6 +1,9 @@
 import server/scenarios { TestClient, anonymous }
+import ../share/instruments { Instrument }
+import ../share/reasoning { Report, reports_of }
+import ../share/strata { observed_in }
 import ./account { joined, signed_in }
-import ./findings { painting_with_spot }
+import ./findings { painting_with_spot, reporting }
 import ./main { play }
 import ./paintings { add_painting }
 import ./people { analyst, senior }
@@ -122,6 +125,62 @@ test "the stack is as a plain list would be, after any insertions and removals" 
     }
 
     expect layer_names(admin, id) == stack.map(((_, name)) => Text(name))
+  })
+}
+
+// ## Findings
+
+// Withdraws the newest measurement that's of this layer.
+pub fn withdraw_from(client: TestClient, id: Str, layer: Int?) {
+  batches = client.send(Server.findings.list(id, 1))
+  batch = batches.first_where(it => it.is_own and it.layer == layer) else never
+  client.send(Server.findings.withdraw(id, 1, batch.findings.map(it => copy it.id)))
+}
+
+// Returns the spreadsheet's last column.
+pub fn layer_column(client: TestClient, id: Str) -> List<Text> {
+  sheet = client.get("/paintings/{id}/findings.csv").body.replace("\"", "")
+  sheet.lines().map(line => Text(line.cut_last(',').1 else never))
+}
+
+test "the same result for another layer, or for the whole spot, isn't a repeat" {
+  play(() => {
+    Lab { bo, id, .. } = layered_lab()
+    copper = reports_of(found: [:copper])
+    for layer in [some(paint), some(ground), none] {
+      bo.send(reporting(id, copper, instrument: :sem_eds, layer: layer))
+    }
+
+    expect bo.send(reporting(id, copper, instrument: :sem_eds, layer: paint)) fails e
+      and e.message == "You've already reported that result for copper from this instrument."
+    expect layer_column(bo, id) == ["Layer", "Paint", "Ground", ""]
+    withdraw_from(bo, id, ground)
+    expect bo.send(Server.studies.one(id)).spots[0].observations
+      == observed_in(paint, copper) + observed_in(none, copper)
+
+    expect bo.send(reporting(id, copper, at: mark_spot(bo, id), layer: paint)) fails e
+      and e.message == "There's no such layer."
+  })
+}
+
+test "if a report races the removal of its layer, just one of them succeeds" (lags: Lags) {
+  set_time_limit(3m)
+  play(() => {
+    (admin, bo) = (signed_in("admin"), analyst("Bo"))
+    id = painting_with_spot(admin)
+    layer = add_layer(admin, id, "Paint")
+    replies = at_once(2, lags, i => {
+      if i == 0 {
+        admin.post_call(Server.layers.remove(id, 1, layer, Seen.of("Paint")))
+      } else {
+        bo.post_call(reporting(id, reports_of(found: [:tin]), layer: layer))
+      }
+    })
+
+    expect replies.count(reply => reply.status() == 200) == 1
+    spot = copy bo.send(Server.studies.one(id)).spots[0]
+    kept = if replies[0].status() == 200 { 0 } else { 1 }
+    expect spot.layers.size == kept and spot.observations.size == kept
   })
 }
 

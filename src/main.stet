@@ -19,9 +19,11 @@ import ./privacy
 import ./routes
 import ./state { database }
 
-// Only access.entries, which takes a Viewer, and the rule against repeats, which replies to nobody,
-// can look inside a saved finding. This doesn't cover a copy.
-claim never uses private_rows.read_as except [access.entries, state.State.invariants]
+// Only these can look inside a saved finding. access.entries takes a Viewer, the invariants reply
+// to nobody, and `has_findings_in` tells only whether a layer has any. This doesn't cover a copy.
+claim never uses private_rows.read_as except [
+  access.entries, state.State.invariants, state.State.has_findings_in,
+]
 
 fn main() {
   system.private_file_modes()  // so that this machine's other users can't read what it saves

@@ -10,7 +10,7 @@ import ./state { database, State }
 
 const headings: List<Text> = [
   "Spot", "Description", "Element", "Result", "Instrument", "Analyst", "Reported", "Withdrawn",
-  "Note",
+  "Note", "Layer",
 ]
 
 pub fn send(user: User, request: Request, id: Str) -> http.Response {
@@ -33,6 +33,11 @@ fn findings_sheet(db: State, viewer: access.Viewer, painting_id: Str) -> csv.Wri
   sheet.write_row(headings)
   for (number, spot) in access.spots(db, viewer, painting_id) {
     for entry in access.entries(db, viewer, painting_id, number) {
+      layer_name: Text = match entry.finding.layer {
+        some(layer) => access.layer(db, viewer, (painting_id, number, layer)).name
+        none => ""
+      }
+
       sheet.write_row([
         "{number}",
         spot.description,
@@ -43,6 +48,7 @@ fn findings_sheet(db: State, viewer: access.Viewer, painting_id: Str) -> csv.Wri
         "{entry.finding.reported_at}",
         entry.withdrawn_at.map(moment => "{moment}") else "",
         entry.finding.note,
+        layer_name,
       ])
     }
   }

@@ -22,11 +22,11 @@ test "the spreadsheet has every finding, says which are withdrawn, and runs no f
 
     lines =
       ann.get("/paintings/{id}/findings.csv").body.replace("\"", "").lines().map(line => Text(line))
-    expect lines.size == 3
+    expect lines.size == 3 and lines[0].ends_with(",Withdrawn,Note,Layer")
     expect lines[1].starts_with("1,Sky,Pb,found,XRF,sam,2027-03-01T")
-      and not lines[1].ends_with(",,")
+      and not lines[1].ends_with(",,,")
     expect lines[2].starts_with("1,Sky,Na,not testable,PIXE,ann,2027-03-01T")
-    expect lines[2].ends_with("Z,,'=1+1")
+    expect lines[2].ends_with("Z,,'=1+1,")
   })
 }
 

@@ -106,6 +106,7 @@ pub data Finding {
   instrument: Instrument,
   note: Note,
   reported_at: Moment,
+  layer: Int? = none,  // none for the whole spot
 }
 
 // The painting's id, the spot's number and the finding's own id.
@@ -183,6 +184,22 @@ pub fn State.has_others_findings(self, spot: (Text, Int), user_id: Str) -> Bool 
   (key, _) = rows.first_where(((_, stored)) => stored.owner != user_id) else return false
   prove @findings.row((spot.0, spot.1, key.2)) is some(other) and other.owner != user_id
   true
+}
+
+// Withdrawn findings count here too. Those of the analyst `apart_from` don't.
+pub fn State.has_findings_in(self, layer: LayerKey, apart_from: Str? = none) -> Bool {
+  claim result == any id: Text {
+    @findings.row((layer.0, layer.1, id)) is some(stored)
+      and apart_from != stored.owner
+      and layer_of(stored) == layer.2
+  }
+
+  rows = @findings.all().under((layer.0, layer.1)).to_list()
+  rows.any(((_, stored)) => apart_from != stored.owner and layer_of(stored) == layer.2)
+}
+
+fn layer_of(stored: Private<Finding>) -> Int? {
+  (try stored.read(private_rows.read_as(stored.owner))).layer
 }
 
 pub const database = saved_state.Database<State>.new()
@@ -412,6 +429,21 @@ pub State is saved_state.Stored {
     kept_none_left = checks.keeps_rule("a spot that has findings isn't removed", none_left)
     proved require kept_none_left
 
+    in_a_layer = findings.all_changes(before.findings, ((id, number, _), _, stored) => {
+      layer = layer_of(stored else return true) else return true
+      layers.get((id, number, layer))?.is_removed == false
+    })
+
+    kept_in_a_layer = checks.keeps_rule("a finding's layer is one of its spot's", in_a_layer)
+    proved require kept_in_a_layer
+
+    none_emptied = layers.all_changes(before.layers, (key, _, layer) => {
+      layer?.is_removed == false or not after.has_findings_in(key)
+    })
+
+    kept_layers = checks.keeps_rule("a layer that has findings isn't removed", none_emptied)
+    proved require kept_layers
+
     no_repeats = findings.all_changes(before.findings, (key, _, _) => not after.has_repeat(key))
     kept_no_repeats =
       checks.keeps_rule("an analyst doesn't repeat a finding that stands", no_repeats)
@@ -437,14 +469,21 @@ fn correction_due(
 // ## Repeats
 
 // Two findings at a spot are repeats if they agree in all this, whatever their notes and times.
-pub data Statement { analyst_id: Text, instrument: Instrument, element: Element, outcome: Outcome }
+pub data Statement {
+  analyst_id: Text,
+  instrument: Instrument,
+  layer: Int?,
+  element: Element,
+  outcome: Outcome,
+}
 
 // This is none if there's no such finding, or it has been withdrawn.
 pub spec fn State.statement(self, key: FindingKey) -> Statement? {
   if @withdrawals.row(key) is not none { return none }
   stored = try @findings.row(key)
-  Finding { instrument, element, outcome, .. } = try stored.read(private_rows.read_as(stored.owner))
-  Statement { analyst_id: stored.owner, instrument, element, outcome }
+  Finding { instrument, layer, element, outcome, .. } =
+    try stored.read(private_rows.read_as(stored.owner))
+  Statement { analyst_id: stored.owner, instrument, layer, element, outcome }
 }
 
 spec fn State.is_repeated(self, key: FindingKey) -> Bool {
@@ -486,4 +525,5 @@ fn are_alike(one: Private<Finding>, other: Private<Finding>) -> Bool {
     and first.element == second.element
     and first.outcome == second.outcome
     and first.instrument == second.instrument
+    and first.layer == second.layer
 }

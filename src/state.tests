@@ -32,8 +32,16 @@ fn finding_by(
   element: Element = :tin,
   instrument: Instrument = :xrf,
   note: Note = "",
+  layer: Int? = none,
 ) -> Private<Finding> {
-  Private(analyst_id, Finding { element, outcome, instrument, note, reported_at: Moment.epoch() })
+  Private(analyst_id, Finding {
+    element,
+    outcome,
+    instrument,
+    note,
+    reported_at: Moment.epoch(),
+    layer,
+  })
 }
 
 fn spot_by(marker_id: Str, is_removed: Bool = false) -> Spot {
@@ -288,6 +296,40 @@ test "every finding is at a spot" {
   expect not is_allowed("ann", :admin, db => db.spots.put(("lemons", 1), removed))
 }
 
+// Someone has a finding in layer 1.
+fn layered_state(analyst_id: Str) -> State {
+  var sample = sample_state()
+  sample.findings.insert(key_of("layered"), finding_by(analyst_id, layer: 1))
+  sample
+}
+
+test "a finding never changes layer" {
+  moved = finding_by("ann", element: :tin, layer: each(none, some(2)))
+  before = layered_state("ann")
+  expect rule_broken_by(
+    "ann",
+    :admin,
+    db => db.findings.put(key_of("layered"), moved),
+    before: before,
+  ) == "the record of findings is never edited or erased"
+}
+
+test "a finding's layer is one of its spot's, and isn't removed" {
+  lost = finding_by("ann", layer: each(3, 4))
+  expect not is_allowed("ann", :admin, db => db.findings.put(key_of("new"), lost))
+  elsewhere = finding_by("ann", layer: 1)
+  expect not is_allowed("ann", :admin, db => db.findings.put(key_of("new", spot: 2), elsewhere))
+
+  removed = layer_by("ann", 1, is_removed: true)
+  before = layered_state("ann")
+  expect rule_broken_by(
+    "ann",
+    :admin,
+    db => db.layers.put(("lemons", 1, 1), removed),
+    before: before,
+  ) == "a layer that has findings isn't removed"
+}
+
 const no_repeats = "an analyst doesn't repeat a finding that stands"
 
 test "an analyst doesn't repeat a finding that stands, even with another note" {
@@ -309,6 +351,7 @@ test "a finding isn't a repeat if anything but its note differs, or the first wa
     finding_by("ann", outcome: :absent),
     finding_by("ann", element: :lead),
     finding_by("ann", instrument: :pixe),
+    finding_by("ann", layer: 1),
   ]
   for other in others {
     expect is_allowed("ann", :analyst, db => db.findings.put(key_of("new"), other))

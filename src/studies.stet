@@ -1,7 +1,7 @@
 // A study is a painting, with all that the lab has learned of it.
 import server/backend { User }
 import ../share/pigment { Pigment }
-import ../share/reasoning { Report, count_disputed, count_unexplained }
+import ../share/strata { Observation, count_undecided, count_unexplained }
 import ./access
 import ./findings
 import ./paintings { Label }
@@ -17,12 +17,12 @@ fn Painting.new(id: Str, saved: state.Painting) -> Painting {
 
 pub data Layer { key number: Int, name: LayerName, may_change: Bool }
 
-// `layers` goes from the surface down. `reports` has only the findings that stand.
+// `layers` goes from the surface down. `observations` has only the findings that stand.
 pub data Spot {
   key number: Int,
   details: spots.Details,
   layers: List<Layer>,
-  reports: List<Report>,
+  observations: List<Observation>,
   may_change: Bool,
 }
 
@@ -34,23 +34,23 @@ pub data Study {
 }
 
 // A study's card in the gallery.
-// An element is counted once for each spot at which it's undecided or unexplained.
+// An element is counted once for each spot at which it's undecided or unexplained, in any layer.
 pub data Summary { painting: Painting, spots: Int, findings: Int, undecided: Int, unexplained: Int }
 
 fn Summary.new(whole: Study) -> Summary {
   claim result.painting == whole.painting and result.spots == whole.spots.size
-  claim result.findings == whole.spots.flat_map(spot => spot.reports).size
-  claim result.undecided == whole.spots.sum(spot => count_disputed(spot.reports))
+  claim result.findings == whole.spots.flat_map(spot => spot.observations).size
+  claim result.undecided == whole.spots.sum(spot => count_undecided(spot.observations))
   claim result.unexplained
-    == whole.spots.sum(spot => count_unexplained(spot.reports, whole.candidates))
+    == whole.spots.sum(spot => count_unexplained(spot.observations, whole.candidates))
 
   Summary {
     painting: whole.painting,
     spots: whole.spots.size,
-    findings: whole.spots.sum(spot => spot.reports.size),
-    undecided: whole.spots.sum(spot => reasoning.elements_with(spot.reports, :undecided).size),
+    findings: whole.spots.sum(spot => spot.observations.size),
+    undecided: whole.spots.sum(spot => strata.undecided(spot.observations).size),
     unexplained: whole.spots.sum(
-      spot => reasoning.unexplained(spot.reports, whole.candidates).size
+      spot => strata.unexplained(spot.observations, whole.candidates).size
     ),
   }
 }
@@ -61,7 +61,9 @@ spec fn is_study_of(db: State, painting_id: Text, whole: Study) -> Bool {
   whole.painting.id == painting_id
     and has_its_candidates(db, painting_id, whole)
     and has_its_spots(db, painting_id, whole.spots)
-    and every spot in whole.spots { has_its_findings(db, painting_id, spot) }
+    and every spot in whole.spots {
+      has_its_layers(db, painting_id, spot) and has_its_findings(db, painting_id, spot)
+    }
 }
 
 // The candidates are the library, less what's set aside for this painting. For an archived one
@@ -95,16 +97,25 @@ spec fn has_its_spots(db: State, painting_id: Text, listed: [Spot]) -> Bool {
   }
 }
 
-// A spot has all of its own findings that stand, and no others.
-spec fn has_its_findings(db: State, painting_id: Text, spot: Spot) -> Bool {
-  every report: Report {
-    spot.reports.has(report) == any id: Text { stands(db, (painting_id, spot.number, id), report) }
+spec fn has_its_layers(db: State, painting_id: Text, spot: Spot) -> Bool {
+  every number: Int {
+    (any layer in spot.layers { layer.number == number })
+      == (db.layers.row((painting_id, spot.number, number))?.is_removed == false)
   }
 }
 
-spec fn stands(db: State, key: state.FindingKey, report: Report) -> Bool {
+// A spot has all of its own findings that stand, each in its own layer, and no others.
+spec fn has_its_findings(db: State, painting_id: Text, spot: Spot) -> Bool {
+  every report: Observation {
+    spot.observations.has(report)
+      == any id: Text { stands(db, (painting_id, spot.number, id), report) }
+  }
+}
+
+spec fn stands(db: State, key: state.FindingKey, report: Observation) -> Bool {
   entry = access.saved_entry(db, key) else return false
   db.withdrawals.row(key) is none
+    and entry.finding.layer == report.layer
     and entry.finding.element == report.element
     and entry.finding.outcome == report.outcome
 }
@@ -125,7 +136,7 @@ pub fn study(db: State, viewer: access.Viewer, painting_id: Str) -> Study {
   // Two analysts' reports may be alike, and the gallery counts both.
   claim if succeeds {
     every spot in result.spots {
-      spot.reports.size == access.entries(db, viewer, painting_id, spot.number)
+      spot.observations.size == access.entries(db, viewer, painting_id, spot.number)
         .count(entry => entry.withdrawn_at is none)
     }
   }
@@ -149,7 +160,7 @@ pub fn study(db: State, viewer: access.Viewer, painting_id: Str) -> Study {
         name: row.name,
         may_change: access.may_change_layer(viewer, row),
       }),
-      reports: findings.standing_reports(access.entries(db, viewer, painting_id, number)),
+      observations: findings.standing_observations(access.entries(db, viewer, painting_id, number)),
       may_change: access.may_correct(db, viewer, (painting_id, number), saved),
     }),
   }

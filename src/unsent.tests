@@ -2,6 +2,7 @@
 import test_tabs { BrowserTab, css }
 import server/scenarios { TestClient, wait }
 import ../share/reasoning { reports_of }
+import ../share/strata { observed_in }
 import ./account { sign_in_by_form, signed_in }
 import ./findings { painting_with_spot }
 import ./main { play }
@@ -67,7 +68,8 @@ fn fill_in(tab: BrowserTab, form: Form) {
 fn is_saved(admin: TestClient, form: Form, painting_id: Str) -> Bool {
   study = admin.send(Server.studies.one(painting_id))
   match form {
-    :measurement => study.spots[0].reports == reports_of(found: [:lead], absent: [:calcium])
+    :measurement => study.spots[0].observations
+      == observed_in(none, reports_of(found: [:lead], absent: [:calcium]))
       and admin.send(Server.findings.list(painting_id, 1))
         .all(it => it.instrument is :pixe and it.note == "Unsent")
     :new_spot | :edit_spot =>

@@ -4,6 +4,7 @@ import icons { Icon }
 import extra/data_table
 import ../../share/pigment { Pigment }
 import ../../share/standing { Standing, standing_of }
+import ../../share/strata
 import ../../src/studies { Study }
 import ./paint { PigmentLabel }
 
@@ -14,9 +15,10 @@ Row is fields.Fields
 
 // The pigments that have the most evidence come first.
 fn rows_of(study: Study) -> List<Row> {
+  bases = study.spots.map(spot => strata.reports_for(spot.observations, none))
   rows = study.candidates.map(pigment => Row {
     pigment,
-    standings: study.spots.map(spot => standing_of(spot.reports, study.candidates, pigment)),
+    standings: bases.map(reports => standing_of(reports, study.candidates, pigment)),
   })
 
   rows.sorted_by(row => Standing.all.map(wanted => -row.standings.count(it => it == wanted)))

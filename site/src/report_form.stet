@@ -8,6 +8,7 @@ import ../../share/instruments { Instrument }
 import ../../share/marks { Marks }
 import ../../share/pigment { Pigment }
 import ../../share/reasoning { Outcome, Report }
+import ../../share/strata
 import ../../src/findings { Batch, Measurement, Reports }
 import ../../src/state { Note }
 import ../../src/studies { Spot, Study }
@@ -96,7 +97,7 @@ pub view ReportDialog(study: Study, spot: Spot, batches: List<Batch>, on.close) 
         instrument={@instrument}
         marks={@marked}
         own={@own}
-        standing={spot.reports}
+        standing={strata.reports_for(spot.observations, none)}
         candidates={study.candidates}
       />
       <div>

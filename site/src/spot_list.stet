@@ -3,6 +3,7 @@ import icons { Icon }
 import ../../share/pigment { Pigment }
 import ../../share/reasoning
 import ../../share/standing { concern }
+import ../../share/strata
 import ../../src/studies { Spot, Study }
 import ./paint { PigmentLabel, Symbol, heaviest_first, names_of }
 
@@ -13,12 +14,12 @@ pub view SpotList(study: Study) {
   <ul class="spots">
     for spot in study.spots {
       <li>
-        <span class="pin {concern(spot.reports, study.candidates).name}">"{spot.number}"</span>
+        <span class="pin {concern(spot.observations, study.candidates).name}">"{spot.number}"</span>
         <div class="body">
           <a href="/paintings/{study.painting.id}/spots/{spot.number}">
             {spot.details.description}
           </a>
-          if spot.reports.is_empty() {
+          if spot.observations.is_empty() {
             <small class="muted">"No findings yet"</small>
           } else {
             <Conclusions spot={spot} candidates={study.candidates}/>
@@ -29,13 +30,15 @@ pub view SpotList(study: Study) {
   </ul>
 }
 
+// The warnings take in every layer. The rest is of the whole spot.
 view Conclusions(spot: Spot, candidates: List<Pigment>) {
-  live found = reasoning.elements_with(spot.reports, :found)
-  live undecided = reasoning.elements_with(spot.reports, :undecided)
-  live unexplained = reasoning.unexplained(spot.reports, candidates)
-  live left = reasoning.remaining(spot.reports, candidates)
+  live reports = strata.reports_for(spot.observations, none)
+  live found = reasoning.elements_with(@reports, :found)
+  live undecided = strata.undecided(spot.observations)
+  live unexplained = strata.unexplained(spot.observations, candidates)
+  live left = reasoning.remaining(@reports, candidates)
   live marked =
-    @left.filter(it => not reasoning.explained_only_by(spot.reports, candidates, it).is_empty())
+    @left.filter(it => not reasoning.explained_only_by(@reports, candidates, it).is_empty())
 
   <small class="muted count">"{@left.size} of {candidates.size} possible"</small>
   <div class="row">

@@ -31,7 +31,7 @@ pub view Pins(study: Study, current: Int? = none) {
   for spot in study.spots {
     <Placed across={spot.details.across} down={spot.details.down}>
       <a
-        class="pin {concern(spot.reports, study.candidates).name}"
+        class="pin {concern(spot.observations, study.candidates).name}"
         href="/paintings/{study.painting.id}/spots/{spot.number}"
         aria-label="Spot {spot.number}"
         aria-current={if current == spot.number { "page" }}

@@ -1,5 +1,6 @@
 // One spot: its findings, and the pigments that could explain them.
 import drafts
+import ../../share/strata
 import ../../src/account
 import ../../src/findings
 import ../../src/spots
@@ -25,6 +26,7 @@ view SpotScreen(id: Text, number: Int) at "/paintings/{id}/spots/{number}" in Sh
   var is_reporting = drafts.exists(report_form.draft_name)
 
   spot = @study.spots.first_where(it => it.number == number) else return
+  reports = strata.reports_for(spot.observations, none)
 
   <title>"Spot {number}, {@study.painting.label.title}"</title>
   <SpotHeader
@@ -35,8 +37,8 @@ view SpotScreen(id: Text, number: Int) at "/paintings/{id}/spots/{number}" in Sh
   />
   <div class="workbench">
     <section class="conclusions">
-      <Flags is_senior={@me.is_senior} study={@study} reports={spot.reports} batches={@batches}/>
-      <Candidates reports={spot.reports} candidates={@study.candidates} picked={edit @picked}/>
+      <Flags is_senior={@me.is_senior} study={@study} reports={reports} batches={@batches}/>
+      <Candidates reports={reports} candidates={@study.candidates} picked={edit @picked}/>
       <CandidateNote study={@study}/>
       <FrozenNote painting={@study.painting}/>
     </section>
@@ -47,8 +49,8 @@ view SpotScreen(id: Text, number: Int) at "/paintings/{id}/spots/{number}" in Sh
           <Pins study={@study} current={number}/>
         </div>
       </nav>
-      <NextTest reports={spot.reports} candidates={@study.candidates} batches={@batches}/>
-      <MixtureCard reports={spot.reports} candidates={@study.candidates} picked={edit @picked}/>
+      <NextTest reports={reports} candidates={@study.candidates} batches={@batches}/>
+      <MixtureCard reports={reports} candidates={@study.candidates} picked={edit @picked}/>
     </aside>
     <section class="record">
       <h2>"Findings"</h2>
