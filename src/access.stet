@@ -10,7 +10,7 @@ import ../share/pigment { Pigment }
 import ../share/reasoning { Report }
 import ../share/strata { Observation }
 import ./roles { Role }
-import ./state { Correction, Finding, FindingKey, Layer, LayerKey, Library, Painting, Spot, State }
+import ./state { Correction, Finding, FindingKey, Layer, LayerKey, Library, Painting, Renaming, Spot, State }
 
 pub fn is_member(rank: Int) -> Bool { rank >= Role.analyst.rank() }
 pub fn is_senior(rank: Int) -> Bool { rank >= Role.senior.rank() }
@@ -203,17 +203,24 @@ pub fn layer(db: State, viewer: Viewer, key: LayerKey) -> Layer {
   saved
 }
 
-pub fn may_change_layer(viewer: Viewer, saved: Layer) -> Bool {
-  viewer.is_senior or saved.marker_id == viewer.id
+pub fn may_change_layer(db: State, viewer: Viewer, key: LayerKey, saved: Layer) -> Bool {
+  viewer.is_senior
+    or (saved.marker_id == viewer.id and not db.has_findings_in(key, apart_from: viewer.id))
 }
 
 pub fn layer_to_change(db: State, viewer: Viewer, key: LayerKey) -> Layer {
   saved = layer(db, viewer, key)
-  if not may_change_layer(viewer, saved) {
-    fail calls.forbidden("Only whoever added this layer, or a senior scientist, can change it.")
+  if may_change_layer(db, viewer, key, saved) { return saved }
+  fail if saved.marker_id == viewer.id {
+    calls.forbidden("A colleague has reported in it, so only a senior scientist can change this layer.")
+  } else {
+    calls.forbidden("Only whoever added this layer, or a senior scientist, can change it.")
   }
+}
 
-  saved
+// Returns a layer's renamings, oldest first.
+pub fn renamings(db: State, _viewer: Viewer, key: LayerKey) -> List<Renaming> {
+  db.renamings.all().under(key).values()
 }
 
 // ## Findings

@@ -3,6 +3,7 @@ import calls { Edit, Seen }
 import server/backend { Tx, User }
 import ../share/pigment { reading_key }
 import ./access
+import ./account
 import ./state { Layer, LayerKey, LayerName, State, most_layers }
 
 // It goes directly under the layer of that number, or else on the surface. That still means the
@@ -39,6 +40,7 @@ export mutation add(
 export mutation rename(
   user: User,
   edit db: State,
+  edit tx: Tx,
   painting_id: Text,
   number: Int,
   layer: Int,
@@ -49,8 +51,39 @@ export mutation rename(
   name = change.over(saved.name)
   if name == saved.name { return name }
   check_name(db, key, name)
+  if db.has_findings_in(key) {
+    turn = db.renamings.count_under(key) + 1
+    db.renamings.insert((painting_id, number, layer, turn), state.Renaming {
+      name: saved.name,
+      renamer_id: tx.user_id,
+      renamed_at: tx.now,
+    })
+  }
+
   db.layers.put(key, Layer { ..saved, name })
   name
+}
+
+pub data Renaming { was: LayerName, renamer: Text, renamed_at: Moment }
+
+// A layer's present name, and its renamings, oldest first.
+pub data History { key layer: Int, name: LayerName, renamings: List<Renaming> }
+
+// Gives the layers that have been renamed since they first had findings, from the surface down.
+export query histories(user: User, db: State, painting_id: Text, number: Int) -> List<History> {
+  viewer = access.viewer(user)
+  _ = access.spot(db, viewer, painting_id, number)
+  all = access.layers(db, viewer, painting_id, number).map(((layer, saved)) => History {
+    layer,
+    name: saved.name,
+    renamings: access.renamings(db, viewer, (painting_id, number, layer)).map(it => Renaming {
+      was: it.name,
+      renamer: account.name_of(db, it.renamer_id),
+      renamed_at: it.renamed_at,
+    }),
+  })
+
+  all.filter(history => not history.renamings.is_empty())
 }
 
 export mutation remove(

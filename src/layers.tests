@@ -1,4 +1,5 @@
-import server/scenarios { TestClient, anonymous }
+import test_tabs { css }
+import server/scenarios { TestClient, anonymous, move_clock }
 import ../share/instruments { Instrument }
 import ../share/reasoning { Report, reports_of }
 import ../share/strata { observed_in }
@@ -9,7 +10,7 @@ import ./paintings { add_painting }
 import ./people { analyst, senior }
 import ./pigments { add_pigment }
 import ./races { Lags, at_once }
-import ./spots { mark_spot }
+import ./spots { mark_spot, middle }
 import ./studies
 
 with scenarios
@@ -163,6 +164,42 @@ test "the same result for another layer, or for the whole spot, isn't a repeat" 
   })
 }
 
+test "a layer is changed under the rules for spots, going by its own findings" with test_tabs {
+  set_time_limit(2m)
+  play(() => {
+    Lab { sam, ann, bo, id } = layered_lab()
+    added = add_layer(bo, id, "Underpaint", under: paint)
+    _ = bo.send(Server.layers.rename(id, 1, added, Edit.of("Underpaint", "Undercoat")))
+    expect bo.send(Server.layers.histories(id, 1)).is_empty()
+    bo.send(reporting(id, reports_of(found: [:lead]), layer: added))
+    _ = bo.send(Server.layers.rename(id, 1, added, Edit.of("Undercoat", "Priming")))
+    _ = bo.send(Server.layers.rename(id, 1, added, Edit.of("Priming", "Priming")))
+
+    ann.send(reporting(id, reports_of(absent: [:tin]), layer: added))
+    withdraw_from(ann, id, added)
+    move_clock(2h)
+    renaming = Server.layers.rename(id, 1, added, Edit.of("Priming", "Imprimatura"))
+    expect bo.send(renaming) fails e and e.kind is :forbidden
+    expect not bo.send(Server.studies.one(id)).spots[0].layers[1].may_change
+    _ = sam.send(renaming)
+    tab = ann.open_tab("/paintings/{id}/spots/1")
+    expect tab.texts(css(".corrections strong"))
+      == ["The layer “Imprimatura” has been renamed since it first had findings"]
+    expect tab.texts(css(".corrections li span"))
+      == ["Bo changed it from “Undercoat”.", "Sam changed it from “Priming”."]
+    expect tab.texts(css(".corrections small")) == ["Mar 1, 2027, 9:00 AM", "Mar 1, 2027, 11:00 AM"]
+
+    expect sam.send(Server.layers.remove(id, 1, added, Seen.of("Imprimatura"))) fails e
+      and e.message == "“Imprimatura” has findings, so it stays in the record."
+    expect sam.send(Server.spots.remove(id, 1, Seen.of(middle("Sky")))) fails e
+      and e.message == "Spot 1 has findings, so it stays in the record."
+    expect ann.send(Server.spots.correct(id, 1, Edit.of(middle("Sky"), middle("Sea")))) fails e
+      and e.kind is :forbidden
+    ann.send(Server.layers.remove(id, 1, ground, Seen.of("Ground")))
+    expect layer_names(ann, id) == ["Paint", "Imprimatura"]
+  })
+}
+
 test "if a report races the removal of its layer, just one of them succeeds" (lags: Lags) {
   set_time_limit(3m)
   play(() => {
@@ -189,6 +226,8 @@ test "nobody outside the lab can read a layer, or add one" {
     id = layered_lab().id
     for outsider in [anonymous(), joined("nell")] {
       expect layer_names(outsider, id) fails e and e.kind is :signed_out | :forbidden
+      expect outsider.send(Server.layers.histories(id, 1)) fails e
+        and e.kind is :signed_out | :forbidden
       expect add_layer(outsider, id, "Paint") fails e and e.kind is :signed_out | :forbidden
     }
   })

@@ -2,20 +2,22 @@
 // from a query. Nothing calls this code. A visitor is refused before any of these queries is run.
 import server/backend { User }
 import ./findings
+import ./layers
 import ./pigments
 import ./roles { Role }
 import ./spots
 import ./state { State }
 import ./studies
 
-// Every query that reads pigments, paintings, spots or findings, unless it takes `Staff`. Add a
-// case for each new one.
+// Every query that reads pigments, paintings, spots, layers or findings, unless it takes `Staff`.
+// Add a case for each new one.
 pub type Question =
   | library
   | gallery(is_archived: Bool)
   | study(painting_id: Text)
   | record(painting_id: Text, number: Int)
   | corrections(painting_id: Text, number: Int)
+  | histories(painting_id: Text, number: Int)
 
 type Outcome<E> = answered | refused(E)
 
@@ -31,6 +33,7 @@ fn ask(user: User, db: State, question: Question) {
     :study(painting_id) => _ = studies.one(user, db, painting_id)
     :record(painting_id, number) => _ = findings.list(user, db, painting_id, number)
     :corrections(painting_id, number) => _ = spots.corrections(user, db, painting_id, number)
+    :histories(painting_id, number) => _ = layers.histories(user, db, painting_id, number)
   }
 }
 

@@ -98,6 +98,9 @@ pub data Layer {
   is_removed: Bool = false,
 }
 
+// What a layer was called until someone renamed it.
+pub data Renaming { name: LayerName, renamer_id: Text, renamed_at: Moment }
+
 pub type Note = Text where it.char_count() <= 500, "Keep the note to 500 characters."
 
 pub data Finding {
@@ -125,6 +128,9 @@ pub type State {
   // By painting, spot and turn, from 1. Only a spot that has findings gets any.
   pub corrections: store.Table<(Text, Int, Int), Correction> = store.Table(),
   pub layers: store.Table<LayerKey, Layer> = store.Table(),
+
+  // By painting, spot, layer and turn, from 1. Only a layer that has findings gets any.
+  pub renamings: store.Table<(Text, Int, Int, Int), Renaming> = store.Table(),
 
   // An unpublished finding can question a painting's authenticity, so these are private. Each
   // row's owner is the analyst who reported it.
@@ -232,6 +238,7 @@ pub State is saved_state.Stored {
       spots,
       corrections,
       layers,
+      renamings,
       findings,
       withdrawals,
     } = after
@@ -357,6 +364,33 @@ pub State is saved_state.Stored {
       tx.keeps_rule("only whoever added it or a senior scientist changes a layer", by_adder)
     proved require kept_by_adder
 
+    layer_left_alone = layers.all_changes(before.layers, (key, old_layer, _) => {
+      old_layer is none or is_senior or not before.has_findings_in(key, apart_from: tx.user_id)
+    })
+
+    kept_layer_alone = tx.keeps_rule(
+      "only a senior scientist changes a layer under a colleague's findings",
+      layer_left_alone,
+    )
+    proved require kept_layer_alone
+
+    // Each such change adds a renaming, and nothing else does.
+    shows_old_name = layers.all_changes(before.layers, (key, _, _) => {
+      due = renaming_due(before, after, key, tx.user_id, tx.now) else return true
+      turn = (key.0, key.1, key.2, before.renamings.count_under(key) + 1)
+      not before.renamings.has(turn) and renamings.get(turn) == due
+    })
+      and renamings.all_changes(before.renamings, ((id, number, layer, _), old_row, new_row) => {
+        old_row is none
+          and new_row == renaming_due(before, after, (id, number, layer), tx.user_id, tx.now)
+      })
+
+    kept_old_name = tx.keeps_rule(
+      "a layer that has findings shows its old name, and who changed it",
+      shows_old_name,
+    )
+    proved require kept_old_name
+
     in_place = layers.all_changes(before.layers, (_, old_layer, new_layer) => {
       was = old_layer else return true
       not was.is_removed and new_layer?.depth == was.depth
@@ -464,6 +498,19 @@ fn correction_due(
   is_same = spot.description == description and spot.across == across and spot.down == down
   if is_same or before.findings.count_under(key) == 0 { return none }
   Correction { description, across, down, corrector_id: user_id, corrected_at: now }
+}
+
+// The same, if it has renamed a layer that has findings.
+fn renaming_due(
+  before: State,
+  after: State,
+  key: LayerKey,
+  user_id: Str,
+  now: Moment,
+) -> Renaming? {
+  name = (try before.layers.get(key)).name
+  if (try after.layers.get(key)).name == name or not before.has_findings_in(key) { return none }
+  Renaming { name, renamer_id: user_id, renamed_at: now }
 }
 
 // ## Repeats

@@ -330,6 +330,52 @@ test "a finding's layer is one of its spot's, and isn't removed" {
   ) == "a layer that has findings isn't removed"
 }
 
+// Renames layer 1, and records that `renamer_id` changed it from `name`.
+fn rename_layer(edit db: State, renamer_id: Str?, name: LayerName = "Layer 1") {
+  db.layers.put(("lemons", 1, 1), Layer { ..layer_by("ann", 1), name: "Paint" })
+  if renamer_id is some(id) {
+    db.renamings.put(("lemons", 1, 1, 1), Renaming {
+      name,
+      renamer_id: id,
+      renamed_at: Moment.epoch(),
+    })
+  }
+}
+
+test "a layer that has findings shows its old name, and who changed it" {
+  before = layered_state("ann")
+  expect rule_broken_by("ann", :analyst, db => rename_layer(edit db, "ann"), before: before) is none
+  (renamer_id, name): (Str?, LayerName) =
+    each((none, "Layer 1"), (some("sam"), "Layer 1"), (some("ann"), "Layer 9"))
+  expect rule_broken_by(
+    "ann",
+    :admin,
+    db => rename_layer(edit db, renamer_id, name: name),
+    before: before,
+  ) == "a layer that has findings shows its old name, and who changed it"
+}
+
+test "a renaming is never made up, edited or erased" {
+  expect is_allowed("ann", :analyst, db => rename_layer(edit db, none))
+  expect not is_allowed("ann", :admin, db => rename_layer(edit db, "ann"))
+
+  var before = layered_state("ann")
+  rename_layer(edit before, "ann")
+  key = ("lemons", 1, 1, 1)
+  forged = Renaming { name: "Size", renamer_id: "ann", renamed_at: Moment.epoch() }
+  expect rule_broken_by("ann", :admin, db => db.renamings.put(key, forged), before: before)
+    is not none
+  expect rule_broken_by("ann", :admin, db => db.renamings.remove(key), before: before) is not none
+}
+
+test "only a senior scientist changes a layer under a colleague's findings" {
+  var before = layered_state("bo")
+  if each(false, true) { before.withdrawals.insert(key_of("layered"), Moment.epoch()) }
+  expect rule_broken_by("ann", :analyst, db => rename_layer(edit db, "ann"), before: before)
+    == "only a senior scientist changes a layer under a colleague's findings"
+  expect rule_broken_by("sam", :senior, db => rename_layer(edit db, "sam"), before: before) is none
+}
+
 const no_repeats = "an analyst doesn't repeat a finding that stands"
 
 test "an analyst doesn't repeat a finding that stands, even with another note" {

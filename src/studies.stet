@@ -158,7 +158,7 @@ pub fn study(db: State, viewer: access.Viewer, painting_id: Str) -> Study {
       layers: access.layers(db, viewer, painting_id, number).map(((layer, row)) => Layer {
         number: layer,
         name: row.name,
-        may_change: access.may_change_layer(viewer, row),
+        may_change: access.may_change_layer(db, viewer, (painting_id, number, layer), row),
       }),
       observations: findings.standing_observations(access.entries(db, viewer, painting_id, number)),
       may_change: access.may_correct(db, viewer, (painting_id, number), saved),

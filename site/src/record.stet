@@ -1,4 +1,5 @@
-// Every finding at a spot, as it was reported, and every change to the spot since the first.
+// Every finding at a spot, as it was reported, and every change to the spot or a layer since its
+// first.
 import avatar { Avatar }
 import icons { Icon }
 import locale
@@ -6,6 +7,7 @@ import widgets/dialog
 import widgets/relative_time
 import ../../share/reasoning { Outcome }
 import ../../src/findings { Batch, Finding }
+import ../../src/layers { History }
 import ../../src/spots { Correction, Details }
 import ./paint { Symbol, outcome_title }
 
@@ -23,6 +25,21 @@ pub view Corrections(corrections: List<Correction>, now: Details) {
       }
     </ol>
     <p>"It's now {place_of(now)}."</p>
+  </div>
+}
+
+pub view Renamings(history: History) {
+  <div class="corrections">
+    <strong>"The layer “{history.name}” has been renamed since it first had findings"</strong>
+    <ol>
+      for i, renaming in history.renamings key i {
+        <li>
+          <span>"{renaming.renamer} changed it from “{renaming.was}”."</span>
+          " "
+          <small class="muted">{locale.date_time(renaming.renamed_at)}</small>
+        </li>
+      }
+    </ol>
   </div>
 }
 

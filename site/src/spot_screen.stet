@@ -3,6 +3,7 @@ import drafts
 import ../../share/strata
 import ../../src/account
 import ../../src/findings
+import ../../src/layers
 import ../../src/spots
 import ../../src/studies
 import ./advice { NextTest }
@@ -12,7 +13,7 @@ import ./layout { Shell }
 import ./links { Focus }
 import ./mixture_card { MixtureCard }
 import ./picture { Photo }
-import ./record { Corrections, Record }
+import ./record { Corrections, Record, Renamings }
 import ./report_form { ReportDialog }
 import ./spot_header { SpotHeader }
 import ./spot_map { Pins }
@@ -21,6 +22,7 @@ view SpotScreen(id: Text, number: Int) at "/paintings/{id}/spots/{number}" in Sh
   live study = await Server.studies.one(id)
   live batches = await Server.findings.list(id, number)
   live corrections = await Server.spots.corrections(id, number)
+  live histories = await Server.layers.histories(id, number)
   live me = await Server.account.me()
   var picked = Focus.everything
   var is_reporting = drafts.exists(report_form.draft_name)
@@ -55,6 +57,7 @@ view SpotScreen(id: Text, number: Int) at "/paintings/{id}/spots/{number}" in Sh
     <section class="record">
       <h2>"Findings"</h2>
       <Corrections corrections={@corrections} now={spot.details}/>
+      for history in @histories { <Renamings history={history}/> }
       <Record painting_id={id} number={number} batches={@batches}/>
     </section>
   </div>
