@@ -3,11 +3,10 @@ import ../../share/next_test { Split }
 import ../../share/pigment { Pigment }
 import ../../share/reasoning { Report }
 import ../../share/instruments { Instrument }
-import ../../src/findings { Batch }
-import ./flags { witnesses }
+import ./flags { Testimony, witnesses }
 import ./paint { PigmentLabel, Symbol }
 
-pub view NextTest(reports: List<Report>, candidates: List<Pigment>, batches: List<Batch>) {
+pub view NextTest(reports: List<Report>, candidates: List<Pigment>, testimony: List<Testimony>) {
   live possible = reasoning.remaining(reports, candidates)
   live advice = next_test.advice(reports, candidates)
 
@@ -15,7 +14,7 @@ pub view NextTest(reports: List<Report>, candidates: List<Pigment>, batches: Lis
     <h2>"Test next"</h2>
     match @advice {
       :test(splits) => {
-        <Suggestion split={splits[0]} possible={@possible} batches={batches}/>
+        <Suggestion split={splits[0]} possible={@possible} testimony={testimony}/>
         if splits.size > 1 {
           <ul class="runners-up" aria-label="Runners-up">
             <li class="muted">"Or"</li>
@@ -31,7 +30,7 @@ pub view NextTest(reports: List<Report>, candidates: List<Pigment>, batches: Lis
       :settle(split) => <Suggestion
         split={split}
         possible={@possible}
-        batches={batches}
+        testimony={testimony}
         is_dispute={true}
       />
       :use_structure => <p class="muted">
@@ -47,7 +46,7 @@ pub view NextTest(reports: List<Report>, candidates: List<Pigment>, batches: Lis
 view Suggestion(
   split: Split,
   possible: List<Pigment>,
-  batches: List<Batch>,
+  testimony: List<Testimony>,
   is_dispute: Bool = false,
 ) {
   live element = split.element
@@ -77,7 +76,7 @@ view Suggestion(
     </small>
   } else if split.was_tried {
     <small class="muted">
-      "It wasn't testable for {witnesses(batches, @element, :not_testable)}. Try another instrument."
+      "It wasn't testable for {witnesses(testimony, @element, :not_testable)}. Try another instrument."
     </small>
   } else if not Instrument.xrf.can_see(@element) {
     <small class="muted">"It's usually too light for XRF. Try another instrument."</small>

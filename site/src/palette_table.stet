@@ -1,35 +1,52 @@
-// A painting's palette: where each candidate stands at every spot.
+// A painting's palette: where each candidate stands at every spot, and in each of its layers.
 import fields
 import icons { Icon }
 import extra/data_table
 import ../../share/pigment { Pigment }
+import ../../share/reasoning { Report }
 import ../../share/standing { Standing, standing_of }
 import ../../share/strata
-import ../../src/studies { Study }
+import ../../src/studies { Spot, Study }
 import ./paint { PigmentLabel }
 
-// `standings` has one for each spot.
+// A spot, or one of its layers.
+data Column { field: Text, label: Text, reports: List<Report> }
+
+fn columns_of(spot: Spot) -> List<Column> {
+  whole = Column {
+    field: "{spot.number}",
+    label: "Spot {spot.number}",
+    reports: strata.reports_for(spot.observations, none),
+  }
+
+  [whole] + spot.layers.map(layer => Column {
+    field: "{spot.number}-{layer.number}",
+    label: "{spot.number}: {layer.name}",
+    reports: strata.reports_for(spot.observations, layer.number),
+  })
+}
+
+// `standings` has one for each column.
 data Row { pigment: Pigment, standings: List<Standing> }
 
 Row is fields.Fields
 
 // The pigments that have the most evidence come first.
-fn rows_of(study: Study) -> List<Row> {
-  bases = study.spots.map(spot => strata.reports_for(spot.observations, none))
+fn rows_of(study: Study, shown: [Column]) -> List<Row> {
   rows = study.candidates.map(pigment => Row {
     pigment,
-    standings: bases.map(reports => standing_of(reports, study.candidates, pigment)),
+    standings: shown.map(column => standing_of(column.reports, study.candidates, pigment)),
   })
 
   rows.sorted_by(row => Standing.all.map(wanted => -row.standings.count(it => it == wanted)))
 }
 
 pub view PaletteTable(study: Study) {
-  live columns = [data_table.column("pigment.name", "Pigment")] + study.spots.map(
-    spot => data_table.column("{spot.number}", "Spot {spot.number}", has_data: false)
-  )
+  live shown = study.spots.flat_map(spot => columns_of(spot))
+  live columns = [data_table.column("pigment.name", "Pigment")]
+    + @shown.map(column => data_table.column(column.field, column.label, has_data: false))
   live table =
-    data_table.table(rows_of(study), row => copy row.pigment.id, @columns, is_paged: false)
+    data_table.table(rows_of(study, @shown), row => copy row.pigment.id, @columns, is_paged: false)
 
   <ul class="key">
     for each_standing in Standing.all key each_standing {
@@ -44,7 +61,7 @@ pub view PaletteTable(study: Study) {
     class="pin-first"
   >
     view cell(row, field) {
-      if study.spots.find_where(spot => "{spot.number}" == field) is some(column) {
+      if @shown.find_where(it => it.field == field) is some(column) {
         <Mark standing={row.standings.get(column) else :possible}/>
       } else {
         <PigmentLabel pigment={row.pigment}/>

@@ -9,7 +9,9 @@ import ../../share/reasoning { Outcome }
 import ../../src/findings { Batch, Finding }
 import ../../src/layers { History }
 import ../../src/spots { Correction, Details }
+import ../../src/studies { Spot }
 import ./paint { Symbol, outcome_title }
+import ./stack { in_layer, layer_title }
 
 pub view Corrections(corrections: List<Correction>, now: Details) {
   if corrections.is_empty() { return }
@@ -49,11 +51,11 @@ fn place_of(spot: Details) -> Text {
 
 fn percent(thousandths: Int) -> Text { "{F64(thousandths) / 10.0}%" }
 
-pub view Record(painting_id: Text, number: Int, batches: List<Batch>) {
+pub view Record(painting_id: Text, spot: Spot, batches: List<Batch>) {
   fn withdraw(ids: List<Text>, question: Text) {
     detail = "What you withdraw stays in the record, but no longer counts."
     if await dialog.confirm(question, detail: detail, accept: "Withdraw", is_destructive: true) {
-      await Server.findings.withdraw(painting_id, number, ids)
+      await Server.findings.withdraw(painting_id, spot.number, ids)
     }
   }
 
@@ -62,28 +64,32 @@ pub view Record(painting_id: Text, number: Int, batches: List<Batch>) {
   }
   <ul class="batches" tabindex="-1">
     for batch in batches {
-      <BatchRow batch={batch} on.withdraw={await withdraw(value.0, value.1)}/>
+      <BatchRow spot={spot} batch={batch} on.withdraw={await withdraw(value.0, value.1)}/>
     }
   </ul>
 }
 
 // `on.withdraw` is given the findings' ids, and the question to ask first.
-view BatchRow(batch: Batch, on.withdraw: (List<Text>, Text)) {
+view BatchRow(spot: Spot, batch: Batch, on.withdraw: (List<Text>, Text)) {
   live findings = batch.findings.sorted_by(finding => -finding.element.number())
   live standing = @findings.filter(finding => finding.withdrawn_at is none)
+  live place = in_layer(spot, batch.layer)
 
   <li class="batch">
     <div class="row">
       <Avatar name={batch.analyst}/>
       <strong>{batch.analyst}</strong>
       <span class="badge">{batch.instrument.title}</span>
+      if not spot.layers.is_empty() {
+        <span class="badge primary layer">{layer_title(spot, batch.layer)}</span>
+      }
       <relative_time.RelativeTime at={batch.reported_at} is_past={true} class="muted"/>
       if batch.is_own and @standing.size > 1 {
         <button
           class="ghost small end"
           on.click={
             await on.withdraw(
-              (@standing.map(it => copy it.id), "Withdraw these {@standing.size} findings?")
+              (@standing.map(it => copy it.id), "Withdraw these {@standing.size} findings{@place}?")
             )
           }
         >
@@ -99,9 +105,10 @@ view BatchRow(batch: Batch, on.withdraw: (List<Text>, Text)) {
             <Chip
               finding={finding}
               batch={batch}
+              place={@place}
               on.withdraw={
                 await on.withdraw(
-                  ([copy finding.id], "Withdraw your finding of {finding.element.name}?")
+                  ([copy finding.id], "Withdraw your finding of {finding.element.name}{@place}?")
                 )
               }
             />
@@ -113,9 +120,9 @@ view BatchRow(batch: Batch, on.withdraw: (List<Text>, Text)) {
   </li>
 }
 
-view Chip(finding: Finding, batch: Batch, on.withdraw) {
+view Chip(finding: Finding, batch: Batch, place: Text, on.withdraw) {
   live element = finding.element
-  live label = "Withdraw {@element.name}, {outcome_title(finding.outcome).lower_ascii()} by {batch.instrument.title}"
+  live label = "Withdraw {@element.name}, {outcome_title(finding.outcome).lower_ascii()} by {batch.instrument.title}{place}"
 
   if finding.withdrawn_at is some(moment) {
     <span class="gone" data-tip="Withdrawn on {locale.date_time(moment)}">

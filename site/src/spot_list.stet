@@ -1,7 +1,8 @@
 // A painting's spots, each with what's been concluded there.
 import icons { Icon }
+import ../../share/elements { Element }
 import ../../share/pigment { Pigment }
-import ../../share/reasoning
+import ../../share/reasoning { Report }
 import ../../share/standing { concern }
 import ../../share/strata
 import ../../src/studies { Spot, Study }
@@ -33,30 +34,44 @@ pub view SpotList(study: Study) {
 // The warnings take in every layer. The rest is of the whole spot.
 view Conclusions(spot: Spot, candidates: List<Pigment>) {
   live reports = strata.reports_for(spot.observations, none)
-  live found = reasoning.elements_with(@reports, :found)
-  live undecided = strata.undecided(spot.observations)
-  live unexplained = strata.unexplained(spot.observations, candidates)
   live left = reasoning.remaining(@reports, candidates)
-  live marked =
-    @left.filter(it => not reasoning.explained_only_by(@reports, candidates, it).is_empty())
 
   <small class="muted count">"{@left.size} of {candidates.size} possible"</small>
   <div class="row">
-    <span class="symbols">
-      for element in heaviest_first(@found) key element {
-        <Symbol element={element} class="found" class.unexplained={@unexplained.has(element)}/>
-      }
-    </span>
-    for pigment in @marked {
-      <span class="marked" data-tip="Alone explains a finding">
-        <PigmentLabel pigment={pigment}/><Icon name={icons.star}/>
-      </span>
-    }
-    if not @undecided.is_empty() {
-      <span class="badge warning">"Undecided: {names_of(@undecided)}"</span>
-    }
-    if not @unexplained.is_empty() {
-      <span class="badge danger">"Unexplained: {names_of(@unexplained)}"</span>
-    }
+    <Gist
+      reports={@reports}
+      candidates={candidates}
+      undecided={strata.undecided(spot.observations)}
+      unexplained={strata.unexplained(spot.observations, candidates)}
+    />
   </div>
+}
+
+// The found elements, marked pigments and warnings of a spot or a layer, for one row.
+pub view Gist(
+  reports: List<Report>,
+  candidates: List<Pigment>,
+  undecided: List<Element>,
+  unexplained: List<Element>,
+) {
+  live found = reasoning.elements_with(reports, :found)
+  live marked =
+    candidates.filter(it => not reasoning.explained_only_by(reports, candidates, it).is_empty())
+
+  <span class="symbols">
+    for element in heaviest_first(@found) key element {
+      <Symbol element={element} class="found" class.unexplained={unexplained.has(element)}/>
+    }
+  </span>
+  for pigment in @marked {
+    <span class="marked" data-tip="Alone explains a finding">
+      <PigmentLabel pigment={pigment}/><Icon name={icons.star}/>
+    </span>
+  }
+  if not undecided.is_empty() {
+    <span class="badge warning">"Undecided: {names_of(undecided)}"</span>
+  }
+  if not unexplained.is_empty() {
+    <span class="badge danger">"Unexplained: {names_of(unexplained)}"</span>
+  }
 }

@@ -8,7 +8,7 @@ import ../../src/spots
 import ../../src/studies
 import ./advice { NextTest }
 import ./candidates { CandidateNote, Candidates, FrozenNote }
-import ./flags { Flags }
+import ./flags { Flags, testimony_on }
 import ./layout { Shell }
 import ./links { Focus }
 import ./mixture_card { MixtureCard }
@@ -17,8 +17,9 @@ import ./record { Corrections, Record, Renamings }
 import ./report_form { ReportDialog }
 import ./spot_header { SpotHeader }
 import ./spot_map { Pins }
+import ./stack { Stack }
 
-view SpotScreen(id: Text, number: Int) at "/paintings/{id}/spots/{number}" in Shell {
+view SpotScreen(id: Text, number: Int, edit layer: Int? = none) at "/paintings/{id}/spots/{number}" in Shell {
   live study = await Server.studies.one(id)
   live batches = await Server.findings.list(id, number)
   live corrections = await Server.spots.corrections(id, number)
@@ -28,7 +29,11 @@ view SpotScreen(id: Text, number: Int) at "/paintings/{id}/spots/{number}" in Sh
   var is_reporting = drafts.exists(report_form.draft_name)
 
   spot = @study.spots.first_where(it => it.number == number) else return
-  reports = strata.reports_for(spot.observations, none)
+
+  // The whole spot is shown in place of a layer that has been removed.
+  viewed = spot.layers.first_where(it => it.number == @layer)?.number
+  reports = strata.reports_for(spot.observations, viewed)
+  testimony = testimony_on(spot, @batches, viewed)
 
   <title>"Spot {number}, {@study.painting.label.title}"</title>
   <SpotHeader
@@ -39,8 +44,18 @@ view SpotScreen(id: Text, number: Int) at "/paintings/{id}/spots/{number}" in Sh
   />
   <div class="workbench">
     <section class="conclusions">
-      <Flags is_senior={@me.is_senior} study={@study} reports={reports} batches={@batches}/>
-      <Candidates reports={reports} candidates={@study.candidates} picked={edit @picked}/>
+      <Stack
+        study={@study}
+        spot={spot}
+        viewed={viewed}
+        on.choose={
+          @layer = value
+          @picked = :everything
+        }
+      >
+        <Flags is_senior={@me.is_senior} study={@study} reports={reports} testimony={testimony}/>
+        <Candidates reports={reports} candidates={@study.candidates} picked={edit @picked}/>
+      </Stack>
       <CandidateNote study={@study}/>
       <FrozenNote painting={@study.painting}/>
     </section>
@@ -51,14 +66,14 @@ view SpotScreen(id: Text, number: Int) at "/paintings/{id}/spots/{number}" in Sh
           <Pins study={@study} current={number}/>
         </div>
       </nav>
-      <NextTest reports={reports} candidates={@study.candidates} batches={@batches}/>
+      <NextTest reports={reports} candidates={@study.candidates} testimony={testimony}/>
       <MixtureCard reports={reports} candidates={@study.candidates} picked={edit @picked}/>
     </aside>
     <section class="record">
       <h2>"Findings"</h2>
       <Corrections corrections={@corrections} now={spot.details}/>
       for history in @histories { <Renamings history={history}/> }
-      <Record painting_id={id} number={number} batches={@batches}/>
+      <Record painting_id={id} spot={spot} batches={@batches}/>
     </section>
   </div>
   if @is_reporting {

@@ -1,0 +1,74 @@
+// A spot's layers, drawn from the surface down, for choosing whose conclusions are shown.
+import icons { Icon }
+import widgets/tabs
+import ../../share/pigment { Pigment }
+import ../../share/reasoning
+import ../../share/strata
+import ../../src/studies { Spot, Study }
+import ./paint { names_of }
+import ./spot_list { Gist }
+
+// Gives "Paint", or "Whole spot".
+pub fn layer_title(spot: Spot, layer: Int?) -> Text {
+  number = layer else return "Whole spot"
+
+  // The findings and the layers come from two queries, so one may be a moment ahead.
+  spot.layers.first_where(it => it.number == number)?.name else "…"
+}
+
+// Gives " in Paint", or " in the whole spot". That goes without saying if it has no layers.
+pub fn in_layer(spot: Spot, layer: Int?) -> Text {
+  if layer is not none { return " in {layer_title(spot, layer)}" }
+  if spot.layers.is_empty() { "" } else { " in the whole spot" }
+}
+
+// The children are the conclusions for what's `viewed`.
+pub view Stack(study: Study, spot: Spot, viewed: Int?, on.choose: Int?, children: view()) {
+  live choices: List<Int?> = [none] + spot.layers.map(layer => some(layer.number))
+  live not_placed = strata.not_placed(spot.observations)
+
+  if spot.layers.is_empty() {
+    children()
+    return
+  }
+
+  <h2>"Layers"</h2>
+  <div class="strata">
+    <tabs.Tabs
+      id="layers"
+      aria-label="The whole spot, and its layers from the surface down"
+      items={@choices}
+      selected={viewed}
+      is_vertical={true}
+      on.select={on.choose(value)}
+    >
+      view label(layer) { <Band spot={spot} layer={layer} candidates={study.candidates}/> }
+    </tabs.Tabs>
+  </div>
+  if not @not_placed.is_empty() {
+    <p class="row not-placed">
+      <Icon name={icons.layers}/>
+      <span>"Found, but not placed in a layer: {names_of(@not_placed)}."</span>
+    </p>
+  }
+  <tabs.Panel id="layers">
+    <h2 class="viewing">{layer_title(spot, viewed)}</h2>
+    children()
+  </tabs.Panel>
+}
+
+view Band(spot: Spot, layer: Int?, candidates: List<Pigment>) {
+  live reports = strata.reports_for(spot.observations, layer)
+
+  <strong class="name">{layer_title(spot, layer)}</strong>
+  if layer is not none and not spot.observations.any(it => it.layer == layer) {
+    <small class="muted">"No findings yet"</small>
+  } else {
+    <Gist
+      reports={@reports}
+      candidates={candidates}
+      undecided={reasoning.elements_with(@reports, :undecided)}
+      unexplained={reasoning.unexplained(@reports, candidates)}
+    />
+  }
+}
