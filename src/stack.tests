@@ -3,9 +3,10 @@ import calls { Seen }
 import test_tabs { BrowserTab, becomes_true, css, in_row }
 import server/scenarios { TestClient }
 import ../share/reasoning { reports_of }
-import ./findings { reporting }
-import ./layers { Lab, add_layer, ground, layered_lab, paint, withdraw_from }
+import ./findings { painting_with_spot, reporting }
+import ./layers { Lab, add_layer, ground, layer_names, layered_lab, paint, withdraw_from }
 import ./main { play }
+import ./people { analyst, senior }
 import ./studies
 
 with scenarios, test_tabs
@@ -153,6 +154,51 @@ test "what's unexplained in any layer is counted, once for the spot" {
     tab.click("Lemons")
     expect tab.texts(css(".spots .badge")) == ["Unexplained: mercury and titanium"]
     expect tally(bo) == ["1 spot, 4 findings", "2 unexplained"]
+  })
+}
+
+fn add_by_form(tab: BrowserTab, name: Str, position: Str? = none) {
+  tab.click("Add a layer")
+  tab.type("Name", name)
+  if position is some(under) { tab.type("Position", under) }
+  tab.click("Add the layer")
+}
+
+test "layers are added, renamed and removed on the spot's page" {
+  set_time_limit(2m)
+  play(() => {
+    (ann, bo) = (analyst("Ann"), analyst("Bo"))
+    id = painting_with_spot(senior("Sam"))
+    tab = ann.open_tab("/paintings/{id}/spots/1")
+    for name in ["Paint", "Ground"] { add_by_form(tab, name) }
+    add_by_form(tab, "Underpaint", position: "{paint}")
+    add_by_form(tab, "Glaze", position: "")
+    expect tab.texts(css("[role=tab] .name"))
+      == ["Whole spot", "Glaze", "Paint", "Underpaint", "Ground"]
+    add_by_form(tab, " paint ")
+    expect tab.is_visible("This spot already has a layer named “Paint”.")
+    tab.click("Cancel")
+
+    choose(tab, "Underpaint")
+    for target in ["Manage the layer", "Rename the layer"] { tab.click(target) }
+    tab.type("Name", "GROUND")
+    tab.click("Save")
+    expect tab.has_text(css("dialog"), "This spot already has a layer named “Ground”.")
+    tab.type("Name", "Undercoat")
+    tab.click("Save")
+    choose(tab, "Glaze")
+    for target in ["Manage the layer", "Remove the layer", "Remove"] { tab.click(target) }
+    expect layer_names(bo, id) == ["Paint", "Undercoat", "Ground"]
+    expect tab.count(css(".corrections")) == 0
+
+    ann.send(reporting(id, reports_of(found: [:lead]), layer: paint))
+    bo.send(reporting(id, reports_of(found: [:lead]), layer: ground))
+    tab.reload()
+    choose(tab, "Ground")
+    expect not tab.is_visible("Manage the layer")
+    choose(tab, "Paint")
+    tab.click("Manage the layer")
+    expect tab.is_visible("Rename the layer") and not tab.is_visible("Remove the layer")
   })
 }
 

@@ -5,6 +5,7 @@ import ../share/reasoning { reports_of }
 import ../share/strata { observed_in }
 import ./account { sign_in_by_form, signed_in }
 import ./findings { painting_with_spot }
+import ./layers { add_layer }
 import ./main { play }
 import ./pigments { add_pigment }
 import ./studies
@@ -16,6 +17,8 @@ table Form     | button: Str {
   measurement  | "Report"
   new_spot     | "Add the spot"
   edit_spot    | "Save"
+  new_layer    | "Add the layer"
+  edit_layer   | "Save"
   new_pigment  | "Add to the library"
   edit_pigment | "Save"
   new_painting | "Add the painting"
@@ -24,6 +27,7 @@ table Form     | button: Str {
 
 table address_of(form: Form, painting_id: Str) -> Text {
   :measurement or :edit_spot    | _ => "/paintings/{painting_id}/spots/1"
+  :new_layer or :edit_layer     | _ => "/paintings/{painting_id}/spots/1?layer=1"
   :new_spot or :edit_label      | _ => "/paintings/{painting_id}"
   :new_pigment or :edit_pigment | _ => "/pigments"
   :new_painting                 | _ => "/"
@@ -33,6 +37,8 @@ table way_in(form: Form) -> List<Text> {
   :measurement  => ["Report findings"]
   :new_spot     => ["Mark a spot"]
   :edit_spot    => ["Manage the spot", "Move or rename it"]
+  :new_layer    => ["Add a layer"]
+  :edit_layer   => ["Manage the layer", "Rename the layer"]
   :new_pigment  => ["New pigment"]
   :edit_pigment => ["Edit Chalk"]
   :new_painting => ["New painting"]
@@ -55,6 +61,7 @@ fn fill_in(tab: BrowserTab, form: Form) {
       tab.type("Description", "Unsent")
       tab.type("From the left", "900")
     }
+    :new_layer | :edit_layer => tab.type("Name", "Unsent")
     :new_pigment | :edit_pigment => {
       tab.type("Name", "Unsent")
       tab.click("Arsenic")
@@ -69,11 +76,12 @@ fn is_saved(admin: TestClient, form: Form, painting_id: Str) -> Bool {
   study = admin.send(Server.studies.one(painting_id))
   match form {
     :measurement => study.spots[0].observations
-      == observed_in(none, reports_of(found: [:lead], absent: [:calcium]))
+        == observed_in(none, reports_of(found: [:lead], absent: [:calcium]))
       and admin.send(Server.findings.list(painting_id, 1))
         .all(it => it.instrument is :pixe and it.note == "Unsent")
     :new_spot | :edit_spot =>
       study.spots.any(it => it.details.description == "Unsent" and it.details.across == 900)
+    :new_layer | :edit_layer => study.spots[0].layers.last()?.name == "Unsent"
     :new_pigment | :edit_pigment =>
       study.candidates.any(it => it.name == "Unsent" and it.elements.has(:arsenic))
     :new_painting | :edit_label =>
@@ -86,6 +94,7 @@ fn half_done(form: Form) -> (TestClient, Text, BrowserTab) {
   admin = signed_in("admin")
   id = painting_with_spot(admin)
   _ = add_pigment(admin, "Chalk", [:calcium])
+  if form is :new_layer | :edit_layer { _ = add_layer(admin, id, "Paint") }
   tab = admin.open_tab("/account")
   tab.visit(address_of(form, id))
   open(tab, form)

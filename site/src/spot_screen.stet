@@ -47,6 +47,7 @@ view SpotScreen(id: Text, number: Int, edit layer: Int? = none) at "/paintings/{
       <Stack
         study={@study}
         spot={spot}
+        batches={@batches}
         viewed={viewed}
         on.choose={
           @layer = value

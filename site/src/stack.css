@@ -13,6 +13,7 @@
 .name { flex: 0 1 auto; min-width: 6rem; overflow-wrap: anywhere }
 .not-placed { flex-wrap: nowrap; max-width: none }
 .not-placed > :global(svg) { flex: none }
+.heading { flex-wrap: nowrap; min-height: 2.25rem }
 .viewing { color: var(--primary-text); overflow-wrap: anywhere }
 
 @media print {

@@ -4,7 +4,9 @@ import widgets/tabs
 import ../../share/pigment { Pigment }
 import ../../share/reasoning
 import ../../share/strata
+import ../../src/findings { Batch }
 import ../../src/studies { Spot, Study }
+import ./layer_forms { AddLayer, LayerMenu }
 import ./paint { names_of }
 import ./spot_list { Gist }
 
@@ -23,16 +25,23 @@ pub fn in_layer(spot: Spot, layer: Int?) -> Text {
 }
 
 // The children are the conclusions for what's `viewed`.
-pub view Stack(study: Study, spot: Spot, viewed: Int?, on.choose: Int?, children: view()) {
+pub view Stack(study: Study, spot: Spot, batches: List<Batch>, viewed: Int?, on.choose: Int?, children: view()) {
   live choices: List<Int?> = [none] + spot.layers.map(layer => some(layer.number))
   live not_placed = strata.not_placed(spot.observations)
 
+  <div class="row">
+    if spot.layers.is_empty() {
+      <small class="muted">"No layers are listed here."</small>
+    } else {
+      <h2>"Layers"</h2>
+    }
+    <AddLayer painting_id={study.painting.id} spot={spot}/>
+  </div>
   if spot.layers.is_empty() {
     children()
     return
   }
 
-  <h2>"Layers"</h2>
   <div class="strata">
     <tabs.Tabs
       id="layers"
@@ -52,7 +61,17 @@ pub view Stack(study: Study, spot: Spot, viewed: Int?, on.choose: Int?, children
     </p>
   }
   <tabs.Panel id="layers">
-    <h2 class="viewing">{layer_title(spot, viewed)}</h2>
+    <div class="row heading">
+      <h2 class="viewing">{layer_title(spot, viewed)}</h2>
+      for layer in spot.layers if layer.number == viewed {
+        <LayerMenu
+          painting_id={study.painting.id}
+          number={spot.number}
+          layer={layer}
+          may_remove={not batches.any(it => it.layer == viewed)}
+        />
+      }
+    </div>
     children()
   </tabs.Panel>
 }
