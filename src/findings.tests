@@ -347,7 +347,7 @@ fn tile_of(element: Element) -> Text {
   css(".periodic-table > div:nth-of-type({element.number()}) .tile")
 }
 
-fn outcome_shown(tab: BrowserTab, element: Element) -> Outcome? {
+pub fn outcome_shown(tab: BrowserTab, element: Element) -> Outcome? {
   classes = tab.attribute(tile_of(element), "class") else ""
   classes.words().list().filter_map(name => Outcome.from_name(name)).first().map(it => copy it)
 }

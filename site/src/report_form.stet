@@ -8,31 +8,48 @@ import ../../share/instruments { Instrument }
 import ../../share/marks { Marks }
 import ../../share/pigment { Pigment }
 import ../../share/reasoning { Outcome, Report }
-import ../../share/strata
+import ../../share/strata { Observation, observed_in }
 import ../../src/findings { Batch, Measurement, Reports }
 import ../../src/state { Note }
-import ../../src/studies { Spot, Study }
+import ../../src/studies { Layer, Spot, Study }
 import ./layout { FormButtons }
 import ./paint { PeriodicTable, names_of, outcome_title }
+import ./stack { in_layer }
 
 // An analyst tends to stay at one instrument from spot to spot.
 var last_instrument = Instrument.xrf
 
 pub const draft_name = "measurement"
 
-data Worksheet { instrument: Instrument, marks: Marks, note: Note }
+// What a measurement is of.
+data Target { layer: Layer? }
 
-pub view ReportDialog(study: Study, spot: Spot, batches: List<Batch>, on.close) {
+fn Target.new(spot: Spot, layer: Int?) -> Target {
+  Target { layer: spot.layers.first_where(it => it.number == layer) }
+}
+
+// `target` is set by the first entry. As a preset, it would hold back a draft whenever the page
+// had come to show another layer.
+data Worksheet { instrument: Instrument, marks: Marks, note: Note, target: Target? = none }
+
+pub view ReportDialog(study: Study, spot: Spot, viewed: Int?, batches: List<Batch>, on.close) {
+  var first_target = Target(spot, viewed)
   var brush = Outcome.found
   var draft = Draft<Worksheet>.blank().preset((edit new) => new.instrument.set(@last_instrument))
   live instrument = @draft.instrument.value() else panic("the list has only instruments")
   live marks = @draft.marks.value() else panic("marks are always whole")
+  live target = @draft.target.value() else @first_target
+  live layer = @target.layer?.number
   live usual = (study.candidates + study.set_aside).flat_map(pigment => copy pigment.elements)
-  live own = own_reports(batches, @instrument)
-  live marked = @marks.reports(@instrument, @own)
+  live own = own_observations(batches, @instrument)
+  live marked = @marks.reports(@instrument, @layer, @own)
+  live own_here = @own.filter(it => it.layer == @layer).map(it => it.report())
 
   // The server refuses a repeat, so those are left out.
-  live fresh = @marked.filter(report => not @own.has(report))
+  live fresh = @marked.filter(report => not @own_here.has(report))
+
+  fn keep_target() { @draft.target.set(copy @target) }
+  fn choose(chosen: Int?) { @draft.target.set(Target(spot, chosen)) }
 
   fn mark(element: Element) {
     report = Report { element, outcome: @brush }
@@ -40,16 +57,18 @@ pub view ReportDialog(study: Study, spot: Spot, batches: List<Batch>, on.close) 
     changed.clear(element)
     if not @marked.has(report) { changed.by_hand.push(report) }
     @draft.marks.set(changed)
+    keep_target()
   }
 
   fn mark_the_rest() {
     @draft.marks.rest.set(Element.all.filter(element => @usual.has(element)))
+    keep_target()
   }
 
   fn send(sheet: Worksheet) {
     if @marked.is_empty() { fail calls.invalid("Mark at least one element.") }
     reports = Reports.of(@fresh) else fail calls.invalid("You've already reported all of that.")
-    measurement = Measurement { instrument: sheet.instrument, reports, note: sheet.note }
+    measurement = Measurement { instrument: sheet.instrument, reports, note: sheet.note, layer: @layer }
     await Server.findings.report(study.painting.id, spot.number, measurement)
     @last_instrument = sheet.instrument
   }
@@ -66,9 +85,12 @@ pub view ReportDialog(study: Study, spot: Spot, batches: List<Batch>, on.close) 
       }
     >
       <div class="tools">
+        if not spot.layers.is_empty() or @layer is not none {
+          <LayerField spot={spot} chosen={@target.layer} on.choose={choose(value)}/>
+        }
         <label>
           "Instrument"
-          <select value={edit @draft.instrument}>
+          <select value={edit @draft.instrument} on.change={keep_target()}>
             for choice in Instrument.all key choice {
               <option value={choice}>{choice.title}</option>
             }
@@ -93,16 +115,22 @@ pub view ReportDialog(study: Study, spot: Spot, batches: List<Batch>, on.close) 
           />
         }
       </PeriodicTable>
-      <Preview
-        instrument={@instrument}
-        marks={@marked}
-        own={@own}
-        standing={strata.reports_for(spot.observations, none)}
-        candidates={study.candidates}
-      />
+      if @layer is not none and not spot.layers.any(it => it.number == @layer) {
+        <p class="warning" role="status">"Choose another layer, or the whole spot."</p>
+      } else {
+        <Preview
+          instrument={@instrument}
+          marks={@marked}
+          own={@own_here}
+          spot={spot}
+          layer={@layer}
+          candidates={study.candidates}
+        />
+      }
       <div>
         <input
           value={edit @draft.note}
+          on.input={keep_target()}
           aria-label="Note"
           placeholder="Note (optional)"
           autocomplete="off"
@@ -115,10 +143,25 @@ pub view ReportDialog(study: Study, spot: Spot, batches: List<Batch>, on.close) 
 }
 
 // Returns what this person has already reported here from the instrument, and hasn't withdrawn.
-fn own_reports(batches: [Batch], used: Instrument) -> List<Report> {
-  own = batches.filter(batch => batch.is_own and batch.instrument == used)
-  standing = own.flat_map(batch => batch.findings.filter(it => it.withdrawn_at is none))
-  standing.map(it => Report { element: it.element, outcome: it.outcome })
+fn own_observations(batches: [Batch], used: Instrument) -> List<Observation> {
+  batches.filter(batch => batch.is_own and batch.instrument == used).flat_map(batch => {
+    standing = batch.findings.filter(it => it.withdrawn_at is none)
+    standing.map(it => Observation { layer: batch.layer, element: it.element, outcome: it.outcome })
+  })
+}
+
+// A layer that has been removed stays chosen, so that its marks never go elsewhere by themselves.
+view LayerField(spot: Spot, chosen: Layer?, on.choose: Int?) {
+  <label class="layer">
+    "Layer"
+    <select value={chosen?.number} on.change={on.choose(value)}>
+      <option value="">"Whole spot"</option>
+      for layer in spot.layers { <option value={layer.number}>{layer.name}</option> }
+      if chosen is some(gone) and not spot.layers.any(it => it.number == gone.number) {
+        <option value={gone.number}>"{gone.name} (removed)"</option>
+      }
+    </select>
+  </label>
 }
 
 view Brushes(edit brush: Outcome) {
@@ -160,15 +203,21 @@ view Preview(
   instrument: Instrument,
   marks: List<Report>,
   own: List<Report>,
-  standing: List<Report>,
+  spot: Spot,
+  layer: Int?,
   candidates: List<Pigment>,
 ) {
-  live after = standing + marks
+  live standing = strata.reports_for(spot.observations, layer)
+  live bearing = strata.bearing_on(spot.observations + observed_in(layer, marks), layer)
+  live after = @bearing.map(it => it.report())
   live disputed = marks.map(it => it.element).filter(element => {
     reasoning.verdict(@after, element) is :undecided
-      and reasoning.verdict(standing, element) is not :undecided
+      and reasoning.verdict(@standing, element) is not :undecided
   })
 
+  live opposed =
+    @bearing.filter(it => @disputed.has(it.element) and it.outcome is not :not_testable and not marks.has(it.report()))
+  live other_side = Set.of(@opposed.map(it => in_layer(spot, it.layer))).into_list().join(" and")
   live repeats = marks.filter(it => own.has(it)).map(it => it.element)
   live too_light = marks.filter(it => it.outcome is :absent and not instrument.can_see(it.element))
 
@@ -176,7 +225,7 @@ view Preview(
     <p>
       "{marks.size.with_noun("element", "elements")} marked, which would leave "
       <strong>"{reasoning.remaining(@after, candidates).size} of {candidates.size}"</strong>
-      " pigments possible."
+      " pigments possible{in_layer(spot, layer)}."
     </p>
     if not @repeats.is_empty() {
       <p class="muted">
@@ -185,7 +234,7 @@ view Preview(
     }
     if not @disputed.is_empty() {
       <p class="warning">
-        "This opposes an earlier finding, and would leave {names_of(@disputed)} undecided."
+        "This opposes an earlier finding{@other_side}, and would leave {names_of(@disputed)} undecided."
       </p>
     }
     if not @too_light.is_empty() {

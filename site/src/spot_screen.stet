@@ -78,6 +78,6 @@ view SpotScreen(id: Text, number: Int, edit layer: Int? = none) at "/paintings/{
     </section>
   </div>
   if @is_reporting {
-    <ReportDialog study={@study} spot={spot} batches={@batches} on.close={@is_reporting = false}/>
+    <ReportDialog key={number} study={@study} spot={spot} viewed={viewed} batches={@batches} on.close={@is_reporting = false}/>
   }
 }
