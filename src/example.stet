@@ -6,7 +6,7 @@ import server/backend_uploads { SavedFile }
 import ../share/elements { Element }
 import ../share/instruments { Instrument }
 import ../share/reasoning { Report }
-import ./findings { Measurement, Reports }
+import ./findings { Measurement, Reports, Revisions }
 import ./pigments
 import ./spots
 import ./state { Description, Note, Painting, Photo, State, Thousandths }
@@ -67,7 +67,7 @@ fn add_samples(user: User, edit db: State, edit tx: Tx, id: Text) {
       invariant db.has_no_new_repeats(old db)
       invariant findings.only_adds_own(db, old db, tx.user_id)
 
-      findings.report(user, edit db, edit tx, id, number, measurement)
+      findings.report(user, edit db, edit tx, id, number, measurement, Revisions {})
     }
   }
 }

@@ -19,6 +19,9 @@ pub type Reports = List<Report>
   where not it.is_empty() and Set.of(it.map(report => report.element)).size == it.size,
     "Mark at least one element, and none twice."
 
+// Those of a spot and a layer, as the analyst knew them. `layer` isn't read for the whole spot.
+pub data Revisions { spot: Int = 0, layer: Int = 0 }
+
 pub data Finding { key id: Text, element: Element, outcome: Outcome, withdrawn_at: Moment? }
 
 // The findings that came from one measurement. It goes by the id of the first.
@@ -79,11 +82,13 @@ export mutation report(
   painting_id: Text,
   number: Int,
   measurement: Measurement,
+  seen: Revisions,
 ) {
   claim succeeds
     == (user.role >= Role.analyst.rank()
       and (old db).spots.row((painting_id, number))?.is_removed == false
       and is_there(old db, painting_id, number, measurement.layer)
+      and is_unchanged(old db, painting_id, number, measurement.layer, seen)
       and is_new(old db, painting_id, number, old tx.user_id, measurement))
   claim db.has_no_new_repeats(old db)
   claim identical(db.withdrawals, (old db).withdrawals)
@@ -93,9 +98,15 @@ export mutation report(
   }
 
   viewer = access.viewer(user)
-  _ = access.spot(db, viewer, painting_id, number)
+  if access.spot(db, viewer, painting_id, number).revision != seen.spot {
+    fail changed("Spot {number} has been corrected since you began.")
+  }
+
   if measurement.layer is some(chosen) {
-    _ = access.layer(db, viewer, (painting_id, number, chosen))
+    saved = access.layer(db, viewer, (painting_id, number, chosen))
+    if saved.revision != seen.layer {
+      fail changed("The layer has been renamed “{saved.name}” since you began.")
+    }
   }
 
   check_is_new(access.entries(db, viewer, painting_id, number), tx.user_id, measurement)
@@ -126,6 +137,8 @@ export mutation report(
     prove (old db).findings.row(key) is none and records(db, key, measurement, each_report)
   }
 }
+
+fn changed(message: Str) -> calls.CallError { calls.invalid(message).with_code("target_changed") }
 
 // A repeat adds nothing, and would go on counting after the analyst had withdrawn the first.
 fn check_is_new(entries: [Entry], analyst_id: Str, measurement: Measurement) {
@@ -185,6 +198,11 @@ export mutation withdraw(
 spec fn is_there(db: State, painting_id: Text, number: Int, layer: Int?) -> Bool {
   chosen = layer else return true
   db.layers.row((painting_id, number, chosen))?.is_removed == false
+}
+
+spec fn is_unchanged(db: State, painting_id: Text, number: Int, layer: Int?, seen: Revisions) -> Bool {
+  db.spots.row((painting_id, number))?.revision == seen.spot
+    and (layer is not some(chosen) or db.layers.row((painting_id, number, chosen))?.revision == seen.layer)
 }
 
 spec fn is_new(

@@ -28,9 +28,10 @@ pub fn reporting(
   instrument: Instrument = :xrf,
   at: Int = 1,
   layer: Int? = none,
+  seen: Revisions = Revisions {},
 ) -> ExportCall<()> {
   batch = Reports.of(reports) else panic("a test reports each element once")
-  Server.findings.report(id, at, Measurement { instrument, reports: batch, note: "", layer })
+  Server.findings.report(id, at, Measurement { instrument, reports: batch, note: "", layer }, seen)
 }
 
 fn standing(client: TestClient, id: Str) -> List<Report> {

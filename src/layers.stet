@@ -60,7 +60,7 @@ export mutation rename(
     })
   }
 
-  db.layers.put(key, Layer { ..saved, name })
+  db.layers.put(key, Layer { ..saved, name, revision: saved.revision + 1 })
   name
 }
 

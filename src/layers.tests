@@ -4,7 +4,7 @@ import ../share/instruments { Instrument }
 import ../share/reasoning { Report, reports_of }
 import ../share/strata { observed_in }
 import ./account { joined, signed_in }
-import ./findings { painting_with_spot, reporting }
+import ./findings { Revisions, painting_with_spot, reporting }
 import ./main { play }
 import ./paintings { add_painting }
 import ./people { analyst, senior }
@@ -171,11 +171,11 @@ test "a layer is changed under the rules for spots, going by its own findings" w
     added = add_layer(bo, id, "Underpaint", under: paint)
     _ = bo.send(Server.layers.rename(id, 1, added, Edit.of("Underpaint", "Undercoat")))
     expect bo.send(Server.layers.histories(id, 1)).is_empty()
-    bo.send(reporting(id, reports_of(found: [:lead]), layer: added))
+    bo.send(reporting(id, reports_of(found: [:lead]), layer: added, seen: Revisions { layer: 1 }))
     _ = bo.send(Server.layers.rename(id, 1, added, Edit.of("Undercoat", "Priming")))
     _ = bo.send(Server.layers.rename(id, 1, added, Edit.of("Priming", "Priming")))
 
-    ann.send(reporting(id, reports_of(absent: [:tin]), layer: added))
+    ann.send(reporting(id, reports_of(absent: [:tin]), layer: added, seen: Revisions { layer: 2 }))
     withdraw_from(ann, id, added)
     move_clock(2h)
     renaming = Server.layers.rename(id, 1, added, Edit.of("Priming", "Imprimatura"))

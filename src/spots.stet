@@ -36,7 +36,8 @@ export mutation correct(
 ) -> Details {
   saved = access.spot_to_correct(db, access.viewer(user), painting_id, number)
   details = change.over(Details(saved))
-  if details != Details(saved) and db.findings.count_under((painting_id, number)) > 0 {
+  if details == Details(saved) { return details }
+  if db.findings.count_under((painting_id, number)) > 0 {
     turn = db.corrections.count_under((painting_id, number)) + 1
     db.corrections.insert((painting_id, number, turn), state.Correction {
       description: saved.description,
@@ -48,7 +49,8 @@ export mutation correct(
   }
 
   Details { description, across, down } = details
-  db.spots.put((painting_id, number), Spot { ..saved, description, across, down })
+  revision = saved.revision + 1
+  db.spots.put((painting_id, number), Spot { ..saved, description, across, down, revision })
   details
 }
 

@@ -1,7 +1,7 @@
 import test_tabs { BrowserTab, css }
 import server/scenarios { TestClient, move_clock, wait }
 import ../share/reasoning { reports_of }
-import ./findings { reporting }
+import ./findings { Revisions, reporting }
 import ./main { play }
 import ./paintings { add_painting }
 import ./people { analyst, senior }
@@ -77,9 +77,7 @@ test "its marker can't change a spot under a colleague's finding" {
   })
 }
 
-test "if a correction races a colleague's first finding, it's either refused or came first" (
-  lags: Lags,
-) {
+test "if a correction races a colleague's first finding, just one of them succeeds" (lags: Lags) {
   set_time_limit(2m)
   play(() => {
     (ann, bo) = (analyst("ann"), analyst("bo"))
@@ -93,12 +91,13 @@ test "if a correction races a colleague's first finding, it's either refused or 
       }
     })
 
-    expect replies[1].status() == 200
+    expect replies.count(reply => reply.status() == 200) == 1
     changes = bo.send(Server.spots.corrections(id, 1))
     details = bo.send(Server.studies.one(id)).spots[0].details
     if replies[0].status() == 200 {
       expect details == middle("Sea") and changes.map(it => copy it.was) == [middle("Sky")]
-      expect changes[0].corrected_at <= bo.send(Server.findings.list(id, 1))[0].reported_at
+      expect replies[1].contains("Spot 1 has been corrected since you began.")
+      expect bo.send(Server.findings.list(id, 1)).all(batch => not batch.is_own)
     } else {
       expect replies[0].status() == 403 and details == middle("Sky") and changes.is_empty()
     }
@@ -117,14 +116,14 @@ test "the record shows each change to a spot that has findings, and no other" wi
     correct_by_form(tab, "Description", "Sky")
     expect tab.is_visible("Spot 1: Sky") and tab.count(css(".corrections")) == 0
 
-    ann.send(reporting(id, reports_of(found: [:lead])))
+    ann.send(reporting(id, reports_of(found: [:lead]), seen: Revisions { spot: 1 }))
     correct_by_form(tab, "From the left", "250")
     first = "Ann changed it from “Sky” at 20% across, 10% down."
     expect tab.texts(css(".corrections li span")) == [first]
 
     for target in ["Manage the spot", "Move or rename it"] { tab.click(target) }
     tab.type("Description", "Modern retouching")
-    bo.send(reporting(id, reports_of(found: [:titanium])))
+    bo.send(reporting(id, reports_of(found: [:titanium]), seen: Revisions { spot: 2 }))
     bo.send(Server.findings.withdraw(id, 1, [copy bo.send(Server.findings.list(id, 1))[0].id]))
     wait(15s)
     tab.click("Save")

@@ -1,7 +1,7 @@
 import server/scenarios { anonymous }
 import ../share/reasoning { reports_of }
 import ./account { joined }
-import ./findings { Measurement, Reports, painting_with_spot, reporting }
+import ./findings { Measurement, Reports, Revisions, painting_with_spot, reporting }
 import ./main { play }
 import ./people { analyst, senior }
 
@@ -14,11 +14,14 @@ test "the spreadsheet has every finding, says which are withdrawn, and runs no f
     sam.send(reporting(id, reports_of(found: [:lead])))
     sam.send(Server.findings.withdraw(id, 1, [copy sam.send(Server.findings.list(id, 1))[0].id]))
     reports = Reports.of(reports_of(not_testable: [:sodium])) else never
-    ann.send(Server.findings.report(id, 1, Measurement {
-      instrument: :pixe,
-      reports,
-      note: "=1+1",
-    }))
+    ann.send(
+      Server.findings.report(
+        id,
+        1,
+        Measurement { instrument: :pixe, reports, note: "=1+1" },
+        Revisions {},
+      )
+    )
 
     lines =
       ann.get("/paintings/{id}/findings.csv").body.replace("\"", "").lines().map(line => Text(line))

@@ -67,6 +67,11 @@ pub data Spot {
   down: Thousandths,
   marker_id: Text,
   is_removed: Bool = false,
+  revision: Int = 0,  // It rises with each correction, even one that the record doesn't show.
+}
+
+fn Spot.is_as(self, other: Spot) -> Bool {
+  @description == other.description and @across == other.across and @down == other.down
 }
 
 // What a spot was until someone changed it.
@@ -96,6 +101,7 @@ pub data Layer {
   // was put under, and then minus its own number, so that it precedes those put there earlier.
   depth: List<Int>,
   is_removed: Bool = false,
+  revision: Int = 0,  // It rises with each renaming.
 }
 
 // What a layer was called until someone renamed it.
@@ -412,6 +418,19 @@ pub State is saved_state.Stored {
 
     tx.guard_rule("a spot has at most 20 layers", are_few)
 
+    // That's how a measurement that was begun before a change is told from one begun after it.
+    is_revised = spots.all_changes(before.spots, (_, old_spot, new_spot) => {
+      (some(was), some(now)) = (old_spot, new_spot) else return true
+      now.revision > was.revision or (now.revision == was.revision and now.is_as(was))
+    })
+      and layers.all_changes(before.layers, (_, old_layer, new_layer) => {
+        (some(was), some(now)) = (old_layer, new_layer) else return true
+        now.revision > was.revision or (now.revision == was.revision and now.name == was.name)
+      })
+
+    kept_revised = tx.keeps_rule("each change to a spot or a layer raises its revision", is_revised)
+    proved require kept_revised
+
     in_own_name = findings.all_new_values(before.findings, row => row.owner, id => id == tx.user_id)
     kept_own_name = tx.keeps_rule("nobody reports a finding in someone else's name", in_own_name)
     proved require kept_own_name
@@ -493,10 +512,9 @@ fn correction_due(
   user_id: Str,
   now: Moment,
 ) -> Correction? {
-  Spot { description, across, down, .. } = try before.spots.get(key)
-  spot = try after.spots.get(key)
-  is_same = spot.description == description and spot.across == across and spot.down == down
-  if is_same or before.findings.count_under(key) == 0 { return none }
+  was = try before.spots.get(key)
+  if (try after.spots.get(key)).is_as(was) or before.findings.count_under(key) == 0 { return none }
+  Spot { description, across, down, .. } = was
   Correction { description, across, down, corrector_id: user_id, corrected_at: now }
 }
 

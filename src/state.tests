@@ -194,7 +194,7 @@ test "only its marker or a senior scientist changes a spot" {
 
 // Moves spot 1, and records that `corrector_id` moved it from `across`.
 fn move_spot(edit db: State, corrector_id: Str, across: Thousandths = 0) {
-  db.spots.put(("lemons", 1), Spot { ..spot_by("ann"), across: 900 })
+  db.spots.put(("lemons", 1), Spot { ..spot_by("ann"), across: 900, revision: 1 })
   db.corrections.put(("lemons", 1, 2), correction_by(corrector_id, across))
 }
 
@@ -203,7 +203,7 @@ test "a spot that has findings shows what it was, and who changed it" {
   expect not is_allowed("sam", :admin, db => move_spot(edit db, "ann"))
   expect not is_allowed("ann", :admin, db => move_spot(edit db, "ann", across: 1))
 
-  was = spot_by("ann")
+  was = Spot { ..spot_by("ann"), revision: 1 }
   changed =
     each(Spot { ..was, description: "Sea" }, Spot { ..was, across: 1 }, Spot { ..was, down: 1 })
   expect not is_allowed("ann", :admin, db => db.spots.put(("lemons", 1), changed))
@@ -332,7 +332,7 @@ test "a finding's layer is one of its spot's, and isn't removed" {
 
 // Renames layer 1, and records that `renamer_id` changed it from `name`.
 fn rename_layer(edit db: State, renamer_id: Str?, name: LayerName = "Layer 1") {
-  db.layers.put(("lemons", 1, 1), Layer { ..layer_by("ann", 1), name: "Paint" })
+  db.layers.put(("lemons", 1, 1), Layer { ..layer_by("ann", 1), name: "Paint", revision: 1 })
   if renamer_id is some(id) {
     db.renamings.put(("lemons", 1, 1, 1), Renaming {
       name,
@@ -374,6 +374,14 @@ test "only a senior scientist changes a layer under a colleague's findings" {
   expect rule_broken_by("ann", :analyst, db => rename_layer(edit db, "ann"), before: before)
     == "only a senior scientist changes a layer under a colleague's findings"
   expect rule_broken_by("sam", :senior, db => rename_layer(edit db, "sam"), before: before) is none
+}
+
+test "each change to a spot or a layer raises its revision" {
+  rule = "each change to a spot or a layer raises its revision"
+  spot = each(Spot { ..spot_by("ann"), down: 1 }, Spot { ..spot_by("ann"), revision: -1 })
+  expect rule_broken_by("ann", :admin, db => db.spots.put(("lemons", 2), spot)) == rule
+  layer = Layer { ..layer_by("ann", 1), name: "Paint" }
+  expect rule_broken_by("ann", :admin, db => db.layers.put(("lemons", 1, 1), layer)) == rule
 }
 
 const no_repeats = "an analyst doesn't repeat a finding that stands"

@@ -15,12 +15,13 @@ fn Painting.new(id: Str, saved: state.Painting) -> Painting {
   Painting { id, label: Label(saved), photo_id: saved.photo?.id, is_archived: saved.is_archived }
 }
 
-pub data Layer { key number: Int, name: LayerName, may_change: Bool }
+pub data Layer { key number: Int, name: LayerName, revision: Int, may_change: Bool }
 
 // `layers` goes from the surface down. `observations` has only the findings that stand.
 pub data Spot {
   key number: Int,
   details: spots.Details,
+  revision: Int,
   layers: List<Layer>,
   observations: List<Observation>,
   may_change: Bool,
@@ -155,9 +156,11 @@ pub fn study(db: State, viewer: access.Viewer, painting_id: Str) -> Study {
     spots: access.spots(db, viewer, painting_id).map(((number, saved)) => Spot {
       number,
       details: spots.Details(saved),
+      revision: saved.revision,
       layers: access.layers(db, viewer, painting_id, number).map(((layer, row)) => Layer {
         number: layer,
         name: row.name,
+        revision: row.revision,
         may_change: access.may_change_layer(db, viewer, (painting_id, number, layer), row),
       }),
       observations: findings.standing_observations(access.entries(db, viewer, painting_id, number)),

@@ -46,7 +46,11 @@ pub view Renamings(history: History) {
 }
 
 fn place_of(spot: Details) -> Text {
-  "“{spot.description}” at {percent(spot.across)} across, {percent(spot.down)} down"
+  "“{spot.description}” at {position_of(spot)}"
+}
+
+pub fn position_of(spot: Details) -> Text {
+  "{percent(spot.across)} across, {percent(spot.down)} down"
 }
 
 fn percent(thousandths: Int) -> Text { "{F64(thousandths) / 10.0}%" }

@@ -15,24 +15,19 @@ import ../../src/studies { Layer, Spot, Study }
 import ./layout { FormButtons }
 import ./paint { PeriodicTable, names_of, outcome_title }
 import ./stack { in_layer }
+import ./target { Target }
 
 // An analyst tends to stay at one instrument from spot to spot.
 var last_instrument = Instrument.xrf
 
 pub const draft_name = "measurement"
 
-// What a measurement is of.
-data Target { layer: Layer? }
-
-fn Target.new(spot: Spot, layer: Int?) -> Target {
-  Target { layer: spot.layers.first_where(it => it.number == layer) }
-}
-
 // `target` is set by the first entry. As a preset, it would hold back a draft whenever the page
 // had come to show another layer.
 data Worksheet { instrument: Instrument, marks: Marks, note: Note, target: Target? = none }
 
 pub view ReportDialog(study: Study, spot: Spot, viewed: Int?, batches: List<Batch>, on.close) {
+  var known = spot  // as it was when this opened, or when they were last told of a change
   var first_target = Target(spot, viewed)
   var brush = Outcome.found
   var draft = Draft<Worksheet>.blank().preset((edit new) => new.instrument.set(@last_instrument))
@@ -49,7 +44,11 @@ pub view ReportDialog(study: Study, spot: Spot, viewed: Int?, batches: List<Batc
   live fresh = @marked.filter(report => not @own_here.has(report))
 
   fn keep_target() { @draft.target.set(copy @target) }
-  fn choose(chosen: Int?) { @draft.target.set(Target(spot, chosen)) }
+
+  fn choose(chosen: Int?) {
+    as_known = (@known.layers + spot.layers).first_where(it => it.number == chosen)
+    @draft.target.set(Target { ..@target, layer: as_known })
+  }
 
   fn mark(element: Element) {
     report = Report { element, outcome: @brush }
@@ -69,7 +68,18 @@ pub view ReportDialog(study: Study, spot: Spot, viewed: Int?, batches: List<Batc
     if @marked.is_empty() { fail calls.invalid("Mark at least one element.") }
     reports = Reports.of(@fresh) else fail calls.invalid("You've already reported all of that.")
     measurement = Measurement { instrument: sheet.instrument, reports, note: sheet.note, layer: @layer }
-    await Server.findings.report(study.painting.id, spot.number, measurement)
+    sent = copy @target
+    await Server.findings.report(study.painting.id, spot.number, measurement, sent.revisions()) catch refusal {
+      if refusal.code != "target_changed" and refusal.kind is not :not_found { fail refusal }
+
+      // The screen may be behind, and the next try should go by just what they've been told.
+      spots = (await Server.studies.one(study.painting.id)).spots
+      now = spots.first_where(it => it.number == spot.number) else fail refusal
+      @known = now
+      @draft.target.set(sent.updated(now))
+      fail calls.invalid(sent.what_changed(now))
+    }
+
     @last_instrument = sheet.instrument
   }
 
@@ -150,7 +160,7 @@ fn own_observations(batches: [Batch], used: Instrument) -> List<Observation> {
   })
 }
 
-// A layer that has been removed stays chosen, so that its marks never go elsewhere by themselves.
+// A layer that has been removed is listed for as long as it's chosen.
 view LayerField(spot: Spot, chosen: Layer?, on.choose: Int?) {
   <label class="layer">
     "Layer"
