@@ -7,6 +7,7 @@ import ../share/elements { Element }
 import ../share/instruments { Instrument }
 import ../share/reasoning { Report }
 import ./findings { Measurement, Reports, Revisions }
+import ./layers { NewLayer }
 import ./pigments
 import ./spots
 import ./state { Description, Note, Painting, Photo, State, Thousandths }
@@ -47,8 +48,33 @@ Example is backend_uploads.Change {
 
     db.paintings.insert(id, painting)
     add_samples(User.of_staff(staff), edit db, edit tx, id)
+    add_cross_section(User.of_staff(staff), edit db, edit tx, id)
     id
   }
+}
+
+const cloth_number = 2
+
+// XRF sees the ground's calcium through the blue, which has none.
+fn add_cross_section(user: User, edit db: State, edit tx: Tx, id: Text) {
+  paint = layers.add(user, edit db, edit tx, id, cloth_number, NewLayer {
+    name: "Blue paint",
+    under: none,
+  })
+
+  ground =
+    layers.add(user, edit db, edit tx, id, cloth_number, NewLayer { name: "Ground", under: paint })
+  in_paint = measured(
+    :sem_eds,
+    found: [:sodium, :aluminum, :silicon, :sulfur, :lead],
+    absent: [:calcium, :phosphorus],
+    note: "From a cross-section at an old loss.",
+    layer: paint,
+  )
+  in_ground =
+    measured(:sem_eds, found: [:calcium], absent: [:sulfur, :phosphorus, :lead], layer: ground)
+  findings.report(user, edit db, edit tx, id, cloth_number, in_paint, Revisions {})
+  findings.report(user, edit db, edit tx, id, cloth_number, in_ground, Revisions {})
 }
 
 // The claims are all that the proof of `State.rules` needs to know of these loops.
@@ -108,12 +134,6 @@ fn cloth() -> Sample {
       ],
       not_testable: [:sodium],
     ),
-    measured(
-      :sem_eds,
-      found: [:sodium, :aluminum, :silicon, :sulfur],
-      absent: [:phosphorus],
-      note: "From a cross-section at an old loss.",
-    ),
   ])
 }
 
@@ -163,11 +183,13 @@ fn measured(
   absent: [Element],
   not_testable: [Element] = [],
   note: Note = "",
+  layer: Int? = none,
 ) -> Measurement {
   reports = reasoning.reports_of(found: found, absent: absent, not_testable: not_testable)
   Measurement {
     instrument,
     reports: Reports.of(reports) else panic("no element comes twice"),
     note,
+    layer,
   }
 }
