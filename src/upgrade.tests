@@ -5,15 +5,19 @@
 // - Its paintings are "Finished", which is archived, and "Unfinished". On each, Titanium white is
 //   set aside, and Ann has found lead at spot 1.
 import calls { Edit }
-import test_tabs
+import test_tabs { css }
 import server/scenarios { TestClient, anonymous, checkpoint, kill, start }
+import ../share/reasoning { reports_of }
 import ./account { mailed_code, signed_in }
 import ./archive { check_only_archive_keeps_vermilion }
+import ./findings { reporting }
+import ./layers { add_layer, layer_column, layer_names, withdraw_from }
 import ./main { play_on }
 import ./names { names }
 import ./people { id_of }
 import ./pigments { remove_pigment }
 import ./reset
+import ./stack { Shown, shown }
 import ./studies
 
 with scenarios
@@ -84,5 +88,52 @@ test "people who already share a name still load, and can be renamed apart" {
       and e.kind is :invalid
     _ = sam.send(Server.people.rename(bo_id, Edit.of("Ann", "Bo")))
     expect names(sam) == ["Admin", "Ann", "Bo", "Nell", "Sam"]
+  })
+}
+
+// ## From before there were layers
+
+// The second release's own server wrote second_release/. It has Sam, Ann and Bo, the library of
+// `layered_lab`, and one archived painting. At its spot 1, Ann found calcium and Bo reported it
+// absent.
+const second_0: [u8] = embed "second_release/state.0"
+const second_1: [u8] = embed "second_release/state.1"
+const second_end: [u8] = embed "second_release/state.end"
+
+test "earlier findings are of the whole spot, and an archived painting takes layers"
+    with test_tabs {
+  set_time_limit(2m)
+  files: [(Str, [u8])] = [
+    ("data/state.0", second_0),
+    ("data/state.1", second_1),
+    ("data/state.end", second_end),
+  ]
+  play_on(files, () => {
+    (sam, bo) = (returning("sam"), returning("bo"))
+    id = only_painting(sam, true)
+    tab = bo.open_tab("/paintings/{id}/spots/1")
+    expect layer_names(bo, id).is_empty() and layer_column(bo, id) == ["Layer", "", ""]
+    expect tab.has_text(css(".alert"), "Found by Ann (XRF), but absent for Bo (SEM-EDS).")
+
+    remove_pigment(sam, "Chalk")
+    paint = add_layer(bo, id, "Paint")
+    ground = add_layer(bo, id, "Ground", under: paint)
+    tab.reload()
+    expect shown(tab, "Whole spot").warnings == ["Calcium is undecided"]
+
+    withdraw_from(bo, id, none)
+    bo.send(reporting(id, reports_of(absent: [:calcium]), layer: paint))
+    bo.send(reporting(id, reports_of(found: [:calcium], absent: [:sulfur]), layer: ground))
+    for is_restarted in [false, true] {
+      if is_restarted {
+        kill()
+        start([])
+      }
+
+      tab.reload()
+      expect bo.send(Server.studies.list(true))[0].undecided == 0
+      expect shown(tab, "Ground") == Shown { ruled_out: ["Gypsum", "Vermilion"], marked: ["Chalk"] }
+      expect tab.texts(css(".mark")) == ["Alone explains calcium"]
+    }
   })
 }
