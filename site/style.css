@@ -27,6 +27,12 @@ h2 { font-family: var(--font-heading); font-size: 1.35rem; font-weight: 600 }
 .draft > * { margin: 0; overflow-wrap: anywhere }
 .draft > p { flex: 1 1 16rem; max-width: none }
 
+/* A layer's name can be long, and a palette that has layers is crowded. */
+.alert, .form-error, .field-error, dialog h2 { overflow-wrap: anywhere }
+.wrapped :is(th, th *, td:first-child) { white-space: normal; overflow-wrap: anywhere }
+.wrapped th { vertical-align: bottom }
+.wrapped th button { height: auto; text-align: start }
+
 /* Before someone is in */
 .doorway { padding-block-start: 14vh }
 .notice-page { display: grid; gap: 1rem; justify-items: center; max-width: 32rem; margin-inline: auto; padding: 14vh 1rem; text-align: center }

@@ -1,6 +1,5 @@
 import test_tabs { css }
 import server/scenarios { TestClient, anonymous, move_clock }
-import ../share/instruments { Instrument }
 import ../share/reasoning { Report, reports_of }
 import ../share/strata { observed_in }
 import ./account { joined, signed_in }

@@ -7,7 +7,6 @@ import ./findings { painting_with_spot, reporting }
 import ./layers { Lab, add_layer, ground, layer_names, layered_lab, paint, withdraw_from }
 import ./main { play }
 import ./people { analyst, senior }
-import ./studies
 
 with scenarios, test_tabs
 

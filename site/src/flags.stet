@@ -11,7 +11,13 @@ import ./stack { in_layer }
 
 pub view Flags(study: Study, reports: List<Report>, testimony: List<Testimony>, is_senior: Bool) {
   for element in heaviest_first(reasoning.unexplained(reports, study.candidates)) key element {
-    <Unexplained element={element} study={study} reports={reports} testimony={testimony} is_senior={is_senior}/>
+    <Unexplained
+      element={element}
+      study={study}
+      reports={reports}
+      testimony={testimony}
+      is_senior={is_senior}
+    />
   }
   for element in heaviest_first(reasoning.elements_with(reports, :undecided)) key element {
     <div class="alert warning">
@@ -26,7 +32,13 @@ pub view Flags(study: Study, reports: List<Report>, testimony: List<Testimony>, 
   }
 }
 
-view Unexplained(element: Element, study: Study, reports: List<Report>, testimony: List<Testimony>, is_senior: Bool) {
+view Unexplained(
+  element: Element,
+  study: Study,
+  reports: List<Report>,
+  testimony: List<Testimony>,
+  is_senior: Bool,
+) {
   // The element is unexplained, so any candidate that contains it has been ruled out.
   live ruled_out = study.candidates.filter(pigment => pigment.elements.has(element))
   live set_aside = reasoning.explanations(reports, study.set_aside, element)
@@ -34,7 +46,9 @@ view Unexplained(element: Element, study: Study, reports: List<Report>, testimon
   <div class="alert danger">
     <Icon name={icons.flag}/>
     <div>
-      <strong>"{element.title()} was found{places(testimony, [element], :found)}, but no candidate explains it"</strong>
+      <strong>
+        "{element.title()} was found{places(testimony, [element], :found)}, but no candidate explains it"
+      </strong>
       for pigment in @ruled_out {
         missing = reasoning.missing_elements(reports, pigment)
         <p>
@@ -90,6 +104,7 @@ pub fn witnesses(testimony: [Testimony], element: Element, outcome: Outcome) -> 
 
 // Lists where that was reported of any of the elements, as in " in Paint and in Ground".
 fn places(testimony: [Testimony], elements: [Element], outcome: Outcome) -> Text {
-  agreeing = testimony.filter(it => elements.has(it.report.element) and it.report.outcome == outcome)
+  agreeing =
+    testimony.filter(it => elements.has(it.report.element) and it.report.outcome == outcome)
   Set.of(agreeing.map(it => copy it.place)).into_list().join(" and")
 }

@@ -22,7 +22,8 @@ pub view AddLayer(painting_id: Text, spot: Spot) {
 
 view NewLayerDialog(painting_id: Text, spot: Spot, on.close) {
   // A cross-section is usually listed from the surface down.
-  var draft = Draft<NewLayer>.blank().preset((edit new) => new.under.set(spot.layers.last()?.number))
+  var draft =
+    Draft<NewLayer>.blank().preset((edit new) => new.under.set(spot.layers.last()?.number))
 
   <dialog.AlertDialog aria-label="New layer" on.close={on.close()}>
     <h2>"Add a layer at spot {spot.number}"</h2>
@@ -34,7 +35,14 @@ view NewLayerDialog(painting_id: Text, spot: Spot, on.close) {
         on.close()
       }
     >
-      <Field label="Name" value={edit @draft.name} placeholder="Ground" required autocomplete="off" autofocus/>
+      <Field
+        label="Name"
+        value={edit @draft.name}
+        placeholder="Ground"
+        required
+        autocomplete="off"
+        autofocus
+      />
       <label>
         "Position"
         <select value={edit @draft.under}>
@@ -66,14 +74,21 @@ pub view LayerMenu(painting_id: Text, number: Int, layer: Layer, may_remove: Boo
     <menus.Menu aria-label="Manage the layer" class="icon ghost">
       view label() { <Icon name={icons.ellipsis}/> }
       <menus.MenuItem on.click={@is_renaming = true}>"Rename the layer"</menus.MenuItem>
-      if may_remove { <menus.MenuItem on.click={remove()}>"Remove the layer"</menus.MenuItem> }
+      if may_remove {
+        <menus.MenuItem on.click={remove()}>"Remove the layer"</menus.MenuItem>
+      }
     </menus.Menu>
   }
 
   // As with a spot, this stays if a colleague reports meanwhile, so that Save can say why it's
   // refused.
   if @is_renaming {
-    <RenameDialog painting_id={painting_id} number={number} layer={layer} on.close={@is_renaming = false}/>
+    <RenameDialog
+      painting_id={painting_id}
+      number={number}
+      layer={layer}
+      on.close={@is_renaming = false}
+    />
   }
 }
 

@@ -58,7 +58,7 @@ pub view PaletteTable(study: Study) {
     label="Palette"
     empty="This painting has no candidates."
     cards={false}
-    class="pin-first"
+    class="pin-first wrapped"
   >
     view cell(row, field) {
       if @shown.find_where(it => it.field == field) is some(column) {

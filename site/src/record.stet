@@ -45,9 +45,7 @@ pub view Renamings(history: History) {
   </div>
 }
 
-fn place_of(spot: Details) -> Text {
-  "“{spot.description}” at {position_of(spot)}"
-}
+fn place_of(spot: Details) -> Text { "“{spot.description}” at {position_of(spot)}" }
 
 pub fn position_of(spot: Details) -> Text {
   "{percent(spot.across)} across, {percent(spot.down)} down"

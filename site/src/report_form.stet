@@ -67,9 +67,20 @@ pub view ReportDialog(study: Study, spot: Spot, viewed: Int?, batches: List<Batc
   fn send(sheet: Worksheet) {
     if @marked.is_empty() { fail calls.invalid("Mark at least one element.") }
     reports = Reports.of(@fresh) else fail calls.invalid("You've already reported all of that.")
-    measurement = Measurement { instrument: sheet.instrument, reports, note: sheet.note, layer: @layer }
+    measurement = Measurement {
+      instrument: sheet.instrument,
+      reports,
+      note: sheet.note,
+      layer: @layer,
+    }
+
     sent = copy @target
-    await Server.findings.report(study.painting.id, spot.number, measurement, sent.revisions()) catch refusal {
+    await Server.findings.report(
+      study.painting.id,
+      spot.number,
+      measurement,
+      sent.revisions(),
+    ) catch refusal {
       if refusal.code != "target_changed" and refusal.kind is not :not_found { fail refusal }
 
       // The screen may be behind, and the next try should go by just what they've been told.
@@ -225,8 +236,11 @@ view Preview(
       and reasoning.verdict(@standing, element) is not :undecided
   })
 
-  live opposed =
-    @bearing.filter(it => @disputed.has(it.element) and it.outcome is not :not_testable and not marks.has(it.report()))
+  live opposed = @bearing.filter(
+    it => @disputed.has(it.element)
+      and it.outcome is not :not_testable
+      and not marks.has(it.report())
+  )
   live other_side = Set.of(@opposed.map(it => in_layer(spot, it.layer))).into_list().join(" and")
   live repeats = marks.filter(it => own.has(it)).map(it => it.element)
   live too_light = marks.filter(it => it.outcome is :absent and not instrument.can_see(it.element))

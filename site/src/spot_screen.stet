@@ -19,7 +19,11 @@ import ./spot_header { SpotHeader }
 import ./spot_map { Pins }
 import ./stack { Stack }
 
-view SpotScreen(id: Text, number: Int, edit layer: Int? = none) at "/paintings/{id}/spots/{number}" in Shell {
+view SpotScreen(
+  id: Text,
+  number: Int,
+  edit layer: Int? = none,
+) at "/paintings/{id}/spots/{number}" in Shell {
   live study = await Server.studies.one(id)
   live batches = await Server.findings.list(id, number)
   live corrections = await Server.spots.corrections(id, number)
@@ -78,6 +82,13 @@ view SpotScreen(id: Text, number: Int, edit layer: Int? = none) at "/paintings/{
     </section>
   </div>
   if @is_reporting {
-    <ReportDialog key={number} study={@study} spot={spot} viewed={viewed} batches={@batches} on.close={@is_reporting = false}/>
+    <ReportDialog
+      key={number}
+      study={@study}
+      spot={spot}
+      viewed={viewed}
+      batches={@batches}
+      on.close={@is_reporting = false}
+    />
   }
 }

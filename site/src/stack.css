@@ -1,5 +1,5 @@
 /* A tall stack scrolls, so that the conclusions stay in sight below it. */
-.strata :global([role=tablist]) { display: grid; gap: 0; max-height: 45dvh; padding: 3px; margin: -3px; border: 0; overflow-y: auto }
+.strata :global([role=tablist]) { display: grid; grid-template-columns: minmax(0, 1fr); grid-auto-rows: max-content; gap: 0; max-height: 45dvh; padding: 3px; margin: -3px; border: 0; box-shadow: none; overflow-y: auto }
 .strata :global([role=tab]) {
   display: flex; flex-wrap: wrap; gap: 0.3rem 0.75rem; justify-content: start; align-items: center;
   width: 100%; height: auto; min-height: 2.75rem; margin: 0; padding: 0.45rem 0.75rem;

@@ -25,7 +25,14 @@ pub fn in_layer(spot: Spot, layer: Int?) -> Text {
 }
 
 // The children are the conclusions for what's `viewed`.
-pub view Stack(study: Study, spot: Spot, batches: List<Batch>, viewed: Int?, on.choose: Int?, children: view()) {
+pub view Stack(
+  study: Study,
+  spot: Spot,
+  batches: List<Batch>,
+  viewed: Int?,
+  on.choose: Int?,
+  children: view(),
+) {
   live choices: List<Int?> = [none] + spot.layers.map(layer => some(layer.number))
   live not_placed = strata.not_placed(spot.observations)
 
@@ -33,7 +40,8 @@ pub view Stack(study: Study, spot: Spot, batches: List<Batch>, viewed: Int?, on.
     if spot.layers.is_empty() {
       <small class="muted">"No layers are listed here."</small>
     } else {
-      <h2>"Layers"</h2>
+      <h2>{spot.layers.size.with_noun("layer", "layers")}</h2>
+      <small class="muted">"from the surface down"</small>
     }
     <AddLayer painting_id={study.painting.id} spot={spot}/>
   </div>
@@ -51,7 +59,9 @@ pub view Stack(study: Study, spot: Spot, batches: List<Batch>, viewed: Int?, on.
       is_vertical={true}
       on.select={on.choose(value)}
     >
-      view label(layer) { <Band spot={spot} layer={layer} candidates={study.candidates}/> }
+      view label(layer) {
+        <Band spot={spot} layer={layer} candidates={study.candidates}/>
+      }
     </tabs.Tabs>
   </div>
   if not @not_placed.is_empty() {

@@ -31,9 +31,8 @@ pub fn Target.updated(self, now: Spot) -> Target {
 pub fn Target.what_changed(self, now: Spot) -> Text {
   var text = @spot_changes(now)
   if @layer is some(was) {
-    layer = now.layers.first_where(it => it.number == was.number) else {
-      return "{text}The layer “{was.name}” has been removed. Nothing was saved. Choose another layer or the whole spot, and report again."
-    }
+    layer = now.layers.first_where(it => it.number == was.number)
+      else return "{text}The layer “{was.name}” has been removed. Nothing was saved. Choose another layer or the whole spot, and report again."
 
     if layer.name != was.name {
       text.add("The layer “{was.name}” has been renamed “{layer.name}”. ")
@@ -56,7 +55,9 @@ fn Target.spot_changes(self, now: Spot) -> Text {
   }
 
   if now.details.description != @details.description {
-    text.add("{subject} been renamed from “{@details.description}” to “{now.details.description}”. ")
+    text.add(
+      "{subject} been renamed from “{@details.description}” to “{now.details.description}”. "
+    )
   }
 
   text
