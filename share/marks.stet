@@ -9,7 +9,12 @@ import ./strata { Observation, opposes }
 pub data Marks { by_hand: List<Report> = [], rest: List<Element> = [] }
 
 // `own` is what the analyst has already reported from that instrument, anywhere at the spot.
-pub fn Marks.reports(self, instrument: Instrument, layer: Int?, own: [Observation]) -> List<Report> {
+pub fn Marks.reports(
+  self,
+  instrument: Instrument,
+  layer: Int?,
+  own: [Observation],
+) -> List<Report> {
   claim every report in @by_hand { result.has(report) }
 
   // The harm: only a mark that was made by hand can call an element absent that the instrument
@@ -21,7 +26,10 @@ pub fn Marks.reports(self, instrument: Instrument, layer: Int?, own: [Observatio
         and not mentions(@by_hand, report.element)
         and every earlier in own {
           (earlier.layer != layer or earlier.element != report.element)
-            and not opposes(Observation { layer, element: report.element, outcome: :absent }, earlier)
+            and not opposes(
+              Observation { layer, element: report.element, outcome: :absent },
+              earlier,
+            )
         })
   }
 

@@ -35,10 +35,12 @@ spec fn has_find(all: [Observation], layer: Int?, element: Element) -> Bool {
   any it in all { is_find(it, layer, element) }
 }
 
+spec fn is_opposed(all: [Observation], find: Observation) -> Bool {
+  any other in all { opposes(other, find) }
+}
+
 spec fn has_unopposed_find(all: [Observation], layer: Int?, element: Element) -> Bool {
-  any it in all {
-    is_find(it, layer, element) and every other in all { not opposes(other, it) }
-  }
+  any it in all { is_find(it, layer, element) and not is_opposed(all, it) }
 }
 
 pub spec fn conclusion(all: [Observation], layer: Int?, element: Element) -> Verdict {
@@ -60,30 +62,50 @@ spec fn remains_in(all: [Observation], layer: Int?, pigment: Pigment) -> Bool {
 
 // ## One layer, or the whole spot
 
+// An absence from elsewhere bears on a layer, or on the whole spot, only as one side of a dispute
+// there, or if it holds throughout the spot.
+spec fn bears_on(all: [Observation], layer: Int?, it: Observation) -> Bool {
+  it.layer == layer or match it.outcome {
+    :found => layer is none
+    :not_testable => false
+    :absent => (it.layer is none and not has_find(all, none, it.element))
+      or (not has_unopposed_find(all, layer, it.element)
+        and any find in all { is_find(find, layer, it.element) and opposes(it, find) })
+  }
+}
+
 // Returns the findings that the conclusions there rest on, which are those that a warning names.
 pub fn bearing_on(all: [Observation], layer: Int?) -> List<Observation> {
-  claim every it in result { all.has(it) }
-  claim every element: Element {
-    (any it in result { it.element == element and it.outcome is :found })
-        == has_find(all, layer, element)
-      and (any it in result { it.element == element and it.outcome is :absent })
-        == (conclusion(all, layer, element) is :absent | :undecided)
-      and (any it in result { it.element == element and it.outcome is :not_testable })
-        == says(all, layer, element, :not_testable)
-  }
+  claim result == all.filter(it => bears_on(all, layer, it))
 
   said = Set.of(all)
-  finds = all.filter(it => it.outcome is :found)
-  found = Set.of(finds.map(it => it.element))
-  unopposed = Set.of(finds.filter(it => not is_opposed(said, it)).map(it => it.element))
+  found = elements_of(all, it => it.outcome is :found)
+  unopposed = elements_of(all, it => it.outcome is :found and not has_opponent(said, it))
+  prove every element: Element { found.has(element) == has_find(all, none, element) }
+  prove every it in all {
+    has_opponent(said, it) == is_opposed(all, it) or it.outcome is not :found
+  }
+
+  prove every element: Element {
+    unopposed.has(element) == has_unopposed_find(all, none, element)
+  }
+
+  prove every it in all {
+    if it.outcome is :absent and it.layer != layer {
+      bears_on(all, layer, it)
+        == if layer is none {
+          says(all, it.layer, it.element, :found) and not has_unopposed_find(all, none, it.element)
+        } else {
+          it.layer is none
+            and (says(all, layer, it.element, :found) or not has_find(all, none, it.element))
+        }
+    }
+  }
 
   all.filter(it => {
-    if it.layer == layer { return true }
-    match it.outcome {
+    it.layer == layer or match it.outcome {
       :found => layer is none
       :not_testable => false
-
-      // A layer's absence reaches the whole spot only as one side of a dispute.
       :absent if layer is none =>
         said.has(Observation { ..it, outcome: :found }) and not unopposed.has(it.element)
       :absent => it.layer is none
@@ -92,9 +114,41 @@ pub fn bearing_on(all: [Observation], layer: Int?) -> List<Observation> {
   })
 }
 
-fn is_opposed(said: Set<Observation>, find: Observation) -> Bool {
+fn elements_of(all: [Observation], passes: fn(Observation) -> Bool) -> Set<Element> {
+  claim every element: Element {
+    result.has(element) == any it in all { passes(it) and it.element == element }
+  }
+
+  Set.of(all.filter(passes).map(it => it.element))
+}
+
+fn has_opponent(said: Set<Observation>, find: Observation) -> Bool {
   said.has(Observation { ..find, outcome: :absent })
     or said.has(Observation { ..find, layer: none, outcome: :absent })
+}
+
+proof fn reports_give_conclusion(
+  all: [Observation],
+  layer: Int?,
+  reports: [Report],
+  element: Element,
+) {
+  require every outcome: Outcome {
+    reports.has(Report { element, outcome }) == any it in all {
+      it.element == element and it.outcome == outcome and bears_on(all, layer, it)
+    }
+  }
+
+  claim verdict(reports, element) == conclusion(all, layer, element)
+
+  prove reports.has(Report { element, outcome: :found }) == has_find(all, layer, element)
+  prove reports.has(Report { element, outcome: :not_testable })
+    == says(all, layer, element, :not_testable)
+
+  if all.first_where(it => is_find(it, layer, element)) is some(find) {
+    prove reports.has(Report { element, outcome: :absent })
+      == not has_unopposed_find(all, layer, element)
+  }
 }
 
 // Returns what the reasoning goes by there.
@@ -110,7 +164,12 @@ pub fn reports_for(all: [Observation], layer: Int?) -> List<Report> {
     result == all.map(it => it.report())
   }
 
-  bearing_on(all, layer).map(it => it.report())
+  reports = bearing_on(all, layer).map(it => it.report())
+  prove every element: Element { verdict(reports, element) == conclusion(all, layer, element) } by {
+    reports_give_conclusion(all, layer, reports, element)
+  }
+
+  reports
 }
 
 // Returns the elements that are in the spot, but that nobody has found in one of its layers.
@@ -170,7 +229,13 @@ pub fn undecided(all: [Observation]) -> List<Element> {
   claim result.all_distinct(element => element) and result.size == count_undecided(all)
 
   said = Set.of(all)
-  opposed = all.filter(it => it.outcome is :found and is_opposed(said, it)).map(it => it.element)
+  opposed = elements_of(all, it => it.outcome is :found and has_opponent(said, it))
+  prove every it in all {
+    if it.outcome is :found and has_opponent(said, it) {
+      conclusion(all, it.layer, it.element) is :undecided
+    }
+  }
+
   elements_where(element => opposed.has(element))
 }
 
@@ -182,9 +247,26 @@ pub fn unexplained(all: [Observation], candidates: [Pigment]) -> List<Element> {
   claim result.all_distinct(element => element)
   claim result.size == count_unexplained(all, candidates)
 
-  var layers = Set.of(all.map(it => it.layer))
-  layers.add(none)
-  flagged = layers.into_list().flat_map(layer => unexplained_in(all, layer, candidates))
+  // Where nothing is reported, nothing is found.
+  layers = Set.of(all.map(it => it.layer) + [none]).into_list()
+  prove every layer: Int? {
+    layers.has(layer) or (layer is not none and every it in all { it.layer != layer })
+  }
+
+  var flagged = List<Element>()
+  for done, layer in layers {
+    invariant every element: Element {
+      flagged.has(element)
+        == any earlier in layers[..done] { is_unexplained_in(all, earlier, candidates, element) }
+    }
+
+    flagged.append(unexplained_in(all, layer, candidates))
+  }
+
+  prove every element: Element {
+    flagged.has(element) == is_unexplained_somewhere(all, candidates, element)
+  }
+
   elements_where(element => flagged.has(element))
 }
 
@@ -214,9 +296,7 @@ pub proof fn absence_stays_in_its_layer(
 
   claim (conclusion(more, none, element) is :absent) == (conclusion(all, none, element) is :absent)
   claim every find in all {
-    if is_find(find, none, element)
-        and find.layer != absence.layer
-        and every other in all { not opposes(other, find) } {
+    if is_find(find, none, element) and find.layer != absence.layer and not is_opposed(all, find) {
       conclusion(more, none, element) is :found
     }
   }

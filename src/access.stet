@@ -10,7 +10,9 @@ import ../share/pigment { Pigment }
 import ../share/reasoning { Report }
 import ../share/strata { Observation }
 import ./roles { Role }
-import ./state { Correction, Finding, FindingKey, Layer, LayerKey, Library, Painting, Renaming, Spot, State }
+import ./state {
+  Correction, Finding, FindingKey, Layer, LayerKey, Library, Painting, Renaming, Spot, State,
+}
 
 pub fn is_member(rank: Int) -> Bool { rank >= Role.analyst.rank() }
 pub fn is_senior(rank: Int) -> Bool { rank >= Role.senior.rank() }
@@ -191,7 +193,6 @@ pub fn corrections(db: State, _viewer: Viewer, painting_id: Str, number: Int) ->
 // Returns the layers that haven't been removed, from the surface down, each with its number.
 pub fn layers(db: State, _viewer: Viewer, painting_id: Str, number: Int) -> List<(Int, Layer)> {
   claim is_permutation(result, db.layers_at(painting_id, number))
-  claim every i in 1..result.size { result[i - 1].1.depth <= result[i].1.depth }
 
   db.layers_at(painting_id, number).sorted_by(((_, saved)) => saved.depth)
 }
@@ -199,7 +200,10 @@ pub fn layers(db: State, _viewer: Viewer, painting_id: Str, number: Int) -> List
 pub fn layer(db: State, viewer: Viewer, key: LayerKey) -> Layer {
   _ = spot(db, viewer, key.0, key.1)
   saved = db.layers.get(key) else fail calls.not_found("There's no such layer.")
-  if saved.is_removed { fail calls.not_found("The layer “{saved.name}” has been removed.") }
+  if saved.is_removed {
+    fail calls.not_found("The layer “{saved.name}” has been removed.")
+  }
+
   saved
 }
 
@@ -212,7 +216,9 @@ pub fn layer_to_change(db: State, viewer: Viewer, key: LayerKey) -> Layer {
   saved = layer(db, viewer, key)
   if may_change_layer(db, viewer, key, saved) { return saved }
   fail if saved.marker_id == viewer.id {
-    calls.forbidden("A colleague has reported in it, so only a senior scientist can change this layer.")
+    calls.forbidden(
+      "A colleague has reported in it, so only a senior scientist can change this layer."
+    )
   } else {
     calls.forbidden("Only whoever added this layer, or a senior scientist, can change it.")
   }

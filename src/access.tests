@@ -100,7 +100,10 @@ fn set_up_users(name: Str) -> Customer {
   paint = add_layer(ann, painting_id, "Paint")
   ground = add_layer(ann, painting_id, "Ground", under: paint)
   _ = ann.send(Server.layers.rename(painting_id, 1, ground, Edit.of("Ground", "Size")))
-  ann.send(reporting(painting_id, reports_of(found: [:lead]), layer: paint, seen: Revisions { spot: 1 }))
+  ann.send(reporting(painting_id, reports_of(found: [:lead]), layer: paint, seen: Revisions {
+    spot: 1,
+  }))
+
   _ = ann.send(Server.layers.rename(painting_id, 1, paint, Edit.of("Paint", "Glaze")))
   ann.send(Server.layers.remove(painting_id, 1, ground, Seen.of("Size")))
   _ = mark_spot(ann, painting_id)

@@ -10,7 +10,7 @@ import ./findings { Measurement, Reports, Revisions }
 import ./layers { NewLayer }
 import ./pigments
 import ./spots
-import ./state { Description, Note, Painting, Photo, State, Thousandths }
+import ./state { Description, LayerKey, Note, Painting, Photo, State, Thousandths }
 
 const picture: [u8] = embed "example.jpg"
 
@@ -48,15 +48,42 @@ Example is backend_uploads.Change {
 
     db.paintings.insert(id, painting)
     add_samples(User.of_staff(staff), edit db, edit tx, id)
-    add_cross_section(User.of_staff(staff), edit db, edit tx, id)
     id
   }
+}
+
+// The claims are all that the proof of `State.rules` needs to know of these loops.
+fn add_samples(user: User, edit db: State, edit tx: Tx, id: Text) {
+  claim db.has_no_new_repeats(old db)
+  claim findings.only_adds_own(db, old db, old tx.user_id)
+  claim only_adds_spots(db, old db, id, old tx.user_id)
+  claim only_adds_layers(db, old db, old tx.user_id)
+
+  for sample in samples() {
+    invariant db.has_no_new_repeats(old db)
+    invariant findings.only_adds_own(db, old db, tx.user_id)
+    invariant only_adds_spots(db, old db, id, tx.user_id)
+
+    number = spots.mark(user, edit db, edit tx, id, sample.spot)
+    for measurement in sample.measurements {
+      invariant db.has_no_new_repeats(old db)
+      invariant findings.only_adds_own(db, old db, tx.user_id)
+
+      findings.report(user, edit db, edit tx, id, number, measurement, Revisions {})
+    }
+  }
+
+  add_cross_section(user, edit db, edit tx, id)
 }
 
 const cloth_number = 2
 
 // XRF sees the ground's calcium through the blue, which has none.
 fn add_cross_section(user: User, edit db: State, edit tx: Tx, id: Text) {
+  claim db.has_no_new_repeats(old db)
+  claim findings.only_adds_own(db, old db, old tx.user_id)
+  claim only_adds_layers(db, old db, old tx.user_id)
+
   paint = layers.add(user, edit db, edit tx, id, cloth_number, NewLayer {
     name: "Blue paint",
     under: none,
@@ -77,24 +104,13 @@ fn add_cross_section(user: User, edit db: State, edit tx: Tx, id: Text) {
   findings.report(user, edit db, edit tx, id, cloth_number, in_ground, Revisions {})
 }
 
-// The claims are all that the proof of `State.rules` needs to know of these loops.
-fn add_samples(user: User, edit db: State, edit tx: Tx, id: Text) {
-  claim db.has_no_new_repeats(old db)
-  claim findings.only_adds_own(db, old db, old tx.user_id)
-  claim only_adds_spots(db, old db, id, old tx.user_id)
-
-  for sample in samples() {
-    invariant db.has_no_new_repeats(old db)
-    invariant findings.only_adds_own(db, old db, tx.user_id)
-    invariant only_adds_spots(db, old db, id, tx.user_id)
-
-    number = spots.mark(user, edit db, edit tx, id, sample.spot)
-    for measurement in sample.measurements {
-      invariant db.has_no_new_repeats(old db)
-      invariant findings.only_adds_own(db, old db, tx.user_id)
-
-      findings.report(user, edit db, edit tx, id, number, measurement, Revisions {})
-    }
+spec fn only_adds_layers(db: State, earlier: State, marker_id: Text) -> Bool {
+  every key: LayerKey {
+    identical(db.layers.row(key), earlier.layers.row(key))
+      or (earlier.layers.row(key) is none
+        and db.spots.row((key.0, key.1)) is not none
+        and db.layers.row(key)?.marker_id == marker_id
+        and db.layers.row(key)?.is_removed == false)
   }
 }
 

@@ -200,9 +200,16 @@ spec fn is_there(db: State, painting_id: Text, number: Int, layer: Int?) -> Bool
   db.layers.row((painting_id, number, chosen))?.is_removed == false
 }
 
-spec fn is_unchanged(db: State, painting_id: Text, number: Int, layer: Int?, seen: Revisions) -> Bool {
+spec fn is_unchanged(
+  db: State,
+  painting_id: Text,
+  number: Int,
+  layer: Int?,
+  seen: Revisions,
+) -> Bool {
   db.spots.row((painting_id, number))?.revision == seen.spot
-    and (layer is not some(chosen) or db.layers.row((painting_id, number, chosen))?.revision == seen.layer)
+    and (layer is not some(chosen)
+      or db.layers.row((painting_id, number, chosen))?.revision == seen.layer)
 }
 
 spec fn is_new(
@@ -230,7 +237,7 @@ pub spec fn only_adds_own(db: State, earlier: State, analyst_id: Text) -> Bool {
       or (earlier.findings.row(key) is none
         and db.findings.row(key)?.owner == analyst_id
         and db.spots.row((key.0, key.1))?.is_removed == false
-        and is_there(db, key.0, key.1, access.saved_entry(db, key)?.finding.layer))
+        and db.is_in_its_layer(key))
   }
 }
 

@@ -22,7 +22,9 @@ import ./state { database }
 // Only these can look inside a saved finding. access.entries takes a Viewer, the invariants reply
 // to nobody, and `has_findings_in` tells only whether a layer has any. This doesn't cover a copy.
 claim never uses private_rows.read_as except [
-  access.entries, state.State.invariants, state.State.has_findings_in,
+  access.entries,
+  state.State.invariants,
+  state.State.has_findings_in,
 ]
 
 fn main() {

@@ -52,6 +52,9 @@ export mutation remove(staff: Staff, edit db: State, seen: Seen<Pigment>) {
 // Leaves alone any pigment that the lab has already entered under the same name. Returns how many
 // it added.
 export mutation add_common(_: Staff, edit db: State, edit tx: Tx) -> Int {
+  // This spares the proof for the example from following the loop.
+  claim identical(db, State { ..old db, pigments: db.pigments })
+
   var added = 0
   for common in common_pigments.all() {
     if id_of(db, common.name) is not none { continue }

@@ -123,7 +123,8 @@ fn Lab.send(self, request: Request) -> Answer {
     :report(number, is_found) => client.send(reporting(id, [tin(is_found)], at: number))
     :withdraw => client.send(Server.findings.withdraw(id, 1, [copy @finding_id]))
     :look => return :seen(
-      client.send(Server.studies.one(id)).spots.map(spot => (spot.number, spot.observations.map(it => it.report())))
+      client.send(Server.studies.one(id)).spots
+        .map(spot => (spot.number, spot.observations.map(it => it.report())))
     )
   }
 

@@ -207,11 +207,24 @@ pub fn State.has_findings_in(self, layer: LayerKey, apart_from: Str? = none) -> 
   }
 
   rows = @findings.all().under((layer.0, layer.1)).to_list()
-  rows.any(((_, stored)) => apart_from != stored.owner and layer_of(stored) == layer.2)
+  (key, _) = rows.first_where(
+    ((_, stored)) => apart_from != stored.owner and layer_of(stored) == layer.2
+  ) else return false
+  prove @findings.row((layer.0, layer.1, key.2)) is some(other)
+    and apart_from != other.owner
+    and layer_of(other) == layer.2
+  true
 }
 
 fn layer_of(stored: Private<Finding>) -> Int? {
   (try stored.read(private_rows.read_as(stored.owner))).layer
+}
+
+// Whether a finding is of the whole spot, or of a layer that's there.
+pub spec fn State.is_in_its_layer(self, key: FindingKey) -> Bool {
+  stored = @findings.row(key) else return true
+  layer = layer_of(stored) else return true
+  @layers.row((key.0, key.1, layer))?.is_removed == false
 }
 
 pub const database = saved_state.Database<State>.new()
