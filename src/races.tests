@@ -1,13 +1,15 @@
 // Three people work on one painting at once. Whatever order their calls arrive in, the replies have
 // to be those of a plain model that takes the calls one at a time.
-import calls { CallErrorKind, Seen }
+import calls { CallErrorKind, Edit, Seen }
 import concurrency_check { Call, Timing }
 import sim
 import tasks
 import server/scenarios { TestClient }
 import ../share/reasoning { Report, reports_of }
+import ../share/strata { Observation, observed_in }
 import ./account { signed_in }
 import ./findings { painting_with_spot, reporting }
+import ./layers { NewLayer, add_layer }
 import ./main { play }
 import ./people { analyst }
 import ./spots { mark_spot, middle }
@@ -38,22 +40,45 @@ pub fn at_once<T: Owned, E>(
 type Person = ann | admin
 type SpotNumber = Int where 1 <= it <= 3
 
-// Every report is of tin. `withdraw` is of the finding that Ann begins with.
-type Action = mark | remove(SpotNumber) | report(SpotNumber, is_found: Bool) | withdraw | look
+// Every report is of tin, and was begun before any correction. `withdraw` is of the finding that
+// Ann begins with. Every layer is named Paint, and only a spot's first is reported in or removed.
+type Action =
+  | mark
+  | remove(SpotNumber)
+  | report(SpotNumber, is_found: Bool, is_in_layer: Bool)
+  | withdraw
+  | look
+  | correct(SpotNumber)
+  | add_layer(SpotNumber)
+  | remove_layer(SpotNumber)
+
 type Actions = List<Action> where 1 <= it.size <= 4
 data Request { person: Person, action: Action }
 
 // `seen` has each spot's number, and its standing findings in order.
-type Answer = done | marked(Int) | seen(List<(Int, List<Report>)>) | refused(CallErrorKind)
+type Answer = done | marked(Int) | seen(List<(Int, List<Observation>)>) | refused(CallErrorKind)
 
 fn tin(is_found: Bool) -> Report {
   Report { element: :tin, outcome: if is_found { :found } else { :absent } }
 }
 
+fn layer_if(is_in_layer: Bool) -> Int? {
+  if is_in_layer { 1 } else { none }
+}
+
 // ## The model
 
-data ModelFinding { person: Person, is_found: Bool, stands: Bool = true }
-data ModelSpot { marker: Person, is_removed: Bool = false, findings: List<ModelFinding> = [] }
+data ModelFinding { person: Person, is_found: Bool, is_in_layer: Bool = false, stands: Bool = true }
+data ModelLayer { marker: Person, is_removed: Bool = false }
+
+data ModelSpot {
+  marker: Person,
+  is_removed: Bool = false,
+  is_corrected: Bool = false,
+  layers: List<ModelLayer> = [],
+  findings: List<ModelFinding> = [],
+}
+
 data Model { spots: List<ModelSpot> }
 
 fn Model.answer(edit self, request: Request) -> Answer {
@@ -63,18 +88,47 @@ fn Model.answer(edit self, request: Request) -> Answer {
       @spots.push(ModelSpot { marker: person })
       return :marked(@spots.size)
     }
-    :remove(number) | :report(number, _) if @spots.get(number - 1)?.is_removed != false =>
-      return :refused(:not_found)
+    :remove(number)
+        | :report(number, _, _)
+        | :correct(number)
+        | :add_layer(number)
+        | :remove_layer(number) if @spots.get(number - 1)?.is_removed != false =>
+          return :refused(:not_found)
     :remove(number) => {
       edit spot = @spots[number - 1]
       if person is :ann and spot.marker is :admin { return :refused(:forbidden) }
-      if not spot.findings.is_empty() { return :refused(:invalid) }
+      if spot.is_corrected or not spot.findings.is_empty() { return :refused(:invalid) }
       spot.is_removed = true
     }
-    :report(number, is_found) => {
-      finding = ModelFinding { person, is_found }
-      if @spots[number - 1].findings.has(finding) { return :refused(:invalid) }
-      @spots[number - 1].findings.push(finding)
+    :report(number, is_found, is_in_layer) => {
+      edit spot = @spots[number - 1]
+      if spot.is_corrected { return :refused(:invalid) }
+      if is_in_layer and spot.layers.first()?.is_removed != false { return :refused(:not_found) }
+      finding = ModelFinding { person, is_found, is_in_layer }
+      if spot.findings.has(finding) { return :refused(:invalid) }
+      spot.findings.push(finding)
+    }
+    :correct(number) => {
+      edit spot = @spots[number - 1]
+      is_hers_alone = spot.marker is :ann and spot.findings.all(it => it.person is :ann)
+      if person is :ann and not is_hers_alone { return :refused(:forbidden) }
+      if spot.is_corrected { return :refused(:invalid) }  // It was begun from the old description.
+      spot.is_corrected = true
+    }
+    :add_layer(number) => {
+      edit layers = @spots[number - 1].layers
+      if layers.any(it => not it.is_removed) { return :refused(:invalid) }
+      layers.push(ModelLayer { marker: person })
+      return :marked(layers.size)
+    }
+    :remove_layer(number) => {
+      edit spot = @spots[number - 1]
+      if spot.layers.first()?.is_removed != false { return :refused(:not_found) }
+      reporters = spot.findings.filter(it => it.is_in_layer).map(it => it.person)
+      is_hers_alone = spot.layers[0].marker is :ann and not reporters.has(:admin)
+      if person is :ann and not is_hers_alone { return :refused(:forbidden) }
+      if not reporters.is_empty() { return :refused(:invalid) }
+      spot.layers[0].is_removed = true
     }
     :withdraw => {
       if person is not :ann { return :refused(:forbidden) }
@@ -86,11 +140,17 @@ fn Model.answer(edit self, request: Request) -> Answer {
   :done
 }
 
-fn Model.standing(self) -> List<(Int, List<Report>)> {
-  var listed = List<(Int, List<Report>)>()
+fn Model.standing(self) -> List<(Int, List<Observation>)> {
+  var listed = List<(Int, List<Observation>)>()
   for place, spot in @spots {
     if spot.is_removed { continue }
-    listed.push((place + 1, spot.findings.filter(it => it.stands).map(it => tin(it.is_found))))
+    standing = spot.findings.filter(it => it.stands)
+    listed.push(
+      (
+        place + 1,
+        standing.flat_map(it => observed_in(layer_if(it.is_in_layer), [tin(it.is_found)])),
+      )
+    )
   }
 
   listed
@@ -100,14 +160,20 @@ fn Model.standing(self) -> List<(Int, List<Report>)> {
 
 data Lab { ann: TestClient, admin: TestClient, painting_id: Text, finding_id: Text }
 
-// Returns a lab and its model. Ann has found tin at spot 1, and marked spot 2.
+// Returns a lab and its model. Ann has found tin at spot 1, given that a layer, and marked spot 2.
 fn set_up() -> (Lab, Model) {
   (ann, admin) = (analyst("ann"), signed_in("admin"))
   painting_id = painting_with_spot(admin)
   _ = mark_spot(ann, painting_id)
   ann.send(reporting(painting_id, reports_of(found: [:tin])))
   finding_id = copy ann.send(Server.findings.list(painting_id, 1))[0].id
-  first = ModelSpot { marker: :admin, findings: [ModelFinding { person: :ann, is_found: true }] }
+  _ = add_layer(ann, painting_id, "Paint")
+  first = ModelSpot {
+    marker: :admin,
+    layers: [ModelLayer { marker: :ann }],
+    findings: [ModelFinding { person: :ann, is_found: true }],
+  }
+
   (
     Lab { ann, admin, painting_id, finding_id },
     Model { spots: [first, ModelSpot { marker: :ann }] },
@@ -120,11 +186,18 @@ fn Lab.send(self, request: Request) -> Answer {
   match request.action {
     :mark => return :marked(mark_spot(client, id))
     :remove(number) => client.send(Server.spots.remove(id, number, Seen.of(middle("Sky"))))
-    :report(number, is_found) => client.send(reporting(id, [tin(is_found)], at: number))
+    :report(number, is_found, is_in_layer) =>
+      client.send(reporting(id, [tin(is_found)], at: number, layer: layer_if(is_in_layer)))
+    :correct(number) =>
+      _ = client.send(Server.spots.correct(id, number, Edit.of(middle("Sky"), middle("Sea"))))
+    :add_layer(number) => return :marked(client.send(Server.layers.add(id, number, NewLayer {
+      name: "Paint",
+      under: none,
+    })))
+    :remove_layer(number) => client.send(Server.layers.remove(id, number, 1, Seen.of("Paint")))
     :withdraw => client.send(Server.findings.withdraw(id, 1, [copy @finding_id]))
     :look => return :seen(
-      client.send(Server.studies.one(id)).spots
-        .map(spot => (spot.number, spot.observations.map(it => it.report())))
+      client.send(Server.studies.one(id)).spots.map(spot => (spot.number, copy spot.observations))
     )
   }
 
