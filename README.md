@@ -1,6 +1,6 @@
 # Pigments Still in Question
 
-A web app for a museum's lab, written in Stet. Analysts pool the elements that their instruments found at numbered spots on a painting. For each spot, it links those findings to the pigments that could explain them, marks a pigment that alone explains one, flags what nothing explains, lists the simplest mixtures that fit, and suggests the element to test next. NOTES.md has the rules.
+A web app for a museum's lab, written in Stet. Analysts pool the elements that their instruments found at numbered spots on a painting. For each spot, it links those findings to the pigments that could explain them, marks a pigment that alone explains one, flags what nothing explains, lists the simplest mixtures that fit, and suggests the element to test next. A spot can be given layers, as a cross-section shows them, and all of that is then worked out for each layer too. NOTES.md has the rules.
 
 ## Starting it
 
@@ -10,75 +10,87 @@ Open http://127.0.0.1:8081 and sign in as that admin. **Load an example** adds a
 
 Admins can demote or disable each other. `stet test` runs the tests, which need Node 22.15 or later and Chromium, and `stet prove` proves the claims.
 
-- share/ has the reasoning, as pure functions. Start with reasoning.stet.
+- share/ has the reasoning, as pure functions. Start with reasoning.stet, and then strata.stet, which picks the findings that bear on each layer.
 - src/ is the server. state.stet has the saved data and its rules, and access.stet says who may see and do what.
 - site/ is the page, which starts in site/src/app.stet.
 
 ## What's proved
 For every mutation, including any that's added later (src/state.stet):
 - Nobody reports a finding under another's account, and only its own analyst can withdraw it. That's about accounts. The rules for the names that are shown are below.
-- No finding or withdrawal is ever edited or erased. The painting's label and photograph can still change.
+- No finding or withdrawal is ever edited or erased, so no finding changes layer. The painting's label and photograph can still change.
 - A spot that has findings never changes place or description without a correction being saved, which says what it was, who changed it and when. No correction is made up, edited or erased. That the record shows them is only tested.
+- The same goes for the name of a layer that has findings. Every change to a spot's place or description, or to a layer's name, raises its revision.
 - Archiving a painting freezes the library as it stands. While it stays archived, neither that nor what's set aside for it changes. Freezing those that the first release archived is only tested.
 - A painting keeps every photograph that it has had, as its present one or among the earlier ones.
-- No analyst repeats a finding of theirs that stands, at the same spot and from the same instrument.
-- Only a senior scientist or an admin changes pigments and paintings, or sets a name, apart from the one that a new account gives itself. Nobody outside the lab changes spots or findings.
+- No analyst repeats a finding of theirs that stands, at the same spot, for the same layer or again for the whole spot, and from the same instrument.
+- Only a senior scientist or an admin changes pigments and paintings, or sets a name, apart from the one that a new account gives itself. Nobody outside the lab changes spots, layers or findings.
 - Only whoever marked a spot, a senior scientist or an admin changes it, and an analyst can't once anyone else has reported there. A removed spot's number isn't used again.
-- Every finding is at a spot, every spot is on a painting, and a spot that has findings isn't removed.
+- Only whoever added a layer, a senior scientist or an admin changes it, and an analyst can't once anyone else has reported in it. Its saved depth never changes, and its number isn't used again. That the stack comes out in the right order is only tested.
+- Every finding is at a spot, and in one of that spot's layers if in any. Every layer is at a spot, and every spot is on a painting. A spot or a layer that has findings isn't removed.
 
 For today's mutations:
-- A measurement is accepted exactly when it's from one of the lab's people, at a spot that's there, and repeats nothing. It adds just the findings that were sent, and withdraws none.
+- A measurement is accepted exactly when it's from one of the lab's people, is of a spot and any layer that are there, gives their present revisions, and repeats nothing. That the dialog gives the revisions that it opened with is only tested. A measurement adds just the findings that were sent, in the layer that was sent, and withdraws none.
 - A withdrawal is accepted exactly when it's from one of the lab's people, and of their own findings. It withdraws those and no others.
 - Setting a pigment aside, or bringing it back, affects just that pigment on that painting. A new label, a new photograph and archiving leave what's set aside alone.
 - Entering or editing a pigment changes no other.
 
 For what the server gives the page (src/studies.stet and src/privacy.stet):
-- A painting comes with each of its spots that hasn't been removed. Each spot has all of its own findings that stand, and no others.
+- A painting comes with each of its spots that hasn't been removed. Each spot has just its layers that haven't been removed. It has all of its own findings that stand, each in its own layer, and no others.
 - Its candidates are the library, less what's set aside for it. For an archived painting that's its frozen library, whatever today's has. That none is listed twice is only tested.
-- The gallery has just the paintings that are under study, or just the archived ones. Their counts of spots, of findings that stand, and of undecided and unexplained elements are right.
-- Someone who hasn't been let in is refused the library, the gallery, a painting, and a spot's findings and corrections, in the same words whatever is saved.
+- The gallery has just the paintings that are under study, or just the archived ones. Their counts of spots, of findings that stand, and of undecided and unexplained elements are right. Those take in every layer, and count an element once per spot for each.
+- Someone who hasn't been let in is refused the library, the gallery, a painting, and a spot's findings, corrections and layers' earlier names, in the same words whatever is saved.
 
-For the functions that do the reasoning, whatever findings and candidates they're given (share/):
-- An element is undecided, and is listed for a warning, exactly when it's reported both found and absent.
+For a spot's layers, whatever its findings (share/strata.stet):
+- In the whole spot and in each layer, an element is found, undecided, absent, not testable or untested exactly as NOTES.md says. So is the list of what's not placed in a layer.
+- An absence in one layer changes no other layer's conclusions. It makes nothing absent in the whole spot, and an element that has an unopposed "found" outside that layer stays found there.
+- If every finding is true, nothing is undecided, and no pigment is ruled out of a layer or a spot that holds it, even if some layers are unlisted.
+- At a spot whose findings are all of the whole spot, the reasoning is given just those findings, as it was before there were layers.
+- The color of a spot's pin follows from what's undecided or unexplained in the whole spot or in any layer.
+
+For the functions that go on from the findings that bear on one layer, or on the whole spot, whatever findings and candidates they're given (share/):
+- An element is undecided, and is listed for a warning, exactly when those findings have it both found and absent.
 - A pigment is ruled out exactly when one of its elements is absent and nobody disputes that. So a further "found" or "not testable" never rules one out.
 - A pigment alone explains a found element exactly when no other remaining candidate contains it.
 - A found element is unexplained exactly when no remaining candidate contains it.
 - The drawing has one link from each found or undecided element to each remaining candidate that contains it, and no other links. Each is of the right kind: the only explanation, one of several, or undecided.
-- A pigment's standing in the palette, and the color of a spot's pin, follow from those rules.
+- A pigment's standing in the palette follows from those rules.
 - No untested element divides the remaining candidates more evenly than the one that's suggested, and there's a suggestion whenever any divides them. Ties go as NOTES.md says, among the runners-up too.
 - If no untested element divides them, the advice is to settle the undecided element that divides them most evenly, and the heavier in a tie. It's Raman exactly when two or more remain, and neither kind of element divides them.
-- "Mark the rest absent" never calls an element absent that's too light for the instrument, and never opposes the analyst's other marks, or their findings from that instrument. That it marks all the rest is only tested.
+- "Mark the rest absent" never calls an element absent that's too light for the instrument, and never opposes the analyst's other marks, or their findings from that instrument in any layer. It skips what they've reported with it for the chosen layer. That it marks all the rest is only tested.
 
 The proofs stop at what a function returns. They take the word of Stet's libraries for the store and for who is signed in, and say nothing of a call that panics.
 
 ## What's checked as it runs
 - Every change is refused if it gives someone a name that reads like another account's, or if anyone but an admin renames someone else of their own rank or above.
 - Every change is refused if it gives a pigment a name that reads like another's. A pigment with no elements is refused as the request is read.
-- The rules for every mutation are also checked on each change. A release that changes `State.invariants` also checks the saved rows for repeats, and for findings and spots that belong nowhere, and doesn't start if there are any.
+- Every change is refused if it gives a spot a 21st layer, or a layer a name that reads like another's there.
+- The rules for every mutation are also checked on each change. A release that changes `State.invariants` also checks the saved rows for repeats, and for findings, layers and spots that belong nowhere, and doesn't start if there are any.
 
 ## What's only tested
-- That the page passes the server's answers to the reasoning, and draws what comes back. The links, marks and warnings are read back from the page for generated libraries and findings. The other screens are compared with studies that were worked by hand.
+- That the page passes the server's answers to the reasoning, and draws what comes back. The links, marks and warnings are read back from the page for generated libraries and findings. That's for a spot without layers. The stack, each layer's conclusions, the names and layers in a warning, and the other screens are compared with studies that were worked by hand.
 - The simplest mixtures, which are compared with trying every subset of generated libraries.
 - The library, which is compared with a model after generated additions, edits and removals.
 - That an archived painting's pigments stay the same from end to end, which is compared with a model after generated changes and restarts.
-- That the first release's data opens, with its archive frozen, and its newcomers and namesakes still there.
+- The order of a spot's layers, which is compared with a plain list after generated insertions and removals.
+- That the first release's data opens, with its archive frozen, and its newcomers and namesakes still there. That the second's does, with its findings being of the whole spot.
 - That the page refuses a photograph that the browser can't draw, and asks before it replaces one or returns a painting to study. The server looks only at how a file begins.
 - That pins are whole, clear of the buttons and at their true places, for generated places and widths.
 - The order of the drawing's rows and the palette's, a spot's record, and the spreadsheet.
 - That other allowed changes are accepted and saved as they were asked for, and that a change is saved once, through lost replies and crashes.
-- That the report dialog sends what it shows, for generated clicks.
+- That the report dialog sends what it shows, for generated clicks. That it keeps to the chosen layer, and that it says what changed and keeps the marks when it's refused, even after a reload.
 - That what's entered in a dialog outlasts a reload, Back or Escape, and is erased by Cancel or a sign-out. An invitation and a person's new name aren't kept.
-- Races. Seven are each run in many orders, and generated calls from three devices are compared with a model that takes them one at a time.
+- Races. Nine are each run in many orders, and generated calls from three devices, about spots, layers and findings, are compared with a model that takes them one at a time.
 - Accounts and roles. A search sends generated requests to look for a broken rule or a panic. It can't follow a code that's mailed, so it never sets a password by a link, and a model of invitations and links tests that instead.
-- The rest of who may read what, including photographs old and new, the spreadsheet and email addresses. The compiler checks that only `access.entries` and the rule against repeats open a saved finding. Tests call each route as the people it should refuse, and check that outsiders' replies don't depend on what was found, or on whether anything was.
+- The rest of who may read what, including photographs old and new, the spreadsheet and email addresses. The compiler checks that only `access.entries`, the invariants and the test of whether a layer has findings open a saved finding. Tests call each route as the people it should refuse, and check that outsiders' replies don't depend on what was found, or on whether anything was.
 
 Photographs are kept and sent as they were uploaded, with their metadata, and there are no thumbnails. None can be deleted. The common pigments' elements and the instruments' limits are textbook values, which a senior scientist should check.
 
 ## Stet's parts
-The page uses the starter's look, data_table, zoomable, uploads, drafts, dialog, menus, toasts, tooltips, relative_time, avatar and icons. It leaves these:
+The page uses the starter's look, data_table, zoomable, uploads, drafts, dialog, menus, tabs (for the stack of layers), toasts, tooltips, relative_time, avatar and icons. It leaves these:
 - combobox's MultiSelect, since chemists find an element fastest on a periodic table, and a painting's candidates are best seen all at once.
 - data_table for a spot's findings, which read better grouped by measurement than as a row for each element, and for People, which is a short list.
-- tabs and panes, since a spot's drawing, suggestion and findings are read together.
+- panes, since a spot's drawing, suggestion and findings are read together.
+- sortable, since layers are never reordered.
 
 ## Putting it online
 Stet's pages are experimental.
@@ -88,5 +100,5 @@ For a hosting service, run `stet release --verify --target x86_64-linux-gnu` and
 - STET_BEHIND_PROXY=https says that a proxy in front of it handles TLS. With no proxy, as on a local network, set it to `none`. Passwords and cookies then travel unencrypted.
 - DATA is the folder that it saves in, with the photographs, which has to be on a disk that lasts. After the first start, set DATA_THERE=1, so that it won't start empty if that disk is missing. Back it up with `out/backup --from FOLDER --to NEW_FOLDER`, and never with cp.
 - ADMIN_EMAIL and ADMIN_PASSWORD add an admin. Use an address that's yours, since its mail can reset the password. If no admin can sign in, a new address adds another.
-- Take a backup before you upgrade from the first release. Once a painting has been frozen, a spot's correction recorded or a photograph replaced, that release won't start on the data unless you let it drop those.
+- Take a backup before you upgrade, since an earlier release won't start on data that uses what was added after it, such as layers. A page that was open during the upgrade asks to be reloaded, and keeps its unsent measurement.
 - SMTP is the mail relay's HOST:PORT, and SMTP_LOGIN is user:password@HOST if it needs a login. MAIL_FROM is the sender's address, and SITE_URL is where a mail's links lead.

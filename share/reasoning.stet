@@ -1,5 +1,5 @@
-// What follows from the findings at one spot. Nothing here is saved: it's worked out afresh from
-// the findings that stand, so it can't fall behind them.
+// What follows from the findings that bear on one spot or layer, which strata.stet picks. Nothing
+// here is saved: it's worked out afresh from the findings that stand, so it can't fall behind them.
 import ./elements { Element, elements_where }
 import ./pigment { Pigment }
 
