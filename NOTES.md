@@ -1,7 +1,7 @@
 # Notes
 
 ## Open questions
-None.
+- **What should a move do if the analyst already has one of its results in the new place, from the same instrument?** Reporting it again would be a repeat, which the rules below forbid. For now the whole move is refused, and names those elements, so that the analyst can withdraw them from either measurement and try again. The other way is to leave them out of the new measurement, but then moving it back wouldn't restore them.
 
 ## Rules that must always hold
 
@@ -10,7 +10,7 @@ None.
 |-|-|
 | A visitor | Sign in. Joining is by invitation only |
 | A newcomer, who made an account while anyone could, and hasn't been let in | Change their own password |
-| An analyst | See every pigment, painting, spot, layer and finding. Mark spots and add layers, and change or remove their own until a colleague reports there. Report findings, and withdraw their own |
+| An analyst | See every pigment, painting, spot, layer and finding. Mark spots and add layers, and change or remove their own until a colleague reports there. Report findings, and withdraw or move their own |
 | A senior scientist | Do all that, and enter pigments and paintings, choose a painting's candidates, see its earlier photographs and put one back, change or remove any spot or layer, see email addresses, set their own name and those of lower rank, and invite or disable analysts, and let in or disable newcomers |
 | An admin | Do all that, give roles, and set anyone's name |
 
@@ -29,14 +29,18 @@ None.
 - A spot keeps its number, and no other spot on that painting ever gets it.
 - Every finding is at a spot on a painting, so a spot that has findings can't be removed.
 - A measurement is of one layer or of the whole spot, and a finding never changes layer. A layer's findings are its spot's too, under all of the rules above.
+- Moving a measurement withdraws its findings that still stand, and reports each again in another of that spot's layers or in the whole spot, with the same element, result, instrument and note. Those make one new measurement, dated at the move.
+- A move is saved whole or not at all. Once it's saved, every result that stood in the measurement stands in the new place.
+- Nobody moves a colleague's measurement, not even an admin.
+- A move is refused, with the reason, if nothing in the measurement stands, if it's already in that place, if the layer isn't there, or if it would repeat a finding.
 - A spot has up to 20 layers, from the surface down. One can be inserted anywhere, and none is reordered.
 - A layer's name has up to 100 characters, isn't blank, and doesn't read like another's at that spot, compared as pigments' names are.
 - A layer is renamed or removed under the rules for spots, going by its own findings, with whoever added it as its marker. So one that has findings isn't removed, and the spot's record shows each name that it has had since.
-- A measurement is refused if its spot was corrected, or its layer renamed or removed, while its dialog was open. The dialog says what changed, and keeps the marks.
+- A measurement is refused if its spot was corrected, or its layer renamed or removed, while its dialog was open. The dialog says what changed, and keeps the marks. A move is refused likewise, if the spot or the layer that it's going to changed while the page was asking.
 
 ### What's concluded at a spot
 - Candidates are the lab's. Every pigment in the library is a candidate for a painting under study, until a senior scientist sets it aside for that one.
-- While a painting is archived, only reporting or withdrawing a finding changes what's concluded at its spots. Its candidates and its set-aside pigments are frozen as they were when it was archived, with their names, formulas, colors and elements. Choosing its candidates is refused, and archiving it again changes nothing.
+- While a painting is archived, only reporting, withdrawing or moving findings changes what's concluded at its spots. Its candidates and its set-aside pigments are frozen as they were when it was archived, with their names, formulas, colors and elements. Choosing its candidates is refused, and archiving it again changes nothing.
 - A painting that's returned to study follows today's library, less what was set aside.
 - A pigment that's removed and added again is a new one, and isn't set aside anywhere.
 - A "found" in a layer is opposed by an "absent" in that layer or for the whole spot. A "found" for the whole spot is opposed only by an "absent" for the whole spot. One report opposes any number.
@@ -70,6 +74,9 @@ None.
 - A change to the spot or the layer refuses a measurement once, even if it has been changed back, or the measurement has waited unsent through a reload, Back or Escape. If the layer was removed, it's refused until another or the whole spot is chosen.
 - If two tests divide the candidates equally, one that no instrument has failed on comes first, and then the heavier element.
 - A mixture is of the fewest pigments that between them contain every found element that can be explained. Three are listed, and the rest are counted. If the search is too long, the page says so.
+- The page asks before a move, naming both places. It offers none if nothing in the measurement stands, or at a spot without layers.
+- A move takes whatever stands when it's saved, so a finding that was withdrawn in another tab meanwhile stays behind.
+- The record says where a measurement was last moved from, by that layer's present name. The spreadsheet just has the old rows as withdrawn, and the new ones.
 - An analyst's own findings can oppose each other.
 - Withdrawing can't be undone, but the analyst can report the same thing again.
 - An absence that's too light for the instrument gets a warning, and still counts. "Mark the rest absent" marks such elements not testable, and leaves those that the analyst has already reported for that choice from that instrument. For the whole spot, it also leaves those that they've found with it in any layer. It goes by the instrument and the layer that are chosen when the measurement is reported.
