@@ -280,3 +280,14 @@ pub fn check_may_withdraw(db: State, viewer: Viewer, key: FindingKey) {
     fail calls.forbidden("Only the analyst who reported a finding can withdraw it.")
   }
 }
+
+// Returns the one of a spot's entries by which a move names its measurement.
+pub fn entry_to_move(listed: [Entry], viewer: Viewer, id: Str) -> Entry {
+  entry =
+    listed.first_where(it => it.id == id) else fail calls.not_found("There's no such measurement.")
+  if not viewer.may_withdraw(entry.analyst_id) {
+    fail calls.forbidden("Only the analyst who reported a measurement can move it.")
+  }
+
+  entry
+}

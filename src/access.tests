@@ -9,6 +9,7 @@ import ./account { joined, signed_in }
 import ./findings { Revisions, reporting }
 import ./layers { add_layer }
 import ./main { play }
+import ./moves { moving, record }
 import ./paintings { add_painting }
 import ./people { analyst, invited, senior }
 import ./photos { tiny_png, upload_of }
@@ -104,6 +105,8 @@ fn set_up_users(name: Str) -> Customer {
     spot: 1,
   }))
 
+  ann.send(reporting(painting_id, reports_of(found: [:zinc]), seen: Revisions { spot: 1 }))
+  ann.send(moving(painting_id, record(ann, painting_id)[0], paint, seen: Revisions { spot: 1 }))
   _ = ann.send(Server.layers.rename(painting_id, 1, paint, Edit.of("Paint", "Glaze")))
   ann.send(Server.layers.remove(painting_id, 1, ground, Seen.of("Size")))
   _ = mark_spot(ann, painting_id)

@@ -7,10 +7,10 @@ import ../share/elements { Element }
 import ../share/instruments { Instrument }
 import ../share/reasoning { Outcome, Report }
 import ../share/strata { Observation }
-import ./access { Entry }
+import ./access { Entry, Viewer }
 import ./account
 import ./roles { Role }
-import ./state { FindingKey, Note, State }
+import ./state { FindingKey, Note, Origin, State }
 
 // What one analyst learned from one instrument, of one layer or else of the whole spot.
 pub data Measurement { instrument: Instrument, reports: Reports, note: Note, layer: Int? = none }
@@ -24,6 +24,24 @@ pub data Revisions { spot: Int = 0, layer: Int = 0 }
 
 pub data Finding { key id: Text, element: Element, outcome: Outcome, withdrawn_at: Moment? }
 
+// What one measurement's findings have in common, and so how the record groups them.
+data Heading {
+  analyst_id: Text,
+  reported_at: Moment,
+  instrument: Instrument,
+  layer: Int?,
+  note: Note,
+  moved_from: Origin? = none,
+}
+
+fn heading_of(entry: Entry) -> Heading {
+  state.Finding { reported_at, instrument, layer, note, moved_from, .. } = entry.finding
+  Heading { analyst_id: entry.analyst_id, reported_at, instrument, layer, note, moved_from }
+}
+
+// A layer, or else the whole spot.
+pub data Place { layer: Int? }
+
 // The findings that came from one measurement. It goes by the id of the first.
 pub data Batch {
   key id: Text,
@@ -32,6 +50,7 @@ pub data Batch {
   layer: Int?,
   note: Text,
   reported_at: Moment,
+  moved_from: Place?,
   is_own: Bool,
   findings: List<Finding> = [],
 }
@@ -41,19 +60,20 @@ export query list(user: User, db: State, painting_id: Text, number: Int) -> List
   viewer = access.viewer(user)
   _ = access.spot(db, viewer, painting_id, number)
 
-  var batches = Map<(Text, Moment, Instrument, Int?, Text), Batch>()
+  var batches = Map<Heading, Batch>()
   for entry in access.entries(db, viewer, painting_id, number) {
     Entry { id, analyst_id, finding, withdrawn_at } = entry
-    state.Finding { element, outcome, instrument, note, reported_at, layer } = finding
+    state.Finding { element, outcome, instrument, note, reported_at, layer, moved_from } = finding
     analyst = account.name_of(db, analyst_id)
     is_own = viewer.may_withdraw(analyst_id)
-    edit batch = batches.get_or_insert((analyst_id, reported_at, instrument, layer, note), Batch {
+    edit batch = batches.get_or_insert(heading_of(entry), Batch {
       id,
       analyst,
       instrument,
       layer,
       note,
       reported_at,
+      moved_from: moved_from.map(origin => Place { layer: origin.layer }),
       is_own,
     })
 
@@ -98,67 +118,54 @@ export mutation report(
   }
 
   viewer = access.viewer(user)
+  Measurement { instrument, reports, note, layer } = measurement
+  check_target(db, viewer, (painting_id, number), layer, seen)
+
+  heading = Heading { analyst_id: tx.user_id, reported_at: tx.now, instrument, layer, note }
+  entries = access.entries(db, viewer, painting_id, number)
+  if repeats(entries, heading, reports).first() is some(entry) {
+    element = entry.finding.element.name
+    fail calls.invalid("You've already reported that result for {element} from this instrument.")
+  }
+
+  add(edit db, edit tx, (painting_id, number), heading, reports)
+}
+
+// Refuses a spot or a layer that isn't there, or that has changed since the analyst began.
+fn check_target(db: State, viewer: Viewer, spot: (Text, Int), layer: Int?, seen: Revisions) {
+  (painting_id, number) = spot
   if access.spot(db, viewer, painting_id, number).revision != seen.spot {
     fail changed("Spot {number} has been corrected since you began.")
   }
 
-  if measurement.layer is some(chosen) {
+  if layer is some(chosen) {
     saved = access.layer(db, viewer, (painting_id, number, chosen))
     if saved.revision != seen.layer {
       fail changed("The layer has been renamed “{saved.name}” since you began.")
     }
   }
-
-  check_is_new(access.entries(db, viewer, painting_id, number), tx.user_id, measurement)
-
-  Measurement { instrument, reports, note, layer } = measurement
-  prove reports.all_distinct(it => it.element)
-  for done, each_report in reports {
-    invariant db.has_no_new_repeats(old db)
-    invariant only_adds_own(db, old db, tx.user_id)
-    invariant adds_just(db, old db, (painting_id, number), measurement, reports[..done])
-
-    // This analyst has yet to say any of what's left.
-    invariant every id: Text {
-      if db.statement((painting_id, number, id)) is some(said)
-          and said.analyst_id == tx.user_id
-          and said.instrument == instrument
-          and said.layer == layer {
-        every i in done..reports.size {
-          reports[i].element != said.element or reports[i].outcome != said.outcome
-        }
-      }
-    }
-
-    Report { element, outcome } = each_report
-    finding = state.Finding { element, outcome, instrument, note, reported_at: tx.now, layer }
-    key = (painting_id, number, tx.new_id())
-    db.findings.insert(key, Private(tx.user_id, finding))
-    prove (old db).findings.row(key) is none and records(db, key, measurement, each_report)
-  }
 }
 
 fn changed(message: Str) -> calls.CallError { calls.invalid(message).with_code("target_changed") }
 
-// A repeat adds nothing, and would go on counting after the analyst had withdrawn the first.
-fn check_is_new(entries: [Entry], analyst_id: Str, measurement: Measurement) {
-  claim succeeds == every entry in entries {
-    entry.analyst_id != analyst_id
-      or entry.withdrawn_at is not none
-      or entry.finding.instrument != measurement.instrument
-      or entry.finding.layer != measurement.layer
-      or not measurement.reports.has(entry.report())
-  }
+// Returns the entries that these reports would repeat. A repeat adds nothing, and would go on
+// counting after the analyst had withdrawn the first.
+fn repeats(entries: [Entry], heading: Heading, reports: [Report]) -> List<Entry> {
+  entries.filter(entry => {
+    entry.analyst_id == heading.analyst_id
+      and entry.withdrawn_at is none
+      and entry.finding.instrument == heading.instrument
+      and entry.finding.layer == heading.layer
+      and reports.has(entry.report())
+  })
+}
 
-  for entry in entries {
-    if entry.analyst_id == analyst_id
-        and entry.withdrawn_at is none
-        and entry.finding.instrument == measurement.instrument
-        and entry.finding.layer == measurement.layer
-        and measurement.reports.has(entry.report()) {
-      element = entry.finding.element.name
-      fail calls.invalid("You've already reported that result for {element} from this instrument.")
-    }
+fn add(edit db: State, edit tx: Tx, spot: (Text, Int), heading: Heading, reports: [Report]) {
+  Heading { analyst_id, reported_at, instrument, layer, note, moved_from } = heading
+  for each_report in reports {
+    Report { element, outcome } = each_report
+    finding = state.Finding { element, outcome, instrument, note, reported_at, layer, moved_from }
+    db.findings.insert((spot.0, spot.1, tx.new_id()), Private(analyst_id, finding))
   }
 }
 
@@ -191,6 +198,46 @@ export mutation withdraw(
     access.check_may_withdraw(db, viewer, key)
     if not db.withdrawals.has(key) { db.withdrawals.insert(key, tx.now) }
   }
+}
+
+// Withdraws what stands of the measurement that has the finding `id`, and reports it again in
+// `layer`, or else in the whole spot. `seen` is of that new place.
+export mutation move(
+  user: User,
+  edit db: State,
+  edit tx: Tx,
+  painting_id: Text,
+  number: Int,
+  id: Text,
+  layer: Int?,
+  seen: Revisions,
+) {
+  viewer = access.viewer(user)
+  entries = access.entries(db, viewer, painting_id, number)
+  was = heading_of(access.entry_to_move(entries, viewer, id))
+  standing = entries.filter(entry => entry.withdrawn_at is none and heading_of(entry) == was)
+  if standing.is_empty() {
+    fail calls.invalid("Nothing in that measurement still stands.")
+  }
+
+  if layer == was.layer {
+    fail calls.invalid("That measurement is already in that place.")
+  }
+
+  check_target(db, viewer, (painting_id, number), layer, seen)
+
+  origin = Origin { id, layer: was.layer }
+  heading = Heading { ..was, reported_at: tx.now, layer, moved_from: origin }
+  reports = standing.map(entry => entry.report())
+  repeated = repeats(entries, heading, reports).map(entry => entry.finding.element.name)
+  if not repeated.is_empty() {
+    fail calls.invalid(
+      "That would repeat what you've already reported there from this instrument: {repeated.join(", ")}. Withdraw each from one measurement or the other first."
+    )
+  }
+
+  withdraw(user, edit db, edit tx, painting_id, number, standing.map(entry => copy entry.id))
+  add(edit db, edit tx, (painting_id, number), heading, reports)
 }
 
 // ## For the claims

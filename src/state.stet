@@ -109,6 +109,10 @@ pub data Renaming { name: LayerName, renamer_id: Text, renamed_at: Moment }
 
 pub type Note = Text where it.char_count() <= 500, "Keep the note to 500 characters."
 
+// Where a measurement was moved from. `id` is that of a finding that it had there, which tells two
+// moves apart even if they're saved at the same moment.
+pub data Origin { id: Text, layer: Int? }
+
 pub data Finding {
   element: Element,
   outcome: Outcome,
@@ -116,6 +120,7 @@ pub data Finding {
   note: Note,
   reported_at: Moment,
   layer: Int? = none,  // none for the whole spot
+  moved_from: Origin? = none,
 }
 
 // The painting's id, the spot's number and the finding's own id.
