@@ -29,6 +29,7 @@ h2 { font-family: var(--font-heading); font-size: 1.35rem; font-weight: 600 }
 
 /* A layer's name can be long, and a palette that has layers is crowded. */
 .alert, .form-error, .field-error, dialog h2 { overflow-wrap: anywhere }
+.places [role=menuitem] { height: auto; padding-block: 0.4rem; white-space: normal; overflow-wrap: anywhere }
 .wrapped :is(th, th *, td:first-child) { white-space: normal; overflow-wrap: anywhere }
 .wrapped th { vertical-align: bottom }
 .wrapped th button { height: auto; text-align: start }

@@ -32,7 +32,7 @@ fn band(tab: BrowserTab, row: Int) -> List<Text> {
 
 fn suggested(tab: BrowserTab) -> List<Text> { tab.texts(css(".suggestion strong")) }
 
-fn tally(client: TestClient) -> List<Text> { client.open_tab("/").texts(css(".tally > *")) }
+pub fn tally(client: TestClient) -> List<Text> { client.open_tab("/").texts(css(".tally > *")) }
 
 test "XRF's calcium is in the ground, and its absence from the paint disputes nothing" {
   set_time_limit(2m)

@@ -4,14 +4,17 @@ import avatar { Avatar }
 import icons { Icon }
 import locale
 import widgets/dialog
+import widgets/menus
 import widgets/relative_time
+import widgets/toasts
 import ../../share/reasoning { Outcome }
 import ../../src/findings { Batch, Finding }
 import ../../src/layers { History }
 import ../../src/spots { Correction, Details }
 import ../../src/studies { Spot }
 import ./paint { Symbol, outcome_title }
-import ./stack { in_layer, layer_title }
+import ./stack { in_layer, layer_title, place_name, places_at }
+import ./target { Target }
 
 pub view Corrections(corrections: List<Correction>, now: Details) {
   if corrections.is_empty() { return }
@@ -61,18 +64,38 @@ pub view Record(painting_id: Text, spot: Spot, batches: List<Batch>) {
     }
   }
 
+  // This isn't in the row's menu, which goes if another tab moves the measurement meanwhile. The
+  // question stays, so that Move can say why it's refused.
+  action move(batch: Batch, layer: Int?) {
+    overlap if running
+
+    (origin, destination) = (place_name(spot, batch.layer), place_name(spot, layer))
+    seen = Target(spot, layer).revisions()
+    question = "Move this measurement from {origin} to {destination}?"
+    detail = "Its findings that still stand will be withdrawn, and reported again in the new place."
+    if await dialog.confirm(question, detail: detail, accept: "Move") {
+      await Server.findings.move(painting_id, spot.number, batch.id, layer, seen)
+      toasts.show("The measurement has been moved.", kind: :success)
+    }
+  }
+
   if batches.is_empty() {
     <p class="empty">"Nobody has reported anything here yet."</p>
   }
   <ul class="batches" tabindex="-1">
     for batch in batches {
-      <BatchRow spot={spot} batch={batch} on.withdraw={await withdraw(value.0, value.1)}/>
+      <BatchRow
+        spot={spot}
+        batch={batch}
+        on.withdraw={await withdraw(value.0, value.1)}
+        on.move={move(batch, value)}
+      />
     }
   </ul>
 }
 
 // `on.withdraw` is given the findings' ids, and the question to ask first.
-view BatchRow(spot: Spot, batch: Batch, on.withdraw: (List<Text>, Text)) {
+view BatchRow(spot: Spot, batch: Batch, on.withdraw: (List<Text>, Text), on.move: Int?) {
   live findings = batch.findings.sorted_by(finding => -finding.element.number())
   live standing = @findings.filter(finding => finding.withdrawn_at is none)
   live place = in_layer(spot, batch.layer)
@@ -86,19 +109,32 @@ view BatchRow(spot: Spot, batch: Batch, on.withdraw: (List<Text>, Text)) {
         <span class="badge primary layer">{layer_title(spot, batch.layer)}</span>
       }
       <relative_time.RelativeTime at={batch.reported_at} is_past={true} class="muted"/>
-      if batch.is_own and @standing.size > 1 {
-        <button
-          class="ghost small end"
-          on.click={
-            await on.withdraw(
-              (@standing.map(it => copy it.id), "Withdraw these {@standing.size} findings{@place}?")
-            )
+      if batch.is_own and not @standing.is_empty() {
+        <div class="row end actions">
+          if not spot.layers.is_empty() {
+            <MoveMenu spot={spot} present={batch.layer} on.choose={on.move(value)}/>
           }
-        >
-          "Withdraw all"
-        </button>
+          if @standing.size > 1 {
+            <button
+              class="ghost small"
+              on.click={
+                await on.withdraw(
+                  (
+                    @standing.map(it => copy it.id),
+                    "Withdraw these {@standing.size} findings{@place}?",
+                  )
+                )
+              }
+            >
+              "Withdraw all"
+            </button>
+          }
+        </div>
       }
     </div>
+    if batch.moved_from is some(origin) {
+      <small class="muted origin">"Moved from {place_name(spot, origin.layer)}"</small>
+    }
     <dl>
       for outcome in Outcome.all if @findings.any(it => it.outcome == outcome) key outcome {
         <dt>{outcome_title(outcome)}</dt>
@@ -120,6 +156,15 @@ view BatchRow(spot: Spot, batch: Batch, on.withdraw: (List<Text>, Text)) {
     </dl>
     if not batch.note.is_blank() { <p class="note">{batch.note}</p> }
   </li>
+}
+
+view MoveMenu(spot: Spot, present: Int?, on.choose: Int?) {
+  <menus.Menu class="ghost small" popup_class="places">
+    view label() { "Move to…" }
+    for layer in places_at(spot) if layer != present key layer {
+      <menus.MenuItem on.click={on.choose(layer)}>{layer_title(spot, layer)}</menus.MenuItem>
+    }
+  </menus.Menu>
 }
 
 view Chip(finding: Finding, batch: Batch, place: Text, on.withdraw) {

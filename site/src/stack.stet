@@ -20,9 +20,16 @@ pub fn layer_title(spot: Spot, layer: Int?) -> Text {
 
 // Gives " in Paint", or " in the whole spot". That goes without saying if it has no layers.
 pub fn in_layer(spot: Spot, layer: Int?) -> Text {
-  if layer is not none { return " in {layer_title(spot, layer)}" }
-  if spot.layers.is_empty() { "" } else { " in the whole spot" }
+  if layer is none and spot.layers.is_empty() { "" } else { " in {place_name(spot, layer)}" }
 }
+
+// Gives "Paint", or "the whole spot".
+pub fn place_name(spot: Spot, layer: Int?) -> Text {
+  if layer is none { "the whole spot" } else { layer_title(spot, layer) }
+}
+
+// Gives the whole spot, and then its layers from the surface down.
+pub fn places_at(spot: Spot) -> List<Int?> { [none] + spot.layers.map(layer => some(layer.number)) }
 
 // The children are the conclusions for what's `viewed`.
 pub view Stack(
@@ -33,7 +40,7 @@ pub view Stack(
   on.choose: Int?,
   children: view(),
 ) {
-  live choices: List<Int?> = [none] + spot.layers.map(layer => some(layer.number))
+  live choices = places_at(spot)
   live not_placed = strata.not_placed(spot.observations)
 
   <div class="row">
