@@ -13,6 +13,7 @@ import ./archive { check_only_archive_keeps_vermilion }
 import ./findings { reporting }
 import ./layers { add_layer, layer_column, layer_names, withdraw_from }
 import ./main { play_on }
+import ./moving { move_to }
 import ./names { names }
 import ./people { id_of }
 import ./pigments { remove_pigment }
@@ -135,5 +136,42 @@ test "earlier findings are of the whole spot, and an archived painting takes lay
       expect shown(tab, "Ground") == Shown { ruled_out: ["Gypsum", "Vermilion"], marked: ["Chalk"] }
       expect tab.texts(css(".mark")) == ["Alone explains calcium"]
     }
+  })
+}
+
+// ## From before there were moves
+
+// The third release's own server wrote third_release/. It has what `layered_lab` does, with the
+// painting archived. For the whole of spot 1, Bo found calcium and reported sulfur absent.
+const third_0: [u8] = embed "third_release/state.0"
+const third_1: [u8] = embed "third_release/state.1"
+const third_end: [u8] = embed "third_release/state.end"
+
+test "an earlier measurement of an archived painting is moved, on a phone" with test_tabs {
+  set_time_limit(2m)
+  files: [(Str, [u8])] = [
+    ("data/state.0", third_0),
+    ("data/state.1", third_1),
+    ("data/state.end", third_end),
+  ]
+  play_on(files, () => {
+    (sam, ann, bo) = (returning("sam"), returning("ann"), returning("bo"))
+    id = only_painting(sam, true)
+    remove_pigment(sam, "Chalk")
+    tab = bo.open_tab("/paintings/{id}/spots/1")
+    tab.resize(390, 800)
+    titles: List<Text> = ["Whole spot", "Paint", "Ground"]
+    sulfurous: List<Text> = ["Gypsum", "Vermilion"]
+    expect titles.all(it => shown(tab, it).ruled_out == sulfurous)
+    expect tab.count(css(".origin")) == 0
+
+    move_to(tab, "Ground")
+    expect titles.map(it => shown(tab, it))
+      == [Shown {}, Shown {}, Shown { ruled_out: sulfurous, marked: ["Chalk"] }]
+    expect tab.texts(css(".mark")) == ["Alone explains calcium"]
+    expect tab.texts(css(".origin")) == ["Moved from the whole spot"]
+    expect not tab.overflows_horizontally(css("main"))
+    expect ann.send(Server.layers.rename(id, 1, layers.ground, Edit.of("Ground", "Size"))) fails e
+      and e.message.starts_with("A colleague has reported in it")
   })
 }

@@ -1,0 +1,2 @@
+
+1770711058 21946 33 2 8117
