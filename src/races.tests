@@ -8,7 +8,7 @@ import server/scenarios { TestClient }
 import ../share/reasoning { Report, reports_of }
 import ../share/strata { Observation, observed_in }
 import ./account { signed_in }
-import ./findings { painting_with_spot, reporting }
+import ./findings { Revisions, painting_with_spot, reporting }
 import ./layers { NewLayer, add_layer }
 import ./main { play }
 import ./people { analyst }
@@ -40,13 +40,15 @@ pub fn at_once<T: Owned, E>(
 type Person = ann | admin
 type SpotNumber = Int where 1 <= it <= 3
 
-// Every report is of tin, and was begun before any correction. `withdraw` is of the finding that
-// Ann begins with. Every layer is named Paint, and only a spot's first is reported in or removed.
+// Every report is of tin, and was begun before any correction. `withdraw` and `move` are of the
+// finding that Ann begins with. Every layer is named Paint, and only a spot's first is reported in,
+// moved to or removed.
 type Action =
   | mark
   | remove(SpotNumber)
   | report(SpotNumber, is_found: Bool, is_in_layer: Bool)
   | withdraw
+  | move(is_to_layer: Bool)
   | look
   | correct(SpotNumber)
   | add_layer(SpotNumber)
@@ -134,6 +136,19 @@ fn Model.answer(edit self, request: Request) -> Answer {
       if person is not :ann { return :refused(:forbidden) }
       @spots[0].findings[0].stands = false
     }
+    :move(is_to_layer) => {
+      edit spot = @spots[0]
+      if person is not :ann { return :refused(:forbidden) }
+      if not spot.findings[0].stands or not is_to_layer or spot.is_corrected {
+        return :refused(:invalid)
+      }
+
+      if spot.layers[0].is_removed { return :refused(:not_found) }
+      moved = ModelFinding { ..spot.findings[0], is_in_layer: true }
+      if spot.findings.has(moved) { return :refused(:invalid) }
+      spot.findings[0].stands = false
+      spot.findings.push(moved)
+    }
     :look => return :seen(@standing())
   }
 
@@ -196,6 +211,8 @@ fn Lab.send(self, request: Request) -> Answer {
     })))
     :remove_layer(number) => client.send(Server.layers.remove(id, number, 1, Seen.of("Paint")))
     :withdraw => client.send(Server.findings.withdraw(id, 1, [copy @finding_id]))
+    :move(is_to_layer) =>
+      client.send(Server.findings.move(id, 1, @finding_id, layer_if(is_to_layer), Revisions {}))
     :look => return :seen(
       client.send(Server.studies.one(id)).spots.map(spot => (spot.number, copy spot.observations))
     )
