@@ -10,7 +10,7 @@ import ../share/strata { Observation }
 import ./access { Entry, Viewer }
 import ./account
 import ./roles { Role }
-import ./state { FindingKey, Note, Origin, State }
+import ./state { FindingKey, Note, Origin, State, Statement }
 
 // What one analyst learned from one instrument, of one layer or else of the whole spot.
 pub data Measurement { instrument: Instrument, reports: Reports, note: Note, layer: Int? = none }
@@ -104,17 +104,25 @@ export mutation report(
   measurement: Measurement,
   seen: Revisions,
 ) {
+  spec sent = Heading {
+    analyst_id: old tx.user_id,
+    reported_at: old tx.now,
+    instrument: measurement.instrument,
+    layer: measurement.layer,
+    note: measurement.note,
+  }
+
   claim succeeds
     == (user.role >= Role.analyst.rank()
       and (old db).spots.row((painting_id, number))?.is_removed == false
       and is_there(old db, painting_id, number, measurement.layer)
       and is_unchanged(old db, painting_id, number, measurement.layer, seen)
-      and is_new(old db, painting_id, number, old tx.user_id, measurement))
+      and is_unsaid(old db, (painting_id, number), sent, measurement.reports))
   claim db.has_no_new_repeats(old db)
   claim identical(db.withdrawals, (old db).withdrawals)
   claim only_adds_own(db, old db, old tx.user_id)
   claim if succeeds {
-    adds_just(db, old db, (painting_id, number), measurement, measurement.reports)
+    adds_just(db, old db, (painting_id, number), sent, measurement.reports)
   }
 
   viewer = access.viewer(user)
@@ -122,12 +130,12 @@ export mutation report(
   check_target(db, viewer, (painting_id, number), layer, seen)
 
   heading = Heading { analyst_id: tx.user_id, reported_at: tx.now, instrument, layer, note }
-  entries = access.entries(db, viewer, painting_id, number)
-  if repeats(entries, heading, reports).first() is some(entry) {
+  if repeats(db, viewer, (painting_id, number), heading, reports).first() is some(entry) {
     element = entry.finding.element.name
     fail calls.invalid("You've already reported that result for {element} from this instrument.")
   }
 
+  prove reports.all_distinct(it => it.element)
   add(edit db, edit tx, (painting_id, number), heading, reports)
 }
 
@@ -150,8 +158,16 @@ fn changed(message: Str) -> calls.CallError { calls.invalid(message).with_code("
 
 // Returns the entries that these reports would repeat. A repeat adds nothing, and would go on
 // counting after the analyst had withdrawn the first.
-fn repeats(entries: [Entry], heading: Heading, reports: [Report]) -> List<Entry> {
-  entries.filter(entry => {
+fn repeats(
+  db: State,
+  viewer: Viewer,
+  spot: (Text, Int),
+  heading: Heading,
+  reports: [Report],
+) -> List<Entry> {
+  claim result.is_empty() == is_unsaid(db, spot, heading, reports)
+
+  access.entries(db, viewer, spot.0, spot.1).filter(entry => {
     entry.analyst_id == heading.analyst_id
       and entry.withdrawn_at is none
       and entry.finding.instrument == heading.instrument
@@ -160,12 +176,24 @@ fn repeats(entries: [Entry], heading: Heading, reports: [Report]) -> List<Entry>
   })
 }
 
+// Saves a finding for each report.
 fn add(edit db: State, edit tx: Tx, spot: (Text, Int), heading: Heading, reports: [Report]) {
+  proved require reports.all_distinct(it => it)
+  proved require is_unsaid(db, spot, heading, reports)
+  claim db.has_no_new_repeats(old db)
+  claim adds_just(db, old db, spot, heading, reports)
+
   Heading { analyst_id, reported_at, instrument, layer, note, moved_from } = heading
-  for each_report in reports {
+  for done, each_report in reports {
+    invariant db.has_no_new_repeats(old db)
+    invariant adds_just(db, old db, spot, heading, reports[..done])
+    invariant is_unsaid(db, spot, heading, reports[done..])
+
     Report { element, outcome } = each_report
     finding = state.Finding { element, outcome, instrument, note, reported_at, layer, moved_from }
-    db.findings.insert((spot.0, spot.1, tx.new_id()), Private(analyst_id, finding))
+    key = (spot.0, spot.1, tx.new_id())
+    db.findings.insert(key, Private(analyst_id, finding))
+    prove (old db).findings.row(key) is none and records(db, key, heading, each_report)
   }
 }
 
@@ -192,6 +220,14 @@ export mutation withdraw(
     }
   }
 
+  // A withdrawal is dated when it's made, and keeps that date.
+  claim every key: FindingKey {
+    db.withdrawals.row(key) == (old db).withdrawals.row(key)
+      or ((old db).withdrawals.row(key) is none
+        and db.withdrawals.row(key) == old tx.now
+        and db.findings.row(key)?.owner == user.id)
+  }
+
   viewer = access.viewer(user)
   for id in ids {
     key = (painting_id, number, id)
@@ -212,14 +248,66 @@ export mutation move(
   layer: Int?,
   seen: Revisions,
 ) {
-  viewer = access.viewer(user)
-  entries = access.entries(db, viewer, painting_id, number)
-  was = heading_of(access.entry_to_move(entries, viewer, id))
-  standing = entries.filter(entry => entry.withdrawn_at is none and heading_of(entry) == was)
-  if standing.is_empty() {
-    fail calls.invalid("Nothing in that measurement still stands.")
+  spec asked = (painting_id, number, id)
+
+  claim succeeds
+    == (user.role >= Role.analyst.rank()
+      and (old db).spots.row((painting_id, number))?.is_removed == false
+      and (old db).findings.row(asked)?.owner == user.id
+      and is_there(old db, painting_id, number, layer)
+      and is_unchanged(old db, painting_id, number, layer, seen)
+      and can_go(old db, asked, layer))
+  claim if fails { identical(db, old db) }
+  claim db.has_no_new_repeats(old db)
+  claim only_adds_own(db, old db, user.id)
+
+  // Just what stood in the measurement is withdrawn.
+  claim if succeeds {
+    every key: FindingKey {
+      if stands_with(old db, asked, key) {
+        db.withdrawals.row(key) == old tx.now
+      } else {
+        db.withdrawals.row(key) == (old db).withdrawals.row(key)
+      }
+    }
   }
 
+  // Each of those is reported again, and nothing else is.
+  claim if succeeds {
+    every key: FindingKey {
+      if stands_with(old db, asked, key) {
+        any new_id: Text {
+          (old db).findings.row((painting_id, number, new_id)) is none
+            and is_moved_copy(db, (painting_id, number, new_id), old db, key, id, layer, old tx.now)
+        }
+      }
+    }
+  }
+
+  claim if succeeds {
+    every key: FindingKey {
+      identical(db.findings.row(key), (old db).findings.row(key)) or any old_id: Text {
+        stands_with(old db, asked, (key.0, key.1, old_id))
+          and is_moved_copy(db, key, old db, (key.0, key.1, old_id), id, layer, old tx.now)
+      }
+    }
+  }
+
+  // No result is lost, and no colleague's is touched.
+  claim if succeeds and withdraws_only_findings(old db) {
+    every key: FindingKey {
+      if (old db).statement(key) is some(said) and db.statement(key) != said {
+        said.analyst_id == user.id and any new_id: Text {
+          db.statement((key.0, key.1, new_id)) == Statement { ..said, layer }
+        }
+      }
+    }
+  }
+
+  viewer = access.viewer(user)
+  standing = standing_with(db, viewer, (painting_id, number, id))
+  first = standing.first() else fail calls.invalid("Nothing in that measurement still stands.")
+  was = heading_of(first)
   if layer == was.layer {
     fail calls.invalid("That measurement is already in that place.")
   }
@@ -229,15 +317,54 @@ export mutation move(
   origin = Origin { id, layer: was.layer }
   heading = Heading { ..was, reported_at: tx.now, layer, moved_from: origin }
   reports = standing.map(entry => entry.report())
-  repeated = repeats(entries, heading, reports).map(entry => entry.finding.element.name)
+  if Set.of(reports).size != reports.size { panic("no finding that stands repeats another") }
+  prove every entry in standing {
+    heading_of(entry) == heading_of(first) and reports.has(entry.report())
+  }
+
+  prove every wanted in reports {
+    any entry in standing { entry.report() == wanted }
+  }
+
+  prove is_unsaid(db, (painting_id, number), heading, reports) == can_go(db, asked, layer)
+  repeated = repeats(db, viewer, (painting_id, number), heading, reports)
   if not repeated.is_empty() {
+    names = repeated.map(entry => entry.finding.element.name).join(", ")
     fail calls.invalid(
-      "That would repeat what you've already reported there from this instrument: {repeated.join(", ")}. Withdraw each from one measurement or the other first."
+      "That would repeat what you've already reported there from this instrument: {names}. Withdraw each from one measurement or the other first."
     )
   }
 
-  withdraw(user, edit db, edit tx, painting_id, number, standing.map(entry => copy entry.id))
+  ids = standing.map(entry => copy entry.id)
+  prove every other: Text {
+    ids.has(other) == stands_with(db, asked, (painting_id, number, other))
+  }
+
+  withdraw(user, edit db, edit tx, painting_id, number, ids)
   add(edit db, edit tx, (painting_id, number), heading, reports)
+}
+
+// Returns what still stands of the viewer's measurement that has the finding `asked`.
+fn standing_with(db: State, viewer: Viewer, asked: FindingKey) -> List<Entry> {
+  claim succeeds == (db.findings.row(asked) is some(stored) and viewer.may_withdraw(stored.owner))
+  claim if succeeds {
+    every entry in result {
+      access.saved_entry(db, (asked.0, asked.1, entry.id)) == entry
+        and stands_with(db, asked, (asked.0, asked.1, entry.id))
+    }
+  }
+
+  claim if succeeds {
+    every id: Text {
+      if stands_with(db, asked, (asked.0, asked.1, id)) {
+        any entry in result { entry.id == id }
+      }
+    }
+  }
+
+  entries = access.entries(db, viewer, asked.0, asked.1)
+  heading = heading_of(access.entry_to_move(entries, viewer, asked.2))
+  entries.filter(entry => entry.withdrawn_at is none and heading_of(entry) == heading)
 }
 
 // ## For the claims
@@ -259,19 +386,14 @@ spec fn is_unchanged(
       or db.layers.row((painting_id, number, chosen))?.revision == seen.layer)
 }
 
-spec fn is_new(
-  db: State,
-  painting_id: Text,
-  number: Int,
-  analyst_id: Text,
-  measurement: Measurement,
-) -> Bool {
+// Whether none of the reports would repeat a finding that stands.
+spec fn is_unsaid(db: State, spot: (Text, Int), heading: Heading, reports: [Report]) -> Bool {
   every id: Text {
-    if db.statement((painting_id, number, id)) is some(said)
-        and said.analyst_id == analyst_id
-        and said.instrument == measurement.instrument
-        and said.layer == measurement.layer {
-      not measurement.reports.has(Report { element: said.element, outcome: said.outcome })
+    if db.statement((spot.0, spot.1, id)) is some(said)
+        and said.analyst_id == heading.analyst_id
+        and said.instrument == heading.instrument
+        and said.layer == heading.layer {
+      not reports.has(Report { element: said.element, outcome: said.outcome })
     }
   }
 }
@@ -293,28 +415,82 @@ spec fn adds_just(
   db: State,
   earlier: State,
   spot: (Text, Int),
-  measurement: Measurement,
+  heading: Heading,
   asked: [Report],
 ) -> Bool {
   has_each = every wanted in asked {
     any id: Text {
       earlier.findings.row((spot.0, spot.1, id)) is none
-        and records(db, (spot.0, spot.1, id), measurement, wanted)
+        and records(db, (spot.0, spot.1, id), heading, wanted)
     }
   }
 
   has_each and every key: FindingKey {
     identical(db.findings.row(key), earlier.findings.row(key))
-      or ((key.0, key.1) == spot and any wanted in asked { records(db, key, measurement, wanted) })
+      or (earlier.findings.row(key) is none
+        and (key.0, key.1) == spot
+        and any wanted in asked { records(db, key, heading, wanted) })
   }
 }
 
-spec fn records(db: State, key: FindingKey, measurement: Measurement, asked: Report) -> Bool {
+spec fn records(db: State, key: FindingKey, heading: Heading, asked: Report) -> Bool {
   entry = access.saved_entry(db, key) else return false
-  state.Finding { element, outcome, instrument, note, layer, .. } = entry.finding
-  element == asked.element
-    and outcome == asked.outcome
-    and instrument == measurement.instrument
-    and note == measurement.note
-    and layer == measurement.layer
+  Heading { analyst_id, reported_at, instrument, layer, note, moved_from } = heading
+  Report { element, outcome } = asked
+  entry.analyst_id == analyst_id
+    and entry.finding
+      == state.Finding { element, outcome, instrument, note, reported_at, layer, moved_from }
+}
+
+// Whether the finding `key` stands, and is of the same measurement as `asked`. Those differ only in
+// their elements and results.
+spec fn stands_with(db: State, asked: FindingKey, key: FindingKey) -> Bool {
+  first = access.saved_entry(db, asked) else return false
+  entry = access.saved_entry(db, key) else return false
+  (key.0, key.1) == (asked.0, asked.1)
+    and entry.withdrawn_at is none
+    and entry.analyst_id == first.analyst_id
+    and entry.finding == state.Finding {
+      ..first.finding,
+      element: entry.finding.element,
+      outcome: entry.finding.outcome,
+    }
+}
+
+// Whether something stands in the measurement, and none of that stands in `layer` already.
+spec fn can_go(db: State, asked: FindingKey, layer: Int?) -> Bool {
+  has_any = any id: Text { stands_with(db, asked, (asked.0, asked.1, id)) }
+  has_any and every id: Text {
+    if stands_with(db, asked, (asked.0, asked.1, id))
+        and db.statement((asked.0, asked.1, id)) is some(said) {
+      every other: Text {
+        db.statement((asked.0, asked.1, other)) != Statement { ..said, layer }
+      }
+    }
+  }
+}
+
+// Whether the finding `key` is `original` again, apart from its place, its date and its origin.
+spec fn is_moved_copy(
+  db: State,
+  key: FindingKey,
+  earlier: State,
+  original: FindingKey,
+  id: Text,
+  layer: Int?,
+  now: Moment,
+) -> Bool {
+  was = access.saved_entry(earlier, original) else return false
+  entry = access.saved_entry(db, key) else return false
+  origin = Origin { id, layer: was.finding.layer }
+  entry.analyst_id == was.analyst_id
+    and entry.finding
+      == state.Finding { ..was.finding, layer, reported_at: now, moved_from: origin }
+}
+
+// `State.rules` keeps this true.
+spec fn withdraws_only_findings(db: State) -> Bool {
+  every key: FindingKey {
+    db.withdrawals.row(key) is none or db.findings.row(key) is not none
+  }
 }
