@@ -1,6 +1,6 @@
 # Pigments Still in Question
 
-A web app for a museum's lab, written in Stet. Analysts pool the elements that their instruments found at numbered spots on a painting. For each spot, it links those findings to the pigments that could explain them, marks a pigment that alone explains one, flags what nothing explains, lists the simplest mixtures that fit, and suggests the element to test next. A spot can be given layers, as a cross-section shows them, and all of that is then worked out for each layer too. NOTES.md has the rules.
+A web app for a museum's lab, written in Stet. Analysts pool the elements that their instruments found at numbered spots on a painting. For each spot, it links those findings to the pigments that could explain them, marks a pigment that alone explains one, flags what nothing explains, lists the simplest mixtures that fit, and suggests the element to test next. A spot can be given layers, as a cross-section shows them, and all of that is then worked out for each layer too. An analyst can move a measurement of their own to another layer, or to the whole spot. NOTES.md has the rules.
 
 ## Starting it
 
@@ -31,6 +31,8 @@ For every mutation, including any that's added later (src/state.stet):
 For today's mutations:
 - A measurement is accepted exactly when it's from one of the lab's people, is of a spot and any layer that are there, gives their present revisions, and repeats nothing. That the dialog gives the revisions that it opened with is only tested. A measurement adds just the findings that were sent, in the layer that was sent, and withdraws none.
 - A withdrawal is accepted exactly when it's from one of the lab's people, and of their own findings. It withdraws those and no others.
+- A move is accepted exactly when it's from one of the lab's people, is of their own measurement, in which something stands, goes to another place that's there, gives the present revisions of the spot and that layer, and repeats nothing. One that's refused changes nothing.
+- A move withdraws just what stood in the measurement. It reports each of those again in the new place, and nothing else, with the same analyst, element, result, instrument and note, dated at the move, and with the place that it came from. So every result that stood in it stands in the new place, and no colleague's finding is touched. That the record shows them as one measurement, and says where from, is only tested.
 - Setting a pigment aside, or bringing it back, affects just that pigment on that painting. A new label, a new photograph and archiving leave what's set aside alone.
 - Entering or editing a pigment changes no other.
 
@@ -72,14 +74,15 @@ The proofs stop at what a function returns. They take the word of Stet's librari
 - The library, which is compared with a model after generated additions, edits and removals.
 - That an archived painting's pigments stay the same from end to end, which is compared with a model after generated changes and restarts.
 - The order of a spot's layers, which is compared with a plain list after generated insertions and removals.
-- That the first release's data opens, with its archive frozen, and its newcomers and namesakes still there. That the second's does, with its findings being of the whole spot.
+- That the first release's data opens, with its archive frozen, and its newcomers and namesakes still there. That the second's does, with its findings being of the whole spot. That the third's does, and that its measurements can be moved.
 - That the page refuses a photograph that the browser can't draw, and asks before it replaces one or returns a painting to study. The server looks only at how a file begins.
 - That pins are whole, clear of the buttons and at their true places, for generated places and widths.
 - The order of the drawing's rows and the palette's, a spot's record, and the spreadsheet.
 - That other allowed changes are accepted and saved as they were asked for, and that a change is saved once, through lost replies and crashes.
 - That the report dialog sends what it shows, for generated clicks. That it keeps to the chosen layer, and that it says what changed and keeps the marks when it's refused, even after a reload.
+- That the page offers a move only where it should, asks first, and sends the place and the revisions that it asked about, on a phone too.
 - That what's entered in a dialog outlasts a reload, Back or Escape, and is erased by Cancel or a sign-out. An invitation and a person's new name aren't kept.
-- Races. Nine are each run in many orders, and generated calls from three devices, about spots, layers and findings, are compared with a model that takes them one at a time.
+- Races. Ten are each run in many orders, and generated calls from three devices, about spots, layers, findings and moves, are compared with a model that takes them one at a time.
 - Accounts and roles. A search sends generated requests to look for a broken rule or a panic. It can't follow a code that's mailed, so it never sets a password by a link, and a model of invitations and links tests that instead.
 - The rest of who may read what, including photographs old and new, the spreadsheet and email addresses. The compiler checks that only `access.entries`, the invariants and the test of whether a layer has findings open a saved finding. Tests call each route as the people it should refuse, and check that outsiders' replies don't depend on what was found, or on whether anything was.
 
@@ -100,5 +103,5 @@ For a hosting service, run `stet release --verify --target x86_64-linux-gnu` and
 - STET_BEHIND_PROXY=https says that a proxy in front of it handles TLS. With no proxy, as on a local network, set it to `none`. Passwords and cookies then travel unencrypted.
 - DATA is the folder that it saves in, with the photographs, which has to be on a disk that lasts. After the first start, set DATA_THERE=1, so that it won't start empty if that disk is missing. Back it up with `out/backup --from FOLDER --to NEW_FOLDER`, and never with cp.
 - ADMIN_EMAIL and ADMIN_PASSWORD add an admin. Use an address that's yours, since its mail can reset the password. If no admin can sign in, a new address adds another.
-- Take a backup before you upgrade, since an earlier release won't start on data that uses what was added after it, such as layers. A page that was open during the upgrade asks to be reloaded, and keeps its unsent measurement.
+- Take a backup before you upgrade, since an earlier release won't start on data that uses what was added after it, such as layers or a moved measurement. A page that was open during the upgrade asks to be reloaded, and keeps its unsent measurement.
 - SMTP is the mail relay's HOST:PORT, and SMTP_LOGIN is user:password@HOST if it needs a login. MAIL_FROM is the sender's address, and SITE_URL is where a mail's links lead.
