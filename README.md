@@ -15,42 +15,46 @@ Admins can demote or disable each other. `stet test` runs the tests, which need 
 - site/ is the page, which starts in site/src/app.stet.
 
 ## What's proved
-For every mutation, including any that's added later (src/state.stet):
-- Nobody reports a finding under another's account, and only its own analyst can withdraw it. That's about accounts. The rules for the names that are shown are below.
+The proofs are of what the server saves and answers, and of the reasoning. What the page shows, and what it sends when you press a button, is only tested. Below, a finding "stands" until it's withdrawn.
+
+For every change to the saved data, including any kind that's added later (src/state.stet):
+- Nobody reports a finding under another's account, and only its own analyst can withdraw it. The name beside a finding is that account's present one, which a senior scientist can change.
 - No finding or withdrawal is ever edited or erased, so no finding changes layer. The painting's label and photograph can still change.
-- A spot that has findings never changes place or description without a correction being saved, which says what it was, who changed it and when. No correction is made up, edited or erased. That the record shows them is only tested.
-- The same goes for the name of a layer that has findings. Every change to a spot's place or description, or to a layer's name, raises its revision.
+- A spot that has findings never changes place or description without a correction being saved, which says what it was, who changed it and when. No correction is made up, edited or erased.
+- The same goes for the name of a layer that has findings.
+- Every change to a spot's place or description, or to a layer's name, raises its revision. That's a count by which the server can tell that someone was working from an older version.
 - Archiving a painting freezes the library as it stands. While it stays archived, neither that nor what's set aside for it changes. Freezing those that the first release archived is only tested.
 - A painting keeps every photograph that it has had, as its present one or among the earlier ones.
 - No analyst repeats a finding of theirs that stands, at the same spot, for the same layer or again for the whole spot, and from the same instrument.
 - Only a senior scientist or an admin changes pigments and paintings, or sets a name, apart from the one that a new account gives itself. Nobody outside the lab changes spots, layers or findings.
 - Only whoever marked a spot, a senior scientist or an admin changes it, and an analyst can't once anyone else has reported there. A removed spot's number isn't used again.
-- Only whoever added a layer, a senior scientist or an admin changes it, and an analyst can't once anyone else has reported in it. Its saved depth never changes, and its number isn't used again. That the stack comes out in the right order is only tested.
+- Only whoever added a layer, a senior scientist or an admin changes it, and an analyst can't once anyone else has reported in it. Its saved place in the stack never changes, and its number isn't used again.
 - Every finding is at a spot, and in one of that spot's layers if in any. Every layer is at a spot, and every spot is on a painting. A spot or a layer that has findings isn't removed.
 
-For today's mutations:
-- A measurement is accepted exactly when it's from one of the lab's people, is of a spot and any layer that are there, gives their present revisions, and repeats nothing. That the dialog gives the revisions that it opened with is only tested. A measurement adds just the findings that were sent, in the layer that was sent, and withdraws none.
-- A withdrawal is accepted exactly when it's from one of the lab's people, and of their own findings. It withdraws those and no others.
-- A move is accepted exactly when it's from one of the lab's people, is of their own measurement, in which something stands, goes to another place that's there, gives the present revisions of the spot and that layer, and repeats nothing. One that's refused changes nothing.
-- A move withdraws just what stood in the measurement. It reports each of those again in the new place, and nothing else, with the same analyst, element, result, instrument and note, dated at the move, and with the place that it came from. So every result that stood in it stands in the new place, and no colleague's finding is touched. That the record shows them as one measurement, and says where from, is only tested.
+For reporting, withdrawing, moving and choosing pigments:
+- A measurement is accepted exactly when it's from one of the lab's people, its spot and layer are there, it gives their present revisions, and it repeats nothing.
+- A measurement adds just the findings that were sent, in the layer that was sent, and withdraws none. The dialog doesn't send a mark that would be a repeat, so such a mark isn't part of the measurement, and doesn't move with it.
+- A withdrawal is accepted exactly when it's from one of the lab's people, and of their own findings. It withdraws those and no others. So withdrawing a finding that has since been moved is accepted, and leaves it standing in its new place.
+- One of the lab's people can move a measurement exactly when it's their own, something in it stands, the new place is there and isn't the old one, they give the present revisions of the spot and that layer, and it would repeat nothing. A move that's refused changes nothing.
+- A move withdraws just the findings that stood in the measurement, and reports just those again in the new place. Each keeps its analyst, element, result, instrument and note, is dated at the move, and has the place that it came from. So no result is lost, and no colleague's finding is touched.
 - Setting a pigment aside, or bringing it back, affects just that pigment on that painting. A new label, a new photograph and archiving leave what's set aside alone.
 - Entering or editing a pigment changes no other.
 
 For what the server gives the page (src/studies.stet and src/privacy.stet):
-- A painting comes with each of its spots that hasn't been removed. Each spot has just its layers that haven't been removed. It has all of its own findings that stand, each in its own layer, and no others.
+- A painting comes with each of its spots that hasn't been removed. Each spot has just its layers that haven't been removed, and just its own findings that stand, each in its own layer. That the spots come with the right places and descriptions, and the layers with the right names and in order, is only tested. So are the spot's record, which lists who reported what, and the spreadsheet.
 - Its candidates are the library, less what's set aside for it. For an archived painting that's its frozen library, whatever today's has. That none is listed twice is only tested.
 - The gallery has just the paintings that are under study, or just the archived ones. Their counts of spots, of findings that stand, and of undecided and unexplained elements are right. Those take in every layer, and count an element once per spot for each.
-- Someone who hasn't been let in is refused the library, the gallery, a painting, and a spot's findings, corrections and layers' earlier names, in the same words whatever is saved.
+- Someone who hasn't been let in is refused the library, the gallery, a painting, and a spot's findings, corrections and layers' earlier names, in the same words whatever is saved. That they're refused the spreadsheet and the photographs is only tested.
 
 For a spot's layers, whatever its findings (share/strata.stet):
 - In the whole spot and in each layer, an element is found, undecided, absent, not testable or untested exactly as NOTES.md says. So is the list of what's not placed in a layer.
 - An absence in one layer changes no other layer's conclusions. It makes nothing absent in the whole spot, and an element that has an unopposed "found" outside that layer stays found there.
-- If every finding is true, nothing is undecided, and no pigment is ruled out of a layer or a spot that holds it, even if some layers are unlisted.
-- At a spot whose findings are all of the whole spot, the reasoning is given just those findings, as it was before there were layers.
+- If every finding is true, and the library has each pigment's elements right, nothing is undecided, and no pigment is ruled out of a layer or a spot that holds it, even if some layers are unlisted.
+- A spot that has no findings in any layer is worked out as it was before there were layers.
 - The color of a spot's pin follows from what's undecided or unexplained in the whole spot or in any layer.
 
-For the functions that go on from the findings that bear on one layer, or on the whole spot, whatever findings and candidates they're given (share/):
-- An element is undecided, and is listed for a warning, exactly when those findings have it both found and absent.
+For what's concluded about pigments, whatever the findings and candidates (share/). These hold for the whole spot and for each layer, each by itself. So the whole spot can mark a pigment that one of its layers rules out.
+- An element is undecided, and is listed for a warning, exactly when the findings that bear on that place have it both found and absent.
 - A pigment is ruled out exactly when one of its elements is absent and nobody disputes that. So a further "found" or "not testable" never rules one out.
 - A pigment alone explains a found element exactly when no other remaining candidate contains it.
 - A found element is unexplained exactly when no remaining candidate contains it.
@@ -58,15 +62,16 @@ For the functions that go on from the findings that bear on one layer, or on the
 - A pigment's standing in the palette follows from those rules.
 - No untested element divides the remaining candidates more evenly than the one that's suggested, and there's a suggestion whenever any divides them. Ties go as NOTES.md says, among the runners-up too.
 - If no untested element divides them, the advice is to settle the undecided element that divides them most evenly, and the heavier in a tie. It's Raman exactly when two or more remain, and neither kind of element divides them.
-- "Mark the rest absent" never calls an element absent that's too light for the instrument, and never opposes the analyst's other marks, or their findings from that instrument in any layer. It skips what they've reported with it for the chosen layer. That it marks all the rest is only tested.
+- "Mark the rest absent" never calls an element absent that's too light for the instrument. It never opposes the analyst's other marks, or their earlier findings from that instrument, and it skips what they've reported with it for the chosen layer. Looking up those earlier findings is only tested, and so is that it marks all the rest. If the measurement is moved afterward, its absences can oppose the analyst's own findings.
 
-The proofs stop at what a function returns. They take the word of Stet's libraries for the store and for who is signed in, and say nothing of a call that panics.
+The proofs take the word of Stet's libraries for the store and for who is signed in, and say nothing of a call that panics.
 
 ## What's checked as it runs
 - Every change is refused if it gives someone a name that reads like another account's, or if anyone but an admin renames someone else of their own rank or above.
 - Every change is refused if it gives a pigment a name that reads like another's. A pigment with no elements is refused as the request is read.
 - Every change is refused if it gives a spot a 21st layer, or a layer a name that reads like another's there.
-- The rules for every mutation are also checked on each change. A release that changes `State.invariants` also checks the saved rows for repeats, and for findings, layers and spots that belong nowhere, and doesn't start if there are any.
+- Two names count as reading alike if they differ only in case, spacing, ligatures, the length of a dash or invisible characters. Names that look alike in another way, as with a straight and a curly apostrophe, get through.
+- The rules that are proved for every change are also checked on each one. A release that changes `State.invariants` also checks the saved rows for repeats, and for findings, layers and spots that belong nowhere, and doesn't start if there are any.
 
 ## What's only tested
 - That the page passes the server's answers to the reasoning, and draws what comes back. The links, marks and warnings are read back from the page for generated libraries and findings. That's for a spot without layers. The stack, each layer's conclusions, the names and layers in a warning, and the other screens are compared with studies that were worked by hand.
