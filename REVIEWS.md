@@ -36,3 +36,43 @@ I saw each of these. They follow the written rules, or no rule covers them, but 
 - **In scenes:** Back, or a removed layer, while a move is being asked about, and a move at a phone's width. Also a lost reply followed by a reload, drafts on two paintings, a sign-out in another tab, a note of 501 characters, and bad addresses.
 - **At size:** with about 100 paintings and 317,000 findings, the gallery's query took 0.3 s. A painting with 100 spots of five layers each took 4 s to draw.
 - I didn't try an upgrade from an earlier release, or a real mail relay.
+
+## 2027-01-09, a second review, at 472ccf8
+
+I looked where the review above didn't, and found three more bugs. None loses saved work. The code hasn't changed since that review, so its two bugs are still open.
+
+### Bugs
+
+**1. An unsent measurement is erased if the analyst's session runs out, though they never signed out.**
+- Input: Bo signed in just under 30 days ago, which is as long as a session lasts. He presses "Report findings", marks lead, presses "Mark the rest absent", and types the note "Section 4". Two hours later he reloads the page, or opens it again after closing the tab, and signs in as himself.
+- Right answer: the measurement is there. NOTES.md says that it "stays on the device through a reload", and that Cancel or signing out erases it. He did neither. If the owner wants it erased on a shared computer, NOTES.md should say so.
+- What it did: the marks and the note are gone from the device. The page says only "Your last change may not have been saved before you left. Please check."
+- The same happens if he changes his password on another device. It's kept if he signs in at "Your session has ended" without reloading, and erased if he presses "Continue as a visitor" there first.
+
+**2. Of two photographs chosen in turn, the painting ends up with the one that was chosen first.**
+- Input: on a link that sends 1 MB a second, Sam replaces a painting's photograph with a 14 MB file. Two seconds later he sees that it's the wrong one, chooses a small file, and confirms "Replace" again.
+- Right answer: the painting has the small one, which was his last choice. NOTES.md says that the page "asks before it replaces a photograph", and nobody agreed to replace that one.
+- What it did: it saved the small one at once. When the 14 MB file had arrived, that took its place, with no question or message, and the pins were on the wrong picture. The small one is among the earlier photographs.
+- Likewise, while Sam's first photograph of a painting is still being sent, an admin adds one. Sam's then replaces it, and nobody is asked.
+
+**3. When two people change a pigment's elements, the choice between their edits is garbled, and on a phone it's out of sight.**
+- Input: Sam and an admin both open "Edit Chalk". The admin adds carbon and saves. Sam adds magnesium and saves.
+- Right answer: Sam can read what changed, and choose whose elements to keep, as he can for a spot's place.
+- What it did: it refused the save, and said to "check it and try again", but Save alone is refused again. "Keep mine" and "Use theirs" are under uranium's tile, in a column one tile wide that begins "This / chang / ed". At 390 pixels they're below the visible part of the table's own scrolling box. Nothing says what the admin changed, and "Keep mine" drops the carbon.
+
+### For the owner to decide
+I saw each of these. They follow the written rules, or no rule covers them.
+1. **"Add the common pigments" brings back any that the lab has renamed or removed, without asking or naming them.** In the example, Sam renames Lead-tin yellow "Lead-tin yellow (type I)", removes Titanium white, and presses it. The page says "Added 2 pigments." Spot 1 loses its mark to the twin. Titanium white had been set aside as too late for the painting, and is now starred at spot 5, where titanium is no longer flagged.
+2. **A disabled admin's invitations still work.** An admin invites a second address of their own as an admin, and is then disabled. The link still makes that address an admin.
+3. **An invitation that bounces looks like one that was delivered.** The invitation is accepted as usual, and only the server's log says that the relay refused it.
+4. **Over plain http, as README.md allows on a local network, a browser's tabs share one unsent measurement.** Opening that spot in a second tab opens the dialog there too, and its Cancel erases the marks in the first.
+5. **Over plain http, about six windows in view at once stall the app.** The sixth new window took 18 s to open, and with nine, a report took 20 s. Tabs in the background caused no delay, though I tried those only on the loopback address.
+6. **The library's search doesn't find a formula as people type it.** "CaCO3" finds nothing, since Chalk's is "CaCO₃".
+
+### What I tried that held
+- **Upgrades:** I built four earlier versions, and started this one on each one's data, with a page open in Chromium. The spreadsheet's rows and an archived painting's photograph and candidates came through. So did an unsent measurement, apart from in the earliest, which kept no drafts.
+- **Mail, through a small relay of my own:** refused, deferred and odd addresses among good ones, and a kill while the relay was down. Also inviting again, an expired link, a disabled invitee, an ADMIN_EMAIL that a member already has, and an invitation under `stet run --watch`.
+- **In Chromium:** Escape, Cancel and Back during a slow report, leaving the screen during an upload, and a colleague signing in over an ended session. Also the palette as layers are added, panning while marking a spot, and a move among 20 layers on a phone.
+- **In scenes:** two people moving one spot, a position removed under "Add a layer", the library changing while a removal is asked about, and earlier photographs after four months and three restarts.
+- **At size:** with 400 pigments and 40 spots of four layers, the painting's page came up in 1.5 s.
+- I didn't try a backup, since `stet deploy docker` needs a tool that this copy of Stet lacks, or mail over TLS.
