@@ -26,7 +26,7 @@ pub fn shown(tab: BrowserTab, title: Str) -> Shown {
 }
 
 // What the stack says in one row. The whole spot's is the first.
-fn band(tab: BrowserTab, row: Int) -> List<Text> {
+pub fn band(tab: BrowserTab, row: Int) -> List<Text> {
   tab.texts(css("[role=tab]:nth-child({row}) :is(.name, .symbol, .pigment-label, .badge, small)"))
 }
 

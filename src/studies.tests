@@ -276,7 +276,7 @@ test "a pigment that's set aside explains nothing on that painting, until it's b
 
 // Reads the drawing as a person would, by following each line to the rows that its ends are level
 // with.
-fn drawn_links(tab: BrowserTab) -> List<Text> {
+pub fn drawn_links(tab: BrowserTab) -> List<Text> {
   symbols = tab.texts(css(".elements .symbol"))
   names = tab.texts(css(".pigments .pigment-label"))
   kinds: List<Text> = ["only", "shared", "undecided"]

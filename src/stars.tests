@@ -1,0 +1,101 @@
+// What the whole spot marks and flags, given what its layers have concluded.
+import test_tabs { BrowserTab, css, in_row }
+import server/scenarios
+import ../share/reasoning { reports_of }
+import ./example
+import ./findings { reporting }
+import ./layers { Lab, NewLayer, ground, layered_lab, paint }
+import ./main { play }
+import ./people { senior }
+import ./spots { mark_spot }
+import ./stack { Shown, band, shown, tally }
+import ./studies { drawn_links }
+
+with scenarios, test_tabs
+
+const mercury_flag = "Mercury was found in Paint, but no candidate explains it"
+
+fn mixture(tab: BrowserTab) -> List<Text> { tab.texts(css(".mixture .pigment-label")).sorted() }
+
+// Returns the stars and the warnings in the list of spots.
+fn listed(tab: BrowserTab, id: Str) -> (List<Text>, List<Text>) {
+  tab.visit("/paintings/{id}")
+  (tab.texts(css(".spots .marked .pigment-label")), tab.texts(css(".spots .badge")))
+}
+
+fn check_mercury_is_flagged(tab: BrowserTab, id: Str) {
+  tab.visit("/paintings/{id}/spots/1")
+  expect shown(tab, "Whole spot") == Shown { marked: ["Lead white"], warnings: [mercury_flag] }
+  expect tab.texts(css(".alert p"))
+    == ["Vermilion contains it, but is ruled out by the absence of sulfur in Paint."]
+  expect tab.is_visible("5 of 5 pigments still possible")
+  expect drawn_links(tab) == ["Pb to Lead white: only", "Hg to Vermilion: shared"]
+  expect tab.texts(css(".elements small")) == ["found", "unexplained"]
+  expect mixture(tab) == ["Lead white"] and tab.has_text(css(".mixtures"), "apart from mercury.")
+  expect band(tab, 1) == ["Whole spot", "Pb", "Hg", "Lead white", "Unexplained in Paint: mercury"]
+
+  tab.visit("/paintings/{id}")
+  expect [2, 3].map(at => tab.name_of(in_row("Vermilion", css("td:nth-child({at}) .standing"))))
+    == ["Could explain a finding", "Ruled out"]
+}
+
+test "the whole spot flags what its only layer can't explain, and marks nothing for it" {
+  set_time_limit(2m)
+  play(() => {
+    Lab { ann, bo, id, .. } = layered_lab()
+    bo.send(reporting(id, reports_of(found: [:mercury, :lead], absent: [:sulfur]), layer: paint))
+    if each(false, true) { ann.send(reporting(id, reports_of(found: [:mercury]))) }
+    tab = ann.open_tab("/")
+    check_mercury_is_flagged(tab, id)
+    expect listed(tab, id) == (["Lead white"], ["Unexplained in Paint: mercury"])
+    expect tally(ann)[1..] == ["1 unexplained"]
+  })
+}
+
+test "another layer that explains the element gives the mark back, unless it's in dispute" {
+  set_time_limit(2m)
+  play(() => {
+    Lab { ann, bo, id, .. } = layered_lab()
+    both: List<Text> = ["Lead white", "Vermilion"]
+    bo.send(reporting(id, reports_of(found: [:mercury, :lead], absent: [:sulfur]), layer: paint))
+    ann.send(reporting(id, reports_of(found: [:mercury]), layer: ground))
+    tab = bo.open_tab("/paintings/{id}/spots/1")
+    expect shown(tab, "Paint").warnings == [mercury_flag]
+    expect shown(tab, "Ground") == Shown { marked: ["Vermilion"] }
+    expect shown(tab, "Whole spot") == Shown { marked: both } and mixture(tab) == both
+    expect listed(tab, id) == (both, ["Unexplained in Paint: mercury"])
+
+    bo.send(reporting(id, reports_of(absent: [:mercury]), layer: ground))
+    check_mercury_is_flagged(tab, id)
+    expect listed(tab, id)
+      == (["Lead white"], ["Undecided in Ground: mercury", "Unexplained in Paint: mercury"])
+
+    tab.click("Spot 1")
+    for target in ["Withdraw sulfur, absent by XRF in Paint", "Withdraw"] { tab.click(target) }
+    expect ["Paint", "Whole spot"].all(it => shown(tab, it) == Shown { marked: both })
+    expect listed(tab, id) == (both, ["Undecided in Ground: mercury"])
+  })
+}
+
+test "a retouching's cobalt isn't passed off as smalt" {
+  set_time_limit(2m)
+  play(() => {
+    sam = senior("Sam")
+    id = sam.send(Server.example.load())
+    number = mark_spot(sam, id)
+    layer = sam.send(Server.layers.add(id, number, NewLayer { name: "Retouching", under: none }))
+    modern = reports_of(found: [:cobalt, :aluminum], absent: [:silicon])
+    sam.send(reporting(id, modern, at: number, layer: layer))
+    tab = sam.open_tab("/paintings/{id}/spots/7")
+    flag = "Cobalt was found in Retouching, but no candidate explains it"
+    before = shown(tab, "Retouching")
+    expect before.warnings == [flag] and before.marked == ["Madder lake"]
+    expect shown(tab, "Whole spot") == Shown { warnings: [flag] }
+    expect tab.is_visible("19 of 19 pigments still possible")
+
+    tab.click("Make Cobalt blue a candidate")
+    expect shown(tab, "Whole spot") == Shown {}
+    after = shown(tab, "Retouching")
+    expect after.warnings.is_empty() and after.marked == ["Cobalt blue"]
+  })
+}
