@@ -324,3 +324,27 @@ pub proof fn true_findings_never_mislead(
     remains_in(all, layer, pigment)
   }
 }
+
+// A star for the whole spot never passes off a layer's element as a pigment that it can't be.
+pub proof fn whole_spot_marks_only_what_a_layer_does(
+  all: [Observation],
+  candidates: [Pigment],
+  pigment: Pigment,
+  element: Element,
+  found_in: Int,
+) {
+  require candidates.has(pigment) and conclusion(all, found_in, element) is :found
+  claim if marks(all, none, candidates, pigment, element) {
+    any layer: Int { marks(all, layer, candidates, pigment, element) }
+  }
+}
+
+spec fn marks(
+  all: [Observation],
+  layer: Int?,
+  candidates: [Pigment],
+  pigment: Pigment,
+  element: Element,
+) -> Bool {
+  reasoning.explained_only_by(reports_for(all, layer), candidates, pigment).has(element)
+}

@@ -1,7 +1,7 @@
 // What the whole spot marks and flags, given what its layers have concluded.
 import test_tabs { BrowserTab, css, in_row }
-import server/scenarios
-import ../share/reasoning { reports_of }
+import server/scenarios { TestClient }
+import ../share/reasoning { Report, reports_of }
 import ./example
 import ./findings { reporting }
 import ./layers { Lab, NewLayer, ground, layered_lab, paint }
@@ -9,6 +9,7 @@ import ./main { play }
 import ./people { senior }
 import ./spots { mark_spot }
 import ./stack { Shown, band, shown, tally }
+import ./state { LayerName }
 import ./studies { drawn_links }
 
 with scenarios, test_tabs
@@ -97,5 +98,63 @@ test "a retouching's cobalt isn't passed off as smalt" {
     expect shown(tab, "Whole spot") == Shown {}
     after = shown(tab, "Retouching")
     expect after.warnings.is_empty() and after.marked == ["Cobalt blue"]
+  })
+}
+
+// ## Every way that two layers can stand
+
+// Only Vermilion has mercury, and it needs sulfur.
+table Mercury | reports: List<Report> {
+  untested    | reports_of(not_testable: [:mercury])
+  no_sulfur   | reports_of(absent: [:sulfur])
+  explained   | reports_of(found: [:mercury])
+  unexplained | reports_of(found: [:mercury], absent: [:sulfur])
+  undecided   | reports_of(found: [:mercury])
+}
+
+// Returns the new spot's number.
+fn spot_with(client: TestClient, id: Str, stack: [(LayerName, Mercury)]) -> Int {
+  number = mark_spot(client, id)
+  var layer: Int? = none
+  for (name, mercury) in stack {
+    layer = client.send(Server.layers.add(id, number, NewLayer { name, under: layer }))
+    client.send(reporting(id, mercury.reports, at: number, layer: layer))
+    if mercury is :undecided {
+      client.send(reporting(id, reports_of(absent: [:mercury]), at: number, layer: layer))
+    }
+  }
+
+  number
+}
+
+test "wherever the whole spot is shown, its star and its flag follow the layers" {
+  set_time_limit(5m)
+  in_paint = each(Mercury.all)
+  play(() => {
+    Lab { bo, id, .. } = layered_lab()
+    tab = bo.open_tab("/")
+    for in_ground in Mercury.all {
+      stack: List<(LayerName, Mercury)> = [("Paint", in_paint), ("Ground", in_ground)]
+      number = spot_with(bo, id, stack)
+      bo.send(reporting(id, reports_of(found: [:mercury]), at: number))
+      flagging = stack.filter(it => it.1 is :unexplained).map(it => Text(it.0))
+      is_starred = flagging.is_empty() or stack.any(it => it.1 is :explained)
+      stars: List<Text> = if is_starred { ["Vermilion"] } else { [] }
+      flag = "Mercury was found in {flagging.join(" and in ")}, but no candidate explains it"
+
+      tab.visit("/paintings/{id}/spots/{number}")
+      expect shown(tab, "Whole spot")
+        == Shown { marked: stars, warnings: if is_starred { [] } else { [flag] } }
+      expect drawn_links(tab) == ["Hg to Vermilion: {if is_starred { "only" } else { "shared" }}"]
+      expect tab.texts(css("[role=tab]:first-child .pigment-label")) == stars
+      expect mixture(tab) == stars
+
+      tab.click("Lemons")
+      expect tab.texts(css(".spots > li:last-child .pigment-label")) == stars
+      expect tab.texts(css(".spots > li:last-child .badge.danger"))
+        == flagging.map(name => "Unexplained in {name}: mercury")
+      expect tab.name_of(in_row("Vermilion", css("td:nth-last-child(3) .standing")))
+        == if is_starred { "Alone explains a finding" } else { "Could explain a finding" }
+    }
   })
 }
