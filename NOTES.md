@@ -50,7 +50,9 @@
 - At a spot without layers, an element is undecided exactly when it's reported both found and absent.
 - "Not testable" opposes nothing, rules nothing out, and counts only where it was reported.
 - Once any layer has a finding that stands, each element that's found in the whole spot, and has no standing "found" in any layer, is listed as not placed in a layer.
-- The rest of these rules hold for the whole spot and for each layer, each by itself.
+- If an element is found in some layer, and is unexplained in every layer where it's found, the whole spot flags it too, naming those layers. There it marks no pigment, its links are ordinary ones, and the mixtures leave it out. Nothing more is ruled out. A layer where it's undecided doesn't count, and finding it for the whole spot as well makes no difference.
+- So if an element is found in any layer, the whole spot marks a pigment for it only if some layer does too.
+- Apart from that, the rest of these rules hold for the whole spot and for each layer, each by itself.
 - A pigment is ruled out when one of its elements is concluded absent, and for no other reason.
 - Paint may be a mixture, so finding an element never rules out the pigments that lack it.
 - A found element is linked to every remaining candidate that contains it.
@@ -65,6 +67,8 @@
 - In the palette, a pigment "could explain a finding" only if that element isn't in dispute.
 - With the whole picture in view, every pin is whole, clear of the zoom buttons, and centered on its place. Pins are smaller on a small picture. Spots that are closer than a pin's width still overlap, until the picture is enlarged.
 - Pins, the list of spots and the gallery take in what's undecided or unexplained in the whole spot or in any layer. A pin shows an unexplained element in preference to an undecided one.
+- At a spot that has layers, the list of spots says which layers each warning is of. It names the whole spot only for a warning that no layer has.
+- A flag that the whole spot takes from its layers gives each layer's reasons, and offers a set-aside pigment only if one of them would keep it.
 - The gallery counts only the findings that stand. It counts an element once for each spot at which it's undecided, and once for each at which it's unexplained.
 - The palette has a column for each layer, after its spot's.
 - At a spot that has layers, a dispute's warning and the record say which layer each finding is of. A warning names only the findings that bear on what's being viewed.
@@ -73,7 +77,7 @@
 - The report dialog starts on what's being viewed, unless there's an unsent measurement, which keeps its own layer. Choosing another layer keeps the marks.
 - A change to the spot or the layer refuses a measurement once, even if it has been changed back, or the measurement has waited unsent through a reload, Back or Escape. If the layer was removed, it's refused until another or the whole spot is chosen.
 - If two tests divide the candidates equally, one that no instrument has failed on comes first, and then the heavier element.
-- A mixture is of the fewest pigments that between them contain every found element that can be explained. Three are listed, and the rest are counted. If the search is too long, the page says so.
+- A mixture is of the fewest pigments that between them contain every found element that isn't flagged. Three are listed, and the rest are counted. If the search is too long, the page says so.
 - The page asks before a move, naming both places. It offers none if nothing in the measurement stands, or at a spot without layers.
 - A move takes whatever stands when it's saved, so a finding that was withdrawn in another tab meanwhile stays behind.
 - The record says where a measurement was last moved from, by that layer's present name. The spreadsheet just has the old rows as withdrawn, and the new ones.

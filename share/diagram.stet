@@ -5,7 +5,7 @@ import ./reasoning { Report, has_no_rival, is_disputed, is_reported, is_surely_f
 
 pub type LinkKind =
   | only       // Nothing else that remains could explain the element.
-  | shared     // Other pigments could too.
+  | shared     // Other pigments could too, or the element is flagged.
   | undecided  // The element itself is in dispute.
 
 // `from` is a position among the diagram's elements, and `to` among its pigments.
@@ -13,7 +13,7 @@ pub data Link { from: Int, to: Int, kind: LinkKind }
 
 pub data Diagram { elements: List<Element>, pigments: List<Pigment>, links: List<Link> }
 
-pub fn Diagram.new(reports: [Report], candidates: [Pigment]) -> Diagram {
+pub fn Diagram.new(reports: [Report], candidates: [Pigment], flagged: [Element]) -> Diagram {
   // Each element that someone has found is drawn once, whether or not that's disputed.
   claim every element: Element {
     result.elements.has(element) == is_reported(reports, element, :found)
@@ -29,7 +29,7 @@ pub fn Diagram.new(reports: [Report], candidates: [Pigment]) -> Diagram {
   )
 
   // A link joins an element to a pigment that contains it, and every such pair has just one.
-  claim every link in result.links { is_true_link(reports, candidates, result, link) }
+  claim every link in result.links { is_true_link(reports, candidates, flagged, result, link) }
   claim every to, pigment in result.pigments {
     every from, element in result.elements {
       if pigment.elements.has(element) {
@@ -50,7 +50,7 @@ pub fn Diagram.new(reports: [Report], candidates: [Pigment]) -> Diagram {
     invariant links.all_distinct(link => (link.from, link.to))
     invariant every link in links { link.to < to }
 
-    only_by_it = reasoning.explained_only_by(reports, candidates, pigment)
+    only_by_it = reasoning.explained_only_by(reports, candidates, flagged, pigment)
     for from, element in elements {
       invariant links.all_distinct(link => (link.from, link.to))
       invariant every link in links { link.to < to or (link.to == to and link.from < from) }
@@ -72,10 +72,16 @@ pub fn Diagram.new(reports: [Report], candidates: [Pigment]) -> Diagram {
   Diagram { elements, pigments, links }
 }
 
-spec fn is_true_link(reports: [Report], candidates: [Pigment], drawn: Diagram, link: Link) -> Bool {
+spec fn is_true_link(
+  reports: [Report],
+  candidates: [Pigment],
+  flagged: [Element],
+  drawn: Diagram,
+  link: Link,
+) -> Bool {
   element = drawn.elements.get(link.from) else return false
   pigment = drawn.pigments.get(link.to) else return false
-  is_alone = has_no_rival(reports, candidates, pigment, element)
+  is_alone = has_no_rival(reports, candidates, pigment, element) and not flagged.has(element)
   pigment.elements.has(element) and match link.kind {
     :only => is_surely_found(reports, element) and is_alone
     :shared => is_surely_found(reports, element) and not is_alone
@@ -84,8 +90,12 @@ spec fn is_true_link(reports: [Report], candidates: [Pigment], drawn: Diagram, l
 }
 
 // The harm: nobody is shown a link to a pigment that has been ruled out or was never a candidate.
-pub proof fn only_what_remains_is_drawn(reports: [Report], candidates: [Pigment]) {
-  claim if Diagram(reports, candidates) returns drawn {
+pub proof fn only_what_remains_is_drawn(
+  reports: [Report],
+  candidates: [Pigment],
+  flagged: [Element],
+) {
+  claim if Diagram(reports, candidates, flagged) returns drawn {
     every pigment in drawn.pigments { candidates.has(pigment) and remains(reports, pigment) }
   }
 }

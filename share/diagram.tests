@@ -8,7 +8,7 @@ fn links_of(diagram: Diagram) -> List<(Element, Text, LinkKind)> {
 
 test "each finding is linked to the pigments that remain, in an order that keeps links apart" {
   reports = reports_of(found: [:copper, :sulfur, :lead], absent: [:sulfur, :arsenic])
-  diagram = Diagram(reports, palette())
+  diagram = Diagram(reports, palette(), [])
   expect ids(diagram.pigments) == ["Lead white", "Lead-tin yellow", "Azurite", "Vermilion"]
   expect links_of(diagram) == [
     (Element.lead, "Lead white", LinkKind.shared),
@@ -29,7 +29,7 @@ test "there's a link just where a finding and a pigment call for one" (
   picks: List<(u8, reasoning.Outcome)>,
 ) {
   reports = drawn_reports(picks)
-  links = links_of(Diagram(reports, palette()))
+  links = links_of(Diagram(reports, palette(), []))
   for element in tried {
     was_found = reports.has(Report { element, outcome: :found })
     expected = if was_found { ids(reasoning.explanations(reports, palette(), element)) } else { [] }
@@ -47,7 +47,7 @@ test "the links are right for any library" (library: Library, evidence: Evidence
   candidates = library_of(library)
   absent = Metal.all.filter(metal => evidence[Int(metal)] is :absent).map(metal => metal.element)
   left = candidates.filter(pigment => not pigment.elements.any(element => absent.has(element)))
-  links = links_of(Diagram(reports_from(evidence), candidates))
+  links = links_of(Diagram(reports_from(evidence), candidates, []))
   for metal in Metal.all {
     sources = ids(left.filter(pigment => pigment.elements.has(metal.element)))
     expected: List<(Text, LinkKind)> = match evidence[Int(metal)] {

@@ -12,14 +12,15 @@ type Choice = List<Int>
 // The search runs on every change to a spot, so it gives up before it could hold up the page.
 const most_tries = 5_000
 
-// Returns every mixture of the fewest parts, or none if the search was too long. An unexplained
-// element is left out, since no mixture could have it.
+// Returns every mixture of the fewest parts, or none if the search was too long. The `flagged`
+// elements are left out, and so is any other that no mixture could have.
 pub fn smallest(
   reports: [Report],
   candidates: [Pigment],
+  flagged: [Element],
   limit: Int = most_tries,
 ) -> List<List<Part>>? {
-  parts = parts_of(reports, candidates)
+  parts = parts_of(reports, candidates, flagged)
   if parts.is_empty() { return some([]) }
 
   // Each round adds one part to every unfinished mixture, so the first to finish are the smallest.
@@ -43,8 +44,8 @@ pub fn smallest(
   }
 }
 
-fn parts_of(reports: [Report], candidates: [Pigment]) -> List<Part> {
-  found = reasoning.elements_with(reports, :found)
+fn parts_of(reports: [Report], candidates: [Pigment], flagged: [Element]) -> List<Part> {
+  found = reasoning.elements_with(reports, :found).filter(element => not flagged.has(element))
   var groups = Map<List<Element>, List<Pigment>>()
   for pigment in reasoning.remaining(reports, candidates) {
     elements = found.filter(element => pigment.elements.has(element))

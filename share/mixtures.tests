@@ -1,10 +1,10 @@
 import ./diagram { drawn_reports }
 import ./reasoning {
-  Evidence, Library, ids, library_of, palette, pigment_of, reports_from, reports_of,
+  Evidence, Library, Metal, ids, library_of, palette, pigment_of, reports_from, reports_of,
 }
 
 fn described(reports: [Report], candidates: [Pigment]) -> List<Text> {
-  mixtures = smallest(reports, candidates) else panic("a small search finishes")
+  mixtures = smallest(reports, candidates, []) else panic("a small search finishes")
   mixtures.map(parts => parts.map(part => ids(part.pigments).join(" or ")).join(" + "))
 }
 
@@ -19,14 +19,18 @@ test "pigments that the findings can't tell apart are offered as one part" {
 
 test "there's no mixture if nothing is found, and no answer if the search is too long" {
   expect described(reports_of(found: [:lead], absent: [:lead]), palette()).is_empty()
-  expect smallest(reports_of(found: [:lead, :copper]), palette(), limit: 1) is none
+  expect smallest(reports_of(found: [:lead, :copper]), palette(), [], limit: 1) is none
 }
 
 // Tries every subset of the remaining pigments, and returns the smallest that cover all they can.
-fn plain_smallest(reports: [Report], candidates: [Pigment]) -> List<List<Text>> {
+fn plain_smallest(
+  reports: [Report],
+  candidates: [Pigment],
+  flagged: [Element] = [],
+) -> List<List<Text>> {
   left = reasoning.remaining(reports, candidates)
   wanted = reasoning.elements_with(reports, :found)
-    .filter(it => left.any(pigment => pigment.elements.has(it)))
+    .filter(it => not flagged.has(it) and left.any(pigment => pigment.elements.has(it)))
   if wanted.is_empty() { return [] }
 
   var subsets: List<List<Pigment>> = [[]]
@@ -63,7 +67,7 @@ test "the search agrees with trying every subset" (
   // Random reports are mostly undecided, so only a few of those go with the found elements.
   reports =
     drawn_reports(found.map(pick => (pick, reasoning.Outcome.found)) + picks[..min(picks.size, 3)])
-  mixtures = smallest(reports, candidates) else panic("a small search finishes")
+  mixtures = smallest(reports, candidates, []) else panic("a small search finishes")
   expect mixtures.flat_map(parts => spelled_out(parts)).sorted()
     == plain_smallest(reports, candidates)
 }
@@ -71,9 +75,11 @@ test "the search agrees with trying every subset" (
 test "the search agrees with trying every subset of any library" (
   library: Library,
   evidence: Evidence,
+  left_out: Metal,
 ) {
   (reports, candidates) = (reports_from(evidence), library_of(library))
-  mixtures = smallest(reports, candidates) else panic("a small search finishes")
+  flagged: List<Element> = if each(false, true) { [left_out.element] } else { [] }
+  mixtures = smallest(reports, candidates, flagged) else panic("a small search finishes")
   expect mixtures.flat_map(parts => spelled_out(parts)).sorted()
-    == plain_smallest(reports, candidates)
+    == plain_smallest(reports, candidates, flagged: flagged)
 }

@@ -133,15 +133,18 @@ pub fn explanations(reports: [Report], candidates: [Pigment], element: Element) 
   candidates.filter(pigment => pigment.elements.has(element) and is_possible(reports, pigment))
 }
 
-// Returns the found elements for which this pigment is the only explanation left.
+// Returns the found elements for which this pigment is the only explanation left. `flagged` is what
+// `strata.flagged` gives there, which marks no pigment even if one remains that contains it.
 pub fn explained_only_by(
   reports: [Report],
   candidates: [Pigment],
+  flagged: [Element],
   pigment: Pigment,
 ) -> List<Element> {
   claim every element: Element {
     result.has(element)
       == (is_surely_found(reports, element)
+        and not flagged.has(element)
         and pigment.elements.has(element)
         and remains(reports, pigment)
         and has_no_rival(reports, candidates, pigment, element))
@@ -150,6 +153,7 @@ pub fn explained_only_by(
   if not is_possible(reports, pigment) { return [] }
   pigment.elements.filter(element => {
     verdict(reports, element) is :found
+      and not flagged.has(element)
       and explanations(reports, candidates, element).all(other => other.id == pigment.id)
   })
 }

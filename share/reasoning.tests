@@ -33,9 +33,9 @@ test "only an undisputed absence rules a pigment out" {
 
 test "a pigment alone explains a finding once its rivals are ruled out" {
   lead_white = copy palette()[1]
-  expect explained_only_by(reports_of(found: [:lead]), palette(), lead_white).is_empty()
+  expect explained_only_by(reports_of(found: [:lead]), palette(), [], lead_white).is_empty()
   reports = reports_of(found: [:lead, :copper], absent: [:tin])
-  expect explained_only_by(reports, palette(), lead_white) == [Element.lead]
+  expect explained_only_by(reports, palette(), [], lead_white) == [Element.lead]
 }
 
 test "a found element is unexplained if its only pigment is ruled out, or there's none" {

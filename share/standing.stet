@@ -11,10 +11,17 @@ pub table Standing | title: Str {
   ruled_out        | "Ruled out"
 }
 
-pub fn standing_of(reports: [Report], candidates: [Pigment], pigment: Pigment) -> Standing {
+pub fn standing_of(
+  reports: [Report],
+  candidates: [Pigment],
+  flagged: [Element],
+  pigment: Pigment,
+) -> Standing {
   spec explains_one = any element in pigment.elements { is_surely_found(reports, element) }
   spec explains_one_alone = any element in pigment.elements {
-    is_surely_found(reports, element) and has_no_rival(reports, candidates, pigment, element)
+    is_surely_found(reports, element)
+      and not flagged.has(element)
+      and has_no_rival(reports, candidates, pigment, element)
   }
 
   claim match result {
@@ -25,7 +32,10 @@ pub fn standing_of(reports: [Report], candidates: [Pigment], pigment: Pigment) -
   }
 
   if not reasoning.is_possible(reports, pigment) { return :ruled_out }
-  if not reasoning.explained_only_by(reports, candidates, pigment).is_empty() { return :alone }
+  if not reasoning.explained_only_by(reports, candidates, flagged, pigment).is_empty() {
+    return :alone
+  }
+
   if pigment.elements.any(it => reasoning.verdict(reports, it) is :found) {
     :linked
   } else {

@@ -2,7 +2,7 @@ import ./reasoning { palette, reports_of }
 import ./strata { observed_in }
 
 fn standings(reports: [Report]) -> List<Standing> {
-  palette().map(pigment => standing_of(reports, palette(), pigment))
+  palette().map(pigment => standing_of(reports, palette(), [], pigment))
 }
 
 test "a pigment stands by the best finding that it explains" {

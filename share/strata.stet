@@ -278,6 +278,45 @@ fn unexplained_in(all: [Observation], layer: Int?, candidates: [Pigment]) -> Lis
   reasoning.unexplained(reports_for(all, layer), candidates)
 }
 
+// ## What's flagged in one layer, or in the whole spot
+
+spec fn is_unexplained_in_its_layers(
+  all: [Observation],
+  candidates: [Pigment],
+  element: Element,
+) -> Bool {
+  (any layer: Int { conclusion(all, layer, element) is :found }) and every layer: Int {
+    if conclusion(all, layer, element) is :found {
+      is_unexplained_in(all, layer, candidates, element)
+    }
+  }
+}
+
+// The whole spot keeps a pigment that a layer rules out, since another layer may hold it. But that
+// pigment can't account for an element that's known only from layers that rule it out.
+pub fn flagged(all: [Observation], layer: Int?, candidates: [Pigment]) -> List<Element> {
+  claim every element: Element {
+    result.has(element)
+      == (is_unexplained_in(all, layer, candidates, element)
+        or (layer is none and is_unexplained_in_its_layers(all, candidates, element)))
+  }
+
+  own = unexplained_in(all, layer, candidates)
+  if layer is not none { return own }
+
+  var found = List<Element>(), explained = List<Element>()
+  for number in Set.of(all.filter_map(it => it.layer)).into_list() {
+    reports = reports_for(all, number)
+    here = reasoning.elements_with(reports, :found)
+    explained.append(
+      here.filter(it => not reasoning.explanations(reports, candidates, it).is_empty())
+    )
+    found.append(here)
+  }
+
+  elements_where(it => own.has(it) or (found.has(it) and not explained.has(it)))
+}
+
 // ## The harm that must never happen
 
 // `more` has one more finding, of an absence in a layer. Other layers conclude just what they did.
@@ -346,5 +385,6 @@ spec fn marks(
   pigment: Pigment,
   element: Element,
 ) -> Bool {
-  reasoning.explained_only_by(reports_for(all, layer), candidates, pigment).has(element)
+  warned_of = flagged(all, layer, candidates)
+  reasoning.explained_only_by(reports_for(all, layer), candidates, warned_of, pigment).has(element)
 }

@@ -121,7 +121,7 @@ test "a dispute in one layer stays there, and still shows on the pin" {
     )
     tab.click("Lemons")
     expect tab.texts(css(".pin.undecided")) == ["1", "1"]
-    expect tab.texts(css(".spots .badge")) == ["Undecided: copper"]
+    expect tab.texts(css(".spots .badge")) == ["Undecided in Paint: copper"]
     expect tally(ann) == ["1 spot, 3 findings", "1 undecided"]
   })
 }
@@ -132,10 +132,11 @@ test "what's unexplained in any layer is counted, once for the spot" {
     Lab { bo, id, .. } = layered_lab()
     bo.send(reporting(id, reports_of(found: [:mercury], absent: [:sulfur]), layer: paint))
     tab = bo.open_tab("/paintings/{id}/spots/1")
-    expect shown(tab, "Whole spot") == Shown { marked: ["Vermilion"] }
+    mercury_flag = "Mercury was found in Paint, but no candidate explains it"
+    expect shown(tab, "Whole spot") == Shown { warnings: [mercury_flag] }
     choose(tab, "Paint")
     expect tab.texts(css(".alert div > *")) == [
-      "Mercury was found in Paint, but no candidate explains it",
+      mercury_flag,
       "Vermilion contains it, but is ruled out by the absence of sulfur in Paint.",
     ]
     expect band(tab, 2) == ["Paint", "Hg", "Unexplained: mercury"]
@@ -148,10 +149,11 @@ test "what's unexplained in any layer is counted, once for the spot" {
 
     tab.reload()
     expect shown(tab, "Whole spot").warnings
-      == ["Titanium was found in Paint and in Ground, but no candidate explains it"]
+      == [mercury_flag, "Titanium was found in Paint and in Ground, but no candidate explains it"]
     expect shown(tab, "Paint").warnings.size == 2 and shown(tab, "Ground").warnings.size == 1
     tab.click("Lemons")
-    expect tab.texts(css(".spots .badge")) == ["Unexplained: mercury and titanium"]
+    expect tab.texts(css(".spots .badge"))
+      == ["Unexplained in Paint: mercury and titanium", "Unexplained in Ground: titanium"]
     expect tally(bo) == ["1 spot, 4 findings", "2 unexplained"]
   })
 }

@@ -7,10 +7,12 @@ import ./findings { reporting }
 import ./layers { Lab, NewLayer, ground, layered_lab, paint }
 import ./main { play }
 import ./people { senior }
+import ./pigments { add_pigment }
 import ./spots { mark_spot }
 import ./stack { Shown, band, shown, tally }
 import ./state { LayerName }
 import ./studies { drawn_links }
+import ./paintings
 
 with scenarios, test_tabs
 
@@ -98,6 +100,38 @@ test "a retouching's cobalt isn't passed off as smalt" {
     expect shown(tab, "Whole spot") == Shown {}
     after = shown(tab, "Retouching")
     expect after.warnings.is_empty() and after.marked == ["Cobalt blue"]
+  })
+}
+
+test "a flag gives each layer's own reason, and a warning that's in no layer says so" {
+  set_time_limit(2m)
+  play(() => {
+    Lab { sam, ann, bo, id } = layered_lab()
+    _ = add_pigment(sam, "Smalt", [:cobalt, :potassium, :silicon])
+    blue = add_pigment(sam, "Cobalt blue", [:cobalt, :aluminum])
+    sam.send(Server.paintings.set_candidate(blue, id, false))
+    bo.send(
+      reporting(id, reports_of(found: [:cobalt], absent: [:silicon, :aluminum]), layer: paint)
+    )
+    bo.send(
+      reporting(id, reports_of(found: [:cobalt], absent: [:potassium, :aluminum]), layer: ground)
+    )
+    bo.send(reporting(id, reports_of(found: [:titanium, :copper])))
+    ann.send(reporting(id, reports_of(absent: [:copper])))
+    tab = sam.open_tab("/paintings/{id}/spots/1")
+
+    // Both layers would rule out Cobalt blue too, so it isn't offered.
+    expect tab.texts(css(".alert.danger div > *"))[..3] == [
+      "Cobalt was found in Paint and in Ground, but no candidate explains it",
+      "Smalt contains it, but is ruled out by the absence of silicon in Paint and of potassium in Ground.",
+      "Titanium was found in the whole spot, but no candidate explains it",
+    ]
+    expect listed(tab, id).1 == [
+      "Undecided in the whole spot: copper",
+      "Unexplained in the whole spot: titanium",
+      "Unexplained in Paint: cobalt",
+      "Unexplained in Ground: cobalt",
+    ]
   })
 }
 

@@ -1,14 +1,20 @@
 // Where each candidate stands at a spot.
 import icons { Icon }
 import ../../share/diagram { Diagram }
+import ../../share/elements { Element }
 import ../../share/pigment { Pigment }
 import ../../share/reasoning { Report }
 import ../../src/studies { Painting, Study }
 import ./links { Focus, Links }
 import ./paint { PigmentLabel, heaviest_first }
 
-pub view Candidates(reports: List<Report>, candidates: List<Pigment>, edit picked: Focus) {
-  live drawing = Diagram(reports, candidates)
+pub view Candidates(
+  reports: List<Report>,
+  candidates: List<Pigment>,
+  flagged: List<Element>,
+  edit picked: Focus,
+) {
+  live drawing = Diagram(reports, candidates, flagged)
   live possible = reasoning.remaining(reports, candidates)
   live unlinked = @possible.filter(pigment => not @drawing.pigments.has(pigment))
   live ruled_out = candidates.filter(pigment => not reasoning.is_possible(reports, pigment))
@@ -22,7 +28,7 @@ pub view Candidates(reports: List<Report>, candidates: List<Pigment>, edit picke
       "Once an element is found, it's linked here to the pigments that could explain it."
     </p>
   } else {
-    <Links reports={reports} candidates={candidates} picked={edit @picked}/>
+    <Links reports={reports} candidates={candidates} flagged={flagged} picked={edit @picked}/>
   }
   if not @unlinked.is_empty() {
     <h3>"Possible, though no finding points to them"</h3>

@@ -1,6 +1,7 @@
 // What needs someone's attention at a spot.
 import icons { Icon }
 import ../../share/elements { Element }
+import ../../share/pigment { Pigment }
 import ../../share/reasoning { Outcome, Report }
 import ../../share/strata { Observation }
 import ../../src/findings { Batch }
@@ -9,15 +10,17 @@ import ../../src/studies { Spot, Study }
 import ./paint { heaviest_first, names_of }
 import ./stack { in_layer }
 
-pub view Flags(study: Study, reports: List<Report>, testimony: List<Testimony>, is_senior: Bool) {
-  for element in heaviest_first(reasoning.unexplained(reports, study.candidates)) key element {
-    <Unexplained
-      element={element}
-      study={study}
-      reports={reports}
-      testimony={testimony}
-      is_senior={is_senior}
-    />
+pub view Flags(
+  study: Study,
+  spot: Spot,
+  viewed: Int?,
+  reports: List<Report>,
+  flagged: List<Element>,
+  testimony: List<Testimony>,
+  is_senior: Bool,
+) {
+  for element in heaviest_first(flagged) key element {
+    <Unexplained element={element} study={study} spot={spot} viewed={viewed} is_senior={is_senior}/>
   }
   for element in heaviest_first(reasoning.elements_with(reports, :undecided)) key element {
     <div class="alert warning">
@@ -32,28 +35,51 @@ pub view Flags(study: Study, reports: List<Report>, testimony: List<Testimony>, 
   }
 }
 
-view Unexplained(
-  element: Element,
-  study: Study,
-  reports: List<Report>,
-  testimony: List<Testimony>,
-  is_senior: Bool,
-) {
-  // The element is unexplained, so any candidate that contains it has been ruled out.
+// The findings that bear on a layer, or on the whole spot.
+data Grounds { observations: List<Observation>, reports: List<Report> }
+
+fn Grounds.new(spot: Spot, layer: Int?) -> Grounds {
+  observations = strata.bearing_on(spot.observations, layer)
+  Grounds { reports: observations.map(it => it.report()), observations }
+}
+
+// The whole spot's flag goes by the layers in which its element is found, if there are any.
+fn grounds_for_flag(spot: Spot, viewed: Int?, element: Element) -> List<Grounds> {
+  if viewed is not none { return [Grounds(spot, viewed)] }
+  layers = spot.layers.map(layer => Grounds(spot, layer.number))
+  holders = layers.filter(it => reasoning.verdict(it.reports, element) is :found)
+  if holders.is_empty() { [Grounds(spot, none)] } else { holders }
+}
+
+// Lists where that was reported of any of the elements, as in " in Paint and in Ground".
+fn Grounds.places(self, spot: Spot, elements: [Element], outcome: Outcome) -> Text {
+  agreeing = @observations.filter(it => elements.has(it.element) and it.outcome == outcome)
+  Set.of(agreeing.map(it => in_layer(spot, it.layer))).into_list().join(" and")
+}
+
+// Says what rules a pigment out, as in "of sulfur in Paint".
+fn Grounds.absences(self, spot: Spot, pigment: Pigment) -> Text {
+  missing = reasoning.missing_elements(@reports, pigment)
+  "of {names_of(missing)}{@places(spot, missing, :absent)}"
+}
+
+view Unexplained(element: Element, study: Study, spot: Spot, viewed: Int?, is_senior: Bool) {
+  live grounds = grounds_for_flag(spot, viewed, element)
+  live found_in = @grounds.map(it => it.places(spot, [element], :found)).join(" and")
+
+  // The element is unexplained there, so any candidate that contains it has been ruled out.
   live ruled_out = study.candidates.filter(pigment => pigment.elements.has(element))
-  live set_aside = reasoning.explanations(reports, study.set_aside, element)
+  live set_aside = study.set_aside.filter(pigment => {
+    pigment.elements.has(element) and @grounds.any(it => reasoning.is_possible(it.reports, pigment))
+  })
 
   <div class="alert danger">
     <Icon name={icons.flag}/>
     <div>
-      <strong>
-        "{element.title()} was found{places(testimony, [element], :found)}, but no candidate explains it"
-      </strong>
+      <strong>"{element.title()} was found{@found_in}, but no candidate explains it"</strong>
       for pigment in @ruled_out {
-        missing = reasoning.missing_elements(reports, pigment)
-        <p>
-          "{pigment.name} contains it, but is ruled out by the absence of {names_of(missing)}{places(testimony, missing, :absent)}."
-        </p>
+        reasons = Set.of(@grounds.map(it => it.absences(spot, pigment))).into_list().join(" and ")
+        <p>"{pigment.name} contains it, but is ruled out by the absence {reasons}."</p>
       }
       for pigment in @set_aside {
         <p>
@@ -100,11 +126,4 @@ pub fn testimony_on(spot: Spot, batches: [Batch], layer: Int?) -> List<Testimony
 pub fn witnesses(testimony: [Testimony], element: Element, outcome: Outcome) -> Text {
   agreeing = testimony.filter(it => it.report == Report { element, outcome })
   agreeing.map(it => "{it.witness}{it.place}").join(" and ")
-}
-
-// Lists where that was reported of any of the elements, as in " in Paint and in Ground".
-fn places(testimony: [Testimony], elements: [Element], outcome: Outcome) -> Text {
-  agreeing =
-    testimony.filter(it => elements.has(it.report.element) and it.report.outcome == outcome)
-  Set.of(agreeing.map(it => copy it.place)).into_list().join(" and")
 }

@@ -10,15 +10,19 @@ import ./paint { PigmentLabel, Symbol, heaviest_first, names_of }
 // What the person is pointing at or has picked. Links that don't touch it are faded.
 pub type Focus = everything | element(Element) | pigments(List<Text>)
 
-pub view Links(reports: List<Report>, candidates: List<Pigment>, edit picked: Focus) {
+pub view Links(
+  reports: List<Report>,
+  candidates: List<Pigment>,
+  flagged: List<Element>,
+  edit picked: Focus,
+) {
   var hovered = Focus.everything
-  live drawing = Diagram(reports, candidates)
+  live drawing = Diagram(reports, candidates, flagged)
 
   // A colleague's finding may have taken what was picked out of the drawing.
   live focus =
     [copy @hovered, copy @picked].first_where(it => is_drawn(@drawing, it)) else :everything
   live lit = @drawing.links.filter(link => touches(@drawing, link, @focus))
-  live unexplained = reasoning.unexplained(reports, candidates)
 
   <div class="diagram">
     <ul class="elements" aria-label="Elements">
@@ -34,7 +38,7 @@ pub view Links(reports: List<Report>, candidates: List<Pigment>, edit picked: Fo
           <ElementNode
             element={element}
             verdict={reasoning.verdict(reports, element)}
-            is_unexplained={@unexplained.has(element)}
+            is_unexplained={flagged.has(element)}
           />
         </Node>
       }
@@ -63,7 +67,7 @@ pub view Links(reports: List<Report>, candidates: List<Pigment>, edit picked: Fo
           <PigmentNode
             pigment={pigment}
             reports={reports}
-            only_by_it={reasoning.explained_only_by(reports, candidates, pigment)}
+            only_by_it={reasoning.explained_only_by(reports, candidates, flagged, pigment)}
           />
         </Node>
       }

@@ -1,4 +1,5 @@
 // The card that lists the simplest mixtures that fit a spot's findings.
+import ../../share/elements { Element }
 import ../../share/mixtures { Part }
 import ../../share/pigment { Pigment }
 import ../../share/reasoning { Report }
@@ -7,9 +8,13 @@ import ./paint { PigmentLabel, names_of }
 
 const most_shown = 3
 
-pub view MixtureCard(reports: List<Report>, candidates: List<Pigment>, edit picked: Focus) {
-  live answer = mixtures.smallest(reports, candidates)
-  live unexplained = reasoning.unexplained(reports, candidates)
+pub view MixtureCard(
+  reports: List<Report>,
+  candidates: List<Pigment>,
+  flagged: List<Element>,
+  edit picked: Focus,
+) {
+  live answer = mixtures.smallest(reports, candidates, flagged)
 
   if @answer?.is_empty() == true { return }
   <div class="card stack mixtures">
@@ -17,7 +22,7 @@ pub view MixtureCard(reports: List<Report>, candidates: List<Pigment>, edit pick
     if @answer is some(all) {
       <small class="muted">
         "It takes at least {all[0].size.with_noun("pigment", "pigments")} to explain what was found"
-        if @unexplained.is_empty() { "." } else { ", apart from {names_of(@unexplained)}." }
+        if flagged.is_empty() { "." } else { ", apart from {names_of(flagged)}." }
         " The paint may hold more."
       </small>
       for i, parts in all[..min(all.size, most_shown)] key i {

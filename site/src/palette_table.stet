@@ -2,6 +2,7 @@
 import fields
 import icons { Icon }
 import extra/data_table
+import ../../share/elements { Element }
 import ../../share/pigment { Pigment }
 import ../../share/reasoning { Report }
 import ../../share/standing { Standing, standing_of }
@@ -10,19 +11,21 @@ import ../../src/studies { Spot, Study }
 import ./paint { PigmentLabel }
 
 // A spot, or one of its layers.
-data Column { field: Text, label: Text, reports: List<Report> }
+data Column { field: Text, label: Text, reports: List<Report>, flagged: List<Element> }
 
-fn columns_of(spot: Spot) -> List<Column> {
+fn columns_of(spot: Spot, candidates: [Pigment]) -> List<Column> {
   whole = Column {
     field: "{spot.number}",
     label: "Spot {spot.number}",
     reports: strata.reports_for(spot.observations, none),
+    flagged: strata.flagged(spot.observations, none, candidates),
   }
 
   [whole] + spot.layers.map(layer => Column {
     field: "{spot.number}-{layer.number}",
     label: "{spot.number}: {layer.name}",
     reports: strata.reports_for(spot.observations, layer.number),
+    flagged: strata.flagged(spot.observations, layer.number, candidates),
   })
 }
 
@@ -35,14 +38,16 @@ Row is fields.Fields
 fn rows_of(study: Study, shown: [Column]) -> List<Row> {
   rows = study.candidates.map(pigment => Row {
     pigment,
-    standings: shown.map(column => standing_of(column.reports, study.candidates, pigment)),
+    standings: shown.map(
+      column => standing_of(column.reports, study.candidates, column.flagged, pigment)
+    ),
   })
 
   rows.sorted_by(row => Standing.all.map(wanted => -row.standings.count(it => it == wanted)))
 }
 
 pub view PaletteTable(study: Study) {
-  live shown = study.spots.flat_map(spot => columns_of(spot))
+  live shown = study.spots.flat_map(spot => columns_of(spot, study.candidates))
   live columns = [data_table.column("pigment.name", "Pigment")]
     + @shown.map(column => data_table.column(column.field, column.label, has_data: false))
   live table =

@@ -7,6 +7,7 @@ import ../../share/standing { concern }
 import ../../share/strata
 import ../../src/studies { Spot, Study }
 import ./paint { PigmentLabel, Symbol, heaviest_first, names_of }
+import ./stack { in_layer }
 
 pub view SpotList(study: Study) {
   if study.spots.is_empty() {
@@ -33,7 +34,8 @@ pub view SpotList(study: Study) {
 
 // The warnings take in every layer. The rest is of the whole spot.
 view Conclusions(spot: Spot, candidates: List<Pigment>) {
-  live reports = strata.reports_for(spot.observations, none)
+  live all = spot.observations
+  live reports = strata.reports_for(@all, none)
   live left = reasoning.remaining(@reports, candidates)
 
   <small class="muted count">"{@left.size} of {candidates.size} possible"</small>
@@ -41,26 +43,60 @@ view Conclusions(spot: Spot, candidates: List<Pigment>) {
     <Gist
       reports={@reports}
       candidates={candidates}
-      undecided={strata.undecided(spot.observations)}
-      unexplained={strata.unexplained(spot.observations, candidates)}
+      flagged={strata.flagged(@all, none, candidates)}
+      undecided={by_layer(
+        spot,
+        strata.undecided(@all),
+        layer => reasoning.elements_with(strata.reports_for(@all, layer), :undecided),
+      )}
+      unexplained={by_layer(
+        spot,
+        strata.unexplained(@all, candidates),
+        layer => strata.flagged(@all, layer, candidates),
+      )}
     />
   </div>
+}
+
+// `place` is what `in_layer` gives, or is empty if that goes without saying.
+pub data Warning { place: Text = "", elements: List<Element> }
+
+// Puts each element under the layers that warn of it, or under the whole spot if none does.
+pub fn by_layer(
+  spot: Spot,
+  elements: [Element],
+  warned_of_in: fn(Int) -> List<Element>,
+) -> List<Warning> {
+  if elements.is_empty() { return [] }
+  layers = spot.layers.map(layer => Warning {
+    place: in_layer(spot, layer.number),
+    elements: warned_of_in(layer.number).filter(element => elements.has(element)),
+  })
+
+  rest = elements.filter(element => not layers.any(it => it.elements.has(element)))
+  [Warning { place: in_layer(spot, none), elements: rest }] + layers
 }
 
 // The found elements, marked pigments and warnings of a spot or a layer, for one row.
 pub view Gist(
   reports: List<Report>,
   candidates: List<Pigment>,
-  undecided: List<Element>,
-  unexplained: List<Element>,
+  flagged: List<Element>,
+  undecided: List<Warning>,
+  unexplained: List<Warning>,
 ) {
   live found = reasoning.elements_with(reports, :found)
-  live marked =
-    candidates.filter(it => not reasoning.explained_only_by(reports, candidates, it).is_empty())
+  live marked = candidates.filter(
+    it => not reasoning.explained_only_by(reports, candidates, flagged, it).is_empty()
+  )
 
   <span class="symbols">
     for element in heaviest_first(@found) key element {
-      <Symbol element={element} class="found" class.unexplained={unexplained.has(element)}/>
+      <Symbol
+        element={element}
+        class="found"
+        class.unexplained={unexplained.any(it => it.elements.has(element))}
+      />
     }
   </span>
   for pigment in @marked {
@@ -68,10 +104,10 @@ pub view Gist(
       <PigmentLabel pigment={pigment}/><Icon name={icons.star}/>
     </span>
   }
-  if not undecided.is_empty() {
-    <span class="badge warning">"Undecided: {names_of(undecided)}"</span>
+  for i, warning in undecided if not warning.elements.is_empty() key i {
+    <span class="badge warning">"Undecided{warning.place}: {names_of(warning.elements)}"</span>
   }
-  if not unexplained.is_empty() {
-    <span class="badge danger">"Unexplained: {names_of(unexplained)}"</span>
+  for i, warning in unexplained if not warning.elements.is_empty() key i {
+    <span class="badge danger">"Unexplained{warning.place}: {names_of(warning.elements)}"</span>
   }
 }

@@ -37,6 +37,7 @@ view SpotScreen(
   // The whole spot is shown in place of a layer that has been removed.
   viewed = spot.layers.first_where(it => it.number == @layer)?.number
   reports = strata.reports_for(spot.observations, viewed)
+  flagged = strata.flagged(spot.observations, viewed, @study.candidates)
   testimony = testimony_on(spot, @batches, viewed)
 
   <title>"Spot {number}, {@study.painting.label.title}"</title>
@@ -58,8 +59,21 @@ view SpotScreen(
           @picked = :everything
         }
       >
-        <Flags is_senior={@me.is_senior} study={@study} reports={reports} testimony={testimony}/>
-        <Candidates reports={reports} candidates={@study.candidates} picked={edit @picked}/>
+        <Flags
+          is_senior={@me.is_senior}
+          study={@study}
+          spot={spot}
+          viewed={viewed}
+          reports={reports}
+          flagged={flagged}
+          testimony={testimony}
+        />
+        <Candidates
+          reports={reports}
+          candidates={@study.candidates}
+          flagged={flagged}
+          picked={edit @picked}
+        />
       </Stack>
       <CandidateNote study={@study}/>
       <FrozenNote painting={@study.painting}/>
@@ -72,7 +86,12 @@ view SpotScreen(
         </div>
       </nav>
       <NextTest reports={reports} candidates={@study.candidates} testimony={testimony}/>
-      <MixtureCard reports={reports} candidates={@study.candidates} picked={edit @picked}/>
+      <MixtureCard
+        reports={reports}
+        candidates={@study.candidates}
+        flagged={flagged}
+        picked={edit @picked}
+      />
     </aside>
     <section class="record">
       <h2>"Findings"</h2>

@@ -8,7 +8,7 @@ import ../../src/findings { Batch }
 import ../../src/studies { Spot, Study }
 import ./layer_forms { AddLayer, LayerMenu }
 import ./paint { names_of }
-import ./spot_list { Gist }
+import ./spot_list { Gist, Warning, by_layer }
 
 // Gives "Paint", or "Whole spot".
 pub fn layer_title(spot: Spot, layer: Int?) -> Text {
@@ -95,6 +95,12 @@ pub view Stack(
 
 view Band(spot: Spot, layer: Int?, candidates: List<Pigment>) {
   live reports = strata.reports_for(spot.observations, layer)
+  live flagged = strata.flagged(spot.observations, layer, candidates)
+  live unexplained: List<Warning> = if layer is none {
+    by_layer(spot, @flagged, number => strata.flagged(spot.observations, number, candidates))
+  } else {
+    [Warning { elements: @flagged }]
+  }
 
   <strong class="name">{layer_title(spot, layer)}</strong>
   if layer is not none and not spot.observations.any(it => it.layer == layer) {
@@ -103,8 +109,9 @@ view Band(spot: Spot, layer: Int?, candidates: List<Pigment>) {
     <Gist
       reports={@reports}
       candidates={candidates}
-      undecided={reasoning.elements_with(@reports, :undecided)}
-      unexplained={reasoning.unexplained(@reports, candidates)}
+      flagged={@flagged}
+      undecided={[Warning { elements: reasoning.elements_with(@reports, :undecided) }]}
+      unexplained={@unexplained}
     />
   }
 }
