@@ -280,41 +280,96 @@ fn unexplained_in(all: [Observation], layer: Int?, candidates: [Pigment]) -> Lis
 
 // ## What's flagged in one layer, or in the whole spot
 
+spec fn is_explained_in(
+  all: [Observation],
+  layer: Int,
+  candidates: [Pigment],
+  element: Element,
+) -> Bool {
+  conclusion(all, layer, element) is :found
+    and not is_unexplained_in(all, layer, candidates, element)
+}
+
 spec fn is_unexplained_in_its_layers(
   all: [Observation],
   candidates: [Pigment],
   element: Element,
 ) -> Bool {
-  (any layer: Int { conclusion(all, layer, element) is :found }) and every layer: Int {
-    if conclusion(all, layer, element) is :found {
-      is_unexplained_in(all, layer, candidates, element)
-    }
-  }
+  (any layer: Int { conclusion(all, layer, element) is :found })
+    and every layer: Int { not is_explained_in(all, layer, candidates, element) }
+}
+
+spec fn is_flagged(
+  all: [Observation],
+  layer: Int?,
+  candidates: [Pigment],
+  element: Element,
+) -> Bool {
+  is_unexplained_in(all, layer, candidates, element)
+    or (layer is none and is_unexplained_in_its_layers(all, candidates, element))
 }
 
 // The whole spot keeps a pigment that a layer rules out, since another layer may hold it. But that
 // pigment can't account for an element that's known only from layers that rule it out.
 pub fn flagged(all: [Observation], layer: Int?, candidates: [Pigment]) -> List<Element> {
   claim every element: Element {
-    result.has(element)
-      == (is_unexplained_in(all, layer, candidates, element)
-        or (layer is none and is_unexplained_in_its_layers(all, candidates, element)))
+    result.has(element) == is_flagged(all, layer, candidates, element)
   }
 
   own = unexplained_in(all, layer, candidates)
   if layer is not none { return own }
 
+  layers = Set.of(all.filter_map(it => it.layer)).into_list()
+  prove every number: Int {
+    layers.has(number) or every it in all { it.layer != number }
+  }
+
   var found = List<Element>(), explained = List<Element>()
-  for number in Set.of(all.filter_map(it => it.layer)).into_list() {
-    reports = reports_for(all, number)
-    here = reasoning.elements_with(reports, :found)
-    explained.append(
-      here.filter(it => not reasoning.explanations(reports, candidates, it).is_empty())
-    )
-    found.append(here)
+  for done, number in layers {
+    invariant every element: Element {
+      found.has(element)
+        == any earlier in layers[..done] { conclusion(all, earlier, element) is :found }
+    }
+
+    invariant every element: Element {
+      explained.has(element)
+        == any earlier in layers[..done] { is_explained_in(all, earlier, candidates, element) }
+    }
+
+    (found_here, explained_here) = found_and_explained(all, number, candidates)
+    found.append(found_here)
+    explained.append(explained_here)
+  }
+
+  prove every element: Element {
+    found.has(element) == any number: Int { conclusion(all, number, element) is :found }
+  }
+
+  prove every element: Element {
+    explained.has(element) == any number: Int { is_explained_in(all, number, candidates, element) }
   }
 
   elements_where(it => own.has(it) or (found.has(it) and not explained.has(it)))
+}
+
+fn found_and_explained(
+  all: [Observation],
+  layer: Int,
+  candidates: [Pigment],
+) -> (List<Element>, List<Element>) {
+  claim every element: Element {
+    result.0.has(element) == (conclusion(all, layer, element) is :found)
+  }
+
+  claim every element: Element {
+    result.1.has(element) == is_explained_in(all, layer, candidates, element)
+  }
+
+  reports = reports_for(all, layer)
+  found = reasoning.elements_with(reports, :found)
+  unexplained_here = reasoning.unexplained(reports, candidates)
+  explained = found.filter(it => not unexplained_here.has(it))
+  (found, explained)
 }
 
 // ## The harm that must never happen
@@ -364,6 +419,45 @@ pub proof fn true_findings_never_mislead(
   }
 }
 
+spec fn is_marked(
+  all: [Observation],
+  layer: Int?,
+  candidates: [Pigment],
+  pigment: Pigment,
+  element: Element,
+) -> Bool {
+  conclusion(all, layer, element) is :found
+    and not is_flagged(all, layer, candidates, element)
+    and pigment.elements.has(element)
+    and remains_in(all, layer, pigment)
+    and every other in candidates {
+      other.id == pigment.id or not other.elements.has(element) or not remains_in(all, layer, other)
+    }
+}
+
+// That's what the reasoning marks, when it's given what `reports_for` and `flagged` claim to
+// return.
+pub proof fn reasoning_gives_marks(
+  all: [Observation],
+  layer: Int?,
+  candidates: [Pigment],
+  reports: [Report],
+  flags: [Element],
+  pigment: Pigment,
+  element: Element,
+) {
+  require every it: Element { verdict(reports, it) == conclusion(all, layer, it) }
+  require every it: Element { flags.has(it) == is_flagged(all, layer, candidates, it) }
+  claim reasoning.explained_only_by(reports, candidates, flags, pigment).has(element)
+    == is_marked(all, layer, candidates, pigment, element)
+
+  prove every other in candidates {
+    reasoning.remains(reports, other) == remains_in(all, layer, other)
+  }
+
+  prove reasoning.remains(reports, pigment) == remains_in(all, layer, pigment)
+}
+
 // A star for the whole spot never passes off a layer's element as a pigment that it can't be.
 pub proof fn whole_spot_marks_only_what_a_layer_does(
   all: [Observation],
@@ -372,19 +466,16 @@ pub proof fn whole_spot_marks_only_what_a_layer_does(
   element: Element,
   found_in: Int,
 ) {
-  require candidates.has(pigment) and conclusion(all, found_in, element) is :found
-  claim if marks(all, none, candidates, pigment, element) {
-    any layer: Int { marks(all, layer, candidates, pigment, element) }
+  require candidates.all_distinct(it => it.id) and candidates.has(pigment)
+  require conclusion(all, found_in, element) is :found
+  claim if is_marked(all, none, candidates, pigment, element) {
+    any layer: Int { is_marked(all, layer, candidates, pigment, element) }
   }
-}
 
-spec fn marks(
-  all: [Observation],
-  layer: Int?,
-  candidates: [Pigment],
-  pigment: Pigment,
-  element: Element,
-) -> Bool {
-  warned_of = flagged(all, layer, candidates)
-  reasoning.explained_only_by(reports_for(all, layer), candidates, warned_of, pigment).has(element)
+  // A layer keeps no pigment that the whole spot has ruled out, so it has no other explanation.
+  prove every layer: Int {
+    every other: Element {
+      if conclusion(all, none, other) is :absent { conclusion(all, layer, other) is :absent }
+    }
+  }
 }
