@@ -23,7 +23,7 @@ pub fn remove_pigment(client: TestClient, name: Str) {
   )
 }
 
-fn names(member: TestClient) -> List<Text> {
+pub fn names(member: TestClient) -> List<Text> {
   member.send(Server.pigments.list()).map(pigment => Text(pigment.name))
 }
 

@@ -1,0 +1,73 @@
+// "Add the common pigments", which adds only what a senior scientist has agreed to.
+import calls { Edit }
+import test_tabs { BrowserTab, css }
+import server/scenarios { TestClient, wait }
+import ./account { signed_in }
+import ./example
+import ./main { play }
+import ./people { senior }
+import ./pigments { Details, names, remove_pigment }
+
+with scenarios, test_tabs
+
+fn rename_pigment(client: TestClient, from: Str, to: PigmentName) {
+  library = client.send(Server.pigments.list())
+  saved = library.first_where(it => it.name == from) else never
+  was = Details {
+    name: saved.name,
+    formula: saved.formula,
+    color: saved.color,
+    elements: saved.elements,
+  }
+
+  _ = client.send(Server.pigments.update(saved.id, Edit.of(was, Details { ..was, name: to })))
+}
+
+fn offered(tab: BrowserTab) -> List<Text> { tab.texts(css("dialog .pigment-label")) }
+
+fn untick(tab: BrowserTab, name: Str) { tab.click(css("dialog label", text: name)) }
+
+test "a renamed or removed pigment comes back only if that's confirmed" {
+  set_time_limit(2m)
+  play(() => {
+    sam = senior("Sam")
+    id = sam.send(Server.example.load())
+    rename_pigment(sam, "Lead-tin yellow", "Lead-tin yellow (type I)")
+    remove_pigment(sam, "Titanium white")
+    tab = sam.open_tab("/pigments")
+    tab.click("Add the common pigments")
+    expect names(sam).size == 28
+    expect offered(tab) == ["Lead-tin yellow", "Titanium white"]
+    expect tab.has_text(css("dialog"), "a candidate for every painting under study")
+    tab.click("Cancel")
+    expect names(sam).size == 28
+
+    tab.click("Add the common pigments")
+    untick(tab, "Lead-tin yellow")
+    remove_pigment(signed_in("admin"), "Chalk")
+    wait(15s)
+    tab.click("Add 1 pigment")
+    library = names(sam)
+    expect library.size == 28 and library.has("Titanium white") and not library.has("Chalk")
+    tab.visit("/paintings/{id}/spots/1")
+    expect tab.texts(css(".marked .pigment-label")).has("Lead-tin yellow (type I)")
+  })
+}
+
+test "an empty library is offered all 29, on a phone too" {
+  set_time_limit(2m)
+  play(() => {
+    sam = senior("Sam")
+    tab = sam.open_tab("/pigments")
+    tab.resize(390, 700)
+    tab.click("Add the common pigments")
+    expect offered(tab).size == 29 and not tab.overflows_horizontally(css("dialog"))
+    button = tab.bounding_box("Add 29 pigments")
+    expect button.y + button.height < 700.0
+    tab.click("Add 29 pigments")
+    expect names(sam).size == 29
+
+    tab.click("Add the common pigments")
+    expect tab.is_visible("The library already has them all.") and tab.count(css("dialog")) == 0
+  })
+}
