@@ -6,7 +6,7 @@ import ./account { signed_in }
 import ./example
 import ./main { play }
 import ./people { senior }
-import ./pigments { Details, names, remove_pigment }
+import ./pigments { Details, add_pigment, names, remove_pigment }
 
 with scenarios, test_tabs
 
@@ -69,5 +69,55 @@ test "an empty library is offered all 29, on a phone too" {
 
     tab.click("Add the common pigments")
     expect tab.is_visible("The library already has them all.") and tab.count(css("dialog")) == 0
+  })
+}
+
+// ## Whatever the lab has done to each
+
+table Fate             | is_offered: Bool | is_added: Bool {
+  removed              | true             | true
+  renamed              | true             | true
+  removed_and_left_out | true             | false
+  renamed_and_left_out | true             | false
+  entered_while_asking | true             | false
+  kept                 | false            | false
+  removed_while_asking | false            | false
+}
+
+test "the library gains just what was listed, left ticked and confirmed" (fates: [Fate; 29]) {
+  set_time_limit(5m)
+  play(() => {
+    admin = signed_in("admin")
+    _ = admin.send(Server.example.load())
+    common = List.filled_by(29, i => (copy all()[i].name, fates[i]))
+    for (name, fate) in common {
+      if fate is :renamed | :renamed_and_left_out {
+        rename_pigment(admin, name, PigmentName.of("Our {name}") else never)
+      } else if fate.is_offered {
+        remove_pigment(admin, name)
+      }
+    }
+
+    untouched = admin.send(Server.pigments.list())
+    tab = admin.open_tab("/pigments")
+    tab.click("Add the common pigments")
+    expect admin.send(Server.pigments.list()) == untouched
+    expect offered(tab) == common.filter(it => it.1.is_offered).map(it => Text(it.0)).sorted()
+    for (name, fate) in common {
+      match fate {
+        :removed_and_left_out | :renamed_and_left_out => untick(tab, name)
+        :entered_while_asking => _ = add_pigment(admin, name, [:carbon])
+        :removed_while_asking => remove_pigment(admin, name)
+        :removed | :renamed | :kept => {}
+      }
+    }
+
+    wait(15s)
+    before = admin.send(Server.pigments.list())
+    if common.any(it => it.1.is_offered) { tab.click(css("dialog .primary")) }
+    after = admin.send(Server.pigments.list())
+    expect before.all(pigment => after.has(pigment))
+    expect after.filter(pigment => not before.has(pigment)).map(it => Text(it.name)).sorted()
+      == common.filter(it => it.1.is_added).map(it => Text(it.0)).sorted()
   })
 }
