@@ -20,6 +20,7 @@
 - No photograph is ever lost. One that's replaced is kept among the painting's earlier ones.
 - Every pigment has at least one element, and none is given a name that reads like another's. Case, runs of spaces, ligatures, the length of a dash and invisible characters make no difference.
 - Nobody is given a name that reads like someone else's, compared as pigments' names are. Invited and disabled accounts count. Twins that are already saved still load, and can be renamed.
+- "Add the common pigments" adds only those that were listed, left ticked and confirmed. It first lists the ones whose names aren't in the library, and says that they become candidates for every painting under study. "Load an example" adds them all without asking.
 - Nobody reports a finding under someone else's account.
 - Only the analyst who reported a finding can withdraw it. Not even an admin can, so the findings of someone who has left stand for good.
 - A finding is never edited or erased. A withdrawn one stays in the record, and no longer counts.
@@ -84,7 +85,7 @@
 - An analyst's own findings can oppose each other.
 - Withdrawing can't be undone, but the analyst can report the same thing again.
 - An absence that's too light for the instrument gets a warning, and still counts. "Mark the rest absent" marks such elements not testable, and leaves those that the analyst has already reported for that choice from that instrument. For the whole spot, it also leaves those that they've found with it in any layer. It goes by the instrument and the layer that are chosen when the measurement is reported.
-- An unsent measurement, spot, layer, pigment or label stays on the device through a reload, Back or Escape. Cancel erases it, and so does signing out.
+- An unsent measurement, spot, layer, pigment, choice of common pigments or label stays on the device through a reload, Back or Escape. Cancel erases it, and so does signing out.
 - A painting is never removed. An archived one is off the first screen, and says that its candidates are frozen. It still takes spots, layers, findings, a new label and a new photograph.
 - Returning a painting to study asks first, since its frozen candidates aren't kept. Archiving it later freezes that day's library.
 - A painting that the first release archived is frozen as it stands when this one first starts.
@@ -94,5 +95,6 @@
 - A person's new name shows on all of their earlier work. Canceling an invitation frees its name.
 - The admin whom ADMIN_EMAIL adds is named "Admin", or if that's taken, "Admin 2" and so on.
 - "Test next" writes out the name of each pigment on either side.
+- The list of common pigments doesn't change while it's open. One that a colleague enters meanwhile is left as they entered it.
 - The example's findings and layers are in the name of whoever loads it.
 - The library's search matches any part of a name, a formula or an element, so "As" also finds potassium.

@@ -87,7 +87,7 @@ pub fn pigment(db: State, _viewer: Viewer, id: Str) -> Pigment {
   shown_pigment(id, saved)
 }
 
-fn shown_pigment(id: Str, saved: state.Pigment) -> Pigment {
+pub fn shown_pigment(id: Str, saved: state.Pigment) -> Pigment {
   state.Pigment { name, formula, color, elements } = saved
   Pigment { id, name, formula, color, elements }
 }

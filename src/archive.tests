@@ -6,6 +6,7 @@ import ../share/pigment { Composition, Pigment, PigmentName }
 import ../share/reasoning { Metal, reports_of }
 import ./account { signed_in }
 import ./example
+import ./common_pigments
 import ./findings { painting_with_spot, reporting }
 import ./main { play }
 import ./paintings { label_of }
@@ -117,7 +118,7 @@ test "archiving that races a change to the library freezes it either before or a
     replies = at_once(3, lags, i => match i {
       0 => sam.post_call(Server.paintings.set_archived(id, true))
       1 => sue.post_call(Server.paintings.set_candidate(chalk, id, false))
-      else => sue.post_call(Server.pigments.add_common())
+      else => sue.post_call(Server.pigments.add_common(common_pigments.names()))
     })
 
     study = sam.send(Server.studies.one(id))

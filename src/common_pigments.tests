@@ -6,7 +6,7 @@ import ./account { signed_in }
 import ./example
 import ./main { play }
 import ./people { senior }
-import ./pigments { Details, add_pigment, names, remove_pigment }
+import ./pigments { Details, add_pigment, remove_pigment }
 
 with scenarios, test_tabs
 
@@ -36,18 +36,18 @@ test "a renamed or removed pigment comes back only if that's confirmed" {
     remove_pigment(sam, "Titanium white")
     tab = sam.open_tab("/pigments")
     tab.click("Add the common pigments")
-    expect names(sam).size == 28
+    expect pigments.names(sam).size == 28
     expect offered(tab) == ["Lead-tin yellow", "Titanium white"]
     expect tab.has_text(css("dialog"), "a candidate for every painting under study")
     tab.click("Cancel")
-    expect names(sam).size == 28
+    expect pigments.names(sam).size == 28
 
     tab.click("Add the common pigments")
     untick(tab, "Lead-tin yellow")
     remove_pigment(signed_in("admin"), "Chalk")
     wait(15s)
     tab.click("Add 1 pigment")
-    library = names(sam)
+    library = pigments.names(sam)
     expect library.size == 28 and library.has("Titanium white") and not library.has("Chalk")
     tab.visit("/paintings/{id}/spots/1")
     expect tab.texts(css(".marked .pigment-label")).has("Lead-tin yellow (type I)")
@@ -65,7 +65,7 @@ test "an empty library is offered all 29, on a phone too" {
     button = tab.bounding_box("Add 29 pigments")
     expect button.y + button.height < 700.0
     tab.click("Add 29 pigments")
-    expect names(sam).size == 29
+    expect pigments.names(sam).size == 29
 
     tab.click("Add the common pigments")
     expect tab.is_visible("The library already has them all.") and tab.count(css("dialog")) == 0

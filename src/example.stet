@@ -6,6 +6,7 @@ import server/backend_uploads { SavedFile }
 import ../share/elements { Element }
 import ../share/instruments { Instrument }
 import ../share/reasoning { Report }
+import ./common_pigments
 import ./findings { Measurement, Reports, Revisions }
 import ./layers { NewLayer }
 import ./pigments
@@ -35,7 +36,7 @@ data Example { photo: calls.Upload<100_000> }
 
 Example is backend_uploads.Change {
   fn save(self, staff: Staff, edit db: State, edit tx: Tx, file: SavedFile) -> Text {
-    _ = pigments.add_common(staff, edit db, edit tx)
+    _ = pigments.add_common(staff, edit db, edit tx, common_pigments.names())
     id = tx.new_id()
     painting = Painting {
       title: "Still Life with Lemons and a Jug",

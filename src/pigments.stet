@@ -49,20 +49,40 @@ export mutation remove(staff: Staff, edit db: State, seen: Seen<Pigment>) {
   db.pigments.remove(id)
 }
 
-// Leaves alone any pigment that the lab has already entered under the same name. Returns how many
-// it added.
-export mutation add_common(_: Staff, edit db: State, edit tx: Tx) -> Int {
+// Gives the common pigments whose names aren't in the library, in order. Each has its name for an
+// id.
+export query missing_common(_: Staff, db: State) -> List<Pigment> {
+  missing = common_pigments.all().filter(common => id_of(db, common.name) is none)
+  missing.map(it => access.shown_pigment(it.name, it)).sorted_by(it => copy it.name)
+}
+
+// Adds the common pigments that are named, apart from any that the lab has entered meanwhile.
+// Returns how many it added.
+export mutation add_common(_: Staff, edit db: State, edit tx: Tx, names: List<Text>) -> Int {
+  claim only_adds(db, old db, names)
+
   // This spares the proof for the example from following the loop.
   claim identical(db, State { ..old db, pigments: db.pigments })
 
   var added = 0
   for common in common_pigments.all() {
-    if id_of(db, common.name) is not none { continue }
+    invariant only_adds(db, old db, names)
+
+    if not names.has(common.name) or id_of(db, common.name) is not none { continue }
     db.pigments.insert(tx.new_id(), common)
     added += 1
   }
 
   added
+}
+
+spec fn only_adds(db: State, earlier: State, names: [Text]) -> Bool {
+  every id: Text {
+    identical(db.pigments.row(id), earlier.pigments.row(id))
+      or (earlier.pigments.row(id) is none
+        and db.pigments.row(id) is some(added)
+        and names.has(added.name))
+  }
 }
 
 pub fn id_of(db: State, name: Str) -> Text? {

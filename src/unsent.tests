@@ -21,16 +21,17 @@ table Form     | button: Str {
   edit_layer   | "Save"
   new_pigment  | "Add to the library"
   edit_pigment | "Save"
+  common       | "Add 27 pigments"
   new_painting | "Add the painting"
   edit_label   | "Save"
 }
 
 table address_of(form: Form, painting_id: Str) -> Text {
-  :measurement or :edit_spot    | _ => "/paintings/{painting_id}/spots/1"
-  :new_layer or :edit_layer     | _ => "/paintings/{painting_id}/spots/1?layer=1"
-  :new_spot or :edit_label      | _ => "/paintings/{painting_id}"
-  :new_pigment or :edit_pigment | _ => "/pigments"
-  :new_painting                 | _ => "/"
+  :measurement or :edit_spot               | _ => "/paintings/{painting_id}/spots/1"
+  :new_layer or :edit_layer                | _ => "/paintings/{painting_id}/spots/1?layer=1"
+  :new_spot or :edit_label                 | _ => "/paintings/{painting_id}"
+  :new_pigment or :edit_pigment or :common | _ => "/pigments"
+  :new_painting                            | _ => "/"
 }
 
 table way_in(form: Form) -> List<Text> {
@@ -41,6 +42,7 @@ table way_in(form: Form) -> List<Text> {
   :edit_layer   => ["Manage the layer", "Rename the layer"]
   :new_pigment  => ["New pigment"]
   :edit_pigment => ["Edit Chalk"]
+  :common       => ["Add the common pigments"]
   :new_painting => ["New painting"]
   :edit_label   => ["Manage the painting", "Edit the label"]
 }
@@ -66,6 +68,7 @@ fn fill_in(tab: BrowserTab, form: Form) {
       tab.type("Name", "Unsent")
       tab.click("Arsenic")
     }
+    :common => tab.click("Smalt")
     :new_painting | :edit_label => tab.type("Title", "Unsent")
   }
 
@@ -84,6 +87,7 @@ fn is_saved(admin: TestClient, form: Form, painting_id: Str) -> Bool {
     :new_layer | :edit_layer => study.spots[0].layers.last()?.name == "Unsent"
     :new_pigment | :edit_pigment =>
       study.candidates.any(it => it.name == "Unsent" and it.elements.has(:arsenic))
+    :common => study.candidates.size == 28 and not study.candidates.any(it => it.name == "Smalt")
     :new_painting | :edit_label =>
       admin.send(Server.studies.list(false)).any(it => it.painting.label.title == "Unsent")
   }
@@ -159,5 +163,6 @@ test "nothing that was canceled, or left at a sign-out, comes back" {
     tab.visit(address_of(form, id))
     open(tab, form)
     expect not tab.screen().contains("Unsent")
+    if form is :common { expect tab.is_checked("Smalt") }
   })
 }

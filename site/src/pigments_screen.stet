@@ -8,6 +8,7 @@ import widgets/toasts
 import ../../share/pigment { Pigment }
 import ../../src/account
 import ../../src/pigments
+import ./common_form { CommonDialog }
 import ./layout { Shell }
 import ./paint { PigmentLabel, Symbol, heaviest_first }
 import ./pigment_form { EditPigmentDialog, NewPigmentDialog }
@@ -28,6 +29,12 @@ view PigmentsScreen() at "/pigments" in Shell {
   live usual = @library.flat_map(pigment => copy pigment.elements)
   var is_adding = false
   var editing_id: Text? = none
+  var offered = List<Pigment>()
+
+  fn offer_common() {
+    @offered = await Server.pigments.missing_common()
+    if @offered.is_empty() { toasts.show("The library already has them all.") }
+  }
 
   <title>"Pigments"</title>
   <header>
@@ -36,7 +43,7 @@ view PigmentsScreen() at "/pigments" in Shell {
       <p>"The candidates for every painting under study, and the elements that each contains."</p>
     </hgroup>
     if @me.is_senior {
-      <button on.click={await add_common()}>"Add the common pigments"</button>
+      <button on.click={await offer_common()}>"Add the common pigments"</button>
       <button class="primary" on.click={@is_adding = true}>
         <Icon name={icons.plus}/>"New pigment"
       </button>
@@ -44,18 +51,15 @@ view PigmentsScreen() at "/pigments" in Shell {
   </header>
   <Library library={@library} may_change={@me.is_senior} on.edit={@editing_id = value}/>
 
+  if not @offered.is_empty() {
+    <CommonDialog offered={@offered} on.close={@offered = []}/>
+  }
   if @is_adding {
     <NewPigmentDialog usual={@usual} on.close={@is_adding = false}/>
   }
   if @library.first_where(it => it.id == @editing_id) is some(pigment) {
     <EditPigmentDialog pigment={pigment} usual={@usual} on.close={@editing_id = none}/>
   }
-}
-
-fn add_common() {
-  added = await Server.pigments.add_common()
-  if added == 0 { return toasts.show("The library already has them all.") }
-  toasts.show("Added {added.with_noun("pigment", "pigments")}.", kind: :success)
 }
 
 view Library(library: List<Pigment>, may_change: Bool, on.edit: Text) {
