@@ -1,7 +1,7 @@
 import codec
 import test_tabs { BrowserTab, css }
 import server/scenarios { TestClient, anonymous, kill, start, wait }
-import ./account { joined }
+import ./account { joined, signed_in }
 import ./main { play }
 import ./paintings { add_painting }
 import ./people { analyst, senior }
@@ -164,5 +164,61 @@ test "photographs that are set and put back at once are all kept, each once" (la
     })
 
     expect (earlier_files(sam, id) + [sam.get("/photos/{id}").bytes()]).sorted() == files
+  })
+}
+
+// ## One photograph overtaken by another
+
+// Returns a picture that differs for each name.
+fn picture(name: Str) -> List<u8> { concat([tiny_png(), name]) }
+
+// Returns a tab on the painting, on a device that has each of these files.
+fn open_with_files(staff: TestClient, id: Str, names: [Str]) -> BrowserTab {
+  tab = staff.open_tab("/paintings/{id}")
+  for name in names { tab.add_file(name, "image/png", picture(name)) }
+  tab
+}
+
+// Chooses the file, and agrees if it's asked about.
+fn give(tab: BrowserTab, name: Str) {
+  offer(tab, name, false)
+  if tab.count(css("dialog")) > 0 { tab.click("Replace") }
+}
+
+const overtaken = "the painting has been given another photograph since you chose it"
+
+test "a slow upload doesn't replace the photograph that was chosen after it" with test_tabs {
+  set_time_limit(2m)
+  play(() => {
+    sam = senior("sam")
+    id = add_painting(sam, "Lemons")
+    tab = open_with_files(sam, id, ["a.png", "b.png", "c.png"])
+    give(tab, "a.png")
+    tab.set_network(:late_request(10s), only: "photos/set")
+    for name in ["b.png", "c.png"] { give(tab, name) }
+    wait(20s)
+    expect sam.get("/photos/{id}").bytes() == picture("c.png")
+    expect earlier_files(sam, id) == [picture("a.png")]
+    expect tab.has_text(css("main"), "b.png wasn't saved, because {overtaken}.")
+  })
+}
+
+test "a first photograph doesn't replace one that a colleague has added meanwhile" with test_tabs {
+  set_time_limit(2m)
+  play(() => {
+    sam = senior("sam")
+    id = add_painting(sam, "Lemons")
+    tab = open_with_files(sam, id, ["b.png"])
+    tab.set_network(:late_request(10s), only: "photos/set")
+    give(tab, "b.png")
+    give(open_with_files(signed_in("admin"), id, ["d.png"]), "d.png")
+    wait(20s)
+    expect sam.get("/photos/{id}").bytes() == picture("d.png") and earlier_files(sam, id).is_empty()
+    expect tab.has_text(css("main"), "b.png wasn't saved, because {overtaken}.")
+
+    offer(tab, "b.png", false)
+    tab.click("Replace")
+    expect sam.get("/photos/{id}").bytes() == picture("b.png")
+    expect earlier_files(sam, id) == [picture("d.png")]
   })
 }
