@@ -1,5 +1,5 @@
 import codec
-import test_tabs { BrowserTab, css }
+import test_tabs { BrowserTab, becomes_true, css }
 import server/scenarios { TestClient, anonymous, kill, start, wait }
 import ./account { joined, signed_in }
 import ./main { play }
@@ -221,4 +221,87 @@ test "a first photograph doesn't replace one that a colleague has added meanwhil
     expect sam.get("/photos/{id}").bytes() == picture("b.png")
     expect earlier_files(sam, id) == [picture("d.png")]
   })
+}
+
+// Every way of giving a painting a photograph. Add a case for each new one.
+type Way = first | replacement | put_back
+
+// What a colleague does. Putting the present photograph back counts as giving another.
+type Rival = nothing | uploads | puts_back | uploads_and_undoes_it
+
+// When they do it.
+type Meanwhile = while_it_is_sent | while_it_asks | unseen_by_the_page
+
+fn put_back_by_form(tab: BrowserTab, name: Str) {
+  for target in ["Earlier photographs", "Put back {name}", "Replace"] { tab.click(target) }
+}
+
+fn photographs(staff: TestClient, id: Str) -> (List<u8>, List<List<u8>>) {
+  (staff.get("/photos/{id}").bytes(), earlier_files(staff, id))
+}
+
+test "no photograph is replaced unless somebody agreed to replace that very one" with test_tabs {
+  set_time_limit(5m)
+  (way, rival, meanwhile) = (each(Way.all), each(Rival.all), each(Meanwhile.all))
+
+  // Nothing is asked about a first photograph, and there's then nothing to put back.
+  if way is :first and (meanwhile is :while_it_asks or rival is not :nothing | :uploads) { return }
+  if rival is :nothing and meanwhile is not :while_it_is_sent { return }
+  play(() => {
+    (sam, admin) = (senior("sam"), signed_in("admin"))
+    id = add_painting(sam, "Lemons")
+    other = open_with_files(admin, id, ["mine.png", "old.png", "shown.png", "rival.png"])
+    if way is not :first {
+      for name in ["old.png", "shown.png"] { give(other, name) }
+    }
+
+    if way is :put_back {
+      give(other, "mine.png")
+      put_back_by_form(other, "shown.png")
+    }
+
+    tab = open_with_files(sam, id, ["mine.png"])
+    if meanwhile is :unseen_by_the_page {
+      tab.set_network(:offline)
+      interfere(other, rival)
+    }
+
+    if meanwhile is :while_it_is_sent { tab.set_network(:late_request(10s)) }
+
+    var theirs = photographs(admin, id)
+    if way is :put_back {
+      for target in ["Earlier photographs", "Put back mine.png"] { tab.click(target) }
+    } else {
+      offer(tab, "mine.png", false)
+    }
+
+    if meanwhile is :while_it_asks {
+      interfere(other, rival)
+      wait(15s)
+      theirs = photographs(admin, id)
+    }
+
+    if way is not :first { tab.click("Replace") }
+    if meanwhile is :while_it_is_sent {
+      interfere(other, rival)
+      theirs = photographs(admin, id)
+    }
+
+    if meanwhile is :unseen_by_the_page { tab.set_network(:ok) }
+    expect becomes_true(20s, () => {
+      tab.screen().contains(overtaken) or photographs(admin, id) != theirs
+    })
+
+    if rival is :nothing {
+      expect photographs(admin, id).0 == picture("mine.png")
+    } else {
+      expect photographs(admin, id) == theirs and tab.screen().contains(overtaken)
+    }
+  })
+}
+
+fn interfere(tab: BrowserTab, rival: Rival) {
+  if rival is :uploads | :uploads_and_undoes_it { give(tab, "rival.png") }
+  if rival is :puts_back { put_back_by_form(tab, "old.png") }
+  if rival is :uploads_and_undoes_it { put_back_by_form(tab, "shown.png") }
 }
