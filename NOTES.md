@@ -18,6 +18,7 @@
 - Nobody outside the lab sees or changes any of its work.
 - Only a senior scientist or an admin changes the pigments, the paintings or a painting's candidates.
 - No photograph is ever lost. One that's replaced is kept among the painting's earlier ones.
+- No photograph is replaced unless somebody agreed to replace that very one. A new photograph, or one that's put back, is refused, with the reason, if the painting has been given another since its sender chose it.
 - Every pigment has at least one element, and none is given a name that reads like another's. Case, runs of spaces, ligatures, the length of a dash and invisible characters make no difference.
 - Nobody is given a name that reads like someone else's, compared as pigments' names are. Invited and disabled accounts count. Twins that are already saved still load, and can be renamed.
 - "Add the common pigments" adds only those that were listed, left ticked and confirmed. It first lists the ones whose names aren't in the library, and says that they become candidates for every painting under study. "Load an example" adds them all without asking.
@@ -92,6 +93,7 @@
 - The spreadsheet has each spot's present description, and in its last column each layer's present name, which is empty for the whole spot. The changes to those are on the spot's own page.
 - Spots are numbered by the app, in the order that they're marked.
 - A photograph is a JPEG, PNG, GIF or WebP of up to 15 MB. The page refuses a file that the browser can't draw, and asks before it replaces a photograph, even with an earlier one. Each spot then stays at the same share of its width and height.
+- A photograph is chosen against the one that's on the sender's screen at that moment. Of two that are on their way at once, even from one person, the first to arrive is saved and the other is refused. Putting one back counts as giving the painting another.
 - A person's new name shows on all of their earlier work. Canceling an invitation frees its name.
 - The admin whom ADMIN_EMAIL adds is named "Admin", or if that's taken, "Admin 2" and so on.
 - "Test next" writes out the name of each pigment on either side.

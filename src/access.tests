@@ -12,7 +12,7 @@ import ./main { play }
 import ./moves { moving, record }
 import ./paintings { add_painting }
 import ./people { analyst, invited, senior }
-import ./photos { tiny_png, upload_of }
+import ./photos { set_photo, shown_id, tiny_png, upload_of }
 import ./pigments { add_pigment, details_of }
 import ./spots { mark_spot, middle }
 
@@ -43,7 +43,7 @@ test "an analyst can't tell what a colleague's email address is" with scenarios 
 // Sends the writes whose arguments `two_worlds` can't make up.
 pub fn try_senior_writes(outsider: TestClient) {
   chalk = details_of("Chalk", [:calcium])
-  _ = outsider.post_call(Server.photos.set("any", upload_of(tiny_png())))
+  _ = outsider.post_call(Server.photos.set("any", none, upload_of(tiny_png())))
   _ = outsider.post_call(Server.pigments.add(chalk))
   _ = outsider.post_call(Server.pigments.update("any", Edit.of(chalk, chalk)))
   _ = outsider.post_call(Server.pigments.remove(Seen.of(pigment_of("Chalk", [:calcium]))))
@@ -88,11 +88,11 @@ fn set_up_users(name: Str) -> Customer {
   sam.send(Server.people.withdraw(guest_id))
   painting_id = add_painting(sam, "Portrait of {name}")
   for _ in 1..=2 {
-    sam.send(Server.photos.set(painting_id, upload_of(tiny_png())))
+    set_photo(sam, painting_id, tiny_png())
   }
 
   earlier = sam.send(Server.photos.earlier(painting_id))
-  sam.send(Server.photos.put_back(painting_id, earlier[0].id))
+  sam.send(Server.photos.put_back(painting_id, shown_id(sam, painting_id), earlier[0].id))
   ann.send(reporting(painting_id, reports_of(found: [:lead]), at: mark_spot(ann, painting_id)))
   ann.send(reporting(painting_id, reports_of(absent: [:tin]), instrument: :pixe))
   newest = copy ann.send(Server.findings.list(painting_id, 1))[0]

@@ -11,7 +11,7 @@ import ./findings { painting_with_spot, reporting }
 import ./main { play }
 import ./paintings { label_of }
 import ./people { analyst, senior }
-import ./photos { tiny_png, upload_of }
+import ./photos { set_photo, tiny_png }
 import ./pigments { Details, add_pigment, details_of, remove_pigment }
 import ./races { Lags, at_once }
 import ./studies { small_study }
@@ -190,7 +190,7 @@ test "a painting goes by the library as it was when it was archived, or else by 
           label = admin.send(Server.studies.one(id)).painting.label
           _ = admin.send(Server.paintings.relabel(id, Edit.of(label, label_of("Title {turn}"))))
         }
-        :photograph => admin.send(Server.photos.set(id, upload_of(tiny_png())))
+        :photograph => set_photo(admin, id, tiny_png())
         :archive | :return_to_study => {
           admin.send(Server.paintings.set_archived(id, step is :archive))
           frozen = if step is :archive { some(copy (frozen else library)) } else { none }

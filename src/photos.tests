@@ -6,6 +6,7 @@ import ./main { play }
 import ./paintings { add_painting }
 import ./people { analyst, senior }
 import ./races { Lags, at_once }
+import ./studies
 
 with scenarios
 
@@ -25,11 +26,19 @@ pub fn upload_of(bytes: [u8]) -> calls.Upload<15_000_000> {
   calls.Upload { client_file_name: "a.png", client_content_type: "image/png", bytes }
 }
 
+pub fn shown_id(client: TestClient, id: Str) -> Text? {
+  copy client.send(Server.studies.one(id)).painting.photo_id
+}
+
+pub fn set_photo(staff: TestClient, id: Str, bytes: [u8]) {
+  staff.send(Server.photos.set(id, shown_id(staff, id), upload_of(bytes)))
+}
+
 test "only the lab's people can fetch a photograph" {
   play(() => {
     sam = senior("sam")
     id = add_painting(sam, "Lemons")
-    sam.send(Server.photos.set(id, upload_of(tiny_png())))
+    set_photo(sam, id, tiny_png())
     expect analyst("ann").get("/photos/{id}").status() == 200
     expect joined("nell").get("/photos/{id}").status() == 403
     expect anonymous().get("/photos/{id}").status() == 401
@@ -45,7 +54,7 @@ test "a file that isn't a picture is refused, and a new picture replaces the old
     tab.add_file("a.png", "image/png", tiny_png())
     tab.drop_files(css(".drop-zone"), ["notes.png"])
     expect tab.has_text(css("body"), "Choose a JPEG, PNG or WebP picture.")
-    expect sam.send(Server.photos.set(id, upload_of("not a picture"))) fails e
+    expect set_photo(sam, id, "not a picture") fails e
       and e.message == "Choose a JPEG, PNG or WebP picture."
 
     tab.drop_files(css(".drop-zone"), ["a.png"])
@@ -69,7 +78,7 @@ test "a file that the browser can't draw doesn't take the photograph's place" wi
   play(() => {
     sam = senior("sam")
     id = add_painting(sam, "Lemons")
-    sam.send(Server.photos.set(id, upload_of(tiny_png())))
+    set_photo(sam, id, tiny_png())
     tab = sam.open_tab("/paintings/{id}")
     tab.add_file("broken.png", "image/png", tiny_png()[..each(0, 8, 20, 33, 45)])
     offer(tab, "broken.png", each(true, false))
@@ -91,7 +100,7 @@ test "a photograph is replaced only if that's confirmed, and can be put back" wi
   play(() => {
     sam = senior("sam")
     id = add_painting(sam, "Lemons")
-    sam.send(Server.photos.set(id, upload_of(tiny_png())))
+    set_photo(sam, id, tiny_png())
     tab = sam.open_tab("/paintings/{id}")
     tab.add_file("b.gif", "image/gif", tiny_gif())
     is_dropped = each(true, false)
@@ -118,20 +127,23 @@ test "a photograph is replaced only if that's confirmed, and can be put back" wi
   })
 }
 
-test "a second file that's dropped while the first is on its way is asked about" with test_tabs {
+test "of two first photographs on their way at once, the later to arrive is refused"
+    with test_tabs {
   play(() => {
     sam = senior("sam")
     id = add_painting(sam, "Lemons")
     tab = sam.open_tab("/paintings/{id}")
     tab.add_file("a.png", "image/png", tiny_png())
     tab.add_file("b.gif", "image/gif", tiny_gif())
-    tab.set_network(:late_request(5s))
-    for name in ["a.png", "b.gif"] { tab.drop_files(css(".drop-zone"), [name]) }
-    tab.set_network(:ok)
-    wait(15s)
-    expect sam.get("/photos/{id}").bytes() == tiny_png()
-    tab.click("Replace")
-    expect sam.get("/photos/{id}").bytes() == tiny_gif()
+    (first_delay, winner, loser) = each((5s, tiny_png(), "b.gif"), (15s, tiny_gif(), "a.png"))
+    for (name, delay) in [("a.png", first_delay), ("b.gif", 10s)] {
+      tab.set_network(:late_request(delay), only: "photos/set")
+      tab.drop_files(css(".drop-zone"), [name])
+    }
+
+    wait(20s)
+    expect photographs(sam, id) == (winner, [])
+    expect tab.has_text(css("main"), "{loser} wasn't saved, because {overtaken}.")
   })
 }
 
@@ -139,31 +151,38 @@ test "only a senior scientist sees an earlier photograph, or puts it back" {
   play(() => {
     (sam, ann) = (senior("sam"), analyst("ann"))
     (id, other_id) = (add_painting(sam, "Lemons"), add_painting(sam, "Harbor"))
-    for bytes in [tiny_png(), tiny_gif()] { sam.send(Server.photos.set(id, upload_of(bytes))) }
+    for bytes in [tiny_png(), tiny_gif()] { set_photo(sam, id, bytes) }
     photo_id = copy sam.send(Server.photos.earlier(id))[0].id
     address = "/photos/{id}/earlier/{photo_id}"
     expect ann.get(address).status() == 403 and joined("nell").get(address).status() == 403
     expect anonymous().get(address).status() == 401
     expect ann.send(Server.photos.earlier(id)) fails e and e.kind is :forbidden
-    expect ann.send(Server.photos.put_back(id, photo_id)) fails e and e.kind is :forbidden
-    expect sam.send(Server.photos.put_back(other_id, photo_id)) fails e and e.kind is :not_found
+    expect ann.send(Server.photos.put_back(id, shown_id(sam, id), photo_id)) fails e
+      and e.kind is :forbidden
+    expect sam.send(Server.photos.put_back(other_id, none, photo_id)) fails e
+      and e.kind is :not_found
   })
 }
 
-test "photographs that are set and put back at once are all kept, each once" (lags: Lags) {
+test "of three that would replace one photograph at once, just one does" (lags: Lags) {
   set_time_limit(2m)
   play(() => {
     (sam, sue) = (senior("sam"), senior("sue"))
     id = add_painting(sam, "Lemons")
     files = List.filled_by(4, i => concat([tiny_png(), "{i}"]))
-    for bytes in files[..2] { sam.send(Server.photos.set(id, upload_of(bytes))) }
-    first_id = copy sam.send(Server.photos.earlier(id))[0].id
-    _ = at_once(3, lags, i => match i {
-      0 => sam.send(Server.photos.put_back(id, first_id))
-      else => sue.send(Server.photos.set(id, upload_of(files[i + 1])))
+    for bytes in files[..2] { set_photo(sam, id, bytes) }
+    (first_id, shown) = (copy sam.send(Server.photos.earlier(id))[0].id, shown_id(sam, id))
+    replies = at_once(3, lags, i => match i {
+      0 => sam.post_call(Server.photos.put_back(id, shown, first_id))
+      else => sue.post_call(Server.photos.set(id, shown, upload_of(files[i + 1])))
     })
 
-    expect (earlier_files(sam, id) + [sam.get("/photos/{id}").bytes()]).sorted() == files
+    expect replies.map(reply => reply.status()).sorted() == [200, 400, 400]
+    expect photographs(sam, id)
+      == match replies.find_where(reply => reply.status() == 200) else never {
+        0 => (copy files[0], [copy files[1]])
+        winner => (copy files[winner + 1], files[..2].reversed())
+      }
   })
 }
 
@@ -288,14 +307,15 @@ test "no photograph is replaced unless somebody agreed to replace that very one"
     }
 
     if meanwhile is :unseen_by_the_page { tab.set_network(:ok) }
-    expect becomes_true(20s, () => {
-      tab.screen().contains(overtaken) or photographs(admin, id) != theirs
-    })
+    if rival is not :nothing {
+      expect becomes_true(20s, () => tab.screen().contains(overtaken))
+    }
 
+    wait(20s)
     if rival is :nothing {
       expect photographs(admin, id).0 == picture("mine.png")
     } else {
-      expect photographs(admin, id) == theirs and tab.screen().contains(overtaken)
+      expect photographs(admin, id) == theirs
     }
   })
 }
@@ -304,4 +324,34 @@ fn interfere(tab: BrowserTab, rival: Rival) {
   if rival is :uploads | :uploads_and_undoes_it { give(tab, "rival.png") }
   if rival is :puts_back { put_back_by_form(tab, "old.png") }
   if rival is :uploads_and_undoes_it { put_back_by_form(tab, "shown.png") }
+}
+
+test "an upload whose reply is lost isn't taken for its own rival" with test_tabs {
+  set_time_limit(2m)
+  play(() => {
+    sam = senior("sam")
+    id = add_painting(sam, "Lemons")
+    tab = open_with_files(sam, id, ["a.png", "b.png"])
+    give(tab, "a.png")
+    tab.set_network(:lost_reply(1), only: "photos/set")
+    give(tab, "b.png")
+    wait(40s)
+    expect photographs(sam, id) == (picture("b.png"), [picture("a.png")])
+    expect not tab.screen().contains("wasn't saved")
+  })
+}
+
+test "the sender is told of a refusal, even if they've gone on to another screen" with test_tabs {
+  set_time_limit(2m)
+  play(() => {
+    sam = senior("sam")
+    id = add_painting(sam, "Lemons")
+    tab = open_with_files(sam, id, ["b.png"])
+    tab.set_network(:late_request(10s), only: "photos/set")
+    give(tab, "b.png")
+    tab.click(css("nav a", text: "Pigments"))
+    set_photo(signed_in("admin"), id, picture("d.png"))
+    expect becomes_true(20s, () => tab.screen().contains(overtaken))
+    expect photographs(sam, id) == (picture("d.png"), [])
+  })
 }

@@ -20,15 +20,19 @@ pub view Photo(painting: Painting) {
   }
 }
 
+// A file that has been chosen, with the id of the photograph that it was chosen to replace.
+data Offer { name: Text, file: File, replacing: Text? }
+
 // Lets a senior scientist choose a photograph, drop one on its children, or put an earlier one
 // back.
 pub view PhotoDrop(painting: Painting, children: view()) {
   live earlier = Server.photos.earlier(painting.id)
   var broken_name: Text? = none
-  var offered: (Text, File)? = none  // with its name
+  var offered: Offer? = none
   var is_looking_back = false
 
-  action send(files: List<File>) {
+  // `shown_id` is the photograph's at the moment of choosing, since a large file takes time to check.
+  action choose(files: List<File>, shown_id: Text?) {
     queue if running
 
     file = copy (files.first() else return)
@@ -38,28 +42,31 @@ pub view PhotoDrop(painting: Painting, children: view()) {
       return
     }
 
-    if await has_photo(painting) {
-      @offered = (Files.name(file), file)
-    } else {
-      await upload(painting.id, file)
-    }
+    offer = Offer { name: Files.name(file), file, replacing: shown_id }
+    if shown_id is none { upload(offer) } else { @offered = offer }
   }
 
-  action answer(is_accepted: Bool) {
+  action upload(offer: Offer) {
     overlap if running
 
-    (_, file) = @offered.take() else return
-    if is_accepted { await upload(painting.id, file) }
+    Offer { file, replacing, .. } = offer
+    id = copy painting.id
+    _ = await uploads.send(file, () => await Server.photos.set(id, replacing, file), group: id)
   }
 
-  <uploads.DropZone class="stack" on.files={send(value)}>
+  fn answer(is_accepted: Bool) {
+    offer = @offered.take() else return
+    if is_accepted { upload(offer) }
+  }
+
+  <uploads.DropZone class="stack" on.files={choose(value, painting.photo_id)}>
     children()
     <div class="row photo-actions">
       <uploads.FileButton
         class="ghost small"
         accept="image/jpeg,image/png,image/webp"
         multiple={false}
-        on.files={send(value)}
+        on.files={choose(value, painting.photo_id)}
       >
         <Icon name={icons.image_up}/>
         if painting.photo_id is none { "Add a photograph" } else { "Replace the photograph" }
@@ -77,12 +84,12 @@ pub view PhotoDrop(painting: Painting, children: view()) {
     }
     <uploads.UploadList group={painting.id}/>
   </uploads.DropZone>
-  if @offered is some((name, _)) {
-    <ReplaceDialog file_name={name} on.answer={answer(value)}/>
+  if @offered is some(offer) {
+    <ReplaceDialog file_name={offer.name} on.answer={answer(value)}/>
   }
   if @is_looking_back {
     <EarlierDialog
-      painting_id={painting.id}
+      painting={painting}
       earlier={@earlier else []}
       on.close={@is_looking_back = false}
     />
@@ -95,16 +102,6 @@ fn can_draw(file: File) -> Bool {
   bitmap = await window.create_image_bitmap(Blob([Uint8Array(bytes)])) catch _ { return false }
   bitmap.close()
   true
-}
-
-// The screen may be behind, as it is when one file is dropped right after another.
-fn has_photo(painting: Painting) -> Bool {
-  painting.photo_id is not none
-    or (await Server.studies.one(painting.id)).painting.photo_id is not none
-}
-
-fn upload(painting_id: Str, file: File) {
-  _ = await uploads.send(file, () => await Server.photos.set(painting_id, file), group: painting_id)
 }
 
 const on_replacing = "Each spot stays at the same share of its width and height. The present photograph is kept, and can be put back."
@@ -122,7 +119,7 @@ view ReplaceDialog(file_name: Text, on.answer: Bool) {
   </dialog.AlertDialog>
 }
 
-view EarlierDialog(painting_id: Text, earlier: List<EarlierPhoto>, on.close) {
+view EarlierDialog(painting: Painting, earlier: List<EarlierPhoto>, on.close) {
   <dialog.Dialog
     aria-label="Earlier photographs of the painting"
     class="roomy"
@@ -135,14 +132,15 @@ view EarlierDialog(painting_id: Text, earlier: List<EarlierPhoto>, on.close) {
     <ul class="earlier">
       for photo in earlier {
         <li>
-          <img src="/photos/{painting_id}/earlier/{photo.id}" alt={photo.file_name} loading="lazy"/>
+          <img src="/photos/{painting.id}/earlier/{photo.id}" alt={photo.file_name} loading="lazy"/>
           <small class="muted">{photo.file_name}</small>
           <button
             aria-label="Put back {photo.file_name}"
             on.click={
+              replacing = copy painting.photo_id
               question = "Replace the photograph with {photo.file_name}?"
               if await dialog.confirm(question, detail: on_replacing, accept: "Replace") {
-                await Server.photos.put_back(painting_id, photo.id)
+                await Server.photos.put_back(painting.id, replacing, photo.id)
                 await on.close()
               }
             }
