@@ -1,27 +1,13 @@
 // "Add the common pigments", which adds only what a senior scientist has agreed to.
-import calls { Edit }
 import test_tabs { BrowserTab, css }
-import server/scenarios { TestClient, wait }
+import server/scenarios { wait }
 import ./account { signed_in }
 import ./example
 import ./main { play }
 import ./people { senior }
-import ./pigments { Details, add_pigment, remove_pigment }
+import ./pigments { add_pigment, remove_pigment, rename_pigment }
 
 with scenarios, test_tabs
-
-fn rename_pigment(client: TestClient, from: Str, to: PigmentName) {
-  library = client.send(Server.pigments.list())
-  saved = library.first_where(it => it.name == from) else never
-  was = Details {
-    name: saved.name,
-    formula: saved.formula,
-    color: saved.color,
-    elements: saved.elements,
-  }
-
-  _ = client.send(Server.pigments.update(saved.id, Edit.of(was, Details { ..was, name: to })))
-}
 
 fn offered(tab: BrowserTab) -> List<Text> { tab.texts(css("dialog .pigment-label")) }
 

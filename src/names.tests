@@ -5,12 +5,14 @@ import server/scenarios { TestClient, anonymous, checkpoint, kill, start, wait }
 import ../share/reasoning { reports_of }
 import ./account { UserName, joined, mailed_code, signed_in }
 import ./findings { painting_with_spot, reporting }
+import ./layers { Lab, add_layer, layered_lab }
 import ./main { play }
 import ./people { analyst, id_of, invited, senior }
-import ./pigments { Slip, with_slip }
+import ./pigments { Slip, add_pigment, rename_pigment, with_slip }
 import ./races { Lags, at_once }
 import ./reset
 import ./roles { Role }
+import ./stack { shown }
 
 with scenarios
 
@@ -142,5 +144,33 @@ test "each new ADMIN_EMAIL adds an admin, under a name that's free" {
     }
 
     expect names(signed_in("third")) == ["Admin", "Admin 3", "Admin 4", "admin  2"]
+  })
+}
+
+// ## Names that look the same
+
+test "a curly apostrophe, a minus sign or a lone soft hyphen doesn't make a new name"
+    with test_tabs {
+  set_time_limit(2m)
+  play(() => {
+    Lab { sam, ann, bo, id } = layered_lab()
+    _ = add_pigment(sam, "Scheele's green", [:copper, :arsenic])
+    _ = add_pigment(sam, "Lead-tin yellow", [:lead, :tin])
+    bo.send(reporting(id, reports_of(found: [:arsenic])))
+    expect add_pigment(sam, "Scheele\u{2019}s green", [:copper, :arsenic]) fails e
+      and e.message == "Scheele's green is already in the library."
+    expect rename_pigment(sam, "Azurite", "SCHEELE\u{b4}S GREEN") fails e
+      and e.message == "Scheele's green is already in the library."
+    expect add_pigment(sam, "Lead\u{2212}tin yellow", [:lead, :tin]) fails e
+      and e.message == "Lead-tin yellow is already in the library."
+    expect add_pigment(sam, "\u{ad}", [:arsenic]) fails e and e.message == "Enter a name."
+    expect shown(bo.open_tab("/paintings/{id}/spots/1"), "Whole spot").marked == ["Scheele's green"]
+
+    _ = sam.send(Server.people.invite("Jo O'Neil", "jo@example.com", :analyst))
+    expect sam.send(Server.people.invite("Jo O\u{2019}Neil", "jo2@example.com", :analyst)) fails e
+      and e.message == "Another account is already named Jo O'Neil."
+    _ = add_layer(ann, id, "Artist's varnish")
+    expect add_layer(ann, id, "Artist\u{2019}s varnish") fails e
+      and e.message == "This spot already has a layer named “Artist's varnish”."
   })
 }

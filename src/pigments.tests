@@ -23,6 +23,19 @@ pub fn remove_pigment(client: TestClient, name: Str) {
   )
 }
 
+pub fn rename_pigment(client: TestClient, from: Str, to: PigmentName) {
+  library = client.send(Server.pigments.list())
+  saved = library.first_where(it => it.name == from) else never
+  was = Details {
+    name: saved.name,
+    formula: saved.formula,
+    color: saved.color,
+    elements: saved.elements,
+  }
+
+  _ = client.send(Server.pigments.update(saved.id, Edit.of(was, Details { ..was, name: to })))
+}
+
 pub fn names(member: TestClient) -> List<Text> {
   member.send(Server.pigments.list()).map(pigment => Text(pigment.name))
 }
