@@ -21,6 +21,9 @@ pub fn reading_key(name: Str) -> Text {
   unicode.words(unicode.nfkc(visible)).join(" ")
 }
 
+// The types of names can't refuse these, since some have been saved.
+pub fn looks_blank(name: Str) -> Bool { reading_key(name).is_empty() }
+
 pub type Formula = Text where it.char_count() <= 80, "Keep the formula to 80 characters."
 
 pub type Color = Text where is_hex_color(it), "Choose a color."

@@ -2,17 +2,22 @@
 import calls { Edit }
 import test_tabs { css }
 import server/scenarios { TestClient, anonymous, checkpoint, kill, start, wait }
+import ../share/pigment { PigmentName }
 import ../share/reasoning { reports_of }
 import ./account { UserName, joined, mailed_code, signed_in }
 import ./findings { painting_with_spot, reporting }
-import ./layers { Lab, add_layer, layered_lab }
+import ./layers { Lab, NewLayer, add_layer, layered_lab, paint }
 import ./main { play }
+import ./paintings { label_of }
 import ./people { analyst, id_of, invited, senior }
-import ./pigments { Slip, add_pigment, rename_pigment, with_slip }
+import ./pigments { Slip, add_pigment, details_of, rename_pigment, with_slip }
 import ./races { Lags, at_once }
 import ./reset
 import ./roles { Role }
+import ./spots { middle }
 import ./stack { shown }
+import ./state { Description, LayerName, Title }
+import ./studies
 
 with scenarios
 
@@ -172,5 +177,111 @@ test "a curly apostrophe, a minus sign or a lone soft hyphen doesn't make a new 
     _ = add_layer(ann, id, "Artist's varnish")
     expect add_layer(ann, id, "Artist\u{2019}s varnish") fails e
       and e.message == "This spot already has a layer named “Artist's varnish”."
+  })
+}
+
+// Every way of giving something a name. Add a case for each new one.
+type Naming = new_pigment | pigment | invitation | colleague | oneself | new_layer | layer
+
+// Gives the name to something new, or to what has `was`. Returns whether that was accepted.
+fn is_accepted(lab: Lab, naming: Naming, was: Str, name: Str) -> Bool {
+  Lab { sam, id, .. } = lab
+  (before, after) = (UserName.of(was) else never, UserName.of(name) else never)
+  (old_layer, new_layer) = (LayerName.of(was) else never, LayerName.of(name) else never)
+  details = details_of(PigmentName.of(name) else never, [:copper])
+  reply = match naming {
+    :new_pigment => sam.post_call(Server.pigments.add(details))
+    :pigment => {
+      pigment_id = pigment_id_of(sam, was)
+      sam.post_call(
+        Server.pigments.update(
+          pigment_id,
+          Edit.of(details_of(PigmentName.of(was) else never, [:copper]), details),
+        )
+      )
+    }
+    :invitation =>
+      sam.post_call(Server.people.invite(after, "new{names(sam).size}@example.com", :analyst))
+    :colleague => sam.post_call(Server.people.rename(id_of(sam, "bo"), Edit.of(before, after)))
+    :oneself => sam.post_call(Server.account.rename(Edit.of(before, after)))
+    :new_layer => sam.post_call(Server.layers.add(id, 1, NewLayer { name: new_layer, under: none }))
+    :layer => sam.post_call(Server.layers.rename(id, 1, paint, Edit.of(old_layer, new_layer)))
+  }
+
+  expect reply.status() is 200 | 400
+  reply.status() == 200
+}
+
+fn pigment_id_of(client: TestClient, name: Str) -> Text {
+  copy (client.send(Server.pigments.list()).first_where(it => it.name == name) else never).id
+}
+
+table first_name(naming: Naming) -> Str {
+  :pigment   => "Azurite"
+  :colleague => "Bo"
+  :layer     => "Paint"
+  else       => "Sam"
+}
+
+table adding(naming: Naming) -> Naming {
+  :new_pigment or :pigment              => :new_pigment
+  :invitation or :colleague or :oneself => :invitation
+  :new_layer or :layer                  => :new_layer
+}
+
+// The characters in each look the same. Some are the others' full-width or raised forms.
+const lookalikes: List<Text> = [
+  "'\u{2019}\u{2018}\u{2bc}\u{b4}`\u{ff07}\u{ff40}\u{1ffd}",
+  "\"\u{201c}\u{201d}\u{201e}\u{201f}\u{ff02}",
+  "-\u{2010}\u{2011}\u{2013}\u{2014}\u{2212}\u{207b}",
+]
+
+const invisible: List<Text> = [
+  "\u{ad}",
+  "\u{200b}",
+  " \u{2060} \u{feff}",
+  "\u{3164}",
+  "\u{fe0f}",
+  "\u{202e}",
+  "\u{2800}",
+  "\u{1}",
+]
+
+test "nothing is given a name that looks like another's, or like none" {
+  set_time_limit(2m)
+  naming = each(Naming.all)
+  play(() => {
+    (lab, was) = (layered_lab(), first_name(naming))
+    for group in lookalikes {
+      variants = group.chars.list().map(character => "O{character}Neil")
+      expect is_accepted(lab, adding(naming), was, variants[1])
+      for twin in variants { expect not is_accepted(lab, naming, was, twin) }
+    }
+
+    for blank in invisible { expect not is_accepted(lab, naming, was, blank) }
+
+    // Letters of different alphabets still differ. This has a Cyrillic е.
+    expect is_accepted(lab, naming, was, "O'N\u{435}il")
+  })
+}
+
+test "a painting's title and a spot's description have something visible too" {
+  blank = each(invisible)
+  play(() => {
+    sam = senior("Sam")
+    id = painting_with_spot(sam)
+    (label, spot) = (label_of(Title.of(blank) else never), middle(Description.of(blank) else never))
+    replies = [
+      sam.post_call(Server.paintings.add(label)),
+      sam.post_call(
+        Server.paintings.relabel(
+          id,
+          Edit.of(sam.send(Server.studies.one(id)).painting.label, label),
+        )
+      ),
+      sam.post_call(Server.spots.mark(id, spot)),
+      sam.post_call(Server.spots.correct(id, 1, Edit.of(middle("Sky"), spot))),
+    ]
+    expect replies.all(reply => reply.status() == 400 and reply.contains("Enter a"))
   })
 }

@@ -8,7 +8,7 @@ import server/saved_state
 import server/store
 import ../share/elements { Element }
 import ../share/instruments { Instrument }
-import ../share/pigment { Color, Composition, Formula, PigmentName, reading_key }
+import ../share/pigment { Color, Composition, Formula, PigmentName, looks_blank, reading_key }
 import ../share/reasoning { Outcome }
 import ./roles { Role }
 
@@ -289,6 +289,13 @@ pub State is saved_state.Stored {
     no_namesakes =
       names.all_new_values(before.names, name => name, name => after.accounts_named(name).size == 1)
     tx.guard_rule("nobody is given a name that reads like someone else's", no_namesakes)
+
+    none_blank = names.all_new_values(before.names, name => name, name => not looks_blank(name))
+      and pigments.all_new_values(before.pigments, it => it.name, name => not looks_blank(name))
+      and paintings.all_new_values(before.paintings, it => it.title, name => not looks_blank(name))
+      and spots.all_new_values(before.spots, it => it.description, name => not looks_blank(name))
+      and layers.all_new_values(before.layers, it => it.name, name => not looks_blank(name))
+    tx.guard_rule("nothing is given a blank name", none_blank)
 
     by_senior = pigments.all_changes(before.pigments, (_, _, _) => is_senior)
       and paintings.all_changes(before.paintings, (_, _, _) => is_senior)

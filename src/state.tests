@@ -124,6 +124,19 @@ test "no pigment is given a name that reads like another's" {
   expect is_allowed("sam", :senior, db => db.pigments.put("chalk", twin))
 }
 
+test "nothing is given a blank name" {
+  rule = "nothing is given a blank name"
+  pigment = details_of("\u{ad}", [:calcium]).to_saved()
+  layer = Layer { ..layer_by("sam", 4), name: "\u{ad}" }
+  spot = Spot { ..spot_by("sam"), description: "\u{ad}" }
+  expect rule_broken_by("sam", :admin, db => db.names.put("ann", "\u{ad}")) == rule
+  expect rule_broken_by("sam", :admin, db => db.pigments.put("chalk", pigment)) == rule
+  expect rule_broken_by("sam", :admin, db => db.paintings.put("lemons", painting_of("\u{ad}")))
+    == rule
+  expect rule_broken_by("sam", :admin, db => db.spots.put(("lemons", 4), spot)) == rule
+  expect rule_broken_by("sam", :admin, db => db.layers.put(("lemons", 1, 4), layer)) == rule
+}
+
 test "only a senior scientist changes the paintings" {
   id = each("lemons", "new")
   expect is_allowed("sam", :senior, db => db.paintings.put(id, painting_of("Pears")))
