@@ -19,8 +19,10 @@
 - Only a senior scientist or an admin changes the pigments, the paintings or a painting's candidates.
 - No photograph is ever lost. One that's replaced is kept among the painting's earlier ones.
 - No photograph is replaced unless somebody agreed to replace that very one. A new photograph, or one that's put back, is refused, with the reason, if the painting has been given another since its sender chose it.
-- Every pigment has at least one element, and none is given a name that reads like another's. Case, runs of spaces, ligatures, the length of a dash and invisible characters make no difference.
-- Nobody is given a name that reads like someone else's, compared as pigments' names are. Invited and disabled accounts count. Twins that are already saved still load, and can be renamed.
+- Every pigment has at least one element, and none is given a name that reads like another's. Case, runs of spaces, ligatures, the length of a dash and invisible characters make no difference. All apostrophes (' ’ ‘ ʼ ´ `) count as the same, and so do straight and curly double quotation marks. The minus sign counts as a dash.
+- A name with nothing visible is blank, and no pigment, person or layer is given one. That goes for a painting's title and a spot's description too.
+- Twins and blank names that are already saved still load and work, and can be renamed, but not back.
+- Nobody is given a name that reads like someone else's, compared as pigments' names are. Invited and disabled accounts count.
 - "Add the common pigments" adds only those that were listed, left ticked and confirmed. It first lists the ones whose names aren't in the library, and says that they become candidates for every painting under study. "Load an example" adds them all without asking.
 - Nobody reports a finding under someone else's account.
 - Only the analyst who reported a finding can withdraw it. Not even an admin can, so the findings of someone who has left stand for good.

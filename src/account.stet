@@ -2,6 +2,7 @@
 import calls { Edit }
 import server/backend { Password, Session, Staff, User }
 import ../share/joining { anyone_may_join }
+import ../share/pigment { looks_blank }
 import ./access
 import ./account_mail
 import ./roles { Role }
@@ -14,6 +15,7 @@ pub fn name_of(db: State, user_id: Str) -> UserName { db.names.get(user_id) else
 // A saved twin may keep their name, but nobody is given one that reads like another account's.
 pub fn set_name(edit db: State, user_id: Str, name: UserName) {
   if db.names.get(user_id) == name { return }
+  if looks_blank(name) { fail calls.invalid("Enter a name.", field: "name") }
   for (other_id, other) in db.accounts_named(name) {
     if other_id != user_id {
       fail calls.invalid("Another account is already named {other}.", field: "name")

@@ -1,7 +1,7 @@
 // The layers of a spot, as a cross-section shows them. studies.stet has the query that lists them.
 import calls { Edit, Seen }
 import server/backend { Tx, User }
-import ../share/pigment { reading_key }
+import ../share/pigment { looks_blank }
 import ./access
 import ./account
 import ./state { Layer, LayerKey, LayerName, State, most_layers }
@@ -105,8 +105,7 @@ export mutation remove(
 }
 
 fn check_name(db: State, key: LayerKey, name: Str) {
-  // A name that has only invisible characters is blank too.
-  if reading_key(name).is_empty() { fail calls.invalid("Enter a name.", field: "name") }
+  if looks_blank(name) { fail calls.invalid("Enter a name.", field: "name") }
   for (other_number, other) in db.layers_named(key.0, key.1, name) {
     if other_number != key.2 {
       fail calls.invalid("This spot already has a layer named “{other.name}”.", field: "name")

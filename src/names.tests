@@ -185,6 +185,7 @@ type Naming = new_pigment | pigment | invitation | colleague | oneself | new_lay
 
 // Gives the name to something new, or to what has `was`. Returns whether that was accepted.
 fn is_accepted(lab: Lab, naming: Naming, was: Str, name: Str) -> Bool {
+  if name.is_blank() { return false }  // The types refuse it, so it can't be sent.
   Lab { sam, id, .. } = lab
   (before, after) = (UserName.of(was) else never, UserName.of(name) else never)
   (old_layer, new_layer) = (LayerName.of(was) else never, LayerName.of(name) else never)
@@ -266,7 +267,7 @@ test "nothing is given a name that looks like another's, or like none" {
 }
 
 test "a painting's title and a spot's description have something visible too" {
-  blank = each(invisible)
+  blank = each(invisible.filter(it => not it.is_blank()))
   play(() => {
     sam = senior("Sam")
     id = painting_with_spot(sam)

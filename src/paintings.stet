@@ -2,6 +2,7 @@
 import calls { Edit }
 import server/backend { Staff, Tx }
 import server/rules
+import ../share/pigment { looks_blank }
 import ./access
 import ./state { database, Caption, Painting, State, Title }
 
@@ -15,6 +16,7 @@ pub fn Label.new(painting: Painting) -> Label {
 
 export mutation add(_: Staff, edit db: State, edit tx: Tx, label: Label) -> Text {
   Label { title, artist, made, inventory_number } = label
+  check_title(title)
   id = tx.new_id()
   db.paintings.insert(id, Painting { title, artist, made, inventory_number })
   id
@@ -26,8 +28,13 @@ export mutation relabel(staff: Staff, edit db: State, id: Text, change: Edit<Lab
   saved = access.painting(db, access.senior_viewer(staff), id)
   label = change.over(Label(saved))
   Label { title, artist, made, inventory_number } = label
+  if title != saved.title { check_title(title) }
   db.paintings.put(id, Painting { ..saved, title, artist, made, inventory_number })
   label
+}
+
+fn check_title(title: Str) {
+  if looks_blank(title) { fail calls.invalid("Enter a title.", field: "title") }
 }
 
 export mutation set_candidate(

@@ -1,7 +1,7 @@
 // The lab's library of pigments, which senior scientists keep.
 import calls { Edit, Seen }
 import server/backend { Staff, Tx, User }
-import ../share/pigment { Color, Composition, Formula, Pigment, PigmentName }
+import ../share/pigment { Color, Composition, Formula, Pigment, PigmentName, looks_blank }
 import ./access
 import ./common_pigments
 import ./state { State }
@@ -23,7 +23,7 @@ export mutation add(_: Staff, edit db: State, edit tx: Tx, details: Details) -> 
   }
 
   id = tx.new_id()
-  check_name_is_free(db, id, details.name)
+  check_name(db, id, details.name)
   db.pigments.insert(id, details.to_saved())
   id
 }
@@ -37,7 +37,7 @@ export mutation update(staff: Staff, edit db: State, id: Text, change: Edit<Deta
   Pigment { name, formula, color, elements, .. } =
     access.pigment(db, access.senior_viewer(staff), id)
   details = change.over(Details { name, formula, color, elements })
-  if details.name != name { check_name_is_free(db, id, details.name) }
+  if details.name != name { check_name(db, id, details.name) }
   db.pigments.put(id, details.to_saved())
   details
 }
@@ -89,7 +89,8 @@ pub fn id_of(db: State, name: Str) -> Text? {
   db.pigments_named(name).first().map(((id, _)) => copy id)
 }
 
-fn check_name_is_free(db: State, id: Str, name: Str) {
+fn check_name(db: State, id: Str, name: Str) {
+  if looks_blank(name) { fail calls.invalid("Enter a name.", field: "name") }
   for (other_id, other) in db.pigments_named(name) {
     if other_id != id {
       fail calls.invalid("{other.name} is already in the library.", field: "name")

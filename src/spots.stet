@@ -1,6 +1,7 @@
 // The numbered spots on a painting.
 import calls { Edit, Seen }
 import server/backend { Tx, User }
+import ../share/pigment { looks_blank }
 import ./access
 import ./account
 import ./state { Description, Spot, State, Thousandths }
@@ -21,6 +22,7 @@ export mutation mark(
 ) -> Int {
   _ = access.painting(db, access.viewer(user), painting_id)
   Details { description, across, down } = details
+  check_description(description)
   number = db.spots.count_under(painting_id) + 1
   db.spots.insert((painting_id, number), Spot { description, across, down, marker_id: tx.user_id })
   number
@@ -37,6 +39,7 @@ export mutation correct(
   saved = access.spot_to_correct(db, access.viewer(user), painting_id, number)
   details = change.over(Details(saved))
   if details == Details(saved) { return details }
+  if details.description != saved.description { check_description(details.description) }
   if db.findings.count_under((painting_id, number)) > 0 {
     turn = db.corrections.count_under((painting_id, number)) + 1
     db.corrections.insert((painting_id, number, turn), state.Correction {
@@ -52,6 +55,12 @@ export mutation correct(
   revision = saved.revision + 1
   db.spots.put((painting_id, number), Spot { ..saved, description, across, down, revision })
   details
+}
+
+fn check_description(description: Str) {
+  if looks_blank(description) {
+    fail calls.invalid("Enter a description.", field: "description")
+  }
 }
 
 pub data Correction { was: Details, corrector: Text, corrected_at: Moment }
