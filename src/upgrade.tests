@@ -7,6 +7,7 @@
 import calls { Edit }
 import test_tabs { css }
 import server/scenarios { TestClient, anonymous, checkpoint, kill, start }
+import ../share/pigment { PigmentName }
 import ../share/reasoning { reports_of }
 import ./account { mailed_code, signed_in }
 import ./archive { check_only_archive_keeps_vermilion }
@@ -16,7 +17,7 @@ import ./main { play_on }
 import ./moving { move_to }
 import ./names { names }
 import ./people { id_of }
-import ./pigments { remove_pigment }
+import ./pigments { add_pigment, remove_pigment, rename_pigment }
 import ./reset
 import ./stack { Shown, shown }
 import ./studies
@@ -173,5 +174,60 @@ test "an earlier measurement of an archived painting is moved, on a phone" with 
     expect not tab.overflows_horizontally(css("main"))
     expect ann.send(Server.layers.rename(id, 1, layers.ground, Edit.of("Ground", "Size"))) fails e
       and e.message.starts_with("A colleague has reported in it")
+  })
+}
+
+// ## From before apostrophes counted as the same
+
+// The fourth release's own server wrote fourth_release/. It has what `layered_lab` does, a pigment
+// whose name is a soft hyphen, and the three pairs below. The twin layers are 3 and 4.
+const fourth_0: [u8] = embed "fourth_release/state.0"
+const fourth_1: [u8] = embed "fourth_release/state.1"
+const fourth_end: [u8] = embed "fourth_release/state.end"
+
+test "saved twins and a blank name still load and work, and can be renamed but not back"
+    with test_tabs {
+  set_time_limit(2m)
+  files: [(Str, [u8])] = [
+    ("data/state.0", fourth_0),
+    ("data/state.1", fourth_1),
+    ("data/state.end", fourth_end),
+  ]
+  play_on(files, () => {
+    (sam, bo) = (returning("sam"), returning("bo"))
+    id = only_painting(sam, false)
+    tab = sam.open_tab("/pigments")
+    expect tab.count(css("td .pigment-label")) == 8
+    expect tab.is_visible("Scheele's green") and tab.is_visible("Scheele’s green")
+    tab.visit("/people")
+    expect tab.has_text(css(".people"), "Jo O'Neil") and tab.has_text(css(".people"), "Jo O’Neil")
+    for layer in [3, 4] {
+      bo.send(reporting(id, reports_of(found: [:lead]), layer: layer))
+    }
+
+    tab.visit("/paintings/{id}/spots/1")
+    expect ["Artist's varnish", "Artist’s varnish"].all(
+      it => shown(tab, it).marked == ["Lead white"]
+    )
+    _ = add_pigment(sam, "Smalt", [:cobalt])
+    _ = add_layer(bo, id, "Glaze")
+
+    pairs: List<(PigmentName, PigmentName)> = [
+      ("Scheele’s green", "Emerald green"),
+      ("\u{ad}", "Zinc white"),
+    ]
+    for (was, now) in pairs {
+      rename_pigment(sam, was, was)
+      rename_pigment(sam, was, now)
+      expect rename_pigment(sam, now, was) fails e and e.kind is :invalid
+    }
+
+    jo_id = id_of(sam, "jo2")
+    _ = sam.send(Server.people.rename(jo_id, Edit.of("Jo O’Neil", "Joan")))
+    expect sam.send(Server.people.rename(jo_id, Edit.of("Joan", "Jo O’Neil"))) fails e
+      and e.kind is :invalid
+    _ = sam.send(Server.layers.rename(id, 1, 4, Edit.of("Artist’s varnish", "Size")))
+    expect sam.send(Server.layers.rename(id, 1, 4, Edit.of("Size", "Artist’s varnish"))) fails e
+      and e.kind is :invalid
   })
 }

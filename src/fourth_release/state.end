@@ -1,0 +1,2 @@
+
+1974770147 27698 47 2 8170
