@@ -4,8 +4,8 @@ import server/scenarios { TestClient, wait }
 import ../share/reasoning { reports_of }
 import ../share/strata { observed_in }
 import ./account { sign_in_by_form, signed_in }
-import ./findings { painting_with_spot }
-import ./layers { add_layer }
+import ./findings { outcome_shown, painting_with_spot }
+import ./layers { Lab, add_layer, ground, layered_lab }
 import ./main { play }
 import ./pigments { add_pigment }
 import ./studies
@@ -129,10 +129,7 @@ test "what's entered in a dialog outlasts an interruption, and is then saved" {
         tab.back()
         tab.forward()
       }
-      :escape => {
-        tab.press("escape")
-        if tab.count(css("dialog")) > 0 { tab.press("escape") }  // The first closed a tooltip.
-      }
+      :escape => escape(tab)
     }
 
     wait(2s)
@@ -154,8 +151,7 @@ test "nothing that was canceled, or left at a sign-out, comes back" {
     if each(false, true) {
       tab.click("Cancel")
     } else {
-      tab.press("escape")
-      if tab.count(css("dialog")) > 0 { tab.press("escape") }
+      escape(tab)
       for target in ["Account menu", "Sign out"] { tab.click(target) }
       sign_in_by_form(tab, "admin", "a-password")
     }
@@ -164,5 +160,53 @@ test "nothing that was canceled, or left at a sign-out, comes back" {
     open(tab, form)
     expect not tab.screen().contains("Unsent")
     if form is :common { expect tab.is_checked("Smalt") }
+  })
+}
+
+// ## Coming back as it was left
+
+fn escape(tab: BrowserTab) {
+  tab.press("escape")
+  if tab.count(css("dialog")) > 0 { tab.press("escape") }  // The first closed a tooltip.
+}
+
+fn report_by_sem_eds(tab: BrowserTab) {
+  tab.click("Report findings")
+  tab.type("Instrument", "sem_eds")
+  for target in ["Lead", "Report"] { tab.click(target) }
+}
+
+test "a measurement comes back on the instrument that it began with, and Cancel erases it" {
+  set_time_limit(2m)
+  play(() => {
+    Lab { bo, id, .. } = layered_lab()
+    tab = bo.open_tab("/paintings/{id}/spots/1")
+    report_by_sem_eds(tab)
+    for target in ["Report findings", "Copper"] { tab.click(target) }
+    tab.type("Note", "Section 4")
+    tab.reload()
+    expect tab.value("Instrument") == "sem_eds" and tab.value("Note") == "Section 4"
+    expect outcome_shown(tab, :copper) == :found
+    tab.click("Cancel")
+    tab.reload()
+    expect tab.count(css("dialog")) == 0
+  })
+}
+
+test "a layer comes back in its position after a colleague adds another, and Cancel erases it" {
+  set_time_limit(2m)
+  play(() => {
+    Lab { ann, bo, id, .. } = layered_lab()
+    tab = bo.open_tab("/paintings/{id}/spots/1")
+    tab.click("Add a layer")
+    tab.type("Name", "Glaze")
+    escape(tab)
+    size = add_layer(ann, id, "Size", under: ground)
+    wait(15s)
+    tab.click("Add a layer")
+    expect tab.value("Name") == "Glaze" and tab.value("Position") == "{ground}"
+    for target in ["Cancel", "Add a layer"] { tab.click(target) }
+    expect tab.value("Name") == "" and tab.value("Position") == "{size}"
+    expect not tab.screen().contains("You typed")
   })
 }
