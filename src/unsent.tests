@@ -1,13 +1,16 @@
 // Whatever someone has entered in a dialog stays until they save it, cancel it or sign out.
-import test_tabs { BrowserTab, css }
+import calls { Edit }
+import test_tabs { BrowserTab, TabStorageArea, css, role }
 import server/scenarios { TestClient, wait }
 import ../share/reasoning { reports_of }
 import ../share/strata { observed_in }
 import ./account { sign_in_by_form, signed_in }
 import ./findings { outcome_shown, painting_with_spot }
-import ./layers { Lab, add_layer, ground, layered_lab }
+import ./layers { Lab, add_layer, ground, layered_lab, paint }
 import ./main { play }
-import ./pigments { add_pigment }
+import ./paintings { label_of }
+import ./pigments { add_pigment, details_of }
+import ./spots { mark_spot, middle }
 import ./studies
 
 with scenarios, test_tabs
@@ -208,5 +211,137 @@ test "a layer comes back in its position after a colleague adds another, and Can
     for target in ["Cancel", "Add a layer"] { tab.click(target) }
     expect tab.value("Name") == "" and tab.value("Position") == "{size}"
     expect not tab.screen().contains("You typed")
+  })
+}
+
+// The first takes text. The rest are left as the dialog offers them.
+table fields(form: Form) -> List<Text> {
+  :measurement  => ["Note", "Instrument", "Layer"]
+  :new_spot     => ["Description", "From the left", "From the top"]
+  :edit_spot    => ["Description"]
+  :new_layer    => ["Name", "Position"]
+  :edit_layer   => ["Name"]
+  :new_pigment  => ["Name", "Color"]
+  :edit_pigment => ["Name"]
+  :common       => []
+  :new_painting => ["Title"]
+  :edit_label   => ["Title"]
+}
+
+fn entered(tab: BrowserTab, form: Form) -> List<Text> {
+  fields(form).map(label => tab.value(label)) + tab.texts(
+    css(
+      "dialog :is(label:has([type=checkbox]:not(:checked)) .pigment-label, .tile.found, .brushes [aria-pressed=true])"
+    )
+  )
+}
+
+fn begin(tab: BrowserTab, form: Form) {
+  open(tab, form)
+  if fields(form).first() is some(label) { tab.type(label, "Unsent") } else { tab.click("Smalt") }
+  if form is :measurement {
+    for target in ["Copper", role(:button, "Absent")] { tab.click(target) }
+  }
+
+  wait(2s)
+}
+
+// Changes all that a dialog might start from, including the very text that's being edited.
+fn change_everything(lab: Lab) {
+  Lab { sam, id, .. } = lab
+  _ = add_layer(sam, id, "Size", under: ground)
+  _ = add_layer(sam, id, "Varnish")
+  _ = sam.send(Server.layers.rename(id, 1, paint, Edit.of("Paint", "Glaze")))
+  _ = sam.send(Server.spots.correct(id, 1, Edit.of(middle("Sky"), middle("Sea"))))
+  _ = mark_spot(sam, id)
+  label = sam.send(Server.studies.one(id)).painting.label
+  _ = sam.send(Server.paintings.relabel(id, Edit.of(label, label_of("Pears"))))
+  _ = add_pigment(sam, "Umber", [:iron, :manganese])
+  chalk = sam.send(Server.pigments.list()).first_where(it => it.name == "Chalk") else never
+  change = Edit.of(details_of("Chalk", [:calcium]), details_of("Chalk", [:calcium, :carbon]))
+  _ = sam.send(Server.pigments.update(chalk.id, change))
+}
+
+fn is_on_device(tab: BrowserTab, text: Str) -> Bool {
+  TabStorageArea.all.any(area => {
+    tab.stored_keys(area).any(key => tab.stored(area, key)?.contains(text) == true)
+  })
+}
+
+test "whatever has changed, a dialog comes back as it was left, and Cancel leaves nothing" {
+  set_time_limit(5m)
+  form = each(Form.all)
+  play(() => {
+    lab = layered_lab()
+    tab = signed_in("admin").open_tab(address_of(form, lab.id))
+    if form is :measurement { report_by_sem_eds(tab) }
+    begin(tab, form)
+    left = entered(tab, form)
+    escape(tab)
+    change_everything(lab)
+    wait(15s)
+    for is_reloaded in [false, true] {
+      if is_reloaded { tab.reload() }
+      open(tab, form)
+      expect entered(tab, form) == left
+    }
+
+    tab.click("Cancel")
+    expect tab.stored_keys(:unsent).is_empty() and not is_on_device(tab, "Unsent")
+  })
+}
+
+test "Cancel erases what closed tabs left in that dialog too, but not an open tab's work" {
+  set_time_limit(5m)
+  form = each(Form.all)
+  play(() => {
+    (admin, address) = (signed_in("admin"), address_of(form, layered_lab().id))
+    tabs = List.filled_by(3, _ => admin.open_tab(address))
+    for tab in tabs { begin(tab, form) }
+    left = entered(tabs[1], form)
+    tabs[0].close()
+    wait(2s)
+    tabs[2].click("Cancel")
+    expect tabs[1].stored_keys(:unsent).size == 1 and entered(tabs[1], form) == left
+    tabs[1].click("Cancel")
+    expect tabs[1].stored_keys(:unsent).is_empty() and not is_on_device(tabs[1], "Unsent")
+  })
+}
+
+test "Cancel leaves the work in other dialogs alone" {
+  set_time_limit(2m)
+  play(() => {
+    (id, tab) = (layered_lab().id, signed_in("admin").open_tab("/"))
+    others: List<Form> = [:new_pigment, :new_spot, :new_layer]
+    for form in others {
+      tab.visit(address_of(form, id))
+      begin(tab, form)
+      escape(tab)
+    }
+
+    if each(false, true) { tab.reload() }
+    begin(tab, :measurement)
+    tab.click("Cancel")
+    for form in others {
+      tab.visit(address_of(form, id))
+      open(tab, form)
+      expect entered(tab, form)[0] == "Unsent"
+    }
+  })
+}
+
+test "Cancel leaves nothing of an invitation or a person's new name" {
+  set_time_limit(2m)
+  steps: List<Text> = each(["Invite someone"], ["Manage bo@example.com", "Rename"])
+  play(() => {
+    tab = layered_lab().sam.open_tab("/people")
+    for is_last in [false, true] {
+      for target in steps { tab.click(target) }
+      tab.type("Their name", "Unsent")
+      wait(2s)
+      if is_last { tab.click("Cancel") } else { tab.reload() }
+    }
+
+    expect not is_on_device(tab, "Unsent")
   })
 }
