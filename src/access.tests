@@ -87,9 +87,7 @@ fn set_up_users(name: Str) -> Customer {
   _ = sam.send(Server.people.rename(guest_id, Edit.of("Guest", "Visitor")))
   sam.send(Server.people.withdraw(guest_id))
   painting_id = add_painting(sam, "Portrait of {name}")
-  for _ in 1..=2 {
-    set_photo(sam, painting_id, tiny_png())
-  }
+  for _ in 1..=2 { set_photo(sam, painting_id, tiny_png()) }
 
   earlier = sam.send(Server.photos.earlier(painting_id))
   sam.send(Server.photos.put_back(painting_id, shown_id(sam, painting_id), earlier[0].id))

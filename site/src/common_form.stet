@@ -47,13 +47,20 @@ pub view CommonDialog(offered: List<Pigment>, on.close) {
       <div class="choices">
         for pigment in offered {
           <label>
-            <input type="checkbox" checked={@ticked.has(pigment.name)} on.change={tick(pigment.name, checked)}/>
+            <input
+              type="checkbox"
+              checked={@ticked.has(pigment.name)}
+              on.change={tick(pigment.name, checked)}
+            />
             <PigmentLabel pigment={pigment}/>
           </label>
         }
       </div>
       <drafts.Autosave name="common pigments"/>
-      <FormButtons label="Add {@ticked.size.with_noun("pigment", "pigments")}" on.cancel={on.close()}/>
+      <FormButtons
+        label="Add {@ticked.size.with_noun("pigment", "pigments")}"
+        on.cancel={on.close()}
+      />
     </form>
   </dialog.AlertDialog>
 }

@@ -31,7 +31,8 @@ pub view PhotoDrop(painting: Painting, children: view()) {
   var offered: Offer? = none
   var is_looking_back = false
 
-  // `shown_id` is the photograph's at the moment of choosing, since a large file takes time to check.
+  // `shown_id` is the photograph's at the moment of choosing, since a large file takes time to
+  // check.
   action choose(files: List<File>, shown_id: Text?) {
     queue if running
 
