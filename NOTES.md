@@ -42,6 +42,10 @@
 - A layer is renamed or removed under the rules for spots, going by its own findings, with whoever added it as its marker. So one that has findings isn't removed, and the spot's record shows each name that it has had since.
 - A measurement is refused if its spot was corrected, or its layer renamed or removed, while its dialog was open. The dialog says what changed, and keeps the marks. A move is refused likewise, if the spot or the layer that it's going to changed while the page was asking.
 
+### Unsent work
+- After Cancel, nothing that was entered in that dialog is left on the device.
+- Unsent work may be erased once a sign-in has expired or been ended from elsewhere, since the lab's computers are shared.
+
 ### What's concluded at a spot
 - Candidates are the lab's. Every pigment in the library is a candidate for a painting under study, until a senior scientist sets it aside for that one.
 - While a painting is archived, only reporting, withdrawing or moving findings changes what's concluded at its spots. Its candidates and its set-aside pigments are frozen as they were when it was archived, with their names, formulas, colors and elements. Choosing its candidates is refused, and archiving it again changes nothing.
@@ -89,6 +93,8 @@
 - Withdrawing can't be undone, but the analyst can report the same thing again.
 - An absence that's too light for the instrument gets a warning, and still counts. "Mark the rest absent" marks such elements not testable, and leaves those that the analyst has already reported for that choice from that instrument. For the whole spot, it also leaves those that they've found with it in any layer. It goes by the instrument and the layer that are chosen when the measurement is reported.
 - An unsent measurement, spot, layer, pigment, choice of common pigments or label stays on the device through a reload, Back or Escape. Cancel erases it, and so does signing out.
+- A dialog comes back as it was left, whatever has changed meanwhile. That includes a measurement's instrument and the chosen one of Found, Absent and Not testable, and a new layer's position.
+- Cancel also erases what closed tabs left in that dialog, but not what another open tab has in its own.
 - A painting is never removed. An archived one is off the first screen, and says that its candidates are frozen. It still takes spots, layers, findings, a new label and a new photograph.
 - Returning a painting to study asks first, since its frozen candidates aren't kept. Archiving it later freezes that day's library.
 - A painting that the first release archived is frozen as it stands when this one first starts.

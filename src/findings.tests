@@ -394,7 +394,7 @@ test "the next spot begins at the same instrument, which its draft then keeps" w
 
     wait(2s)
     tab.reload()
-    for target in ["Continue here", "Report"] { tab.click(target) }
+    tab.click("Report")
     expect standing(sam, id) == reports_of(found: [:tin]) and newest(sam, id).instrument is :pixe
   })
 }

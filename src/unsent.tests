@@ -1,12 +1,12 @@
 // Whatever someone has entered in a dialog stays until they save it, cancel it or sign out.
-import calls { Edit }
+import calls { Edit, Seen }
 import test_tabs { BrowserTab, TabStorageArea, css, role }
 import server/scenarios { TestClient, wait }
 import ../share/reasoning { reports_of }
 import ../share/strata { observed_in }
 import ./account { sign_in_by_form, signed_in }
 import ./findings { outcome_shown, painting_with_spot }
-import ./layers { Lab, add_layer, ground, layered_lab, paint }
+import ./layers { Lab, add_layer, ground, layer_names, layered_lab, paint }
 import ./main { play }
 import ./paintings { label_of }
 import ./pigments { add_pigment, details_of }
@@ -214,6 +214,28 @@ test "a layer comes back in its position after a colleague adds another, and Can
   })
 }
 
+test "a layer isn't added under one that has been removed, or twice after a lost reply" {
+  set_time_limit(2m)
+  play(() => {
+    Lab { ann, bo, id, .. } = layered_lab()
+    tab = bo.open_tab("/paintings/{id}/spots/1")
+    begin(tab, :new_layer)
+    ann.send(Server.layers.remove(id, 1, ground, Seen.of("Ground")))
+    tab.reload()
+    for target in ["Add a layer", "Add the layer"] { tab.click(target) }
+    expect tab.has_text(css("dialog"), "The layer “Ground” has been removed.")
+
+    tab.type("Position", "")
+    tab.set_network(:late_reply(20s))
+    tab.click("Add the layer")
+    tab.reload()
+    wait(1m)
+    expect layer_names(bo, id) == ["Unsent", "Paint"]
+    tab.click("Add a layer")
+    expect tab.value("Name") == ""
+  })
+}
+
 // The first takes text. The rest are left as the dialog offers them.
 table fields(form: Form) -> List<Text> {
   :measurement  => ["Note", "Instrument", "Layer"]
@@ -299,7 +321,11 @@ test "Cancel erases what closed tabs left in that dialog too, but not an open ta
     tabs = List.filled_by(3, _ => admin.open_tab(address))
     for tab in tabs { begin(tab, form) }
     left = entered(tabs[1], form)
+
+    // A page learns that another tab has closed when the person comes back to it.
+    tabs[2].hide()
     tabs[0].close()
+    tabs[2].show()
     wait(2s)
     tabs[2].click("Cancel")
     expect tabs[1].stored_keys(:unsent).size == 1 and entered(tabs[1], form) == left

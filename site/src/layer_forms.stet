@@ -6,6 +6,7 @@ import icons { Icon }
 import widgets/dialog
 import widgets/menus
 import ../../src/layers { NewLayer }
+import ../../src/state { LayerName }
 import ../../src/studies { Layer, Spot }
 import ./layout { Field, FormButtons }
 
@@ -20,10 +21,31 @@ pub view AddLayer(painting_id: Text, spot: Spot) {
   }
 }
 
+// The first entry sets `under` to what the dialog shows. As a preset, it would hold back a draft
+// whenever a colleague had added a layer at the bottom.
+data Sheet { name: LayerName, under: Int? = none, is_placed: Bool = false }
+
 view NewLayerDialog(painting_id: Text, spot: Spot, on.close) {
+  var draft = Draft<Sheet>.blank()
+
   // A cross-section is usually listed from the surface down.
-  var draft =
-    Draft<NewLayer>.blank().preset((edit new) => new.under.set(spot.layers.last()?.number))
+  live under = if @draft.is_placed.value() == true {
+    @draft.under.value()
+  } else {
+    spot.layers.last()?.number
+  }
+
+  fn place(above: Int?) {
+    @draft.under.set(above)
+    @draft.is_placed.set(true)
+  }
+
+  fn add(sheet: Sheet) {
+    _ = await Server.layers.add(painting_id, spot.number, NewLayer {
+      name: sheet.name,
+      under: sheet.under,
+    })
+  }
 
   <dialog.AlertDialog aria-label="New layer" on.close={on.close()}>
     <h2>"Add a layer at spot {spot.number}"</h2>
@@ -31,13 +53,15 @@ view NewLayerDialog(painting_id: Text, spot: Spot, on.close) {
       edits={edit @draft}
       key={spot.number}
       on.submit={
-        _ = await Server.layers.add(painting_id, spot.number, form)
+        await add(form)
+        form.reset()
         on.close()
       }
     >
       <Field
         label="Name"
         value={edit @draft.name}
+        on.input={place(@under)}
         placeholder="Ground"
         required
         autocomplete="off"
@@ -45,9 +69,12 @@ view NewLayerDialog(painting_id: Text, spot: Spot, on.close) {
       />
       <label>
         "Position"
-        <select value={edit @draft.under}>
+        <select value={@under} on.change={place(value)}>
           <option value="">"On the surface"</option>
           for layer in spot.layers { <option value={layer.number}>"Under {layer.name}"</option> }
+          if @under is some(gone) and not spot.layers.any(it => it.number == gone) {
+            <option value={gone}>"Under a layer that has been removed"</option>
+          }
         </select>
       </label>
       <small class="muted">"Layers can't be reordered afterward."</small>

@@ -90,6 +90,7 @@ pub view FormButtons(label: Str, on.cancel) {
       type="button"
       on.click={
         form.reset()
+        discard_waiting_drafts()
         on.cancel()
       }
     >
@@ -97,4 +98,14 @@ pub view FormButtons(label: Str, on.cancel) {
     </button>
     <button class="primary">{label}</button>
   </footer>
+}
+
+// A reset erases only the draft that the form shows. Others can be waiting for it, as from a tab
+// that was closed. A dialog is modal, so it has the only form on the screen.
+fn discard_waiting_drafts() {
+  of_other_screens = drafts.on_other_screens()
+  for draft in copy drafts.all {
+    is_here = draft.has_form and not of_other_screens.any(it => it.id == draft.id)
+    if is_here and draft.status is not :elsewhere { drafts.discard(draft) }
+  }
 }

@@ -22,16 +22,27 @@ var last_instrument = Instrument.xrf
 
 pub const draft_name = "measurement"
 
-// `target` is set by the first entry. As a preset, it would hold back a draft whenever the page
-// had come to show another layer.
-data Worksheet { instrument: Instrument, marks: Marks, note: Note, target: Target? = none }
+// The first entry sets `instrument` and `target` to what the dialog shows. As presets, they would
+// hold back a draft whenever the page had come to offer another instrument or layer.
+data Worksheet {
+  instrument: Instrument,
+  brush: Outcome = :found,
+  marks: Marks,
+  note: Note,
+  target: Target? = none,
+}
 
 pub view ReportDialog(study: Study, spot: Spot, viewed: Int?, batches: List<Batch>, on.close) {
   var known = spot  // as it was when this opened, or when they were last told of a change
   var first_target = Target(spot, viewed)
-  var brush = Outcome.found
-  var draft = Draft<Worksheet>.blank().preset((edit new) => new.instrument.set(@last_instrument))
-  live instrument = @draft.instrument.value() else panic("the list has only instruments")
+  var draft = Draft<Worksheet>.blank().preset((edit new) => new.instrument.set(:xrf))
+  live instrument = if @draft.target.is_on() {
+    @draft.instrument.value() else panic("the list has only instruments")
+  } else {
+    @last_instrument
+  }
+
+  live brush = @draft.brush.value() else panic("the buttons set only outcomes")
   live marks = @draft.marks.value() else panic("marks are always whole")
   live target = @draft.target.value() else @first_target
   live layer = @target.layer?.number
@@ -43,9 +54,13 @@ pub view ReportDialog(study: Study, spot: Spot, viewed: Int?, batches: List<Batc
   // The server refuses a repeat, so those are left out.
   live fresh = @marked.filter(report => not @own_here.has(report))
 
-  fn keep_target() { @draft.target.set(copy @target) }
+  fn keep_as_shown() {
+    @draft.instrument.set(@instrument)
+    @draft.target.set(copy @target)
+  }
 
   fn choose(chosen: Int?) {
+    keep_as_shown()
     as_known = (@known.layers + spot.layers).first_where(it => it.number == chosen)
     @draft.target.set(Target { ..@target, layer: as_known })
   }
@@ -56,12 +71,12 @@ pub view ReportDialog(study: Study, spot: Spot, viewed: Int?, batches: List<Batc
     changed.clear(element)
     if not @marked.has(report) { changed.by_hand.push(report) }
     @draft.marks.set(changed)
-    keep_target()
+    keep_as_shown()
   }
 
   fn mark_the_rest() {
     @draft.marks.rest.set(Element.all.filter(element => @usual.has(element)))
-    keep_target()
+    keep_as_shown()
   }
 
   fn send(sheet: Worksheet) {
@@ -111,13 +126,25 @@ pub view ReportDialog(study: Study, spot: Spot, viewed: Int?, batches: List<Batc
         }
         <label>
           "Instrument"
-          <select value={edit @draft.instrument} on.change={keep_target()}>
+          <select
+            value={@instrument}
+            on.change={
+              keep_as_shown()
+              @draft.instrument.set(value)
+            }
+          >
             for choice in Instrument.all key choice {
               <option value={choice}>{choice.title}</option>
             }
           </select>
         </label>
-        <Brushes brush={edit @brush}/>
+        <Brushes
+          brush={@brush}
+          on.choose={
+            keep_as_shown()
+            @draft.brush.set(value)
+          }
+        />
         <button
           type="button"
           class="end"
@@ -151,7 +178,7 @@ pub view ReportDialog(study: Study, spot: Spot, viewed: Int?, batches: List<Batc
       <div>
         <input
           value={edit @draft.note}
-          on.input={keep_target()}
+          on.input={keep_as_shown()}
           aria-label="Note"
           placeholder="Note (optional)"
           autocomplete="off"
@@ -185,12 +212,12 @@ view LayerField(spot: Spot, chosen: Layer?, on.choose: Int?) {
   </label>
 }
 
-view Brushes(edit brush: Outcome) {
+view Brushes(brush: Outcome, on.choose: Outcome) {
   <div class="brushes">
     <span>"Click elements to mark them"</span>
     <div class="segmented" role="group" aria-label="Mark elements as">
       for outcome in Outcome.all key outcome {
-        <button type="button" aria-pressed={@brush == outcome} on.click={@brush = outcome}>
+        <button type="button" aria-pressed={brush == outcome} on.click={on.choose(outcome)}>
           <span class="tile {outcome.name}"></span>{outcome_title(outcome)}
         </button>
       }
