@@ -43,7 +43,7 @@ view NewLayerDialog(painting_id: Text, spot: Spot, on.close) {
   fn add(sheet: Sheet) {
     _ = await Server.layers.add(painting_id, spot.number, NewLayer {
       name: sheet.name,
-      under: sheet.under,
+      under: @under,
     })
   }
 
