@@ -4,7 +4,7 @@ import server/scenarios { TestClient }
 import ../share/reasoning { Report, reports_of }
 import ./example
 import ./findings { reporting }
-import ./layers { Lab, NewLayer, ground, layered_lab, paint }
+import ./layers { Lab, NewLayer, add_layer, ground, layered_lab, paint }
 import ./main { play }
 import ./people { senior }
 import ./pigments { add_pigment }
@@ -132,6 +132,18 @@ test "a flag gives each layer's own reason, and a warning that's in no layer say
       "Unexplained in Paint: cobalt",
       "Unexplained in Ground: cobalt",
     ]
+  })
+}
+
+test "on a phone, a warning that names a long layer stays on the screen" {
+  set_time_limit(2m)
+  play(() => {
+    Lab { bo, id, .. } = layered_lab()
+    bo.send(reporting(id, reports_of(found: [:zinc]), layer: add_layer(bo, id, "W".repeat(100))))
+    tab = bo.open_tab("/paintings/{id}{each("", "/spots/1")}")
+    tab.resize(390, 800)
+    badges = tab.bounding_boxes(css(".badge.danger"))
+    expect not badges.is_empty() and badges.all(it => it.x + it.width <= 390.0)
   })
 }
 
