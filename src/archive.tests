@@ -118,7 +118,7 @@ test "archiving that races a change to the library freezes it either before or a
     replies = at_once(3, lags, i => match i {
       0 => sam.post_call(Server.paintings.set_archived(id, true))
       1 => sue.post_call(Server.paintings.set_candidate(chalk, id, false))
-      else => sue.post_call(Server.pigments.add_common(common_pigments.names()))
+      else => sue.post_call(Server.pigments.add_common(common_pigments.names))
     })
 
     study = sam.send(Server.studies.one(id))

@@ -38,7 +38,7 @@ pub fn all() -> List<Pigment> {
   ]
 }
 
-pub fn names() -> List<Text> { all().map(common => Text(common.name)) }
+pub const names: List<Text> = all().map(common => Text(common.name))
 
 fn entry(name: PigmentName, formula: Formula, color: Color, elements: Composition) -> Pigment {
   Pigment { name, formula, color, elements }

@@ -36,7 +36,7 @@ data Example { photo: calls.Upload<100_000> }
 
 Example is backend_uploads.Change {
   fn save(self, staff: Staff, edit db: State, edit tx: Tx, file: SavedFile) -> Text {
-    _ = pigments.add_common(staff, edit db, edit tx, common_pigments.names())
+    _ = pigments.add_common(staff, edit db, edit tx, common_pigments.names)
     id = tx.new_id()
     painting = Painting {
       title: "Still Life with Lemons and a Jug",

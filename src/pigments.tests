@@ -106,8 +106,8 @@ test "the common pigments are added once, and don't replace the lab's own" {
   play(() => {
     sam = senior("sam")
     _ = add_pigment(sam, "azurite", [:copper, :carbon])
-    expect sam.send(Server.pigments.add_common(common_pigments.names())) == 28
-    expect sam.send(Server.pigments.add_common(common_pigments.names())) == 0
+    expect sam.send(Server.pigments.add_common(common_pigments.names)) == 28
+    expect sam.send(Server.pigments.add_common(common_pigments.names)) == 0
     expect sam.send(Server.pigments.list())[0].elements == [Element.copper, :carbon]
   })
 }
@@ -192,7 +192,7 @@ test "the library has each pigment once, as it was last entered" (
           admin.send(Server.pigments.remove(Seen.of(shown)))
         }
         :add_common => {
-          _ = admin.send(Server.pigments.add_common(common_pigments.names()))
+          _ = admin.send(Server.pigments.add_common(common_pigments.names))
           for common in common_pigments.all() {
             state.Pigment { name, formula, color, elements } = common
             _ = model.get_or_insert(name, Details { name, formula, color, elements })
@@ -241,7 +241,7 @@ test "a senior scientist enters, corrects and removes a pigment" with test_tabs 
 
 test "an analyst searches the library by element, and has no buttons to change it" with test_tabs {
   play(() => {
-    _ = senior("sam").send(Server.pigments.add_common(common_pigments.names()))
+    _ = senior("sam").send(Server.pigments.add_common(common_pigments.names))
     tab = analyst("ann").open_tab("/pigments")
     tab.type("Name or element", "arsenic")
     wait(1s)
