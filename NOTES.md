@@ -1,7 +1,7 @@
 # Notes
 
 ## Open questions
-- **What should a move do if the analyst already has one of its results in the new place, from the same instrument?** Reporting it again would be a repeat, which the rules below forbid. For now the whole move is refused, and names those elements, so that the analyst can withdraw them from either measurement and try again. The other way is to leave them out of the new measurement, but then moving it back wouldn't restore them.
+None.
 
 ## Rules that must always hold
 
@@ -36,7 +36,8 @@
 - Moving a measurement withdraws its findings that still stand, and reports each again in another of that spot's layers or in the whole spot, with the same element, result, instrument and note. Those make one new measurement, dated at the move.
 - A move is saved whole or not at all. Once it's saved, every result that stood in the measurement stands in the new place.
 - Nobody moves a colleague's measurement, not even an admin.
-- A move is refused, with the reason, if nothing in the measurement stands, if it's already in that place, if the layer isn't there, or if it would repeat a finding.
+- A move is refused, with the reason, if nothing in the measurement stands, if it's already in that place, or if the layer isn't there.
+- A move that would repeat a finding is refused whole, and names the elements.
 - A spot has up to 20 layers, from the surface down. One can be inserted anywhere, and none is reordered.
 - A layer's name has up to 100 characters, isn't blank, and doesn't read like another's at that spot, compared as pigments' names are.
 - A layer is renamed or removed under the rules for spots, going by its own findings, with whoever added it as its marker. So one that has findings isn't removed, and the spot's record shows each name that it has had since.

@@ -39,6 +39,8 @@ For reporting, withdrawing, moving and choosing pigments:
 - A move withdraws just the findings that stood in the measurement, and reports just those again in the new place. Each keeps its analyst, element, result, instrument and note, is dated at the move, and has the place that it came from. So no result is lost, and no colleague's finding is touched.
 - Setting a pigment aside, or bringing it back, affects just that pigment on that painting. A new label, a new photograph and archiving leave what's set aside alone.
 - Entering or editing a pigment changes no other.
+- Adding the common pigments adds none whose name wasn't sent, and changes or removes none. That it adds all of those that are still missing is only tested.
+- A photograph is saved or put back only if the call names the painting's present one, or says rightly that there's none. It changes no other painting. That the page names the one that its sender saw is only tested, and so is that one that has gone and been put back counts as another.
 
 For what the server gives the page (src/studies.stet and src/privacy.stet):
 - A painting comes with each of its spots that hasn't been removed. Each spot has just its layers that haven't been removed, and just its own findings that stand, each in its own layer. That the spots come with the right places and descriptions, and the layers with the right names and in order, is only tested. So are the spot's record, which lists who reported what, and the spreadsheet.
@@ -51,14 +53,15 @@ For a spot's layers, whatever its findings (share/strata.stet):
 - An absence in one layer changes no other layer's conclusions. It makes nothing absent in the whole spot, and an element that has an unopposed "found" outside that layer stays found there.
 - If every finding is true, and the library has each pigment's elements right, nothing is undecided, and no pigment is ruled out of a layer or a spot that holds it, even if some layers are unlisted.
 - A spot that has no findings in any layer is worked out as it was before there were layers.
+- A layer flags a found element exactly when none of its remaining candidates contains it. The whole spot does too, and also flags just the elements that are found in some layer, and unexplained in every layer where they're found.
+- If an element is found in any layer, the whole spot marks a pigment for it only if some layer marks that pigment for it too. That supposes that no candidate is listed twice.
 - The color of a spot's pin follows from what's undecided or unexplained in the whole spot or in any layer.
 
-For what's concluded about pigments, whatever the findings and candidates (share/). These hold for the whole spot and for each layer, each by itself. So the whole spot can mark a pigment that one of its layers rules out.
+For what's concluded about pigments, whatever the findings and candidates (share/). These hold for the whole spot and for each layer, given its findings and its flags. The whole spot can still mark a pigment that one layer rules out, as when another layer has it.
 - An element is undecided, and is listed for a warning, exactly when the findings that bear on that place have it both found and absent.
 - A pigment is ruled out exactly when one of its elements is absent and nobody disputes that. So a further "found" or "not testable" never rules one out.
-- A pigment alone explains a found element exactly when no other remaining candidate contains it.
-- A found element is unexplained exactly when no remaining candidate contains it.
-- The drawing has one link from each found or undecided element to each remaining candidate that contains it, and no other links. Each is of the right kind: the only explanation, one of several, or undecided.
+- A pigment alone explains a found element exactly when it's the only remaining candidate that contains it, and the element isn't flagged.
+- The drawing has one link from each found or undecided element to each remaining candidate that contains it, and no other links. Each is of the right kind: the only explanation, an ordinary one, or undecided. A flagged element's are ordinary.
 - A pigment's standing in the palette follows from those rules.
 - No untested element divides the remaining candidates more evenly than the one that's suggested, and there's a suggestion whenever any divides them. Ties go as NOTES.md says, among the runners-up too.
 - If no untested element divides them, the advice is to settle the undecided element that divides them most evenly, and the heavier in a tie. It's Raman exactly when two or more remain, and neither kind of element divides them.
@@ -70,23 +73,26 @@ The proofs take the word of Stet's libraries for the store and for who is signed
 - Every change is refused if it gives someone a name that reads like another account's, or if anyone but an admin renames someone else of their own rank or above.
 - Every change is refused if it gives a pigment a name that reads like another's. A pigment with no elements is refused as the request is read.
 - Every change is refused if it gives a spot a 21st layer, or a layer a name that reads like another's there.
-- Two names count as reading alike if they differ only in case, spacing, ligatures, the length of a dash or invisible characters. Names that look alike in another way, as with a straight and a curly apostrophe, get through.
+- Every change is refused if it gives a person, a pigment, a painting, a spot or a layer a name with nothing visible.
+- Two names count as reading alike if they differ only in case, spacing, ligatures, the kind of dash, apostrophe or double quotation mark, or invisible characters. Letters of different alphabets still differ, so "Smalt" with a Cyrillic а is accepted beside "Smalt". So is a name that looks alike in any other way, as with a prime for an apostrophe.
 - The rules that are proved for every change are also checked on each one. A release that changes `State.invariants` also checks the saved rows for repeats, and for findings, layers and spots that belong nowhere, and doesn't start if there are any.
 
 ## What's only tested
-- That the page passes the server's answers to the reasoning, and draws what comes back. The links, marks and warnings are read back from the page for generated libraries and findings. That's for a spot without layers. The stack, each layer's conclusions, the names and layers in a warning, and the other screens are compared with studies that were worked by hand.
+- That the page passes the server's answers to the reasoning, and draws what comes back. The links, marks and warnings are read back from the page for generated libraries and findings. That's for a spot without layers. The stack, each layer's conclusions, the names and layers in a warning, and the other screens are compared with studies that were worked by hand. The whole spot's stars and flags are read back from each screen, for five standings of an element in each of two layers.
+- That "Add the common pigments" lists just the missing ones, and sends those that are left ticked, for generated changes to the library before and while it asks.
 - The simplest mixtures, which are compared with trying every subset of generated libraries.
 - The library, which is compared with a model after generated additions, edits and removals.
 - That an archived painting's pigments stay the same from end to end, which is compared with a model after generated changes and restarts.
 - The order of a spot's layers, which is compared with a plain list after generated insertions and removals.
-- That the first release's data opens, with its archive frozen, and its newcomers and namesakes still there. That the second's does, with its findings being of the whole spot. That the third's does, and that its measurements can be moved.
+- That the first release's data opens, with its archive frozen, and its newcomers and namesakes still there. That the second's does, with its findings being of the whole spot. That the third's does, and that its measurements can be moved. That the fourth's does, with its twins and its blank name, which can be renamed.
 - That the page refuses a photograph that the browser can't draw, and asks before it replaces one or returns a painting to study. The server looks only at how a file begins.
+- That each way of giving a painting a photograph is refused, with the reason, if a colleague gives it another before the page has heard, while it asks, or while the file is sent.
 - That pins are whole, clear of the buttons and at their true places, for generated places and widths.
 - The order of the drawing's rows and the palette's, a spot's record, and the spreadsheet.
 - That other allowed changes are accepted and saved as they were asked for, and that a change is saved once, through lost replies and crashes.
 - That the report dialog sends what it shows, for generated clicks. That it keeps to the chosen layer, and that it says what changed and keeps the marks when it's refused, even after a reload.
 - That the page offers a move only where it should, asks first, and sends the place and the revisions that it asked about, on a phone too.
-- That what's entered in a dialog outlasts a reload, Back or Escape, and is erased by Cancel or a sign-out. An invitation and a person's new name aren't kept.
+- That what's entered in a dialog outlasts a reload, Back or Escape, comes back as it was left after colleagues' changes, and is erased by Cancel or a sign-out. An invitation and a person's new name aren't kept.
 - Races. Ten are each run in many orders, and generated calls from three devices, about spots, layers, findings and moves, are compared with a model that takes them one at a time.
 - Accounts and roles. A search sends generated requests to look for a broken rule or a panic. It can't follow a code that's mailed, so it never sets a password by a link, and a model of invitations and links tests that instead.
 - The rest of who may read what, including photographs old and new, the spreadsheet and email addresses. The compiler checks that only `access.entries`, the invariants and the test of whether a layer has findings open a saved finding. Tests call each route as the people it should refuse, and check that outsiders' replies don't depend on what was found, or on whether anything was.
@@ -108,5 +114,5 @@ For a hosting service, run `stet release --verify --target x86_64-linux-gnu` and
 - STET_BEHIND_PROXY=https says that a proxy in front of it handles TLS. With no proxy, as on a local network, set it to `none`. Passwords and cookies then travel unencrypted.
 - DATA is the folder that it saves in, with the photographs, which has to be on a disk that lasts. After the first start, set DATA_THERE=1, so that it won't start empty if that disk is missing. Back it up with `out/backup --from FOLDER --to NEW_FOLDER`, and never with cp.
 - ADMIN_EMAIL and ADMIN_PASSWORD add an admin. Use an address that's yours, since its mail can reset the password. If no admin can sign in, a new address adds another.
-- Take a backup before you upgrade, since an earlier release won't start on data that uses what was added after it, such as layers or a moved measurement. A page that was open during the upgrade asks to be reloaded, and keeps its unsent measurement.
+- Take a backup before you upgrade, since an earlier release won't start on data that uses what was added after it, such as layers or a moved measurement. A page that was open during the upgrade asks to be reloaded, and keeps its unsent measurement, which may wait for "Continue here".
 - SMTP is the mail relay's HOST:PORT, and SMTP_LOGIN is user:password@HOST if it needs a login. MAIL_FROM is the sender's address, and SITE_URL is where a mail's links lead.
