@@ -238,7 +238,7 @@ test "a first photograph doesn't replace one that a colleague has added meanwhil
     offer(tab, "b.png", false)
     tab.click("Replace")
     expect sam.get("/photos/{id}").bytes() == picture("b.png")
-    expect earlier_files(sam, id) == [picture("d.png")]
+    expect earlier_files(sam, id) == [picture("d.png")] and not tab.screen().contains(overtaken)
   })
 }
 

@@ -50,8 +50,14 @@ pub view PhotoDrop(painting: Painting, children: view()) {
   action upload(offer: Offer) {
     overlap if running
 
-    Offer { file, replacing, .. } = offer
+    Offer { name, file, replacing } = offer
     id = copy painting.id
+
+    // An earlier refusal of this file would read as if it were of this try.
+    for entry in copy uploads.queue {
+      if entry.group == id and entry.name == name and entry.stage is :failed(_, _) { uploads.cancel(entry.id) }
+    }
+
     _ = await uploads.send(file, () => await Server.photos.set(id, replacing, file), group: id)
   }
 
