@@ -55,7 +55,9 @@ pub view PhotoDrop(painting: Painting, children: view()) {
 
     // An earlier refusal of this file would read as if it were of this try.
     for entry in copy uploads.queue {
-      if entry.group == id and entry.name == name and entry.stage is :failed(_, _) { uploads.cancel(entry.id) }
+      if entry.group == id and entry.name == name and entry.stage is :failed(_, _) {
+        uploads.cancel(entry.id)
+      }
     }
 
     _ = await uploads.send(file, () => await Server.photos.set(id, replacing, file), group: id)
