@@ -70,12 +70,13 @@ table Fate             | is_offered: Bool | is_added: Bool {
   removed_while_asking | false            | false
 }
 
-test "the library gains just what was listed, left ticked and confirmed" (fates: [Fate; 29]) {
+// The rest of the common pigments are kept.
+test "the library gains just what was listed, left ticked and confirmed" (fates: [Fate; 7]) {
   set_time_limit(5m)
   play(() => {
     admin = signed_in("admin")
-    _ = admin.send(Server.example.load())
-    common = List.filled_by(29, i => (copy all()[i].name, fates[i]))
+    _ = admin.send(Server.pigments.add_common(names))
+    common = List.filled_by(fates.size, i => (copy all()[i].name, fates[i]))
     for (name, fate) in common {
       if fate is :renamed | :renamed_and_left_out {
         rename_pigment(admin, name, PigmentName.of("Our {name}") else never)
