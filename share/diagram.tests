@@ -1,4 +1,7 @@
-import ./reasoning { Evidence, Library, Metal, ids, library_of, palette, reports_from, reports_of }
+import ./reasoning { reports_of }
+import ./samples {
+  Evidence, Library, Metal, drawn_reports, ids, library_of, palette, reports_from, tried,
+}
 
 fn links_of(diagram: Diagram) -> List<(Element, Text, LinkKind)> {
   diagram.links.map(
@@ -16,13 +19,6 @@ test "each finding is linked to the pigments that remain, in an order that keeps
     (:copper, "Azurite", :only),
     (:sulfur, "Vermilion", :undecided),
   ]
-}
-
-// The palette's elements, and one that none of it contains.
-const tried: [Element] = [:copper, :lead, :tin, :arsenic, :sulfur, :mercury, :zinc]
-
-pub fn drawn_reports(picks: [(u8, reasoning.Outcome)]) -> List<Report> {
-  picks.map(((pick, outcome)) => Report { element: tried[Int(pick) % tried.size], outcome })
 }
 
 test "there's a link just where a finding and a pigment call for one" (

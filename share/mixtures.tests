@@ -1,6 +1,6 @@
-import ./diagram { drawn_reports }
-import ./reasoning {
-  Evidence, Library, Metal, ids, library_of, palette, pigment_of, reports_from, reports_of,
+import ./reasoning { reports_of }
+import ./samples {
+  Evidence, Library, Metal, drawn_reports, ids, library_of, palette, pigment_of, reports_from,
 }
 
 fn described(reports: [Report], candidates: [Pigment]) -> List<Text> {

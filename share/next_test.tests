@@ -1,4 +1,5 @@
-import ./reasoning { palette, pigment_of, reports_of }
+import ./reasoning { reports_of }
+import ./samples { palette, pigment_of }
 
 fn suggested(reports: [Report]) -> List<Element> {
   suggestions(reports, palette()).map(split => split.element)

@@ -1,4 +1,5 @@
-import ./reasoning { palette, reports_of }
+import ./reasoning { reports_of }
+import ./samples { palette }
 import ./strata { observed_in }
 
 fn standings(reports: [Report]) -> List<Standing> {

@@ -4,17 +4,22 @@ import server/request_search
 import server/scenarios { TestClient, anonymous }
 import server/two_worlds
 import ../share/pigment { PigmentName }
-import ../share/reasoning { pigment_of, reports_of }
-import ./account { joined, signed_in }
-import ./findings { Revisions, reporting }
-import ./layers { add_layer }
+import ../share/reasoning { reports_of }
+import ../share/samples { pigment_of }
+import ./findings { Revisions }
+import ./layers
 import ./main { play }
-import ./moves { moving, record }
-import ./paintings { add_painting }
-import ./people { analyst, invited, senior }
-import ./photos { set_photo, shown_id, tiny_png, upload_of }
-import ./pigments { add_pigment, details_of }
-import ./spots { mark_spot, middle }
+import ./people
+import ./photos
+import ./pigments
+import ./spots
+import ./helpers/accounts { analyst, invited, newcomer, senior, signed_in }
+import ./helpers/lab {
+  add_layer, add_painting, mark_spot, middle, painting_with_spot, set_photo, shown_id, tiny_png,
+  upload_of,
+}
+import ./helpers/library { add_pigment, details_of }
+import ./helpers/measurements { moving, record, reporting }
 
 // The whole lab shares its work, so this tests the roles. It finds each export by itself, and fails
 // if anyone can use one that `set_up_users` says they can't.
@@ -40,8 +45,39 @@ test "an analyst can't tell what a colleague's email address is" with scenarios 
   })
 }
 
+test "nobody outside the lab can tell what has been found" with scenarios {
+  set_time_limit(5m)
+  two_worlds.run(play, worlds => {
+    (sam, nell) = (senior("sam"), newcomer("nell"))
+    id = painting_with_spot(sam)
+    _ = worlds.secretly_either(
+      owner: sam,
+      outsiders: [nell, anonymous()],
+      () => sam.post_call(reporting(id, reports_of(found: [:titanium]))),
+      () => sam.post_call(reporting(id, reports_of(absent: [:lead]))),
+    )
+    try_senior_writes(nell)
+    try_senior_writes(anonymous())
+  })
+}
+
+test "nobody outside the lab can tell whether a spot has any findings" with scenarios {
+  set_time_limit(5m)
+  two_worlds.run(play, worlds => {
+    (sam, nell) = (senior("sam"), newcomer("nell"))
+    id = painting_with_spot(sam)
+    _ = worlds.secretly(
+      owner: sam,
+      outsiders: [nell, anonymous()],
+      () => sam.post_call(reporting(id, reports_of(found: [:titanium]))),
+    )
+    try_senior_writes(nell)
+    try_senior_writes(anonymous())
+  })
+}
+
 // Sends the writes whose arguments `two_worlds` can't make up.
-pub fn try_senior_writes(outsider: TestClient) {
+fn try_senior_writes(outsider: TestClient) {
   chalk = details_of("Chalk", [:calcium])
   _ = outsider.post_call(Server.photos.set("any", none, upload_of(tiny_png())))
   _ = outsider.post_call(Server.pigments.add(chalk))
@@ -117,7 +153,7 @@ fn set_up_users(name: Str) -> Customer {
     refused: [
       (signed_out, only_for_members),
       (leaver, only_for_members),
-      (joined("new-{name}"), only_for_members),
+      (newcomer("new-{name}"), only_for_members),
       (ann, only_for_seniors),
       (sam, only_for_admins),
     ],

@@ -3,19 +3,19 @@ import calls { Edit, Seen }
 import test_tabs { css }
 import server/scenarios { TestClient, kill, start }
 import ../share/pigment { Composition, Pigment, PigmentName }
-import ../share/reasoning { Metal, reports_of }
-import ./account { signed_in }
-import ./example
+import ../share/reasoning { reports_of }
+import ../share/samples { Metal }
 import ./common_pigments
-import ./findings { painting_with_spot, reporting }
+import ./example
 import ./main { play }
-import ./paintings { label_of }
-import ./people { analyst, senior }
-import ./photos { set_photo, tiny_png }
-import ./pigments { Details, add_pigment, details_of, remove_pigment }
-import ./races { Lags, at_once }
-import ./studies { small_study }
 import ./paintings
+import ./pigments { Details }
+import ./studies
+import ./helpers/accounts { analyst, senior, signed_in }
+import ./helpers/lab { label_of, painting_with_spot, set_photo, small_study, tiny_png }
+import ./helpers/library { add_pigment, details_of, remove_pigment }
+import ./helpers/measurements { reporting }
+import ./helpers/overlap { Lags, at_once }
 
 with scenarios
 

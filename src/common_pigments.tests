@@ -1,11 +1,11 @@
 // "Add the common pigments", which adds only what a senior scientist has agreed to.
 import test_tabs { BrowserTab, css }
 import server/scenarios { wait }
-import ./account { signed_in }
 import ./example
 import ./main { play }
-import ./people { senior }
-import ./pigments { add_pigment, remove_pigment, rename_pigment }
+import ./pigments
+import ./helpers/accounts { senior, signed_in }
+import ./helpers/library { add_pigment, pigment_names, remove_pigment, rename_pigment }
 
 with scenarios, test_tabs
 
@@ -22,18 +22,18 @@ test "a renamed or removed pigment comes back only if that's confirmed" {
     remove_pigment(sam, "Titanium white")
     tab = sam.open_tab("/pigments")
     tab.click("Add the common pigments")
-    expect pigments.names(sam).size == 28
+    expect pigment_names(sam).size == 28
     expect offered(tab) == ["Lead-tin yellow", "Titanium white"]
     expect tab.has_text(css("dialog"), "a candidate for every painting under study")
     tab.click("Cancel")
-    expect pigments.names(sam).size == 28
+    expect pigment_names(sam).size == 28
 
     tab.click("Add the common pigments")
     untick(tab, "Lead-tin yellow")
     remove_pigment(signed_in("admin"), "Chalk")
     wait(15s)
     tab.click("Add 1 pigment")
-    library = pigments.names(sam)
+    library = pigment_names(sam)
     expect library.size == 28 and library.has("Titanium white") and not library.has("Chalk")
     tab.visit("/paintings/{id}/spots/1")
     expect tab.texts(css(".marked .pigment-label")).has("Lead-tin yellow (type I)")
@@ -51,7 +51,7 @@ test "an empty library is offered all 29, on a phone too" {
     button = tab.bounding_box("Add 29 pigments")
     expect button.y + button.height < 700.0
     tab.click("Add 29 pigments")
-    expect pigments.names(sam).size == 29
+    expect pigment_names(sam).size == 29
 
     tab.click("Add the common pigments")
     expect tab.is_visible("The library already has them all.") and tab.count(css("dialog")) == 0

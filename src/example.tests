@@ -1,9 +1,9 @@
 import test_tabs
 import server/scenarios
 import ./main { play }
-import ./people { senior }
-import ./stack { shown }
 import ./studies
+import ./helpers/accounts { senior }
+import ./helpers/screen { shown }
 
 test "the first senior scientist can load an example to look around in" with scenarios, test_tabs {
   play(() => {

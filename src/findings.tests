@@ -1,44 +1,18 @@
-import calls { ExportCall, Seen }
-import test_tabs { BrowserTab, css, role }
-import server/scenarios { TestClient, anonymous, kill, start, wait }
-import server/two_worlds
+import calls { Seen }
+import test_tabs { css, role }
+import server/scenarios { kill, start, wait }
 import ../share/reasoning { reports_of }
-import ./access { try_senior_writes }
-import ./account { joined, signed_in }
 import ./main { play }
-import ./paintings { add_painting }
-import ./people { analyst, senior }
-import ./pigments { add_pigment }
-import ./races { Lags, at_once }
-import ./spots { mark_spot, middle }
-import ./studies { small_study }
+import ./spots
+import ./studies
+import ./helpers/accounts { analyst, senior, signed_in }
+import ./helpers/lab { mark_spot, middle, painting_with_spot, small_study }
+import ./helpers/library { add_pigment }
+import ./helpers/measurements { newest, reporting, standing_reports }
+import ./helpers/overlap { Lags, at_once }
+import ./helpers/screen { outcome_shown, tile_of }
 
 with scenarios
-
-// Returns the id of a painting that has a spot 1.
-pub fn painting_with_spot(client: TestClient) -> Text {
-  id = add_painting(client, "Lemons")
-  _ = mark_spot(client, id)
-  id
-}
-
-pub fn reporting(
-  id: Str,
-  reports: [Report],
-  instrument: Instrument = :xrf,
-  at: Int = 1,
-  layer: Int? = none,
-  seen: Revisions = Revisions {},
-) -> ExportCall<()> {
-  batch = Reports.of(reports) else panic("a test reports each element once")
-  Server.findings.report(id, at, Measurement { instrument, reports: batch, note: "", layer }, seen)
-}
-
-fn standing(client: TestClient, id: Str) -> List<Report> {
-  client.send(Server.studies.one(id)).spots[0].observations.map(it => it.report())
-}
-
-fn newest(client: TestClient, id: Str) -> Batch { copy client.send(Server.findings.list(id, 1))[0] }
 
 test "nobody but its analyst can withdraw a finding, not even an admin" {
   play(() => {
@@ -52,9 +26,9 @@ test "nobody but its analyst can withdraw a finding, not even an admin" {
         and e.message == "Only the analyst who reported a finding can withdraw it."
     }
 
-    expect newest(ann, id).is_own and standing(ann, id) == reports_of(absent: [:tin])
+    expect newest(ann, id).is_own and standing_reports(ann, id) == reports_of(absent: [:tin])
     ann.send(withdrawal)
-    expect standing(ann, id).is_empty()
+    expect standing_reports(ann, id).is_empty()
 
     // It stays in the record, and a second press on an old screen changes nothing.
     withdrawn = newest(ann, id)
@@ -72,7 +46,7 @@ test "a withdrawal that includes someone else's finding withdraws nothing" {
     for client in [copy sam, copy ann] { client.send(reporting(id, reports_of(found: [:tin]))) }
     both = ann.send(Server.findings.list(id, 1)).map(batch => copy batch.findings[0].id)
     expect ann.send(Server.findings.withdraw(id, 1, both)) fails e and e.kind is :forbidden
-    expect standing(ann, id).size == 2
+    expect standing_reports(ann, id).size == 2
   })
 }
 
@@ -83,7 +57,7 @@ test "opposing findings that arrive at once are both kept" (lags: Lags) {
     analysts = [analyst("ann"), analyst("bo")]
     sides = [reports_of(found: [:tin]), reports_of(absent: [:tin])]
     _ = at_once(2, lags, i => analysts[i].post_call(reporting(id, sides[i])))
-    expect reasoning.verdict(standing(analysts[0], id), :tin) is :undecided
+    expect reasoning.verdict(standing_reports(analysts[0], id), :tin) is :undecided
   })
 }
 
@@ -95,13 +69,13 @@ test "an analyst can't repeat a finding that stands, and none of that measuremen
     ann.send(reporting(id, tin))
     expect ann.send(reporting(id, reports_of(found: [:lead, :tin]))) fails e
       and e.message == "You've already reported that result for tin from this instrument."
-    expect standing(ann, id) == tin
+    expect standing_reports(ann, id) == tin
 
     ann.send(Server.findings.withdraw(id, 1, [newest(ann, id).id]))
     ann.send(reporting(id, tin))
     ann.send(reporting(id, tin, instrument: :sem_eds))
     sam.send(reporting(id, tin))
-    expect standing(ann, id).size == 3
+    expect standing_reports(ann, id).size == 3
   })
 }
 
@@ -115,7 +89,7 @@ test "findings stay with their own spot and painting" {
     sam = senior("sam")
     (first, second) = (painting_with_spot(sam), painting_with_spot(sam))
     sam.send(reporting(first, reports_of(found: [:tin]), at: mark_spot(sam, first)))
-    expect standing(sam, first).is_empty() and standing(sam, second).is_empty()
+    expect standing_reports(sam, first).is_empty() and standing_reports(sam, second).is_empty()
     expect sam.send(reporting(second, reports_of(found: [:tin]), at: 2)) fails e
       and e.message == "There's no such spot."
   })
@@ -140,7 +114,8 @@ test "if a report races the removal of its spot, just one of them succeeds" (lag
       expect replies[1].contains("Spot 1 has been removed.")
       expect ann.send(Server.studies.one(id)).spots.is_empty()
     } else {
-      expect replies[0].contains("has findings") and standing(ann, id) == reports_of(found: [:tin])
+      expect replies[0].contains("has findings")
+        and standing_reports(ann, id) == reports_of(found: [:tin])
     }
   })
 }
@@ -155,38 +130,7 @@ test "a measurement is saved once, even if the server crashes or its disk fails"
     same_call.send(reporting(id, reports))
     kill()
     start([])
-    expect standing(ann, id) == reports
-  })
-}
-
-test "nobody outside the lab can tell what has been found" {
-  set_time_limit(5m)
-  two_worlds.run(play, worlds => {
-    (sam, nell) = (senior("sam"), joined("nell"))
-    id = painting_with_spot(sam)
-    _ = worlds.secretly_either(
-      owner: sam,
-      outsiders: [nell, anonymous()],
-      () => sam.post_call(reporting(id, reports_of(found: [:titanium]))),
-      () => sam.post_call(reporting(id, reports_of(absent: [:lead]))),
-    )
-    try_senior_writes(nell)
-    try_senior_writes(anonymous())
-  })
-}
-
-test "nobody outside the lab can tell whether a spot has any findings" {
-  set_time_limit(5m)
-  two_worlds.run(play, worlds => {
-    (sam, nell) = (senior("sam"), joined("nell"))
-    id = painting_with_spot(sam)
-    _ = worlds.secretly(
-      owner: sam,
-      outsiders: [nell, anonymous()],
-      () => sam.post_call(reporting(id, reports_of(found: [:titanium]))),
-    )
-    try_senior_writes(nell)
-    try_senior_writes(anonymous())
+    expect standing_reports(ann, id) == reports
   })
 }
 
@@ -209,10 +153,11 @@ test "the record shows who reported what, and offers to withdraw only one's own"
 
     tab.click("Withdraw tin, found by XRF")
     tab.click("Withdraw")
-    expect tab.texts(css(".batch .withdrawn")) == ["Sn"] and standing(ann, id).size == 4
+    expect tab.texts(css(".batch .withdrawn")) == ["Sn"] and standing_reports(ann, id).size == 4
     tab.click("Withdraw all")
     tab.click("Withdraw")
-    expect standing(ann, id) == reports_of(found: [:sodium]) and not tab.is_visible("Withdraw all")
+    expect standing_reports(ann, id) == reports_of(found: [:sodium])
+      and not tab.is_visible("Withdraw all")
   })
 }
 
@@ -239,7 +184,8 @@ test "an analyst marks elements, and is told what that would change" with test_t
     expect tab.count(css(".preview p")) == 2
     tab.type("Note", "20 kV")
     tab.click("Report")
-    expect standing(ann, id) == reports_of(found: [:tin, :lead], absent: [:copper, :tin, :sodium])
+    expect standing_reports(ann, id)
+      == reports_of(found: [:tin, :lead], absent: [:copper, :tin, :sodium])
     expect newest(ann, id).instrument is :sem_eds and tab.is_visible("20 kV")
   })
 }
@@ -261,7 +207,7 @@ test "'Mark the rest absent' never calls an element absent that the instrument c
       absent: [:sulfur, :arsenic, :tin, :mercury],
       not_testable: [:aluminum],
     )
-    by_element = standing(sam, id).sorted_by(report => report.element.number())
+    by_element = standing_reports(sam, id).sorted_by(report => report.element.number())
     expect by_element == expected.sorted_by(report => report.element.number())
   })
 }
@@ -278,7 +224,7 @@ test "'Mark the rest absent' follows the instrument, even if that's chosen after
     tab.click("Mark the rest absent")
     tab.type("Instrument", "xrf")
     tab.click("Report")
-    expect standing(sam, id) == reports_of(not_testable: [:aluminum])
+    expect standing_reports(sam, id) == reports_of(not_testable: [:aluminum])
   })
 }
 
@@ -338,20 +284,11 @@ test "the dialog reports what it shows, and calls nothing absent unless that was
     }
 
     tab.click("Report")
-    expect standing(admin, id)[1..].sorted_by(report => report.element.number()) == expected
+    expect standing_reports(admin, id)[1..].sorted_by(report => report.element.number()) == expected
   })
 }
 
 const probes: List<Element> = [:aluminum, :copper, :lead]
-
-fn tile_of(element: Element) -> Text {
-  css(".periodic-table > div:nth-of-type({element.number()}) .tile")
-}
-
-pub fn outcome_shown(tab: BrowserTab, element: Element) -> Outcome? {
-  classes = tab.attribute(tile_of(element), "class") else ""
-  classes.words().list().filter_map(name => Outcome.from_name(name)).first().map(it => copy it)
-}
 
 test "an analyst who marks an element again sends only what's new" with test_tabs {
   play(() => {
@@ -364,7 +301,7 @@ test "an analyst who marks an element again sends only what's new" with test_tab
     expect tab.is_visible("You've already reported all of that.")
     expect tab.is_visible("Your earlier result for lead stands, and won't be repeated.")
     for target in ["Tin", "Report"] { tab.click(target) }
-    expect standing(sam, id) == reports_of(found: [:lead, :tin, :tin])
+    expect standing_reports(sam, id) == reports_of(found: [:lead, :tin, :tin])
   })
 }
 
@@ -377,7 +314,7 @@ test "a measurement that's half entered is still there after a reload" with test
     wait(2s)
     tab.reload()
     tab.click("Report")
-    expect standing(sam, id) == reports_of(found: [:lead, :tin])
+    expect standing_reports(sam, id) == reports_of(found: [:lead, :tin])
   })
 }
 
@@ -395,7 +332,8 @@ test "the next spot begins at the same instrument, which its draft then keeps" w
     wait(2s)
     tab.reload()
     tab.click("Report")
-    expect standing(sam, id) == reports_of(found: [:tin]) and newest(sam, id).instrument is :pixe
+    expect standing_reports(sam, id) == reports_of(found: [:tin])
+      and newest(sam, id).instrument is :pixe
   })
 }
 
@@ -408,6 +346,6 @@ test "a measurement is reported once, whatever the network does" with test_tabs 
     tab.set_network(each(:lost_request(1), :lost_reply(1), :repeat(5s)))
     tab.click("Report")
     wait(45s)
-    expect standing(ann, id) == reports_of(found: [:lead]) and tab.count(css("dialog")) == 0
+    expect standing_reports(ann, id) == reports_of(found: [:lead]) and tab.count(css("dialog")) == 0
   })
 }

@@ -1,47 +1,19 @@
 import test_tabs { css }
-import server/scenarios { TestClient, anonymous, move_clock }
-import ../share/reasoning { Report, reports_of }
+import server/scenarios { anonymous, move_clock }
+import ../share/reasoning { reports_of }
 import ../share/strata { observed_in }
-import ./account { joined, signed_in }
-import ./findings { Revisions, painting_with_spot, reporting }
+import ./findings { Revisions }
 import ./main { play }
-import ./paintings { add_painting }
-import ./people { analyst, senior }
-import ./pigments { add_pigment }
-import ./races { Lags, at_once }
-import ./spots { mark_spot, middle }
+import ./spots
 import ./studies
+import ./helpers/accounts { analyst, newcomer, signed_in }
+import ./helpers/lab {
+  Lab, add_layer, ground, layer_names, layered_lab, mark_spot, middle, paint, painting_with_spot,
+}
+import ./helpers/measurements { layer_column, reporting, withdraw_from }
+import ./helpers/overlap { Lags, at_once }
 
 with scenarios
-
-// Adds it at spot 1.
-pub fn add_layer(client: TestClient, id: Str, name: Str, under: Int? = none) -> Int {
-  client.send(Server.layers.add(id, 1, NewLayer { name: LayerName.of(name) else never, under }))
-}
-
-pub fn layer_names(client: TestClient, id: Str) -> List<Text> {
-  client.send(Server.studies.one(id)).spots[0].layers.map(layer => Text(layer.name))
-}
-
-pub data Lab { sam: TestClient, ann: TestClient, bo: TestClient, id: Text }
-
-pub const paint = 1
-pub const ground = 2
-
-// Where the ticket's cases start. Ann has marked spot 1, and given it Paint over Ground.
-pub fn layered_lab() -> Lab {
-  (sam, ann, bo) = (senior("Sam"), analyst("Ann"), analyst("Bo"))
-  _ = add_pigment(sam, "Lead white", [:lead])
-  _ = add_pigment(sam, "Chalk", [:calcium])
-  _ = add_pigment(sam, "Gypsum", [:calcium, :sulfur])
-  _ = add_pigment(sam, "Azurite", [:copper])
-  _ = add_pigment(sam, "Vermilion", [:mercury, :sulfur])
-  id = add_painting(sam, "Lemons")
-  _ = mark_spot(ann, id)
-  expect add_layer(ann, id, "Paint") == paint
-    and add_layer(ann, id, "Ground", under: paint) == ground
-  Lab { sam, ann, bo, id }
-}
 
 test "anyone inserts a layer, which only they or a senior scientist can change" {
   play(() => {
@@ -130,19 +102,6 @@ test "the stack is as a plain list would be, after any insertions and removals" 
 
 // ## Findings
 
-// Withdraws the newest measurement that's of this layer.
-pub fn withdraw_from(client: TestClient, id: Str, layer: Int?) {
-  batches = client.send(Server.findings.list(id, 1))
-  batch = batches.first_where(it => it.is_own and it.layer == layer) else never
-  client.send(Server.findings.withdraw(id, 1, batch.findings.map(it => copy it.id)))
-}
-
-// Returns the spreadsheet's last column.
-pub fn layer_column(client: TestClient, id: Str) -> List<Text> {
-  sheet = client.get("/paintings/{id}/findings.csv").body.replace("\"", "")
-  sheet.lines().map(line => Text(line.cut_last(',').1 else never))
-}
-
 test "the same result for another layer, or for the whole spot, isn't a repeat" {
   play(() => {
     Lab { bo, id, .. } = layered_lab()
@@ -223,7 +182,7 @@ test "if a report races the removal of its layer, just one of them succeeds" (la
 test "nobody outside the lab can read a layer, or add one" {
   play(() => {
     id = layered_lab().id
-    for outsider in [anonymous(), joined("nell")] {
+    for outsider in [anonymous(), newcomer("nell")] {
       expect layer_names(outsider, id) fails e and e.kind is :signed_out | :forbidden
       expect outsider.send(Server.layers.histories(id, 1)) fails e
         and e.kind is :signed_out | :forbidden

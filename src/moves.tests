@@ -1,45 +1,20 @@
 // Moving a measurement, as the server is asked to. `findings.move` is in findings.stet.
-import calls { Edit, ExportCall, Seen }
-import server/scenarios { TestClient, anonymous, kill, move_clock, start }
+import calls { Edit, Seen }
+import server/scenarios { anonymous, kill, move_clock, start }
 import ../share/reasoning { reports_of }
-import ../share/strata { Observation, observed_in }
-import ./account { joined, signed_in }
-import ./findings { Batch, Place, Revisions, painting_with_spot, reporting }
-import ./layers { Lab, add_layer, ground, layered_lab, paint }
+import ../share/strata { observed_in }
+import ./findings { Place, Revisions }
+import ./layers
 import ./main { play }
-import ./races { Lags, at_once }
-import ./spots { mark_spot, middle }
-import ./studies
+import ./spots
+import ./helpers/accounts { newcomer, signed_in }
+import ./helpers/lab {
+  Lab, add_layer, ground, layered_lab, mark_spot, middle, paint, painting_with_spot,
+}
+import ./helpers/measurements { moving, record, reporting, sheet_rows, standing }
+import ./helpers/overlap { Lags, at_once }
 
 with scenarios
-
-pub fn moving(
-  id: Str,
-  batch: Batch,
-  layer: Int?,
-  seen: Revisions = Revisions {},
-) -> ExportCall<()> {
-  Server.findings.move(id, 1, batch.id, layer, seen)
-}
-
-// Returns spot 1's measurements, newest first.
-pub fn record(client: TestClient, id: Str) -> List<Batch> {
-  client.send(Server.findings.list(id, 1))
-}
-
-fn standing(client: TestClient, id: Str) -> List<Observation> {
-  copy client.send(Server.studies.one(id)).spots[0].observations
-}
-
-// Returns the spreadsheet's rows, each as in "Bo: Pb found in Paint, withdrawn".
-pub fn sheet_rows(client: TestClient, id: Str) -> List<Text> {
-  sheet = client.get("/paintings/{id}/findings.csv").body.replace("\"", "")
-  sheet.lines()[1..].map(line => {
-    [_, _, symbol, outcome, _, analyst, _, withdrawn, _, layer] = line.split(',').list() else never
-    place = if layer.is_empty() { "" } else { " in {layer}" }
-    "{analyst}: {symbol} {outcome}{place}{if withdrawn.is_empty() { "" } else { ", withdrawn" }}"
-  })
-}
 
 test "a move takes what stands of one measurement, and is dated when it's made" {
   play(() => {
@@ -82,7 +57,7 @@ test "nobody else moves it, and it goes only to another place that's there" {
     }
 
     expect anonymous().send(to_ground) fails e and e.kind is :signed_out
-    expect joined("nell").send(to_ground) fails e and e.code == "newcomer"
+    expect newcomer("nell").send(to_ground) fails e and e.code == "newcomer"
     expect bo.send(moving(id, batch, paint)) fails e
       and e.message == "That measurement is already in that place."
     ann.send(Server.layers.remove(id, 1, ground, Seen.of("Ground")))

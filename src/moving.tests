@@ -3,29 +3,17 @@ import calls { Edit }
 import test_tabs { BrowserTab, becomes_true, css, in_row, role }
 import server/scenarios { kill, start, wait }
 import ../share/reasoning { reports_of }
-import ./account { signed_in }
-import ./findings { Measurement, Reports, Revisions, reporting }
-import ./layers { Lab, add_layer, ground, layered_lab, paint }
+import ./findings { Measurement, Reports, Revisions }
+import ./layers
 import ./main { play }
-import ./moves { record, sheet_rows }
-import ./spots { mark_spot }
-import ./stack { Shown, choose, shown, tally }
+import ./helpers/accounts { signed_in }
+import ./helpers/lab { Lab, add_layer, ground, layered_lab, mark_spot, paint }
+import ./helpers/measurements { record, reporting, sheet_rows }
+import ./helpers/screen { Shown, begin_move, choose, move_to, shown, tally }
 
 with scenarios, test_tabs
 
 const titles: List<Text> = ["Whole spot", "Paint", "Ground"]
-
-// Chooses where the one measurement that can be moved should go, and returns what the page asks.
-fn begin_move(tab: BrowserTab, title: Str) -> List<Text> {
-  tab.click("Move to…")
-  tab.click(role(:menuitem, title))
-  tab.texts(css("dialog h2"))
-}
-
-pub fn move_to(tab: BrowserTab, title: Str) {
-  _ = begin_move(tab, title)
-  tab.click("Move")
-}
 
 // Returns the untested elements that "Test next" lists, which are at most four.
 fn untested(tab: BrowserTab, title: Str) -> List<Text> {

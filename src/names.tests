@@ -4,20 +4,25 @@ import test_tabs { css }
 import server/scenarios { TestClient, anonymous, checkpoint, kill, start, wait }
 import ../share/pigment { PigmentName }
 import ../share/reasoning { reports_of }
-import ./account { UserName, joined, mailed_code, signed_in }
-import ./findings { painting_with_spot, reporting }
-import ./layers { Lab, NewLayer, add_layer, layered_lab, paint }
+import ./account { UserName }
+import ./layers { NewLayer }
 import ./main { play }
-import ./paintings { label_of }
-import ./people { analyst, id_of, invited, senior }
-import ./pigments { Slip, add_pigment, details_of, rename_pigment, with_slip }
-import ./races { Lags, at_once }
+import ./paintings
+import ./people
+import ./pigments
 import ./reset
 import ./roles { Role }
-import ./spots { middle }
-import ./stack { shown }
+import ./spots
 import ./state { Description, LayerName, Title }
 import ./studies
+import ./helpers/accounts {
+  account_names, analyst, id_of, invited, mailed_code, newcomer, senior, signed_in,
+}
+import ./helpers/lab { Lab, add_layer, label_of, layered_lab, middle, paint, painting_with_spot }
+import ./helpers/library { Slip, add_pigment, details_of, rename_pigment, with_slip }
+import ./helpers/measurements { reporting }
+import ./helpers/overlap { Lags, at_once }
+import ./helpers/screen { shown }
 
 with scenarios
 
@@ -30,7 +35,7 @@ test "an analyst can't take a colleague's name" {
 
 test "neither an analyst nor a newcomer renames themselves at all" with test_tabs {
   play(() => {
-    bo = if each(true, false) { analyst("Bo") } else { joined("Bo") }
+    bo = if each(true, false) { analyst("Bo") } else { newcomer("Bo") }
     expect bo.send(Server.account.rename(Edit.of("Bo", "Robert"))) fails e and e.kind is :forbidden
     tab = bo.open_tab("/account")
     expect tab.has_text(css("main"), "Your name in the lab is Bo.")
@@ -100,12 +105,8 @@ test "nobody is given a name that reads like another account's, however it's typ
 
     wait(1m)
     expect since.outgoing_calls("MAIL").size == 1
-    expect names(sam) == ["Admin", "Ann-Sofie Hall", "Bo", "Sam"]
+    expect account_names(sam) == ["Admin", "Ann-Sofie Hall", "Bo", "Sam"]
   })
-}
-
-pub fn names(staff: TestClient) -> List<Text> {
-  staff.send(Server.people.list()).map(person => Text(person.name)).sorted()
 }
 
 test "an invitation can be sent again under its own name, which canceling it frees" {
@@ -121,7 +122,7 @@ test "an invitation can be sent again under its own name, which canceling it fre
     expect codes.size == 3
     sam.send(Server.people.withdraw(id_of(sam, "cy")))
     _ = sam.send(Server.people.invite("Cy", "cyril@example.com", :analyst))
-    expect names(sam) == ["Admin", "Cy", "Sam"]
+    expect account_names(sam) == ["Admin", "Cy", "Sam"]
   })
 }
 
@@ -148,7 +149,7 @@ test "each new ADMIN_EMAIL adds an admin, under a name that's free" {
       expect signed_in(name).send(Server.account.me()).role is :admin
     }
 
-    expect names(signed_in("third")) == ["Admin", "Admin 3", "Admin 4", "admin  2"]
+    expect account_names(signed_in("third")) == ["Admin", "Admin 3", "Admin 4", "admin  2"]
   })
 }
 
@@ -201,8 +202,9 @@ fn is_accepted(lab: Lab, naming: Naming, was: Str, name: Str) -> Bool {
         )
       )
     }
-    :invitation =>
-      sam.post_call(Server.people.invite(after, "new{names(sam).size}@example.com", :analyst))
+    :invitation => sam.post_call(
+      Server.people.invite(after, "new{account_names(sam).size}@example.com", :analyst)
+    )
     :colleague => sam.post_call(Server.people.rename(id_of(sam, "bo"), Edit.of(before, after)))
     :oneself => sam.post_call(Server.account.rename(Edit.of(before, after)))
     :new_layer => sam.post_call(Server.layers.add(id, 1, NewLayer { name: new_layer, under: none }))

@@ -1,18 +1,11 @@
 import test_tabs { css }
-import server/scenarios { TestClient }
+import server/scenarios
 import ./main { play }
-import ./people { analyst, senior }
 import ./studies
+import ./helpers/accounts { analyst, senior }
+import ./helpers/lab { add_painting, label_of }
 
 with scenarios
-
-pub fn label_of(title: Str) -> Label {
-  Label { title: Title.of(title) else never, artist: "", made: "", inventory_number: "" }
-}
-
-pub fn add_painting(client: TestClient, title: Str) -> Text {
-  client.send(Server.paintings.add(label_of(title)))
-}
 
 test "a senior scientist adds a painting, corrects its label and archives it" with test_tabs {
   play(() => {

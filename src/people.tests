@@ -1,26 +1,8 @@
 import test_tabs { becomes_true, css }
-import server/scenarios { TestClient, anonymous, checkpoint, kill, start, wait }
-import ./account { joined, mailed_code, signed_in }
+import server/scenarios { anonymous, checkpoint, kill, start, wait }
 import ./main { play }
-import ./people
 import ./reset
-import ./roles { Role }
-
-// Returns someone whom the admin has invited, and their account's id.
-pub fn invited(name: Str, role: Role = :analyst) -> (TestClient, Text) {
-  (admin, since) = (signed_in("admin"), checkpoint())
-  id = admin.send(Server.people.invite(name, "{name.lower_ascii()}@example.com", role))
-  anonymous().send(Server.reset.set_password(mailed_code(name, since), "a-password"))
-  (signed_in(name), id)
-}
-
-pub fn analyst(name: Str) -> TestClient { invited(name, :analyst).0 }
-pub fn senior(name: Str) -> TestClient { invited(name, :senior).0 }
-
-pub fn id_of(staff: TestClient, name: Str) -> Text {
-  everyone = staff.send(Server.people.list())
-  copy (everyone.first_where(it => it.email == "{name}@example.com") else panic("not listed")).id
-}
+import ./helpers/accounts { id_of, invited, mailed_code, newcomer, senior, signed_in }
 
 test "an admin invites a senior scientist, demotes them, and disables them"
     with scenarios, test_tabs {
@@ -68,7 +50,7 @@ test "an admin can disable another, even the first, but not themselves" with sce
 
 test "a newcomer waits, and sees the lab once they're let in" with scenarios, test_tabs {
   play(() => {
-    tab = joined("nell").open_tab("/")
+    tab = newcomer("nell").open_tab("/")
     expect tab.is_visible("You're nearly in") and tab.count(css("nav a")) == 0
     senior("sam").open_tab("/people").click("Let in nell@example.com")
     expect becomes_true(20s, () => not tab.is_visible("You're nearly in"))

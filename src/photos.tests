@@ -1,37 +1,16 @@
 import codec
 import test_tabs { BrowserTab, becomes_true, css }
 import server/scenarios { TestClient, anonymous, kill, start, wait }
-import ./account { joined, signed_in }
 import ./main { play }
-import ./paintings { add_painting }
-import ./people { analyst, senior }
-import ./races { Lags, at_once }
-import ./studies
+import ./helpers/accounts { analyst, newcomer, senior, signed_in }
+import ./helpers/lab { add_painting, set_photo, shown_id, tiny_png, upload_of }
+import ./helpers/overlap { Lags, at_once }
 
 with scenarios
-
-// A PNG of one pixel.
-pub fn tiny_png() -> List<u8> {
-  codec.from_base64(
-    "iVBORw0KGgoAAAANSUhEUgAAAAEAAAABCAYAAAAfFcSJAAAADUlEQVR42mNk+M9QDwADhgGAWjR9awAAAABJRU5ErkJggg=="
-  ) else never
-}
 
 // A GIF of one pixel.
 fn tiny_gif() -> List<u8> {
   codec.from_base64("R0lGODlhAQABAIAAAAAAAP///yH5BAEAAAAALAAAAAABAAEAAAIBRAA7") else never
-}
-
-pub fn upload_of(bytes: [u8]) -> calls.Upload<15_000_000> {
-  calls.Upload { client_file_name: "a.png", client_content_type: "image/png", bytes }
-}
-
-pub fn shown_id(client: TestClient, id: Str) -> Text? {
-  copy client.send(Server.studies.one(id)).painting.photo_id
-}
-
-pub fn set_photo(staff: TestClient, id: Str, bytes: [u8]) {
-  staff.send(Server.photos.set(id, shown_id(staff, id), upload_of(bytes)))
 }
 
 test "only the lab's people can fetch a photograph" {
@@ -40,7 +19,7 @@ test "only the lab's people can fetch a photograph" {
     id = add_painting(sam, "Lemons")
     set_photo(sam, id, tiny_png())
     expect analyst("ann").get("/photos/{id}").status() == 200
-    expect joined("nell").get("/photos/{id}").status() == 403
+    expect newcomer("nell").get("/photos/{id}").status() == 403
     expect anonymous().get("/photos/{id}").status() == 401
   })
 }
@@ -154,7 +133,7 @@ test "only a senior scientist sees an earlier photograph, or puts it back" {
     for bytes in [tiny_png(), tiny_gif()] { set_photo(sam, id, bytes) }
     photo_id = copy sam.send(Server.photos.earlier(id))[0].id
     address = "/photos/{id}/earlier/{photo_id}"
-    expect ann.get(address).status() == 403 and joined("nell").get(address).status() == 403
+    expect ann.get(address).status() == 403 and newcomer("nell").get(address).status() == 403
     expect anonymous().get(address).status() == 401
     expect ann.send(Server.photos.earlier(id)) fails e and e.kind is :forbidden
     expect ann.send(Server.photos.put_back(id, shown_id(sam, id), photo_id)) fails e

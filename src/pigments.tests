@@ -1,44 +1,11 @@
 import test_tabs { css }
-import unicode
-import server/scenarios { TestClient, wait }
+import server/scenarios { wait }
 import ../share/elements { Element }
-import ./account { signed_in }
 import ./main { play }
-import ./people { analyst, senior }
+import ./helpers/accounts { analyst, senior, signed_in }
+import ./helpers/library { Slip, add_pigment, details_of, pigment_names, with_slip }
 
 with scenarios
-
-pub fn details_of(name: PigmentName, elements: Composition) -> Details {
-  Details { name, formula: "", color: "#808080", elements }
-}
-
-pub fn add_pigment(client: TestClient, name: PigmentName, elements: Composition) -> Text {
-  client.send(Server.pigments.add(details_of(name, elements)))
-}
-
-pub fn remove_pigment(client: TestClient, name: Str) {
-  library = client.send(Server.pigments.list())
-  client.send(
-    Server.pigments.remove(Seen.of(library.first_where(it => it.name == name) else never))
-  )
-}
-
-pub fn rename_pigment(client: TestClient, from: Str, to: PigmentName) {
-  library = client.send(Server.pigments.list())
-  saved = library.first_where(it => it.name == from) else never
-  was = Details {
-    name: saved.name,
-    formula: saved.formula,
-    color: saved.color,
-    elements: saved.elements,
-  }
-
-  _ = client.send(Server.pigments.update(saved.id, Edit.of(was, Details { ..was, name: to })))
-}
-
-pub fn names(member: TestClient) -> List<Text> {
-  member.send(Server.pigments.list()).map(pigment => Text(pigment.name))
-}
 
 test "the library is in order of name, and only a senior scientist adds to it" {
   play(() => {
@@ -46,7 +13,7 @@ test "the library is in order of name, and only a senior scientist adds to it" {
     _ = add_pigment(sam, "Vermilion", [:mercury, :sulfur])
     _ = add_pigment(sam, "azurite", [:copper])
     expect add_pigment(ann, "Chalk", [:calcium]) fails e and e.kind is :forbidden
-    expect names(ann) == ["azurite", "Vermilion"]
+    expect pigment_names(ann) == ["azurite", "Vermilion"]
   })
 }
 
@@ -76,7 +43,7 @@ test "a pigment can't be renamed to another's name" {
     renaming = Edit.of(details_of("Chalk", [:calcium]), details_of("LEAD white", [:calcium]))
     expect sam.send(Server.pigments.update(id, renaming)) fails e
       and e.message == "Lead white is already in the library."
-    expect names(sam) == ["Chalk", "Lead white"]
+    expect pigment_names(sam) == ["Chalk", "Lead white"]
   })
 }
 
@@ -125,19 +92,7 @@ table Subject  | plain: Str {
   accented     | "Zínc sulfide"
 }
 
-// How a name can come out when it's typed, or pasted from an article.
-pub type Slip = capitals | padded | two_spaces | no_break_space | en_dash | soft_hyphen | ligature
 type Slips = List<Slip> where it.size <= 2
-
-pub table with_slip(name: Str, slip: Slip) -> Text {
-  _ | :capitals       => unicode.upper(name)
-  _ | :padded         => " {name}\u{200b}"
-  _ | :two_spaces     => name.replace(" ", "  ")
-  _ | :no_break_space => name.replace(" ", "\u{a0}")
-  _ | :en_dash        => name.replace("-", "\u{2013}")
-  _ | :soft_hyphen    => name.replace("l", "l\u{ad}")
-  _ | :ligature       => name.replace("fi", "\u{fb01}")
-}
 
 data Typed { subject: Subject, slips: Slips, elements: (Element, Element) }
 

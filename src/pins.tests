@@ -1,11 +1,11 @@
 // With the whole picture in view, every pin is whole, clear of the buttons, and at its true place.
 import test_tabs { BoundingBox, BrowserTab, css, wait }
 import server/scenarios
-import ./account { signed_in }
 import ./main { play }
-import ./paintings { add_painting }
 import ./spots { Details }
 import ./state { Thousandths }
+import ./helpers/accounts { signed_in }
+import ./helpers/lab { add_painting }
 
 with scenarios, test_tabs
 

@@ -2,39 +2,20 @@
 // to be those of a plain model that takes the calls one at a time.
 import calls { CallErrorKind, Edit, Seen }
 import concurrency_check { Call, Timing }
-import sim
 import tasks
 import server/scenarios { TestClient }
 import ../share/reasoning { Report, reports_of }
 import ../share/strata { Observation, observed_in }
-import ./account { signed_in }
-import ./findings { Revisions, painting_with_spot, reporting }
-import ./layers { NewLayer, add_layer }
+import ./findings { Revisions }
+import ./layers { NewLayer }
 import ./main { play }
-import ./people { analyst }
-import ./spots { mark_spot, middle }
+import ./spots
 import ./studies
+import ./helpers/accounts { analyst, signed_in }
+import ./helpers/lab { add_layer, mark_spot, middle, painting_with_spot }
+import ./helpers/measurements { reporting }
 
 with scenarios
-
-// How late each of three callers starts. A scene is too long to be run in many orders, but a test
-// that takes these gets another order with each of its inputs.
-pub type Lags = [Lag; 3]
-pub type Lag = u8 where it < 8
-
-// Makes the calls at about the same time, and returns their results.
-pub fn at_once<T: Owned, E>(
-  callers: Int,
-  lags: Lags,
-  call: concurrent fn(Int) -> T fails E,
-) -> List<T> fails E {
-  simulate(only: [], () => {
-    tasks.map_index(callers, i => {
-      sim.sleep(1ms * Int(lags[i]))
-      call(i)
-    })
-  })
-}
 
 // Ann has two devices, so that she can race herself.
 type Person = ann | admin

@@ -3,13 +3,13 @@ import calls { Edit, Seen }
 import test_tabs { BrowserTab, css, role }
 import server/scenarios { TestClient, wait }
 import ../share/reasoning { Outcome, reports_of }
-import ../share/strata { Observation, observed_in }
-import ./findings { outcome_shown, reporting }
-import ./layers { Lab, add_layer, ground, layered_lab, paint }
+import ../share/strata { observed_in }
+import ./layers
 import ./main { play }
-import ./spots { Details, middle }
-import ./stack { choose }
-import ./studies
+import ./spots { Details }
+import ./helpers/lab { Lab, add_layer, ground, layered_lab, middle, paint }
+import ./helpers/measurements { reporting, standing }
+import ./helpers/screen { choose, outcome_shown }
 
 with scenarios, test_tabs
 
@@ -18,10 +18,6 @@ fn open_on(client: TestClient, id: Str, title: Str) -> BrowserTab {
   choose(tab, title)
   tab.click("Report findings")
   tab
-}
-
-fn saved(client: TestClient, id: Str) -> List<Observation> {
-  copy client.send(Server.studies.one(id)).spots[0].observations
 }
 
 test "'Mark the rest absent' follows the chosen layer, and never opposes one's own find" {
@@ -51,7 +47,7 @@ test "'Mark the rest absent' follows the chosen layer, and never opposes one's o
     expect tab.is_visible("You've already reported all of that.")
     tab.click("Cancel")
     for target in ["Withdraw copper, found by SEM-EDS in Ground", "Withdraw"] { tab.click(target) }
-    expect saved(bo, id) == observed_in(paint, copper) + observed_in(none, copper)
+    expect standing(bo, id) == observed_in(paint, copper) + observed_in(none, copper)
   })
 }
 
@@ -98,7 +94,7 @@ test "an unsent measurement keeps its layer, whatever is viewed afterward" {
     tab.reload()
     tab.click("Report")
     layer = if is_changed { ground } else { paint }
-    expect saved(bo, id) == observed_in(layer, reports_of(found: [:lead]))
+    expect standing(bo, id) == observed_in(layer, reports_of(found: [:lead]))
   })
 }
 
@@ -131,9 +127,9 @@ test "a measurement is refused once if its spot has moved, and keeps its marks" 
     tab.click("Report")
     expect refusal(tab)
       == "Spot 1 has moved from 50% across, 50% down to 90% across, 50% down. {try_again}"
-    expect saved(bo, id).is_empty() and outcome_shown(tab, :lead) == :found
+    expect standing(bo, id).is_empty() and outcome_shown(tab, :lead) == :found
     tab.click("Report")
-    expect saved(bo, id) == observed_in(paint, reports_of(found: [:lead]))
+    expect standing(bo, id) == observed_in(paint, reports_of(found: [:lead]))
     expect tab.count(css("dialog")) == 0 and tab.stored_keys(:unsent).is_empty()
   })
 }
@@ -151,7 +147,7 @@ test "a measurement of a removed layer isn't saved anywhere, until another is ch
       tab.click("Report")
       expect refusal(tab)
         == "The layer “Ground” has been removed. Nothing was saved. Choose another layer or the whole spot, and report again."
-      expect saved(bo, id).is_empty() and outcome_shown(tab, :calcium) == :found
+      expect standing(bo, id).is_empty() and outcome_shown(tab, :calcium) == :found
     }
 
     // Changes to other layers don't stop it.
@@ -161,7 +157,7 @@ test "a measurement of a removed layer isn't saved anywhere, until another is ch
     _ = ann.send(Server.layers.rename(id, 1, 3, Edit.of("Ground", "Size")))
     wait(15s)
     tab.click("Report")
-    expect saved(bo, id)[1..] == observed_in(paint, reports_of(found: [:calcium]))
+    expect standing(bo, id)[1..] == observed_in(paint, reports_of(found: [:calcium]))
   })
 }
 
@@ -187,12 +183,12 @@ test "each change is told, even before the first mark, or if it has been changed
     _ = ann.send(Server.layers.rename(id, 1, paint, Edit.of("Size", "Glaze")))
     tab.click("Report")
     expect refusal(tab) == "The layer “Glaze” has been renamed, and then renamed back. {try_again}"
-    expect saved(bo, id).is_empty()
+    expect standing(bo, id).is_empty()
 
     // A save that alters nothing isn't a change.
     correct(ann, id, middle("Sea"), middle("Sea"))
     _ = ann.send(Server.layers.rename(id, 1, paint, Edit.of("Glaze", "Glaze")))
     tab.click("Report")
-    expect saved(bo, id) == observed_in(paint, reports_of(found: [:lead]))
+    expect standing(bo, id) == observed_in(paint, reports_of(found: [:lead]))
   })
 }

@@ -1,22 +1,15 @@
 import test_tabs { BrowserTab, css }
 import server/scenarios { TestClient, move_clock, wait }
 import ../share/reasoning { reports_of }
-import ./findings { Revisions, reporting }
+import ./findings { Revisions }
 import ./main { play }
-import ./paintings { add_painting }
-import ./people { analyst, senior }
-import ./races { Lags, at_once }
 import ./studies
+import ./helpers/accounts { analyst, senior }
+import ./helpers/lab { add_painting, mark_spot, middle }
+import ./helpers/measurements { reporting }
+import ./helpers/overlap { Lags, at_once }
 
 with scenarios
-
-pub fn middle(description: Description) -> Details {
-  Details { description, across: 500, down: 500 }
-}
-
-pub fn mark_spot(client: TestClient, painting_id: Str, description: Description = "Sky") -> Int {
-  client.send(Server.spots.mark(painting_id, middle(description)))
-}
 
 fn numbers(client: TestClient, painting_id: Str) -> List<Int> {
   client.send(Server.studies.one(painting_id)).spots.map(spot => spot.number)

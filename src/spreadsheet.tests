@@ -1,9 +1,10 @@
 import server/scenarios { anonymous }
 import ../share/reasoning { reports_of }
-import ./account { joined }
-import ./findings { Measurement, Reports, Revisions, painting_with_spot, reporting }
+import ./findings { Measurement, Reports, Revisions }
 import ./main { play }
-import ./people { analyst, senior }
+import ./helpers/accounts { analyst, newcomer, senior }
+import ./helpers/lab { painting_with_spot }
+import ./helpers/measurements { reporting }
 
 with scenarios
 
@@ -37,7 +38,8 @@ test "only the lab's people can download it" {
   play(() => {
     sam = senior("sam")
     address = "/paintings/{painting_with_spot(sam)}/findings.csv"
-    expect joined("nell").get(address).status() == 403 and anonymous().get(address).status() == 401
+    expect newcomer("nell").get(address).status() == 403
+      and anonymous().get(address).status() == 401
     expect sam.get("/paintings/nothing/findings.csv").status() == 404
   })
 }

@@ -1,38 +1,18 @@
 // These read back what the page concludes at a spot that has layers. The answers are the ticket's.
 import calls { Seen }
 import test_tabs { BrowserTab, becomes_true, css, in_row }
-import server/scenarios { TestClient }
+import server/scenarios
 import ../share/reasoning { reports_of }
-import ./findings { painting_with_spot, reporting }
-import ./layers { Lab, add_layer, ground, layer_names, layered_lab, paint, withdraw_from }
+import ./layers
 import ./main { play }
-import ./people { analyst, senior }
+import ./helpers/accounts { analyst, senior }
+import ./helpers/lab { Lab, add_layer, ground, layer_names, layered_lab, paint, painting_with_spot }
+import ./helpers/measurements { reporting, withdraw_from }
+import ./helpers/screen { Shown, band, choose, shown, tally }
 
 with scenarios, test_tabs
 
-pub fn choose(tab: BrowserTab, title: Str) { tab.click(css("[role=tab] .name", text: title)) }
-
-// What's shown for one layer, or for the whole spot.
-pub data Shown { ruled_out: List<Text> = [], marked: List<Text> = [], warnings: List<Text> = [] }
-
-pub fn shown(tab: BrowserTab, title: Str) -> Shown {
-  choose(tab, title)
-  expect tab.texts(css(".viewing")) == [Text(title)]
-  Shown {
-    ruled_out: tab.texts(css(".ruled-out s")),
-    marked: tab.texts(css(".diagram .marked .pigment-label")).sorted(),
-    warnings: tab.texts(css(".alert strong")),
-  }
-}
-
-// What the stack says in one row. The whole spot's is the first.
-pub fn band(tab: BrowserTab, row: Int) -> List<Text> {
-  tab.texts(css("[role=tab]:nth-child({row}) :is(.name, .symbol, .pigment-label, .badge, small)"))
-}
-
 fn suggested(tab: BrowserTab) -> List<Text> { tab.texts(css(".suggestion strong")) }
-
-pub fn tally(client: TestClient) -> List<Text> { client.open_tab("/").texts(css(".tally > *")) }
 
 test "XRF's calcium is in the ground, and its absence from the paint disputes nothing" {
   set_time_limit(2m)

@@ -3,16 +3,15 @@ import test_tabs { BrowserTab, css, in_row }
 import server/scenarios { TestClient }
 import ../share/reasoning { Report, reports_of }
 import ./example
-import ./findings { reporting }
-import ./layers { Lab, NewLayer, add_layer, ground, layered_lab, paint }
+import ./layers { NewLayer }
 import ./main { play }
-import ./people { senior }
-import ./pigments { add_pigment }
-import ./spots { mark_spot }
-import ./stack { Shown, band, shown, tally }
-import ./state { LayerName }
-import ./studies { drawn_links }
 import ./paintings
+import ./state { LayerName }
+import ./helpers/accounts { senior }
+import ./helpers/lab { Lab, add_layer, ground, layered_lab, mark_spot, paint }
+import ./helpers/library { add_pigment }
+import ./helpers/measurements { reporting }
+import ./helpers/screen { Shown, band, drawn_links, shown, tally }
 
 with scenarios, test_tabs
 

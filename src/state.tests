@@ -1,7 +1,7 @@
 // These tests break each rule in `State.rules` on purpose. The mutations never do, so nothing else
 // would notice if a rule were weakened or removed.
 import server/attachments
-import ./pigments { details_of }
+import ./helpers/library { details_of }
 
 // Ann has marked three spots. She has two findings at the first, which she has moved, and has
 // removed the third. She has given the first three layers, and removed the third of those.

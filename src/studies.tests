@@ -5,31 +5,17 @@ import server/scenarios { TestClient }
 import ../share/elements { Element }
 import ../share/instruments { Instrument }
 import ../share/pigment { Composition, PigmentName }
-import ../share/reasoning {
-  Evidence, Library, Metal, ids, library_of, palette, reports_from, reports_of,
-}
-import ./account { signed_in }
-import ./findings { painting_with_spot, reporting }
+import ../share/reasoning { reports_of }
+import ../share/samples { Evidence, Library, Metal, ids, library_of, reports_from }
 import ./main { play }
-import ./people { analyst, senior }
-import ./pigments { add_pigment }
-import ./spots { mark_spot }
+import ./pigments
+import ./helpers/accounts { analyst, senior, signed_in }
+import ./helpers/lab { mark_spot, painting_with_spot, small_study }
+import ./helpers/library { add_pigment }
+import ./helpers/measurements { reporting }
+import ./helpers/screen { drawn_links, links }
 
 with scenarios, test_tabs
-
-// Returns the id of a painting with one spot. Its candidates are azurite (Cu), lead white (Pb),
-// lead-tin yellow (Pb, Sn), orpiment (As, S) and vermilion (Hg, S).
-pub fn small_study(sam: TestClient) -> Text {
-  for pigment in palette() { _ = add_pigment(sam, pigment.name, pigment.elements) }
-  painting_with_spot(sam)
-}
-
-fn links(tab: BrowserTab, kind: Str) -> List<Text> {
-  List.filled_by(tab.count(css(".between path")), i => i + 1).filter_map(place => {
-    path = css(".between path:nth-of-type({place})")
-    if tab.attribute(path, "class") == kind { tab.attribute(path, "d") } else { none }
-  })
-}
 
 test "a spot with no findings has every candidate, and no links" {
   play(() => {
@@ -274,21 +260,6 @@ test "a pigment that's set aside explains nothing on that painting, until it's b
   })
 }
 
-// Reads the drawing as a person would, by following each line to the rows that its ends are level
-// with.
-pub fn drawn_links(tab: BrowserTab) -> List<Text> {
-  symbols = tab.texts(css(".elements .symbol"))
-  names = tab.texts(css(".pigments .pigment-label"))
-  kinds: List<Text> = ["only", "shared", "undecided"]
-  kinds.flat_map(kind => {
-    links(tab, kind).map(path => {
-      numbers = path.words().list().filter_map(word => word.to_int())
-      (from, to) = (numbers[0], numbers[numbers.size - 1])
-      "{symbols[from * symbols.size / 1000]} to {names[to * names.size / 1000]}: {kind}"
-    })
-  })
-}
-
 test "a spot's screen draws the right links, whatever the library" (
   library: Library,
   evidence: Evidence,
@@ -346,7 +317,7 @@ test "a spot's screen draws the right links, whatever the library" (
 
 // Spot 1 has tin, and one withdrawn finding. Spot 2 has two unexplained elements and an undecided
 // one, and spot 3 has no findings.
-pub fn three_spots(sam: TestClient) -> Text {
+fn three_spots(sam: TestClient) -> Text {
   id = small_study(sam)
   sam.send(reporting(id, reports_of(absent: [:lead])))
   sam.send(Server.findings.withdraw(id, 1, [copy sam.send(Server.findings.list(id, 1))[0].id]))

@@ -4,14 +4,20 @@ import test_tabs { BrowserTab, TabStorageArea, css, role }
 import server/scenarios { TestClient, wait }
 import ../share/reasoning { reports_of }
 import ../share/strata { observed_in }
-import ./account { sign_in_by_form, signed_in }
-import ./findings { outcome_shown, painting_with_spot }
-import ./layers { Lab, add_layer, ground, layer_names, layered_lab, paint }
+import ./findings
+import ./layers
 import ./main { play }
-import ./paintings { label_of }
-import ./pigments { add_pigment, details_of }
-import ./spots { mark_spot, middle }
+import ./paintings
+import ./pigments
+import ./spots
 import ./studies
+import ./helpers/accounts { sign_in_by_form, signed_in }
+import ./helpers/lab {
+  Lab, add_layer, ground, label_of, layer_names, layered_lab, mark_spot, middle, paint,
+  painting_with_spot,
+}
+import ./helpers/library { add_pigment, details_of }
+import ./helpers/screen { outcome_shown }
 
 with scenarios, test_tabs
 

@@ -9,18 +9,18 @@ import test_tabs { css }
 import server/scenarios { TestClient, anonymous, checkpoint, kill, start }
 import ../share/pigment { PigmentName }
 import ../share/reasoning { reports_of }
-import ./account { mailed_code, signed_in }
+import ./account
 import ./archive { check_only_archive_keeps_vermilion }
-import ./findings { reporting }
-import ./layers { add_layer, layer_column, layer_names, withdraw_from }
+import ./layers
 import ./main { play_on }
-import ./moving { move_to }
-import ./names { names }
-import ./people { id_of }
-import ./pigments { add_pigment, remove_pigment, rename_pigment }
+import ./people
 import ./reset
-import ./stack { Shown, shown }
 import ./studies
+import ./helpers/accounts { account_names, id_of, mailed_code, signed_in }
+import ./helpers/lab { add_layer, ground, layer_names, paint }
+import ./helpers/library { add_pigment, remove_pigment, rename_pigment }
+import ./helpers/measurements { layer_column, reporting, withdraw_from }
+import ./helpers/screen { Shown, move_to, shown }
 
 with scenarios
 
@@ -83,13 +83,13 @@ test "a painting that was already archived is frozen as it stood at the upgrade"
 test "people who already share a name still load, and can be renamed apart" {
   play_upgraded(() => {
     sam = returning("sam")
-    expect names(sam) == ["Admin", "Ann", "Ann", "Nell", "Sam"]
+    expect account_names(sam) == ["Admin", "Ann", "Ann", "Nell", "Sam"]
     bo_id = id_of(sam, "bo")
     _ = sam.send(Server.people.rename(bo_id, Edit.of("Ann", "Ann")))
     expect sam.send(Server.people.rename(bo_id, Edit.of("Ann", "ANN"))) fails e
       and e.kind is :invalid
     _ = sam.send(Server.people.rename(bo_id, Edit.of("Ann", "Bo")))
-    expect names(sam) == ["Admin", "Ann", "Bo", "Nell", "Sam"]
+    expect account_names(sam) == ["Admin", "Ann", "Bo", "Nell", "Sam"]
   })
 }
 
@@ -118,8 +118,8 @@ test "earlier findings are of the whole spot, and an archived painting takes lay
     expect tab.has_text(css(".alert"), "Found by Ann (XRF), but absent for Bo (SEM-EDS).")
 
     remove_pigment(sam, "Chalk")
-    paint = add_layer(bo, id, "Paint")
-    ground = add_layer(bo, id, "Ground", under: paint)
+    expect add_layer(bo, id, "Paint") == paint
+    expect add_layer(bo, id, "Ground", under: paint) == ground
     tab.reload()
     expect shown(tab, "Whole spot").warnings == ["Calcium is undecided"]
 
@@ -172,7 +172,7 @@ test "an earlier measurement of an archived painting is moved, on a phone" with 
     expect tab.texts(css(".mark")) == ["Alone explains calcium"]
     expect tab.texts(css(".origin")) == ["Moved from the whole spot"]
     expect not tab.overflows_horizontally(css("main"))
-    expect ann.send(Server.layers.rename(id, 1, layers.ground, Edit.of("Ground", "Size"))) fails e
+    expect ann.send(Server.layers.rename(id, 1, ground, Edit.of("Ground", "Size"))) fails e
       and e.message.starts_with("A colleague has reported in it")
   })
 }

@@ -1,0 +1,70 @@
+// Reporting, withdrawing and moving measurements, and reading them back. `id` is a painting's, and
+// these are at its spot 1 unless they say otherwise.
+import calls { ExportCall }
+import server/scenarios { TestClient }
+import ../../share/instruments { Instrument }
+import ../../share/reasoning { Report }
+import ../../share/strata { Observation }
+import ../findings { Batch, Measurement, Reports, Revisions }
+import ../studies
+
+pub fn reporting(
+  id: Str,
+  reports: [Report],
+  instrument: Instrument = :xrf,
+  at: Int = 1,
+  layer: Int? = none,
+  seen: Revisions = Revisions {},
+) -> ExportCall<()> {
+  batch = Reports.of(reports) else panic("a test reports each element once")
+  Server.findings.report(id, at, Measurement { instrument, reports: batch, note: "", layer }, seen)
+}
+
+pub fn moving(
+  id: Str,
+  batch: Batch,
+  layer: Int?,
+  seen: Revisions = Revisions {},
+) -> ExportCall<()> {
+  Server.findings.move(id, 1, batch.id, layer, seen)
+}
+
+// Returns spot 1's measurements, newest first.
+pub fn record(client: TestClient, id: Str) -> List<Batch> {
+  client.send(Server.findings.list(id, 1))
+}
+
+pub fn newest(client: TestClient, id: Str) -> Batch {
+  copy client.send(Server.findings.list(id, 1))[0]
+}
+
+// Withdraws the newest measurement that's of this layer.
+pub fn withdraw_from(client: TestClient, id: Str, layer: Int?) {
+  batches = client.send(Server.findings.list(id, 1))
+  batch = batches.first_where(it => it.is_own and it.layer == layer) else never
+  client.send(Server.findings.withdraw(id, 1, batch.findings.map(it => copy it.id)))
+}
+
+pub fn standing(client: TestClient, id: Str) -> List<Observation> {
+  copy client.send(Server.studies.one(id)).spots[0].observations
+}
+
+pub fn standing_reports(client: TestClient, id: Str) -> List<Report> {
+  client.send(Server.studies.one(id)).spots[0].observations.map(it => it.report())
+}
+
+// Returns the spreadsheet's rows, each as in "Bo: Pb found in Paint, withdrawn".
+pub fn sheet_rows(client: TestClient, id: Str) -> List<Text> {
+  sheet = client.get("/paintings/{id}/findings.csv").body.replace("\"", "")
+  sheet.lines()[1..].map(line => {
+    [_, _, symbol, outcome, _, analyst, _, withdrawn, _, layer] = line.split(',').list() else never
+    place = if layer.is_empty() { "" } else { " in {layer}" }
+    "{analyst}: {symbol} {outcome}{place}{if withdrawn.is_empty() { "" } else { ", withdrawn" }}"
+  })
+}
+
+// Returns the spreadsheet's last column.
+pub fn layer_column(client: TestClient, id: Str) -> List<Text> {
+  sheet = client.get("/paintings/{id}/findings.csv").body.replace("\"", "")
+  sheet.lines().map(line => Text(line.cut_last(',').1 else never))
+}
