@@ -19,7 +19,7 @@ import ./helpers/lab {
   upload_of,
 }
 import ./helpers/library { add_pigment, details_of }
-import ./helpers/measurements { moving, record, reporting }
+import ./helpers/measurements { moving, newest, reporting, withdraw_newest }
 
 // The whole lab shares its work, so this tests the roles. It finds each export by itself, and fails
 // if anyone can use one that `set_up_users` says they can't.
@@ -129,8 +129,7 @@ fn set_up_users(name: Str) -> Customer {
   sam.send(Server.photos.put_back(painting_id, shown_id(sam, painting_id), earlier[0].id))
   ann.send(reporting(painting_id, reports_of(found: [:lead]), at: mark_spot(ann, painting_id)))
   ann.send(reporting(painting_id, reports_of(absent: [:tin]), instrument: :pixe))
-  newest = copy ann.send(Server.findings.list(painting_id, 1))[0]
-  ann.send(Server.findings.withdraw(painting_id, 1, [newest.id]))
+  withdraw_newest(ann, painting_id)
   _ = ann.send(Server.spots.correct(painting_id, 1, Edit.of(middle("Sky"), middle("Cloud"))))
   paint = add_layer(ann, painting_id, "Paint")
   ground = add_layer(ann, painting_id, "Ground", under: paint)
@@ -140,7 +139,7 @@ fn set_up_users(name: Str) -> Customer {
   }))
 
   ann.send(reporting(painting_id, reports_of(found: [:zinc]), seen: Revisions { spot: 1 }))
-  ann.send(moving(painting_id, record(ann, painting_id)[0], paint, seen: Revisions { spot: 1 }))
+  ann.send(moving(painting_id, newest(ann, painting_id), paint, seen: Revisions { spot: 1 }))
   _ = ann.send(Server.layers.rename(painting_id, 1, paint, Edit.of("Paint", "Glaze")))
   ann.send(Server.layers.remove(painting_id, 1, ground, Seen.of("Size")))
   _ = mark_spot(ann, painting_id)

@@ -13,7 +13,7 @@ import ./pigments { Details }
 import ./studies
 import ./helpers/accounts { analyst, senior, signed_in }
 import ./helpers/lab { label_of, painting_with_spot, set_photo, small_study, tiny_png }
-import ./helpers/library { add_pigment, details_of, remove_pigment }
+import ./helpers/library { add_pigment, details_in, details_of, remove_pigment }
 import ./helpers/measurements { reporting }
 import ./helpers/overlap { Lags, at_once }
 
@@ -160,13 +160,7 @@ test "a painting goes by the library as it was when it was archived, or else by 
         :add(metal) => _ = add_pigment(admin, name, Composition.of([metal.element]) else never)
         :edit_pigment(place, metal) => {
           old_one = picked(library, place) else continue
-          was = Details {
-            name: old_one.name,
-            formula: old_one.formula,
-            color: old_one.color,
-            elements: old_one.elements,
-          }
-
+          was = details_in(old_one)
           elements = Composition.of([metal.element]) else never
           now = Details { name, formula: "New", color: "#123456", elements }
           _ = admin.send(Server.pigments.update(old_one.id, Edit.of(was, now)))

@@ -8,7 +8,7 @@ import ./studies
 import ./helpers/accounts { analyst, senior, signed_in }
 import ./helpers/lab { mark_spot, middle, painting_with_spot, small_study }
 import ./helpers/library { add_pigment }
-import ./helpers/measurements { newest, reporting, standing_reports }
+import ./helpers/measurements { newest, record, reporting, standing_reports, withdraw_newest }
 import ./helpers/overlap { Lags, at_once }
 import ./helpers/screen { outcome_shown, tile_of }
 
@@ -44,7 +44,7 @@ test "a withdrawal that includes someone else's finding withdraws nothing" {
     (sam, ann) = (senior("sam"), analyst("ann"))
     id = painting_with_spot(sam)
     for client in [copy sam, copy ann] { client.send(reporting(id, reports_of(found: [:tin]))) }
-    both = ann.send(Server.findings.list(id, 1)).map(batch => copy batch.findings[0].id)
+    both = record(ann, id).map(batch => copy batch.findings[0].id)
     expect ann.send(Server.findings.withdraw(id, 1, both)) fails e and e.kind is :forbidden
     expect standing_reports(ann, id).size == 2
   })
@@ -71,7 +71,7 @@ test "an analyst can't repeat a finding that stands, and none of that measuremen
       and e.message == "You've already reported that result for tin from this instrument."
     expect standing_reports(ann, id) == tin
 
-    ann.send(Server.findings.withdraw(id, 1, [newest(ann, id).id]))
+    withdraw_newest(ann, id)
     ann.send(reporting(id, tin))
     ann.send(reporting(id, tin, instrument: :sem_eds))
     sam.send(reporting(id, tin))

@@ -11,7 +11,7 @@ import ./helpers/accounts { newcomer, signed_in }
 import ./helpers/lab {
   Lab, add_layer, ground, layered_lab, mark_spot, middle, paint, painting_with_spot,
 }
-import ./helpers/measurements { moving, record, reporting, sheet_rows, standing }
+import ./helpers/measurements { moving, newest, record, reporting, sheet_rows, standing }
 import ./helpers/overlap { Lags, at_once }
 
 with scenarios
@@ -49,7 +49,7 @@ test "nobody else moves it, and it goes only to another place that's there" {
   play(() => {
     Lab { sam, ann, bo, id } = layered_lab()
     bo.send(reporting(id, reports_of(found: [:lead]), layer: paint))
-    batch = copy record(bo, id)[0]
+    batch = newest(bo, id)
     to_ground = moving(id, batch, ground)
     for other in [copy ann, sam, signed_in("admin")] {
       expect other.send(to_ground) fails e
@@ -97,7 +97,7 @@ test "a move is refused if its spot or its new layer has changed since it was be
   play(() => {
     Lab { sam, bo, id, .. } = layered_lab()
     bo.send(reporting(id, reports_of(found: [:lead])))
-    batch = copy record(bo, id)[0]
+    batch = newest(bo, id)
     _ = sam.send(Server.layers.rename(id, 1, ground, Edit.of("Ground", "Size")))
     expect bo.send(moving(id, batch, ground)) fails e
       and e.message == "The layer has been renamed “Size” since you began."
@@ -145,7 +145,7 @@ test "of two moves at once just one is saved, and it can't go to a layer that's 
     for name in ["Paint", "Ground"] { _ = add_layer(admin, id, name) }
     reports = reports_of(found: [:lead], absent: [:tin])
     admin.send(reporting(id, reports))
-    batch = copy record(admin, id)[0]
+    batch = newest(admin, id)
     removal = Server.layers.remove(id, 1, ground, Seen.of("Ground"))
     requests = [moving(id, batch, paint), moving(id, batch, ground), removal]
     saved = at_once(3, lags, i => admin.post_call(requests[i])).map(it => it.status() == 200)
@@ -162,7 +162,7 @@ test "a move is saved whole and once, even if the server crashes or its disk fai
     layer = add_layer(admin, id, "Paint")
     reports = reports_of(found: [:lead], absent: [:tin])
     admin.send(reporting(id, reports))
-    move = moving(id, record(admin, id)[0], layer)
+    move = moving(id, newest(admin, id), layer)
     same_call = admin.with_header("idempotency-key", "first")
     _ = simulate(() => same_call.post_call(move))
     expect [none, some(layer)].any(place => standing(admin, id) == observed_in(place, reports))

@@ -1,7 +1,7 @@
 // Who sets the names that findings are credited to, and that no two read alike.
 import calls { Edit }
 import test_tabs { css }
-import server/scenarios { TestClient, anonymous, checkpoint, kill, start, wait }
+import server/scenarios { anonymous, checkpoint, kill, start, wait }
 import ../share/pigment { PigmentName }
 import ../share/reasoning { reports_of }
 import ./account { UserName }
@@ -19,8 +19,8 @@ import ./helpers/accounts {
   account_names, analyst, id_of, invited, mailed_code, newcomer, senior, signed_in,
 }
 import ./helpers/lab { Lab, add_layer, label_of, layered_lab, middle, paint, painting_with_spot }
-import ./helpers/library { Slip, add_pigment, details_of, rename_pigment, with_slip }
-import ./helpers/measurements { reporting }
+import ./helpers/library { Slip, add_pigment, details_of, pigment_named, rename_pigment, with_slip }
+import ./helpers/measurements { reporting, sheet }
 import ./helpers/overlap { Lags, at_once }
 import ./helpers/screen { shown }
 
@@ -59,7 +59,7 @@ test "a senior scientist renames an analyst, whose findings then show the new na
 
     tab.visit("/paintings/{id}/spots/1")
     expect tab.texts(css(".batch strong")) == ["Robert"]
-    expect sam.get("/paintings/{id}/findings.csv").body.replace("\"", "").contains(",XRF,Robert,")
+    expect sheet(sam, id)[1][4..6] == ["XRF", "Robert"]
   })
 }
 
@@ -194,7 +194,7 @@ fn is_accepted(lab: Lab, naming: Naming, was: Str, name: Str) -> Bool {
   reply = match naming {
     :new_pigment => sam.post_call(Server.pigments.add(details))
     :pigment => {
-      pigment_id = pigment_id_of(sam, was)
+      pigment_id = pigment_named(sam, was).id
       sam.post_call(
         Server.pigments.update(
           pigment_id,
@@ -213,10 +213,6 @@ fn is_accepted(lab: Lab, naming: Naming, was: Str, name: Str) -> Bool {
 
   expect reply.status() is 200 | 400
   reply.status() == 200
-}
-
-fn pigment_id_of(client: TestClient, name: Str) -> Text {
-  copy (client.send(Server.pigments.list()).first_where(it => it.name == name) else never).id
 }
 
 table first_name(naming: Naming) -> Str {

@@ -3,7 +3,7 @@ import server/scenarios { wait }
 import ../share/elements { Element }
 import ./main { play }
 import ./helpers/accounts { analyst, senior, signed_in }
-import ./helpers/library { Slip, add_pigment, details_of, pigment_names, with_slip }
+import ./helpers/library { Slip, add_pigment, details_in, details_of, pigment_names, with_slip }
 
 with scenarios
 
@@ -155,13 +155,7 @@ test "the library has each pigment once, as it was last entered" (
         }
       }
 
-      listed = admin.send(Server.pigments.list()).map(it => Details {
-        name: it.name,
-        formula: it.formula,
-        color: it.color,
-        elements: it.elements,
-      })
-
+      listed = admin.send(Server.pigments.list()).map(it => details_in(it))
       expect listed.sorted_by(it => copy it.name) == model.values().sorted_by(it => copy it.name)
     }
   })

@@ -13,7 +13,7 @@ import ./spots
 import ./studies
 import ./helpers/accounts { analyst, signed_in }
 import ./helpers/lab { add_layer, mark_spot, middle, painting_with_spot }
-import ./helpers/measurements { reporting }
+import ./helpers/measurements { newest, reporting }
 
 with scenarios
 
@@ -162,7 +162,7 @@ fn set_up() -> (Lab, Model) {
   painting_id = painting_with_spot(admin)
   _ = mark_spot(ann, painting_id)
   ann.send(reporting(painting_id, reports_of(found: [:tin])))
-  finding_id = copy ann.send(Server.findings.list(painting_id, 1))[0].id
+  finding_id = newest(ann, painting_id).id
   _ = add_layer(ann, painting_id, "Paint")
   first = ModelSpot {
     marker: :admin,

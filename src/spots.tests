@@ -6,7 +6,7 @@ import ./main { play }
 import ./studies
 import ./helpers/accounts { analyst, senior }
 import ./helpers/lab { add_painting, mark_spot, middle }
-import ./helpers/measurements { reporting }
+import ./helpers/measurements { record, reporting, withdraw_newest }
 import ./helpers/overlap { Lags, at_once }
 
 with scenarios
@@ -90,7 +90,7 @@ test "if a correction races a colleague's first finding, just one of them succee
     if replies[0].status() == 200 {
       expect details == middle("Sea") and changes.map(it => copy it.was) == [middle("Sky")]
       expect replies[1].contains("Spot 1 has been corrected since you began.")
-      expect bo.send(Server.findings.list(id, 1)).all(batch => not batch.is_own)
+      expect record(bo, id).all(batch => not batch.is_own)
     } else {
       expect replies[0].status() == 403 and details == middle("Sky") and changes.is_empty()
     }
@@ -117,7 +117,7 @@ test "the record shows each change to a spot that has findings, and no other" wi
     for target in ["Manage the spot", "Move or rename it"] { tab.click(target) }
     tab.type("Description", "Modern retouching")
     bo.send(reporting(id, reports_of(found: [:titanium]), seen: Revisions { spot: 2 }))
-    bo.send(Server.findings.withdraw(id, 1, [copy bo.send(Server.findings.list(id, 1))[0].id]))
+    withdraw_newest(bo, id)
     wait(15s)
     tab.click("Save")
     expect tab.has_text(css("dialog"), "only a senior scientist can change this spot.")

@@ -4,7 +4,7 @@ import ./findings { Measurement, Reports, Revisions }
 import ./main { play }
 import ./helpers/accounts { analyst, newcomer, senior }
 import ./helpers/lab { painting_with_spot }
-import ./helpers/measurements { reporting }
+import ./helpers/measurements { reporting, sheet, withdraw_newest }
 
 with scenarios
 
@@ -13,7 +13,7 @@ test "the spreadsheet has every finding, says which are withdrawn, and runs no f
     (sam, ann) = (senior("sam"), analyst("ann"))
     id = painting_with_spot(sam)
     sam.send(reporting(id, reports_of(found: [:lead])))
-    sam.send(Server.findings.withdraw(id, 1, [copy sam.send(Server.findings.list(id, 1))[0].id]))
+    withdraw_newest(sam, id)
     reports = Reports.of(reports_of(not_testable: [:sodium])) else never
     ann.send(
       Server.findings.report(
@@ -24,8 +24,7 @@ test "the spreadsheet has every finding, says which are withdrawn, and runs no f
       )
     )
 
-    lines =
-      ann.get("/paintings/{id}/findings.csv").body.replace("\"", "").lines().map(line => Text(line))
+    lines = sheet(ann, id).map(cells => cells.join(","))
     expect lines.size == 3 and lines[0].ends_with(",Withdrawn,Note,Layer")
     expect lines[1].starts_with("1,Sky,Pb,found,XRF,sam,2027-03-01T")
       and not lines[1].ends_with(",,,")

@@ -12,7 +12,7 @@ import ./pigments
 import ./helpers/accounts { analyst, senior, signed_in }
 import ./helpers/lab { mark_spot, painting_with_spot, small_study }
 import ./helpers/library { add_pigment }
-import ./helpers/measurements { reporting }
+import ./helpers/measurements { reporting, withdraw_newest }
 import ./helpers/screen { drawn_links, links }
 
 with scenarios, test_tabs
@@ -64,7 +64,7 @@ test "a colleague's opposing finding brings pigments back, until they withdraw i
     expect links(tab, "undecided").size == 2 and tab.texts(css(".elements small")) == ["undecided"]
     expect tab.has_text(css(".alert"), "Found by bo (PIXE), but absent for ann (XRF).")
 
-    bo.send(Server.findings.withdraw(id, 1, [copy bo.send(Server.findings.list(id, 1))[0].id]))
+    withdraw_newest(bo, id)
     expect becomes_true(15s, () => tab.is_visible("3 of 5 pigments still possible"))
     expect tab.count(css(".alert")) == 0
   })
@@ -75,7 +75,7 @@ test "a dispute names only those whose findings stand, and colors the spot's pin
     (sam, ann, bo) = (senior("sam"), analyst("ann"), analyst("bo"))
     id = small_study(sam)
     sam.send(reporting(id, reports_of(found: [:tin])))
-    sam.send(Server.findings.withdraw(id, 1, [copy sam.send(Server.findings.list(id, 1))[0].id]))
+    withdraw_newest(sam, id)
     ann.send(reporting(id, reports_of(found: [:tin]), instrument: :libs))
     for client in [bo, copy sam] { client.send(reporting(id, reports_of(absent: [:tin]))) }
     tab = ann.open_tab("/paintings/{id}/spots/1")
@@ -231,7 +231,7 @@ test "the drawing isn't left faded when the element that was picked is withdrawn
     ann.send(reporting(id, reports_of(found: [:lead])))
     tab = sam.open_tab("/paintings/{id}/spots/1")
     tab.click(css(".elements li:nth-of-type(1) button"))
-    ann.send(Server.findings.withdraw(id, 1, [copy ann.send(Server.findings.list(id, 1))[0].id]))
+    withdraw_newest(ann, id)
     expect becomes_true(15s, () => tab.texts(css(".elements .symbol")) == ["Cu"])
     expect tab.count(css("li.faded")) == 0
   })
@@ -320,7 +320,7 @@ test "a spot's screen draws the right links, whatever the library" (
 fn three_spots(sam: TestClient) -> Text {
   id = small_study(sam)
   sam.send(reporting(id, reports_of(absent: [:lead])))
-  sam.send(Server.findings.withdraw(id, 1, [copy sam.send(Server.findings.list(id, 1))[0].id]))
+  withdraw_newest(sam, id)
   sam.send(reporting(id, reports_of(found: [:lead, :tin], absent: [:copper, :mercury])))
   second = mark_spot(sam, id, "Sea")
   sam.send(reporting(id, reports_of(found: [:zinc, :barium, :sulfur], absent: [:tin]), at: second))

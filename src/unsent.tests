@@ -4,7 +4,6 @@ import test_tabs { BrowserTab, TabStorageArea, css, role }
 import server/scenarios { TestClient, wait }
 import ../share/reasoning { reports_of }
 import ../share/strata { observed_in }
-import ./findings
 import ./layers
 import ./main { play }
 import ./paintings
@@ -16,7 +15,8 @@ import ./helpers/lab {
   Lab, add_layer, ground, label_of, layer_names, layered_lab, mark_spot, middle, paint,
   painting_with_spot,
 }
-import ./helpers/library { add_pigment, details_of }
+import ./helpers/library { add_pigment, details_of, pigment_named }
+import ./helpers/measurements { record }
 import ./helpers/screen { outcome_shown }
 
 with scenarios, test_tabs
@@ -89,8 +89,7 @@ fn is_saved(admin: TestClient, form: Form, painting_id: Str) -> Bool {
   match form {
     :measurement => study.spots[0].observations
         == observed_in(none, reports_of(found: [:lead], absent: [:calcium]))
-      and admin.send(Server.findings.list(painting_id, 1))
-        .all(it => it.instrument is :pixe and it.note == "Unsent")
+      and record(admin, painting_id).all(it => it.instrument is :pixe and it.note == "Unsent")
     :new_spot | :edit_spot =>
       study.spots.any(it => it.details.description == "Unsent" and it.details.across == 900)
     :new_layer | :edit_layer => study.spots[0].layers.last()?.name == "Unsent"
@@ -285,7 +284,7 @@ fn change_everything(lab: Lab) {
   label = sam.send(Server.studies.one(id)).painting.label
   _ = sam.send(Server.paintings.relabel(id, Edit.of(label, label_of("Pears"))))
   _ = add_pigment(sam, "Umber", [:iron, :manganese])
-  chalk = sam.send(Server.pigments.list()).first_where(it => it.name == "Chalk") else never
+  chalk = pigment_named(sam, "Chalk")
   change = Edit.of(details_of("Chalk", [:calcium]), details_of("Chalk", [:calcium, :carbon]))
   _ = sam.send(Server.pigments.update(chalk.id, change))
 }

@@ -1,9 +1,4 @@
-// These start on the data in first_release/, which the first release's own server wrote.
-// - Its people are the admin, Sam (a senior scientist), Ann and Bo (analysts), and Nell, who made
-//   her own account and hasn't been let in. Bo has renamed himself "Ann".
-// - Its library has Lead white (Pb), Titanium white (Ti) and Vermilion (Hg, S).
-// - Its paintings are "Finished", which is archived, and "Unfinished". On each, Titanium white is
-//   set aside, and Ann has found lead at spot 1.
+// These start on data that an earlier release's own server wrote.
 import calls { Edit }
 import test_tabs { css }
 import server/scenarios { TestClient, anonymous, checkpoint, kill, start }
@@ -24,17 +19,14 @@ import ./helpers/screen { Shown, move_to, shown }
 
 with scenarios
 
-const journal_0: [u8] = embed "first_release/state.0"
-const journal_1: [u8] = embed "first_release/state.1"
-const journal_end: [u8] = embed "first_release/state.end"
+const first_release = embed "first_release/"
+const second_release = embed "second_release/"
+const third_release = embed "third_release/"
+const fourth_release = embed "fourth_release/"
 
-fn play_upgraded(scene: fn()) {
-  files: [(Str, [u8])] = [
-    ("data/state.0", journal_0),
-    ("data/state.1", journal_1),
-    ("data/state.end", journal_end),
-  ]
-  play_on(files, scene)
+fn play_upgraded(release: [(Str, [u8])], scene: fn()) {
+  paths = release.map(file => "data/{file.0}")
+  play_on(List.filled_by(release.size, i => (paths[i][..], release[i].1)), scene)
 }
 
 // A scene hashes passwords more cheaply than a real server does, so they have to choose a new one.
@@ -45,8 +37,17 @@ fn returning(name: Str) -> TestClient {
   signed_in(name)
 }
 
+// ## From when anyone could join
+
+// The first release's data:
+// - Its people are the admin, Sam (a senior scientist), Ann and Bo (analysts), and Nell, who made
+//   her own account and hasn't been let in. Bo has renamed himself "Ann".
+// - Its library has Lead white (Pb), Titanium white (Ti) and Vermilion (Hg, S).
+// - Its paintings are "Finished", which is archived, and "Unfinished". On each, Titanium white is
+//   set aside, and Ann has found lead at spot 1.
+
 test "a newcomer who made their own account can still be let in, or disabled" with test_tabs {
-  play_upgraded(() => {
+  play_upgraded(first_release, () => {
     (sam, nell) = (returning("sam"), returning("nell"))
     expect nell.send(Server.studies.list(false)) fails e and e.code == "newcomer"
     tab = sam.open_tab("/people")
@@ -65,7 +66,7 @@ fn only_painting(member: TestClient, is_archived: Bool) -> Text {
 }
 
 test "a painting that was already archived is frozen as it stood at the upgrade" with test_tabs {
-  play_upgraded(() => {
+  play_upgraded(first_release, () => {
     sam = returning("sam")
     (finished, unfinished) = (only_painting(sam, true), only_painting(sam, false))
     check_only_archive_keeps_vermilion(sam, returning("bo"), finished, unfinished)
@@ -81,7 +82,7 @@ test "a painting that was already archived is frozen as it stood at the upgrade"
 }
 
 test "people who already share a name still load, and can be renamed apart" {
-  play_upgraded(() => {
+  play_upgraded(first_release, () => {
     sam = returning("sam")
     expect account_names(sam) == ["Admin", "Ann", "Ann", "Nell", "Sam"]
     bo_id = id_of(sam, "bo")
@@ -95,22 +96,13 @@ test "people who already share a name still load, and can be renamed apart" {
 
 // ## From before there were layers
 
-// The second release's own server wrote second_release/. It has Sam, Ann and Bo, the library of
-// `layered_lab`, and one archived painting. At its spot 1, Ann found calcium and Bo reported it
-// absent.
-const second_0: [u8] = embed "second_release/state.0"
-const second_1: [u8] = embed "second_release/state.1"
-const second_end: [u8] = embed "second_release/state.end"
+// The second release's data has Sam, Ann and Bo, the library of `layered_lab`, and one archived
+// painting. At its spot 1, Ann found calcium and Bo reported it absent.
 
 test "earlier findings are of the whole spot, and an archived painting takes layers"
     with test_tabs {
   set_time_limit(2m)
-  files: [(Str, [u8])] = [
-    ("data/state.0", second_0),
-    ("data/state.1", second_1),
-    ("data/state.end", second_end),
-  ]
-  play_on(files, () => {
+  play_upgraded(second_release, () => {
     (sam, bo) = (returning("sam"), returning("bo"))
     id = only_painting(sam, true)
     tab = bo.open_tab("/paintings/{id}/spots/1")
@@ -142,20 +134,12 @@ test "earlier findings are of the whole spot, and an archived painting takes lay
 
 // ## From before there were moves
 
-// The third release's own server wrote third_release/. It has what `layered_lab` does, with the
-// painting archived. For the whole of spot 1, Bo found calcium and reported sulfur absent.
-const third_0: [u8] = embed "third_release/state.0"
-const third_1: [u8] = embed "third_release/state.1"
-const third_end: [u8] = embed "third_release/state.end"
+// The third release's data has what `layered_lab` does, with the painting archived. For the whole
+// of spot 1, Bo found calcium and reported sulfur absent.
 
 test "an earlier measurement of an archived painting is moved, on a phone" with test_tabs {
   set_time_limit(2m)
-  files: [(Str, [u8])] = [
-    ("data/state.0", third_0),
-    ("data/state.1", third_1),
-    ("data/state.end", third_end),
-  ]
-  play_on(files, () => {
+  play_upgraded(third_release, () => {
     (sam, ann, bo) = (returning("sam"), returning("ann"), returning("bo"))
     id = only_painting(sam, true)
     remove_pigment(sam, "Chalk")
@@ -179,21 +163,13 @@ test "an earlier measurement of an archived painting is moved, on a phone" with 
 
 // ## From before apostrophes counted as the same
 
-// The fourth release's own server wrote fourth_release/. It has what `layered_lab` does, a pigment
-// whose name is a soft hyphen, and the three pairs below. The twin layers are 3 and 4.
-const fourth_0: [u8] = embed "fourth_release/state.0"
-const fourth_1: [u8] = embed "fourth_release/state.1"
-const fourth_end: [u8] = embed "fourth_release/state.end"
+// The fourth release's data has what `layered_lab` does, a pigment whose name is a soft hyphen, and
+// the three pairs below. The twin layers are 3 and 4.
 
 test "saved twins and a blank name still load and work, and can be renamed but not back"
     with test_tabs {
   set_time_limit(2m)
-  files: [(Str, [u8])] = [
-    ("data/state.0", fourth_0),
-    ("data/state.1", fourth_1),
-    ("data/state.end", fourth_end),
-  ]
-  play_on(files, () => {
+  play_upgraded(fourth_release, () => {
     (sam, bo) = (returning("sam"), returning("bo"))
     id = only_painting(sam, false)
     tab = sam.open_tab("/pigments")

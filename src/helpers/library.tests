@@ -2,35 +2,34 @@
 import calls { Edit, Seen }
 import unicode
 import server/scenarios { TestClient }
-import ../../share/pigment { Composition, PigmentName }
+import ../../share/pigment { Composition, Pigment, PigmentName }
 import ../pigments { Details }
 
 pub fn details_of(name: PigmentName, elements: Composition) -> Details {
   Details { name, formula: "", color: "#808080", elements }
 }
 
+pub fn details_in(listed: Pigment) -> Details {
+  Pigment { name, formula, color, elements, .. } = listed
+  Details { name, formula, color, elements }
+}
+
 pub fn add_pigment(client: TestClient, name: PigmentName, elements: Composition) -> Text {
   client.send(Server.pigments.add(details_of(name, elements)))
 }
 
+pub fn pigment_named(client: TestClient, name: Str) -> Pigment {
+  copy (client.send(Server.pigments.list()).first_where(it => it.name == name) else never)
+}
+
 pub fn remove_pigment(client: TestClient, name: Str) {
-  library = client.send(Server.pigments.list())
-  client.send(
-    Server.pigments.remove(Seen.of(library.first_where(it => it.name == name) else never))
-  )
+  client.send(Server.pigments.remove(Seen.of(pigment_named(client, name))))
 }
 
 pub fn rename_pigment(client: TestClient, from: Str, to: PigmentName) {
-  library = client.send(Server.pigments.list())
-  saved = library.first_where(it => it.name == from) else never
-  was = Details {
-    name: saved.name,
-    formula: saved.formula,
-    color: saved.color,
-    elements: saved.elements,
-  }
-
-  _ = client.send(Server.pigments.update(saved.id, Edit.of(was, Details { ..was, name: to })))
+  listed = pigment_named(client, from)
+  was = details_in(listed)
+  _ = client.send(Server.pigments.update(listed.id, Edit.of(was, Details { ..was, name: to })))
 }
 
 pub fn pigment_names(member: TestClient) -> List<Text> {

@@ -29,42 +29,50 @@ pub fn moving(
   Server.findings.move(id, 1, batch.id, layer, seen)
 }
 
-// Returns spot 1's measurements, newest first.
+// Returns the measurements, newest first.
 pub fn record(client: TestClient, id: Str) -> List<Batch> {
   client.send(Server.findings.list(id, 1))
 }
 
-pub fn newest(client: TestClient, id: Str) -> Batch {
-  copy client.send(Server.findings.list(id, 1))[0]
+pub fn newest(client: TestClient, id: Str) -> Batch { copy record(client, id)[0] }
+
+// Withdraws the first finding of the newest measurement.
+pub fn withdraw_newest(client: TestClient, id: Str) {
+  client.send(Server.findings.withdraw(id, 1, [newest(client, id).id]))
 }
 
-// Withdraws the newest measurement that's of this layer.
+// Withdraws all of their newest measurement that's of this layer.
 pub fn withdraw_from(client: TestClient, id: Str, layer: Int?) {
-  batches = client.send(Server.findings.list(id, 1))
-  batch = batches.first_where(it => it.is_own and it.layer == layer) else never
+  batch = record(client, id).first_where(it => it.is_own and it.layer == layer) else never
   client.send(Server.findings.withdraw(id, 1, batch.findings.map(it => copy it.id)))
 }
 
+// Returns the findings that stand, oldest first.
 pub fn standing(client: TestClient, id: Str) -> List<Observation> {
   copy client.send(Server.studies.one(id)).spots[0].observations
 }
 
+// The same, without their layers.
 pub fn standing_reports(client: TestClient, id: Str) -> List<Report> {
-  client.send(Server.studies.one(id)).spots[0].observations.map(it => it.report())
+  standing(client, id).map(it => it.report())
 }
 
-// Returns the spreadsheet's rows, each as in "Bo: Pb found in Paint, withdrawn".
+// Returns the cells in each row of the painting's spreadsheet, from the headings on. No test puts a
+// comma in one.
+pub fn sheet(client: TestClient, id: Str) -> List<List<Text>> {
+  text = client.get("/paintings/{id}/findings.csv").body.replace("\"", "")
+  text.lines().map(line => line.split(',').list().map(cell => Text(cell)))
+}
+
+// Returns its findings, each as in "Bo: Pb found in Paint, withdrawn".
 pub fn sheet_rows(client: TestClient, id: Str) -> List<Text> {
-  sheet = client.get("/paintings/{id}/findings.csv").body.replace("\"", "")
-  sheet.lines()[1..].map(line => {
-    [_, _, symbol, outcome, _, analyst, _, withdrawn, _, layer] = line.split(',').list() else never
+  sheet(client, id)[1..].map(cells => {
+    [_, _, symbol, outcome, _, analyst, _, withdrawn, _, layer] = cells else never
     place = if layer.is_empty() { "" } else { " in {layer}" }
     "{analyst}: {symbol} {outcome}{place}{if withdrawn.is_empty() { "" } else { ", withdrawn" }}"
   })
 }
 
-// Returns the spreadsheet's last column.
 pub fn layer_column(client: TestClient, id: Str) -> List<Text> {
-  sheet = client.get("/paintings/{id}/findings.csv").body.replace("\"", "")
-  sheet.lines().map(line => Text(line.cut_last(',').1 else never))
+  sheet(client, id).map(cells => copy (cells.last() else never))
 }
