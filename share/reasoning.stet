@@ -21,7 +21,7 @@ pub fn reports_of(
 // What all the reports of an element come to.
 pub type Verdict = found | undecided | absent | not_testable | untested
 
-// ## The brief's words, for the claims
+// ## The rules in SPEC.md, for the claims
 
 pub spec fn is_reported(reports: [Report], element: Element, outcome: Outcome) -> Bool {
   any report in reports { report.element == element and report.outcome == outcome }

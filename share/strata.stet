@@ -14,7 +14,7 @@ pub fn observed_in(layer: Int?, reports: [Report]) -> List<Observation> {
   reports.map(report => Observation { layer, element: report.element, outcome: report.outcome })
 }
 
-// ## The ticket's words, for the claims
+// ## The rules in NOTES.md, for the claims
 
 spec fn says(all: [Observation], layer: Int?, element: Element, outcome: Outcome) -> Bool {
   all.has(Observation { layer, element, outcome })

@@ -1,16 +1,16 @@
+// Reporting and withdrawing findings, and the record of them. The dialog is in report_dialog.tests,
+// and moving a measurement in moves.tests.
 import calls { Seen }
-import test_tabs { css, role }
+import test_tabs { css }
 import server/scenarios { kill, start, wait }
 import ../share/reasoning { reports_of }
 import ./main { play }
 import ./spots
 import ./studies
 import ./helpers/accounts { analyst, senior, signed_in }
-import ./helpers/lab { mark_spot, middle, painting_with_spot, small_study }
-import ./helpers/library { add_pigment }
+import ./helpers/lab { mark_spot, middle, painting_with_spot }
 import ./helpers/measurements { newest, record, reporting, standing_reports, withdraw_newest }
 import ./helpers/overlap { Lags, at_once }
-import ./helpers/screen { outcome_shown, tile_of }
 
 with scenarios
 
@@ -158,194 +158,5 @@ test "the record shows who reported what, and offers to withdraw only one's own"
     tab.click("Withdraw")
     expect standing_reports(ann, id) == reports_of(found: [:sodium])
       and not tab.is_visible("Withdraw all")
-  })
-}
-
-test "an analyst marks elements, and is told what that would change" with test_tabs {
-  play(() => {
-    (ann, bo) = (analyst("ann"), analyst("bo"))
-    id = small_study(senior("sam"))
-    bo.send(reporting(id, reports_of(found: [:tin])))
-    tab = ann.open_tab("/paintings/{id}/spots/1")
-    tab.click("Report findings")
-    tab.click("Report")
-    expect tab.is_visible("Mark at least one element.")
-
-    for target in ["Lead", "Zinc", "Zinc: Found", "Copper"] { tab.click(target) }
-    tab.click(role(:button, "Absent"))
-    for target in ["Copper: Found", "Tin", "Sodium"] { tab.click(target) }
-    expect tab.texts(css(".preview p")) == [
-      "4 elements marked, which would leave 4 of 5 pigments possible.",
-      "This opposes an earlier finding, and would leave tin undecided.",
-      "XRF can't usually detect sodium. Did you mean “not testable”?",
-    ]
-
-    tab.type("Instrument", "sem_eds")
-    expect tab.count(css(".preview p")) == 2
-    tab.type("Note", "20 kV")
-    tab.click("Report")
-    expect standing_reports(ann, id)
-      == reports_of(found: [:tin, :lead], absent: [:copper, :tin, :sodium])
-    expect newest(ann, id).instrument is :sem_eds and tab.is_visible("20 kV")
-  })
-}
-
-test "'Mark the rest absent' never calls an element absent that the instrument can't see"
-    with test_tabs {
-  play(() => {
-    sam = senior("sam")
-    id = small_study(sam)
-    _ = add_pigment(sam, "Madder lake", [:aluminum])
-    sam.send(reporting(id, reports_of(found: [:copper])))
-    tab = sam.open_tab("/paintings/{id}/spots/1")
-    for target in ["Report findings", "Lead", "Mark the rest absent", "Report"] {
-      tab.click(target)
-    }
-
-    expected = reports_of(
-      found: [:copper, :lead],
-      absent: [:sulfur, :arsenic, :tin, :mercury],
-      not_testable: [:aluminum],
-    )
-    by_element = standing_reports(sam, id).sorted_by(report => report.element.number())
-    expect by_element == expected.sorted_by(report => report.element.number())
-  })
-}
-
-test "'Mark the rest absent' follows the instrument, even if that's chosen afterward"
-    with test_tabs {
-  play(() => {
-    sam = senior("sam")
-    id = painting_with_spot(sam)
-    _ = add_pigment(sam, "Madder lake", [:aluminum])
-    tab = sam.open_tab("/paintings/{id}/spots/1")
-    tab.click("Report findings")
-    tab.type("Instrument", "sem_eds")
-    tab.click("Mark the rest absent")
-    tab.type("Instrument", "xrf")
-    tab.click("Report")
-    expect standing_reports(sam, id) == reports_of(not_testable: [:aluminum])
-  })
-}
-
-// XRF can't see aluminum, and has already found copper. SEM-EDS sees both.
-type Probe = Element where it is :aluminum | :copper | :lead
-type Gesture = use_xrf | use_sem_eds | mark(Probe, Outcome) | mark_the_rest
-type Gestures = List<Gesture> where it.size <= 6
-
-test "the dialog reports what it shows, and calls nothing absent unless that was meant" (
-  gestures: Gestures,
-) with test_tabs {
-  set_time_limit(5m)
-  play(() => {
-    admin = signed_in("admin")
-    id = painting_with_spot(admin)
-    _ = add_pigment(admin, "Mixed green", [:aluminum, :copper, :lead])
-    earlier = reports_of(found: [:copper])
-    admin.send(reporting(id, earlier))
-    tab = admin.open_tab("/paintings/{id}/spots/1")
-    tab.click("Report findings")
-
-    var is_xrf = true, by_hand = Map<Element, Outcome>(), in_the_rest = Set<Element>()
-    for gesture in gestures {
-      match gesture {
-        :use_xrf | :use_sem_eds => {
-          is_xrf = gesture is :use_xrf
-          tab.type("Instrument", if is_xrf { "xrf" } else { "sem_eds" })
-        }
-        :mark(element, outcome) => {
-          was = outcome_shown(tab, element)
-          tab.click(css(".segmented button:nth-of-type({Int(outcome) + 1})"))
-          tab.click(tile_of(element))
-          _ = in_the_rest.swap_remove(element)
-          if was == outcome { _ = by_hand.swap_remove(element) } else { by_hand[element] = outcome }
-        }
-        :mark_the_rest => {
-          tab.click("Mark the rest absent")
-          for element in probes {
-            if not by_hand.has(element) { in_the_rest.add(element) }
-          }
-        }
-      }
-    }
-
-    var expected = List<Report>()
-    for element in probes {
-      outcome: Outcome? = match (in_the_rest.has(element), is_xrf, element) {
-        (false, _, _) => by_hand.get(element).map(it => copy it)
-        (true, true, :aluminum) => :not_testable
-        (true, true, :copper) => none
-        (true, _, _) => :absent
-      }
-
-      expect outcome_shown(tab, element) == outcome
-      report = Report { element, outcome: outcome else continue }
-      if not (is_xrf and earlier.has(report)) { expected.push(report) }
-    }
-
-    tab.click("Report")
-    expect standing_reports(admin, id)[1..].sorted_by(report => report.element.number()) == expected
-  })
-}
-
-const probes: List<Element> = [:aluminum, :copper, :lead]
-
-test "an analyst who marks an element again sends only what's new" with test_tabs {
-  play(() => {
-    sam = senior("sam")
-    id = painting_with_spot(sam)
-    sam.send(reporting(id, reports_of(found: [:lead])))
-    analyst("ann").send(reporting(id, reports_of(found: [:tin])))
-    tab = sam.open_tab("/paintings/{id}/spots/1")
-    for target in ["Report findings", "Lead", "Report"] { tab.click(target) }
-    expect tab.is_visible("You've already reported all of that.")
-    expect tab.is_visible("Your earlier result for lead stands, and won't be repeated.")
-    for target in ["Tin", "Report"] { tab.click(target) }
-    expect standing_reports(sam, id) == reports_of(found: [:lead, :tin, :tin])
-  })
-}
-
-test "a measurement that's half entered is still there after a reload" with test_tabs {
-  play(() => {
-    sam = senior("sam")
-    id = painting_with_spot(sam)
-    tab = sam.open_tab("/paintings/{id}/spots/1")
-    for target in ["Report findings", "Lead", "Tin"] { tab.click(target) }
-    wait(2s)
-    tab.reload()
-    tab.click("Report")
-    expect standing_reports(sam, id) == reports_of(found: [:lead, :tin])
-  })
-}
-
-test "the next spot begins at the same instrument, which its draft then keeps" with test_tabs {
-  play(() => {
-    sam = senior("sam")
-    id = painting_with_spot(sam)
-    tab = sam.open_tab("/paintings/{id}/spots/{mark_spot(sam, id)}")
-    tab.click("Report findings")
-    tab.type("Instrument", "pixe")
-    for target in ["Lead", "Report", "Previous spot", "Report findings", "Tin"] {
-      tab.click(target)
-    }
-
-    wait(2s)
-    tab.reload()
-    tab.click("Report")
-    expect standing_reports(sam, id) == reports_of(found: [:tin])
-      and newest(sam, id).instrument is :pixe
-  })
-}
-
-test "a measurement is reported once, whatever the network does" with test_tabs {
-  play(() => {
-    id = painting_with_spot(senior("sam"))
-    ann = analyst("ann")
-    tab = ann.open_tab("/paintings/{id}/spots/1")
-    for target in ["Report findings", "Lead"] { tab.click(target) }
-    tab.set_network(each(:lost_request(1), :lost_reply(1), :repeat(5s)))
-    tab.click("Report")
-    wait(45s)
-    expect standing_reports(ann, id) == reports_of(found: [:lead]) and tab.count(css("dialog")) == 0
   })
 }

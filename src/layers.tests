@@ -1,4 +1,5 @@
-import test_tabs { css }
+// Adding, renaming and removing layers. What's concluded in them is in layer_conclusions.tests.
+import test_tabs { BrowserTab, becomes_true, css }
 import server/scenarios { anonymous, move_clock }
 import ../share/reasoning { reports_of }
 import ../share/strata { observed_in }
@@ -6,12 +7,13 @@ import ./findings { Revisions }
 import ./main { play }
 import ./spots
 import ./studies
-import ./helpers/accounts { analyst, newcomer, signed_in }
+import ./helpers/accounts { analyst, newcomer, senior, signed_in }
 import ./helpers/lab {
   Lab, add_layer, ground, layer_names, layered_lab, mark_spot, middle, paint, painting_with_spot,
 }
 import ./helpers/measurements { layer_column, reporting, withdraw_from }
 import ./helpers/overlap { Lags, at_once }
+import ./helpers/screen { choose }
 
 with scenarios
 
@@ -188,5 +190,65 @@ test "nobody outside the lab can read a layer, or add one" {
         and e.kind is :signed_out | :forbidden
       expect add_layer(outsider, id, "Paint") fails e and e.kind is :signed_out | :forbidden
     }
+  })
+}
+
+// ## Through the page
+
+fn add_by_form(tab: BrowserTab, name: Str, position: Str? = none) {
+  tab.click("Add a layer")
+  tab.type("Name", name)
+  if position is some(under) { tab.type("Position", under) }
+  tab.click("Add the layer")
+}
+
+test "layers are added, renamed and removed on the spot's page" with test_tabs {
+  set_time_limit(2m)
+  play(() => {
+    (ann, bo) = (analyst("Ann"), analyst("Bo"))
+    id = painting_with_spot(senior("Sam"))
+    tab = ann.open_tab("/paintings/{id}/spots/1")
+    for name in ["Paint", "Ground"] { add_by_form(tab, name) }
+    add_by_form(tab, "Underpaint", position: "{paint}")
+    add_by_form(tab, "Glaze", position: "")
+    expect tab.texts(css("[role=tab] .name"))
+      == ["Whole spot", "Glaze", "Paint", "Underpaint", "Ground"]
+    add_by_form(tab, " paint ")
+    expect tab.is_visible("This spot already has a layer named “Paint”.")
+    tab.click("Cancel")
+
+    choose(tab, "Underpaint")
+    for target in ["Manage the layer", "Rename the layer"] { tab.click(target) }
+    tab.type("Name", "GROUND")
+    tab.click("Save")
+    expect tab.has_text(css("dialog"), "This spot already has a layer named “Ground”.")
+    tab.type("Name", "Undercoat")
+    tab.click("Save")
+    choose(tab, "Glaze")
+    for target in ["Manage the layer", "Remove the layer", "Remove"] { tab.click(target) }
+    expect layer_names(bo, id) == ["Paint", "Undercoat", "Ground"]
+    expect tab.count(css(".corrections")) == 0
+
+    ann.send(reporting(id, reports_of(found: [:lead]), layer: paint))
+    bo.send(reporting(id, reports_of(found: [:lead]), layer: ground))
+    tab.reload()
+    choose(tab, "Ground")
+    expect not tab.is_visible("Manage the layer")
+    choose(tab, "Paint")
+    tab.click("Manage the layer")
+    expect tab.is_visible("Rename the layer") and not tab.is_visible("Remove the layer")
+  })
+}
+
+test "the chosen layer outlasts a reload, and gives way to the whole spot if it's removed"
+    with test_tabs {
+  play(() => {
+    Lab { ann, bo, id, .. } = layered_lab()
+    tab = bo.open_tab("/paintings/{id}/spots/1")
+    choose(tab, "Ground")
+    tab.reload()
+    expect tab.texts(css(".viewing")) == ["Ground"]
+    ann.send(Server.layers.remove(id, 1, ground, Seen.of("Ground")))
+    expect becomes_true(15s, () => tab.texts(css(".viewing")) == ["Whole spot"])
   })
 }

@@ -1,6 +1,6 @@
-// Who sets the names that findings are credited to, and that no two read alike.
+// No two accounts, pigments or layers are given names that read alike, and none is given a blank.
 import calls { Edit }
-import test_tabs { css }
+import test_tabs
 import server/scenarios { anonymous, checkpoint, kill, start, wait }
 import ../share/pigment { PigmentName }
 import ../share/reasoning { reports_of }
@@ -11,70 +11,17 @@ import ./paintings
 import ./people
 import ./pigments
 import ./reset
-import ./roles { Role }
 import ./spots
 import ./state { Description, LayerName, Title }
 import ./studies
-import ./helpers/accounts {
-  account_names, analyst, id_of, invited, mailed_code, newcomer, senior, signed_in,
-}
+import ./helpers/accounts { account_names, id_of, invited, mailed_code, senior, signed_in }
 import ./helpers/lab { Lab, add_layer, label_of, layered_lab, middle, paint, painting_with_spot }
 import ./helpers/library { Slip, add_pigment, details_of, pigment_named, rename_pigment, with_slip }
-import ./helpers/measurements { reporting, sheet }
+import ./helpers/measurements { reporting }
 import ./helpers/overlap { Lags, at_once }
 import ./helpers/screen { shown }
 
 with scenarios
-
-test "an analyst can't take a colleague's name" {
-  play(() => {
-    (_, bo) = (analyst("Ann"), analyst("Bo"))
-    expect bo.send(Server.account.rename(Edit.of("Bo", "Ann"))) fails e and e.kind is :forbidden
-  })
-}
-
-test "neither an analyst nor a newcomer renames themselves at all" with test_tabs {
-  play(() => {
-    bo = if each(true, false) { analyst("Bo") } else { newcomer("Bo") }
-    expect bo.send(Server.account.rename(Edit.of("Bo", "Robert"))) fails e and e.kind is :forbidden
-    tab = bo.open_tab("/account")
-    expect tab.has_text(css("main"), "Your name in the lab is Bo.")
-    expect not tab.is_visible("Change name")
-  })
-}
-
-test "a senior scientist renames an analyst, whose findings then show the new name" with test_tabs {
-  play(() => {
-    (sam, _, bo) = (senior("Sam"), analyst("Ann"), analyst("Bo"))
-    id = painting_with_spot(sam)
-    bo.send(reporting(id, reports_of(found: [:lead])))
-    tab = sam.open_tab("/people")
-    for target in ["Manage bo@example.com", "Rename"] { tab.click(target) }
-    tab.type("Their name", " ANN ")
-    tab.click("Save")
-    expect tab.has_text(css("dialog"), "Another account is already named Ann.")
-    tab.type("Their name", "Robert")
-    tab.click("Save")
-    expect tab.count(css("dialog")) == 0
-
-    tab.visit("/paintings/{id}/spots/1")
-    expect tab.texts(css(".batch strong")) == ["Robert"]
-    expect sheet(sam, id)[1][4..6] == ["XRF", "Robert"]
-  })
-}
-
-test "a senior scientist names themselves and those below them, and an admin names anyone" {
-  (rank, other_rank): (Role, Role) = (each(:analyst, :senior, :admin), each(Role.all))
-  play(() => {
-    ((sam, sam_id), (_, bo_id)) = (invited("Sam", rank), invited("Bo", other_rank))
-    own = sam.post_call(Server.people.rename(sam_id, Edit.of("Sam", "Samuel")))
-    expect own.status() == if rank is :analyst { 403 } else { 200 }
-
-    may_rename = rank is :admin or (rank is :senior and other_rank is :newcomer | :analyst)
-    other = sam.post_call(Server.people.rename(bo_id, Edit.of("Bo", "Robert")))
-    expect other.status() == if may_rename { 200 } else { 403 }
-  })
-}
 
 // Ann-Sofie Hall has something for each slip to get wrong.
 type Account = active | disabled | invited

@@ -1,11 +1,15 @@
 import test_tabs { becomes_true, css }
 import server/scenarios { anonymous, checkpoint, kill, start, wait }
+import ../share/reasoning { reports_of }
 import ./main { play }
 import ./reset
-import ./helpers/accounts { id_of, invited, mailed_code, newcomer, senior, signed_in }
+import ./helpers/accounts { analyst, id_of, invited, mailed_code, newcomer, senior, signed_in }
+import ./helpers/lab { painting_with_spot }
+import ./helpers/measurements { reporting, sheet }
 
-test "an admin invites a senior scientist, demotes them, and disables them"
-    with scenarios, test_tabs {
+with scenarios
+
+test "an admin invites a senior scientist, demotes them, and disables them" with test_tabs {
   play(() => {
     (office, since) = (signed_in("admin").open_tab("/account"), checkpoint())
     office.click("People")
@@ -27,8 +31,7 @@ test "an admin invites a senior scientist, demotes them, and disables them"
   })
 }
 
-test "senior scientists can't give a higher role, or change their equals or an admin"
-    with scenarios {
+test "senior scientists can't give a higher role, or change their equals or an admin" {
   play(() => {
     ((ann, _), _) = (invited("ann", :senior), invited("bo", :senior))
     inviting = Server.people.invite("cy", "cy@example.com", :senior)
@@ -39,7 +42,7 @@ test "senior scientists can't give a higher role, or change their equals or an a
   })
 }
 
-test "an admin can disable another, even the first, but not themselves" with scenarios {
+test "an admin can disable another, even the first, but not themselves" {
   play(() => {
     ((ann, ann_id), first) = (invited("ann", :admin), signed_in("admin"))
     ann.send(Server.people.set_disabled(id_of(ann, "admin"), true))
@@ -48,7 +51,7 @@ test "an admin can disable another, even the first, but not themselves" with sce
   })
 }
 
-test "a newcomer waits, and sees the lab once they're let in" with scenarios, test_tabs {
+test "a newcomer waits, and sees the lab once they're let in" with test_tabs {
   play(() => {
     tab = newcomer("nell").open_tab("/")
     expect tab.is_visible("You're nearly in") and tab.count(css("nav a")) == 0
@@ -64,7 +67,7 @@ type AccountStep = invite | withdraw | ask_for_link | use_newest_link | use_olde
 type AccountSteps = List<AccountStep> where it.size <= 8
 type Progress = unknown | invited | accepted
 
-test "an invitation and its links agree with a plain model" (steps: AccountSteps) with scenarios {
+test "an invitation and its links agree with a plain model" (steps: AccountSteps) {
   set_time_limit(2m)
   play(() => {
     admin = signed_in("admin")
@@ -136,10 +139,62 @@ test "an invitation and its links agree with a plain model" (steps: AccountSteps
   })
 }
 
-test "letting someone in from an old screen doesn't demote them" with scenarios {
+test "letting someone in from an old screen doesn't demote them" {
   play(() => {
     (sam, sam_id) = invited("sam", :senior)
     signed_in("admin").send(Server.people.let_in(sam_id))
     expect sam.send(Server.account.me()).role is :senior
+  })
+}
+
+// ## Who sets the names that findings are credited to
+
+test "an analyst can't take a colleague's name" {
+  play(() => {
+    (_, bo) = (analyst("Ann"), analyst("Bo"))
+    expect bo.send(Server.account.rename(Edit.of("Bo", "Ann"))) fails e and e.kind is :forbidden
+  })
+}
+
+test "neither an analyst nor a newcomer renames themselves at all" with test_tabs {
+  play(() => {
+    bo = if each(true, false) { analyst("Bo") } else { newcomer("Bo") }
+    expect bo.send(Server.account.rename(Edit.of("Bo", "Robert"))) fails e and e.kind is :forbidden
+    tab = bo.open_tab("/account")
+    expect tab.has_text(css("main"), "Your name in the lab is Bo.")
+    expect not tab.is_visible("Change name")
+  })
+}
+
+test "a senior scientist renames an analyst, whose findings then show the new name" with test_tabs {
+  play(() => {
+    (sam, _, bo) = (senior("Sam"), analyst("Ann"), analyst("Bo"))
+    id = painting_with_spot(sam)
+    bo.send(reporting(id, reports_of(found: [:lead])))
+    tab = sam.open_tab("/people")
+    for target in ["Manage bo@example.com", "Rename"] { tab.click(target) }
+    tab.type("Their name", " ANN ")
+    tab.click("Save")
+    expect tab.has_text(css("dialog"), "Another account is already named Ann.")
+    tab.type("Their name", "Robert")
+    tab.click("Save")
+    expect tab.count(css("dialog")) == 0
+
+    tab.visit("/paintings/{id}/spots/1")
+    expect tab.texts(css(".batch strong")) == ["Robert"]
+    expect sheet(sam, id)[1][4..6] == ["XRF", "Robert"]
+  })
+}
+
+test "a senior scientist names themselves and those below them, and an admin names anyone" {
+  (rank, other_rank): (Role, Role) = (each(:analyst, :senior, :admin), each(Role.all))
+  play(() => {
+    ((sam, sam_id), (_, bo_id)) = (invited("Sam", rank), invited("Bo", other_rank))
+    own = sam.post_call(Server.people.rename(sam_id, Edit.of("Sam", "Samuel")))
+    expect own.status() == if rank is :analyst { 403 } else { 200 }
+
+    may_rename = rank is :admin or (rank is :senior and other_rank is :newcomer | :analyst)
+    other = sam.post_call(Server.people.rename(bo_id, Edit.of("Bo", "Robert")))
+    expect other.status() == if may_rename { 200 } else { 403 }
   })
 }
