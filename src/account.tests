@@ -1,7 +1,12 @@
-import test_tabs { css, open_tab }
+import test_tabs { becomes_true, css, open_tab }
 import server/scenarios { Reply, anonymous, checkpoint, wait }
+import ../share/reasoning { reports_of }
+import ../share/strata { observed_in }
 import ./main { play }
 import ./helpers/accounts { invited, newcomer, sign_in_by_form, signed_in }
+import ./helpers/lab { Lab, layered_lab, paint }
+import ./helpers/measurements { standing }
+import ./helpers/screen { outcome_shown }
 
 fn post_join(name: Str, code: Text?) -> Reply {
   anonymous().post_call(Server.account.join(name, "{name}@example.com", "a-password", code))
@@ -18,6 +23,25 @@ test "signing in takes the right password, which its owner can change" with scen
     tab.type("New password", "another-password")
     tab.click("Change password")
     expect tab.is_visible("Your password has been changed.")
+  })
+}
+
+test "a new password hides the lab's work on another device, which keeps an unsent measurement"
+    with scenarios, test_tabs {
+  set_time_limit(2m)
+  play(() => {
+    Lab { sam, ann, id, .. } = layered_lab()
+    tab = ann.open_tab("/paintings/{id}/spots/1?layer={paint}")
+    for target in ["Report findings", "Zinc"] { tab.click(target) }
+    signed_in("Ann").send(Server.account.change_password("a-password", "another-password"))
+    expect becomes_true(1m, () => tab.is_visible("Your session has ended."))
+    expect tab.title() == "Sign in again"
+    expect ["Lemons", "Sky", "Paint", "Zn"].all(word => not tab.screen().contains(word))
+
+    sign_in_by_form(tab, "ann", "another-password")
+    expect tab.value("Layer") == "{paint}" and outcome_shown(tab, :zinc) == :found
+    tab.click("Report")
+    expect standing(sam, id) == observed_in(paint, reports_of(found: [:zinc]))
   })
 }
 

@@ -1,6 +1,6 @@
 // These read back what the page concludes at a spot that has layers, and compare it with answers
 // that were worked out by hand.
-import test_tabs { BrowserTab, css, in_row }
+import test_tabs { BrowserTab, becomes_true, css, in_row }
 import server/scenarios { TestClient }
 import ../share/reasoning { Report, reports_of }
 import ./example
@@ -140,6 +140,22 @@ test "what's unexplained in any layer is counted, once for the spot" {
     expect tab.texts(css(".spots .badge"))
       == ["Unexplained in Paint: mercury and titanium", "Unexplained in Ground: titanium"]
     expect tally(bo) == ["1 spot, 4 findings", "2 unexplained"]
+  })
+}
+
+test "a layer's advice follows the library, and says if its element is too light for XRF" {
+  play(() => {
+    Lab { sam, bo, id, .. } = layered_lab()
+    only_lead = reports_of(found: [:lead], absent: [:calcium, :copper, :mercury])
+    bo.send(reporting(id, only_lead, layer: paint))
+    tab = bo.open_tab("/paintings/{id}/spots/1")
+    choose(tab, "Paint")
+    expect tab.has_text(css(".next-test"), "Fewer than two pigments remain")
+
+    _ = add_pigment(sam, "Madder lake", [:aluminum])
+    expect becomes_true(15s, () => tab.is_visible("2 of 6 pigments still possible"))
+    expect suggested(tab) == ["Aluminum"]
+    expect tab.has_text(css(".next-test"), "It's usually too light for XRF.")
   })
 }
 

@@ -45,6 +45,42 @@ test "an analyst finds a painting, and can't add or change one" with test_tabs {
   })
 }
 
+test "the search goes by title, artist and number, and keeps the archive apart" with test_tabs {
+  play(() => {
+    sam = senior("Sam")
+    lemons = Label {
+      title: "Lemons",
+      artist: "Clara Peeters",
+      made: "1640",
+      inventory_number: "1904.17",
+    }
+
+    harbor = Label {
+      ..lemons,
+      title: "The Harbor",
+      artist: "Jan van Goyen",
+      inventory_number: "1950.3",
+    }
+
+    _ = sam.send(Server.paintings.add(lemons))
+    sam.send(Server.paintings.set_archived(sam.send(Server.paintings.add(harbor)), true))
+    tab = sam.open_tab("/")
+    for words in ["peeters", "1904.17"] {
+      tab.type("Search", words)
+      expect tab.texts(css(".gallery h2")) == ["Lemons"]
+    }
+
+    for words in ["goyen", "1640"] {
+      tab.type("Search", words)
+      expect tab.is_visible("No painting matches that.")
+    }
+
+    tab.click("Archive")
+    tab.type("Search", "goyen")
+    expect tab.texts(css(".gallery h2")) == ["The Harbor"]
+  })
+}
+
 test "the second of two corrections to a label doesn't overwrite the first" {
   play(() => {
     (sam, sue) = (senior("sam"), senior("sue"))

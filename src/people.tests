@@ -1,11 +1,15 @@
-import test_tabs { becomes_true, css }
+import test_tabs { becomes_true, css, open_tab }
 import server/scenarios { anonymous, checkpoint, kill, start, wait }
 import ../share/reasoning { reports_of }
+import ../share/strata { observed_in }
 import ./main { play }
 import ./reset
-import ./helpers/accounts { analyst, id_of, invited, mailed_code, newcomer, senior, signed_in }
-import ./helpers/lab { painting_with_spot }
-import ./helpers/measurements { reporting, sheet }
+import ./helpers/accounts {
+  analyst, id_of, invited, mailed_code, newcomer, senior, sign_in_by_form, signed_in,
+}
+import ./helpers/lab { Lab, ground, layered_lab, paint, painting_with_spot }
+import ./helpers/measurements { reporting, sheet, standing }
+import ./helpers/screen { move_to, shown }
 
 with scenarios
 
@@ -48,6 +52,29 @@ test "an admin can disable another, even the first, but not themselves" {
     ann.send(Server.people.set_disabled(id_of(ann, "admin"), true))
     expect first.send(Server.people.list()) fails e and e.kind is :signed_out
     expect ann.send(Server.people.set_disabled(ann_id, true)) fails e and e.kind is :forbidden
+  })
+}
+
+test "a disabled analyst's findings still count, and are theirs to move once they're enabled"
+    with test_tabs {
+  set_time_limit(2m)
+  play(() => {
+    Lab { sam, bo, id, .. } = layered_lab()
+    lead = reports_of(found: [:lead])
+    bo.send(reporting(id, lead, layer: paint))
+    office = sam.open_tab("/people")
+    for target in ["Manage bo@example.com", "Disable"] { office.click(target) }
+    tab = open_tab("/paintings/{id}/spots/1", browser: "Bo's phone")
+    sign_in_by_form(tab, "bo", "a-password")
+    expect tab.is_visible("That account has been disabled.")
+    expect shown(sam.open_tab("/paintings/{id}/spots/1"), "Paint").marked == ["Lead white"]
+
+    for target in ["Manage bo@example.com", "Enable"] { office.click(target) }
+    expect bo.send(Server.account.me()) fails e and e.kind is :signed_out
+    sign_in_by_form(tab, "bo", "a-password")
+    expect tab.has_text(css(".account-menu"), "Analyst")
+    move_to(tab, "Ground")
+    expect standing(sam, id) == observed_in(ground, lead)
   })
 }
 

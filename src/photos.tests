@@ -44,6 +44,25 @@ test "a file that isn't a picture is refused, and a new picture replaces the old
   })
 }
 
+test "a photograph can be 15 MB, and not a byte more" with test_tabs {
+  set_time_limit(5m)
+  play(() => {
+    sam = senior("Sam")
+    id = add_painting(sam, "Lemons")
+    tab = sam.open_tab("/paintings/{id}")
+    largest = concat([tiny_png(), List.filled(15_000_000 - tiny_png().size, u8(0))])
+    tab.add_file("over.png", "image/png", concat([largest, "!"]))
+    tab.drop_files(css(".drop-zone"), ["over.png"])
+    expect becomes_true(20s, () => tab.has_text(css("main"), "A file can be up to 15 MB."))
+    expect shown_id(sam, id) is none
+
+    tab.add_file("largest.png", "image/png", largest)
+    tab.drop_files(css(".drop-zone"), ["largest.png"])
+    expect becomes_true(1m, () => shown_id(sam, id) is not none)
+    expect sam.get("/photos/{id}").bytes().size == 15_000_000
+  })
+}
+
 fn offer(tab: BrowserTab, name: Str, is_dropped: Bool) {
   if is_dropped {
     tab.drop_files(css(".drop-zone"), [name])

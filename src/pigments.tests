@@ -188,6 +188,20 @@ test "a senior scientist enters, corrects and removes a pigment" with test_tabs 
   })
 }
 
+test "a pigment's name has up to 60 characters, however many bytes they take" with test_tabs {
+  play(() => {
+    sam = senior("Sam")
+    tab = sam.open_tab("/pigments")
+    for target in ["New pigment", "Lead"] { tab.click(target) }
+    tab.type("Name", "é".repeat(61))
+    tab.click("Add to the library")
+    expect tab.is_visible("Enter a name of up to 60 characters.") and pigment_names(sam).is_empty()
+    tab.type("Name", "é".repeat(60))
+    tab.click("Add to the library")
+    expect pigment_names(sam) == ["é".repeat(60)]
+  })
+}
+
 test "an analyst searches the library by element, and has no buttons to change it" with test_tabs {
   play(() => {
     _ = senior("sam").send(Server.pigments.add_common(common_pigments.names))

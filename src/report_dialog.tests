@@ -14,7 +14,7 @@ import ./helpers/lab {
   Lab, add_layer, ground, layered_lab, mark_spot, middle, paint, painting_with_spot, small_study,
 }
 import ./helpers/library { add_pigment }
-import ./helpers/measurements { newest, reporting, standing, standing_reports }
+import ./helpers/measurements { newest, record, reporting, standing, standing_reports }
 import ./helpers/screen { choose, outcome_shown, tile_of }
 
 with scenarios, test_tabs
@@ -161,6 +161,21 @@ test "an analyst who marks an element again sends only what's new" {
   })
 }
 
+test "a note has up to 500 characters, however many bytes they take" {
+  play(() => {
+    sam = senior("Sam")
+    id = painting_with_spot(sam)
+    tab = sam.open_tab("/paintings/{id}/spots/1")
+    for target in ["Report findings", "Lead"] { tab.click(target) }
+    tab.type("Note", "é".repeat(501))
+    tab.click("Report")
+    expect tab.is_visible("Keep the note to 500 characters.") and record(sam, id).is_empty()
+    tab.type("Note", "é".repeat(500))
+    tab.click("Report")
+    expect newest(sam, id).note == "é".repeat(500)
+  })
+}
+
 test "a measurement that's half entered is still there after a reload" {
   play(() => {
     sam = senior("sam")
@@ -290,6 +305,30 @@ test "an unsent measurement keeps its layer, whatever is viewed afterward" {
     tab.click("Report")
     layer = if is_changed { ground } else { paint }
     expect standing(bo, id) == observed_in(layer, reports_of(found: [:lead]))
+  })
+}
+
+test "whatever is entered first, the instrument and the layer that were shown stay with it" {
+  set_time_limit(3m)
+  first = each("Layer", "Instrument", "Note", "Absent", "Tin", "Mark the rest absent")
+  play(() => {
+    Lab { bo, id, .. } = layered_lab()
+    tab = open_on(bo, id, "Paint")
+    tab.type("Instrument", "pixe")
+    for target in ["Lead", "Report", "Report findings"] { tab.click(target) }
+    match first {
+      "Layer" => tab.type("Layer", "{ground}")
+      "Instrument" => tab.type("Instrument", "xrf")
+      "Note" => tab.type("Note", "Section 4")
+      else => tab.click(role(:button, first))
+    }
+
+    // Afresh, the dialog would offer XRF and the whole spot.
+    wait(2s)
+    tab.visit("/paintings/{id}/spots/1")
+    tab.reload()
+    expect tab.value("Instrument") == if first == "Instrument" { "xrf" } else { "pixe" }
+    expect tab.value("Layer") == "{if first == "Layer" { ground } else { paint }}"
   })
 }
 

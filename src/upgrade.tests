@@ -1,20 +1,21 @@
-// These start on data that an earlier release's own server wrote.
+// These start on what an earlier release's own server saved, or its page kept.
 import calls { Edit }
 import test_tabs { css }
 import server/scenarios { TestClient, anonymous, checkpoint, kill, start }
 import ../share/pigment { PigmentName }
 import ../share/reasoning { reports_of }
+import ../share/strata { observed_in }
 import ./account
 import ./archive { check_only_archive_keeps_vermilion }
 import ./layers
-import ./main { play_on }
+import ./main { play, play_on }
 import ./people
 import ./reset
 import ./studies
 import ./helpers/accounts { account_names, id_of, mailed_code, signed_in }
-import ./helpers/lab { add_layer, ground, layer_names, paint }
+import ./helpers/lab { Lab, add_layer, ground, layer_names, layered_lab, paint }
 import ./helpers/library { add_pigment, remove_pigment, rename_pigment }
-import ./helpers/measurements { layer_column, reporting, withdraw_from }
+import ./helpers/measurements { layer_column, reporting, standing, withdraw_from }
 import ./helpers/screen { Shown, move_to, shown }
 
 with scenarios
@@ -205,5 +206,37 @@ test "saved twins and a blank name still load and work, and can be renamed but n
     _ = sam.send(Server.layers.rename(id, 1, 4, Edit.of("Artist’s varnish", "Size")))
     expect sam.send(Server.layers.rename(id, 1, 4, Edit.of("Size", "Artist’s varnish"))) fails e
       and e.kind is :invalid
+  })
+}
+
+// ## Unsent work
+
+// The fifth release's own page stored these in Chromium, at spot 1 of what `layered_lab` has. A
+// draft goes by the names and types of its fields, so this fails if a dialog's have changed.
+const unsent_measurement: Str = embed "fifth_release_drafts/measurement.json"
+const unsent_layer: Str = embed "fifth_release_drafts/new_layer.json"
+
+test "a measurement and a layer that an earlier page left unsent come back as they were"
+    with test_tabs {
+  set_time_limit(2m)
+  play(() => {
+    Lab { bo, id, .. } = layered_lab()
+    tab = bo.open_tab("/paintings/{id}/spots/1")
+    for draft in [unsent_measurement, unsent_layer] {
+      draft_id = draft.split('"').list()[3]  // That's its first field.
+      tab.store(:unsent, "stet-draft/{draft_id}", draft.trim().replace("PAINTING_ID", id))
+    }
+
+    tab.reload()
+    expect ["Layer", "Instrument", "Note"].map(label => tab.value(label))
+      == ["{ground}", "pixe", "Section 4"]
+    expect tab.texts(css(".brushes [aria-pressed=true]")) == ["Absent"]
+    expect not tab.is_visible("Continue here")
+    tab.click("Report")
+    expect standing(bo, id) == observed_in(ground, reports_of(found: [:calcium], absent: [:sulfur]))
+    expect shown(tab, "Ground").marked == ["Chalk"]
+
+    tab.click("Add a layer")
+    expect tab.value("Name") == "Glaze" and tab.value("Position") == "{paint}"
   })
 }
