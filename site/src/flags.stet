@@ -8,7 +8,7 @@ import ../../src/findings { Batch }
 import ../../src/paintings
 import ../../src/studies { Spot, Study }
 import ./paint { heaviest_first, names_of }
-import ./stack { in_layer }
+import ./places { in_layer }
 
 pub view Flags(
   study: Study,

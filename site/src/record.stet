@@ -13,7 +13,7 @@ import ../../src/layers { History }
 import ../../src/spots { Correction, Details }
 import ../../src/studies { Spot }
 import ./paint { Symbol, outcome_title }
-import ./stack { in_layer, layer_title, place_name, places_at }
+import ./places { in_layer, layer_title, place_name, places_at, position_of }
 import ./target { Target }
 
 pub view Corrections(corrections: List<Correction>, now: Details) {
@@ -49,12 +49,6 @@ pub view Renamings(history: History) {
 }
 
 fn place_of(spot: Details) -> Text { "“{spot.description}” at {position_of(spot)}" }
-
-pub fn position_of(spot: Details) -> Text {
-  "{percent(spot.across)} across, {percent(spot.down)} down"
-}
-
-fn percent(thousandths: Int) -> Text { "{F64(thousandths) / 10.0}%" }
 
 pub view Record(painting_id: Text, spot: Spot, batches: List<Batch>) {
   fn withdraw(ids: List<Text>, question: Text) {

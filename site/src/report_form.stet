@@ -14,7 +14,7 @@ import ../../src/state { Note }
 import ../../src/studies { Layer, Spot, Study }
 import ./layout { FormButtons }
 import ./paint { PeriodicTable, names_of, outcome_title }
-import ./stack { in_layer }
+import ./places { in_layer }
 import ./target { Target }
 
 // An analyst tends to stay at one instrument from spot to spot.

@@ -7,7 +7,7 @@ import ../../share/standing { concern }
 import ../../share/strata
 import ../../src/studies { Spot, Study }
 import ./paint { PigmentLabel, Symbol, heaviest_first, names_of }
-import ./stack { in_layer }
+import ./places { in_layer }
 
 pub view SpotList(study: Study) {
   if study.spots.is_empty() {

@@ -8,28 +8,8 @@ import ../../src/findings { Batch }
 import ../../src/studies { Spot, Study }
 import ./layer_forms { AddLayer, LayerMenu }
 import ./paint { names_of }
+import ./places { layer_title, places_at }
 import ./spot_list { Gist, Warning, by_layer }
-
-// Gives "Paint", or "Whole spot".
-pub fn layer_title(spot: Spot, layer: Int?) -> Text {
-  number = layer else return "Whole spot"
-
-  // The findings and the layers come from two queries, so one may be a moment ahead.
-  spot.layers.first_where(it => it.number == number)?.name else "…"
-}
-
-// Gives " in Paint", or " in the whole spot". That goes without saying if it has no layers.
-pub fn in_layer(spot: Spot, layer: Int?) -> Text {
-  if layer is none and spot.layers.is_empty() { "" } else { " in {place_name(spot, layer)}" }
-}
-
-// Gives "Paint", or "the whole spot".
-pub fn place_name(spot: Spot, layer: Int?) -> Text {
-  if layer is none { "the whole spot" } else { layer_title(spot, layer) }
-}
-
-// Gives the whole spot, and then its layers from the surface down.
-pub fn places_at(spot: Spot) -> List<Int?> { [none] + spot.layers.map(layer => some(layer.number)) }
 
 // The children are the conclusions for what's `viewed`.
 pub view Stack(

@@ -2,7 +2,7 @@
 import ../../src/findings { Revisions }
 import ../../src/spots { Details }
 import ../../src/studies { Layer, Spot }
-import ./record { position_of }
+import ./places { position_of }
 
 // `details` and `revision` are the spot's.
 pub data Target { details: Details, revision: Int, layer: Layer? }
