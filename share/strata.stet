@@ -299,7 +299,7 @@ spec fn is_unexplained_in_its_layers(
     and every layer: Int { not is_explained_in(all, layer, candidates, element) }
 }
 
-spec fn is_flagged(
+pub spec fn is_flagged(
   all: [Observation],
   layer: Int?,
   candidates: [Pigment],

@@ -1,14 +1,14 @@
 // The card that suggests which element to test next.
+import ../../share/conclusions { Conclusions }
 import ../../share/next_test { Split }
 import ../../share/pigment { Pigment }
-import ../../share/reasoning { Report }
 import ../../share/instruments { Instrument }
 import ./flags { Testimony, witnesses }
 import ./paint { PigmentLabel, Symbol }
 
-pub view NextTest(reports: List<Report>, candidates: List<Pigment>, testimony: List<Testimony>) {
-  live possible = reasoning.remaining(reports, candidates)
-  live advice = next_test.advice(reports, candidates)
+pub view NextTest(concluded: Conclusions, testimony: List<Testimony>) {
+  live possible = concluded.remaining()
+  live advice = concluded.advice()
 
   <div class="card stack next-test">
     <h2>"Test next"</h2>

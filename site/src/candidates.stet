@@ -1,26 +1,20 @@
 // Where each candidate stands at a spot.
 import icons { Icon }
-import ../../share/diagram { Diagram }
-import ../../share/elements { Element }
-import ../../share/pigment { Pigment }
-import ../../share/reasoning { Report }
+import ../../share/conclusions { Conclusions }
 import ../../src/studies { Painting, Study }
 import ./links { Focus, Links }
 import ./paint { PigmentLabel, heaviest_first }
 
-pub view Candidates(
-  reports: List<Report>,
-  candidates: List<Pigment>,
-  flagged: List<Element>,
-  edit picked: Focus,
-) {
-  live drawing = Diagram(reports, candidates, flagged)
-  live possible = reasoning.remaining(reports, candidates)
+pub view Candidates(concluded: Conclusions, edit picked: Focus) {
+  live drawing = concluded.drawing()
+  live possible = concluded.remaining()
   live unlinked = @possible.filter(pigment => not @drawing.pigments.has(pigment))
-  live ruled_out = candidates.filter(pigment => not reasoning.is_possible(reports, pigment))
+  live ruled_out = concluded.ruled_out()
 
   <hgroup>
-    <h2>"{@possible.size} of {candidates.size.with_noun("pigment", "pigments")} still possible"</h2>
+    <h2>
+      "{@possible.size} of {concluded.candidates.size.with_noun("pigment", "pigments")} still possible"
+    </h2>
     <p>"The paint may be a mixture, so a pigment needn't explain every element."</p>
   </hgroup>
   if @drawing.elements.is_empty() {
@@ -28,7 +22,7 @@ pub view Candidates(
       "Once an element is found, it's linked here to the pigments that could explain it."
     </p>
   } else {
-    <Links reports={reports} candidates={candidates} flagged={flagged} picked={edit @picked}/>
+    <Links concluded={concluded} picked={edit @picked}/>
   }
   if not @unlinked.is_empty() {
     <h3>"Possible, though no finding points to them"</h3>
@@ -40,7 +34,7 @@ pub view Candidates(
     <h3>"Ruled out"</h3>
     <ul class="chips ruled-out">
       for pigment in @ruled_out {
-        missing = heaviest_first(reasoning.missing_elements(reports, pigment))
+        missing = heaviest_first(concluded.missing_elements(pigment))
         <li>
           <s><PigmentLabel pigment={pigment}/></s>
           <small>"no {missing.map(it => Text(it.symbol)).join(", ")}"</small>

@@ -1,5 +1,6 @@
 // What needs someone's attention at a spot.
 import icons { Icon }
+import ../../share/conclusions { Conclusions }
 import ../../share/elements { Element }
 import ../../share/pigment { Pigment }
 import ../../share/reasoning { Outcome, Report }
@@ -13,16 +14,20 @@ import ./places { in_layer }
 pub view Flags(
   study: Study,
   spot: Spot,
-  viewed: Int?,
-  reports: List<Report>,
-  flagged: List<Element>,
+  concluded: Conclusions,
   testimony: List<Testimony>,
   is_senior: Bool,
 ) {
-  for element in heaviest_first(flagged) key element {
-    <Unexplained element={element} study={study} spot={spot} viewed={viewed} is_senior={is_senior}/>
+  for element in heaviest_first(concluded.flagged) key element {
+    <Unexplained
+      element={element}
+      study={study}
+      spot={spot}
+      viewed={concluded.layer}
+      is_senior={is_senior}
+    />
   }
-  for element in heaviest_first(reasoning.elements_with(reports, :undecided)) key element {
+  for element in heaviest_first(concluded.elements_with(:undecided)) key element {
     <div class="alert warning">
       <Icon name={icons.scale}/>
       <div>

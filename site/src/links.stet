@@ -1,23 +1,19 @@
 // The drawing of a spot: its elements on one side, the pigments that could explain them on the
 // other, and the links between.
 import icons { Icon }
+import ../../share/conclusions { Conclusions }
 import ../../share/diagram { Diagram, Link }
 import ../../share/elements { Element }
 import ../../share/pigment { Pigment }
-import ../../share/reasoning { Report }
+import ../../share/reasoning { Verdict }
 import ./paint { PigmentLabel, Symbol, heaviest_first, names_of }
 
 // What the person is pointing at or has picked. Links that don't touch it are faded.
 pub type Focus = everything | element(Element) | pigments(List<Text>)
 
-pub view Links(
-  reports: List<Report>,
-  candidates: List<Pigment>,
-  flagged: List<Element>,
-  edit picked: Focus,
-) {
+pub view Links(concluded: Conclusions, edit picked: Focus) {
   var hovered = Focus.everything
-  live drawing = Diagram(reports, candidates, flagged)
+  live drawing = concluded.drawing()
 
   // A colleague's finding may have taken what was picked out of the drawing.
   live focus =
@@ -37,8 +33,8 @@ pub view Links(
         >
           <ElementNode
             element={element}
-            verdict={reasoning.verdict(reports, element)}
-            is_unexplained={flagged.has(element)}
+            verdict={concluded.verdict(element)}
+            is_unexplained={concluded.flagged.has(element)}
           />
         </Node>
       }
@@ -64,11 +60,7 @@ pub view Links(
           picked={edit @picked}
           hovered={edit @hovered}
         >
-          <PigmentNode
-            pigment={pigment}
-            reports={reports}
-            only_by_it={reasoning.explained_only_by(reports, candidates, flagged, pigment)}
-          />
+          <PigmentNode pigment={pigment} concluded={concluded}/>
         </Node>
       }
     </ul>
@@ -113,7 +105,7 @@ view Node(focus: Focus, is_lit: Bool, edit picked: Focus, edit hovered: Focus, c
   </li>
 }
 
-view ElementNode(element: Element, verdict: reasoning.Verdict, is_unexplained: Bool) {
+view ElementNode(element: Element, verdict: Verdict, is_unexplained: Bool) {
   live standing = if is_unexplained { "unexplained" } else { verdict.name }
 
   <span class="element">
@@ -122,15 +114,17 @@ view ElementNode(element: Element, verdict: reasoning.Verdict, is_unexplained: B
   </span>
 }
 
-view PigmentNode(pigment: Pigment, reports: List<Report>, only_by_it: List<Element>) {
-  <span class="pigment" class.marked={not only_by_it.is_empty()}>
+view PigmentNode(pigment: Pigment, concluded: Conclusions) {
+  live only_by_it = concluded.explained_only_by(pigment)
+
+  <span class="pigment" class.marked={not @only_by_it.is_empty()}>
     <PigmentLabel pigment={pigment}/>
-    if not only_by_it.is_empty() {
-      <span class="mark"><Icon name={icons.star}/>"Alone explains {names_of(only_by_it)}"</span>
+    if not @only_by_it.is_empty() {
+      <span class="mark"><Icon name={icons.star}/>"Alone explains {names_of(@only_by_it)}"</span>
     }
     <span class="symbols">
       for element in heaviest_first(pigment.elements) key element {
-        <Symbol element={element} class="{reasoning.verdict(reports, element).name}"/>
+        <Symbol element={element} class="{concluded.verdict(element).name}"/>
       }
     </span>
   </span>

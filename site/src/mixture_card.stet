@@ -1,20 +1,14 @@
 // The card that lists the simplest mixtures that fit a spot's findings.
-import ../../share/elements { Element }
+import ../../share/conclusions { Conclusions }
 import ../../share/mixtures { Part }
-import ../../share/pigment { Pigment }
-import ../../share/reasoning { Report }
 import ./links { Focus }
 import ./paint { PigmentLabel, names_of }
 
 const most_shown = 3
 
-pub view MixtureCard(
-  reports: List<Report>,
-  candidates: List<Pigment>,
-  flagged: List<Element>,
-  edit picked: Focus,
-) {
-  live answer = mixtures.smallest(reports, candidates, flagged)
+pub view MixtureCard(concluded: Conclusions, edit picked: Focus) {
+  live answer = concluded.simplest_mixtures()
+  live flagged = concluded.flagged
 
   if @answer?.is_empty() == true { return }
   <div class="card stack mixtures">
@@ -22,7 +16,7 @@ pub view MixtureCard(
     if @answer is some(all) {
       <small class="muted">
         "It takes at least {all[0].size.with_noun("pigment", "pigments")} to explain what was found"
-        if flagged.is_empty() { "." } else { ", apart from {names_of(flagged)}." }
+        if @flagged.is_empty() { "." } else { ", apart from {names_of(@flagged)}." }
         " The paint may hold more."
       </small>
       for i, parts in all[..min(all.size, most_shown)] key i {

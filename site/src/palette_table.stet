@@ -2,30 +2,26 @@
 import fields
 import icons { Icon }
 import extra/data_table
-import ../../share/elements { Element }
+import ../../share/conclusions { Conclusions }
 import ../../share/pigment { Pigment }
-import ../../share/reasoning { Report }
-import ../../share/standing { Standing, standing_of }
-import ../../share/strata
+import ../../share/standing { Standing }
 import ../../src/studies { Spot, Study }
 import ./paint { PigmentLabel }
 
 // A spot, or one of its layers.
-data Column { field: Text, label: Text, reports: List<Report>, flagged: List<Element> }
+data Column { field: Text, label: Text, concluded: Conclusions }
 
 fn columns_of(spot: Spot, candidates: [Pigment]) -> List<Column> {
   whole = Column {
     field: "{spot.number}",
     label: "Spot {spot.number}",
-    reports: strata.reports_for(spot.observations, none),
-    flagged: strata.flagged(spot.observations, none, candidates),
+    concluded: Conclusions(spot.observations, none, candidates),
   }
 
   [whole] + spot.layers.map(layer => Column {
     field: "{spot.number}-{layer.number}",
     label: "{spot.number}: {layer.name}",
-    reports: strata.reports_for(spot.observations, layer.number),
-    flagged: strata.flagged(spot.observations, layer.number, candidates),
+    concluded: Conclusions(spot.observations, layer.number, candidates),
   })
 }
 
@@ -38,9 +34,7 @@ Row is fields.Fields
 fn rows_of(study: Study, shown: [Column]) -> List<Row> {
   rows = study.candidates.map(pigment => Row {
     pigment,
-    standings: shown.map(
-      column => standing_of(column.reports, study.candidates, column.flagged, pigment)
-    ),
+    standings: shown.map(column => column.concluded.standing_of(pigment)),
   })
 
   rows.sorted_by(row => Standing.all.map(wanted => -row.standings.count(it => it == wanted)))

@@ -8,6 +8,3 @@
 .body > a { color: inherit; font-weight: 600; text-decoration: none; overflow-wrap: anywhere }
 .body > a::after { content: ""; position: absolute; inset: 0 }
 .body > .row { --gap: 0.4rem 0.75rem; width: 100% }
-.badge { max-width: 100%; white-space: normal; overflow-wrap: anywhere }
-.marked { position: relative; display: inline-flex; gap: 0.3rem; align-items: center }
-.marked :global(svg) { width: 0.8rem; height: 0.8rem; color: var(--primary-text); fill: currentColor }

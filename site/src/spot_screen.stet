@@ -1,6 +1,6 @@
 // One spot: its findings, and the pigments that could explain them.
 import drafts
-import ../../share/strata
+import ../../share/conclusions { Conclusions }
 import ../../src/account
 import ../../src/findings
 import ../../src/layers
@@ -36,8 +36,7 @@ view SpotScreen(
 
   // The whole spot is shown in place of a layer that has been removed.
   viewed = spot.layers.first_where(it => it.number == @layer)?.number
-  reports = strata.reports_for(spot.observations, viewed)
-  flagged = strata.flagged(spot.observations, viewed, @study.candidates)
+  concluded = Conclusions(spot.observations, viewed, @study.candidates)
   testimony = testimony_on(spot, @batches, viewed)
 
   <title>"Spot {number}, {@study.painting.label.title}"</title>
@@ -63,17 +62,10 @@ view SpotScreen(
           is_senior={@me.is_senior}
           study={@study}
           spot={spot}
-          viewed={viewed}
-          reports={reports}
-          flagged={flagged}
+          concluded={concluded}
           testimony={testimony}
         />
-        <Candidates
-          reports={reports}
-          candidates={@study.candidates}
-          flagged={flagged}
-          picked={edit @picked}
-        />
+        <Candidates concluded={concluded} picked={edit @picked}/>
       </Stack>
       <CandidateNote study={@study}/>
       <FrozenNote painting={@study.painting}/>
@@ -85,13 +77,8 @@ view SpotScreen(
           <Pins study={@study} current={number}/>
         </div>
       </nav>
-      <NextTest reports={reports} candidates={@study.candidates} testimony={testimony}/>
-      <MixtureCard
-        reports={reports}
-        candidates={@study.candidates}
-        flagged={flagged}
-        picked={edit @picked}
-      />
+      <NextTest concluded={concluded} testimony={testimony}/>
+      <MixtureCard concluded={concluded} picked={edit @picked}/>
     </aside>
     <section class="record">
       <h2>"Findings"</h2>

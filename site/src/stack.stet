@@ -1,15 +1,15 @@
 // A spot's layers, drawn from the surface down, for choosing whose conclusions are shown.
 import icons { Icon }
 import widgets/tabs
+import ../../share/conclusions { Conclusions }
 import ../../share/pigment { Pigment }
-import ../../share/reasoning
 import ../../share/strata
 import ../../src/findings { Batch }
 import ../../src/studies { Spot, Study }
+import ./gist { Gist }
 import ./layer_forms { AddLayer, LayerMenu }
 import ./paint { names_of }
 import ./places { layer_title, places_at }
-import ./spot_list { Gist, Warning, by_layer }
 
 // The children are the conclusions for what's `viewed`.
 pub view Stack(
@@ -74,24 +74,12 @@ pub view Stack(
 }
 
 view Band(spot: Spot, layer: Int?, candidates: List<Pigment>) {
-  live reports = strata.reports_for(spot.observations, layer)
-  live flagged = strata.flagged(spot.observations, layer, candidates)
-  live unexplained: List<Warning> = if layer is none {
-    by_layer(spot, @flagged, number => strata.flagged(spot.observations, number, candidates))
-  } else {
-    [Warning { elements: @flagged }]
-  }
+  live concluded = Conclusions(spot.observations, layer, candidates)
 
   <strong class="name">{layer_title(spot, layer)}</strong>
   if layer is not none and not spot.observations.any(it => it.layer == layer) {
     <small class="muted">"No findings yet"</small>
   } else {
-    <Gist
-      reports={@reports}
-      candidates={candidates}
-      flagged={@flagged}
-      undecided={[Warning { elements: reasoning.elements_with(@reports, :undecided) }]}
-      unexplained={@unexplained}
-    />
+    <Gist spot={spot} concluded={@concluded}/>
   }
 }
