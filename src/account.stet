@@ -2,9 +2,9 @@
 import calls { Edit }
 import server/backend { Password, Session, Staff, User }
 import ../share/joining { anyone_may_join }
-import ../share/pigment { looks_blank }
 import ./access
 import ./account_mail
+import ./naming { looks_blank }
 import ./roles { Role }
 import ./state { database, State }
 

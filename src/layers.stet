@@ -1,9 +1,9 @@
 // The layers of a spot, as a cross-section shows them. studies.stet has the query that lists them.
 import calls { Edit, Seen }
 import server/backend { Tx, User }
-import ../share/pigment { looks_blank }
 import ./access
 import ./account
+import ./naming { looks_blank }
 import ./state { Layer, LayerKey, LayerName, State, most_layers }
 
 // It goes directly under the layer of that number, or else on the surface. That still means the

@@ -2,8 +2,8 @@
 import calls { Edit }
 import server/backend { Staff, Tx }
 import server/rules
-import ../share/pigment { looks_blank }
 import ./access
+import ./naming { looks_blank }
 import ./state { database, Caption, Painting, State, Title }
 
 // What a museum writes beside a painting.

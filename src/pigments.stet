@@ -1,9 +1,10 @@
 // The lab's library of pigments, which senior scientists keep.
 import calls { Edit, Seen }
 import server/backend { Staff, Tx, User }
-import ../share/pigment { Color, Composition, Formula, Pigment, PigmentName, looks_blank }
+import ../share/pigment { Color, Composition, Formula, Pigment, PigmentName }
 import ./access
 import ./common_pigments
+import ./naming { looks_blank }
 import ./state { State }
 
 pub data Details { name: PigmentName, formula: Formula, color: Color, elements: Composition }

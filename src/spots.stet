@@ -1,9 +1,9 @@
 // The numbered spots on a painting.
 import calls { Edit, Seen }
 import server/backend { Tx, User }
-import ../share/pigment { looks_blank }
 import ./access
 import ./account
+import ./naming { looks_blank }
 import ./state { Description, Spot, State, Thousandths }
 
 pub data Details { description: Description, across: Thousandths, down: Thousandths }

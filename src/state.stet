@@ -8,8 +8,9 @@ import server/saved_state
 import server/store
 import ../share/elements { Element }
 import ../share/instruments { Instrument }
-import ../share/pigment { Color, Composition, Formula, PigmentName, looks_blank, reading_key }
+import ../share/pigment { Color, Composition, Formula, PigmentName }
 import ../share/reasoning { Outcome }
+import ./naming { looks_blank, reading_key }
 import ./roles { Role }
 
 // A form shows the message that follows each `where`.
@@ -18,6 +19,9 @@ pub type UserName = Text
 
 pub data Pigment { name: PigmentName, formula: Formula, color: Color, elements: Composition }
 
+// This puts the library in order of name, and is unique so that there are no ties. It isn't what
+// refuses twins: names that share a `name_key` share a `reading_key` too, which the rules go by.
+// It can't use that key, since some saved libraries have twins, and wouldn't open.
 pub data PigmentIndexes { name: store.Index<Text> }
 
 pub PigmentIndexes is store.Indexes<Text, Pigment> {
@@ -335,8 +339,8 @@ pub State is saved_state.Stored {
     kept_photos = tx.keeps_rule("no photograph is ever lost", has_its_photos)
     proved require kept_photos
 
-    // Twins would each hide that the other alone explains a finding. This isn't an invariant or a
-    // unique index, so that a library that was saved with twins still opens, and can be mended.
+    // Twins would each hide that the other alone explains a finding. Only a new name is tested, so
+    // that a library that was saved with twins still opens, and can be mended.
     no_twins = pigments.all_new_values(
       before.pigments,
       saved => saved.name,

@@ -1,4 +1,4 @@
-// No two accounts, pigments or layers are given names that read alike, and none is given a blank.
+// Every way of naming something refuses a twin or a blank.
 import calls { Edit }
 import test_tabs
 import server/scenarios { anonymous, checkpoint, kill, start, wait }
