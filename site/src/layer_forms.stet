@@ -21,24 +21,28 @@ pub view AddLayer(painting_id: Text, spot: Spot) {
   }
 }
 
-// The first entry sets `under` to what the dialog shows. As a preset, it would hold back a draft
-// whenever a colleague had added a layer at the bottom.
+// As in worksheet.stet, the dialog shows the position that it offers until the first entry, and
+// every entry keeps what's shown. Devices have stored these fields by their names and types.
+// `is_placed` is false until the first entry.
 data Sheet { name: LayerName, under: Int? = none, is_placed: Bool = false }
+
+fn shown(draft: Draft<Sheet>, offered: Int?) -> Int? {
+  if draft.is_placed.value() == true { draft.under.value() } else { offered }
+}
+
+fn keep(edit draft: Draft<Sheet>, under: Int?) {
+  draft.under.set(under)
+  draft.is_placed.set(true)
+}
 
 view NewLayerDialog(painting_id: Text, spot: Spot, on.close) {
   var draft = Draft<Sheet>.blank()
 
   // A cross-section is usually listed from the surface down.
-  live under = if @draft.is_placed.value() == true {
-    @draft.under.value()
-  } else {
-    spot.layers.last()?.number
-  }
+  live offered = spot.layers.last()?.number
+  live under = shown(@draft, @offered)
 
-  fn place(above: Int?) {
-    @draft.under.set(above)
-    @draft.is_placed.set(true)
-  }
+  fn enter(above: Int?) { keep(edit @draft, above) }
 
   fn add(sheet: Sheet) {
     _ = await Server.layers.add(painting_id, spot.number, NewLayer {
@@ -61,7 +65,7 @@ view NewLayerDialog(painting_id: Text, spot: Spot, on.close) {
       <Field
         label="Name"
         value={edit @draft.name}
-        on.input={place(@under)}
+        on.input={enter(@under)}
         placeholder="Ground"
         required
         autocomplete="off"
@@ -69,7 +73,7 @@ view NewLayerDialog(painting_id: Text, spot: Spot, on.close) {
       />
       <label>
         "Position"
-        <select value={@under} on.change={place(value)}>
+        <select value={@under} on.change={enter(value)}>
           <option value="">"On the surface"</option>
           for layer in spot.layers { <option value={layer.number}>"Under {layer.name}"</option> }
           if @under is some(gone) and not spot.layers.any(it => it.number == gone) {
