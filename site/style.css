@@ -61,7 +61,6 @@ h2 { font-family: var(--font-heading); font-size: 1.35rem; font-weight: 600 }
 .sign-in-again[open] { display: grid; gap: 1rem }
 .sign-in-again > .row { order: -1 }
 .sign-in-again::backdrop { background: var(--background) }
-fieldset[name=code] { display: contents }
 
 /* An element's symbol in running text, and its tile in a periodic table */
 .symbols { display: inline-flex; flex-wrap: wrap; gap: 0.25rem; vertical-align: middle }

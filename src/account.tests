@@ -1,5 +1,5 @@
 import test_tabs { becomes_true, css, open_tab }
-import server/scenarios { Reply, anonymous, checkpoint, wait }
+import server/scenarios { anonymous, checkpoint, wait }
 import ../share/reasoning { reports_of }
 import ../share/strata { observed_in }
 import ./main { play }
@@ -7,10 +7,6 @@ import ./helpers/accounts { invited, newcomer, sign_in_by_form, signed_in }
 import ./helpers/lab { Lab, layered_lab, paint }
 import ./helpers/measurements { standing }
 import ./helpers/screen { outcome_shown }
-
-fn post_join(name: Str, code: Text?) -> Reply {
-  anonymous().post_call(Server.account.join(name, "{name}@example.com", "a-password", code))
-}
 
 test "signing in takes the right password, which its owner can change" with scenarios, test_tabs {
   play(() => {
@@ -52,8 +48,9 @@ test "a visitor can't create an account, and is mailed nothing for trying"
     expect tab.texts(css("button")) == ["Sign in"]
 
     since = checkpoint()
-    for code in [none, some(Text("abcd-efgh-jkmn"))] {
-      refusal = post_join("bo", code)
+    bo = `"name": "bo", "email": "bo@example.com", "password": "a-password"`
+    for code in ["", `, "code": "abcd-efgh-jkmn"`] {
+      refusal = anonymous().post("/_calls/account/join", "\{{bo}{code}}")
       expect refusal.status() == 403 and refusal.contains("You need an invitation to join.")
     }
 

@@ -41,7 +41,6 @@ pub fn add(edit router: backend.Router) {
   router.stream("GET /photos/:id/earlier/:photo_id", photos.send_earlier)
   router.read("GET /paintings/:id/findings.csv", spreadsheet.send)
   backend.add_sign_out(edit router, database)
-  router.background(() => account_mail.send_codes(database))
   router.background(() => account_mail.send_links(database))
 }
 
