@@ -27,7 +27,7 @@ pub fn Conclusions.new(all: [Observation], layer: Int?, candidates: [Pigment]) -
   Conclusions {
     layer,
     candidates,
-    flagged: strata.flagged(all, layer, candidates),
+    flagged: strata.flagged_in(all, layer, candidates),
     reports: strata.reports_for(all, layer),
   }
 }

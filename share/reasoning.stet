@@ -61,14 +61,6 @@ pub spec fn is_unexplained(reports: [Report], candidates: [Pigment], element: El
   }
 }
 
-pub spec fn count_disputed(reports: [Report]) -> Int {
-  Element.all.count(element => is_disputed(reports, element))
-}
-
-pub spec fn count_unexplained(reports: [Report], candidates: [Pigment]) -> Int {
-  Element.all.count(element => is_unexplained(reports, candidates, element))
-}
-
 // ## Elements
 
 pub fn verdict(reports: [Report], element: Element) -> Verdict {
@@ -96,7 +88,6 @@ table weigh(is_found: Bool, is_absent: Bool, was_tried: Bool) -> Verdict {
 pub fn elements_with(reports: [Report], wanted: Verdict) -> List<Element> {
   claim every element: Element { result.has(element) == (verdict(reports, element) == wanted) }
   claim result.all_distinct(element => element)
-  claim if wanted is :undecided { result.size == count_disputed(reports) }
 
   elements_where(element => verdict(reports, element) == wanted)
 }
@@ -134,7 +125,7 @@ pub fn explanations(reports: [Report], candidates: [Pigment], element: Element) 
 }
 
 // Returns the found elements for which this pigment is the only explanation left. `flagged` is what
-// `strata.flagged` gives there, which marks no pigment even if one remains that contains it.
+// `strata.flagged_in` gives there, which marks no pigment even if one remains that contains it.
 pub fn explained_only_by(
   reports: [Report],
   candidates: [Pigment],
@@ -158,14 +149,14 @@ pub fn explained_only_by(
   })
 }
 
-// Returns the found elements that no remaining candidate contains.
+// Returns the found elements that no remaining candidate contains. A layer flags just these, and
+// the whole spot may flag more (`strata.flagged_in`).
 pub fn unexplained(reports: [Report], candidates: [Pigment]) -> List<Element> {
   claim every element: Element {
     result.has(element) == is_unexplained(reports, candidates, element)
   }
 
   claim result.all_distinct(element => element)
-  claim result.size == count_unexplained(reports, candidates)
 
   elements_where(element => {
     verdict(reports, element) is :found and explanations(reports, candidates, element).is_empty()

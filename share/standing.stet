@@ -53,7 +53,7 @@ pub fn concern(all: [Observation], candidates: [Pigment]) -> Concern {
   claim (result is :undecided) == (has_dispute and not has_unexplained)
   claim (result is :no_findings) == all.is_empty()
 
-  if not strata.unexplained(all, candidates).is_empty() { return :unexplained }
-  if not strata.undecided(all).is_empty() { return :undecided }
+  if not strata.unexplained_somewhere(all, candidates).is_empty() { return :unexplained }
+  if not strata.undecided_somewhere(all).is_empty() { return :undecided }
   if all.is_empty() { :no_findings } else { :nothing }
 }

@@ -224,7 +224,7 @@ pub spec fn count_unexplained(all: [Observation], candidates: [Pigment]) -> Int 
 }
 
 // A find that's opposed leaves its element undecided where it was reported, and nothing else does.
-pub fn undecided(all: [Observation]) -> List<Element> {
+pub fn undecided_somewhere(all: [Observation]) -> List<Element> {
   claim every element: Element { result.has(element) == is_undecided_somewhere(all, element) }
   claim result.all_distinct(element => element) and result.size == count_undecided(all)
 
@@ -239,7 +239,7 @@ pub fn undecided(all: [Observation]) -> List<Element> {
   elements_where(element => opposed.has(element))
 }
 
-pub fn unexplained(all: [Observation], candidates: [Pigment]) -> List<Element> {
+pub fn unexplained_somewhere(all: [Observation], candidates: [Pigment]) -> List<Element> {
   claim every element: Element {
     result.has(element) == is_unexplained_somewhere(all, candidates, element)
   }
@@ -253,21 +253,21 @@ pub fn unexplained(all: [Observation], candidates: [Pigment]) -> List<Element> {
     layers.has(layer) or (layer is not none and every it in all { it.layer != layer })
   }
 
-  var flagged = List<Element>()
+  var gathered = List<Element>()
   for done, layer in layers {
     invariant every element: Element {
-      flagged.has(element)
+      gathered.has(element)
         == any earlier in layers[..done] { is_unexplained_in(all, earlier, candidates, element) }
     }
 
-    flagged.append(unexplained_in(all, layer, candidates))
+    gathered.append(unexplained_in(all, layer, candidates))
   }
 
   prove every element: Element {
-    flagged.has(element) == is_unexplained_somewhere(all, candidates, element)
+    gathered.has(element) == is_unexplained_somewhere(all, candidates, element)
   }
 
-  elements_where(element => flagged.has(element))
+  elements_where(element => gathered.has(element))
 }
 
 fn unexplained_in(all: [Observation], layer: Int?, candidates: [Pigment]) -> List<Element> {
@@ -311,7 +311,7 @@ pub spec fn is_flagged(
 
 // The whole spot keeps a pigment that a layer rules out, since another layer may hold it. But that
 // pigment can't account for an element that's known only from layers that rule it out.
-pub fn flagged(all: [Observation], layer: Int?, candidates: [Pigment]) -> List<Element> {
+pub fn flagged_in(all: [Observation], layer: Int?, candidates: [Pigment]) -> List<Element> {
   claim every element: Element {
     result.has(element) == is_flagged(all, layer, candidates, element)
   }
@@ -435,7 +435,7 @@ spec fn is_marked(
     }
 }
 
-// That's what the reasoning marks, when it's given what `reports_for` and `flagged` claim to
+// That's what the reasoning marks, when it's given what `reports_for` and `flagged_in` claim to
 // return.
 pub proof fn reasoning_gives_marks(
   all: [Observation],

@@ -157,30 +157,31 @@ pub fn spot(db: State, _viewer: Viewer, painting_id: Str, number: Int) -> Spot {
   saved
 }
 
-fn Viewer.may_change(self, saved: Spot) -> Bool { @is_senior or saved.marker_id == @id }
+// This leaves a colleague's findings out of it, since nobody removes a spot that has any.
+pub fn spot_to_remove(db: State, viewer: Viewer, painting_id: Str, number: Int) -> Spot {
+  saved = spot(db, viewer, painting_id, number)
+  if not viewer.is_senior and saved.marker_id != viewer.id { fail not_their_spot() }
+  saved
+}
+
+pub fn may_change_spot(db: State, viewer: Viewer, key: (Text, Int), saved: Spot) -> Bool {
+  viewer.is_senior or (saved.marker_id == viewer.id and not db.has_others_findings(key, viewer.id))
+}
 
 pub fn spot_to_change(db: State, viewer: Viewer, painting_id: Str, number: Int) -> Spot {
   saved = spot(db, viewer, painting_id, number)
-  if not viewer.may_change(saved) {
-    fail calls.forbidden("Only whoever marked this spot, or a senior scientist, can change it.")
-  }
-
-  saved
-}
-
-pub fn may_correct(db: State, viewer: Viewer, key: (Text, Int), saved: Spot) -> Bool {
-  viewer.is_senior or (viewer.may_change(saved) and not db.has_others_findings(key, viewer.id))
-}
-
-pub fn spot_to_correct(db: State, viewer: Viewer, painting_id: Str, number: Int) -> Spot {
-  saved = spot_to_change(db, viewer, painting_id, number)
-  if not may_correct(db, viewer, (painting_id, number), saved) {
-    fail calls.forbidden(
+  if may_change_spot(db, viewer, (painting_id, number), saved) { return saved }
+  fail if saved.marker_id == viewer.id {
+    calls.forbidden(
       "A colleague has reported here, so only a senior scientist can change this spot."
     )
+  } else {
+    not_their_spot()
   }
+}
 
-  saved
+fn not_their_spot() -> calls.CallError {
+  calls.forbidden("Only whoever marked this spot, or a senior scientist, can change it.")
 }
 
 // Returns a spot's corrections, oldest first.

@@ -36,7 +36,7 @@ export mutation correct(
   number: Int,
   change: Edit<Details>,
 ) -> Details {
-  saved = access.spot_to_correct(db, access.viewer(user), painting_id, number)
+  saved = access.spot_to_change(db, access.viewer(user), painting_id, number)
   details = change.over(Details(saved))
   if details == Details(saved) { return details }
   if details.description != saved.description { check_description(details.description) }
@@ -88,7 +88,7 @@ export mutation remove(
   number: Int,
   seen: Seen<Details>,
 ) {
-  saved = access.spot_to_change(db, access.viewer(user), painting_id, number)
+  saved = access.spot_to_remove(db, access.viewer(user), painting_id, number)
   seen.check_unchanged(Details(saved))
   if db.findings.count_under((painting_id, number)) > 0 {
     fail calls.invalid("Spot {number} has findings, so it stays in the record.")

@@ -49,9 +49,9 @@ fn Summary.new(whole: Study) -> Summary {
     painting: whole.painting,
     spots: whole.spots.size,
     findings: whole.spots.sum(spot => spot.observations.size),
-    undecided: whole.spots.sum(spot => strata.undecided(spot.observations).size),
+    undecided: whole.spots.sum(spot => strata.undecided_somewhere(spot.observations).size),
     unexplained: whole.spots.sum(
-      spot => strata.unexplained(spot.observations, whole.candidates).size
+      spot => strata.unexplained_somewhere(spot.observations, whole.candidates).size
     ),
   }
 }
@@ -164,7 +164,7 @@ pub fn study(db: State, viewer: access.Viewer, painting_id: Str) -> Study {
         may_change: access.may_change_layer(db, viewer, (painting_id, number, layer), row),
       }),
       observations: findings.standing_observations(access.entries(db, viewer, painting_id, number)),
-      may_change: access.may_correct(db, viewer, (painting_id, number), saved),
+      may_change: access.may_change_spot(db, viewer, (painting_id, number), saved),
     }),
   }
 }

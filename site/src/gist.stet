@@ -62,15 +62,15 @@ fn warnings_anywhere(spot: Spot, candidates: [Pigment]) -> Warnings {
   Warnings {
     undecided: by_layer(
       spot,
-      strata.undecided(all),
+      strata.undecided_somewhere(all),
       layer => reasoning.elements_with(strata.reports_for(all, layer), :undecided),
     ),
-    unexplained: flags_by_layer(spot, strata.unexplained(all, candidates), candidates),
+    unexplained: flags_by_layer(spot, strata.unexplained_somewhere(all, candidates), candidates),
   }
 }
 
 fn flags_by_layer(spot: Spot, elements: [Element], candidates: [Pigment]) -> List<Warning> {
-  by_layer(spot, elements, layer => strata.flagged(spot.observations, layer, candidates))
+  by_layer(spot, elements, layer => strata.flagged_in(spot.observations, layer, candidates))
 }
 
 // Puts each element under the layers that warn of it, or under the whole spot if none does.
