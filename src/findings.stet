@@ -42,8 +42,9 @@ fn heading_of(entry: Entry) -> Heading {
 // A layer, or else the whole spot.
 pub data Place { layer: Int? }
 
-// The findings that came from one measurement. It goes by the id of the first.
-pub data Batch {
+// A Measurement as it's read back. Only its findings are saved, so this is put together from those
+// that share a Heading, and goes by the id of the first.
+pub data RecordedMeasurement {
   key id: Text,
   analyst: Text,
   instrument: Instrument,
@@ -56,17 +57,22 @@ pub data Batch {
 }
 
 // Gives the newest first.
-export query list(user: User, db: State, painting_id: Text, number: Int) -> List<Batch> {
+export query list(
+  user: User,
+  db: State,
+  painting_id: Text,
+  number: Int,
+) -> List<RecordedMeasurement> {
   viewer = access.viewer(user)
   _ = access.spot(db, viewer, painting_id, number)
 
-  var batches = Map<Heading, Batch>()
+  var measurements = Map<Heading, RecordedMeasurement>()
   for entry in access.entries(db, viewer, painting_id, number) {
     Entry { id, analyst_id, finding, withdrawn_at } = entry
     state.Finding { element, outcome, instrument, note, reported_at, layer, moved_from } = finding
     analyst = account.name_of(db, analyst_id)
     is_own = viewer.may_withdraw(analyst_id)
-    edit batch = batches.get_or_insert(heading_of(entry), Batch {
+    edit measurement = measurements.get_or_insert(heading_of(entry), RecordedMeasurement {
       id,
       analyst,
       instrument,
@@ -77,10 +83,10 @@ export query list(user: User, db: State, painting_id: Text, number: Int) -> List
       is_own,
     })
 
-    batch.findings.push(Finding { id, element, outcome, withdrawn_at })
+    measurement.findings.push(Finding { id, element, outcome, withdrawn_at })
   }
 
-  batches.values().reversed()
+  measurements.values().reversed()
 }
 
 // Returns what the reasoning goes by, which leaves out whatever has been withdrawn.

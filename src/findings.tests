@@ -44,7 +44,7 @@ test "a withdrawal that includes someone else's finding withdraws nothing" {
     (sam, ann) = (senior("sam"), analyst("ann"))
     id = painting_with_spot(sam)
     for client in [copy sam, copy ann] { client.send(reporting(id, reports_of(found: [:tin]))) }
-    both = record(ann, id).map(batch => copy batch.findings[0].id)
+    both = record(ann, id).map(measurement => copy measurement.findings[0].id)
     expect ann.send(Server.findings.withdraw(id, 1, both)) fails e and e.kind is :forbidden
     expect standing_reports(ann, id).size == 2
   })
@@ -145,15 +145,16 @@ test "the record shows who reported what, and offers to withdraw only one's own"
     ])))
     bo.send(reporting(id, reports_of(found: [:sodium]), instrument: :sem_eds))
     tab = ann.open_tab("/paintings/{id}/spots/1")
-    expect tab.texts(css(".batch strong")) == ["bo", "ann"]
-    expect tab.texts(css(".batch .badge")) == ["SEM-EDS", "XRF"]
-    expect tab.texts(css(".batch dt")) == ["Found", "Found", "Absent", "Not testable"]
-    expect tab.texts(css(".batch .symbol")) == ["Na", "Pb", "Sn", "Zn", "Na"]
-    expect tab.texts(css(".batch button.symbol")) == ["Pb", "Sn", "Zn", "Na"]
+    expect tab.texts(css(".measurement strong")) == ["bo", "ann"]
+    expect tab.texts(css(".measurement .badge")) == ["SEM-EDS", "XRF"]
+    expect tab.texts(css(".measurement dt")) == ["Found", "Found", "Absent", "Not testable"]
+    expect tab.texts(css(".measurement .symbol")) == ["Na", "Pb", "Sn", "Zn", "Na"]
+    expect tab.texts(css(".measurement button.symbol")) == ["Pb", "Sn", "Zn", "Na"]
 
     tab.click("Withdraw tin, found by XRF")
     tab.click("Withdraw")
-    expect tab.texts(css(".batch .withdrawn")) == ["Sn"] and standing_reports(ann, id).size == 4
+    expect tab.texts(css(".measurement .withdrawn")) == ["Sn"]
+      and standing_reports(ann, id).size == 4
     tab.click("Withdraw all")
     tab.click("Withdraw")
     expect standing_reports(ann, id) == reports_of(found: [:sodium])

@@ -46,7 +46,7 @@ test "XRF's calcium is in the ground, and its absence from the paint disputes no
       == Shown { ruled_out: ["Azurite", "Gypsum", "Lead white", "Vermilion"], marked: ["Chalk"] }
     expect shown(tab, "Whole spot").ruled_out == ["Vermilion"]
       and tab.count(css(".not-placed")) == 0
-    expect tab.texts(css(".batch .layer")) == ["Ground", "Paint", "Whole spot"]
+    expect tab.texts(css(".measurement .layer")) == ["Ground", "Paint", "Whole spot"]
 
     tab.click("Lemons")
     expect tab.texts(css("th")) == ["Pigment", "Spot 1", "1: Paint", "1: Ground"]

@@ -51,8 +51,8 @@ test "nobody else moves it, and it goes only to another place that's there" {
   play(() => {
     Lab { sam, ann, bo, id } = layered_lab()
     bo.send(reporting(id, reports_of(found: [:lead]), layer: paint))
-    batch = newest(bo, id)
-    to_ground = moving(id, batch, ground)
+    measurement = newest(bo, id)
+    to_ground = moving(id, measurement, ground)
     for other in [copy ann, sam, signed_in("admin")] {
       expect other.send(to_ground) fails e
         and e.message == "Only the analyst who reported a measurement can move it."
@@ -60,13 +60,13 @@ test "nobody else moves it, and it goes only to another place that's there" {
 
     expect anonymous().send(to_ground) fails e and e.kind is :signed_out
     expect newcomer("nell").send(to_ground) fails e and e.code == "newcomer"
-    expect bo.send(moving(id, batch, paint)) fails e
+    expect bo.send(moving(id, measurement, paint)) fails e
       and e.message == "That measurement is already in that place."
     ann.send(Server.layers.remove(id, 1, ground, Seen.of("Ground")))
     expect bo.send(to_ground) fails e and e.message == "The layer “Ground” has been removed."
-    expect bo.send(moving(id, batch, 3)) fails e and e.message == "There's no such layer."
+    expect bo.send(moving(id, measurement, 3)) fails e and e.message == "There's no such layer."
     expect bo.send(
-      Server.findings.move(id, mark_spot(bo, id), batch.id, none, Revisions {})
+      Server.findings.move(id, mark_spot(bo, id), measurement.id, none, Revisions {})
     ) fails e and e.message == "There's no such measurement."
     expect sheet_rows(bo, id) == ["Bo: Pb found in Paint"]
   })
@@ -99,14 +99,14 @@ test "a move is refused if its spot or its new layer has changed since it was be
   play(() => {
     Lab { sam, bo, id, .. } = layered_lab()
     bo.send(reporting(id, reports_of(found: [:lead])))
-    batch = newest(bo, id)
+    measurement = newest(bo, id)
     _ = sam.send(Server.layers.rename(id, 1, ground, Edit.of("Ground", "Size")))
-    expect bo.send(moving(id, batch, ground)) fails e
+    expect bo.send(moving(id, measurement, ground)) fails e
       and e.message == "The layer has been renamed “Size” since you began."
     _ = sam.send(Server.spots.correct(id, 1, Edit.of(middle("Sky"), middle("Sea"))))
-    expect bo.send(moving(id, batch, paint)) fails e
+    expect bo.send(moving(id, measurement, paint)) fails e
       and e.message == "Spot 1 has been corrected since you began."
-    bo.send(moving(id, batch, ground, seen: Revisions { spot: 1, layer: 1 }))
+    bo.send(moving(id, measurement, ground, seen: Revisions { spot: 1, layer: 1 }))
     expect sheet_rows(bo, id) == ["Bo: Pb found, withdrawn", "Bo: Pb found in Size"]
   })
 }
@@ -119,7 +119,7 @@ test "each move makes a measurement of its own, even at the same moment as anoth
     bo.send(reporting(id, reports_of(found: [:tin])))
     move_clock(-50s)
     bo.send(reporting(id, reports_of(found: [:zinc]), layer: paint))
-    for batch in record(bo, id)[1..] { bo.send(moving(id, batch, paint)) }
+    for measurement in record(bo, id)[1..] { bo.send(moving(id, measurement, paint)) }
     in_paint = record(bo, id).filter(it => it.layer == paint)
     expect in_paint.size == 3 and in_paint.all(it => it.reported_at == in_paint[0].reported_at)
   })
@@ -147,9 +147,9 @@ test "of two moves at once just one is saved, and it can't go to a layer that's 
     for name in ["Paint", "Ground"] { _ = add_layer(admin, id, name) }
     reports = reports_of(found: [:lead], absent: [:tin])
     admin.send(reporting(id, reports))
-    batch = newest(admin, id)
+    measurement = newest(admin, id)
     removal = Server.layers.remove(id, 1, ground, Seen.of("Ground"))
-    requests = [moving(id, batch, paint), moving(id, batch, ground), removal]
+    requests = [moving(id, measurement, paint), moving(id, measurement, ground), removal]
     saved = at_once(3, lags, i => admin.post_call(requests[i])).map(it => it.status() == 200)
     expect saved == [true, false, true] or saved == [false, true, false]
     expect standing(admin, id) == observed_in(if saved[0] { paint } else { ground }, reports)
@@ -214,7 +214,7 @@ test "a cross-section that's moved to its layer no longer disputes the whole spo
       expect tab.texts(css(".not-placed")) == ["Found, but not placed in a layer: calcium."]
       expect shown(tab, "Paint")
         == Shown { ruled_out: ["Chalk", "Gypsum"], marked: ["Azurite", "Lead white"] }
-      expect tab.texts(css(".batch:first-child :is(strong, .badge, .origin, .symbol, .note)"))
+      expect tab.texts(css(".measurement:first-child :is(strong, .badge, .origin, .symbol, .note)"))
         == ["Bo", "SEM-EDS", "Paint", "Moved from the whole spot", "Pb", "Cu", "Ca", "Section 4"]
       expect tab.count(css(".origin")) == 1 and tally(ann) == ["1 spot, 6 findings"]
       expect sheet_rows(ann, id) == [
@@ -287,7 +287,7 @@ test "a move is offered only to its analyst, at a spot that has layers, and can 
     bo.send(reporting(id, reports_of(found: [:lead]), layer: paint))
     for other in [ann, sam, signed_in("admin")] {
       theirs = other.open_tab("/paintings/{id}/spots/1")
-      expect theirs.count(css(".batch")) == 1 and not theirs.is_visible("Move to…")
+      expect theirs.count(css(".measurement")) == 1 and not theirs.is_visible("Move to…")
     }
 
     tab = bo.open_tab("/paintings/{id}/spots/1")
@@ -299,7 +299,7 @@ test "a move is offered only to its analyst, at a spot that has layers, and can 
 
     bo.send(reporting(id, reports_of(found: [:lead]), at: mark_spot(bo, id)))
     tab.visit("/paintings/{id}/spots/2")
-    expect tab.count(css(".batch")) == 1 and not tab.is_visible("Move to…")
+    expect tab.count(css(".measurement")) == 1 and not tab.is_visible("Move to…")
   })
 }
 
@@ -317,9 +317,10 @@ test "a move that's begun in two tabs is refused in the second" with test_tabs {
     second.click("Move")
     expect second.screen().contains("Nothing in that measurement still stands.")
     expect sheet_rows(bo, id) == ["Bo: Cu found, withdrawn", "Bo: Cu found in Paint"]
-    expect second.texts(css(".batch .layer")) == ["Paint", "Whole spot"]
-    expect [1, 2].map(at => second.count(css(".batch:nth-child({at}) button", text: "Move to…")))
-      == [1, 0]
+    expect second.texts(css(".measurement .layer")) == ["Paint", "Whole spot"]
+    expect [1, 2].map(
+      at => second.count(css(".measurement:nth-child({at}) button", text: "Move to…"))
+    ) == [1, 0]
   })
 }
 

@@ -208,7 +208,7 @@ test "a senior scientist renames an analyst, whose findings then show the new na
     expect tab.count(css("dialog")) == 0
 
     tab.visit("/paintings/{id}/spots/1")
-    expect tab.texts(css(".batch strong")) == ["Robert"]
+    expect tab.texts(css(".measurement strong")) == ["Robert"]
     expect sheet(sam, id)[1][4..6] == ["XRF", "Robert"]
   })
 }

@@ -90,7 +90,7 @@ test "if a correction races a colleague's first finding, just one of them succee
     if replies[0].status() == 200 {
       expect details == middle("Sea") and changes.map(it => copy it.was) == [middle("Sky")]
       expect replies[1].contains("Spot 1 has been corrected since you began.")
-      expect record(bo, id).all(batch => not batch.is_own)
+      expect record(bo, id).all(measurement => not measurement.is_own)
     } else {
       expect replies[0].status() == 403 and details == middle("Sky") and changes.is_empty()
     }

@@ -5,7 +5,7 @@ import ../../share/elements { Element }
 import ../../share/pigment { Pigment }
 import ../../share/reasoning { Outcome, Report }
 import ../../share/strata { Observation }
-import ../../src/findings { Batch }
+import ../../src/findings { Finding, RecordedMeasurement }
 import ../../src/paintings
 import ../../src/studies { Spot, Study }
 import ./paint { heaviest_first, names_of }
@@ -112,15 +112,20 @@ view Unexplained(element: Element, study: Study, spot: Spot, viewed: Int?, is_se
 pub data Testimony { report: Report, witness: Text, place: Text }
 
 // Returns the findings that stand and bear on a layer, or on the whole spot, oldest first.
-pub fn testimony_on(spot: Spot, batches: [Batch], layer: Int?) -> List<Testimony> {
+pub fn testimony_on(
+  spot: Spot,
+  measurements: [RecordedMeasurement],
+  layer: Int?,
+) -> List<Testimony> {
   bearing = Set.of(strata.bearing_on(spot.observations, layer))
   var all = List<Testimony>()
-  for _, batch in reverse batches {
-    for finding in batch.findings {
-      said = Observation { layer: batch.layer, element: finding.element, outcome: finding.outcome }
-      if finding.withdrawn_at is not none or not bearing.has(said) { continue }
-      witness = "{batch.analyst} ({batch.instrument.title})"
-      all.push(Testimony { report: said.report(), witness, place: in_layer(spot, batch.layer) })
+  for _, measurement in reverse measurements {
+    for finding in measurement.findings {
+      Finding { element, outcome, withdrawn_at, .. } = finding
+      said = Observation { layer: measurement.layer, element, outcome }
+      if withdrawn_at is not none or not bearing.has(said) { continue }
+      witness = "{measurement.analyst} ({measurement.instrument.title})"
+      all.push(Testimony { report: said.report(), witness, place: in_layer(spot, said.layer) })
     }
   }
 

@@ -5,7 +5,7 @@ import ../../share/marks { Marks }
 import ../../share/pigment { Pigment }
 import ../../share/reasoning { Outcome, Report }
 import ../../share/strata { Observation, observed_in }
-import ../../src/findings { Batch }
+import ../../src/findings { RecordedMeasurement }
 import ../../src/studies { Layer, Spot, Study }
 import ./paint { PeriodicTable, names_of, outcome_title }
 import ./places { in_layer }
@@ -22,10 +22,10 @@ pub data Marking {
 pub fn Marking.layer(self) -> Int? { @target.layer?.number }
 
 // Returns what this person has already reported here from the instrument, and hasn't withdrawn.
-pub fn own_observations(batches: [Batch], used: Instrument) -> List<Observation> {
-  batches.filter(batch => batch.is_own and batch.instrument == used).flat_map(batch => {
-    standing = batch.findings.filter(it => it.withdrawn_at is none)
-    standing.map(it => Observation { layer: batch.layer, element: it.element, outcome: it.outcome })
+pub fn own_observations(recorded: [RecordedMeasurement], used: Instrument) -> List<Observation> {
+  recorded.filter(it => it.is_own and it.instrument == used).flat_map(own => {
+    standing = own.findings.filter(it => it.withdrawn_at is none)
+    standing.map(it => Observation { layer: own.layer, element: it.element, outcome: it.outcome })
   })
 }
 

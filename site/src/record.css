@@ -1,6 +1,6 @@
-.batches { margin: 0; padding: 0; list-style: none }
-.batch { display: grid; grid-template-columns: minmax(0, 1fr); gap: 0.6rem; margin: 0; padding-block: 0.9rem }
-.batch + .batch { border-block-start: 1px solid var(--border) }
+.measurements { margin: 0; padding: 0; list-style: none }
+.measurement { display: grid; grid-template-columns: minmax(0, 1fr); gap: 0.6rem; margin: 0; padding-block: 0.9rem }
+.measurement + .measurement { border-block-start: 1px solid var(--border) }
 .layer, .origin { max-width: 100%; white-space: normal; overflow-wrap: anywhere }
 .actions:empty { display: none }
 dl { display: grid; grid-template-columns: 5.5rem 1fr; gap: 0.35rem 0.5rem; align-items: baseline; margin: 0 }

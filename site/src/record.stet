@@ -8,7 +8,7 @@ import widgets/menus
 import widgets/relative_time
 import widgets/toasts
 import ../../share/reasoning { Outcome }
-import ../../src/findings { Batch, Finding }
+import ../../src/findings { RecordedMeasurement, Finding }
 import ../../src/layers { History }
 import ../../src/spots { Correction, Details }
 import ../../src/studies { Spot }
@@ -50,7 +50,7 @@ pub view Renamings(history: History) {
 
 fn place_of(spot: Details) -> Text { "“{spot.description}” at {position_of(spot)}" }
 
-pub view Record(painting_id: Text, spot: Spot, batches: List<Batch>) {
+pub view Record(painting_id: Text, spot: Spot, measurements: List<RecordedMeasurement>) {
   fn withdraw(ids: List<Text>, question: Text) {
     detail = "What you withdraw stays in the record, but no longer counts."
     if await dialog.confirm(question, detail: detail, accept: "Withdraw", is_destructive: true) {
@@ -60,53 +60,58 @@ pub view Record(painting_id: Text, spot: Spot, batches: List<Batch>) {
 
   // This isn't in the row's menu, which goes if another tab moves the measurement meanwhile. The
   // question stays, so that Move can say why it's refused.
-  action move(batch: Batch, layer: Int?) {
+  action move(measurement: RecordedMeasurement, layer: Int?) {
     overlap if running
 
-    (origin, destination) = (place_name(spot, batch.layer), place_name(spot, layer))
+    (origin, destination) = (place_name(spot, measurement.layer), place_name(spot, layer))
     seen = Target(spot, layer).revisions()
     question = "Move this measurement from {origin} to {destination}?"
     detail = "Its findings that still stand will be withdrawn, and reported again in the new place."
     if await dialog.confirm(question, detail: detail, accept: "Move") {
-      await Server.findings.move(painting_id, spot.number, batch.id, layer, seen)
+      await Server.findings.move(painting_id, spot.number, measurement.id, layer, seen)
       toasts.show("The measurement has been moved.", kind: :success)
     }
   }
 
-  if batches.is_empty() {
+  if measurements.is_empty() {
     <p class="empty">"Nobody has reported anything here yet."</p>
   }
-  <ul class="batches" tabindex="-1">
-    for batch in batches {
-      <BatchRow
+  <ul class="measurements" tabindex="-1">
+    for measurement in measurements {
+      <MeasurementRow
         spot={spot}
-        batch={batch}
+        measurement={measurement}
         on.withdraw={await withdraw(value.0, value.1)}
-        on.move={move(batch, value)}
+        on.move={move(measurement, value)}
       />
     }
   </ul>
 }
 
 // `on.withdraw` is given the findings' ids, and the question to ask first.
-view BatchRow(spot: Spot, batch: Batch, on.withdraw: (List<Text>, Text), on.move: Int?) {
-  live findings = batch.findings.sorted_by(finding => -finding.element.number())
+view MeasurementRow(
+  spot: Spot,
+  measurement: RecordedMeasurement,
+  on.withdraw: (List<Text>, Text),
+  on.move: Int?,
+) {
+  live findings = measurement.findings.sorted_by(finding => -finding.element.number())
   live standing = @findings.filter(finding => finding.withdrawn_at is none)
-  live place = in_layer(spot, batch.layer)
+  live place = in_layer(spot, measurement.layer)
 
-  <li class="batch">
+  <li class="measurement">
     <div class="row">
-      <Avatar name={batch.analyst}/>
-      <strong>{batch.analyst}</strong>
-      <span class="badge">{batch.instrument.title}</span>
+      <Avatar name={measurement.analyst}/>
+      <strong>{measurement.analyst}</strong>
+      <span class="badge">{measurement.instrument.title}</span>
       if not spot.layers.is_empty() {
-        <span class="badge primary layer">{layer_title(spot, batch.layer)}</span>
+        <span class="badge primary layer">{layer_title(spot, measurement.layer)}</span>
       }
-      <relative_time.RelativeTime at={batch.reported_at} is_past={true} class="muted"/>
-      if batch.is_own and not @standing.is_empty() {
+      <relative_time.RelativeTime at={measurement.reported_at} is_past={true} class="muted"/>
+      if measurement.is_own and not @standing.is_empty() {
         <div class="row end actions">
           if not spot.layers.is_empty() {
-            <MoveMenu spot={spot} present={batch.layer} on.choose={on.move(value)}/>
+            <MoveMenu spot={spot} present={measurement.layer} on.choose={on.move(value)}/>
           }
           if @standing.size > 1 {
             <button
@@ -126,7 +131,7 @@ view BatchRow(spot: Spot, batch: Batch, on.withdraw: (List<Text>, Text), on.move
         </div>
       }
     </div>
-    if batch.moved_from is some(origin) {
+    if measurement.moved_from is some(origin) {
       <small class="muted origin">"Moved from {place_name(spot, origin.layer)}"</small>
     }
     <dl>
@@ -136,7 +141,7 @@ view BatchRow(spot: Spot, batch: Batch, on.withdraw: (List<Text>, Text), on.move
           for finding in @findings if finding.outcome == outcome {
             <Chip
               finding={finding}
-              batch={batch}
+              measurement={measurement}
               place={@place}
               on.withdraw={
                 await on.withdraw(
@@ -148,7 +153,7 @@ view BatchRow(spot: Spot, batch: Batch, on.withdraw: (List<Text>, Text), on.move
         </dd>
       }
     </dl>
-    if not batch.note.is_blank() { <p class="note">{batch.note}</p> }
+    if not measurement.note.is_blank() { <p class="note">{measurement.note}</p> }
   </li>
 }
 
@@ -161,15 +166,15 @@ view MoveMenu(spot: Spot, present: Int?, on.choose: Int?) {
   </menus.Menu>
 }
 
-view Chip(finding: Finding, batch: Batch, place: Text, on.withdraw) {
+view Chip(finding: Finding, measurement: RecordedMeasurement, place: Text, on.withdraw) {
   live element = finding.element
-  live label = "Withdraw {@element.name}, {outcome_title(finding.outcome).lower_ascii()} by {batch.instrument.title}{place}"
+  live label = "Withdraw {@element.name}, {outcome_title(finding.outcome).lower_ascii()} by {measurement.instrument.title}{place}"
 
   if finding.withdrawn_at is some(moment) {
     <span class="gone" data-tip="Withdrawn on {locale.date_time(moment)}">
       <s class="symbol withdrawn">{@element.symbol}</s>"withdrawn"
     </span>
-  } else if batch.is_own {
+  } else if measurement.is_own {
     <button
       class="symbol {finding.outcome.name}"
       aria-label={@label}

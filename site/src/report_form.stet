@@ -6,7 +6,7 @@ import editing { Draft }
 import widgets/dialog
 import ../../share/instruments { Instrument }
 import ../../share/strata { Observation }
-import ../../src/findings { Batch, Measurement, Reports }
+import ../../src/findings { RecordedMeasurement, Measurement, Reports }
 import ../../src/studies { Spot, Study }
 import ./layout { FormButtons }
 import ./marking { Marking, MarkingFields, own_observations }
@@ -18,7 +18,13 @@ var last_instrument = Instrument.xrf
 
 pub const draft_name = "measurement"
 
-pub view ReportDialog(study: Study, spot: Spot, viewed: Int?, batches: List<Batch>, on.close) {
+pub view ReportDialog(
+  study: Study,
+  spot: Spot,
+  viewed: Int?,
+  measurements: List<RecordedMeasurement>,
+  on.close,
+) {
   var known = spot  // as it was when this opened, or when they were last told of a change
   var first_target = Target(spot, viewed)
   var draft = Draft<Worksheet>.blank().preset((edit new) => new.instrument.set(:xrf))
@@ -26,7 +32,7 @@ pub view ReportDialog(study: Study, spot: Spot, viewed: Int?, batches: List<Batc
   live offered = Marking { instrument: @last_instrument, target: @first_target }
   live shown = worksheet.shown(@draft, @offered)
   live instrument = @shown.instrument
-  live own = own_observations(batches, @instrument)
+  live own = own_observations(measurements, @instrument)
 
   fn enter(marking: Marking) { worksheet.keep(edit @draft, marking) }
 

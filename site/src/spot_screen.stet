@@ -25,7 +25,7 @@ view SpotScreen(
   edit layer: Int? = none,
 ) at "/paintings/{id}/spots/{number}" in Shell {
   live study = await Server.studies.one(id)
-  live batches = await Server.findings.list(id, number)
+  live measurements = await Server.findings.list(id, number)
   live corrections = await Server.spots.corrections(id, number)
   live histories = await Server.layers.histories(id, number)
   live me = await Server.account.me()
@@ -37,13 +37,13 @@ view SpotScreen(
   // The whole spot is shown in place of a layer that has been removed.
   viewed = spot.layers.first_where(it => it.number == @layer)?.number
   concluded = Conclusions(spot.observations, viewed, @study.candidates)
-  testimony = testimony_on(spot, @batches, viewed)
+  testimony = testimony_on(spot, @measurements, viewed)
 
   <title>"Spot {number}, {@study.painting.label.title}"</title>
   <SpotHeader
     study={@study}
     spot={spot}
-    has_findings={not @batches.is_empty()}
+    has_findings={not @measurements.is_empty()}
     on.report={@is_reporting = true}
   />
   <div class="workbench">
@@ -51,7 +51,7 @@ view SpotScreen(
       <Stack
         study={@study}
         spot={spot}
-        batches={@batches}
+        measurements={@measurements}
         viewed={viewed}
         on.choose={
           @layer = value
@@ -84,7 +84,7 @@ view SpotScreen(
       <h2>"Findings"</h2>
       <Corrections corrections={@corrections} now={spot.details}/>
       for history in @histories { <Renamings history={history}/> }
-      <Record painting_id={id} spot={spot} batches={@batches}/>
+      <Record painting_id={id} spot={spot} measurements={@measurements}/>
     </section>
   </div>
   if @is_reporting {
@@ -93,7 +93,7 @@ view SpotScreen(
       study={@study}
       spot={spot}
       viewed={viewed}
-      batches={@batches}
+      measurements={@measurements}
       on.close={@is_reporting = false}
     />
   }

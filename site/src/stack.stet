@@ -4,7 +4,7 @@ import widgets/tabs
 import ../../share/conclusions { Conclusions }
 import ../../share/pigment { Pigment }
 import ../../share/strata
-import ../../src/findings { Batch }
+import ../../src/findings { RecordedMeasurement }
 import ../../src/studies { Spot, Study }
 import ./gist { Gist }
 import ./layer_forms { AddLayer, LayerMenu }
@@ -15,7 +15,7 @@ import ./places { layer_title, places_at }
 pub view Stack(
   study: Study,
   spot: Spot,
-  batches: List<Batch>,
+  measurements: List<RecordedMeasurement>,
   viewed: Int?,
   on.choose: Int?,
   children: view(),
@@ -65,7 +65,7 @@ pub view Stack(
           painting_id={study.painting.id}
           number={spot.number}
           layer={layer}
-          may_remove={not batches.any(it => it.layer == viewed)}
+          may_remove={not measurements.any(it => it.layer == viewed)}
         />
       }
     </div>

@@ -5,7 +5,7 @@ import server/scenarios { TestClient }
 import ../../share/instruments { Instrument }
 import ../../share/reasoning { Report }
 import ../../share/strata { Observation }
-import ../findings { Batch, Measurement, Reports, Revisions }
+import ../findings { RecordedMeasurement, Measurement, Reports, Revisions }
 import ../studies
 
 pub fn reporting(
@@ -16,25 +16,30 @@ pub fn reporting(
   layer: Int? = none,
   seen: Revisions = Revisions {},
 ) -> ExportCall<()> {
-  batch = Reports.of(reports) else panic("a test reports each element once")
-  Server.findings.report(id, at, Measurement { instrument, reports: batch, note: "", layer }, seen)
+  checked = Reports.of(reports) else panic("a test reports each element once")
+  Server.findings.report(
+    id,
+    at,
+    Measurement { instrument, reports: checked, note: "", layer },
+    seen,
+  )
 }
 
 pub fn moving(
   id: Str,
-  batch: Batch,
+  measurement: RecordedMeasurement,
   layer: Int?,
   seen: Revisions = Revisions {},
 ) -> ExportCall<()> {
-  Server.findings.move(id, 1, batch.id, layer, seen)
+  Server.findings.move(id, 1, measurement.id, layer, seen)
 }
 
 // Returns the measurements, newest first.
-pub fn record(client: TestClient, id: Str) -> List<Batch> {
+pub fn record(client: TestClient, id: Str) -> List<RecordedMeasurement> {
   client.send(Server.findings.list(id, 1))
 }
 
-pub fn newest(client: TestClient, id: Str) -> Batch { copy record(client, id)[0] }
+pub fn newest(client: TestClient, id: Str) -> RecordedMeasurement { copy record(client, id)[0] }
 
 // Withdraws the first finding of the newest measurement.
 pub fn withdraw_newest(client: TestClient, id: Str) {
@@ -43,8 +48,8 @@ pub fn withdraw_newest(client: TestClient, id: Str) {
 
 // Withdraws all of their newest measurement that's of this layer.
 pub fn withdraw_from(client: TestClient, id: Str, layer: Int?) {
-  batch = record(client, id).first_where(it => it.is_own and it.layer == layer) else never
-  client.send(Server.findings.withdraw(id, 1, batch.findings.map(it => copy it.id)))
+  measurement = record(client, id).first_where(it => it.is_own and it.layer == layer) else never
+  client.send(Server.findings.withdraw(id, 1, measurement.findings.map(it => copy it.id)))
 }
 
 // Returns the findings that stand, oldest first.
