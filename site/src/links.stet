@@ -60,7 +60,11 @@ pub view Links(concluded: Conclusions, edit picked: Focus) {
           picked={edit @picked}
           hovered={edit @hovered}
         >
-          <PigmentNode pigment={pigment} concluded={concluded}/>
+          <PigmentNode
+            pigment={pigment}
+            verdicts={heaviest_first(pigment.elements).map(it => (it, concluded.verdict(it)))}
+            only_by_it={concluded.explained_only_by(pigment)}
+          />
         </Node>
       }
     </ul>
@@ -114,17 +118,16 @@ view ElementNode(element: Element, verdict: Verdict, is_unexplained: Bool) {
   </span>
 }
 
-view PigmentNode(pigment: Pigment, concluded: Conclusions) {
-  live only_by_it = concluded.explained_only_by(pigment)
-
-  <span class="pigment" class.marked={not @only_by_it.is_empty()}>
+// This is given just its own part of the conclusions, since a large library draws hundreds.
+view PigmentNode(pigment: Pigment, verdicts: List<(Element, Verdict)>, only_by_it: List<Element>) {
+  <span class="pigment" class.marked={not only_by_it.is_empty()}>
     <PigmentLabel pigment={pigment}/>
-    if not @only_by_it.is_empty() {
-      <span class="mark"><Icon name={icons.star}/>"Alone explains {names_of(@only_by_it)}"</span>
+    if not only_by_it.is_empty() {
+      <span class="mark"><Icon name={icons.star}/>"Alone explains {names_of(only_by_it)}"</span>
     }
     <span class="symbols">
-      for element in heaviest_first(pigment.elements) key element {
-        <Symbol element={element} class="{concluded.verdict(element).name}"/>
+      for (element, verdict) in verdicts key element {
+        <Symbol element={element} class="{verdict.name}"/>
       }
     </span>
   </span>
